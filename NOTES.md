@@ -1,0 +1,15 @@
+# Notes
+
+## Open questions about the spec
+- **What is a lone pixel?** Here it's one whose color none of the up to eight other pixels around it in its sprite has. It's kept as a whole block, whatever the rules say, which is more than "never disappears" asks.
+- **What happens after a conflict is reported?** The rule set is refused. Letting the first rule win would break mirroring when a rule conflicts with its own mirror image.
+- **What is adjacent?** Diagonal neighbors count, and so do those across the seam of a wrapping tile.
+
+## Rules that must always hold
+They hold for every rule set that's accepted, and not just the default one.
+1. Every output color comes from the source pixel or an adjacent one in the same sprite.
+2. Mirroring or turning a sprite before enlarging gives exactly the same result as doing so afterward.
+3. A lone pixel, such as an eye, never disappears, even on a sprite's border.
+4. Rules that could give one output pixel two colors are always reported, and rules that can't never are.
+5. A sprite on a sheet comes out just as it would alone.
+6. A wrapping tile comes out just as it would in the middle of a floor of its copies.
