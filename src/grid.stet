@@ -1,0 +1,47 @@
+// The 3 by 3 grid that rules are drawn on, and the eight ways to turn and mirror it.
+
+// Cells are numbered in reading order:  0 1 2
+//                                       3 4 5
+//                                       6 7 8
+pub type Cell = Int where 0 <= it < 9
+
+pub const center: Cell = 4
+
+// The colors of a pixel and of the eight around it, by cell.
+pub type Neighborhood = [u8; 9]
+
+pub fn is_lone(colors: Neighborhood) -> Bool {
+  every cell in 0..9 { cell == center or colors[cell] != colors[center] }
+}
+
+pub table Scale | factor: Size {
+  double        | 2
+  triple        | 3
+}
+
+// One source pixel becomes a block of output pixels, which are called places. Places are numbered
+// as cells are, and a doubled block uses just the four corners, so both scales turn the same way.
+pub fn places(scale: Scale) -> List<Cell> {
+  match scale {
+    :double => [0, 2, 6, 8]
+    :triple => [0, 1, 2, 3, 4, 5, 6, 7, 8]
+  }
+}
+
+// `sources` says, for each cell of a grid in this orientation, which cell it was as drawn.
+pub table Orientation   | sources: [Cell; 9]          | description: Str {
+  as_drawn              | [0, 1, 2, 3, 4, 5, 6, 7, 8] | "as drawn"
+  turned_right          | [6, 3, 0, 7, 4, 1, 8, 5, 2] | "turned right"
+  turned_twice          | [8, 7, 6, 5, 4, 3, 2, 1, 0] | "turned twice"
+  turned_left           | [2, 5, 8, 1, 4, 7, 0, 3, 6] | "turned left"
+  mirrored              | [2, 1, 0, 5, 4, 3, 8, 7, 6] | "mirrored"
+  mirrored_turned_right | [8, 5, 2, 7, 4, 1, 6, 3, 0] | "mirrored and turned right"
+  mirrored_turned_twice | [6, 7, 8, 3, 4, 5, 0, 1, 2] | "mirrored and turned twice"
+  mirrored_turned_left  | [0, 3, 6, 1, 4, 7, 2, 5, 8] | "mirrored and turned left"
+}
+
+pub fn Orientation.apply(self, cells: [u8; 9]) -> [u8; 9] {
+  var moved = cells
+  for cell in 0..9 { moved[cell] = cells[@sources[cell]] }
+  moved
+}
