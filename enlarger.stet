@@ -2,11 +2,50 @@
 
 pub module
 
+import ./src/conflicts { ExpandedRule }
 import ./src/grid
 import ./src/rule
 
 pub type Scale = grid.Scale
+pub type Orientation = grid.Orientation
+pub type Cell = grid.Cell
 pub type Rule = rule.Rule
 pub type Rank = rule.Rank
 pub type InvalidRule = rule.InvalidRule
 pub type Mistake = rule.Mistake
+pub type Conflict = conflicts.Conflict
+pub type OrientedRule = conflicts.OrientedRule
+
+// `conflicts` has one entry for each pair of rules that can disagree.
+pub type RuleError = invalid(InvalidRule) | conflicts(List<Conflict>)
+
+pub RuleError is Shown {
+  fn text(self) -> Text {
+    match self {
+      :invalid(invalid) => "{invalid}"
+      :conflicts(found) => found.map(conflict => "{conflict}").join("; ")
+    }
+  }
+}
+
+// Rules that have been expanded and found to agree. Make one, and use it for many images.
+pub type RuleSet { pub readonly scale: Scale }
+
+// The order of the rules never changes a picture. With no rules, each pixel becomes a plain block.
+pub fn RuleSet.new(scale: Scale, rules: [Rule]) -> RuleSet fails RuleError {
+  expanded = rules.map(drawn => expand(drawn, scale)) catch invalid { fail :invalid(invalid) }
+  found = conflicts.find_all(expanded, scale)
+  if not found.is_empty() { fail :conflicts(found) }
+  RuleSet { scale }
+}
+
+fn expand(drawn: Rule, scale: Scale) -> ExpandedRule fails InvalidRule {
+  variants = rule.expand(drawn, scale)
+
+  // Such a rule would silently do nothing.
+  if variants.all(variant => conflicts.paintable_example(variant.conditions) is none) {
+    fail InvalidRule { name: drawn.name, mistake: :matches_only_lone_pixels }
+  }
+
+  ExpandedRule { name: drawn.name, variants }
+}

@@ -27,6 +27,7 @@ pub type Mistake =
   | pattern_mark(Char)
   | paint_mark(Char)
   | paints_no_neighbor
+  | matches_only_lone_pixels
 
 pub data InvalidRule { name: Text, mistake: Mistake }
 
@@ -38,6 +39,7 @@ pub InvalidRule is Shown {
       :pattern_mark(mark) => "'{mark}' isn't a dot, a small letter or the capital of one in use"
       :paint_mark(mark) => "it paints '{mark}', which isn't a small letter of its pattern"
       :paints_no_neighbor => "it paints no neighbor's color"
+      :matches_only_lone_pixels => "it matches only lone pixels, which are always kept whole"
     }
 
     "rule \"{@name}\": {reason}"
