@@ -4,8 +4,14 @@ pub module
 
 import ./src/conflicts { ExpandedRule }
 import ./src/grid
+import ./src/image
+import ./src/program { Program }
 import ./src/rule
+import ./src/sheet
 
+pub type Image = image.Image
+pub type Length = image.Length
+pub type WrongSize = image.WrongSize
 pub type Scale = grid.Scale
 pub type Orientation = grid.Orientation
 pub type Cell = grid.Cell
@@ -29,15 +35,18 @@ pub RuleError is Shown {
 }
 
 // Rules that have been expanded and found to agree. Make one, and use it for many images.
-pub type RuleSet { pub readonly scale: Scale }
+pub type RuleSet { pub readonly scale: Scale, program: Program }
 
 // The order of the rules never changes a picture. With no rules, each pixel becomes a plain block.
 pub fn RuleSet.new(scale: Scale, rules: [Rule]) -> RuleSet fails RuleError {
   expanded = rules.map(drawn => expand(drawn, scale)) catch invalid { fail :invalid(invalid) }
   found = conflicts.find_all(expanded, scale)
   if not found.is_empty() { fail :conflicts(found) }
-  RuleSet { scale }
+  RuleSet { scale, program: Program.new(expanded.flat_map(each => each.variants)) }
 }
+
+// Enlarges one sprite.
+pub fn RuleSet.enlarge(self, sprite: Image) -> Image { sheet.enlarge(@program, @scale, sprite) }
 
 fn expand(drawn: Rule, scale: Scale) -> ExpandedRule fails InvalidRule {
   variants = rule.expand(drawn, scale)

@@ -1,0 +1,35 @@
+// A rectangle of palette numbers.
+
+pub type Length = Size where it >= 1
+
+// The pixels are in reading order, with nothing between the rows.
+pub type Image {
+  pub readonly width: Length,
+  pub readonly height: Length,
+  pub readonly pixels: List<u8>,
+} where pixels.size == width * height
+
+pub Image is Equal
+
+pub data WrongSize { width: Int, height: Int, pixel_count: Size }
+
+pub WrongSize is Shown {
+  fn text(self) -> Text {
+    "can't make an image of {@width} by {@height} from {@pixel_count} pixels"
+  }
+}
+
+// Fails unless there's at least one pixel, and exactly width * height of them.
+pub fn Image.new(width: Int, height: Int, take pixels: List<u8>) -> Image fails WrongSize {
+  if width < 1 or height < 1 or width.checked_mul(height) != pixels.size {
+    fail WrongSize { width, height, pixel_count: pixels.size }
+  }
+
+  Image { width, height, pixels }
+}
+
+pub fn Image.row(self, y: Int) -> [u8] {
+  require 0 <= y < @height
+
+  @pixels[y * @width..][..@width]
+}

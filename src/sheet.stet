@@ -1,0 +1,37 @@
+// Feeds an image to the kernel a strip at a time, and puts the enlarged rows in order.
+
+import ./grid { Scale }
+import ./image { Image }
+import ./kernel
+import ./program { Program }
+import ./strip { Strip }
+
+// Strips of about this many pixels stay in the cache. A wide image still gets several rows in each,
+// since the two extra rows of every strip are overhead.
+const strip_pixels = 4096
+const min_strip_rows = 8
+
+pub fn enlarge(rules: Program, scale: Scale, source: Image) -> Image {
+  factor = scale.factor
+  width = factor * source.width
+  height = factor * source.height
+  max_rows = min(max(strip_pixels / source.width, min_strip_rows), source.height)
+
+  var current = Strip.new(source.width, max_rows)
+  var lines = List.filled(factor * factor * current.capacity, u8(0))
+  var pixels = List<u8>()
+  pixels.reserve_exact(width * height)
+
+  for first in 0..source.height by max_rows {
+    rows = min(max_rows, source.height - first)
+    current.load(source, first, first + rows - 1)
+    kernel.run(rules, scale, current, edit lines)
+    for row in 0..rows {
+      for part in 0..factor {
+        pixels.extend(lines[part * factor * current.capacity + row * width..][..width])
+      }
+    }
+  }
+
+  Image.new(width, height, pixels) catch _ { panic("every row was enlarged") }
+}

@@ -1,0 +1,117 @@
+// Lays out a few rows of an image so that the kernel needs no special case for borders.
+//
+// The rows are stored end to end, with an extra one above and one below. There are three such
+// planes: each pixel's left neighbor, the pixel itself and its right neighbor. So each cell of a
+// neighborhood is at a fixed distance from its pixel, and a vector can run on from one row to the
+// next, which keeps it full even when the image is narrow.
+
+import ./grid { Cell }
+import ./image { Image, Length }
+
+// The kernel works on this many pixels at a time. A strip is padded to a whole number of blocks.
+pub const block_size = 256
+
+// Past a sprite's border, the nearest pixel stands in for the missing one. Each pixel has flags
+// that name the sides on which it does so.
+const left: u8 = 1
+const right: u8 = 2
+const top: u8 = 4
+const bottom: u8 = 8
+
+// If a pixel has all of a cell's flags, then that cell is the pixel itself and not a real neighbor.
+pub const flags_by_cell: [u8; 9] = [
+  top | left,
+  top,
+  top | right,
+  left,
+  0,
+  right,
+  bottom | left,
+  bottom,
+  bottom | right,
+]
+
+pub type Strip {
+  width: Length,
+  plane_size: Size,
+  planes: List<u8>,
+  flags: List<u8>,
+  column_flags: List<u8>,
+  // The most pixels that the strip can hold, including its padding.
+  pub readonly capacity: Size,
+  pub readonly size: Size = 0,
+}
+
+pub fn Strip.new(width: Length, max_rows: Length) -> Strip {
+  capacity = (width * max_rows).round_up(block_size)
+  plane_size = capacity + 2 * width
+
+  var column_flags = List.filled(width, u8(0))
+  column_flags[0] |= left
+  column_flags[width - 1] |= right
+
+  Strip {
+    width,
+    plane_size,
+    planes: List.filled(3 * plane_size, u8(0)),
+    flags: List.filled(capacity, u8(0)),
+    column_flags,
+    capacity,
+  }
+}
+
+// Replaces what the strip holds with the image's rows from `first` to `last`, inclusive.
+pub fn Strip.load(edit self, source: Image, first: Size, last: Size) {
+  require source.width == @width, first <= last < source.height
+
+  @size = (last - first + 1) * @width
+  edit own = @planes[@plane_size..][..@size + 2 * @width]
+  own[..@width].copy_from(source.row(max(first - 1, 0)))
+  own[@width..][..@size].copy_from(source.pixels[first * @width..][..@size])
+  own[@width + @size..].copy_from(source.row(min(last + 1, source.height - 1)))
+  @fill_side_planes()
+  @fill_flags(first == 0, last == source.height - 1)
+}
+
+fn Strip.fill_side_planes(edit self) {
+  size = @size + 2 * @width
+  shift_sideways(
+    edit @planes[..@plane_size][..size],
+    @planes[@plane_size..2 * @plane_size][..size],
+    edit @planes[2 * @plane_size..][..size],
+    @width,
+  )
+}
+
+fn shift_sideways(edit lefts: [u8], own: [u8], edit rights: [u8], width: Length) {
+  lefts[1..].copy_from(own[..own.size - 1])
+  rights[..own.size - 1].copy_from(own[1..])
+  for start in 0..own.size by width {
+    lefts[start] = own[start]
+    rights[start + width - 1] = own[start + width - 1]
+  }
+}
+
+fn Strip.fill_flags(edit self, is_at_top: Bool, is_at_bottom: Bool) {
+  for start in 0..@size by @width { @flags[start..][..@width].copy_from(@column_flags) }
+  if is_at_top {
+    for edit flags in @flags[..@width] { flags |= top }
+  }
+
+  if is_at_bottom {
+    for edit flags in @flags[@size - @width..@size] { flags |= bottom }
+  }
+}
+
+// One cell of the neighborhood of each pixel in the block that starts at `at`.
+pub inline fn Strip.colors(self, cell: Cell, at: Size) -> [u8] {
+  claim result.size == block_size
+
+  @planes[(cell % 3) * @plane_size + (cell / 3) * @width + at..][..block_size]
+}
+
+pub inline fn Strip.border_flags(self, at: Size) -> [u8] {
+  claim result.size == block_size
+
+  @flags[at..][..block_size]
+}

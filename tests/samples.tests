@@ -1,0 +1,53 @@
+// Images and rules for the other tests.
+
+import enlarger { Image, Rank, Rule, RuleSet, Scale }
+import random { Rng }
+
+pub fn drawn_by(width: Int, height: Int, color_at: fn(Int, Int) -> u8) -> Image {
+  Image.new(width, height, List.filled_by(width * height, at => color_at(at % width, at / width)))
+}
+
+// Reads rows of digits, in which a dot is 0.
+pub fn picture(text: Str) -> Image {
+  rows = text.words().list()
+  drawn_by(rows[0].size, rows.size, (x, y) => if rows[y][x] == '.' { 0 } else { rows[y][x] - '0' })
+}
+
+// It has few colors, so that patterns match often. They lie on both sides of a signed byte's limit.
+pub fn noise(edit rng: Rng, width: Int, height: Int) -> Image {
+  palette: [u8; 5] = [0, 255, 127, 128, 1]
+  count = 2 + rng.below(4)
+  drawn_by(width, height, (_, _) => palette[rng.below(count)])
+}
+
+fn random_square(edit rng: Rng, side: Int, marks: Str) -> Text {
+  var text = ""
+  for _ in 0..side {
+    for _ in 0..side { text.push(marks[rng.below(marks.size)]) }
+    text.push(' ')
+  }
+
+  text
+}
+
+// The rule may be invalid.
+pub fn random_rule(edit rng: Rng, scale: Scale, name: Str) -> Rule {
+  Rule {
+    name,
+    pattern: random_square(edit rng, 3, ".......aaaaoobAO"),
+    paint: random_square(edit rng, scale.factor, "............aaabo"),
+    rank: Rank.all[rng.below(3)],
+  }
+}
+
+// One or more rules that are accepted together.
+pub fn random_rules(edit rng: Rng, scale: Scale) -> List<Rule> {
+  var rules = List<Rule>(), tries = 0
+  while tries < 20 or rules.is_empty() {
+    tries += 1
+    rules.push(random_rule(edit rng, scale, "rule {tries}"))
+    _ = RuleSet.new(scale, rules) catch _ { _ = rules.pop() }
+  }
+
+  rules
+}

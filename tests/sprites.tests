@@ -1,0 +1,45 @@
+import enlarger { Image, Rule, RuleSet, Scale, WrongSize }
+import random
+import ./model
+import ./samples { noise, picture, random_rules }
+
+const corner = Rule { name: "corner", pattern: ".a. aoA .A.", paint: "a. .." }
+
+test "an image has to have the pixels that its size says" {
+  expect Image.new(2, 2, [1, 2, 3]) fails WrongSize { width: 2, height: 2, pixel_count: 3 }
+  expect Image.new(-1, -1, [1]) fails WrongSize { .. }
+  expect Image.new(0, 3, []) fails WrongSize { .. }
+  expect Image.new(1 << 32, 1 << 32, []) fails WrongSize { .. }
+}
+
+test "with no rules, each pixel becomes a block" {
+  expect RuleSet.new(:triple, []).enlarge(picture("12")) == picture("111222 111222 111222")
+}
+
+test "one rule fills in both sides of a line" {
+  expect RuleSet.new(:double, [corner]).enlarge(picture(".... .1.. ..1. ...."))
+    == picture("........ ........ ..11.... ..111... ...111.. ....11.. ........ ........")
+}
+
+test "any rules give the plain enlarger's picture" (seed: u32, scale: Scale) {
+  var rng = random.new(seed)
+  rules = random_rules(edit rng, scale)
+  (width, height) = (1 + rng.below(24), 1 + rng.below(24))
+  sprite = noise(edit rng, width, height)
+  expect RuleSet.new(scale, rules).enlarge(sprite) == model.enlarge(rules, scale.factor, sprite)
+}
+
+test "the joins between blocks and between strips don't show" {
+  (width, height) = each((1, 1), (255, 1), (256, 2), (257, 17), (1, 4100), (3, 1400), (600, 9))
+  var rng = random.new(width)
+  sprite = noise(edit rng, width, height)
+  expect RuleSet.new(:double, [corner]).enlarge(sprite) == model.enlarge([corner], 2, sprite)
+}
+
+test "a neighbor that ties with the pixel is neither higher nor lower" {
+  rule = Rule { name: "two colors", pattern: "oAa a.. a.a", paint: "a. o.", rank: :lower }
+  sprite = picture("55. .55 .5.")
+  blocks = RuleSet.new(:double, []).enlarge(sprite)
+  expect RuleSet.new(:double, [rule]).enlarge(sprite) == blocks
+  expect model.enlarge([rule], 2, sprite) == blocks
+}
