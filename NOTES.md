@@ -1,7 +1,7 @@
 # Notes
 
 ## Open questions about the spec
-- **What is a lone pixel?** Here it's one whose color none of the up to eight other pixels around it in its sprite has. It's kept as a whole block, whatever the rules say, which is more than "never disappears" asks.
+- **What is a lone pixel?** Here it's one whose color none of the up to eight other pixels around it in its sprite has. A wrapping tile is judged as it looks when it's laid, so a pixel that meets its color across the seam isn't lone. It's kept as a whole block, whatever the rules say, which is more than "never disappears" asks.
 - **What happens after a conflict is reported?** The rule set is refused. Letting the first rule win would break mirroring when a rule conflicts with its own mirror image.
 - **What is adjacent?** Diagonal neighbors count, and so do those across the seam of a wrapping tile.
 

@@ -2,6 +2,7 @@
 
 pub module
 
+import ./src/axis { Axis }
 import ./src/conflicts { ExpandedRule }
 import ./src/grid
 import ./src/image
@@ -12,6 +13,7 @@ import ./src/sheet
 pub type Image = image.Image
 pub type Length = image.Length
 pub type WrongSize = image.WrongSize
+pub type Wrap = axis.Wrap
 pub type Scale = grid.Scale
 pub type Orientation = grid.Orientation
 pub type Cell = grid.Cell
@@ -45,8 +47,12 @@ pub fn RuleSet.new(scale: Scale, rules: [Rule]) -> RuleSet fails RuleError {
   RuleSet { scale, program: Program.new(expanded.flat_map(each => each.variants)) }
 }
 
-// Enlarges one sprite.
-pub fn RuleSet.enlarge(self, sprite: Image) -> Image { sheet.enlarge(@program, @scale, sprite) }
+// Enlarges one sprite, or a tile that repeats in the directions that `wrap` names.
+pub fn RuleSet.enlarge(self, sprite: Image, wrap: Wrap = :no_wrap) -> Image {
+  across = Axis { length: sprite.width, wraps: wrap.across }
+  down = Axis { length: sprite.height, wraps: wrap.down }
+  sheet.enlarge(@program, @scale, sprite, across, down)
+}
 
 fn expand(drawn: Rule, scale: Scale) -> ExpandedRule fails InvalidRule {
   variants = rule.expand(drawn, scale)

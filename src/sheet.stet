@@ -1,5 +1,6 @@
 // Feeds an image to the kernel a strip at a time, and puts the enlarged rows in order.
 
+import ./axis { Axis }
 import ./grid { Scale }
 import ./image { Image }
 import ./kernel
@@ -11,13 +12,13 @@ import ./strip { Strip }
 const strip_pixels = 4096
 const min_strip_rows = 8
 
-pub fn enlarge(rules: Program, scale: Scale, source: Image) -> Image {
+pub fn enlarge(rules: Program, scale: Scale, source: Image, across: Axis, down: Axis) -> Image {
   factor = scale.factor
   width = factor * source.width
   height = factor * source.height
   max_rows = min(max(strip_pixels / source.width, min_strip_rows), source.height)
 
-  var current = Strip.new(source.width, max_rows)
+  var current = Strip.new(source.width, max_rows, across, down)
   var lines = List.filled(factor * factor * current.capacity, u8(0))
   var pixels = List<u8>()
   pixels.reserve_exact(width * height)

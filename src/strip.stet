@@ -5,14 +5,15 @@
 // neighborhood is at a fixed distance from its pixel, and a vector can run on from one row to the
 // next, which keeps it full even when the image is narrow.
 
+import ./axis { Axis }
 import ./grid { Cell }
 import ./image { Image, Length }
 
 // The kernel works on this many pixels at a time. A strip is padded to a whole number of blocks.
 pub const block_size = 256
 
-// Past a sprite's border, the nearest pixel stands in for the missing one. Each pixel has flags
-// that name the sides on which it does so.
+// A pixel stands in for its missing neighbor at a border that doesn't wrap. Its flags name the
+// sides on which it does so.
 const left: u8 = 1
 const right: u8 = 2
 const top: u8 = 4
@@ -33,6 +34,8 @@ pub const flags_by_cell: [u8; 9] = [
 
 pub type Strip {
   width: Length,
+  across: Axis,
+  down: Axis,
   plane_size: Size,
   planes: List<u8>,
   flags: List<u8>,
@@ -42,16 +45,20 @@ pub type Strip {
   pub readonly size: Size = 0,
 }
 
-pub fn Strip.new(width: Length, max_rows: Length) -> Strip {
+pub fn Strip.new(width: Length, max_rows: Length, across: Axis, down: Axis) -> Strip {
   capacity = (width * max_rows).round_up(block_size)
   plane_size = capacity + 2 * width
 
   var column_flags = List.filled(width, u8(0))
-  column_flags[0] |= left
-  column_flags[width - 1] |= right
+  if not across.wraps {
+    column_flags[0] |= left
+    column_flags[across.length - 1] |= right
+  }
 
   Strip {
     width,
+    across,
+    down,
     plane_size,
     planes: List.filled(3 * plane_size, u8(0)),
     flags: List.filled(capacity, u8(0)),
@@ -64,13 +71,15 @@ pub fn Strip.new(width: Length, max_rows: Length) -> Strip {
 pub fn Strip.load(edit self, source: Image, first: Size, last: Size) {
   require source.width == @width, first <= last < source.height
 
+  above = @down.neighbor(first, -1)
+  below = @down.neighbor(last, 1)
   @size = (last - first + 1) * @width
   edit own = @planes[@plane_size..][..@size + 2 * @width]
-  own[..@width].copy_from(source.row(max(first - 1, 0)))
+  own[..@width].copy_from(source.row(above))
   own[@width..][..@size].copy_from(source.pixels[first * @width..][..@size])
-  own[@width + @size..].copy_from(source.row(min(last + 1, source.height - 1)))
+  own[@width + @size..].copy_from(source.row(below))
   @fill_side_planes()
-  @fill_flags(first == 0, last == source.height - 1)
+  @fill_flags(first == 0, last == @down.length - 1)
 }
 
 fn Strip.fill_side_planes(edit self) {
@@ -79,21 +88,25 @@ fn Strip.fill_side_planes(edit self) {
     edit @planes[..@plane_size][..size],
     @planes[@plane_size..2 * @plane_size][..size],
     edit @planes[2 * @plane_size..][..size],
-    @width,
+    @across,
   )
 }
 
-fn shift_sideways(edit lefts: [u8], own: [u8], edit rights: [u8], width: Length) {
+fn shift_sideways(edit lefts: [u8], own: [u8], edit rights: [u8], across: Axis) {
   lefts[1..].copy_from(own[..own.size - 1])
   rights[..own.size - 1].copy_from(own[1..])
-  for start in 0..own.size by width {
-    lefts[start] = own[start]
-    rights[start + width - 1] = own[start + width - 1]
+
+  last = across.length - 1
+  (before_first, after_last) = (across.neighbor(0, -1), across.neighbor(last, 1))
+  for start in 0..own.size by across.length {
+    lefts[start] = own[start + before_first]
+    rights[start + last] = own[start + after_last]
   }
 }
 
 fn Strip.fill_flags(edit self, is_at_top: Bool, is_at_bottom: Bool) {
   for start in 0..@size by @width { @flags[start..][..@width].copy_from(@column_flags) }
+  if @down.wraps { return }
   if is_at_top {
     for edit flags in @flags[..@width] { flags |= top }
   }

@@ -3,8 +3,14 @@
 import enlarger { Image, Rank, Rule, RuleSet, Scale }
 import random { Rng }
 
-pub fn drawn_by(width: Int, height: Int, color_at: fn(Int, Int) -> u8) -> Image {
-  Image.new(width, height, List.filled_by(width * height, at => color_at(at % width, at / width)))
+pub fn drawn_by(width: Int, height: Int, color: fn(Int, Int) -> u8) -> Image {
+  Image.new(width, height, List.filled_by(width * height, at => color(at % width, at / width)))
+}
+
+pub fn color_at(image: Image, x: Int, y: Int) -> u8 { image.pixels[y * image.width + x] }
+
+pub fn cut(image: Image, left: Int, top: Int, width: Int, height: Int) -> Image {
+  drawn_by(width, height, (x, y) => color_at(image, left + x, top + y))
 }
 
 // Reads rows of digits, in which a dot is 0.

@@ -1,0 +1,31 @@
+import enlarger { Image, Rule, RuleSet, Scale, Wrap }
+import random
+import ./samples { color_at, cut, drawn_by, noise, picture, random_rules }
+
+const corner = Rule { name: "corner", pattern: ".a. aoA .A.", paint: "a. .." }
+
+// Lays three copies in each direction that wraps, enlarges them as one, and cuts out the middle.
+fn enlarged_among_copies(rules: RuleSet, tile: Image, wrap: Wrap) -> Image {
+  columns = if wrap is :horizontal | :both { 3 } else { 1 }
+  rows = if wrap is :vertical | :both { 3 } else { 1 }
+  floor = drawn_by(columns * tile.width, rows * tile.height, (x, y) => {
+    color_at(tile, x % tile.width, y % tile.height)
+  })
+
+  (width, height) = (rules.scale.factor * tile.width, rules.scale.factor * tile.height)
+  cut(rules.enlarge(floor), (columns / 2) * width, (rows / 2) * height, width, height)
+}
+
+test "a tile comes out as it would among its copies" (seed: u32, scale: Scale, wrap: Wrap) {
+  var rng = random.new(seed)
+  rules = RuleSet.new(scale, random_rules(edit rng, scale))
+  for (width, height) in [(1, 1), (1, 7), (7, 1), (2, 2), (5, 3), (16, 16), (70, 70)] {
+    tile = noise(edit rng, width, height)
+    expect rules.enlarge(tile, wrap) == enlarged_among_copies(rules, tile, wrap)
+  }
+}
+
+test "a line is smoothed across the seam" {
+  expect RuleSet.new(:double, [corner]).enlarge(picture("... ..1 1.. ..."), :horizontal)
+    == picture("...... ...... ....11 1...11 11...1 11.... ...... ......")
+}
