@@ -54,6 +54,35 @@ pub fn RuleSet.enlarge(self, sprite: Image, wrap: Wrap = :no_wrap) -> Image {
   sheet.enlarge(@program, @scale, sprite, across, down)
 }
 
+pub data UnevenSheet { width: Int, height: Int, sprite_width: Int, sprite_height: Int }
+
+pub UnevenSheet is Shown {
+  fn text(self) -> Text {
+    "a sheet of {@width} by {@height} doesn't divide into sprites of "
+      + "{@sprite_width} by {@sprite_height}"
+  }
+}
+
+// Enlarges a grid of sprites that fills its image. Each comes out as it would alone, and `wrap`
+// applies to each by itself.
+pub fn RuleSet.enlarge_sheet(
+  self,
+  sprites: Image,
+  sprite_width: Int,
+  sprite_height: Int,
+  wrap: Wrap = :no_wrap,
+) -> Image fails UnevenSheet {
+  if not divides(sprite_width, sprites.width) or not divides(sprite_height, sprites.height) {
+    fail UnevenSheet { width: sprites.width, height: sprites.height, sprite_width, sprite_height }
+  }
+
+  across = Axis { length: sprite_width, wraps: wrap.across }
+  down = Axis { length: sprite_height, wraps: wrap.down }
+  sheet.enlarge(@program, @scale, sprites, across, down)
+}
+
+fn divides(part: Int, whole: Int) -> Bool { part >= 1 and whole % part == 0 }
+
 fn expand(drawn: Rule, scale: Scale) -> ExpandedRule fails InvalidRule {
   variants = rule.expand(drawn, scale)
 

@@ -12,24 +12,29 @@ import ./strip { Strip }
 const strip_pixels = 4096
 const min_strip_rows = 8
 
+// The axes are those of each sprite on the sheet. A single sprite is a sheet of one.
 pub fn enlarge(rules: Program, scale: Scale, source: Image, across: Axis, down: Axis) -> Image {
+  require source.width % across.length == 0, source.height % down.length == 0
+
   factor = scale.factor
   width = factor * source.width
   height = factor * source.height
-  max_rows = min(max(strip_pixels / source.width, min_strip_rows), source.height)
+  max_rows = min(max(strip_pixels / source.width, min_strip_rows), down.length)
 
   var current = Strip.new(source.width, max_rows, across, down)
   var lines = List.filled(factor * factor * current.capacity, u8(0))
   var pixels = List<u8>()
   pixels.reserve_exact(width * height)
 
-  for first in 0..source.height by max_rows {
-    rows = min(max_rows, source.height - first)
-    current.load(source, first, first + rows - 1)
-    kernel.run(rules, scale, current, edit lines)
-    for row in 0..rows {
-      for part in 0..factor {
-        pixels.extend(lines[part * factor * current.capacity + row * width..][..width])
+  for sprite_top in 0..source.height by down.length {
+    for first in 0..down.length by max_rows {
+      rows = min(max_rows, down.length - first)
+      current.load(source, sprite_top, first, first + rows - 1)
+      kernel.run(rules, scale, current, edit lines)
+      for row in 0..rows {
+        for part in 0..factor {
+          pixels.extend(lines[part * factor * current.capacity + row * width..][..width])
+        }
       }
     }
   }

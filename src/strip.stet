@@ -45,14 +45,17 @@ pub type Strip {
   pub readonly size: Size = 0,
 }
 
+// `width` is that of a whole sheet, and the axes are those of each sprite on it.
 pub fn Strip.new(width: Length, max_rows: Length, across: Axis, down: Axis) -> Strip {
   capacity = (width * max_rows).round_up(block_size)
   plane_size = capacity + 2 * width
 
   var column_flags = List.filled(width, u8(0))
   if not across.wraps {
-    column_flags[0] |= left
-    column_flags[across.length - 1] |= right
+    for start in 0..width by across.length {
+      column_flags[start] |= left
+      column_flags[start + across.length - 1] |= right
+    }
   }
 
   Strip {
@@ -67,17 +70,16 @@ pub fn Strip.new(width: Length, max_rows: Length, across: Axis, down: Axis) -> S
   }
 }
 
-// Replaces what the strip holds with the image's rows from `first` to `last`, inclusive.
-pub fn Strip.load(edit self, source: Image, first: Size, last: Size) {
-  require source.width == @width, first <= last < source.height
+// Replaces what the strip holds with the rows from `first` to `last` of the sprites whose top row
+// is at `sprite_top` on the sheet.
+pub fn Strip.load(edit self, source: Image, sprite_top: Size, first: Size, last: Size) {
+  require source.width == @width, first <= last < @down.length
 
-  above = @down.neighbor(first, -1)
-  below = @down.neighbor(last, 1)
   @size = (last - first + 1) * @width
   edit own = @planes[@plane_size..][..@size + 2 * @width]
-  own[..@width].copy_from(source.row(above))
-  own[@width..][..@size].copy_from(source.pixels[first * @width..][..@size])
-  own[@width + @size..].copy_from(source.row(below))
+  own[..@width].copy_from(source.row(sprite_top + @down.neighbor(first, -1)))
+  own[@width..][..@size].copy_from(source.pixels[(sprite_top + first) * @width..][..@size])
+  own[@width + @size..].copy_from(source.row(sprite_top + @down.neighbor(last, 1)))
   @fill_side_planes()
   @fill_flags(first == 0, last == @down.length - 1)
 }
