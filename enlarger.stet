@@ -4,6 +4,7 @@ pub module
 
 import ./src/axis { Axis }
 import ./src/conflicts { ExpandedRule }
+import ./src/defaults
 import ./src/grid
 import ./src/image
 import ./src/program { Program }
@@ -46,6 +47,14 @@ pub fn RuleSet.new(scale: Scale, rules: [Rule]) -> RuleSet fails RuleError {
   if not found.is_empty() { fail :conflicts(found) }
   RuleSet { scale, program: Program.new(expanded.flat_map(each => each.variants)) }
 }
+
+// Smooths diagonal lines, diagonal edges and gentle slopes, and leaves square corners sharp.
+pub fn RuleSet.default(scale: Scale) -> RuleSet {
+  RuleSet.new(scale, default_rules(scale)) catch _ { panic("the default rules are valid") }
+}
+
+// The rules of `RuleSet.default`, for you to add to or choose from.
+pub fn default_rules(scale: Scale) -> List<Rule> { defaults.rules(scale) }
 
 // Enlarges one sprite, or a tile that repeats in the directions that `wrap` names.
 pub fn RuleSet.enlarge(self, sprite: Image, wrap: Wrap = :no_wrap) -> Image {

@@ -1,0 +1,35 @@
+// The default rules. Each is drawn for the top left corner of the pixel o, which takes the color a.
+// None matches the corner of a box or the end of a straight line, so those stay sharp.
+
+import ./grid { Scale }
+import ./rule { Rank, Rule }
+
+table Shape          | pattern: Str  | tripled: Str {
+  // A thin line passes between o and a third color.
+  outline            | "ba. aoo .A." | "a.. ... ..."
+  diagonal_outline   | "baA aoo AA." | "aa. a.. ..."
+  lines_side_by_side | "bao aoA oA." | "aa. a.. ..."
+  // A thin line has o on both sides, so two diagonals cross. These ask for more evidence that a is
+  // the line, since joining both diagonals would leave a speck.
+  line               | "oa. aoo Ao." | "a.. ... ..."
+  diagonal_line      | "oao aoA oA." | "aa. a.. ..."
+  sloping_line       | "oaa aoo oo." | "aa. ... ..."
+  // The pixel is a step in the edge of its own area.
+  diagonal_edge      | "aaA aoo Ao." | "a.. ... ..."
+  sloping_edge       | "Oaa aoo o.." | "aa. ... ..."
+}
+
+// In these cases the colors on both sides match. If both gave way, the steps would stay as large as
+// they were, so only the lower palette number does.
+table rank_for(shape: Shape, scale: Scale) -> Rank {
+  :lines_side_by_side | _       => :higher
+  :diagonal_edge      | :double => :higher
+  _                   | _       => :any_number
+}
+
+pub fn rules(scale: Scale) -> List<Rule> {
+  Shape.all.map(shape => {
+    paint = if scale is :double { "a. .." } else { shape.tripled }
+    Rule { name: shape.name, pattern: shape.pattern, paint, rank: rank_for(shape, scale) }
+  })
+}

@@ -1,0 +1,48 @@
+import enlarger { RuleSet, Scale }
+import random
+import ./model
+import ./samples { cut, drawn_by, noise, picture }
+
+test "diagonal edges and lines move one pixel in each row" {
+  scale = each(Scale.all)
+  bands = picture(
+    each(
+      "11111111112222222222",
+      "22222222221111111111",
+      ".........1..........",
+      "22222222213333333333",
+      ".........12.........",
+      ".........212........",
+    )
+  )
+  large = RuleSet.default(scale).enlarge(drawn_by(10, 10, (x, y) => bands.pixels[x + y]))
+  expect cut(large, 4, 3, 12, 12) == cut(large, 3, 4, 12, 12)
+}
+
+test "gentle slopes move two pixels in each row" {
+  scale = each(Scale.all)
+  bands = picture(each("111111222222222", "222222111111111", ".....1.........", "222221333333333"))
+  large = RuleSet.default(scale).enlarge(drawn_by(12, 10, (x, y) => bands.pixels[x / 2 + y]))
+  expect cut(large, 5, 3, 14, 14) == cut(large, 3, 4, 14, 14)
+}
+
+test "boxes, the ends of lines and checkerboards stay sharp" {
+  scale = each(Scale.all)
+  sprite = picture(
+    each(
+      ".... .11. .11. ....",
+      "..... .111. .121. .111. .....",
+      "..... .111. .....",
+      "12 21",
+      "1122 1122 2211 2211",
+    )
+  )
+  expect RuleSet.default(scale).enlarge(sprite, :both) == RuleSet.new(scale, []).enlarge(sprite)
+}
+
+test "the default rules give the plain enlarger's picture" (seed: u32, scale: Scale) {
+  var rng = random.new(seed)
+  sprite = noise(edit rng, 19, 15)
+  expected = model.enlarge(enlarger.default_rules(scale), scale.factor, sprite)
+  expect RuleSet.default(scale).enlarge(sprite) == expected
+}
