@@ -2,6 +2,7 @@
 
 pub module
 
+import ./src/atlas
 import ./src/axis { Axis }
 import ./src/conflicts { ExpandedRule }
 import ./src/defaults
@@ -15,6 +16,8 @@ pub type Image = image.Image
 pub type Length = image.Length
 pub type WrongSize = image.WrongSize
 pub type Wrap = axis.Wrap
+pub type Frame = atlas.Frame
+pub type FrameError = atlas.FrameError
 pub type Scale = grid.Scale
 pub type Orientation = grid.Orientation
 pub type Cell = grid.Cell
@@ -58,9 +61,7 @@ pub fn default_rules(scale: Scale) -> List<Rule> { defaults.rules(scale) }
 
 // Enlarges one sprite, or a tile that repeats in the directions that `wrap` names.
 pub fn RuleSet.enlarge(self, sprite: Image, wrap: Wrap = :no_wrap) -> Image {
-  across = Axis { length: sprite.width, wraps: wrap.across }
-  down = Axis { length: sprite.height, wraps: wrap.down }
-  sheet.enlarge(@program, @scale, sprite, across, down)
+  sheet.enlarge_one(@program, @scale, sprite, wrap)
 }
 
 pub data UnevenSheet { width: Int, height: Int, sprite_width: Int, sprite_height: Int }
@@ -88,6 +89,12 @@ pub fn RuleSet.enlarge_sheet(
   across = Axis { length: sprite_width, wraps: wrap.across }
   down = Axis { length: sprite_height, wraps: wrap.down }
   sheet.enlarge(@program, @scale, sprites, across, down)
+}
+
+// Enlarges a sheet with gaps, or with sprites of several sizes. Each frame comes out as it would
+// alone, and the pixels that are in no frame become plain blocks.
+pub fn RuleSet.enlarge_atlas(self, sprites: Image, frames: [Frame]) -> Image fails FrameError {
+  atlas.enlarge(@program, @scale, sprites, frames)
 }
 
 fn divides(part: Int, whole: Int) -> Bool { part >= 1 and whole % part == 0 }

@@ -33,3 +33,20 @@ pub fn Image.row(self, y: Int) -> [u8] {
 
   @pixels[y * @width..][..@width]
 }
+
+pub fn crop(source: Image, left: Size, top: Size, width: Length, height: Length) -> Image {
+  require left + width <= source.width, top + height <= source.height
+
+  var pixels = List<u8>()
+  pixels.reserve_exact(width * height)
+  for y in top..top + height { pixels.extend(source.row(y)[left..][..width]) }
+  Image { width, height, pixels }
+}
+
+pub fn paste(edit target: Image, piece: Image, left: Size, top: Size) {
+  require left + piece.width <= target.width, top + piece.height <= target.height
+
+  for y in 0..piece.height {
+    target.pixels[(top + y) * target.width + left..][..piece.width].copy_from(piece.row(y))
+  }
+}

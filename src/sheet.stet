@@ -1,6 +1,6 @@
 // Feeds an image to the kernel a strip at a time, and puts the enlarged rows in order.
 
-import ./axis { Axis }
+import ./axis { Axis, Wrap }
 import ./grid { Scale }
 import ./image { Image }
 import ./kernel
@@ -12,7 +12,14 @@ import ./strip { Strip }
 const strip_pixels = 4096
 const min_strip_rows = 8
 
-// The axes are those of each sprite on the sheet. A single sprite is a sheet of one.
+// A single sprite is a sheet of one.
+pub fn enlarge_one(rules: Program, scale: Scale, sprite: Image, wrap: Wrap) -> Image {
+  across = Axis { length: sprite.width, wraps: wrap.across }
+  down = Axis { length: sprite.height, wraps: wrap.down }
+  enlarge(rules, scale, sprite, across, down)
+}
+
+// The axes are those of each sprite on the sheet.
 pub fn enlarge(rules: Program, scale: Scale, source: Image, across: Axis, down: Axis) -> Image {
   require source.width % across.length == 0, source.height % down.length == 0
 
