@@ -23,9 +23,11 @@ pub simd fn run(rules: Program, scale: Scale, pixels: Strip, edit lines: [u8]) {
   place_step = if scale is :double { 2 } else { 1 }
 
   for at in 0..pixels.size by block_size {
-    for n, comparison in rules.comparisons {
-      answers = compare(comparison, pixels, at)
-      for word in 0..words { slots[2 * n][word] = answers[word] }
+    for n, comparison in rules.comparisons { compare(comparison, pixels, at, edit slots[2 * n]) }
+
+    // This is a separate pass because loading a vector just after storing its words would stall.
+    for n in 0..rules.comparisons.size {
+      answers = copy slots[2 * n]
       for word in 0..words { slots[2 * n + 1][word] = ~answers[word] }
     }
 
@@ -53,26 +55,23 @@ pub simd fn run(rules: Program, scale: Scale, pixels: Strip, edit lines: [u8]) {
   }
 }
 
-inline fn compare(comparison: Comparison, pixels: Strip, at: Size) -> Mask {
+inline fn compare(comparison: Comparison, pixels: Strip, at: Size, edit answers: Mask) {
   match comparison {
     :equal(first, second) => {
       (a, b) = (pixels.colors(first, at), pixels.colors(second, at))
-      mask_of(k => a[k] == b[k])
+      fill_mask(edit answers, k => a[k] == b[k])
     }
     :greater(first, second) => {
       (a, b) = (pixels.colors(first, at), pixels.colors(second, at))
-      mask_of(k => a[k] > b[k])
+      fill_mask(edit answers, k => a[k] > b[k])
     }
   }
 }
 
-inline fn mask_of(is_set: fn(Size) -> Bool) -> Mask {
-  var mask: Mask = [0; words]
+inline fn fill_mask(edit mask: Mask, is_set: fn(Size) -> Bool) {
   for word in 0..words {
     mask[word] = masks.bitmask_x64(k => is_set(word * word_size + k))
   }
-
-  mask
 }
 
 // The pixels that share their color with a real neighbor. Rules may paint only these.
@@ -85,7 +84,8 @@ inline fn not_lone(pixels: Strip, at: Size) -> Mask {
     if cell == center { continue }
     neighbors = pixels.colors(cell, at)
     sides = flags_by_cell[cell]
-    twins = mask_of(k => (neighbors[k] == own[k]) & ((flags[k] & sides) != sides))
+    var twins: Mask = [0; words]
+    fill_mask(edit twins, k => (neighbors[k] == own[k]) & ((flags[k] & sides) != sides))
     for word in 0..words { found[word] |= twins[word] }
   }
 

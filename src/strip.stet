@@ -10,7 +10,7 @@ import ./grid { Cell }
 import ./image { Image, Length }
 
 // The kernel works on this many pixels at a time. A strip is padded to a whole number of blocks.
-pub const block_size = 256
+pub const block_size = 512
 
 // A pixel stands in for its missing neighbor at a border that doesn't wrap. Its flags name the
 // sides on which it does so.

@@ -30,7 +30,8 @@ test "any rules give the plain enlarger's picture" (seed: u32, scale: Scale) {
 }
 
 test "the joins between blocks and between strips don't show" {
-  (width, height) = each((1, 1), (255, 1), (256, 2), (257, 17), (1, 4100), (3, 1400), (600, 9))
+  (width, height) =
+    each((1, 1), (255, 1), (256, 2), (257, 17), (511, 1), (513, 1), (1, 4100), (3, 1400), (600, 9))
   var rng = random.new(width)
   sprite = noise(edit rng, width, height)
   expect RuleSet.new(:double, [corner]).enlarge(sprite) == model.enlarge([corner], 2, sprite)
