@@ -19,6 +19,16 @@ pub type Step = Int where it == -1 or it == 1
 pub fn Axis.neighbor(self, at: Size, step: Step) -> Size {
   require at < @length
 
+  // The answer is in the same sprite, and is the pixel itself or one that touches it.
+  claim result < @length
+  claim if @wraps { result == (at + step).floor_mod(@length) } else { (result - at).abs() <= 1 }
+
   if 0 <= at + step < @length { return at + step }
   if @wraps { @length - 1 - at } else { at }
+}
+
+pub proof fn both_ends_behave_alike(axis: Axis, at: Size) {
+  require at < axis.length
+
+  claim axis.neighbor(axis.length - 1 - at, -1) == axis.length - 1 - axis.neighbor(at, 1)
 }

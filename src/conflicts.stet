@@ -2,7 +2,7 @@
 // doesn't search through neighborhoods, of which there are millions once ranks count.
 
 import arrays
-import ./grid { Cell, Neighborhood, Orientation, Scale, center }
+import ./grid { Cell, Neighborhood, Orientation, Scale, center, is_lone }
 import ./rule { Condition, Variant }
 
 pub data ExpandedRule { name: Text, variants: List<Variant> }
@@ -32,6 +32,12 @@ pub Conflict is Shown {
 
 // Returns one conflict for each pair of rules that has any. A rule can conflict with itself.
 pub fn find_all(rules: [ExpandedRule], scale: Scale) -> List<Conflict> {
+  claim if result.is_empty() {
+    every i in 0..rules.size {
+      every j in i..rules.size { rules_agree(rules[i], rules[j]) }
+    }
+  }
+
   var conflicts = List<Conflict>()
   for at, first in rules {
     for second in rules[at..] {
@@ -43,6 +49,8 @@ pub fn find_all(rules: [ExpandedRule], scale: Scale) -> List<Conflict> {
 }
 
 fn find_between(first: ExpandedRule, second: ExpandedRule, scale: Scale) -> Conflict? {
+  claim (result is none) == rules_agree(first, second)
+
   for one in first.variants {
     for other in second.variants {
       (place, example) = disagreement(one, other) else continue
@@ -61,6 +69,8 @@ fn find_between(first: ExpandedRule, second: ExpandedRule, scale: Scale) -> Conf
 
 // Returns a place that the variants paint differently, and a neighborhood in which they do.
 fn disagreement(one: Variant, other: Variant) -> (Cell, Neighborhood)? {
+  claim (result is none) == variants_agree(one, other)
+
   for stroke in one.strokes {
     for rival in other.strokes {
       if stroke.place != rival.place { continue }
@@ -75,6 +85,11 @@ fn disagreement(one: Variant, other: Variant) -> (Cell, Neighborhood)? {
 
 // Returns a neighborhood that meets the conditions, leaving out lone pixels, which no rule paints.
 pub fn paintable_example(conditions: [Condition]) -> Neighborhood? {
+  claim if result is some(found) { meets(found, conditions) and not is_lone(found) }
+  claim if result is none {
+    every colors: Neighborhood { is_lone(colors) or not meets(colors, conditions) }
+  }
+
   for twin in 0..9 {
     if twin == center { continue }
     var with_twin = copy conditions
@@ -88,24 +103,44 @@ pub fn paintable_example(conditions: [Condition]) -> Neighborhood? {
 // Gives cells one color only where they're forced to share it. If that coloring doesn't meet the
 // conditions, then none does.
 fn solve(conditions: [Condition]) -> Neighborhood? {
-  groups = forced_groups(conditions)
-
-  // Each group takes its color from the low, middle or high band of nine numbers.
-  var bands = [u8(9); 9]
-  for condition in conditions {
-    if condition is :lower(cell) { bands[groups[cell]] = 0 }
-    if condition is :higher(cell) { bands[groups[cell]] = 18 }
+  claim if result is some(found) { meets(found, conditions) }
+  claim if result is none {
+    every other: Neighborhood { not meets(other, conditions) }
   }
 
-  var colors: Neighborhood = [0; 9]
-  for cell in 0..9 { colors[cell] = bands[groups[cell]] + u8(groups[cell]) }
+  groups = forced_groups(conditions)
+  colors = arrays.map(groups, group => band(group, groups, conditions) + u8(group))
+  prove every other: Neighborhood {
+    if meets(other, conditions) { meets(colors, conditions) }
+  } by {
+    if meets(other, conditions) { coloring_is_general(conditions, groups, colors, other) }
+  }
+
   if conditions.all(condition => condition.holds(colors)) { colors } else { none }
+}
+
+// A group takes its color from the low, middle or high band of nine numbers. This is where it
+// starts.
+fn band(group: Cell, groups: [Cell; 9], conditions: [Condition]) -> u8 {
+  if conditions.any(each => each is :higher(cell) and groups[cell] == group) { return 18 }
+  if conditions.any(each => each is :lower(cell) and groups[cell] == group) { return 0 }
+  9
 }
 
 // Labels the cells, so that two have one label just when a chain of `same` conditions joins them.
 fn forced_groups(conditions: [Condition]) -> [Cell; 9] {
+  claim joins_all(result, conditions)
+  claim every colors: Neighborhood {
+    if meets(colors, conditions) { respects(colors, result) }
+  }
+
   var groups: [Cell; 9] = [0, 1, 2, 3, 4, 5, 6, 7, 8]
-  for condition in conditions {
+  for at, condition in conditions {
+    invariant joins_all(groups, conditions[..at])
+    invariant every colors: Neighborhood {
+      if meets(colors, conditions) { respects(colors, groups) }
+    }
+
     if condition is :same(a, b) { groups = relabeled(groups, groups[a], groups[b]) }
   }
 
@@ -120,4 +155,69 @@ fn relabeled(groups: [Cell; 9], before: Cell, after: Cell) -> [Cell; 9] {
 fn renumbered(colors: Neighborhood) -> Neighborhood {
   used = Set.of(colors)
   arrays.map(colors, color => u8(used.count(other => other < color)))
+}
+
+// The claims above are written in these terms.
+
+spec fn rules_agree(first: ExpandedRule, second: ExpandedRule) -> Bool {
+  every one in first.variants {
+    every other in second.variants { variants_agree(one, other) }
+  }
+}
+
+// Wherever both variants match, they give the same color to each place that they both paint.
+spec fn variants_agree(one: Variant, other: Variant) -> Bool {
+  every stroke in one.strokes {
+    every rival in other.strokes {
+      stroke.place != rival.place or always_alike(one, other, stroke.source, rival.source)
+    }
+  }
+}
+
+spec fn always_alike(one: Variant, other: Variant, a: Cell, b: Cell) -> Bool {
+  every colors: Neighborhood {
+    if meets(colors, one.conditions) and meets(colors, other.conditions) and not is_lone(colors) {
+      colors[a] == colors[b]
+    }
+  }
+}
+
+spec fn meets(colors: Neighborhood, conditions: [Condition]) -> Bool {
+  every condition in conditions { condition.holds(colors) }
+}
+
+spec fn joins_all(groups: [Cell; 9], conditions: [Condition]) -> Bool {
+  every condition in conditions {
+    if condition is :same(a, b) { groups[a] == groups[b] }
+  }
+}
+
+spec fn respects(colors: Neighborhood, groups: [Cell; 9]) -> Bool {
+  every a in 0..9 {
+    every b in 0..9 {
+      if groups[a] == groups[b] { colors[a] == colors[b] }
+    }
+  }
+}
+
+// If any `other` coloring meets the conditions, then so does the one that `solve` tries.
+proof fn coloring_is_general(
+  conditions: [Condition],
+  groups: [Cell; 9],
+  colors: Neighborhood,
+  other: Neighborhood,
+) {
+  require joins_all(groups, conditions), meets(other, conditions), respects(other, groups)
+  require every cell in 0..9 {
+    colors[cell] == band(groups[cell], groups, conditions) + groups[cell]
+  }
+
+  claim meets(colors, conditions)
+
+  prove every cell in 0..9 {
+    if band(groups[cell], groups, conditions) == 18 { other[cell] > other[center] }
+  }
+
+  prove band(groups[center], groups, conditions) == 9
+  prove every condition in conditions { condition.holds(colors) } by { cases condition }
 }
