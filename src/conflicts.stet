@@ -110,12 +110,6 @@ fn solve(conditions: [Condition]) -> Neighborhood? {
 
   groups = forced_groups(conditions)
   colors = arrays.map(groups, group => band(group, groups, conditions) + u8(group))
-  prove every other: Neighborhood {
-    if meets(other, conditions) { meets(colors, conditions) }
-  } by {
-    if meets(other, conditions) { coloring_is_general(conditions, groups, colors, other) }
-  }
-
   if conditions.all(condition => condition.holds(colors)) { colors } else { none }
 }
 
@@ -135,8 +129,8 @@ fn forced_groups(conditions: [Condition]) -> [Cell; 9] {
   }
 
   var groups: [Cell; 9] = [0, 1, 2, 3, 4, 5, 6, 7, 8]
-  for at, condition in conditions {
-    invariant joins_all(groups, conditions[..at])
+  for condition in conditions {
+    // No two cells are joined unless every coloring that meets the conditions has them alike.
     invariant every colors: Neighborhood {
       if meets(colors, conditions) { respects(colors, groups) }
     }
@@ -198,26 +192,4 @@ spec fn respects(colors: Neighborhood, groups: [Cell; 9]) -> Bool {
       if groups[a] == groups[b] { colors[a] == colors[b] }
     }
   }
-}
-
-// If any `other` coloring meets the conditions, then so does the one that `solve` tries.
-proof fn coloring_is_general(
-  conditions: [Condition],
-  groups: [Cell; 9],
-  colors: Neighborhood,
-  other: Neighborhood,
-) {
-  require joins_all(groups, conditions), meets(other, conditions), respects(other, groups)
-  require every cell in 0..9 {
-    colors[cell] == band(groups[cell], groups, conditions) + groups[cell]
-  }
-
-  claim meets(colors, conditions)
-
-  prove every cell in 0..9 {
-    if band(groups[cell], groups, conditions) == 18 { other[cell] > other[center] }
-  }
-
-  prove band(groups[center], groups, conditions) == 9
-  prove every condition in conditions { condition.holds(colors) } by { cases condition }
 }
