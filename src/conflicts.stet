@@ -73,7 +73,7 @@ fn disagreement(one: Variant, other: Variant) -> (Cell, Neighborhood)? {
 
   for stroke in one.strokes {
     for rival in other.strokes {
-      if stroke.place != rival.place { continue }
+      if stroke.place != rival.place or stroke.source == rival.source { continue }
       var conditions = one.conditions + other.conditions
       conditions.push(:different(stroke.source, rival.source))
       if paintable_example(conditions) is some(example) { return (stroke.place, example) }
@@ -89,6 +89,9 @@ pub fn paintable_example(conditions: [Condition]) -> Neighborhood? {
   claim if result is none {
     every colors: Neighborhood { is_lone(colors) or not meets(colors, conditions) }
   }
+
+  // Most pairs of rules can't match together at all, which takes one try to find and not eight.
+  if solve(conditions) is none { return none }
 
   for twin in 0..9 {
     if twin == center { continue }
