@@ -1,8 +1,7 @@
 // Finds the rules that can paint one place in two colors. It solves their conditions together, and
 // doesn't search through neighborhoods, of which there are millions once ranks count.
 
-import arrays
-import ./grid { Cell, Neighborhood, Orientation, Scale, center, is_lone }
+import ./grid { Cell, Neighborhood, Orientation, Scale, center, is_lone, map_cells }
 import ./rule { Condition, Variant }
 
 pub data ExpandedRule { name: Text, variants: List<Variant> }
@@ -112,7 +111,14 @@ fn solve(conditions: [Condition]) -> Neighborhood? {
   }
 
   groups = forced_groups(conditions)
-  colors = arrays.map(groups, group => band(group, groups, conditions) + u8(group))
+  colors = map_cells(groups, group => band(group, groups, conditions) + u8(group))
+
+  // If any coloring meets the conditions, the center's group is neither higher nor lower than
+  // itself.
+  prove every other: Neighborhood {
+    if meets(other, conditions) { band(groups[center], groups, conditions) == 9 }
+  }
+
   if conditions.all(condition => condition.holds(colors)) { colors } else { none }
 }
 
@@ -145,13 +151,13 @@ fn forced_groups(conditions: [Condition]) -> [Cell; 9] {
 }
 
 fn relabeled(groups: [Cell; 9], before: Cell, after: Cell) -> [Cell; 9] {
-  arrays.map(groups, group => if group == before { after } else { group })
+  map_cells(groups, group => if group == before { after } else { group })
 }
 
 // Numbers the colors from 0 and keeps their order, so that each prints as one digit.
 fn renumbered(colors: Neighborhood) -> Neighborhood {
   used = Set.of(colors)
-  arrays.map(colors, color => u8(used.count(other => other < color)))
+  map_cells(colors, color => u8(used.count(other => other < color)))
 }
 
 // The claims above are written in these terms.

@@ -1,4 +1,3 @@
-import arrays
 import ./rule { Rank, Rule }
 
 fn corner(name: Str, pattern: Str, rank: Rank = :any_number) -> Rule {
@@ -52,7 +51,7 @@ test "rules that disagree only about a lone pixel don't conflict" {
 }
 
 test "conditions that some colors meet are solved" (drawn: [u8; 9], candidates: List<Condition>) {
-  colors = arrays.map(drawn, color => color % 4)
+  colors = map_cells(drawn, color => color % 4)
   conditions = candidates.filter(condition => condition.holds(colors))
   example = renumbered(try solve(conditions))
   expect conditions.all(condition => condition.holds(example))

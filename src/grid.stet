@@ -10,6 +10,14 @@ pub const center: Cell = 4
 // The colors of a pixel and of the eight around it, by cell.
 pub type Neighborhood = [u8; 9]
 
+pub fn map_cells<T, R: Copy>(cells: [T; 9], change: pure fn(T) -> R) -> [R; 9] {
+  claim every cell in 0..9 { identical(result[cell], change(cells[cell])) }
+
+  var changed = [change(cells[0]); 9]
+  for cell in 1..9 { changed[cell] = change(cells[cell]) }
+  changed
+}
+
 pub fn is_lone(colors: Neighborhood) -> Bool {
   every cell in 0..9 { cell == center or colors[cell] != colors[center] }
 }
