@@ -41,27 +41,26 @@ pub RuleError is Shown {
 }
 
 // Rules that have been expanded and found to agree. Make one, and use it for many images.
-pub type RuleSet { pub readonly scale: Scale, program: Program }
+pub type RuleSet { pub readonly scale: Scale, rules: sheet.Rules }
 
 // The order of the rules never changes a picture. With no rules, each pixel becomes a plain block.
 pub fn RuleSet.new(scale: Scale, rules: [Rule]) -> RuleSet fails RuleError {
   expanded = rules.map(drawn => expand(drawn, scale)) catch invalid { fail :invalid(invalid) }
   found = conflicts.find_all(expanded, scale)
   if not found.is_empty() { fail :conflicts(found) }
-  RuleSet { scale, program: Program.new(expanded.flat_map(each => each.variants)) }
+  if defaults.are_exactly(rules, scale) { return RuleSet.default(scale) }
+  RuleSet { scale, rules: :custom(Program.new(expanded.flat_map(each => each.variants))) }
 }
 
 // Smooths diagonal lines, diagonal edges and gentle slopes, and leaves square corners sharp.
-pub fn RuleSet.default(scale: Scale) -> RuleSet {
-  RuleSet.new(scale, default_rules(scale)) catch _ { panic("the default rules are valid") }
-}
+pub fn RuleSet.default(scale: Scale) -> RuleSet { RuleSet { scale, rules: :defaults } }
 
 // The rules of `RuleSet.default`, for you to add to or choose from.
 pub fn default_rules(scale: Scale) -> List<Rule> { defaults.rules(scale) }
 
 // Enlarges one sprite, or a tile that repeats in the directions that `wrap` names.
 pub fn RuleSet.enlarge(self, sprite: Image, wrap: Wrap = :no_wrap) -> Image {
-  sheet.enlarge_one(@program, @scale, sprite, wrap)
+  sheet.enlarge_one(@rules, @scale, sprite, wrap)
 }
 
 pub data UnevenSheet { width: Int, height: Int, sprite_width: Int, sprite_height: Int }
@@ -88,13 +87,13 @@ pub fn RuleSet.enlarge_sheet(
 
   across = Axis { length: sprite_width, wraps: wrap.across }
   down = Axis { length: sprite_height, wraps: wrap.down }
-  sheet.enlarge(@program, @scale, sprites, across, down)
+  sheet.enlarge(@rules, @scale, sprites, across, down)
 }
 
 // Enlarges a sheet with gaps, or with sprites of several sizes. Each frame comes out as it would
 // alone, and the pixels that are in no frame become plain blocks.
 pub fn RuleSet.enlarge_atlas(self, sprites: Image, frames: [Frame]) -> Image fails FrameError {
-  atlas.enlarge(@program, @scale, sprites, frames)
+  atlas.enlarge(@rules, @scale, sprites, frames)
 }
 
 fn divides(part: Int, whole: Int) -> Bool { part >= 1 and whole % part == 0 }

@@ -4,7 +4,7 @@ import ./axis { Wrap }
 import ./grid { Scale }
 import ./image { Image }
 import ./program { Program }
-import ./sheet
+import ./sheet { Rules }
 
 // Where one sprite is in an atlas. x and y are those of its top left pixel.
 pub data Frame { x: Int, y: Int, width: Int, height: Int, wrap: Wrap = :no_wrap }
@@ -25,10 +25,10 @@ fn describe(frame: Frame) -> Text {
   "the frame of {frame.width} by {frame.height} at ({frame.x}, {frame.y})"
 }
 
-pub fn enlarge(rules: Program, scale: Scale, source: Image, frames: [Frame]) -> Image
+pub fn enlarge(rules: Rules, scale: Scale, source: Image, frames: [Frame]) -> Image
     fails FrameError {
   sprites = distinct_frames(source, frames)
-  var large = sheet.enlarge_one(Program.new([]), scale, source, :no_wrap)
+  var large = sheet.enlarge_one(:custom(Program.new([])), scale, source, :no_wrap)
   for frame in sprites {
     sprite = image.crop(source, frame.x, frame.y, frame.width, frame.height)
     enlarged = sheet.enlarge_one(rules, scale, sprite, frame.wrap)

@@ -33,3 +33,9 @@ pub fn rules(scale: Scale) -> List<Rule> {
     Rule { name: shape.name, pattern: shape.pattern, paint, rank: rank_for(shape, scale) }
   })
 }
+
+// Whether these are the default rules and no others, in any order.
+pub fn are_exactly(given: [Rule], scale: Scale) -> Bool {
+  own = rules(scale)
+  given.all(each => own.has(each)) and own.all(each => given.has(each))
+}

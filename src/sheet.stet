@@ -1,11 +1,15 @@
-// Feeds an image to the kernel a strip at a time, and puts the enlarged rows in order.
+// Enlarges a sheet of sprites, with the kernel that suits its rules.
 
 import ./axis { Axis, Wrap }
 import ./grid { Scale }
 import ./image { Image }
 import ./kernel
 import ./program { Program }
+import ./smooth/smooth
 import ./strip { Strip }
+
+// The default rules have a kernel of their own. Any others are a program for the general one.
+pub type Rules = defaults | custom(Program)
 
 // Strips of about this many pixels stay in the cache. A wide image still gets several rows in each,
 // since the two extra rows of every strip are overhead.
@@ -13,16 +17,28 @@ const strip_pixels = 4096
 const min_strip_rows = 8
 
 // A single sprite is a sheet of one.
-pub fn enlarge_one(rules: Program, scale: Scale, sprite: Image, wrap: Wrap) -> Image {
+pub fn enlarge_one(rules: Rules, scale: Scale, sprite: Image, wrap: Wrap) -> Image {
   across = Axis { length: sprite.width, wraps: wrap.across }
   down = Axis { length: sprite.height, wraps: wrap.down }
   enlarge(rules, scale, sprite, across, down)
 }
 
 // The axes are those of each sprite on the sheet.
-pub fn enlarge(rules: Program, scale: Scale, source: Image, across: Axis, down: Axis) -> Image {
+pub fn enlarge(rules: Rules, scale: Scale, source: Image, across: Axis, down: Axis) -> Image {
   require source.width % across.length == 0, source.height % down.length == 0
 
+  pixels = match rules {
+    :defaults => smooth.enlarge(scale, source, across, down)
+    :custom(custom) => run_program(custom, scale, source, across, down)
+  }
+
+  Image.new(scale.factor * source.width, scale.factor * source.height, pixels) catch _ {
+    panic("every row was enlarged")
+  }
+}
+
+// Feeds an image to the general kernel a strip at a time, and puts the enlarged rows in order.
+fn run_program(rules: Program, scale: Scale, source: Image, across: Axis, down: Axis) -> List<u8> {
   factor = scale.factor
   width = factor * source.width
   height = factor * source.height
@@ -46,5 +62,5 @@ pub fn enlarge(rules: Program, scale: Scale, source: Image, across: Axis, down: 
     }
   }
 
-  Image.new(width, height, pixels) catch _ { panic("every row was enlarged") }
+  pixels
 }

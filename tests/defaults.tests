@@ -1,4 +1,4 @@
-import enlarger { RuleSet, Scale }
+import enlarger { Rule, RuleSet, Scale }
 import random
 import ./model
 import ./samples { cut, drawn_by, noise, picture }
@@ -45,4 +45,18 @@ test "the default rules give the plain enlarger's picture" (seed: u32, scale: Sc
   sprite = noise(edit rng, 19, 15)
   expected = model.enlarge(enlarger.default_rules(scale), scale.factor, sprite)
   expect RuleSet.default(scale).enlarge(sprite) == expected
+}
+
+test "a rule that's left out of the defaults, or added to them, makes its difference" {
+  var rules = enlarger.default_rules(:double), rng = random.new(1)
+  if each(true, false) {
+    rules.pop()
+  } else {
+    rules.push(Rule { name: "corner", pattern: ".a. aoA .A.", paint: "a. .." })
+  }
+
+  sprite = noise(edit rng, 19, 15)
+  large = RuleSet.new(:double, rules).enlarge(sprite)
+  expect large == model.enlarge(rules, 2, sprite)
+  expect large != RuleSet.default(:double).enlarge(sprite)
 }

@@ -5,7 +5,7 @@ import random
 import ./model
 import ./samples { cut, drawn_by, random_rule }
 
-fn all_neighborhoods() -> List<List<u8>> {
+pub fn all_neighborhoods() -> List<List<u8>> {
   var found: List<List<u8>> = [[0]]
   for _ in 1..9 {
     found =

@@ -57,7 +57,7 @@ fn sheet(edit rng: Rng, side: Int, sprite: Int, wrap: Wrap) -> Asset {
 fn packed(edit rng: Rng, side: Int) -> List<Frame> {
   var frames = List<Frame>(), y = 1
   while y + 8 < side {
-    shelf = min(10 + rng.below(1 + rng.below(55)), side - y)
+    shelf = min(10 + rng.below(13 + rng.below(43)), side - y)
     var x = 1
     while x + 8 < side {
       width = min(8 + rng.below(9 + rng.below(49)), side - x)

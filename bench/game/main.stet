@@ -1,11 +1,12 @@
 // Times the default rules on a game's whole art. Each picture is dropped before the next is made,
 // as it would be once it was uploaded or saved. The checksum is for comparing two builds.
+// To time only some kinds of art, name them as arguments.
 
 import enlarger { Image, RuleSet, Scale }
 import random
 import ./art { Asset, Kind }
 
-const rounds = 20
+const rounds = 30
 
 fn enlarge(rules: RuleSet, asset: Asset) -> Image {
   match asset {
@@ -21,10 +22,11 @@ fn mix(edit checksum: u64, number: u64) {
 
 fn main() {
   var rng = random.new(1)
-  game = Kind.all.map(kind => List.filled_by(kind.count, n => art.draw(edit rng, kind, n)))
+  kinds = Kind.all.filter(kind => Env.args().is_empty() or Env.args().any(arg => arg == kind.name))
+  game = kinds.map(kind => List.filled_by(kind.count, n => art.draw(edit rng, kind, n)))
   rule_sets = Scale.all.map(scale => RuleSet.default(scale))
 
-  var checksum: u64 = 0, times = List.filled(game.size, [0s; 2])
+  var checksum: u64 = 0, best = List.filled(game.size, [1h; 2])
   began = Clock.monotonic()
   for _ in 0..rounds {
     for scale, rules in rule_sets {
@@ -35,17 +37,14 @@ fn main() {
           mix(edit checksum, large.pixels[large.pixels.size / 2])
         }
 
-        times[kind][scale] += Clock.monotonic() - start
+        best[kind][scale] = min(best[kind][scale], Clock.monotonic() - start)
       }
     }
   }
 
   Log.line("a round takes {(Clock.monotonic() - began).micros() / rounds} us")
-  for kind, [doubled, tripled] in times {
-    name = Kind.all[kind]
-    Log.line(
-      "{name}: {doubled.micros() / rounds} us doubled, {tripled.micros() / rounds} us tripled"
-    )
+  for kind, [doubled, tripled] in best {
+    Log.line("{kinds[kind]} at best: {doubled.micros()} us doubled, {tripled.micros()} us tripled")
   }
 
   for rules in rule_sets {

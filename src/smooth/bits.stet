@@ -1,0 +1,63 @@
+// Planes, which have a bit for each pixel in reading order. Bit n is bit n % 64 of word n / 64.
+
+import masks
+
+pub const word_size = 64
+pub const block_words = 8
+pub const block_size = block_words * word_size
+
+// The bits of a block of pixels, which fill one wide vector.
+pub type Mask = [u64; block_words]
+
+// Reads the block that starts `offset` bits from a word. The plane needs a word to spare after it.
+pub inline fn block_at(plane: [u64], word: Size, offset: Int) -> Mask {
+  words = plane[word + (offset >> 6)..][..block_words + 1]
+  shift = offset & 63
+  var mask: Mask = [0; block_words]
+  for k in 0..block_words {
+    mask[k] = if shift == 0 {
+      words[k]
+    } else {
+      (words[k] >> shift) | (words[k + 1] <<% (64 - shift))
+    }
+  }
+
+  mask
+}
+
+pub inline fn has(word: u64, bit: Int) -> Bool { ((word >> bit) & 1) != 0 }
+
+// Replaces each word that has bits from `start` up to `end` with `change(word, those bits)`.
+pub inline fn change_range(edit plane: [u64], start: Size, end: Size, change: fn(u64, u64) -> u64) {
+  require start < end
+
+  var chosen = ~u64(0) <<% (start & 63)
+  last = (end - 1) >> 6
+  for word in (start >> 6)..last {
+    plane[word] = change(plane[word], chosen)
+    chosen = ~u64(0)
+  }
+
+  plane[last] = change(plane[last], chosen & (~u64(0) >> (-end & 63)))
+}
+
+pub inline fn clear(edit plane: [u64], start: Size, end: Size) {
+  change_range(edit plane, start, end, (word, chosen) => word & ~chosen)
+}
+
+// Item n - 1 has the bits whose positions are multiples of n.
+const multiples: List<u64> =
+  List.filled_by(word_size, n => masks.bitmask_x64(k => k % (n + 1) == 0))
+
+// Clears each bit that's a multiple of `period` away from bit `cleared`, and sets the rest.
+pub inline fn set_all_but_every(edit plane: [u64], period: Size, cleared: Size) {
+  require period > 0
+
+  pattern = multiples[min(period, word_size) - 1]
+  drift = pattern.leading_zeros() + 1  // The pattern starts this much earlier in each word.
+  var next = cleared % period
+  for edit word in plane {
+    word = if next < word_size { ~(pattern <<% next) } else { ~u64(0) }
+    next += period * Int(next < drift) - drift
+  }
+}

@@ -1,0 +1,134 @@
+// Lays out the scratch space for a strip of rows, and takes a strip through the three passes:
+// comparing its pixels, matching the rules and painting.
+//
+// Rows lie end to end, so a vector runs on from one to the next, and stays full in a narrow image.
+
+import ../axis { Axis }
+import ../image { Image, Length }
+import ./bits { block_words, word_size }
+import ./corners
+import ./paint
+import ./quads
+
+pub type Plan {
+  width: Length,
+  max_rows: Length,
+  across: Axis,
+  down: Axis,
+  // The word of each plane at which a strip starts. Before it are the row above and a spare word.
+  lead: Size,
+  // The words in each plane.
+  stride: Size,
+  // Where a strip starts in its window, which is all the pixels that are read for it.
+  origin: Size,
+  pub readonly window_size: Size,
+  pub readonly planes_size: Size,
+  pub readonly painted_size: Size,
+}
+
+// `width` is that of a whole sheet, and the axes are those of each sprite on it.
+pub inline fn Plan.new(width: Length, max_rows: Length, across: Axis, down: Axis) -> Plan {
+  lead = words_for(width + 1) + 1
+  words = words_for((max_rows + 1) * width)
+  stride = lead + words + block_words + 1
+  margin = if across.wraps { across.length } else { 0 }
+  origin = margin + (lead - 1) * word_size
+  Plan {
+    width,
+    max_rows,
+    across,
+    down,
+    lead,
+    stride,
+    origin,
+    window_size: (words + words_for(origin + width + margin + paint.read_size)) * word_size,
+    planes_size: quads.plane_count(across.wraps) * stride,
+    painted_size: max_rows * width + word_size,
+  }
+}
+
+inline fn words_for(pixels: Size) -> Size { (pixels + word_size - 1) / word_size }
+
+// `count` rows, from row `first` of the sprites whose top row is at `sprite_top` on the sheet.
+pub data Strip { sprite_top: Size, first: Size, count: Length }
+
+// The longest strip that starts at row `y` of the sheet, and ends before row `bottom`.
+pub inline fn Plan.strip_at(self, y: Size, bottom: Size) -> Strip {
+  first = y % @down.length
+  count = min(@max_rows, min(@down.length - first, bottom - y))
+  Strip { sprite_top: y - first, first, count }
+}
+
+// Writes a strip's enlarged rows to the start of `large`. The scratch space needs at least the
+// plan's sizes, and it doesn't matter what's in it.
+pub inline fn Plan.enlarge<factor>(
+  self,
+  source: Image,
+  strip: Strip,
+  edit spare_window: [u8],
+  edit planes: [u64],
+  edit painted: [u8],
+  edit large: [u8],
+) {
+  (start, size) = ((strip.sprite_top + strip.first) * @width, strip.count * @width)
+  is_in_place = not @down.wraps and @origin <= start <= source.pixels.size - @window_size + @origin
+  if not is_in_place { @copy_window(source, strip, edit spare_window) }
+  window = if is_in_place { source.pixels[start - @origin..] } else { spare_window[..] }
+
+  @compare(window, strip, edit planes)
+  upcoming = source.pixels[start + size..]
+  if @across.wraps {
+    corners.find<factor, 1>(planes, @stride, @width, @lead, words_for(size), edit painted, upcoming)
+  } else {
+    corners.find<factor, 0>(planes, @stride, @width, @lead, words_for(size), edit painted, upcoming)
+  }
+
+  paint.rows<factor>(window[@origin - @width..], painted, @width, strip.count, edit large)
+}
+
+inline fn Plan.has_row_above(self, strip: Strip) -> Bool { @down.wraps or strip.first > 0 }
+
+inline fn Plan.has_row_below(self, strip: Strip) -> Bool {
+  @down.wraps or strip.first + strip.count < @down.length
+}
+
+inline fn Plan.copy_window(self, source: Image, strip: Strip, edit window: [u8]) {
+  (start, size) = ((strip.sprite_top + strip.first) * @width, strip.count * @width)
+  window[@origin..][..size].copy_from(source.pixels[start..][..size])
+  if @has_row_above(strip) {
+    above = @down.neighbor(strip.first, -1)
+    window[@origin - @width..@origin].copy_from(source.row(strip.sprite_top + above))
+  }
+
+  if @has_row_below(strip) {
+    below = @down.neighbor(strip.first + strip.count - 1, 1)
+    window[@origin + size..][..@width].copy_from(source.row(strip.sprite_top + below))
+  }
+}
+
+// Fills in the planes for a strip, and for the rows above and below it if its sprites have those.
+inline fn Plan.compare(self, window: [u8], strip: Strip, edit planes: [u64]) {
+  size = strip.count * @width
+  first = if @has_row_above(strip) { 1 } else { @lead }
+  end = @lead + words_for(if @has_row_below(strip) { size + @width } else { size })
+  pixels = window[(first - 1) * word_size..]
+
+  before_strip = (@lead - first + 1) * word_size - 1
+  bits.set_all_but_every(edit planes[first - 1..end], @across.length, before_strip)
+  if @across.wraps {
+    quads.compare_wrapping(
+      pixels,
+      @width,
+      @across.length,
+      edit planes[first - 1..],
+      @stride,
+      end - first,
+    )
+    planes[first..end].fill(~u64(0))
+  } else {
+    quads.compare(pixels, @width, edit planes[first..], @stride, end - first)
+  }
+
+  if not @has_row_above(strip) { bits.clear(edit planes, 0, @lead * word_size) }
+  if not @has_row_below(strip) { bits.clear(edit planes[@lead..], size - @width, size) }
+}

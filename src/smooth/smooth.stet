@@ -1,0 +1,87 @@
+// Enlarges an image by the default rules, which have a kernel of their own in this folder.
+
+import ../axis { Axis }
+import ../grid { Scale }
+import ../image { Image, Length }
+import ./paint
+import ./plan { Plan, Strip }
+
+// Strips of about this many pixels stay in the cache. A wide image still gets several rows in each,
+// since the two extra rows of every strip are overhead.
+const strip_pixels = 4096
+const min_strip_rows = 8
+
+// The scratch space for a sprite of up to 32 by 32 is on the stack. It has to be zeroed for every
+// sprite, so more would slow the smallest ones.
+const stack_bytes = 1216
+const stack_words = 168
+
+// The axes are those of each sprite on the sheet.
+pub fn enlarge(scale: Scale, source: Image, across: Axis, down: Axis) -> List<u8> {
+  match scale {
+    :double => enlarge_by<2>(source, across, down)
+    :triple => enlarge_by<3>(source, across, down)
+  }
+}
+
+inline fn enlarge_by<factor>(source: Image, across: Axis, down: Axis) -> List<u8> {
+  // These arrive while the picture is being allocated.
+  for at in 0..512 by 64 { source.pixels.prefetch(at) }
+
+  row_size = factor * factor * source.width
+  size = row_size * source.height
+  spare = max(paint.vector_size - factor * source.width, 0)
+  var large = List<u8>()
+  large.reserve_exact(size + spare)
+
+  whole = Plan.new(source.width, source.height, across, down)
+  if down.length == source.height
+      and whole.window_size <= stack_bytes
+      and whole.planes_size <= stack_words {
+    large.grow_to(size + spare, 0)
+    enlarge_on_stack<factor>(whole, source, edit large)
+  } else {
+    var scratch = Scratch.new(source.width, across, down), y = 0
+    while y < source.height {
+      // Growing by a strip at a time leaves the zeros in the cache for painting.
+      strip = scratch.plan.strip_at(y, source.height)
+      large.grow_to((y + strip.count) * row_size + spare, 0)
+      scratch.enlarge<factor>(source, strip, edit large[y * row_size..])
+      y += strip.count
+    }
+  }
+
+  large.truncate(size)
+  large
+}
+
+simd fn enlarge_on_stack<factor>(whole: Plan, source: Image, edit large: [u8]) {
+  var window = [u8(0); stack_bytes], planes = [u64(0); stack_words], painted = [u8(0); stack_bytes]
+  strip = Strip { sprite_top: 0, first: 0, count: source.height }
+  whole.enlarge<factor>(source, strip, edit window, edit planes, edit painted, edit large)
+}
+
+// `bytes` holds the window, and then the painted places.
+type Scratch { plan: Plan, bytes: List<u8>, planes: List<u64> }
+
+fn Scratch.new(width: Length, across: Axis, down: Axis) -> Scratch {
+  max_rows = min(max(strip_pixels / width, min_strip_rows), down.length)
+  strips = Plan.new(width, max_rows, across, down)
+  Scratch {
+    plan: strips,
+    bytes: List.filled(strips.window_size + strips.painted_size, u8(0)),
+    planes: List.filled(strips.planes_size, u64(0)),
+  }
+}
+
+simd fn Scratch.enlarge<factor>(edit self, source: Image, strip: Strip, edit large: [u8]) {
+  split = @plan.window_size
+  @plan.enlarge<factor>(
+    source,
+    strip,
+    edit @bytes[..split],
+    edit @planes,
+    edit @bytes[split..],
+    edit large,
+  )
+}
