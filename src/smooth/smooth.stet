@@ -1,5 +1,6 @@
 // Enlarges an image by the default rules, which have a kernel of their own in this folder.
 
+import parallel
 import ../axis { Axis }
 import ../grid { Scale }
 import ../image { Image, Length }
@@ -16,6 +17,16 @@ const min_strip_rows = 8
 const stack_bytes = 1216
 const stack_words = 168
 
+// A picture of this many bytes is shared among the cores. A smaller one is quicker to make in one
+// core's cache.
+const min_shared_size = 3 << 19
+const small_band = 1 << 18
+
+// After its first 2 MB, the system zeroes a very large picture a huge page at a time, on the core
+// that first touches it. A band that starts just inside a page is painted while it's in that cache.
+const huge_page = 1 << 21
+const min_huge_size = 4 * huge_page
+
 // The axes are those of each sprite on the sheet.
 pub fn enlarge(scale: Scale, source: Image, across: Axis, down: Axis) -> List<u8> {
   match scale {
@@ -31,6 +42,10 @@ inline fn enlarge_by<factor>(source: Image, across: Axis, down: Axis) -> List<u8
   row_size = factor * factor * source.width
   size = row_size * source.height
   spare = max(paint.vector_size - factor * source.width, 0)
+  if size >= min_shared_size and spare == 0 {
+    return enlarge_in_bands<factor>(source, across, down)
+  }
+
   var large = List<u8>()
   large.reserve_exact(size + spare)
 
@@ -41,7 +56,7 @@ inline fn enlarge_by<factor>(source: Image, across: Axis, down: Axis) -> List<u8
     large.grow_to(size + spare, 0)
     enlarge_on_stack<factor>(whole, source, edit large)
   } else {
-    var scratch = Scratch.new(source.width, across, down), y = 0
+    var scratch = Scratch.new(source.width, source.height, across, down), y = 0
     while y < source.height {
       // Growing by a strip at a time leaves the zeros in the cache for painting.
       strip = scratch.plan.strip_at(y, source.height)
@@ -61,11 +76,40 @@ simd fn enlarge_on_stack<factor>(whole: Plan, source: Image, edit large: [u8]) {
   whole.enlarge<factor>(source, strip, edit window, edit planes, edit painted, edit large)
 }
 
+fn enlarge_in_bands<factor>(source: Image, across: Axis, down: Axis) -> List<u8> {
+  row_size = factor * factor * source.width
+  var large = List.filled(row_size * source.height, u8(0))
+  bounds = band_bounds(large.size, row_size)
+  parallel.parts(edit large, bounds, (n, edit band) => {
+    (top, bottom) = (bounds[n] / row_size, bounds[n + 1] / row_size)
+    var scratch = Scratch.new(source.width, bottom - top, across, down), y = top
+    while y < bottom {
+      strip = scratch.plan.strip_at(y, bottom)
+      scratch.enlarge<factor>(source, strip, edit band[(y - top) * row_size..])
+      y += strip.count
+    }
+  })
+
+  large
+}
+
+// Divides a picture's bytes into bands of whole rows.
+fn band_bounds(size: Size, row_size: Length) -> List<Int> {
+  var bounds: List<Int> = [0], at = 0
+  while at < size {
+    at += if size >= min_huge_size and at >= huge_page { huge_page } else { small_band }
+    bounds.push(min(at.round_up(row_size), size))
+  }
+
+  bounds.dedup()
+  bounds
+}
+
 // `bytes` holds the window, and then the painted places.
 type Scratch { plan: Plan, bytes: List<u8>, planes: List<u64> }
 
-fn Scratch.new(width: Length, across: Axis, down: Axis) -> Scratch {
-  max_rows = min(max(strip_pixels / width, min_strip_rows), down.length)
+fn Scratch.new(width: Length, rows: Length, across: Axis, down: Axis) -> Scratch {
+  max_rows = min(max(strip_pixels / width, min_strip_rows), min(down.length, rows))
   strips = Plan.new(width, max_rows, across, down)
   Scratch {
     plan: strips,
