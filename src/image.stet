@@ -34,6 +34,10 @@ pub fn Image.row(self, y: Int) -> [u8] {
   @pixels[y * @width..][..@width]
 }
 
+pub fn enlarged(source: Image, factor: Length, take pixels: List<u8>) -> Image {
+  Image { width: factor * source.width, height: factor * source.height, pixels }
+}
+
 pub fn crop(source: Image, left: Size, top: Size, width: Length, height: Length) -> Image {
   require left + width <= source.width, top + height <= source.height
 

@@ -5,6 +5,7 @@ import ./grid { Scale }
 import ./image { Image }
 import ./kernel
 import ./program { Program }
+import ./smooth/plan { Layout }
 import ./smooth/smooth
 import ./strip { Strip }
 
@@ -28,13 +29,11 @@ pub fn enlarge(rules: Rules, scale: Scale, source: Image, across: Axis, down: Ax
   require source.width % across.length == 0, source.height % down.length == 0
 
   pixels = match rules {
-    :defaults => smooth.enlarge(scale, source, across, down)
+    :defaults => smooth.enlarge(scale, source, Layout { across, down })
     :custom(custom) => run_program(custom, scale, source, across, down)
   }
 
-  Image.new(scale.factor * source.width, scale.factor * source.height, pixels) catch _ {
-    panic("every row was enlarged")
-  }
+  image.enlarged(source, scale.factor, pixels)
 }
 
 // Feeds an image to the general kernel a strip at a time, and puts the enlarged rows in order.

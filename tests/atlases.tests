@@ -1,6 +1,6 @@
-import enlarger { Frame, RuleSet, Scale }
-import random
-import ./samples { color_at, cut, noise, picture }
+import enlarger { Frame, FrameError, Image, RuleSet, Scale, Wrap }
+import random { Rng }
+import ./samples { color_at, cut, drawn_by, general_defaults, noise, picture }
 
 const frames: List<Frame> = [
   Frame { x: 1, y: 1, width: 5, height: 7 },
@@ -43,4 +43,83 @@ test "different frames can't share a pixel" {
   expect RuleSet.new(:double, []).enlarge_atlas(picture("12 34"), [row, other]) fails :overlapping(
     _
   )
+}
+
+// Enlarges each frame by itself, over plain blocks.
+fn plain_atlas(rules: RuleSet, atlas: Image, listed: [Frame]) -> Image {
+  n = rules.scale.factor
+  blocks = drawn_by(n * atlas.width, n * atlas.height, (x, y) => color_at(atlas, x / n, y / n))
+  var pixels = copy blocks.pixels
+  for frame in listed {
+    if frame.width == 0 or frame.height == 0 { continue }
+    large = rules.enlarge(cut(atlas, frame.x, frame.y, frame.width, frame.height), frame.wrap)
+    for at, color in large.pixels {
+      pixels[(n * frame.y + at / large.width) * blocks.width + n * frame.x + at % large.width] =
+        color
+    }
+  }
+
+  Image.new(blocks.width, blocks.height, pixels)
+}
+
+fn clash(a: Frame, b: Frame) -> Bool {
+  a != b
+    and max(a.x, b.x) < min(a.x + a.width, b.x + b.width)
+    and max(a.y, b.y) < min(a.y + a.height, b.y + b.height)
+}
+
+// It's inside the atlas, and may be empty.
+fn random_frame(edit rng: Rng, atlas: Image) -> Frame {
+  (x, y) = (rng.below(1 + rng.below(atlas.width)), rng.below(atlas.height))
+  (width, height) = (rng.below(atlas.width - x + 1), rng.below(atlas.height - y + 1))
+  Frame { x, y, width, height, wrap: Wrap.all.get(rng.below(12)) else :no_wrap }
+}
+
+// They don't overlap, but some are repeated.
+fn random_frames(edit rng: Rng, atlas: Image) -> List<Frame> {
+  var listed = List<Frame>()
+  for _ in 0..rng.below(100) {
+    is_repeat = not listed.is_empty() and rng.below(10) == 0
+    frame = if is_repeat { listed[rng.below(listed.size)] } else { random_frame(edit rng, atlas) }
+    if not listed.any(other => clash(frame, other)) { listed.push(frame) }
+  }
+
+  listed
+}
+
+test "any atlas comes out as it would a frame at a time" (seed: u32, scale: Scale) {
+  var rng = random.new(seed)
+  general = general_defaults(scale)
+  for (width, height) in [(1 + rng.below(9), 1 + rng.below(9)), (64, 5), (1 + rng.below(300), 50)] {
+    atlas = noise(edit rng, width, height)
+    listed = random_frames(edit rng, atlas)
+    expected = plain_atlas(general, atlas, listed)
+    expect RuleSet.default(scale).enlarge_atlas(atlas, listed) == expected
+    expect general.enlarge_atlas(atlas, listed) == expected
+  }
+}
+
+fn plain_error(atlas: Image, listed: [Frame]) -> FrameError? {
+  for n, frame in listed {
+    if frame.x + frame.width > atlas.width { return :outside(frame) }
+    if listed[..n].any(other => clash(frame, other)) { return :overlapping(frame) }
+  }
+
+  none
+}
+
+fn reported_error(atlas: Image, listed: [Frame]) -> FrameError? {
+  _ = RuleSet.default(:double).enlarge_atlas(atlas, listed) catch error { return error }
+  none
+}
+
+test "the first bad frame in the list is the one that's blamed" (seed: u32) {
+  var rng = random.new(seed)
+  atlas = noise(edit rng, 1 + rng.below(1 + rng.below(200)), 1 + rng.below(9))
+  var listed = random_frames(edit rng, atlas)
+  for _ in 0..3 {
+    stray = random_frame(edit rng, atlas)
+    listed.insert(rng.below(listed.size + 1), Frame { ..stray, x: stray.x + rng.below(3) })
+    expect reported_error(atlas, listed) == plain_error(atlas, listed)
+  }
 }

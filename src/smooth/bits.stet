@@ -12,23 +12,27 @@ pub type Mask = [u64; block_words]
 // Reads the block that starts `offset` bits from a word. The plane needs a word to spare after it.
 pub inline fn block_at(plane: [u64], word: Size, offset: Int) -> Mask {
   words = plane[word + (offset >> 6)..][..block_words + 1]
-  shift = offset & 63
   var mask: Mask = [0; block_words]
-  for k in 0..block_words {
-    mask[k] = if shift == 0 {
-      words[k]
-    } else {
-      (words[k] >> shift) | (words[k + 1] <<% (64 - shift))
-    }
-  }
-
+  for k in 0..block_words { mask[k] = straddling(words[k], words[k + 1], offset & 63) }
   mask
 }
+
+// Fills `words` with the bits from `start` on. The plane needs a word to spare after them.
+pub inline fn read(plane: [u64], start: Size, edit words: [u64]) {
+  source = plane[start >> 6..][..words.size + 1]
+  for k in 0..words.size { words[k] = straddling(source[k], source[k + 1], start & 63) }
+}
+
+inline fn straddling(first: u64, second: u64, shift: masks.Lane64) -> u64 {
+  if shift == 0 { first } else { (first >> shift) | (second <<% (word_size - shift)) }
+}
+
+pub inline fn words_for(count: Size) -> Size { (count + word_size - 1) / word_size }
 
 pub inline fn has(word: u64, bit: Int) -> Bool { ((word >> bit) & 1) != 0 }
 
 // Replaces each word that has bits from `start` up to `end` with `change(word, those bits)`.
-pub inline fn change_range(edit plane: [u64], start: Size, end: Size, change: fn(u64, u64) -> u64) {
+inline fn change_range(edit plane: [u64], start: Size, end: Size, change: fn(u64, u64) -> u64) {
   require start < end
 
   var chosen = ~u64(0) <<% (start & 63)
@@ -39,6 +43,21 @@ pub inline fn change_range(edit plane: [u64], start: Size, end: Size, change: fn
   }
 
   plane[last] = change(plane[last], chosen & (~u64(0) >> (-end & 63)))
+}
+
+pub inline fn set(edit plane: [u64], start: Size, end: Size) {
+  change_range(edit plane, start, end, (word, chosen) => word | chosen)
+}
+
+// Sets the bits, and returns whether they were all clear.
+pub inline fn occupy(edit plane: [u64], start: Size, end: Size) -> Bool {
+  var taken: u64 = 0
+  change_range(edit plane, start, end, (word, chosen) => {
+    taken |= word & chosen
+    word | chosen
+  })
+
+  taken == 0
 }
 
 pub inline fn clear(edit plane: [u64], start: Size, end: Size) {

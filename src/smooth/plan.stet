@@ -5,16 +5,22 @@
 
 import ../axis { Axis }
 import ../image { Image, Length }
-import ./bits { block_words, word_size }
+import ./bits { block_words, word_size, words_for }
 import ./corners
+import ./packing { Packing }
 import ./paint
 import ./quads
+
+// How an image is divided into sprites. The axes are those of each sprite in a grid. An atlas has
+// its own axes, which don't wrap, and a packing.
+pub data Layout { across: Axis, down: Axis, packing: read Packing? = none }
 
 pub type Plan {
   width: Length,
   max_rows: Length,
   across: Axis,
   down: Axis,
+  packing: read Packing?,
   // The word of each plane at which a strip starts. Before it are the row above and a spare word.
   lead: Size,
   // The words in each plane.
@@ -26,28 +32,26 @@ pub type Plan {
   pub readonly painted_size: Size,
 }
 
-// `width` is that of a whole sheet, and the axes are those of each sprite on it.
-pub inline fn Plan.new(width: Length, max_rows: Length, across: Axis, down: Axis) -> Plan {
+pub inline fn Plan.new(width: Length, max_rows: Length, layout: Layout) -> Plan {
   lead = words_for(width + 1) + 1
   words = words_for((max_rows + 1) * width)
   stride = lead + words + block_words + 1
-  margin = if across.wraps { across.length } else { 0 }
+  margin = if layout.across.wraps { layout.across.length } else { 0 }
   origin = margin + (lead - 1) * word_size
   Plan {
     width,
     max_rows,
-    across,
-    down,
+    across: layout.across,
+    down: layout.down,
+    packing: layout.packing,
     lead,
     stride,
     origin,
     window_size: (words + words_for(origin + width + margin + paint.read_size)) * word_size,
-    planes_size: quads.plane_count(across.wraps) * stride,
+    planes_size: quads.plane_count(layout.across.wraps) * stride,
     painted_size: max_rows * width + word_size,
   }
 }
-
-inline fn words_for(pixels: Size) -> Size { (pixels + word_size - 1) / word_size }
 
 // `count` rows, from row `first` of the sprites whose top row is at `sprite_top` on the sheet.
 pub data Strip { sprite_top: Size, first: Size, count: Length }
@@ -113,8 +117,18 @@ inline fn Plan.compare(self, window: [u8], strip: Strip, edit planes: [u64]) {
   end = @lead + words_for(if @has_row_below(strip) { size + @width } else { size })
   pixels = window[(first - 1) * word_size..]
 
-  before_strip = (@lead - first + 1) * word_size - 1
-  bits.set_all_but_every(edit planes[first - 1..end], @across.length, before_strip)
+  before_strip = (@lead - first) * word_size
+  if @packing is some(packed) {
+    packed.read(strip.first * @width - before_strip, edit planes[first..end])
+  } else {
+    // The quads in each sprite's last column aren't whole, and a strip starts just after one.
+    bits.set_all_but_every(
+      edit planes[first - 1..end],
+      @across.length,
+      word_size + before_strip - 1,
+    )
+  }
+
   if @across.wraps {
     quads.compare_wrapping(
       pixels,
@@ -124,7 +138,7 @@ inline fn Plan.compare(self, window: [u8], strip: Strip, edit planes: [u64]) {
       @stride,
       end - first,
     )
-    planes[first..end].fill(~u64(0))
+    planes[first..end].fill(~u64(0))  // Those quads were completed from the tile's first column.
   } else {
     quads.compare(pixels, @width, edit planes[first..], @stride, end - first)
   }

@@ -1,11 +1,10 @@
 // Enlarges an image by the default rules, which have a kernel of their own in this folder.
 
 import parallel
-import ../axis { Axis }
 import ../grid { Scale }
 import ../image { Image, Length }
 import ./paint
-import ./plan { Plan, Strip }
+import ./plan { Layout, Plan, Strip }
 
 // Strips of about this many pixels stay in the cache. A wide image still gets several rows in each,
 // since the two extra rows of every strip are overhead.
@@ -27,36 +26,33 @@ const small_band = 1 << 18
 const huge_page = 1 << 21
 const min_huge_size = 4 * huge_page
 
-// The axes are those of each sprite on the sheet.
-pub fn enlarge(scale: Scale, source: Image, across: Axis, down: Axis) -> List<u8> {
+pub fn enlarge(scale: Scale, source: Image, layout: Layout) -> List<u8> {
   match scale {
-    :double => enlarge_by<2>(source, across, down)
-    :triple => enlarge_by<3>(source, across, down)
+    :double => enlarge_by<2>(source, layout)
+    :triple => enlarge_by<3>(source, layout)
   }
 }
 
-inline fn enlarge_by<factor>(source: Image, across: Axis, down: Axis) -> List<u8> {
+inline fn enlarge_by<factor>(source: Image, layout: Layout) -> List<u8> {
   // These arrive while the picture is being allocated.
   for at in 0..512 by 64 { source.pixels.prefetch(at) }
 
   row_size = factor * factor * source.width
   size = row_size * source.height
   spare = max(paint.vector_size - factor * source.width, 0)
-  if size >= min_shared_size and spare == 0 {
-    return enlarge_in_bands<factor>(source, across, down)
-  }
+  if size >= min_shared_size and spare == 0 { return enlarge_in_bands<factor>(source, layout) }
 
   var large = List<u8>()
   large.reserve_exact(size + spare)
 
-  whole = Plan.new(source.width, source.height, across, down)
-  if down.length == source.height
+  whole = Plan.new(source.width, source.height, layout)
+  if layout.down.length == source.height
       and whole.window_size <= stack_bytes
       and whole.planes_size <= stack_words {
     large.grow_to(size + spare, 0)
     enlarge_on_stack<factor>(whole, source, edit large)
   } else {
-    var scratch = Scratch.new(source.width, source.height, across, down), y = 0
+    var scratch = Scratch.new(source.width, source.height, layout), y = 0
     while y < source.height {
       // Growing by a strip at a time leaves the zeros in the cache for painting.
       strip = scratch.plan.strip_at(y, source.height)
@@ -76,13 +72,13 @@ simd fn enlarge_on_stack<factor>(whole: Plan, source: Image, edit large: [u8]) {
   whole.enlarge<factor>(source, strip, edit window, edit planes, edit painted, edit large)
 }
 
-fn enlarge_in_bands<factor>(source: Image, across: Axis, down: Axis) -> List<u8> {
+fn enlarge_in_bands<factor>(source: Image, layout: Layout) -> List<u8> {
   row_size = factor * factor * source.width
   var large = List.filled(row_size * source.height, u8(0))
   bounds = band_bounds(large.size, row_size)
   parallel.parts(edit large, bounds, (n, edit band) => {
     (top, bottom) = (bounds[n] / row_size, bounds[n + 1] / row_size)
-    var scratch = Scratch.new(source.width, bottom - top, across, down), y = top
+    var scratch = Scratch.new(source.width, bottom - top, layout), y = top
     while y < bottom {
       strip = scratch.plan.strip_at(y, bottom)
       scratch.enlarge<factor>(source, strip, edit band[(y - top) * row_size..])
@@ -108,9 +104,9 @@ fn band_bounds(size: Size, row_size: Length) -> List<Int> {
 // `bytes` holds the window, and then the painted places.
 type Scratch { plan: Plan, bytes: List<u8>, planes: List<u64> }
 
-fn Scratch.new(width: Length, rows: Length, across: Axis, down: Axis) -> Scratch {
-  max_rows = min(max(strip_pixels / width, min_strip_rows), min(down.length, rows))
-  strips = Plan.new(width, max_rows, across, down)
+fn Scratch.new(width: Length, rows: Length, layout: Layout) -> Scratch {
+  max_rows = min(max(strip_pixels / width, min_strip_rows), min(layout.down.length, rows))
+  strips = Plan.new(width, max_rows, layout)
   Scratch {
     plan: strips,
     bytes: List.filled(strips.window_size + strips.painted_size, u8(0)),

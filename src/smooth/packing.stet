@@ -1,0 +1,37 @@
+// Says which quads of an atlas lie inside one frame, so that it can be enlarged in one pass, as a
+// sheet is. A pixel in a gap is in no such quad, so no rule paints it.
+
+import ../image { Length }
+import ./bits { word_size }
+
+// A plane like those in quads.stet, but for a whole atlas. Its first pixel is at bit `origin`,
+// which leaves room for what's read before the first strip.
+pub type Packing { width: Length, origin: Size, whole: List<u64> }
+
+pub fn Packing.new(width: Length, height: Length) -> Packing {
+  origin = width + 2 * word_size
+  Packing { width, origin, whole: List.filled(bits.words_for(origin + width * height) + 2, 0) }
+}
+
+// Rows have to be set from the top down, since this may clear the start of those below.
+pub simd fn Packing.set_row(edit self, y: Size, row: [u64]) {
+  require row.size == bits.words_for(@width)
+
+  start = @origin + y * @width
+  edit words = @whole[start / word_size..][..row.size + 1]
+  shift = start % word_size
+  if shift == 0 {
+    words[..row.size].copy_from(row)
+    return
+  }
+
+  words[0] |= row[0] <<% shift
+  bits.read(row, word_size - shift, edit words[1..row.size])
+  words[row.size] = row[row.size - 1] >> (word_size - shift)
+}
+
+// Fills `words` with the bits of the pixels from `first` on, which may be a little before the
+// atlas.
+pub inline fn Packing.read(self, first: Int, edit words: [u64]) {
+  bits.read(@whole, @origin + first, edit words)
+}
