@@ -62,53 +62,75 @@ fn enlarge_packed(scale: Scale, source: Image, packed: Packing) -> Image {
 // Returns the positions in `frames` of the distinct sprites, and how they're packed. It's none if
 // a frame is outside the image or overlaps another.
 //
-// Packers list a frame again for each animation that uses it, and trim a blank sprite to nothing.
-// This leaves out both kinds.
+// It sweeps down the image with one row of bits, which only changes at a frame's top and bottom.
 fn arrange(source: Image, frames: [Frame]) -> (List<Int>, Packing)? {
-  var sprites = List<Int>()
-  sprites.reserve_exact(frames.size)
+  var by_top = RowLists.new(source.height, frames.size), by_bottom = copy by_top
   for n, frame in frames {
     if not is_inside(frame, source) { return none }
-    if frame.width > 0 and frame.height > 0 { sprites.push(n) }
+
+    // Packers trim a blank sprite to nothing.
+    if frame.width == 0 or frame.height == 0 { continue }
+    by_top.add(frame.y, n)
+    by_bottom.add(frame.y + frame.height - 1, n)
   }
 
-  sprites.sort_by_int(n => frames[n].y * source.width + frames[n].x)
-  sprites.dedup_by(n => frames[n])
-  packed = try sweep(source, frames, sprites)
-  (sprites, packed)
-}
-
-// Goes down the image with one row of bits, which only changes at a frame's top and bottom.
-fn sweep(source: Image, frames: [Frame], by_top: [Int]) -> Packing? {
-  var by_bottom = copy by_top
-  by_bottom.sort_by_int(n => last_row(frames[n]))
-
-  var packed = Packing.new(source.width, source.height)
-  var taken = List.filled(bits.words_for(source.width), u64(0)), whole = copy taken
-  var begun = 0, ended = 0
+  var sprites = List<Int>(), packed = Packing.new(source.width, source.height)
+  var taken = packed.blank_row(), whole = packed.blank_row()
+  var latest_by_left = List.filled(source.width, no_frame)
   for y in 0..source.height {
-    while begun < by_top.size and frames[by_top[begun]].y == y {
-      Frame { x, width, .. } = frames[by_top[begun]]
-      if not bits.occupy(edit taken, x, x + width) { return none }
-      if width > 1 { bits.set(edit whole, x, x + width - 1) }
-      begun += 1
+    for n in by_top.at(y) {
+      Frame { x, width, .. } = frames[n]
+      if bits.occupy(edit taken, x, x + width) {
+        bits.set(edit whole, x, x + width - 1)
+        latest_by_left[x] = n
+        sprites.push(n)
+      } else if latest_by_left[x] == no_frame or frames[latest_by_left[x]] != frames[n] {
+        // Packers list a frame again for each animation that uses it, but this is no such repeat.
+        return none
+      }
     }
 
     // The quads of a frame's last row reach outside it, as do those of its last column.
-    while ended < by_bottom.size and last_row(frames[by_bottom[ended]]) == y {
-      Frame { x, width, .. } = frames[by_bottom[ended]]
+    for n in by_bottom.at(y) {
+      Frame { x, width, .. } = frames[n]
       bits.clear(edit taken, x, x + width)
       bits.clear(edit whole, x, x + width)
-      ended += 1
     }
 
     packed.set_row(y, whole)
   }
 
-  packed
+  (sprites, packed)
 }
 
-fn last_row(frame: Frame) -> Int { frame.y + frame.height - 1 }
+const no_frame = -1
+
+// A linked list of frames for each row, which is several times quicker to make than a sorted list.
+type RowLists { first_by_row: List<Int>, next_by_frame: List<Int> }
+
+fn RowLists.new(rows: Size, frames: Size) -> RowLists {
+  RowLists {
+    first_by_row: List.filled(rows, no_frame),
+    next_by_frame: List.filled(frames, no_frame),
+  }
+}
+
+fn RowLists.add(edit self, row: Size, frame: Size) {
+  @next_by_frame[frame] = replace(edit @first_by_row[row], frame)
+}
+
+fn RowLists.at(self, row: Size) -> RowList {
+  RowList { frame: @first_by_row[row], next_by_frame: @next_by_frame }
+}
+
+type RowList { frame: Int, next_by_frame: [Int] }
+
+RowList is Iterator {
+  fn next(edit self) -> Int? {
+    if @frame == no_frame { return none }
+    replace(edit @frame, @next_by_frame[@frame])
+  }
+}
 
 // Blames the first frame in the list that can't be arranged with those before it.
 fn first_error(source: Image, frames: [Frame]) -> FrameError {

@@ -31,18 +31,15 @@ pub inline fn words_for(count: Size) -> Size { (count + word_size - 1) / word_si
 
 pub inline fn has(word: u64, bit: Int) -> Bool { ((word >> bit) & 1) != 0 }
 
-// Replaces each word that has bits from `start` up to `end` with `change(word, those bits)`.
+// Replaces words with `change(word, chosen)`, choosing each bit from `start` up to `end` once. The
+// plane needs a word to spare, since each step takes two words to avoid an unpredictable branch.
 inline fn change_range(edit plane: [u64], start: Size, end: Size, change: fn(u64, u64) -> u64) {
-  require start < end
-
-  var chosen = ~u64(0) <<% (start & 63)
-  last = (end - 1) >> 6
-  for word in (start >> 6)..last {
-    plane[word] = change(plane[word], chosen)
-    chosen = ~u64(0)
+  for at in start..end by word_size {
+    run = ~u64(0) >> max(at + word_size - end, 0)
+    edit words = plane[at >> 6..][..2]
+    words[0] = change(words[0], run <<% (at & 63))
+    words[1] = change(words[1], (run >> 1) >> (63 - (at & 63)))
   }
-
-  plane[last] = change(plane[last], chosen & (~u64(0) >> (-end & 63)))
 }
 
 pub inline fn set(edit plane: [u64], start: Size, end: Size) {

@@ -13,21 +13,15 @@ pub fn Packing.new(width: Length, height: Length) -> Packing {
   Packing { width, origin, whole: List.filled(bits.words_for(origin + width * height) + 2, 0) }
 }
 
+// A row of clear bits, with a word to spare.
+pub fn Packing.blank_row(self) -> List<u64> { List.filled(bits.words_for(@width) + 1, 0) }
+
 // Rows have to be set from the top down, since this may clear the start of those below.
 pub simd fn Packing.set_row(edit self, y: Size, row: [u64]) {
-  require row.size == bits.words_for(@width)
-
   start = @origin + y * @width
-  edit words = @whole[start / word_size..][..row.size + 1]
-  shift = start % word_size
-  if shift == 0 {
-    words[..row.size].copy_from(row)
-    return
-  }
-
-  words[0] |= row[0] <<% shift
-  bits.read(row, word_size - shift, edit words[1..row.size])
-  words[row.size] = row[row.size - 1] >> (word_size - shift)
+  @whole[start / word_size] |= row[0] <<% (start % word_size)
+  next = bits.words_for(start)
+  bits.read(row, next * word_size - start, edit @whole[next..][..row.size - 1])
 }
 
 // Fills `words` with the bits of the pixels from `first` on, which may be a little before the

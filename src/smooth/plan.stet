@@ -143,6 +143,6 @@ inline fn Plan.compare(self, window: [u8], strip: Strip, edit planes: [u64]) {
     quads.compare(pixels, @width, edit planes[first..], @stride, end - first)
   }
 
-  if not @has_row_above(strip) { bits.clear(edit planes, 0, @lead * word_size) }
+  if not @has_row_above(strip) { planes[..@lead].fill(0) }
   if not @has_row_below(strip) { bits.clear(edit planes[@lead..], size - @width, size) }
 }
