@@ -23,8 +23,10 @@ pub inline fn read(plane: [u64], start: Size, edit words: [u64]) {
   for k in 0..words.size { words[k] = straddling(source[k], source[k + 1], start & 63) }
 }
 
+// The 64 bits from bit `shift` of the first word on. The mask keeps a branch out of vector code.
 inline fn straddling(first: u64, second: u64, shift: masks.Lane64) -> u64 {
-  if shift == 0 { first } else { (first >> shift) | (second <<% (word_size - shift)) }
+  from_second = if shift == 0 { u64(0) } else { ~u64(0) }
+  (first >> shift) | ((second <<% (-shift & 63)) & from_second)
 }
 
 pub inline fn words_for(count: Size) -> Size { (count + word_size - 1) / word_size }

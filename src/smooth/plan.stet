@@ -80,7 +80,9 @@ pub inline fn Plan.enlarge<factor>(
   window = if is_in_place { source.pixels[start - @origin..] } else { spare_window[..] }
 
   @compare(window, strip, edit planes)
-  upcoming = source.pixels[start + size..]
+
+  // Comparing has read up to two rows beyond the strip, so those are in the cache already.
+  upcoming = source.pixels[min(start + size + 2 * @width, source.pixels.size)..]
   if @across.wraps {
     corners.find<factor, 1>(planes, @stride, @width, @lead, words_for(size), edit painted, upcoming)
   } else {

@@ -53,19 +53,39 @@ pub simd fn compare_wrapping(
   stride: Size,
   count: Size,
 ) {
+  require right_side * stride + count < planes.size
+
   size = count * word_size + 2 * tile
   (upper, lower) = (pixels[..size], pixels[width..][..size])
-  for word in 0..count {
-    at = word + 1
-    ends = ~planes[at]
-    starts = (ends <<% 1) | (~planes[at - 1] >> 63)
-    (before_a, a, b) = load_with_sides(upper, tile, word, starts, ends)
-    (before_c, c, d) = load_with_sides(lower, tile, word, starts, ends)
-    record_equalities(edit planes, stride, at, a, b, c, d)
-    record_equalities(edit planes, stride, at + to_the_left * stride, before_a, a, before_c, c)
-    planes[at + Int(Plane.grows) * stride] = masks.bitmask_x64(k => a[k] < c[k])
-    planes[at + right_side * stride] = alike(b, d)
+  if width % word_size != 0 {
+    for word in 0..count {
+      seams = Seams.at(planes, word + 1)
+      (one, other) = (load_sides(upper, tile, word, seams), load_sides(lower, tile, word, seams))
+      record_wrapping(edit planes, stride, word + 1, one, other)
+    }
+
+    return
   }
+
+  // When rows are whole words, going down each column lets a lower row be the next upper one.
+  row_words = width / word_size
+  for column in 0..min(row_words, count) {
+    seams = Seams.at(planes, column + 1)
+    var above = load_sides(upper, tile, column, seams)
+    for word in column..count by row_words {
+      below = load_sides(lower, tile, word, seams)
+      record_wrapping(edit planes, stride, word + 1, above, below)
+      above = below
+    }
+  }
+}
+
+inline fn record_wrapping(edit planes: [u64], stride: Size, at: Size, upper: Sides, lower: Sides) {
+  record_equalities(edit planes, stride, at, upper.own, upper.right, lower.own, lower.right)
+  beside = at + to_the_left * stride
+  record_equalities(edit planes, stride, beside, upper.left, upper.own, lower.left, lower.own)
+  planes[at + Int(Plane.grows) * stride] = masks.bitmask_x64(k => upper.own[k] < lower.own[k])
+  planes[at + right_side * stride] = alike(upper.right, lower.right)
 }
 
 inline fn record_equalities(
@@ -91,19 +111,23 @@ inline fn load(pixels: [u8], word: Size) -> Vector {
   vector
 }
 
-// Each pixel's left neighbor, the pixel and its right neighbor.
-inline fn load_with_sides(
-  pixels: [u8],
-  tile: Length,
-  word: Size,
-  starts: u64,
-  ends: u64,
-) -> (Vector, Vector, Vector) {
-  (
-    choose(starts, load(pixels[2 * tile - 1..], word), load(pixels[tile - 1..], word)),
-    load(pixels[tile..], word),
-    choose(ends, load(pixels[1..], word), load(pixels[tile + 1..], word)),
-  )
+// Which of a word's pixels are in the first column of their tile, and which are in the last.
+type Seams { starts: u64, ends: u64 }
+
+inline fn Seams.at(plane: [u64], word: Size) -> Seams {
+  ends = ~plane[word]
+  Seams { starts: (ends <<% 1) | (~plane[word - 1] >> 63), ends }
+}
+
+// A word's pixels, and their neighbors in their row.
+type Sides { left: Vector, own: Vector, right: Vector }
+
+inline fn load_sides(pixels: [u8], tile: Length, word: Size, seams: Seams) -> Sides {
+  Sides {
+    left: choose(seams.starts, load(pixels[2 * tile - 1..], word), load(pixels[tile - 1..], word)),
+    own: load(pixels[tile..], word),
+    right: choose(seams.ends, load(pixels[1..], word), load(pixels[tile + 1..], word)),
+  }
 }
 
 inline fn choose(chosen: u64, if_set: Vector, if_clear: Vector) -> Vector {
