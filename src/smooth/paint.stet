@@ -21,120 +21,146 @@ type Vector = [u8; vector_size]
 // This many pixels are read to fill a vector, so as many bytes have to follow the last pixel.
 pub const read_size = 32
 
-// `pixels` starts a row above the first one, and goes on to a row below the last. If an enlarged
-// row is shorter than a vector, then `large` needs room for a whole one in its last row.
-pub inline fn rows<factor>(
-  pixels: [u8],
-  painted: [u8],
-  width: Length,
-  count: Size,
-  edit large: [u8],
-) {
-  if width <= 2 * vector_size {
-    by_columns<factor>(pixels, painted, width, count, 0, edit large)
-    return
-  }
+// Rows of up to this many pixels are too short for a loop, so they're painted a column at a time.
+const max_narrow_width = 2 * vector_size
 
-  by_rows<factor>(pixels, painted, width, count, edit large)
-  done = width - width % vector_size
-  if done < width {
-    by_columns<factor>(pixels, painted, width, count, done, edit large)
+// `count` rows that are ready to be painted. `pixels` starts a row above them, and goes on to a row
+// below.
+pub data Matched { pixels: [u8], painted: [u8], width: Length, count: Length }
+
+// A whole vector is written even if an enlarged row is shorter. This is how far it overshoots.
+pub inline fn spare_size<factor>(width: Length) -> Size { max(vector_size - factor * width, 0) }
+
+// Writes the enlarged rows over the start of `large`, which needs room for the spare bytes too.
+pub inline fn Matched.write<factor>(self, edit large: [u8]) {
+  if @width <= max_narrow_width {
+    @write_narrow<factor>(edit large)
+  } else {
+    @write_wide<factor>(edit large)
   }
 }
 
-// Does each whole group of 64 pixels in each row.
-simd fn by_rows<factor>(pixels: [u8], painted: [u8], width: Length, count: Size, edit large: [u8]) {
-  line = factor * width
-  for y in 0..count {
-    near = Rows.at(pixels, painted, width, y * width, width + read_size)
-    edit lines = large[y * factor * line..][..factor * line]
-    for group in 0..width / vector_size {
-      x = group * vector_size
-      to = factor * x
-      for part in 0..factor {
-        for n in 0..factor {
-          lines.prefetch((factor + part) * line + to + n * vector_size)
-        }
-      }
+// Adds the enlarged rows to the end of `large`.
+pub inline fn Matched.append<factor>(self, edit large: List<u8>) {
+  if @width > max_narrow_width {
+    @append_wide<factor>(edit large)
+    return
+  }
 
-      near.paint<factor, 0>(x, edit lines, to, line)
-      if factor == 2 {
-        near.paint<2, 0>(x + 32, edit lines, to + 64, line)
-      } else {
-        near.paint<3, 1>(x + 21, edit lines, to + 64, line)
-        near.paint<3, 2>(x + 42, edit lines, to + 128, line)
-      }
+  (start, size) = (large.size, factor * factor * @width * @count)
+  large.grow_by(size + spare_size<factor>(@width), 0)
+  @write_narrow<factor>(edit large[start..])
+  large.truncate(start + size)
+}
+
+// A write to memory that isn't in the cache is slow, so it's fetched this many bytes ahead.
+const prefetch_distance = 2048
+
+simd fn Matched.write_wide<factor>(self, edit large: [u8]) {
+  @by_rows<factor>((at, vector, _) => {
+    large.prefetch(at + prefetch_distance)
+    store(edit large, at, vector)
+  })
+}
+
+// This saves zeroing the picture first, which is half of all the writes to it.
+simd fn Matched.append_wide<factor>(self, edit large: List<u8>) {
+  start = large.size
+  @by_rows<factor>((at, vector, may_overlap) => {
+    large.prefetch(large.size + prefetch_distance)
+    if may_overlap { large.truncate(start + at) }
+    large.extend(vector)
+  })
+}
+
+// Passes each vector of the enlarged rows to `put`, in order, with its position and whether it
+// may overlap the one before.
+inline fn Matched.by_rows<factor>(self, put: fn(Size, Vector, Bool)) {
+  line = factor * @width
+  for y in 0..@count {
+    row = @run(y * @width, @width)
+    start = y * factor * line
+    row.put_line<factor, 0>(@width, start, put)
+    row.put_line<factor, 1>(@width, start + line, put)
+    if factor == 3 { row.put_line<factor, 2>(@width, start + 2 * line, put) }
+  }
+}
+
+inline fn Run.put_line<factor, part>(
+  self,
+  width: Length,
+  start: Size,
+  put: fn(Size, Vector, Bool),
+) {
+  for group in 0..width / vector_size {
+    x = group * vector_size
+    at = start + factor * x
+    put(at, @enlarged<factor>(x, 0)[part], false)
+    put(at + vector_size, @enlarged<factor>(x, vector_size)[part], false)
+    if factor == 3 {
+      put(at + 2 * vector_size, @enlarged<factor>(x, 2 * vector_size)[part], false)
     }
   }
+
+  if width % vector_size == 0 { return }
+  cover_row<factor>(width.round_down(vector_size), width, (x, skipped) => {
+    put(start + factor * x + skipped, @enlarged<factor>(x, skipped)[part], true)
+  })
 }
 
-// Does the pixels from column `first` on, going down the image, since their rows are short.
-simd fn by_columns<factor>(
-  pixels: [u8],
-  painted: [u8],
-  width: Length,
-  count: Size,
-  first: Size,
-  edit large: [u8],
-) {
-  line = factor * width
-  near = Rows.at(pixels, painted, width, 0, count * width + read_size)
-  if line <= vector_size {
-    near.paint_column<factor, 0>(0, width, count, edit large)
-    return
-  }
+simd fn Matched.write_narrow<factor>(self, edit large: [u8]) {
+  line = factor * @width
+  all = @run(0, @count * @width)
+  cover_row<factor>(0, @width, (x, skipped) => {
+    var from = x, to = factor * x + skipped
+    for _ in 0..@count {
+      parts = all.enlarged<factor>(from, skipped)
+      edit lines = large[to..][..(factor - 1) * line + vector_size]
+      for part in 0..factor { store(edit lines, part * line, parts[part]) }
+      from += @width
+      to += factor * line
+    }
+  })
+}
 
+// Covers an enlarged row with vectors, from pixel `first` on. It passes `visit` each one's first
+// pixel, and how many of that pixel's places it skips.
+inline fn cover_row<factor>(first: Size, width: Length, visit: fn(Size, Size)) {
   var x = first
-  while factor * x + vector_size < line {
-    near.paint_column<factor, 0>(x, width, count, edit large)
+  while x == 0 or factor * (width - x) > vector_size {
+    visit(x, 0)
     x += vector_size / factor
   }
 
   // The last vector ends where the row does, so it overlaps the one before.
-  if factor == 2 {
-    near.paint_column<2, 0>(width - 32, width, count, edit large)
-  } else {
-    near.paint_column<3, 2>(width - 22, width, count, edit large)
-  }
+  reach = vector_size.ceil_div(factor)
+  if x < width { visit(width - reach, factor * reach - vector_size) }
 }
 
 // For each of a run of pixels: the one above it, itself, the one below, and its painted places.
-type Rows { above: [u8], own: [u8], below: [u8], painted: [u8] }
+type Run { above: [u8], own: [u8], below: [u8], painted: [u8] }
 
-inline fn Rows.at(pixels: [u8], painted: [u8], width: Length, start: Size, size: Size) -> Rows {
-  Rows {
-    above: pixels[start..][..size],
-    own: pixels[start + width..][..size],
-    below: pixels[start + 2 * width..][..size],
-    painted: painted[start..][..size],
+inline fn Matched.run(self, start: Size, count: Size) -> Run {
+  size = count + read_size
+  Run {
+    above: @pixels[start..][..size],
+    own: @pixels[start + @width..][..size],
+    below: @pixels[start + 2 * @width..][..size],
+    painted: @painted[start..][..size],
   }
 }
 
-inline fn Rows.paint_column<factor, skipped>(
-  self,
-  x: Size,
-  width: Length,
-  count: Size,
-  edit large: [u8],
-) {
-  line = factor * width
-  var from = x, to = factor * x + skipped
-  for _ in 0..count {
-    @paint<factor, skipped>(from, edit large[to..][..(factor - 1) * line + vector_size], 0, line)
-    from += width
-    to += factor * line
-  }
-}
-
-// Writes a vector to each enlarged row. It starts `skipped` places into the pixel at `from`.
-inline fn Rows.paint<factor, skipped>(self, from: Size, edit large: [u8], to: Size, line: Size) {
-  above = stretched<factor, skipped>(@above, from)
-  own = stretched<factor, skipped>(@own, from)
-  below = stretched<factor, skipped>(@below, from)
-  places = stretched<factor, skipped>(@painted, from)
-  upper_places = repeated<factor, skipped>(top_left, top, top_right)
-  middle_places = repeated<factor, skipped>(left, 0, right)
-  lower_places = repeated<factor, skipped>(bottom_left, bottom, bottom_right)
+// A vector of each of the `factor` enlarged rows. They start `skipped` places after pixel `first`
+// does, which has to be a constant.
+inline fn Run.enlarged<factor>(self, first: Size, skipped: Size) -> [Vector; 3] {
+  (from, phase) = (first + skipped / factor, skipped % factor)
+  above = stretched<factor>(@above, from, phase)
+  own = stretched<factor>(@own, from, phase)
+  below = stretched<factor>(@below, from, phase)
+  places = stretched<factor>(@painted, from, phase)
+  upper_places = repeated<factor>(top_left, top, top_right, phase)
+  middle_places = repeated<factor>(left, 0, right, phase)
+  lower_places = repeated<factor>(bottom_left, bottom, bottom_right, phase)
 
   var upper = copy own, middle = copy own, lower = copy own
   for k in 0..vector_size {
@@ -147,16 +173,14 @@ inline fn Rows.paint<factor, skipped>(self, from: Size, edit large: [u8], to: Si
     middle[k] = if (places[k] & middle_places[k]) != 0 { side } else { own[k] }
   }
 
-  store(edit large, to, upper)
-  if factor == 3 { store(edit large, to + line, middle) }
-  store(edit large, to + (factor - 1) * line, lower)
+  if factor == 2 { [upper, lower, lower] } else { [upper, middle, lower] }
 }
 
 // Gives each lane one of three values, by its column in its enlarged pixel.
-inline fn repeated<factor, skipped>(first: u8, between: u8, last: u8) -> Vector {
+inline fn repeated<factor>(first: u8, between: u8, last: u8, phase: Size) -> Vector {
   var vector: Vector = [0; vector_size]
   for k in 0..vector_size {
-    column = (k + skipped) % factor
+    column = (k + phase) % factor
     vector[k] = if column == 0 { first } else if column == factor - 1 { last } else { between }
   }
 
@@ -164,11 +188,11 @@ inline fn repeated<factor, skipped>(first: u8, between: u8, last: u8) -> Vector 
 }
 
 // Repeats each byte `factor` times.
-inline fn stretched<factor, skipped>(bytes: [u8], at: Size) -> Vector {
+inline fn stretched<factor>(bytes: [u8], at: Size, phase: Size) -> Vector {
   source = bytes[at..][..read_size]
   var narrow = [u8(0); read_size], wide: Vector = [0; vector_size]
   for k in 0..read_size { narrow[k] = source[k] }
-  for k in 0..vector_size { wide[k] = narrow[(k + skipped) / factor] }
+  for k in 0..vector_size { wide[k] = narrow[(k + phase) / factor] }
   wide
 }
 

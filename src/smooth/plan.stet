@@ -1,5 +1,5 @@
-// Lays out the scratch space for a strip of rows, and takes a strip through the three passes:
-// comparing its pixels, matching the rules and painting.
+// Lays out the scratch space for a strip of rows, and takes a strip through the two passes
+// before painting: comparing its pixels, and matching the rules.
 //
 // Rows lie end to end, so a vector runs on from one to the next, and stays full in a narrow image.
 
@@ -8,7 +8,7 @@ import ../image { Image, Length }
 import ./bits { block_words, word_size, words_for }
 import ./corners
 import ./packing { Packing }
-import ./paint
+import ./paint { Matched }
 import ./quads
 
 // How an image is divided into sprites. The axes are those of each sprite in a grid. An atlas has
@@ -63,16 +63,16 @@ pub inline fn Plan.strip_at(self, y: Size, bottom: Size) -> Strip {
   Strip { sprite_top: y - first, first, count }
 }
 
-// Writes a strip's enlarged rows to the start of `large`. The scratch space needs at least the
-// plan's sizes, and it doesn't matter what's in it.
-pub inline fn Plan.enlarge<factor>(
+// Matches the rules in a strip, and passes it to `finish` to be painted. The scratch space needs at
+// least the plan's sizes, and it doesn't matter what's in it.
+pub inline fn Plan.match_rules<factor>(
   self,
   source: Image,
   strip: Strip,
   edit spare_window: [u8],
   edit planes: [u64],
   edit painted: [u8],
-  edit large: [u8],
+  finish: fn(Matched),
 ) {
   (start, size) = ((strip.sprite_top + strip.first) * @width, strip.count * @width)
   is_in_place = not @down.wraps and @origin <= start <= source.pixels.size - @window_size + @origin
@@ -89,7 +89,7 @@ pub inline fn Plan.enlarge<factor>(
     corners.find<factor, 0>(planes, @stride, @width, @lead, words_for(size), edit painted, upcoming)
   }
 
-  paint.rows<factor>(window[@origin - @width..], painted, @width, strip.count, edit large)
+  finish(Matched { pixels: window[@origin - @width..], painted, width: @width, count: strip.count })
 }
 
 inline fn Plan.has_row_above(self, strip: Strip) -> Bool { @down.wraps or strip.first > 0 }

@@ -3,7 +3,7 @@
 import parallel
 import ../grid { Scale }
 import ../image { Image, Length }
-import ./paint
+import ./paint { Matched }
 import ./plan { Layout, Plan, Strip }
 
 // Strips of about this many pixels stay in the cache. A wide image still gets several rows in each,
@@ -37,39 +37,35 @@ inline fn enlarge_by<factor>(source: Image, layout: Layout) -> List<u8> {
   // These arrive while the picture is being allocated.
   for at in 0..512 by 64 { source.pixels.prefetch(at) }
 
-  row_size = factor * factor * source.width
-  size = row_size * source.height
-  spare = max(paint.vector_size - factor * source.width, 0)
+  size = factor * factor * source.pixels.size
+  spare = paint.spare_size<factor>(source.width)
   if size >= min_shared_size and spare == 0 { return enlarge_in_bands<factor>(source, layout) }
 
   var large = List<u8>()
   large.reserve_exact(size + spare)
-
   whole = Plan.new(source.width, source.height, layout)
-  if layout.down.length == source.height
-      and whole.window_size <= stack_bytes
-      and whole.planes_size <= stack_words {
-    large.grow_to(size + spare, 0)
-    enlarge_on_stack<factor>(whole, source, edit large)
+  is_small = whole.window_size <= stack_bytes and whole.planes_size <= stack_words
+  if is_small and layout.down.length == source.height {
+    append_small<factor>(whole, source, edit large)
   } else {
-    var scratch = Scratch.new(source.width, source.height, layout), y = 0
-    while y < source.height {
-      // Growing by a strip at a time leaves the zeros in the cache for painting.
-      strip = scratch.plan.strip_at(y, source.height)
-      large.grow_to((y + strip.count) * row_size + spare, 0)
-      scratch.enlarge<factor>(source, strip, edit large[y * row_size..])
-      y += strip.count
-    }
+    append_strips<factor>(source, layout, edit large)
   }
 
-  large.truncate(size)
   large
 }
 
-simd fn enlarge_on_stack<factor>(whole: Plan, source: Image, edit large: [u8]) {
+simd fn append_small<factor>(whole: Plan, source: Image, edit large: List<u8>) {
   var window = [u8(0); stack_bytes], planes = [u64(0); stack_words], painted = [u8(0); stack_bytes]
   strip = Strip { sprite_top: 0, first: 0, count: source.height }
-  whole.enlarge<factor>(source, strip, edit window, edit planes, edit painted, edit large)
+  whole.match_rules<factor>(source, strip, edit window, edit planes, edit painted, matched => {
+    matched.append<factor>(edit large)
+  })
+}
+
+simd fn append_strips<factor>(source: Image, layout: Layout, edit large: List<u8>) {
+  each_strip<factor>(source, layout, 0, source.height, (_, matched) => {
+    matched.append<factor>(edit large)
+  })
 }
 
 fn enlarge_in_bands<factor>(source: Image, layout: Layout) -> List<u8> {
@@ -78,12 +74,9 @@ fn enlarge_in_bands<factor>(source: Image, layout: Layout) -> List<u8> {
   bounds = band_bounds(large.size, row_size)
   parallel.parts(edit large, bounds, (n, edit band) => {
     (top, bottom) = (bounds[n] / row_size, bounds[n + 1] / row_size)
-    var scratch = Scratch.new(source.width, bottom - top, layout), y = top
-    while y < bottom {
-      strip = scratch.plan.strip_at(y, bottom)
-      scratch.enlarge<factor>(source, strip, edit band[(y - top) * row_size..])
-      y += strip.count
-    }
+    each_strip<factor>(source, layout, top, bottom, (y, matched) => {
+      matched.write<factor>(edit band[(y - top) * row_size..])
+    })
   })
 
   large
@@ -101,27 +94,34 @@ fn band_bounds(size: Size, row_size: Length) -> List<Int> {
   bounds
 }
 
-// `bytes` holds the window, and then the painted places.
-type Scratch { plan: Plan, bytes: List<u8>, planes: List<u64> }
+// Matches the rules in the rows from `top` up to `bottom`, and passes `finish` each strip, after
+// the number of its first row.
+inline fn each_strip<factor>(
+  source: Image,
+  layout: Layout,
+  top: Size,
+  bottom: Size,
+  finish: fn(Size, Matched),
+) {
+  wanted_rows = max(strip_pixels / source.width, min_strip_rows)
+  strips = Plan.new(source.width, min(wanted_rows, min(layout.down.length, bottom - top)), layout)
 
-fn Scratch.new(width: Length, rows: Length, layout: Layout) -> Scratch {
-  max_rows = min(max(strip_pixels / width, min_strip_rows), min(layout.down.length, rows))
-  strips = Plan.new(width, max_rows, layout)
-  Scratch {
-    plan: strips,
-    bytes: List.filled(strips.window_size + strips.painted_size, u8(0)),
-    planes: List.filled(strips.planes_size, u64(0)),
+  // The window and the painted places share an allocation.
+  split = strips.window_size
+  var bytes = List.filled(split + strips.painted_size, u8(0))
+  var planes = List.filled(strips.planes_size, u64(0))
+
+  var y = top
+  while y < bottom {
+    strip = strips.strip_at(y, bottom)
+    strips.match_rules<factor>(
+      source,
+      strip,
+      edit bytes[..split],
+      edit planes,
+      edit bytes[split..],
+      matched => finish(y, matched),
+    )
+    y += strip.count
   }
-}
-
-simd fn Scratch.enlarge<factor>(edit self, source: Image, strip: Strip, edit large: [u8]) {
-  split = @plan.window_size
-  @plan.enlarge<factor>(
-    source,
-    strip,
-    edit @bytes[..split],
-    edit @planes,
-    edit @bytes[split..],
-    edit large,
-  )
 }
