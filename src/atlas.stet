@@ -127,8 +127,12 @@ type RowList { frame: Int, next_by_frame: [Int] }
 
 RowList is Iterator {
   fn next(edit self) -> Int? {
+    claim result is none or no_frame <= @frame < old @frame
+
     if @frame == no_frame { return none }
-    replace(edit @frame, @next_by_frame[@frame])
+    earlier = @next_by_frame[@frame]
+    if not (no_frame <= earlier < @frame) { panic("frames are added in order") }
+    replace(edit @frame, earlier)
   }
 }
 
