@@ -59,24 +59,29 @@ Rules have no order. If two of them, or two orientations of one, could paint a p
 
 ## Speed
 
-Rows are compared with vector instructions, and the answers are packed into bits, so that each condition is tested for 512 pixels at once. With the default rules, bench/main.stet measured these times on one core of a Xeon with AVX-512. With only AVX2 they're about half as long again.
+Rows are compared with vector instructions, and the answers are packed into bits, so that each condition is tested for 512 pixels at once. The default rules have a kernel of their own, which also shares a result of 1.5 MB or more among the cores. Any other rules, even the defaults with one added or renamed, run on a general kernel and one core, and take about five times as long, or more in an atlas.
+
+With the default rules, bench/main.stet measured these times on four cores of a Xeon with AVX-512. With only AVX2 they're up to twice as long.
 
 | Source | Doubled | Tripled |
 |-|-|-|
-| One sprite of 16 by 16 | 0.9 µs | 1.5 µs |
-| A sheet of 512 by 512 | 0.4 ms | 0.6 ms |
-| A sheet of 4096 by 4096 | 34 ms | 59 ms |
+| One sprite of 16 by 16 | 0.26 µs | 0.34 µs |
+| A sheet of 512 by 512 | 0.10 ms | 0.18 ms |
+| A sheet of 4096 by 4096 | 8 ms | 15 ms |
+
+bench/game/main.stet doubles and triples a whole game's sprites, sheets, tiles, atlases and backgrounds, about 83 million pixels, in 0.1 to 0.2 s.
 
 ## What's proved and what's tested
 
 Proved, for calls that return:
 
 - The conflict search finds a conflict between two expanded rules exactly when, for some pixel that isn't lone, they paint one place in two colors. If it finds none in a set, no pair in the set has one. Reading and expanding the drawings, and the example in the report, are only tested.
-- The row or column that's chosen to lie beyond a sprite's border is in that sprite, is the border's own or one that touches it, and is chosen alike at both ends. Copying the pixels from there is only tested.
+- The row or column that's chosen to lie beyond a sprite's border is in that sprite, is the border's own or one that touches it, and is chosen alike at both ends. Copying the pixels from there is only tested. The default rules' kernel uses that choice only where a tile wraps vertically, so its other borders are only tested.
 
 The vector code is only tested, and so are the three promises at the top. Its indexes and sums are checked at run time. The tests:
 
 - check those promises on random images, with default, hostile and random rules
 - compare the package with a plain enlarger, and with Scale2x and Scale3x on every kind of neighborhood but a lone pixel's
-- compare sheets with their sprites alone, and tiles with a floor of their copies
+- compare the two kernels on every kind of neighborhood, at borders, on sprites of every width up to 200, and on pictures that are shared among the cores
+- compare sheets and atlases with their sprites alone, and tiles with a floor of their copies
 - check every pixel of a sheet of 4096 by 4096

@@ -12,9 +12,9 @@ fn main() {
   report = timing.run(timing.Options { rounds: 10 }, (edit bench) => {
     for scale in Scale.all {
       bench.time(
-        "{scale.name}: make the rules",
+        "{scale.name}: check the rules",
         timing.inputs([scale]),
-        each => RuleSet.default(each).scale,
+        each => RuleSet.new(each, enlarger.default_rules(each)).scale,
       )
       rules = RuleSet.default(scale)
       for (side, sprite) in sides {

@@ -151,7 +151,7 @@ inline fn Matched.run(self, start: Size, count: Size) -> Run {
 }
 
 // A vector of each of the `factor` enlarged rows. They start `skipped` places after pixel `first`
-// does, which has to be a constant.
+// does. This is only fast if `skipped` is a constant.
 inline fn Run.enlarged<factor>(self, first: Size, skipped: Size) -> [Vector; 3] {
   (from, phase) = (first + skipped / factor, skipped % factor)
   above = stretched<factor>(@above, from, phase)
