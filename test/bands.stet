@@ -1,8 +1,9 @@
-// Enlarges images that are large enough to be shared among the cores, and compares the default
-// rules' own kernel with the general one.
+// Enlarges images that are large enough to be shared among the cores, and compares both
+// kernels with the plain enlarger.
 
 import enlarger { Frame, Image, Rule, RuleSet, Scale, Wrap }
 import random
+import ../tests/model
 
 // Each is a sheet's width and height, and then its sprites' width, height and wrap.
 const sheets: List<(Int, Int, Int, Int, Wrap)> = [
@@ -20,7 +21,8 @@ const sheets: List<(Int, Int, Int, Int, Wrap)> = [
 // A frame of any size in each square of 50 by 50, in an atlas of 1001 by 1000.
 fn random_frames(edit rng: random.Rng) -> List<Frame> {
   List.filled_by(400, n => {
-    Frame { x: n / 20 * 50 + 1, y: n % 20 * 50, width: rng.below(51), height: rng.below(51) }
+    (width, height, wrap) = (rng.below(51), rng.below(51), Wrap.all.get(n % 16) else :no_wrap)
+    Frame { x: n / 20 * 50 + 1, y: n % 20 * 50, width, height, wrap }
   })
 }
 
@@ -31,17 +33,20 @@ fn noise(edit rng: random.Rng, width: Int, height: Int) -> Image {
 fn main() {
   var rng = random.new(1)
   for scale in Scale.all {
-    rules = RuleSet.default(scale)
-    renamed = enlarger.default_rules(scale).map(rule => Rule { ..rule, name: "copy" })
-    general = RuleSet.new(scale, renamed)
+    drawn = enlarger.default_rules(scale)
+    general = RuleSet.new(scale, drawn.map(rule => Rule { ..rule, name: "copy" }))
+    kernels = [RuleSet.default(scale), general]
     for (width, height, across, down, wrap) in sheets {
       sheet = noise(edit rng, width, height)
-      large = rules.enlarge_sheet(sheet, across, down, wrap)
-      if large != general.enlarge_sheet(sheet, across, down, wrap) { panic("a sheet is wrong") }
+      expected = model.enlarge_sheet(drawn, scale.factor, sheet, across, down, wrap)
+      if kernels.any(rules => rules.enlarge_sheet(sheet, across, down, wrap) != expected) {
+        panic("a sheet is wrong")
+      }
     }
 
     (atlas, frames) = (noise(edit rng, 1001, 1000), random_frames(edit rng))
-    if rules.enlarge_atlas(atlas, frames) != general.enlarge_atlas(atlas, frames) {
+    expected = model.enlarge_atlas(drawn, scale.factor, atlas, frames)
+    if kernels.any(rules => rules.enlarge_atlas(atlas, frames) != expected) {
       panic("the atlas is wrong")
     }
   }

@@ -1,4 +1,4 @@
-import enlarger { Rule, RuleSet, Scale }
+import enlarger { Rule, RuleSet, Scale, Wrap }
 import random
 import ./model
 import ./samples { cut, drawn_by, noise, picture }
@@ -45,6 +45,14 @@ test "the default rules give the plain enlarger's picture" (seed: u32, scale: Sc
   sprite = noise(edit rng, 19, 15)
   expected = model.enlarge(enlarger.default_rules(scale), scale.factor, sprite)
   expect RuleSet.default(scale).enlarge(sprite) == expected
+}
+
+test "the default rules give the plain enlarger's sheet" (seed: u32, scale: Scale, wrap: Wrap) {
+  var rng = random.new(seed)
+  (width, height) = (1 + rng.below(6), 1 + rng.below(6))
+  sheet = noise(edit rng, 3 * width, 2 * height)
+  expect RuleSet.default(scale).enlarge_sheet(sheet, width, height, wrap)
+    == model.enlarge_sheet(enlarger.default_rules(scale), scale.factor, sheet, width, height, wrap)
 }
 
 test "a rule that's left out of the defaults, or added to them, makes its difference" {

@@ -58,7 +58,8 @@ pub fn random_rules(edit rng: Rng, scale: Scale) -> List<Rule> {
   rules
 }
 
-// The default rules under other names, so that the general kernel runs them.
+// The default rules under other names, so that the general kernel runs them. enlarger.tests checks
+// that it does.
 pub fn general_defaults(scale: Scale) -> RuleSet {
   RuleSet.new(scale, enlarger.default_rules(scale).map(rule => Rule { ..rule, name: "copy" }))
 }

@@ -4,7 +4,7 @@ import ./samples { cut, noise, picture, random_rules }
 
 test "a sprite on a sheet comes out as it would alone" (seed: u32, scale: Scale, wrap: Wrap) {
   var rng = random.new(seed)
-  rules = RuleSet.new(scale, random_rules(edit rng, scale))
+  rules = each(RuleSet.new(scale, random_rules(edit rng, scale)), RuleSet.default(scale))
   factor = scale.factor
 
   // The last size takes several strips for each row of sprites.

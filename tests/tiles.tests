@@ -18,7 +18,7 @@ fn enlarged_among_copies(rules: RuleSet, tile: Image, wrap: Wrap) -> Image {
 
 test "a tile comes out as it would among its copies" (seed: u32, scale: Scale, wrap: Wrap) {
   var rng = random.new(seed)
-  rules = RuleSet.new(scale, random_rules(edit rng, scale))
+  rules = each(RuleSet.new(scale, random_rules(edit rng, scale)), RuleSet.default(scale))
   for (width, height) in [(1, 1), (1, 7), (7, 1), (2, 2), (5, 3), (16, 16), (70, 70)] {
     tile = noise(edit rng, width, height)
     expect rules.enlarge(tile, wrap) == enlarged_among_copies(rules, tile, wrap)

@@ -1,0 +1,132 @@
+// A plain enlarger, which reads each rule's drawing afresh for every neighborhood. It's what the
+// tests and scripts compare the package with, so it must share none of the package's logic.
+
+import enlarger { Frame, Image, Rank, Rule, Wrap }
+
+// Where a position in a square of this side lands under the nth of the square's eight symmetries.
+fn moved(at: Int, side: Int, n: Int) -> Int {
+  var x = at % side, y = at / side
+  if (n & 1) != 0 { x = side - 1 - x }
+  if (n & 2) != 0 { y = side - 1 - y }
+  if (n & 4) != 0 { x * side + y } else { y * side + x }
+}
+
+fn fits(pattern: [u8], colors: [u8]) -> Bool {
+  for i, letter in pattern {
+    if letter is not 'a'..='z' { continue }
+    for j, other in pattern {
+      if other is 'a'..='z' and (letter == other) != (colors[i] == colors[j]) { return false }
+      if other == letter - 32 and colors[i] == colors[j] { return false }
+    }
+  }
+
+  true
+}
+
+fn has_rank(color: u8, rank: Rank, own: u8) -> Bool {
+  match rank {
+    :any_number => true
+    :higher => color > own
+    :lower => color < own
+  }
+}
+
+// Each position of the enlarged pixel that some rule paints, with the color that it paints there.
+pub fn votes(rules: [Rule], factor: Int, around: [u8]) -> List<(Int, u8)> {
+  var found = List<(Int, u8)>()
+  for rule in rules {
+    pattern = rule.pattern.bytes.filter(mark => not mark.is_space())
+    paint = rule.paint.bytes.filter(mark => not mark.is_space())
+    for n in 0..8 {
+      colors = List.filled_by(9, at => around[moved(at, 3, n)])
+      if not fits(pattern, colors) { continue }
+
+      var painted = List<(Int, u8)>(), is_ranked = true
+      for at, mark in paint {
+        if mark == '.' { continue }
+        color = colors[pattern.find(mark) else panic("the rule paints a letter of its pattern")]
+        painted.push((moved(at, factor, n), color))
+        if mark != pattern[4] and not has_rank(color, rule.rank, around[4]) { is_ranked = false }
+      }
+
+      if is_ranked { found.append(painted) }
+    }
+  }
+
+  found
+}
+
+fn enlarged_pixel(rules: [Rule], factor: Int, around: [u8]) -> List<u8> {
+  var block = List.filled(factor * factor, around[4])
+  cast = votes(rules, factor, around)
+  for (at, color) in cast { block[at] = color }
+  if cast.any(((at, color)) => block[at] != color) { panic("a conflict wasn't reported") }
+  block
+}
+
+fn brought_inside(at: Int, length: Int, wraps: Bool) -> Int {
+  if wraps { at.floor_mod(length) } else { at.clamp(0, length - 1) }
+}
+
+// The colors around a pixel of a frame, or none if the pixel is lone.
+fn neighborhood(image: Image, frame: Frame, x: Int, y: Int) -> [u8; 9]? {
+  (across, down) = (frame.wrap is :horizontal | :both, frame.wrap is :vertical | :both)
+  own = image.pixels[(frame.y + y) * image.width + frame.x + x]
+  var around = [own; 9], is_lone = true
+  for cell in 0..9 {
+    (far_x, far_y) = (x + cell % 3 - 1, y + cell / 3 - 1)
+    near_x = brought_inside(far_x, frame.width, across)
+    near_y = brought_inside(far_y, frame.height, down)
+    around[cell] = image.pixels[(frame.y + near_y) * image.width + frame.x + near_x]
+    is_real = (across or near_x == far_x) and (down or near_y == far_y)
+    if cell != 4 and is_real and around[cell] == own { is_lone = false }
+  }
+
+  if is_lone { none } else { around }
+}
+
+// Enlarges each frame by itself, over plain blocks.
+pub fn enlarge_atlas(rules: [Rule], factor: Int, image: Image, frames: [Frame]) -> Image {
+  (width, height) = (factor * image.width, factor * image.height)
+  var pixels = List.filled_by(width * height, at => {
+    image.pixels[at / width / factor * image.width + at % width / factor]
+  })
+
+  var blocks = Map<[u8; 9], List<u8>>()  // Without this, a large picture would take minutes.
+  for frame in frames {
+    for y in 0..frame.height {
+      for x in 0..frame.width {
+        around = neighborhood(image, frame, x, y) else continue
+        corner = (frame.y + y) * factor * width + (frame.x + x) * factor
+        for at, color in blocks.get_or_insert_by(
+          around,
+          () => enlarged_pixel(rules, factor, around),
+        ) {
+          pixels[corner + at / factor * width + at % factor] = color
+        }
+      }
+    }
+  }
+
+  Image.new(width, height, pixels)
+}
+
+pub fn enlarge_sheet(
+  rules: [Rule],
+  factor: Int,
+  sheet: Image,
+  width: Int,
+  height: Int,
+  wrap: Wrap,
+) -> Image {
+  var frames = List<Frame>()
+  for y in 0..sheet.height by height {
+    for x in 0..sheet.width by width { frames.push(Frame { x, y, width, height, wrap }) }
+  }
+
+  enlarge_atlas(rules, factor, sheet, frames)
+}
+
+pub fn enlarge(rules: [Rule], factor: Int, sprite: Image, wrap: Wrap = :no_wrap) -> Image {
+  enlarge_sheet(rules, factor, sprite, sprite.width, sprite.height, wrap)
+}
