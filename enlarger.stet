@@ -6,6 +6,7 @@ import ./src/atlas
 import ./src/axis { Axis }
 import ./src/conflicts { ExpandedRule }
 import ./src/defaults
+import ./src/drawing
 import ./src/grid
 import ./src/image
 import ./src/program { Program }
@@ -22,7 +23,7 @@ pub type Scale = grid.Scale
 pub type Orientation = grid.Orientation
 pub type Cell = grid.Cell
 pub type Rule = rule.Rule
-pub type Rank = rule.Rank
+pub type Rank = drawing.Rank
 pub type InvalidRule = rule.InvalidRule
 pub type Mistake = rule.Mistake
 pub type Conflict = conflicts.Conflict
@@ -99,7 +100,11 @@ pub fn RuleSet.enlarge_atlas(self, sprites: Image, frames: [Frame]) -> Image fai
 fn divides(part: Int, whole: Int) -> Bool { part >= 1 and whole % part == 0 }
 
 fn expand(drawn: Rule, scale: Scale) -> ExpandedRule fails InvalidRule {
-  variants = rule.expand(drawn, scale)
+  marks = rule.read_drawing(drawn, scale) catch mistake {
+    fail InvalidRule { name: drawn.name, mistake }
+  }
+
+  variants = rule.expand(marks)
 
   // Such a rule would silently do nothing.
   if variants.all(variant => conflicts.paintable_example(variant.conditions) is none) {

@@ -2,7 +2,7 @@
 // doesn't search through neighborhoods, of which there are millions once ranks count.
 
 import ./grid { Cell, Neighborhood, Orientation, Scale, center, is_lone, map_cells }
-import ./rule { Condition, Variant }
+import ./rule { Condition, Variant, meets }
 
 pub data ExpandedRule { name: Text, variants: List<Variant> }
 
@@ -183,10 +183,6 @@ spec fn always_alike(one: Variant, other: Variant, a: Cell, b: Cell) -> Bool {
       colors[a] == colors[b]
     }
   }
-}
-
-spec fn meets(colors: Neighborhood, conditions: [Condition]) -> Bool {
-  every condition in conditions { condition.holds(colors) }
 }
 
 spec fn joins_all(groups: [Cell; 9], conditions: [Condition]) -> Bool {

@@ -1,12 +1,16 @@
-import ./rule { Rank, Rule }
+import ./drawing { Rank }
+import ./rule { Rule }
 
 fn corner(name: Str, pattern: Str, rank: Rank = :any_number) -> Rule {
   Rule { name, pattern, paint: "a. ..", rank }
 }
 
 fn conflicts_of(rules: [Rule], scale: Scale = :double) -> List<Conflict> {
-  expanded =
-    rules.map(drawn => ExpandedRule { name: drawn.name, variants: rule.expand(drawn, scale) })
+  expanded = rules.map(drawn => ExpandedRule {
+    name: drawn.name,
+    variants: rule.expand(rule.read_drawing(drawn, scale)),
+  })
+
   find_all(expanded, scale)
 }
 

@@ -1,8 +1,9 @@
 // The default rules. Each is drawn for the top left corner of the pixel o, which takes the color a.
 // None matches the corner of a box or the end of a straight line, so those stay sharp.
 
+import ./drawing { Rank }
 import ./grid { Scale }
-import ./rule { Rank, Rule }
+import ./rule { Rule }
 
 table Shape          | pattern: Str  | tripled: Str {
   // A thin line passes between o and a third color.

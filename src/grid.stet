@@ -36,6 +36,8 @@ pub fn places(scale: Scale) -> List<Cell> {
   }
 }
 
+pub spec fn is_place(scale: Scale, cell: Cell) -> Bool { scale is :triple or cell is 0 | 2 | 6 | 8 }
+
 // `sources` says, for each cell of a grid in this orientation, which cell it was as drawn.
 pub table Orientation   | sources: [Cell; 9]          | description: Str {
   as_drawn              | [0, 1, 2, 3, 4, 5, 6, 7, 8] | "as drawn"
@@ -49,7 +51,21 @@ pub table Orientation   | sources: [Cell; 9]          | description: Str {
 }
 
 pub fn Orientation.apply(self, cells: [u8; 9]) -> [u8; 9] {
+  claim every cell in 0..9 { result[cell] == cells[@sources[cell]] }
+
   var moved = cells
   for cell in 0..9 { moved[cell] = cells[@sources[cell]] }
   moved
+}
+
+pub spec fn Orientation.undone(self) -> Orientation {
+  claim every cell in 0..9 {
+    @sources[result.sources[cell]] == cell and result.sources[@sources[cell]] == cell
+  }
+
+  match self {
+    :turned_right => :turned_left
+    :turned_left => :turned_right
+    else => self
+  }
 }

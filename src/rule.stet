@@ -1,6 +1,7 @@
 // Reads a rule as its author drew it, and expands it into its rotations and mirror images.
 
-import ./grid { Cell, Neighborhood, Orientation, Scale, center }
+import ./drawing { Drawing, Rank, has_rank, is_small, marks_allow }
+import ./grid { Cell, Neighborhood, Orientation, Scale, center, is_place }
 
 // Says when parts of an enlarged pixel take a neighbor's color. Both drawings are rows of marks,
 // with spaces or line breaks between the rows.
@@ -15,11 +16,6 @@ pub data Rule {
   paint: Text,
   rank: Rank = :any_number,
 }
-
-// Limits a rule to neighbors whose palette number is higher, or lower, than the pixel's own. It
-// applies to the colors that the rule paints, and breaks the tie where both sides of an edge would
-// otherwise cut into each other.
-pub type Rank = any_number | higher | lower
 
 pub type Mistake =
   | pattern_shape
@@ -65,78 +61,139 @@ pub data Stroke { place: Cell, source: Cell }
 pub data Variant { orientation: Orientation, conditions: List<Condition>, strokes: List<Stroke> }
 
 // Returns the rule's different orientations, beginning with the one that was drawn.
-pub fn expand(rule: Rule, scale: Scale) -> List<Variant> fails InvalidRule {
-  drawing = read_drawing(rule, scale) catch mistake {
-    fail InvalidRule { name: rule.name, mistake }
-  }
+pub fn expand(drawn: Drawing) -> List<Variant> {
+  proved require drawn.is_valid()
+  claim is_expansion(result, drawn)
 
   var variants = List<Variant>()
-  for orientation in Orientation.all {
-    turned = Drawing {
-      pattern: orientation.apply(drawing.pattern),
-      paint: orientation.apply(drawing.paint),
-    }
+  for at, orientation in Orientation.all {
+    invariant every variant in variants { variant.means(drawn.turned(variant.orientation)) }
+    invariant every done in Orientation.all[..at] { has_meaning(variants, drawn.turned(done)) }
 
-    strokes = turned.strokes()
-    conditions = turned.conditions() + rank_conditions(rule.rank, strokes)
-    if not variants.any(seen => seen.conditions == conditions and seen.strokes == strokes) {
-      variants.push(Variant { orientation, conditions, strokes })
+    proof turning_keeps_validity(drawn, orientation)
+    variant = variant_of(drawn.turned(orientation), orientation)
+    if not variants.any(
+      seen => seen.conditions == variant.conditions and seen.strokes == variant.strokes
+    ) {
+      variants.push(variant)
     }
   }
 
   variants
 }
 
-// A rule's marks, by cell and by place. Each letter is somewhere in the pattern as a small letter.
-type Drawing { pattern: [u8; 9], paint: [u8; 9] }
+fn variant_of(turned: Drawing, orientation: Orientation) -> Variant {
+  proved require turned.is_valid()
+  claim result.orientation == orientation and result.means(turned)
 
-fn read_drawing(rule: Rule, scale: Scale) -> Drawing fails Mistake {
+  strokes = strokes_of(turned)
+  conditions = conditions_of(turned) + rank_conditions(turned.rank, strokes)
+  Variant { orientation, conditions, strokes }
+}
+
+pub fn read_drawing(rule: Rule, scale: Scale) -> Drawing fails Mistake {
+  claim if succeeds {
+    result.is_valid() and result.rank == rule.rank and suits(result, scale)
+  }
+
   pattern = square_of_marks(rule.pattern, 3) else fail :pattern_shape
   paint = square_of_marks(rule.paint, scale.factor) else fail :paint_shape
   letters = pattern.filter(mark => mark is 'a'..='z')
 
-  var drawing = Drawing { pattern: ['.'; 9], paint: ['.'; 9] }
+  var drawn = Drawing { pattern: ['.'; 9], paint: ['.'; 9], rank: rule.rank }
   for cell, mark in pattern {
+    invariant every done in 0..cell { drawn.pattern[done] == Int(pattern[done]) }
+    invariant every done in 0..cell {
+      pattern[done] == '.' or letters.has(pattern[done].lower_ascii())
+    }
+
     if mark != '.' and not letters.has(mark.lower_ascii()) { fail :pattern_mark(mark) }
-    drawing.pattern[cell] = u8(Int(mark))
+    drawn.pattern[cell] = u8(Int(mark))
   }
 
+  prove every letter in letters { drawn.has_letter(Int(letter)) }
   for at, place in grid.places(scale) {
+    invariant drawn.is_valid() and suits(drawn, scale)
+    invariant every letter in letters { drawn.has_letter(Int(letter)) }
+
     mark = paint[at]
     if mark != '.' and not letters.has(mark) { fail :paint_mark(mark) }
-    drawing.paint[place] = u8(Int(mark))
+    drawn.paint[place] = u8(Int(mark))
   }
 
   if paint.all(mark => mark == '.' or mark == pattern[center]) { fail :paints_no_neighbor }
-  drawing
+  drawn
 }
 
 fn square_of_marks(text: Str, side: Size) -> List<Char>? {
+  claim if result is some(marks) { marks.size == side * side }
+
   rows = text.words().list()
   if rows.size != side or rows.any(row => row.char_count() != side) { return none }
-  rows.flat_map(row => row.char_list())
+  var marks = List<Char>()
+  for at, row in rows {
+    invariant marks.size == at * side
+
+    marks.append(row.char_list())
+  }
+
+  marks
 }
 
 const nearest_first: [Cell; 9] = [4, 1, 3, 5, 7, 0, 2, 6, 8]
 
 // The cell that stands for a letter. Preferring the same few cells lets rules share comparisons.
-fn Drawing.home(self, letter: u8) -> Cell {
-  nearest_first.first_where(cell => @pattern[cell] == letter.lower_ascii())
+fn home_of(drawn: Drawing, letter: u8) -> Cell {
+  claim drawn.pattern[result] == letter.lower_ascii()
+  claim every cell in 0..9 {
+    if drawn.pattern[cell] == letter.lower_ascii() { nearness[result] <= nearness[cell] }
+  }
+
+  nearest_first.first_where(cell => drawn.pattern[cell] == letter.lower_ascii())
     else panic("read_drawing found each letter in the pattern")
 }
 
-fn Drawing.conditions(self) -> List<Condition> {
+fn conditions_of(drawn: Drawing) -> List<Condition> {
+  proved require drawn.is_valid()
+  claim every colors: Neighborhood { meets(colors, result) == drawn.fits(colors) }
+
   var conditions = List<Condition>(), homes = List<Cell>()
-  for cell in nearest_first {
-    mark = @pattern[cell]
+  for at, cell in nearest_first {
+    invariant every other in 0..9 {
+      homes.has(other) == (nearness[other] < at and is_home(drawn, other))
+    }
+
+    invariant every colors: Neighborhood {
+      if drawn.fits(colors) { meets(colors, conditions) }
+    }
+
+    invariant every colors: Neighborhood {
+      if meets(colors, conditions) { match_homes(drawn, colors, at) and all_differ(colors, homes) }
+    }
+
+    mark = drawn.pattern[cell]
     if mark == '.' { continue }
-    home = @home(mark)
+    home = home_of(drawn, mark)
     if home == cell {
-      for other in homes { conditions.push(different(cell, other)) }
+      spec before = conditions
+      conditions.append(homes.map(other => different(cell, other)))
+      prove every n, other in homes { conditions[before.size + n] == different(cell, other) }
+      prove every colors: Neighborhood {
+        if meets(colors, conditions) {
+          meets(colors, before) and every other in homes { colors[other] != colors[cell] }
+        }
+      }
+
       homes.push(cell)
     } else {
       conditions.push(if mark is 'a'..='z' { same(cell, home) } else { different(cell, home) })
     }
+  }
+
+  prove every colors: Neighborhood {
+    if meets(colors, conditions) { drawn.fits(colors) }
+  } by {
+    homes_decide(drawn, colors, homes)
   }
 
   conditions
@@ -146,16 +203,26 @@ fn Drawing.conditions(self) -> List<Condition> {
 fn same(a: Cell, b: Cell) -> Condition { :same(min(a, b), max(a, b)) }
 fn different(a: Cell, b: Cell) -> Condition { :different(min(a, b), max(a, b)) }
 
-fn Drawing.strokes(self) -> List<Stroke> {
+fn strokes_of(drawn: Drawing) -> List<Stroke> {
+  proved require drawn.is_valid()
+  claim are_strokes_of(result, drawn)
+  claim every stroke in result { is_home(drawn, stroke.source) }
+
   var strokes = List<Stroke>()
-  for place, mark in @paint {
-    if mark != '.' { strokes.push(Stroke { place, source: @home(mark) }) }
+  for place, mark in drawn.paint {
+    if mark != '.' { strokes.push(Stroke { place, source: home_of(drawn, mark) }) }
   }
 
   strokes
 }
 
 fn rank_conditions(rank: Rank, strokes: [Stroke]) -> List<Condition> {
+  claim every colors: Neighborhood {
+    meets(colors, result) == every stroke in strokes {
+      stroke.source == center or has_rank(colors[stroke.source], rank, colors[center])
+    }
+  }
+
   var conditions = List<Condition>()
   for cell in 0..9 {
     if cell == center or not strokes.any(stroke => stroke.source == cell) { continue }
@@ -167,4 +234,105 @@ fn rank_conditions(rank: Rank, strokes: [Stroke]) -> List<Condition> {
   }
 
   conditions
+}
+
+// The claims above are written in these terms.
+
+// Each variant means the drawing in its orientation, and no orientation is left out.
+pub spec fn is_expansion(variants: [Variant], drawn: Drawing) -> Bool {
+  (every variant in variants { variant.means(drawn.turned(variant.orientation)) })
+    and every orientation: Orientation { has_meaning(variants, drawn.turned(orientation)) }
+}
+
+pub spec fn has_meaning(variants: [Variant], drawn: Drawing) -> Bool {
+  any variant in variants { variant.means(drawn) }
+}
+
+pub spec fn Variant.means(self, drawn: Drawing) -> Bool {
+  are_strokes_of(@strokes, drawn) and every colors: Neighborhood {
+    meets(colors, @conditions) == (drawn.fits(colors) and drawn.is_ranked(colors))
+  }
+}
+
+pub spec fn meets(colors: Neighborhood, conditions: [Condition]) -> Bool {
+  every condition in conditions { condition.holds(colors) }
+}
+
+pub spec fn are_strokes_of(strokes: [Stroke], drawn: Drawing) -> Bool {
+  (every stroke in strokes { drawn.takes(stroke.place, stroke.source) }) and every place in 0..9 {
+    if is_small(drawn.paint[place]) {
+      any stroke in strokes { stroke.place == place }
+    }
+  }
+}
+
+// It paints only the places that this scale has.
+pub spec fn suits(drawn: Drawing, scale: Scale) -> Bool {
+  every cell in 0..9 { is_place(scale, cell) or drawn.paint[cell] == '.' }
+}
+
+// Where each cell is in `nearest_first`.
+const nearness: [Cell; 9] = [5, 1, 6, 2, 0, 3, 7, 4, 8]
+
+spec fn is_home(drawn: Drawing, cell: Cell) -> Bool {
+  is_small(drawn.pattern[cell]) and every other in 0..9 {
+    if drawn.pattern[other] == drawn.pattern[cell] { nearness[cell] <= nearness[other] }
+  }
+}
+
+// Each of the nearest `count` cells has its letter's color just if it's a small letter.
+spec fn match_homes(drawn: Drawing, colors: Neighborhood, count: Int) -> Bool {
+  every home in 0..9 {
+    every cell in 0..9 {
+      if is_home(drawn, home) and nearness[cell] < count {
+        (if drawn.pattern[cell] == drawn.pattern[home] { colors[cell] == colors[home] })
+          and (if drawn.pattern[cell] + 32 == drawn.pattern[home] { colors[cell] != colors[home] })
+      }
+    }
+  }
+}
+
+spec fn all_differ(colors: Neighborhood, cells: [Cell]) -> Bool {
+  every a in cells {
+    every b in cells { a == b or colors[a] != colors[b] }
+  }
+}
+
+proof fn homes_decide(drawn: Drawing, colors: Neighborhood, homes: [Cell]) {
+  require match_homes(drawn, colors, 9), all_differ(colors, homes)
+  require every cell in 0..9 { homes.has(cell) == is_home(drawn, cell) }
+  claim drawn.fits(colors)
+
+  prove every cell in 0..9 {
+    if is_small(drawn.pattern[cell]) {
+      any home in 0..9 {
+        is_home(drawn, home) and drawn.pattern[home] == drawn.pattern[cell]
+      }
+    }
+  } by {
+    has_home(drawn, cell)
+  }
+}
+
+proof fn has_home(drawn: Drawing, cell: Cell) {
+  require is_small(drawn.pattern[cell])
+  claim any home in 0..9 {
+    is_home(drawn, home) and drawn.pattern[home] == drawn.pattern[cell]
+  }
+
+  decreases nearness[cell]
+
+  nearer = range_list(0, 9).find_where(
+    other => drawn.pattern[other] == drawn.pattern[cell] and nearness[other] < nearness[cell]
+  )
+  if nearer is some(other) { has_home(drawn, other) } else { prove is_home(drawn, cell) }
+}
+
+proof fn turning_keeps_validity(drawn: Drawing, orientation: Orientation) {
+  require drawn.is_valid()
+  claim drawn.turned(orientation).is_valid()
+
+  prove every cell in 0..9 {
+    drawn.turned(orientation).pattern[orientation.undone().sources[cell]] == drawn.pattern[cell]
+  }
 }

@@ -1,5 +1,5 @@
 fn doubling(pattern: Str, paint: Str, rank: Rank = :any_number) -> List<Variant> {
-  expand(Rule { name: "test", pattern, paint, rank }, :double)
+  expand(read_drawing(Rule { name: "test", pattern, paint, rank }, :double))
 }
 
 fn Variant.matches(self, colors: Neighborhood) -> Bool {
@@ -39,7 +39,7 @@ test "rows may be on lines of their own" {
 }
 
 fn mistake_in(pattern: Str, paint: Str) -> Mistake? {
-  _ = doubling(pattern, paint) catch invalid { return invalid.mistake }
+  _ = doubling(pattern, paint) catch mistake { return mistake }
   none
 }
 
