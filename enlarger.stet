@@ -100,6 +100,8 @@ pub fn RuleSet.enlarge_atlas(self, sprites: Image, frames: [Frame]) -> Image fai
 fn divides(part: Int, whole: Int) -> Bool { part >= 1 and whole % part == 0 }
 
 fn expand(drawn: Rule, scale: Scale) -> ExpandedRule fails InvalidRule {
+  claim if succeeds { conflicts.stays_in_places(result, scale) }
+
   marks = rule.read_drawing(drawn, scale) catch mistake {
     fail InvalidRule { name: drawn.name, mistake }
   }

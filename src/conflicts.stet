@@ -1,7 +1,9 @@
 // Finds the rules that can paint one place in two colors. It solves their conditions together, and
 // doesn't search through neighborhoods, of which there are millions once ranks count.
 
-import ./grid { Cell, Neighborhood, Orientation, Scale, center, is_lone, map_cells }
+import ./grid {
+  Cell, Neighborhood, Orientation, Scale, center, is_lone, is_place, map_cells, place_at,
+}
 import ./rule { Condition, Variant, meets }
 
 pub data ExpandedRule { name: Text, variants: List<Variant> }
@@ -31,11 +33,20 @@ pub Conflict is Shown {
 
 // Returns one conflict for each pair of rules that has any. A rule can conflict with itself.
 pub fn find_all(rules: [ExpandedRule], scale: Scale) -> List<Conflict> {
-  claim if result.is_empty() {
-    every i in 0..rules.size {
-      every j in i..rules.size { rules_agree(rules[i], rules[j]) }
+  proved require every each in rules { stays_in_places(each, scale) }
+  claim result.is_empty() == every i in 0..rules.size {
+    every j in i..rules.size { rules_agree(rules[i], rules[j]) }
+  }
+
+  // Every pair that conflicts is listed.
+  claim every i in 0..rules.size {
+    every j in i..rules.size {
+      rules_agree(rules[i], rules[j]) or is_listed(result, rules[i], rules[j], scale)
     }
   }
+
+  // Everything that's listed is a conflict.
+  claim every conflict in result { is_among(conflict, rules, scale) }
 
   var conflicts = List<Conflict>()
   for at, first in rules {
@@ -48,11 +59,14 @@ pub fn find_all(rules: [ExpandedRule], scale: Scale) -> List<Conflict> {
 }
 
 fn find_between(first: ExpandedRule, second: ExpandedRule, scale: Scale) -> Conflict? {
+  proved require stays_in_places(first, scale)
   claim (result is none) == rules_agree(first, second)
+  claim if result is some(conflict) { is_between(conflict, first, second, scale) }
 
   for one in first.variants {
     for other in second.variants {
       (place, example) = disagreement(one, other) else continue
+      proof clash_is_renumbered(one, other, place, example, renumbered(example))
       return Conflict {
         first: OrientedRule { name: first.name, orientation: one.orientation },
         second: OrientedRule { name: second.name, orientation: other.orientation },
@@ -69,6 +83,7 @@ fn find_between(first: ExpandedRule, second: ExpandedRule, scale: Scale) -> Conf
 // Returns a place that the variants paint differently, and a neighborhood in which they do.
 fn disagreement(one: Variant, other: Variant) -> (Cell, Neighborhood)? {
   claim (result is none) == variants_agree(one, other)
+  claim if result is some((place, example)) { clash_at(one, other, place, example) }
 
   for stroke in one.strokes {
     for rival in other.strokes {
@@ -156,13 +171,69 @@ fn relabeled(groups: [Cell; 9], before: Cell, after: Cell) -> [Cell; 9] {
 
 // Numbers the colors from 0 and keeps their order, so that each prints as one digit.
 fn renumbered(colors: Neighborhood) -> Neighborhood {
+  claim are_ordered_alike(colors, result)
+
   used = Set.of(colors)
   map_cells(colors, color => u8(used.count(other => other < color)))
 }
 
 // The claims above are written in these terms.
 
-spec fn rules_agree(first: ExpandedRule, second: ExpandedRule) -> Bool {
+pub spec fn stays_in_places(expanded: ExpandedRule, scale: Scale) -> Bool {
+  every variant in expanded.variants {
+    every stroke in variant.strokes { is_place(scale, stroke.place) }
+  }
+}
+
+pub spec fn is_listed(
+  conflicts: [Conflict],
+  first: ExpandedRule,
+  second: ExpandedRule,
+  scale: Scale,
+) -> Bool {
+  any conflict in conflicts { is_between(conflict, first, second, scale) }
+}
+
+pub spec fn is_among(conflict: Conflict, rules: [ExpandedRule], scale: Scale) -> Bool {
+  any first in rules {
+    any second in rules { is_between(conflict, first, second, scale) }
+  }
+}
+
+// The report names these rules, and all that it says about them is true.
+pub spec fn is_between(
+  conflict: Conflict,
+  first: ExpandedRule,
+  second: ExpandedRule,
+  scale: Scale,
+) -> Bool {
+  conflict.first.name == first.name
+    and conflict.second.name == second.name
+    and 0 <= conflict.column < scale.factor
+    and 0 <= conflict.row < scale.factor
+    and any one in first.variants {
+      any other in second.variants {
+        one.orientation == conflict.first.orientation
+          and other.orientation == conflict.second.orientation
+          and clash_at(one, other, place_at(scale, conflict.column, conflict.row), conflict.example)
+      }
+    }
+}
+
+spec fn clash_at(one: Variant, other: Variant, place: Int, colors: Neighborhood) -> Bool {
+  meets(colors, one.conditions)
+    and meets(colors, other.conditions)
+    and not is_lone(colors)
+    and any stroke in one.strokes {
+      any rival in other.strokes {
+        stroke.place == place
+          and rival.place == place
+          and colors[stroke.source] != colors[rival.source]
+      }
+    }
+}
+
+pub spec fn rules_agree(first: ExpandedRule, second: ExpandedRule) -> Bool {
   every one in first.variants {
     every other in second.variants { variants_agree(one, other) }
   }
@@ -197,4 +268,27 @@ spec fn respects(colors: Neighborhood, groups: [Cell; 9]) -> Bool {
       if groups[a] == groups[b] { colors[a] == colors[b] }
     }
   }
+}
+
+spec fn are_ordered_alike(one: Neighborhood, other: Neighborhood) -> Bool {
+  every a in 0..9 {
+    every b in 0..9 { (one[a] < one[b]) == (other[a] < other[b]) }
+  }
+}
+
+proof fn clash_is_renumbered(
+  one: Variant,
+  other: Variant,
+  place: Cell,
+  before: Neighborhood,
+  after: Neighborhood,
+) {
+  require clash_at(one, other, place, before), are_ordered_alike(before, after)
+  claim clash_at(one, other, place, after)
+
+  prove every a in 0..9 {
+    every b in 0..9 { (before[a] == before[b]) == (after[a] == after[b]) }
+  }
+
+  prove every condition: Condition { condition.holds(before) == condition.holds(after) }
 }

@@ -38,6 +38,13 @@ pub fn places(scale: Scale) -> List<Cell> {
 
 pub spec fn is_place(scale: Scale, cell: Cell) -> Bool { scale is :triple or cell is 0 | 2 | 6 | 8 }
 
+// The place at a column and row of an enlarged pixel.
+pub spec fn place_at(scale: Scale, column: Int, row: Int) -> Cell {
+  require 0 <= column < scale.factor, 0 <= row < scale.factor
+
+  if scale is :double { 6 * row + 2 * column } else { 3 * row + column }
+}
+
 // `sources` says, for each cell of a grid in this orientation, which cell it was as drawn.
 pub table Orientation   | sources: [Cell; 9]          | description: Str {
   as_drawn              | [0, 1, 2, 3, 4, 5, 6, 7, 8] | "as drawn"
