@@ -4,13 +4,13 @@ pub module
 
 import ./src/atlas
 import ./src/axis { Axis }
-import ./src/conflicts { ExpandedRule }
+import ./src/conflicts
 import ./src/defaults
-import ./src/drawing
+import ./src/drawing { Drawing, agree, all_agree }
 import ./src/grid
 import ./src/image
 import ./src/program { Program }
-import ./src/rule
+import ./src/rule { ExpandedRule }
 import ./src/sheet
 
 pub type Image = image.Image
@@ -46,6 +46,23 @@ pub type RuleSet { pub readonly scale: Scale, rules: sheet.Rules }
 
 // The order of the rules never changes a picture. With no rules, each pixel becomes a plain block.
 pub fn RuleSet.new(scale: Scale, rules: [Rule]) -> RuleSet fails RuleError {
+  // Rules are accepted just when each can be used, and they never give a place two colors.
+  claim fails :invalid(_) == any drawn in rules { not is_usable(drawn, scale) }
+  claim if succeeds {
+    any read: List<ExpandedRule> {
+      are_read(rules, scale, read) and all_agree(read.map(each => each.drawn))
+    }
+  }
+
+  // A report lists every pair that conflicts, and nothing else.
+  claim if fails :conflicts(found) {
+    any read: List<ExpandedRule> {
+      are_read(rules, scale, read)
+        and conflicts.is_full_report(found, read, scale)
+        and not found.is_empty()
+    }
+  }
+
   expanded = rules.map(drawn => expand(drawn, scale)) catch invalid { fail :invalid(invalid) }
   found = conflicts.find_all(expanded, scale)
   if not found.is_empty() { fail :conflicts(found) }
@@ -100,18 +117,31 @@ pub fn RuleSet.enlarge_atlas(self, sprites: Image, frames: [Frame]) -> Image fai
 fn divides(part: Int, whole: Int) -> Bool { part >= 1 and whole % part == 0 }
 
 fn expand(drawn: Rule, scale: Scale) -> ExpandedRule fails InvalidRule {
-  claim if succeeds { conflicts.stays_in_places(result, scale) }
-
-  marks = rule.read_drawing(drawn, scale) catch mistake {
-    fail InvalidRule { name: drawn.name, mistake }
+  claim succeeds == is_usable(drawn, scale)
+  claim if succeeds {
+    is_read(drawn, scale, result) and rule.suits(result.drawn, scale)
   }
 
-  variants = rule.expand(marks)
+  expanded = ExpandedRule.new(drawn, scale)
 
   // Such a rule would silently do nothing.
-  if variants.all(variant => conflicts.paintable_example(variant.conditions) is none) {
+  if expanded.variants.all(variant => conflicts.paintable_example(variant.conditions) is none) {
     fail InvalidRule { name: drawn.name, mistake: :matches_only_lone_pixels }
   }
 
-  ExpandedRule { name: drawn.name, variants }
+  expanded
+}
+
+// The claims above are written in these terms.
+
+spec fn is_usable(given: Rule, scale: Scale) -> Bool {
+  rule.read_drawing(given, scale) returns drawn and drawn.has_a_use()
+}
+
+spec fn is_read(given: Rule, scale: Scale, read: ExpandedRule) -> Bool {
+  read.name == given.name and rule.read_drawing(given, scale) returns drawn and drawn == read.drawn
+}
+
+spec fn are_read(given: [Rule], scale: Scale, read: [ExpandedRule]) -> Bool {
+  read.size == given.size and every n in 0..given.size { is_read(given[n], scale, read[n]) }
 }

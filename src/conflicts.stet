@@ -1,12 +1,13 @@
 // Finds the rules that can paint one place in two colors. It solves their conditions together, and
 // doesn't search through neighborhoods, of which there are millions once ranks count.
 
+import ./drawing { Drawing, agree, all_agree, clash, never_clash }
 import ./grid {
   Cell, Neighborhood, Orientation, Scale, center, is_lone, is_place, map_cells, place_at,
 }
-import ./rule { Condition, Variant, meets }
+import ./rule { Condition, ExpandedRule, Variant, meets }
 
-pub data ExpandedRule { name: Text, variants: List<Variant> }
+part proofs/conflicts
 
 pub data OrientedRule { name: Text, orientation: Orientation }
 
@@ -33,20 +34,17 @@ pub Conflict is Shown {
 
 // Returns one conflict for each pair of rules that has any. A rule can conflict with itself.
 pub fn find_all(rules: [ExpandedRule], scale: Scale) -> List<Conflict> {
-  proved require every each in rules { stays_in_places(each, scale) }
-  claim result.is_empty() == every i in 0..rules.size {
-    every j in i..rules.size { rules_agree(rules[i], rules[j]) }
-  }
+  proved require every each in rules { rule.suits(each.drawn, scale) }
+  claim result.is_empty() == all_agree(rules.map(each => each.drawn))
+  claim is_full_report(result, rules, scale)
 
-  // Every pair that conflicts is listed.
-  claim every i in 0..rules.size {
-    every j in i..rules.size {
-      rules_agree(rules[i], rules[j]) or is_listed(result, rules[i], rules[j], scale)
+  prove every first: Drawing {
+    every second: Drawing {
+      if agree(first, second) { agree(second, first) }
     }
+  } by {
+    agreement_is_mutual(first, second)
   }
-
-  // Everything that's listed is a conflict.
-  claim every conflict in result { is_among(conflict, rules, scale) }
 
   var conflicts = List<Conflict>()
   for at, first in rules {
@@ -59,14 +57,30 @@ pub fn find_all(rules: [ExpandedRule], scale: Scale) -> List<Conflict> {
 }
 
 fn find_between(first: ExpandedRule, second: ExpandedRule, scale: Scale) -> Conflict? {
-  proved require stays_in_places(first, scale)
-  claim (result is none) == rules_agree(first, second)
+  proved require rule.suits(first.drawn, scale)
+  claim (result is none) == agree(first.drawn, second.drawn)
   claim if result is some(conflict) { is_between(conflict, first, second, scale) }
 
-  for one in first.variants {
-    for other in second.variants {
+  proof variants_decide_agreement(first, second)
+  for at, one in first.variants {
+    invariant every done in first.variants[..at] {
+      every other in second.variants { variants_agree(done, other) }
+    }
+
+    for n, other in second.variants {
+      invariant every done in second.variants[..n] { variants_agree(one, done) }
+
       (place, example) = disagreement(one, other) else continue
       proof clash_is_renumbered(one, other, place, example, renumbered(example))
+      proof variants_clash_as_drawn(
+        one,
+        other,
+        first.drawn.turned(one.orientation),
+        second.drawn.turned(other.orientation),
+        place,
+        renumbered(example),
+      )
+      proof turning_keeps_places(first.drawn, one.orientation, scale)
       return Conflict {
         first: OrientedRule { name: first.name, orientation: one.orientation },
         second: OrientedRule { name: second.name, orientation: other.orientation },
@@ -77,6 +91,7 @@ fn find_between(first: ExpandedRule, second: ExpandedRule, scale: Scale) -> Conf
     }
   }
 
+  prove rules_agree(first, second)
   none
 }
 
@@ -179,13 +194,16 @@ fn renumbered(colors: Neighborhood) -> Neighborhood {
 
 // The claims above are written in these terms.
 
-pub spec fn stays_in_places(expanded: ExpandedRule, scale: Scale) -> Bool {
-  every variant in expanded.variants {
-    every stroke in variant.strokes { is_place(scale, stroke.place) }
+// Every pair that conflicts is listed, and everything that's listed is a conflict.
+pub spec fn is_full_report(conflicts: [Conflict], rules: [ExpandedRule], scale: Scale) -> Bool {
+  (every conflict in conflicts { is_among(conflict, rules, scale) }) and every i in 0..rules.size {
+    every j in i..rules.size {
+      agree(rules[i].drawn, rules[j].drawn) or is_listed(conflicts, rules[i], rules[j], scale)
+    }
   }
 }
 
-pub spec fn is_listed(
+spec fn is_listed(
   conflicts: [Conflict],
   first: ExpandedRule,
   second: ExpandedRule,
@@ -194,14 +212,14 @@ pub spec fn is_listed(
   any conflict in conflicts { is_between(conflict, first, second, scale) }
 }
 
-pub spec fn is_among(conflict: Conflict, rules: [ExpandedRule], scale: Scale) -> Bool {
+spec fn is_among(conflict: Conflict, rules: [ExpandedRule], scale: Scale) -> Bool {
   any first in rules {
     any second in rules { is_between(conflict, first, second, scale) }
   }
 }
 
 // The report names these rules, and all that it says about them is true.
-pub spec fn is_between(
+spec fn is_between(
   conflict: Conflict,
   first: ExpandedRule,
   second: ExpandedRule,
@@ -211,84 +229,10 @@ pub spec fn is_between(
     and conflict.second.name == second.name
     and 0 <= conflict.column < scale.factor
     and 0 <= conflict.row < scale.factor
-    and any one in first.variants {
-      any other in second.variants {
-        one.orientation == conflict.first.orientation
-          and other.orientation == conflict.second.orientation
-          and clash_at(one, other, place_at(scale, conflict.column, conflict.row), conflict.example)
-      }
-    }
-}
-
-spec fn clash_at(one: Variant, other: Variant, place: Int, colors: Neighborhood) -> Bool {
-  meets(colors, one.conditions)
-    and meets(colors, other.conditions)
-    and not is_lone(colors)
-    and any stroke in one.strokes {
-      any rival in other.strokes {
-        stroke.place == place
-          and rival.place == place
-          and colors[stroke.source] != colors[rival.source]
-      }
-    }
-}
-
-pub spec fn rules_agree(first: ExpandedRule, second: ExpandedRule) -> Bool {
-  every one in first.variants {
-    every other in second.variants { variants_agree(one, other) }
-  }
-}
-
-// Wherever both variants match, they give the same color to each place that they both paint.
-spec fn variants_agree(one: Variant, other: Variant) -> Bool {
-  every stroke in one.strokes {
-    every rival in other.strokes {
-      stroke.place != rival.place or always_alike(one, other, stroke.source, rival.source)
-    }
-  }
-}
-
-spec fn always_alike(one: Variant, other: Variant, a: Cell, b: Cell) -> Bool {
-  every colors: Neighborhood {
-    if meets(colors, one.conditions) and meets(colors, other.conditions) and not is_lone(colors) {
-      colors[a] == colors[b]
-    }
-  }
-}
-
-spec fn joins_all(groups: [Cell; 9], conditions: [Condition]) -> Bool {
-  every condition in conditions {
-    if condition is :same(a, b) { groups[a] == groups[b] }
-  }
-}
-
-spec fn respects(colors: Neighborhood, groups: [Cell; 9]) -> Bool {
-  every a in 0..9 {
-    every b in 0..9 {
-      if groups[a] == groups[b] { colors[a] == colors[b] }
-    }
-  }
-}
-
-spec fn are_ordered_alike(one: Neighborhood, other: Neighborhood) -> Bool {
-  every a in 0..9 {
-    every b in 0..9 { (one[a] < one[b]) == (other[a] < other[b]) }
-  }
-}
-
-proof fn clash_is_renumbered(
-  one: Variant,
-  other: Variant,
-  place: Cell,
-  before: Neighborhood,
-  after: Neighborhood,
-) {
-  require clash_at(one, other, place, before), are_ordered_alike(before, after)
-  claim clash_at(one, other, place, after)
-
-  prove every a in 0..9 {
-    every b in 0..9 { (before[a] == before[b]) == (after[a] == after[b]) }
-  }
-
-  prove every condition: Condition { condition.holds(before) == condition.holds(after) }
+    and clash(
+      first.drawn.turned(conflict.first.orientation),
+      second.drawn.turned(conflict.second.orientation),
+      conflict.example,
+      place_at(scale, conflict.column, conflict.row),
+    )
 }

@@ -6,12 +6,7 @@ fn corner(name: Str, pattern: Str, rank: Rank = :any_number) -> Rule {
 }
 
 fn conflicts_of(rules: [Rule], scale: Scale = :double) -> List<Conflict> {
-  expanded = rules.map(drawn => ExpandedRule {
-    name: drawn.name,
-    variants: rule.expand(rule.read_drawing(drawn, scale)),
-  })
-
-  find_all(expanded, scale)
+  find_all(rules.map(drawn => ExpandedRule.new(drawn, scale)), scale)
 }
 
 test "a rule can conflict with its own mirror image" {

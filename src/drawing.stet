@@ -1,7 +1,7 @@
 // A rule that has been read, and what it means. Only claims use that meaning, so it shares no logic
 // with the code that expands rules or runs them.
 
-import ./grid { Cell, Neighborhood, Orientation, center }
+import ./grid { Cell, Neighborhood, Orientation, center, is_lone }
 
 // Limits a rule to neighbors whose palette number is higher, or lower, than the pixel's own. It
 // applies to the colors that the rule paints, and breaks the tie where both sides of an edge would
@@ -32,6 +32,7 @@ pub fn Drawing.turned(self, orientation: Orientation) -> Drawing {
 // Equal small letters are one color, different ones are different colors, and a capital is any
 // color but its small letter's.
 pub spec fn Drawing.fits(self, colors: Neighborhood) -> Bool {
+  opaque
   every a in 0..9 {
     every b in 0..9 {
       marks_allow(@pattern[a], @pattern[b], colors[a] == colors[b])
@@ -47,6 +48,7 @@ pub spec fn marks_allow(one: u8, other: u8, are_alike: Bool) -> Bool {
 
 // Each color that it paints has the rank that it asks for, apart from the pixel's own letter.
 pub spec fn Drawing.is_ranked(self, colors: Neighborhood) -> Bool {
+  opaque
   every place in 0..9 {
     every cell in 0..9 {
       if @takes(place, cell) and @pattern[cell] != @pattern[center] {
@@ -74,4 +76,48 @@ pub spec fn Drawing.paints(self, colors: Neighborhood, place: Cell, color: u8) -
   @fits(colors)
     and @is_ranked(colors)
     and any cell in 0..9 { @takes(place, cell) and colors[cell] == color }
+}
+
+// Just as they're drawn, both rules match these colors, and they give the place different ones.
+pub spec fn clash(one: Drawing, other: Drawing, colors: Neighborhood, place: Cell) -> Bool {
+  opaque
+  not is_lone(colors) and any a in 0..9 {
+    any b in 0..9 {
+      one.paints(colors, place, colors[a])
+        and other.paints(colors, place, colors[b])
+        and colors[a] != colors[b]
+    }
+  }
+}
+
+// The rules don't clash in any orientations, on any colors.
+pub spec fn agree(first: Drawing, second: Drawing) -> Bool {
+  opaque
+  every one: Orientation {
+    every other: Orientation { never_clash(first.turned(one), second.turned(other)) }
+  }
+}
+
+pub spec fn never_clash(one: Drawing, other: Drawing) -> Bool {
+  opaque
+  every colors: Neighborhood {
+    every place in 0..9 { not clash(one, other, colors, place) }
+  }
+}
+
+pub spec fn all_agree(drawings: [Drawing]) -> Bool {
+  every first in drawings {
+    every second in drawings { agree(first, second) }
+  }
+}
+
+// The rule matches some pixel that isn't lone.
+pub spec fn Drawing.has_a_use(self) -> Bool {
+  any orientation: Orientation {
+    any colors: Neighborhood {
+      not is_lone(colors)
+        and @turned(orientation).fits(colors)
+        and @turned(orientation).is_ranked(colors)
+    }
+  }
 }

@@ -3,6 +3,8 @@
 import ./drawing { Drawing, Rank, has_rank, is_small, marks_allow }
 import ./grid { Cell, Neighborhood, Orientation, Scale, center, is_place }
 
+part proofs/rule
+
 // Says when parts of an enlarged pixel take a neighbor's color. Both drawings are rows of marks,
 // with spaces or line breaks between the rows.
 pub data Rule {
@@ -60,8 +62,27 @@ pub data Stroke { place: Cell, source: Cell }
 // A rule in one orientation. It makes its strokes wherever all of its conditions hold.
 pub data Variant { orientation: Orientation, conditions: List<Condition>, strokes: List<Stroke> }
 
+pub type ExpandedRule {
+  pub readonly name: Text,
+  pub readonly drawn: Drawing,
+  pub readonly variants: List<Variant>,
+}
+  claim is_expansion(@variants, @drawn)
+
+pub fn ExpandedRule.new(rule: Rule, scale: Scale) -> ExpandedRule fails InvalidRule {
+  claim succeeds == read_drawing(rule, scale) succeeds
+  claim if succeeds {
+    result.name == rule.name
+      and result.drawn == read_drawing(rule, scale)
+      and suits(result.drawn, scale)
+  }
+
+  drawn = read_drawing(rule, scale) catch mistake { fail InvalidRule { name: rule.name, mistake } }
+  ExpandedRule { name: rule.name, drawn, variants: expand(drawn) }
+}
+
 // Returns the rule's different orientations, beginning with the one that was drawn.
-pub fn expand(drawn: Drawing) -> List<Variant> {
+fn expand(drawn: Drawing) -> List<Variant> {
   proved require drawn.is_valid()
   claim is_expansion(result, drawn)
 
@@ -254,6 +275,11 @@ pub spec fn Variant.means(self, drawn: Drawing) -> Bool {
   }
 }
 
+pub spec fn Variant.paints(self, colors: Neighborhood, place: Cell, color: u8) -> Bool {
+  meets(colors, @conditions)
+    and any stroke in @strokes { stroke.place == place and colors[stroke.source] == color }
+}
+
 pub spec fn meets(colors: Neighborhood, conditions: [Condition]) -> Bool {
   every condition in conditions { condition.holds(colors) }
 }
@@ -269,70 +295,4 @@ pub spec fn are_strokes_of(strokes: [Stroke], drawn: Drawing) -> Bool {
 // It paints only the places that this scale has.
 pub spec fn suits(drawn: Drawing, scale: Scale) -> Bool {
   every cell in 0..9 { is_place(scale, cell) or drawn.paint[cell] == '.' }
-}
-
-// Where each cell is in `nearest_first`.
-const nearness: [Cell; 9] = [5, 1, 6, 2, 0, 3, 7, 4, 8]
-
-spec fn is_home(drawn: Drawing, cell: Cell) -> Bool {
-  is_small(drawn.pattern[cell]) and every other in 0..9 {
-    if drawn.pattern[other] == drawn.pattern[cell] { nearness[cell] <= nearness[other] }
-  }
-}
-
-// Each of the nearest `count` cells has its letter's color just if it's a small letter.
-spec fn match_homes(drawn: Drawing, colors: Neighborhood, count: Int) -> Bool {
-  every home in 0..9 {
-    every cell in 0..9 {
-      if is_home(drawn, home) and nearness[cell] < count {
-        (if drawn.pattern[cell] == drawn.pattern[home] { colors[cell] == colors[home] })
-          and (if drawn.pattern[cell] + 32 == drawn.pattern[home] { colors[cell] != colors[home] })
-      }
-    }
-  }
-}
-
-spec fn all_differ(colors: Neighborhood, cells: [Cell]) -> Bool {
-  every a in cells {
-    every b in cells { a == b or colors[a] != colors[b] }
-  }
-}
-
-proof fn homes_decide(drawn: Drawing, colors: Neighborhood, homes: [Cell]) {
-  require match_homes(drawn, colors, 9), all_differ(colors, homes)
-  require every cell in 0..9 { homes.has(cell) == is_home(drawn, cell) }
-  claim drawn.fits(colors)
-
-  prove every cell in 0..9 {
-    if is_small(drawn.pattern[cell]) {
-      any home in 0..9 {
-        is_home(drawn, home) and drawn.pattern[home] == drawn.pattern[cell]
-      }
-    }
-  } by {
-    has_home(drawn, cell)
-  }
-}
-
-proof fn has_home(drawn: Drawing, cell: Cell) {
-  require is_small(drawn.pattern[cell])
-  claim any home in 0..9 {
-    is_home(drawn, home) and drawn.pattern[home] == drawn.pattern[cell]
-  }
-
-  decreases nearness[cell]
-
-  nearer = range_list(0, 9).find_where(
-    other => drawn.pattern[other] == drawn.pattern[cell] and nearness[other] < nearness[cell]
-  )
-  if nearer is some(other) { has_home(drawn, other) } else { prove is_home(drawn, cell) }
-}
-
-proof fn turning_keeps_validity(drawn: Drawing, orientation: Orientation) {
-  require drawn.is_valid()
-  claim drawn.turned(orientation).is_valid()
-
-  prove every cell in 0..9 {
-    drawn.turned(orientation).pattern[orientation.undone().sources[cell]] == drawn.pattern[cell]
-  }
 }
