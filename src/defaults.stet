@@ -1,9 +1,12 @@
 // The default rules. Each is drawn for the top left corner of the pixel o, which takes the color a.
 // None matches the corner of a box or the end of a straight line, so those stay sharp.
 
-import ./drawing { Rank }
-import ./grid { Scale }
+import ./drawing { Drawing, Rank, all_agree }
+import ./grid { Cell, Neighborhood, Orientation, Scale }
 import ./rule { Rule }
+import ./view { View, is_outcome, is_painted }
+
+part proofs/defaults
 
 table Shape          | pattern: Str  | tripled: Str {
   // A thin line passes between o and a third color.
@@ -33,6 +36,18 @@ pub fn rules(scale: Scale) -> List<Rule> {
     paint = if scale is :double { "a. .." } else { shape.tripled }
     Rule { name: shape.name, pattern: shape.pattern, paint, rank: rank_for(shape, scale) }
   })
+}
+
+// The rules are read as the package is built, so that the proofs can see their marks.
+const doubling = read(:double)
+const tripling = read(:triple)
+
+fn read(scale: Scale) -> List<Drawing> {
+  rules(scale).map(each => rule.read_drawing(each, scale) catch _ { panic("they're well drawn") })
+}
+
+pub fn drawings(scale: Scale) -> [Drawing] {
+  if scale is :double { doubling } else { tripling }
 }
 
 // Whether these are the default rules and no others, in any order.

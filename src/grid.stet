@@ -27,6 +27,10 @@ pub table Scale | factor: Size {
   triple        | 3
 }
 
+pub spec fn scale_of(factor: Int) -> Scale {
+  if factor == 2 { :double } else { :triple }
+}
+
 // One source pixel becomes a block of output pixels, which are called places. Places are numbered
 // as cells are, and a doubled block uses just the four corners, so both scales turn the same way.
 pub fn places(scale: Scale) -> List<Cell> {

@@ -18,6 +18,7 @@ pub spec fn bit(plane: [u64], n: Int) -> Bool {
 
 // Reads the block that starts `offset` bits from a word. The plane needs a word to spare after it.
 pub inline fn block_at(plane: [u64], word: Size, offset: Int) -> Mask {
+  claim 0 <= word * word_size + offset <= plane.size * word_size - block_size
   claim every k in 0..block_words {
     every lane in 0..word_size {
       has_bit(result[k], lane) == bit(plane, (word + k) * word_size + lane + offset)

@@ -3,6 +3,7 @@
 // The default rules only paint around a corner whose two neighbors are alike, so every color can be
 // taken from the pixel above or the one below.
 
+import ../grid { Cell }
 import ../image { Length }
 
 // A pixel's byte has one of these bits for each place that's painted.
@@ -14,6 +15,33 @@ pub const top: u8 = 16
 pub const bottom: u8 = 32
 pub const left: u8 = 64
 pub const right: u8 = 128
+
+// What a pixel's byte means.
+pub spec fn color_for(place: Cell, marks: u8, above: u8, own: u8, below: u8) -> u8 {
+  match place {
+    0 => if (marks & top_left) != 0 { above } else { own }
+    1 => if (marks & top) != 0 { above } else { own }
+    2 => if (marks & top_right) != 0 { above } else { own }
+    3 => if (marks & left) == 0 {
+      own
+    } else {
+      side_color(marks, top_left, bottom_left, above, own, below)
+    }
+    4 => own
+    5 => if (marks & right) == 0 {
+      own
+    } else {
+      side_color(marks, top_right, bottom_right, above, own, below)
+    }
+    6 => if (marks & bottom_left) != 0 { below } else { own }
+    7 => if (marks & bottom) != 0 { below } else { own }
+    else => if (marks & bottom_right) != 0 { below } else { own }
+  }
+}
+
+spec fn side_color(marks: u8, upper: u8, lower: u8, above: u8, own: u8, below: u8) -> u8 {
+  if (marks & upper) != 0 { above } else if (marks & lower) != 0 { below } else { own }
+}
 
 pub const vector_size = 64
 type Vector = [u8; vector_size]
@@ -197,6 +225,11 @@ inline fn stretched<factor>(bytes: [u8], at: Size, phase: Size) -> Vector {
 }
 
 pub inline fn store(edit bytes: [u8], at: Size, vector: [u8; vector_size]) {
+  claim 0 <= at <= bytes.size - vector_size
+  claim every n in 0..bytes.size {
+    bytes[n] == if at <= n < at + vector_size { vector[n - at] } else { (old bytes)[n] }
+  }
+
   edit target = bytes[at..][..vector_size]
   for k in 0..vector_size { target[k] = vector[k] }
 }

@@ -74,6 +74,8 @@ pub inline fn Plan.match_rules<factor>(
   edit painted: [u8],
   finish: fn(Matched),
 ) {
+  proved require factor is 2 | 3
+
   (start, size) = ((strip.sprite_top + strip.first) * @width, strip.count * @width)
   is_in_place = not @down.wraps and @origin <= start <= source.pixels.size - @window_size + @origin
   if not is_in_place { @copy_window(source, strip, edit spare_window) }

@@ -8,7 +8,8 @@
 
 import masks
 import ../image { Length }
-import ./bits { Mask, word_size }
+import ../view { View }
+import ./bits { Mask, bit, block_words, word_size }
 
 // Each plane answers one question about every quad. They're stored in this order, `stride` words
 // apart. An answer about pixels that aren't in one sprite means nothing.
@@ -157,6 +158,18 @@ pub data Block {
 
 // Whether two cells of the neighborhood, which have to touch, are alike.
 pub inline fn Block.same(self, one: Offset, other: Offset) -> Mask {
+  proved require -1 <= one.x <= 1, -1 <= one.y <= 1, -1 <= other.x <= 1, -1 <= other.y <= 1
+  proved require one != other, (one.x - other.x).abs() <= 1, (one.y - other.y).abs() <= 1
+  claim every k in 0..block_words {
+    every lane in 0..word_size {
+      every view: View {
+        if @shows(k, lane, view) and view.reaches(one.x, one.y) and view.reaches(other.x, other.y) {
+          has_bit(result[k], lane) == (view.color(one.x, one.y) == view.color(other.x, other.y))
+        }
+      }
+    }
+  }
+
   quad = Offset(min(one.x, other.x), min(one.y, other.y))
   @read(plane_between(one.x - other.x, one.y - other.y), quad)
 }
@@ -169,10 +182,30 @@ inline fn plane_between(dx: Int, dy: Int) -> Plane {
 
 // Whether a diagonal neighbor, and so the two beside it, are in the pixel's sprite.
 pub inline fn Block.reaches(self, corner: Offset) -> Mask {
+  proved require corner.x.abs() == 1, corner.y.abs() == 1
+  claim every k in 0..block_words {
+    every lane in 0..word_size {
+      every view: View {
+        if @shows(k, lane, view) { has_bit(result[k], lane) == view.reaches(corner.x, corner.y) }
+      }
+    }
+  }
+
   @read(:whole, Offset(min(corner.x, 0), min(corner.y, 0)))
 }
 
 pub inline fn Block.read(self, plane: Plane, quad: Offset) -> Mask {
+  proved require -1 <= quad.x <= 1, -1 <= quad.y <= 1
+  claim every k in 0..block_words {
+    every lane in 0..word_size {
+      every view: View {
+        if @shows(k, lane, view) {
+          is_answer(has_bit(result[k], lane), plane, quad.x, quad.y, view)
+        }
+      }
+    }
+  }
+
   var number = Int(plane), dx = quad.x
   if @wraps {
     if dx != 0 and plane is not :whole {
@@ -183,5 +216,100 @@ pub inline fn Block.read(self, plane: Plane, quad: Offset) -> Mask {
   }
 
   words = @planes[number * @stride..][..@stride]
-  bits.block_at(words, @word + quad.y * @row_words, quad.y * @row_bits + dx)
+  mask = bits.block_at(words, @word + quad.y * @row_words, quad.y * @row_bits + dx)
+  prove every k in 0..block_words {
+    every lane in 0..word_size {
+      has_bit(mask[k], lane) == stored_answer(
+        @planes,
+        @stride,
+        @width(),
+        @wraps,
+        (@word + k) * word_size + lane,
+        plane,
+        quad.x,
+        quad.y,
+      )
+    }
+  } by {
+    cases quad.y
+  }
+
+  mask
+}
+
+// The claims above are written in these terms.
+
+pub spec fn Block.width(self) -> Int { @row_words * word_size + @row_bits }
+
+pub spec fn Block.shows(self, k: Int, lane: Int, view: View) -> Bool {
+  shows(@planes, @stride, @width(), @wraps, (@word + k) * word_size + lane, view)
+}
+
+// The planes tell the truth about the quads around the pixel at bit `at`, which has this view.
+pub spec fn shows(
+  planes: [u64],
+  stride: Int,
+  width: Int,
+  wraps: Bool,
+  at: Int,
+  view: View,
+) -> Bool {
+  opaque
+  every plane: Plane {
+    every x in -1..2 {
+      every y in -1..2 {
+        is_answer(stored_answer(planes, stride, width, wraps, at, plane, x, y), plane, x, y, view)
+      }
+    }
+  }
+}
+
+// What a plane says about the quad whose top left is at (x, y) from a pixel.
+pub spec fn stored_answer(
+  planes: [u64],
+  stride: Int,
+  width: Int,
+  wraps: Bool,
+  at: Int,
+  plane: Plane,
+  x: Int,
+  y: Int,
+) -> Bool {
+  opaque
+  is_moved = wraps and x != 0 and plane is not :whole
+  number = if not is_moved {
+    Int(plane)
+  } else if x < 0 {
+    Int(plane) + to_the_left
+  } else {
+    right_side
+  }
+
+  plane_bit(planes, stride, number, at + y * width + if wraps { 0 } else { x })
+}
+
+pub spec fn plane_bit(planes: [u64], stride: Int, number: Int, at: Int) -> Bool {
+  bit(planes, number * stride * word_size + at)
+}
+
+// An answer has to be right if the pixels that it's about are real neighbors.
+pub spec fn is_answer(answer: Bool, plane: Plane, x: Int, y: Int, view: View) -> Bool {
+  match plane {
+    :whole => x > 0 or y > 0 or answer == view.reaches(2 * x + 1, 2 * y + 1)
+    :top => compares(answer, view, x, y, x + 1, y)
+    :left => compares(answer, view, x, y, x, y + 1)
+    :falling => compares(answer, view, x, y, x + 1, y + 1)
+    :rising => compares(answer, view, x + 1, y, x, y + 1)
+    :grows => if x == 0 and -1 <= y <= 0 and view.reaches(0, 2 * y + 1) {
+      answer == (view.color(0, y) < view.color(0, y + 1))
+    }
+  }
+}
+
+spec fn compares(answer: Bool, view: View, x: Int, y: Int, other_x: Int, other_y: Int) -> Bool {
+  if -1 <= x <= 1 and -1 <= y <= 1 and -1 <= other_x <= 1 and -1 <= other_y <= 1 {
+    if view.reaches(x, y) and view.reaches(other_x, other_y) {
+      answer == (view.color(x, y) == view.color(other_x, other_y))
+    }
+  }
 }

@@ -34,6 +34,8 @@ pub fn enlarge(scale: Scale, source: Image, layout: Layout) -> List<u8> {
 }
 
 inline fn enlarge_by<factor>(source: Image, layout: Layout) -> List<u8> {
+  proved require factor is 2 | 3
+
   // These arrive while the picture is being allocated.
   for at in 0..512 by 64 { source.pixels.prefetch(at) }
 
@@ -55,6 +57,8 @@ inline fn enlarge_by<factor>(source: Image, layout: Layout) -> List<u8> {
 }
 
 simd fn append_small<factor>(whole: Plan, source: Image, edit large: List<u8>) {
+  proved require factor is 2 | 3
+
   var window = [u8(0); stack_bytes], planes = [u64(0); stack_words], painted = [u8(0); stack_bytes]
   strip = Strip { sprite_top: 0, first: 0, count: source.height }
   whole.match_rules<factor>(source, strip, edit window, edit planes, edit painted, matched => {
@@ -63,12 +67,16 @@ simd fn append_small<factor>(whole: Plan, source: Image, edit large: List<u8>) {
 }
 
 simd fn append_strips<factor>(source: Image, layout: Layout, edit large: List<u8>) {
+  proved require factor is 2 | 3
+
   each_strip<factor>(source, layout, 0, source.height, (_, matched) => {
     matched.append<factor>(edit large)
   })
 }
 
 fn enlarge_in_bands<factor>(source: Image, layout: Layout) -> List<u8> {
+  proved require factor is 2 | 3
+
   row_size = factor * factor * source.width
   var large = List.filled(row_size * source.height, u8(0))
   bounds = band_bounds(large.size, row_size)
@@ -103,6 +111,8 @@ inline fn each_strip<factor>(
   bottom: Size,
   finish: fn(Size, Matched),
 ) {
+  proved require factor is 2 | 3
+
   wanted_rows = max(strip_pixels / source.width, min_strip_rows)
   strips = Plan.new(source.width, min(wanted_rows, min(layout.down.length, bottom - top)), layout)
 

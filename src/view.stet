@@ -1,0 +1,166 @@
+// What a pixel sees around it, and what the rules then make of it. Only claims use this.
+
+import ./drawing { Drawing, agree, all_agree, clash, never_clash }
+import ./grid { Cell, Neighborhood, Orientation, center, is_lone }
+
+// Where the pixel has no neighbor on a side, the nearest pixels of its sprite stand in.
+pub data View {
+  colors: Neighborhood,
+  has_left: Bool,
+  has_right: Bool,
+  has_above: Bool,
+  has_below: Bool,
+}
+
+// Whether the cells in this direction are real neighbors, and not stand-ins.
+pub spec fn View.reaches(self, dx: Int, dy: Int) -> Bool {
+  (dx == 0 or if dx < 0 { @has_left } else { @has_right })
+    and (dy == 0 or if dy < 0 { @has_above } else { @has_below })
+}
+
+pub spec fn View.color(self, dx: Int, dy: Int) -> u8 {
+  require -1 <= dx <= 1, -1 <= dy <= 1
+
+  @colors[center + 3 * dy + dx]
+}
+
+pub spec fn View.has_stand_ins(self) -> Bool {
+  c = @colors
+  (@has_left or (c[0] == c[1] and c[3] == c[4] and c[6] == c[7]))
+    and (@has_right or (c[2] == c[1] and c[5] == c[4] and c[8] == c[7]))
+    and (@has_above or (c[0] == c[3] and c[1] == c[4] and c[2] == c[5]))
+    and (@has_below or (c[6] == c[3] and c[7] == c[4] and c[8] == c[5]))
+}
+
+pub spec fn View.has_twin(self, dx: Int, dy: Int) -> Bool {
+  require -1 <= dx <= 1, -1 <= dy <= 1
+
+  @reaches(dx, dy) and @color(dx, dy) == @colors[center]
+}
+
+// None of its real neighbors has its color.
+pub spec fn View.is_lone(self) -> Bool {
+  not (@has_twin(-1, -1) or @has_twin(0, -1) or @has_twin(1, -1) or @has_twin(-1, 0))
+    and not (@has_twin(1, 0) or @has_twin(-1, 1) or @has_twin(0, 1) or @has_twin(1, 1))
+}
+
+// Some rule, in some orientation, gives the place this color.
+pub spec fn is_painted(drawings: [Drawing], colors: Neighborhood, place: Cell, color: u8) -> Bool {
+  opaque
+  any drawn in drawings {
+    any orientation: Orientation { drawn.turned(orientation).paints(colors, place, color) }
+  }
+}
+
+// The place has the color of every rule that paints it, or else the pixel's own. A lone pixel
+// keeps its own in any case.
+pub spec fn is_outcome(drawings: [Drawing], view: View, place: Cell, color: u8) -> Bool {
+  opaque
+  if view.is_lone() { return color == view.colors[center] }
+  (color == view.colors[center] or is_painted(drawings, view.colors, place, color))
+    and every other: u8 {
+      other == color or not is_painted(drawings, view.colors, place, other)
+    }
+}
+
+// Wherever rules paint a place, they paint it one color.
+pub spec fn paint_one_color(drawings: [Drawing]) -> Bool {
+  every colors: Neighborhood {
+    every place in 0..9 {
+      every one: u8 {
+        every other: u8 {
+          if not is_lone(colors)
+              and is_painted(drawings, colors, place, one)
+              and is_painted(drawings, colors, place, other) {
+            one == other
+          }
+        }
+      }
+    }
+  }
+}
+
+pub proof fn one_color_means_agreement(drawings: [Drawing]) {
+  claim paint_one_color(drawings) == all_agree(drawings)
+
+  prove every drawn in drawings {
+    every turn: Orientation {
+      every colors: Neighborhood {
+        every place in 0..9 {
+          every color: u8 {
+            if drawn.turned(turn).paints(colors, place, color) {
+              is_painted(drawings, colors, place, color)
+            }
+          }
+        }
+      }
+    }
+  }
+
+  prove if paint_one_color(drawings) { all_agree(drawings) }
+  prove every colors: Neighborhood {
+    every place in 0..9 {
+      every one: u8 {
+        every other: u8 {
+          if all_agree(drawings)
+              and not is_lone(colors)
+              and is_painted(drawings, colors, place, one)
+              and is_painted(drawings, colors, place, other) {
+            one == other
+          }
+        }
+      }
+    }
+  } by {
+    agreement_gives_one_color(drawings, colors, place, one, other)
+  }
+}
+
+pub proof fn agreement_gives_one_color(
+  drawings: [Drawing],
+  colors: Neighborhood,
+  place: Cell,
+  one: u8,
+  other: u8,
+) {
+  require all_agree(drawings), not is_lone(colors)
+  require is_painted(drawings, colors, place, one), is_painted(drawings, colors, place, other)
+  claim one == other
+
+  prove every first: Drawing {
+    every second: Drawing {
+      if first.paints(colors, place, one)
+          and second.paints(colors, place, other)
+          and never_clash(first, second) {
+        one == other
+      }
+    }
+  } by {
+    prove not clash(first, second, colors, place)
+  }
+}
+
+// Turning a rule and the colors together changes nothing.
+pub proof fn turning_both(
+  drawn: Drawing,
+  orientation: Orientation,
+  colors: Neighborhood,
+  place: Cell,
+  color: u8,
+) {
+  claim drawn.turned(orientation).paints(orientation.apply(colors), place, color)
+    == drawn.paints(colors, orientation.sources[place], color)
+
+  turned = drawn.turned(orientation)
+  moved = orientation.apply(colors)
+  prove every cell in 0..9 {
+    back = orientation.undone().sources[cell]
+    turned.pattern[back] == drawn.pattern[cell]
+      and turned.paint[back] == drawn.paint[cell]
+      and moved[back] == colors[cell]
+  }
+
+  prove orientation.sources[center] == center
+  prove turned.fits(moved) == drawn.fits(colors)
+  prove turned.is_ranked(moved) == drawn.is_ranked(colors)
+}
