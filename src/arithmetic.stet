@@ -20,3 +20,17 @@ pub proof fn multiples_drop_out(n: Int, multiple: Int, period: Int) {
     n.floor_mod(period),
   )
 }
+
+pub proof fn next_in_column(n: Int, length: Int) {
+  require n >= 0, length > 0
+  claim (n + length) % length == n % length
+  claim every other in n + 1..n + length { other % length != n % length } by {
+    if other - n + n % length < length {
+      splits(other, length, n / length, other - n + n % length)
+    } else {
+      splits(other, length, n / length + 1, other - n + n % length - length)
+    }
+  }
+
+  splits(n + length, length, n / length + 1, n % length)
+}

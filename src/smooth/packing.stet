@@ -2,7 +2,7 @@
 // sheet is. A pixel in a gap is in no such quad, so no rule paints it.
 
 import ../image { Length }
-import ./bits { word_size }
+import ./bits { bit, word_size }
 
 // A plane like those in quads.stet, but for a whole atlas. Its first pixel is at bit `origin`,
 // which leaves room for what's read before the first strip.
@@ -24,8 +24,13 @@ pub simd fn Packing.set_row(edit self, y: Size, row: [u64]) {
   bits.read(row, next * word_size - start, edit @whole[next..][..row.size - 1])
 }
 
+// The quad at this pixel, counting in reading order, is inside one frame.
+pub spec fn Packing.is_whole(self, pixel: Int) -> Bool { bit(@whole, @origin + pixel) }
+
 // Fills `words` with the bits of the pixels from `first` on, which may be a little before the
 // atlas.
 pub inline fn Packing.read(self, first: Int, edit words: [u64]) {
+  claim every n in 0..words.size * word_size { bit(words, n) == @is_whole(first + n) }
+
   bits.read(@whole, @origin + first, edit words)
 }

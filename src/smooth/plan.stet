@@ -3,21 +3,29 @@
 //
 // Rows lie end to end, so a vector runs on from one to the next, and stays full in a narrow image.
 
+import ../arithmetic { multiples_drop_out }
 import ../axis { Axis }
 import ../image { Image, Length }
-import ./bits { block_words, word_size, words_for }
+import ../view { View }
+import ./bits { bit, block_words, word_size, words_for }
 import ./corners
 import ./packing { Packing }
 import ./paint { Matched }
-import ./quads
+import ./quads { Triple, is_compared, pixel, shows, starts_tile, triple_at }
+
+part proofs/plan
 
 // How an image is divided into sprites. The axes are those of each sprite in a grid. An atlas has
 // its own axes, which don't wrap, and a packing.
 pub data Layout { across: Axis, down: Axis, packing: read Packing? = none }
 
+pub spec fn Layout.divides(self, width: Int) -> Bool {
+  width % @across.length == 0 and (@packing is none or not @across.wraps)
+}
+
 pub type Plan {
   width: Length,
-  max_rows: Length,
+  pub readonly max_rows: Length,
   across: Axis,
   down: Axis,
   packing: read Packing?,
@@ -31,8 +39,14 @@ pub type Plan {
   pub readonly planes_size: Size,
   pub readonly painted_size: Size,
 }
+  claim @width % @across.length == 0 and (@packing is none or not @across.wraps)
+  claim (@lead - 1) * word_size > @width
+  claim (@stride - @lead - 1) * word_size >= (@max_rows + 1) * @width
+  claim @origin == (@lead - 1) * word_size + if @across.wraps { @across.length } else { 0 }
 
 pub inline fn Plan.new(width: Length, max_rows: Length, layout: Layout) -> Plan {
+  proved require layout.divides(width)
+
   lead = words_for(width + 1) + 1
   words = words_for((max_rows + 1) * width)
   stride = lead + words + block_words + 1
@@ -74,7 +88,7 @@ pub inline fn Plan.match_rules<factor>(
   edit painted: [u8],
   finish: fn(Matched),
 ) {
-  proved require factor is 2 | 3
+  proved require factor is 2 | 3, strip.count <= @max_rows
 
   (start, size) = ((strip.sprite_top + strip.first) * @width, strip.count * @width)
   is_in_place = not @down.wraps and @origin <= start <= source.pixels.size - @window_size + @origin
@@ -116,24 +130,21 @@ inline fn Plan.copy_window(self, source: Image, strip: Strip, edit window: [u8])
 
 // Fills in the planes for a strip, and for the rows above and below it if its sprites have those.
 inline fn Plan.compare(self, window: [u8], strip: Strip, edit planes: [u64]) {
+  proved require strip.count <= @max_rows
+  claim @has_marked_quads(strip, planes) and @has_compared_quads(strip, window, planes)
+
   size = strip.count * @width
   first = if @has_row_above(strip) { 1 } else { @lead }
   end = @lead + words_for(if @has_row_below(strip) { size + @width } else { size })
   pixels = window[(first - 1) * word_size..]
+  proof mul_monotonic(strip.count, @max_rows, @width)
+  proof mul_monotonic(1, strip.count, @width)
 
   before_strip = (@lead - first) * word_size
-  if @packing is some(packed) {
-    packed.read(strip.first * @width - before_strip, edit planes[first..end])
-  } else {
-    // The quads in each sprite's last column aren't whole, and a strip starts just after one.
-    bits.set_all_but_every(
-      edit planes[first - 1..end],
-      @across.length,
-      word_size + before_strip - 1,
-    )
-  }
-
+  @mark_sprites(strip, first, end, edit planes)
+  spec marked = planes
   if @across.wraps {
+    proof seams_are_marked(self, strip, first, end, planes)
     quads.compare_wrapping(
       pixels,
       @width,
@@ -141,12 +152,69 @@ inline fn Plan.compare(self, window: [u8], strip: Strip, edit planes: [u64]) {
       edit planes[first - 1..],
       @stride,
       end - first,
+      proof_only(word_size + before_strip),
     )
-    planes[first..end].fill(~u64(0))  // Those quads were completed from the tile's first column.
   } else {
     quads.compare(pixels, @width, edit planes[first..], @stride, end - first)
   }
 
+  spec compared = planes
+  prove every n in first * word_size..end * word_size { bit(compared, n) == bit(marked, n) }
+  @mark_borders(strip, first, end, edit planes)
+  proof all_are_compared(self, strip, window, first, end, compared, planes)
+}
+
+// Fills in words of the first plane, as if no sprite wrapped and none ended at a row.
+inline fn Plan.mark_sprites(self, strip: Strip, first: Size, end: Size, edit planes: [u64]) {
+  proved require 1 <= first <= end
+  claim end <= planes.size
+  claim every n in first * word_size - (if @packing is none { word_size } else { 0 })
+      ..end * word_size {
+    bit(planes, n) == @is_in_one_sprite(strip, n - @lead * word_size)
+  }
+
+  before_strip = (@lead - first) * word_size
+  if @packing is some(packed) {
+    packed.read(strip.first * @width - before_strip, edit planes[first..end])
+    prove every n in first * word_size..end * word_size {
+      bit(planes, n) == bit(planes[first..end], n - first * word_size)
+    }
+  } else {
+    // The quads in each sprite's last column aren't whole, and a strip starts just after one.
+    bits.set_all_but_every(
+      edit planes[first - 1..end],
+      @across.length,
+      word_size + before_strip - 1,
+    )
+    prove every n in (first - 1) * word_size..end * word_size {
+      bit(planes, n) == bit(planes[first - 1..end], n - (first - 1) * word_size)
+    }
+  }
+}
+
+inline fn Plan.mark_borders(self, strip: Strip, first: Size, end: Size, edit planes: [u64]) {
+  proved require first <= @lead <= end <= planes.size
+  spec start = @lead * word_size
+  spec size = strip.count * @width
+  claim every n: Int {
+    is_cleared = (not @has_row_above(strip) and n < start)
+      or (not @has_row_below(strip) and start + size - @width <= n < start + size)
+    bit(planes, n)
+      == (not is_cleared
+        and (bit(old planes, n) or (@across.wraps and first * word_size <= n < end * word_size)))
+  }
+
+  // The quads in a tile's last column were completed from its first.
+  if @across.wraps { planes[first..end].fill(~u64(0)) }
   if not @has_row_above(strip) { planes[..@lead].fill(0) }
-  if not @has_row_below(strip) { bits.clear(edit planes[@lead..], size - @width, size) }
+  if not @has_row_below(strip) {
+    spec before = planes
+    bits.clear(edit planes[@lead..], (strip.count - 1) * @width, strip.count * @width)
+    prove every n: Int {
+      if n >= @lead * word_size {
+        bit(planes, n) == bit(planes[@lead..], n - @lead * word_size)
+          and bit(before, n) == bit(before[@lead..], n - @lead * word_size)
+      }
+    }
+  }
 }

@@ -7,9 +7,12 @@
 //   c d
 
 import masks
+import ../arithmetic { multiples_drop_out }
 import ../image { Length }
 import ../view { View }
 import ./bits { Mask, bit, block_words, word_size }
+
+part proofs/quads
 
 // Each plane answers one question about every quad. They're stored in this order, `stride` words
 // apart. An answer about pixels that aren't in one sprite means nothing.
@@ -34,10 +37,18 @@ type Vector = [u8; word_size]
 
 // Fills in the first `count` words of each plane, for the quads from the start of `pixels` on.
 pub simd fn compare(pixels: [u8], width: Length, edit planes: [u64], stride: Size, count: Size) {
+  proved require count <= stride
+  claim planes.size == old planes.size
+    and every word in 0..min(stride, planes.size) { planes[word] == (old planes)[word] }
+  claim every word in 0..count { is_word_compared(planes, stride, word, pixels, width) }
+
   size = count * word_size
   (a_row, b_row) = (pixels[..size], pixels[1..][..size])
   (c_row, d_row) = (pixels[width..][..size], pixels[width + 1..][..size])
   for word in 0..count {
+    invariant every done in 0..min(stride, planes.size) { planes[done] == (old planes)[done] }
+    invariant every done in 0..word { is_word_compared(planes, stride, done, pixels, width) }
+
     (a, b, c, d) = (load(a_row, word), load(b_row, word), load(c_row, word), load(d_row, word))
     record_equalities(edit planes, stride, word, a, b, c, d)
     planes[word + Int(Plane.grows) * stride] = masks.bitmask_x64(k => a[k] < c[k])
@@ -45,7 +56,8 @@ pub simd fn compare(pixels: [u8], width: Length, edit planes: [u64], stride: Siz
 }
 
 // Does the same for tiles that wrap across. `pixels` starts a tile's width early, and `planes` a
-// word early. The first plane has a 0 for the last column of each tile.
+// word early. The first plane has a 0 for the last column of each tile, and its bit `phase` is in
+// a first column.
 pub simd fn compare_wrapping(
   pixels: [u8],
   width: Length,
@@ -53,16 +65,32 @@ pub simd fn compare_wrapping(
   edit planes: [u64],
   stride: Size,
   count: Size,
+  phase: ProofOnly<Int>,
 ) {
   require right_side * stride + count < planes.size
+  proved require count < stride, width % tile == 0, marks_seams(planes, count + 1, tile, phase)
+  claim every word in 0..stride { planes[word] == (old planes)[word] }
+  claim every word in 0..count {
+    is_word_wrapped(planes, stride, word, pixels, width, tile, phase)
+  }
 
   size = count * word_size + 2 * tile
   (upper, lower) = (pixels[..size], pixels[width..][..size])
   if width % word_size != 0 {
     for word in 0..count {
+      invariant every done in 0..stride { planes[done] == (old planes)[done] }
+      invariant every done in 0..word {
+        is_word_wrapped(planes, stride, done, pixels, width, tile, phase)
+      }
+
       seams = Seams.at(planes, word + 1)
+      proof seams_are_marked(old planes, count + 1, tile, phase, word + 1, seams)
       (one, other) = (load_sides(upper, tile, word, seams), load_sides(lower, tile, word, seams))
+      spec before = planes
       record_wrapping(edit planes, stride, word + 1, one, other)
+      proof word_is_wrapped(
+        planes, before, stride, word, pixels, width, tile, phase, seams, one, other,
+      )
     }
 
     return
@@ -71,17 +99,48 @@ pub simd fn compare_wrapping(
   // When rows are whole words, going down each column lets a lower row be the next upper one.
   row_words = width / word_size
   for column in 0..min(row_words, count) {
+    invariant every done in 0..stride { planes[done] == (old planes)[done] }
+    invariant every done in 0..count {
+      if done % row_words < column {
+        is_word_wrapped(planes, stride, done, pixels, width, tile, phase)
+      }
+    }
+
     seams = Seams.at(planes, column + 1)
-    var above = load_sides(upper, tile, column, seams)
-    for word in column..count by row_words {
+    proof seams_are_marked(old planes, count + 1, tile, phase, column + 1, seams)
+    var above = load_sides(upper, tile, column, seams), word = column
+    while word < count {
+      invariant word >= 0 and word % row_words == column and seams.are_at(word + 1, tile, phase)
+      invariant above.are_at(pixels, word * word_size + tile, tile, seams)
+      invariant every done in 0..stride { planes[done] == (old planes)[done] }
+      invariant every done in 0..count {
+        if done % row_words < column or (done % row_words == column and done < word) {
+          is_word_wrapped(planes, stride, done, pixels, width, tile, phase)
+        }
+      }
+
       below = load_sides(lower, tile, word, seams)
+      spec before = planes
       record_wrapping(edit planes, stride, word + 1, above, below)
+      proof word_is_wrapped(
+        planes, before, stride, word, pixels, width, tile, phase, seams, above, below,
+      )
       above = below
+      proof seams_repeat(seams, word + 1, row_words, tile, phase)
+      proof arithmetic.next_in_column(word, row_words)
+      word += row_words
     }
   }
 }
 
 inline fn record_wrapping(edit planes: [u64], stride: Size, at: Size, upper: Sides, lower: Sides) {
+  proved require at < stride
+  claim every word in 0..stride { planes[word] == (old planes)[word] }
+  claim differ_only_at(planes, old planes, stride, at)
+  claim every k in 0..word_size {
+    has_wrapped_quads(planes, stride, at, k, upper.lane(k), lower.lane(k))
+  }
+
   record_equalities(edit planes, stride, at, upper.own, upper.right, lower.own, lower.right)
   beside = at + to_the_left * stride
   record_equalities(edit planes, stride, beside, upper.left, upper.own, lower.left, lower.own)
@@ -104,9 +163,16 @@ inline fn record_equalities(
   planes[at + Int(Plane.rising) * stride] = alike(b, c)
 }
 
-inline fn alike(a: Vector, b: Vector) -> u64 { masks.bitmask_x64(k => a[k] == b[k]) }
+inline fn alike(a: Vector, b: Vector) -> u64 {
+  claim every k in 0..word_size { has_bit(result, k) == (a[k] == b[k]) }
+
+  masks.bitmask_x64(k => a[k] == b[k])
+}
 
 inline fn load(pixels: [u8], word: Size) -> Vector {
+  claim (word + 1) * word_size <= pixels.size
+  claim every k in 0..word_size { result[k] == pixels[word * word_size + k] }
+
   var vector: Vector = [0; word_size]
   for k in 0..word_size { vector[k] = pixels[word * word_size + k] }
   vector
@@ -116,6 +182,11 @@ inline fn load(pixels: [u8], word: Size) -> Vector {
 type Seams { starts: u64, ends: u64 }
 
 inline fn Seams.at(plane: [u64], word: Size) -> Seams {
+  claim every k in 0..word_size {
+    has_bit(result.ends, k) == not bit(plane, word * word_size + k)
+      and has_bit(result.starts, k) == not bit(plane, word * word_size + k - 1)
+  }
+
   ends = ~plane[word]
   Seams { starts: (ends <<% 1) | (~plane[word - 1] >> 63), ends }
 }
@@ -124,6 +195,8 @@ inline fn Seams.at(plane: [u64], word: Size) -> Seams {
 type Sides { left: Vector, own: Vector, right: Vector }
 
 inline fn load_sides(pixels: [u8], tile: Length, word: Size, seams: Seams) -> Sides {
+  claim result.are_at(pixels, word * word_size + tile, tile, seams)
+
   Sides {
     left: choose(seams.starts, load(pixels[2 * tile - 1..], word), load(pixels[tile - 1..], word)),
     own: load(pixels[tile..], word),
@@ -132,6 +205,10 @@ inline fn load_sides(pixels: [u8], tile: Length, word: Size, seams: Seams) -> Si
 }
 
 inline fn choose(chosen: u64, if_set: Vector, if_clear: Vector) -> Vector {
+  claim every k in 0..word_size {
+    result[k] == if has_bit(chosen, k) { if_set[k] } else { if_clear[k] }
+  }
+
   var vector: Vector = [0; word_size]
   for k in 0..word_size {
     vector[k] = if bits.has(chosen, k) { if_set[k] } else { if_clear[k] }
@@ -235,81 +312,4 @@ pub inline fn Block.read(self, plane: Plane, quad: Offset) -> Mask {
   }
 
   mask
-}
-
-// The claims above are written in these terms.
-
-pub spec fn Block.width(self) -> Int { @row_words * word_size + @row_bits }
-
-pub spec fn Block.shows(self, k: Int, lane: Int, view: View) -> Bool {
-  shows(@planes, @stride, @width(), @wraps, (@word + k) * word_size + lane, view)
-}
-
-// The planes tell the truth about the quads around the pixel at bit `at`, which has this view.
-pub spec fn shows(
-  planes: [u64],
-  stride: Int,
-  width: Int,
-  wraps: Bool,
-  at: Int,
-  view: View,
-) -> Bool {
-  opaque
-  every plane: Plane {
-    every x in -1..2 {
-      every y in -1..2 {
-        is_answer(stored_answer(planes, stride, width, wraps, at, plane, x, y), plane, x, y, view)
-      }
-    }
-  }
-}
-
-// What a plane says about the quad whose top left is at (x, y) from a pixel.
-pub spec fn stored_answer(
-  planes: [u64],
-  stride: Int,
-  width: Int,
-  wraps: Bool,
-  at: Int,
-  plane: Plane,
-  x: Int,
-  y: Int,
-) -> Bool {
-  opaque
-  is_moved = wraps and x != 0 and plane is not :whole
-  number = if not is_moved {
-    Int(plane)
-  } else if x < 0 {
-    Int(plane) + to_the_left
-  } else {
-    right_side
-  }
-
-  plane_bit(planes, stride, number, at + y * width + if wraps { 0 } else { x })
-}
-
-pub spec fn plane_bit(planes: [u64], stride: Int, number: Int, at: Int) -> Bool {
-  bit(planes, number * stride * word_size + at)
-}
-
-// An answer has to be right if the pixels that it's about are real neighbors.
-pub spec fn is_answer(answer: Bool, plane: Plane, x: Int, y: Int, view: View) -> Bool {
-  match plane {
-    :whole => x > 0 or y > 0 or answer == view.reaches(2 * x + 1, 2 * y + 1)
-    :top => compares(answer, view, x, y, x + 1, y)
-    :left => compares(answer, view, x, y, x, y + 1)
-    :falling => compares(answer, view, x, y, x + 1, y + 1)
-    :rising => compares(answer, view, x + 1, y, x, y + 1)
-    :grows => if x == 0 and -1 <= y <= 0 and view.reaches(0, 2 * y + 1) {
-      answer == (view.color(0, y) < view.color(0, y + 1))
-    }
-  }
-}
-
-spec fn compares(answer: Bool, view: View, x: Int, y: Int, other_x: Int, other_y: Int) -> Bool {
-  if -1 <= x <= 1 and -1 <= y <= 1 and -1 <= other_x <= 1 and -1 <= other_y <= 1 {
-    if view.reaches(x, y) and view.reaches(other_x, other_y) {
-      answer == (view.color(x, y) == view.color(other_x, other_y))
-    }
-  }
 }

@@ -27,6 +27,8 @@ const huge_page = 1 << 21
 const min_huge_size = 4 * huge_page
 
 pub fn enlarge(scale: Scale, source: Image, layout: Layout) -> List<u8> {
+  proved require layout.divides(source.width)
+
   match scale {
     :double => enlarge_by<2>(source, layout)
     :triple => enlarge_by<3>(source, layout)
@@ -34,7 +36,7 @@ pub fn enlarge(scale: Scale, source: Image, layout: Layout) -> List<u8> {
 }
 
 inline fn enlarge_by<factor>(source: Image, layout: Layout) -> List<u8> {
-  proved require factor is 2 | 3
+  proved require factor is 2 | 3, layout.divides(source.width)
 
   // These arrive while the picture is being allocated.
   for at in 0..512 by 64 { source.pixels.prefetch(at) }
@@ -57,7 +59,7 @@ inline fn enlarge_by<factor>(source: Image, layout: Layout) -> List<u8> {
 }
 
 simd fn append_small<factor>(whole: Plan, source: Image, edit large: List<u8>) {
-  proved require factor is 2 | 3
+  proved require factor is 2 | 3, source.height <= whole.max_rows
 
   var window = [u8(0); stack_bytes], planes = [u64(0); stack_words], painted = [u8(0); stack_bytes]
   strip = Strip { sprite_top: 0, first: 0, count: source.height }
@@ -67,7 +69,7 @@ simd fn append_small<factor>(whole: Plan, source: Image, edit large: List<u8>) {
 }
 
 simd fn append_strips<factor>(source: Image, layout: Layout, edit large: List<u8>) {
-  proved require factor is 2 | 3
+  proved require factor is 2 | 3, layout.divides(source.width)
 
   each_strip<factor>(source, layout, 0, source.height, (_, matched) => {
     matched.append<factor>(edit large)
@@ -75,7 +77,7 @@ simd fn append_strips<factor>(source: Image, layout: Layout, edit large: List<u8
 }
 
 fn enlarge_in_bands<factor>(source: Image, layout: Layout) -> List<u8> {
-  proved require factor is 2 | 3
+  proved require factor is 2 | 3, layout.divides(source.width)
 
   row_size = factor * factor * source.width
   var large = List.filled(row_size * source.height, u8(0))
@@ -111,7 +113,7 @@ inline fn each_strip<factor>(
   bottom: Size,
   finish: fn(Size, Matched),
 ) {
-  proved require factor is 2 | 3
+  proved require factor is 2 | 3, layout.divides(source.width)
 
   wanted_rows = max(strip_pixels / source.width, min_strip_rows)
   strips = Plan.new(source.width, min(wanted_rows, min(layout.down.length, bottom - top)), layout)
