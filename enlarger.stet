@@ -7,6 +7,7 @@ import ./src/axis { Axis }
 import ./src/conflicts
 import ./src/defaults
 import ./src/drawing { Drawing, agree, all_agree }
+import ./src/frame
 import ./src/grid
 import ./src/image
 import ./src/program { Program }
@@ -17,7 +18,7 @@ pub type Image = image.Image
 pub type Length = image.Length
 pub type WrongSize = image.WrongSize
 pub type Wrap = axis.Wrap
-pub type Frame = atlas.Frame
+pub type Frame = frame.Frame
 pub type FrameError = atlas.FrameError
 pub type Scale = grid.Scale
 pub type Orientation = grid.Orientation

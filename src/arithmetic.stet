@@ -34,3 +34,26 @@ pub proof fn next_in_column(n: Int, length: Int) {
 
   splits(n + length, length, n / length + 1, n % length)
 }
+
+// A row has whole sprites, so a pixel's column in its sprite is the same counted from any row.
+pub proof fn column_in_sprite(y: Int, x: Int, width: Int, length: Int) {
+  spec column = x.floor_mod(length)
+
+  require length > 0, 0 <= x < width, width % length == 0
+
+  claim (y * width + x).floor_mod(length) == column
+  claim ((y * width + x + 1).floor_mod(length) == 0) == (column == length - 1)
+  claim 0 <= x - column <= width - length
+
+  whole = y * (width / length) + x / length
+  prove y * width == y * (width / length) * length
+  splits(y * width + x, length, whole, column)
+  if column == length - 1 {
+    splits(y * width + x + 1, length, whole + 1, 0)
+  } else {
+    splits(y * width + x + 1, length, whole, column + 1)
+  }
+
+  if x / length >= width / length { mul_monotonic(width / length, x / length, length) }
+  mul_monotonic(x / length + 1, width / length, length)
+}

@@ -1,6 +1,7 @@
 // Enlarges a sheet whose sprites are packed at any positions and sizes.
 
-import ./axis { Axis, Wrap }
+import ./axis { Axis }
+import ./frame { Frame }
 import ./grid { Scale }
 import ./image { Image }
 import ./program { Program }
@@ -9,9 +10,6 @@ import ./smooth/bits
 import ./smooth/packing { Packing }
 import ./smooth/plan { Layout }
 import ./smooth/smooth
-
-// Where one sprite is in an atlas. x and y are those of its top left pixel.
-pub data Frame { x: Int, y: Int, width: Int, height: Int, wrap: Wrap = :no_wrap }
 
 // Overlapping frames are refused because each would paint the shared pixels from its own neighbors.
 pub type FrameError = outside(Frame) | overlapping(Frame)
@@ -74,7 +72,7 @@ fn arrange(source: Image, frames: [Frame]) -> (List<Int>, Packing)? {
     by_bottom.add(frame.y + frame.height - 1, n)
   }
 
-  var sprites = List<Int>(), packed = Packing.new(source.width, source.height)
+  var sprites = List<Int>(), packed = Packing.new(source.width, source.height, proof_only(frames))
   var taken = packed.blank_row(), whole = packed.blank_row()
   var latest_by_left = List.filled(source.width, no_frame)
   for y in 0..source.height {

@@ -54,3 +54,6 @@ pub fn paste(edit target: Image, piece: Image, left: Size, top: Size) {
     target.pixels[(top + y) * target.width + left..][..piece.width].copy_from(piece.row(y))
   }
 }
+
+// This has a value for any position, which spares a claim from showing that it's in range.
+pub spec fn pixel(pixels: [u8], at: Int) -> u8 { pixels.get(at) else 0 }

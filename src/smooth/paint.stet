@@ -4,7 +4,7 @@
 // taken from the pixel above or the one below.
 
 import ../grid { Cell }
-import ../image { Length }
+import ../image { Length, pixel }
 
 // A pixel's byte has one of these bits for each place that's painted.
 pub const top_left: u8 = 1
@@ -55,6 +55,14 @@ const max_narrow_width = 2 * vector_size
 // `count` rows that are ready to be painted. `pixels` starts a row above them, and goes on to a row
 // below.
 pub data Matched { pixels: [u8], painted: [u8], width: Length, count: Length }
+
+pub spec fn Matched.color(self, x: Int, y: Int, place: Cell) -> u8 {
+  opaque
+  at = y * @width + x
+  (above, own, below) =
+    (pixel(@pixels, at), pixel(@pixels, at + @width), pixel(@pixels, at + 2 * @width))
+  color_for(place, pixel(@painted, at), above, own, below)
+}
 
 // A whole vector is written even if an enlarged row is shorter. This is how far it overshoots.
 pub inline fn spare_size<factor>(width: Length) -> Size { max(vector_size - factor * width, 0) }

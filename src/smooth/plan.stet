@@ -3,15 +3,18 @@
 //
 // Rows lie end to end, so a vector runs on from one to the next, and stays full in a narrow image.
 
-import ../arithmetic { multiples_drop_out }
+import ../arithmetic { multiples_drop_out, splits }
 import ../axis { Axis }
-import ../image { Image, Length }
-import ../view { View }
+import ../defaults
+import ../grid { is_place, scale_of }
+import ../image { Image, Length, pixel }
+import ../picture { Spot, color_at, spot_on_sheet, view_of }
+import ../view { View, is_outcome }
 import ./bits { bit, block_words, word_size, words_for }
 import ./corners
 import ./packing { Packing }
 import ./paint { Matched }
-import ./quads { Triple, is_compared, pixel, shows, starts_tile, triple_at }
+import ./quads { Triple, is_compared, shows, starts_tile, triple_at }
 
 part proofs/plan
 
@@ -23,9 +26,22 @@ pub spec fn Layout.divides(self, width: Int) -> Bool {
   width % @across.length == 0 and (@packing is none or not @across.wraps)
 }
 
+pub spec fn Layout.suits(self, source: Image) -> Bool {
+  @divides(source.width)
+    and source.height % @down.length == 0
+    and if @packing is some(packed) {
+      @down == Axis { length: source.height, wraps: false }
+        and packed.is_complete(source.width, source.height)
+    }
+}
+
+pub spec fn Layout.spot(self, x: Size, y: Size) -> Spot {
+  if @packing is some(packed) { packed.spot(x, y) } else { spot_on_sheet(@across, @down, x, y) }
+}
+
 pub type Plan {
-  width: Length,
-  pub readonly max_rows: Length,
+  pub readonly width: Length,
+  max_rows: Length,
   across: Axis,
   down: Axis,
   packing: read Packing?,
@@ -46,6 +62,7 @@ pub type Plan {
 
 pub inline fn Plan.new(width: Length, max_rows: Length, layout: Layout) -> Plan {
   proved require layout.divides(width)
+  claim result.is_for(width, layout) and result.max_rows == max_rows
 
   lead = words_for(width + 1) + 1
   words = words_for((max_rows + 1) * width)
@@ -72,13 +89,15 @@ pub data Strip { sprite_top: Size, first: Size, count: Length }
 
 // The longest strip that starts at row `y` of the sheet, and ends before row `bottom`.
 pub inline fn Plan.strip_at(self, y: Size, bottom: Size) -> Strip {
+  claim result.sprite_top + result.first == y and y + result.count <= bottom and @can_hold(result)
+
   first = y % @down.length
   count = min(@max_rows, min(@down.length - first, bottom - y))
   Strip { sprite_top: y - first, first, count }
 }
 
-// Matches the rules in a strip, and passes it to `finish` to be painted. The scratch space needs at
-// least the plan's sizes, and it doesn't matter what's in it.
+// Matches the rules in a strip, which `matched` then returns. The scratch space needs at least the
+// plan's sizes, and it doesn't matter what's in it.
 pub inline fn Plan.match_rules<factor>(
   self,
   source: Image,
@@ -86,26 +105,83 @@ pub inline fn Plan.match_rules<factor>(
   edit spare_window: [u8],
   edit planes: [u64],
   edit painted: [u8],
-  finish: fn(Matched),
 ) {
-  proved require factor is 2 | 3, strip.count <= @max_rows
+  proved require factor is 2 | 3, @can_hold(strip), @width == source.width
+  claim every layout: Layout {
+    if @is_for(source.width, layout) and layout.suits(source) {
+      is_matched(
+        factor,
+        @matched(source, strip, spare_window, painted),
+        source,
+        layout,
+        strip.sprite_top + strip.first,
+      )
+    }
+  }
 
-  (start, size) = ((strip.sprite_top + strip.first) * @width, strip.count * @width)
-  is_in_place = not @down.wraps and @origin <= start <= source.pixels.size - @window_size + @origin
-  if not is_in_place { @copy_window(source, strip, edit spare_window) }
-  window = if is_in_place { source.pixels[start - @origin..] } else { spare_window[..] }
+  if not @is_in_place(source, strip) { @copy_window(source, strip, edit spare_window) }
+  window = @window(source, strip, spare_window)
+  prove @has_rows(source, strip, window)
 
   @compare(window, strip, edit planes)
 
   // Comparing has read up to two rows beyond the strip, so those are in the cache already.
-  upcoming = source.pixels[min(start + size + 2 * @width, source.pixels.size)..]
+  size = strip.count * @width
+  upcoming = source.pixels[min(@start_of(strip) + size + 2 * @width, source.pixels.size)..]
   if @across.wraps {
     corners.find<factor, 1>(planes, @stride, @width, @lead, words_for(size), edit painted, upcoming)
   } else {
     corners.find<factor, 0>(planes, @stride, @width, @lead, words_for(size), edit painted, upcoming)
   }
 
-  finish(Matched { pixels: window[@origin - @width..], painted, width: @width, count: strip.count })
+  prove every layout: Layout {
+    if @is_for(source.width, layout) and layout.suits(source) {
+      is_matched(
+        factor,
+        @matched(source, strip, spare_window, painted),
+        source,
+        layout,
+        strip.sprite_top + strip.first,
+      )
+    }
+  } by {
+    strip_is_matched(
+      factor,
+      self,
+      layout,
+      source,
+      strip,
+      window,
+      planes,
+      @matched(source, strip, spare_window, painted),
+    )
+  }
+}
+
+pub inline fn Plan.matched(
+  self,
+  source: Image,
+  strip: Strip,
+  spare_window: [u8],
+  painted: [u8],
+) -> Matched {
+  pixels = @window(source, strip, spare_window)[@origin - @width..]
+  Matched { pixels, painted, width: @width, count: strip.count }
+}
+
+inline fn Plan.start_of(self, strip: Strip) -> Size { (strip.sprite_top + strip.first) * @width }
+
+// Most strips are read where they are, and the rest are copied to a spare window.
+inline fn Plan.is_in_place(self, source: Image, strip: Strip) -> Bool {
+  not @down.wraps and @origin <= @start_of(strip) <= source.pixels.size - @window_size + @origin
+}
+
+inline fn Plan.window(self, source: Image, strip: Strip, spare_window: [u8]) -> [u8] {
+  if @is_in_place(source, strip) {
+    source.pixels[@start_of(strip) - @origin..]
+  } else {
+    spare_window
+  }
 }
 
 inline fn Plan.has_row_above(self, strip: Strip) -> Bool { @down.wraps or strip.first > 0 }
@@ -115,7 +191,10 @@ inline fn Plan.has_row_below(self, strip: Strip) -> Bool {
 }
 
 inline fn Plan.copy_window(self, source: Image, strip: Strip, edit window: [u8]) {
-  (start, size) = ((strip.sprite_top + strip.first) * @width, strip.count * @width)
+  proved require @can_hold(strip), @width == source.width
+  claim @has_rows(source, strip, window)
+
+  (start, size) = (@start_of(strip), strip.count * @width)
   window[@origin..][..size].copy_from(source.pixels[start..][..size])
   if @has_row_above(strip) {
     above = @down.neighbor(strip.first, -1)

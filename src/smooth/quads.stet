@@ -8,7 +8,7 @@
 
 import masks
 import ../arithmetic { multiples_drop_out }
-import ../image { Length }
+import ../image { Length, pixel }
 import ../view { View }
 import ./bits { Mask, bit, block_words, word_size }
 

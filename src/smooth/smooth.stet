@@ -59,13 +59,14 @@ inline fn enlarge_by<factor>(source: Image, layout: Layout) -> List<u8> {
 }
 
 simd fn append_small<factor>(whole: Plan, source: Image, edit large: List<u8>) {
-  proved require factor is 2 | 3, source.height <= whole.max_rows
+  proved require factor is 2 | 3,
+    whole.width == source.width,
+    whole.can_hold(Strip { sprite_top: 0, first: 0, count: source.height })
 
   var window = [u8(0); stack_bytes], planes = [u64(0); stack_words], painted = [u8(0); stack_bytes]
   strip = Strip { sprite_top: 0, first: 0, count: source.height }
-  whole.match_rules<factor>(source, strip, edit window, edit planes, edit painted, matched => {
-    matched.append<factor>(edit large)
-  })
+  whole.match_rules<factor>(source, strip, edit window, edit planes, edit painted)
+  whole.matched(source, strip, window, painted).append<factor>(edit large)
 }
 
 simd fn append_strips<factor>(source: Image, layout: Layout, edit large: List<u8>) {
@@ -126,14 +127,8 @@ inline fn each_strip<factor>(
   var y = top
   while y < bottom {
     strip = strips.strip_at(y, bottom)
-    strips.match_rules<factor>(
-      source,
-      strip,
-      edit bytes[..split],
-      edit planes,
-      edit bytes[split..],
-      matched => finish(y, matched),
-    )
+    strips.match_rules<factor>(source, strip, edit bytes[..split], edit planes, edit bytes[split..])
+    finish(y, strips.matched(source, strip, bytes[..split], bytes[split..]))
     y += strip.count
   }
 }

@@ -96,8 +96,6 @@ spec fn differ_only_at(planes: [u64], before: [u64], stride: Int, at: Int) -> Bo
   }
 }
 
-pub spec fn pixel(pixels: [u8], at: Int) -> u8 { pixels.get(at) else 0 }
-
 // The four planes after plane `before` have this quad's equalities.
 spec fn has_equalities(
   planes: [u64],
@@ -401,4 +399,55 @@ pub proof fn wrapped_word_gives_bit(
     triple_at(pixels, n + tile, tile, is_first, is_last),
     triple_at(pixels, n + tile + width, tile, is_first, is_last),
   )
+}
+
+// The rows are those of the quad at (x, y), or in a tile that wraps, of the one at (0, y).
+pub proof fn answer_follows(
+  planes: [u64],
+  stride: Int,
+  width: Int,
+  wraps: Bool,
+  at: Int,
+  view: View,
+  plane: Plane,
+  x: Int,
+  y: Int,
+  upper: Triple,
+  lower: Triple,
+) {
+  require plane is not :whole, -1 <= x <= 1, -1 <= y <= 1
+  require is_compared(
+    planes,
+    stride,
+    at + y * width + if wraps { 0 } else { x },
+    wraps,
+    upper,
+    lower,
+  )
+
+  spec step = if wraps { x } else { 0 }
+
+  require has_color(view, x, y, upper.pick(step)), has_color(view, x + 1, y, upper.pick(step + 1))
+  require has_color(view, x, y + 1, lower.pick(step)),
+    has_color(view, x + 1, y + 1, lower.pick(step + 1))
+
+  claim is_answer(
+    stored_answer(planes, stride, width, wraps, at, plane, x, y),
+    plane,
+    x,
+    y,
+    view,
+  ) by {
+    cases plane
+    cases x
+    cases wraps
+  }
+}
+
+pub spec fn Triple.pick(self, step: Int) -> u8 {
+  if step < 0 { @left } else if step == 0 { @own } else { @right }
+}
+
+pub spec fn has_color(view: View, x: Int, y: Int, color: u8) -> Bool {
+  if -1 <= x <= 1 and -1 <= y <= 1 and view.reaches(x, y) { view.color(x, y) == color }
 }
