@@ -1,9 +1,11 @@
 // Where each pixel's neighbors are, on a sheet or in an atlas. Only claims use this.
 
 import ./axis { Axis }
+import ./drawing { Drawing }
 import ./frame { Frame }
+import ./grid { Scale, place_at }
 import ./image { Image, pixel }
-import ./view { View }
+import ./view { View, is_outcome }
 
 // A column and those on either side of it, or the same of a row. One that has no neighbor on a
 // side stands in for it.
@@ -65,6 +67,25 @@ pub spec fn view_of(source: Image, spot: Spot) -> View {
     has_above: y.has_before,
     has_below: y.has_after,
   }
+}
+
+// This is the color for column x and row y of the enlarged picture, given where the neighbors are
+// of the pixel that it comes from.
+pub spec fn is_right(
+  drawings: [Drawing],
+  scale: Scale,
+  source: Image,
+  spot: Spot,
+  x: Size,
+  y: Size,
+  color: u8,
+) -> Bool {
+  is_outcome(
+    drawings,
+    view_of(source, spot),
+    place_at(scale, x % scale.factor, y % scale.factor),
+    color,
+  )
 }
 
 // The spans are just what `Axis.neighbor` chooses, so its claims hold of them.
