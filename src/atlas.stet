@@ -1,15 +1,18 @@
 // Enlarges a sheet whose sprites are packed at any positions and sizes.
 
 import ./axis { Axis }
-import ./frame { Frame }
+import ./frame { Frame, can_pack, overlap }
 import ./grid { Scale }
 import ./image { Image }
 import ./program { Program }
+import ./row_lists { RowLists, no_frame, no_row }
 import ./sheet { Rules }
-import ./smooth/bits
-import ./smooth/packing { Packing }
+import ./smooth/bits { bit }
+import ./smooth/packing { Packing, has_quad }
 import ./smooth/plan { Layout }
 import ./smooth/smooth
+
+part proofs/atlas
 
 // Overlapping frames are refused because each would paint the shared pixels from its own neighbors.
 pub type FrameError = outside(Frame) | overlapping(Frame)
@@ -29,6 +32,9 @@ fn describe(frame: Frame) -> Text {
 
 pub fn enlarge(rules: Rules, scale: Scale, source: Image, frames: [Frame]) -> Image
     fails FrameError {
+  claim succeeds == can_pack(frames, source.width, source.height)
+  claim if fails error { is_first_error(error, frames, source.width, source.height) }
+
   (sprites, packed) = arrange(source, frames) else fail first_error(source, frames)
   var large = match rules {
     :defaults => enlarge_packed(scale, source, packed)
@@ -48,6 +54,8 @@ pub fn enlarge(rules: Rules, scale: Scale, source: Image, frames: [Frame]) -> Im
 
 // Enlarges all the frames at once by the default rules, as if none of them wrapped.
 fn enlarge_packed(scale: Scale, source: Image, packed: Packing) -> Image {
+  proved require packed.is_complete(source.width, source.height)
+
   layout = Layout {
     across: Axis { length: source.width, wraps: false },
     down: Axis { length: source.height, wraps: false },
@@ -62,8 +70,60 @@ fn enlarge_packed(scale: Scale, source: Image, packed: Packing) -> Image {
 //
 // It sweeps down the image with one row of bits, which only changes at a frame's top and bottom.
 fn arrange(source: Image, frames: [Frame]) -> (List<Int>, Packing)? {
+  claim (result is not none) == can_pack(frames, source.width, source.height)
+  claim if result is some((sprites, packed)) {
+    lists_all(sprites, frames)
+      and packed.frames == frames
+      and packed.width == source.width
+      and packed.is_complete(source.width, source.height)
+  }
+
+  (by_top, by_bottom) = try list_by_rows(source, frames)
+  var packed = Packing.new(source.width, source.height, proof_only(frames))
+  var sweep = Sweep {
+    taken: packed.blank_row(),
+    whole: packed.blank_row(),
+    latest_by_left: List.filled(source.width, no_frame),
+    sprites: [],
+  }
+
+  for y in 0..source.height {
+    invariant sweep.has_reached(frames, y, frames.size)
+    invariant packed.has_rows(y) and packed.frames == frames and packed.width == source.width
+    invariant sweep.whole.size * bits.word_size >= source.width + bits.word_size
+
+    if not sweep.enter_all(frames, y, by_top) { return none }
+    spec entered = sweep
+
+    // The quads of a frame's last row reach outside it, as do those of its last column.
+    sweep.leave_all(frames, y, by_bottom)
+    proof next_row_is_reached(entered, sweep, frames, y)
+    packed.set_row(y, sweep.whole)
+  }
+
+  proof all_are_swept(sweep, frames, source.width, source.height)
+  proof packing.rows_complete_it(packed, source.height)
+  (take sweep.sprites, packed)
+}
+
+// Lists the frames by their first rows, and by their last. It's none if one is outside the image.
+fn list_by_rows(source: Image, frames: [Frame]) -> (RowLists, RowLists)? {
+  claim (result is not none)
+    == every frame in frames { frame.is_within(source.width, source.height) }
+  claim if result is some((tops, bottoms)) {
+    has_tops(tops, frames) and has_bottoms(bottoms, frames)
+  }
+
   var by_top = RowLists.new(source.height, frames.size), by_bottom = copy by_top
   for n, frame in frames {
+    invariant by_top.row_by_frame.size == frames.size and by_bottom.row_by_frame.size == frames.size
+    invariant every m, other in frames {
+      is_listed = m < n and not other.is_empty()
+      by_top.row_by_frame[m] == (if is_listed { other.y } else { no_row })
+        and by_bottom.row_by_frame[m]
+          == (if is_listed { other.y + other.height - 1 } else { no_row })
+    }
+
     if not is_inside(frame, source) { return none }
 
     // Packers trim a blank sprite to nothing.
@@ -72,76 +132,92 @@ fn arrange(source: Image, frames: [Frame]) -> (List<Int>, Packing)? {
     by_bottom.add(frame.y + frame.height - 1, n)
   }
 
-  var sprites = List<Int>(), packed = Packing.new(source.width, source.height, proof_only(frames))
-  var taken = packed.blank_row(), whole = packed.blank_row()
-  var latest_by_left = List.filled(source.width, no_frame)
-  for y in 0..source.height {
-    for n in by_top.at(y) {
-      Frame { x, width, .. } = frames[n]
-      if bits.occupy(edit taken, x, x + width) {
-        bits.set(edit whole, x, x + width - 1)
-        latest_by_left[x] = n
-        sprites.push(n)
-      } else if latest_by_left[x] == no_frame or frames[latest_by_left[x]] != frames[n] {
-        // Packers list a frame again for each animation that uses it, but this is no such repeat.
-        return none
-      }
-    }
+  (by_top, by_bottom)
+}
 
-    // The quads of a frame's last row reach outside it, as do those of its last column.
-    for n in by_bottom.at(y) {
-      Frame { x, width, .. } = frames[n]
-      bits.clear(edit taken, x, x + width)
-      bits.clear(edit whole, x, x + width)
-    }
+type Sweep {
+  // The columns that are in a frame, and those whose quads are.
+  taken: List<u64>,
+  whole: List<u64>,
+  latest_by_left: List<Int>,
+  sprites: List<Int>,
+}
 
-    packed.set_row(y, whole)
+// Takes in the frames that start in row y. It returns false if one overlaps another.
+inline fn Sweep.enter_all(edit self, frames: [Frame], y: Size, by_top: RowLists) -> Bool {
+  proved require has_tops(by_top, frames), @has_reached(frames, y, frames.size)
+  claim if result { @has_reached(frames, y, 0) } else { has_overlap(frames) }
+  claim @whole.size == old @whole.size
+
+  proof sweep_skips(self, frames, y, frames.size, by_top.at(y).frame + 1)
+  for n in by_top.at(y) {
+    invariant _rest.is_part_of(by_top, y) and @has_reached(frames, y, _rest.frame + 1)
+    invariant @whole.size == old @whole.size
+
+    if not @enter(frames, n) { return false }
+    proof sweep_skips(self, frames, y, n, by_top.next_by_frame[n] + 1)
   }
 
-  (sprites, packed)
+  true
 }
 
-const no_frame = -1
+inline fn Sweep.enter(edit self, frames: [Frame], n: Size) -> Bool {
+  proved require n < frames.size, not frames[n].is_empty(), @has_reached(frames, frames[n].y, n + 1)
+  claim if result { @has_reached(frames, frames[n].y, n) } else { has_overlap(frames) }
+  claim @whole.size == old @whole.size
 
-// A linked list of frames for each row, which is several times quicker to make than a sorted list.
-type RowLists { first_by_row: List<Int>, next_by_frame: List<Int> }
-
-fn RowLists.new(rows: Size, frames: Size) -> RowLists {
-  RowLists {
-    first_by_row: List.filled(rows, no_frame),
-    next_by_frame: List.filled(frames, no_frame),
+  Frame { x, width, .. } = frames[n]
+  if bits.occupy(edit @taken, x, x + width) {
+    bits.set(edit @whole, x, x + width - 1)
+    @latest_by_left[x] = n
+    @sprites.push(n)
+    proof new_frame_enters(old self, self, frames, n)
+    return true
   }
+
+  // Packers list a frame again for each animation that uses it.
+  is_repeat = @latest_by_left[x] != no_frame and frames[@latest_by_left[x]] == frames[n]
+  proof frame_meets_another(old self, self, frames, n, is_repeat)
+  is_repeat
 }
 
-fn RowLists.add(edit self, row: Size, frame: Size) {
-  @next_by_frame[frame] = replace(edit @first_by_row[row], frame)
-}
+// Frees the columns of the frames that end in row y.
+inline fn Sweep.leave_all(edit self, frames: [Frame], y: Size, by_bottom: RowLists) {
+  proved require has_bottoms(by_bottom, frames)
+  claim @has_left(old self, frames, y, 0)
 
-fn RowLists.at(self, row: Size) -> RowList {
-  RowList { frame: @first_by_row[row], next_by_frame: @next_by_frame }
-}
+  for n in by_bottom.at(y) {
+    invariant _rest.is_part_of(by_bottom, y) and @has_left(old self, frames, y, _rest.frame + 1)
 
-type RowList { frame: Int, next_by_frame: [Int] }
-
-RowList is Iterator {
-  fn next(edit self) -> Int? {
-    claim result is none or no_frame <= @frame < old @frame
-
-    if @frame == no_frame { return none }
-    earlier = @next_by_frame[@frame]
-    if not (no_frame <= earlier < @frame) { panic("frames are added in order") }
-    replace(edit @frame, earlier)
+    Frame { x, width, .. } = frames[n]
+    bits.clear(edit @taken, x, x + width)
+    bits.clear(edit @whole, x, x + width)
   }
 }
 
 // Blames the first frame in the list that can't be arranged with those before it.
 fn first_error(source: Image, frames: [Frame]) -> FrameError {
-  positions = List.filled_by(frames.size, n => n)
-  frame = frames[positions.partition_point(n => arrange(source, frames[..n + 1]) is not none)]
+  proved require not can_pack(frames, source.width, source.height)
+  claim is_first_error(result, frames, source.width, source.height)
+
+  var good = 0, bad = frames.size
+  while bad - good > 1 {
+    invariant 0 <= good < bad <= frames.size
+    invariant can_pack(frames[..good], source.width, source.height)
+    invariant not can_pack(frames[..bad], source.width, source.height)
+
+    middle = (good + bad) / 2
+    if arrange(source, frames[..middle]) is none { bad = middle } else { good = middle }
+  }
+
+  proof last_frame_is_at_fault(frames, good, source.width, source.height)
+  frame = frames[good]
   if is_inside(frame, source) { :overlapping(frame) } else { :outside(frame) }
 }
 
 fn is_inside(frame: Frame, source: Image) -> Bool {
+  claim result == frame.is_within(source.width, source.height)
+
   fits(frame.x, frame.width, source.width) and fits(frame.y, frame.height, source.height)
 }
 

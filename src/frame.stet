@@ -8,3 +8,26 @@ pub data Frame { x: Int, y: Int, width: Int, height: Int, wrap: Wrap = :no_wrap 
 pub spec fn Frame.has(self, x: Int, y: Int) -> Bool {
   @x <= x < @x + @width and @y <= y < @y + @height
 }
+
+pub spec fn Frame.is_empty(self) -> Bool { @width <= 0 or @height <= 0 }
+
+pub spec fn Frame.is_within(self, width: Int, height: Int) -> Bool {
+  @x >= 0
+    and @y >= 0
+    and @width >= 0
+    and @height >= 0
+    and @x + @width <= width
+    and @y + @height <= height
+}
+
+// They're different frames, and they share a pixel.
+pub spec fn overlap(one: Frame, other: Frame) -> Bool {
+  (x, y) = (max(one.x, other.x), max(one.y, other.y))
+  one != other and one.has(x, y) and other.has(x, y)
+}
+
+pub spec fn can_pack(frames: [Frame], width: Int, height: Int) -> Bool {
+  (every frame in frames { frame.is_within(width, height) }) and every one in frames {
+    every other in frames { not overlap(one, other) }
+  }
+}
