@@ -1,7 +1,9 @@
 // Arranges a rule set's variants for the kernel, so that work they share is done once.
 
-import ./grid { Cell, center }
+import ./grid { Cell, Neighborhood, center }
 import ./rule { Condition, Stroke, Variant }
+
+part proofs/program
 
 pub type Comparison = equal(Cell, Cell) | greater(Cell, Cell)
 
@@ -16,23 +18,73 @@ pub type Slot = u8 where it < slot_count
 pub data Brush { strokes: List<Stroke>, clauses: List<List<Slot>> }
 
 pub type Program { pub readonly comparisons: List<Comparison>, pub readonly brushes: List<Brush> }
-
-// The variants mustn't conflict, since their order isn't kept.
-pub fn Program.new(variants: [Variant]) -> Program {
-  var comparisons = List<Comparison>(), brushes = List<Brush>()
-  for variant in variants {
-    clause = variant.conditions.map(condition => slot_for(condition, edit comparisons))
-    if brushes.find_where(brush => brush.strokes == variant.strokes) is some(at) {
-      brushes[at].clauses.push_unique(clause)
-    } else {
-      brushes.push(Brush { strokes: variant.strokes, clauses: [clause] })
+  claim every brush in @brushes {
+    every clause in brush.clauses {
+      every slot in clause { slot < 2 * @comparisons.size }
     }
   }
 
+// The variants mustn't conflict, since their order isn't kept.
+pub fn Program.new(variants: [Variant]) -> Program {
+  claim every colors: Neighborhood {
+    every place in 0..9 {
+      every color: u8 {
+        result.paints(colors, place, color)
+          == any variant in variants { variant.paints(colors, place, color) }
+      }
+    }
+  } by {
+    same_clauses_paint_alike(result, variants, colors, place, color)
+  }
+
+  var comparisons = List<Comparison>(), brushes = List<Brush>()
+  for done, variant in variants {
+    invariant has_just(brushes, comparisons, variants[..done])
+
+    spec earlier = comparisons
+    spec earlier_brushes = brushes
+    clause = clause_for(variant.conditions, edit comparisons)
+    proof more_comparisons_change_nothing(brushes, earlier, comparisons, variants[..done])
+    add_clause(edit brushes, variant.strokes, clause)
+    proof variant_is_added(earlier_brushes, brushes, comparisons, variants, done, clause)
+  }
+
+  prove has_just(brushes, comparisons, variants)
   Program { comparisons, brushes }
 }
 
+fn add_clause(edit brushes: List<Brush>, strokes: List<Stroke>, clause: List<Slot>) {
+  claim every its: List<Stroke> {
+    every other: List<Slot> {
+      has_clause(brushes, its, other)
+        == (has_clause(old brushes, its, other) or (its == strokes and other == clause))
+    }
+  }
+
+  if brushes.find_where(brush => brush.strokes == strokes) is some(at) {
+    brushes[at].clauses.push_unique(clause)
+  } else {
+    brushes.push(Brush { strokes, clauses: [clause] })
+  }
+}
+
+fn clause_for(conditions: [Condition], edit comparisons: List<Comparison>) -> List<Slot> {
+  claim (old comparisons).is_prefix_of(comparisons) and spells(result, comparisons, conditions)
+
+  var clause = List<Slot>()
+  for done, condition in conditions {
+    invariant (old comparisons).is_prefix_of(comparisons)
+      and spells(clause, comparisons, conditions[..done])
+
+    clause.push(slot_for(condition, edit comparisons))
+  }
+
+  clause
+}
+
 fn slot_for(condition: Condition, edit comparisons: List<Comparison>) -> Slot {
+  claim (old comparisons).is_prefix_of(comparisons) and stands_for(result, comparisons, condition)
+
   comparison: Comparison = match condition {
     :same(a, b) | :different(a, b) => :equal(a, b)
     :higher(cell) => :greater(cell, center)

@@ -1,0 +1,149 @@
+// What a program means, and why that's what its variants do.
+
+part of program
+
+pub spec fn Comparison.holds(self, colors: Neighborhood) -> Bool {
+  match self {
+    :equal(a, b) => colors[a] == colors[b]
+    :greater(a, b) => colors[a] > colors[b]
+  }
+}
+
+pub spec fn slot_holds(slot: Size, comparisons: [Comparison], colors: Neighborhood) -> Bool {
+  comparisons.get(slot / 2) is some(comparison) and comparison.holds(colors) == (slot % 2 == 0)
+}
+
+pub spec fn clause_holds(clause: [Slot], comparisons: [Comparison], colors: Neighborhood) -> Bool {
+  every slot in clause { slot_holds(slot, comparisons, colors) }
+}
+
+pub spec fn Brush.matches(self, comparisons: [Comparison], colors: Neighborhood) -> Bool {
+  any clause in @clauses { clause_holds(clause, comparisons, colors) }
+}
+
+pub spec fn Program.paints(self, colors: Neighborhood, place: Cell, color: u8) -> Bool {
+  opaque
+  any brush in @brushes {
+    brush.matches(@comparisons, colors)
+      and any stroke in brush.strokes { stroke.place == place and colors[stroke.source] == color }
+  }
+}
+
+spec fn stands_for(slot: Slot, comparisons: [Comparison], condition: Condition) -> Bool {
+  comparisons.get(slot / 2) is some(comparison) and match condition {
+    :same(a, b) => comparison == :equal(a, b) and slot % 2 == 0
+    :different(a, b) => comparison == :equal(a, b) and slot % 2 == 1
+    :higher(cell) => comparison == :greater(cell, center) and slot % 2 == 0
+    :lower(cell) => comparison == :greater(center, cell) and slot % 2 == 0
+  }
+}
+
+spec fn spells(clause: [Slot], comparisons: [Comparison], conditions: [Condition]) -> Bool {
+  opaque
+  clause.size == conditions.size
+    and every n, slot in clause { stands_for(slot, comparisons, conditions[n]) }
+}
+
+spec fn has_clause(brushes: [Brush], strokes: [Stroke], clause: [Slot]) -> Bool {
+  opaque
+  any brush in brushes {
+    brush.strokes == strokes and any each in brush.clauses { each == clause }
+  }
+}
+
+// Each variant has a clause, and each clause is a variant's.
+spec fn has_just(brushes: [Brush], comparisons: [Comparison], variants: [Variant]) -> Bool {
+  (every variant in variants {
+    any clause: List<Slot> {
+      has_clause(brushes, variant.strokes, clause)
+        and spells(clause, comparisons, variant.conditions)
+    }
+  })
+    and every strokes: List<Stroke> {
+      every clause: List<Slot> {
+        if has_clause(brushes, strokes, clause) {
+          any variant in variants {
+            variant.strokes == strokes and spells(clause, comparisons, variant.conditions)
+          }
+        }
+      }
+    }
+}
+
+proof fn more_comparisons_change_nothing(
+  brushes: [Brush],
+  fewer: [Comparison],
+  more: [Comparison],
+  variants: [Variant],
+) {
+  require fewer.is_prefix_of(more), has_just(brushes, fewer, variants)
+  claim has_just(brushes, more, variants)
+
+  prove every clause: List<Slot> {
+    every variant in variants {
+      if spells(clause, fewer, variant.conditions) { spells(clause, more, variant.conditions) }
+    }
+  }
+}
+
+proof fn variant_is_added(
+  before: [Brush],
+  after: [Brush],
+  comparisons: [Comparison],
+  variants: [Variant],
+  n: Int,
+  clause: List<Slot>,
+) {
+  require 0 <= n < variants.size, has_just(before, comparisons, variants[..n])
+  require spells(clause, comparisons, variants[n].conditions)
+  require every its: List<Stroke> {
+    every other: List<Slot> {
+      has_clause(after, its, other)
+        == (has_clause(before, its, other) or (its == variants[n].strokes and other == clause))
+    }
+  }
+
+  claim has_just(after, comparisons, variants[..n + 1])
+
+  prove has_clause(after, variants[n].strokes, clause)
+}
+
+proof fn clause_holds_alike(
+  clause: [Slot],
+  comparisons: [Comparison],
+  conditions: [Condition],
+  colors: Neighborhood,
+) {
+  require spells(clause, comparisons, conditions)
+  claim clause_holds(clause, comparisons, colors) == rule.meets(colors, conditions)
+
+  prove every n, slot in clause {
+    slot_holds(slot, comparisons, colors) == conditions[n].holds(colors)
+  }
+}
+
+proof fn same_clauses_paint_alike(
+  rules: Program,
+  variants: [Variant],
+  colors: Neighborhood,
+  place: Cell,
+  color: u8,
+) {
+  require has_just(rules.brushes, rules.comparisons, variants)
+  claim rules.paints(colors, place, color)
+    == any variant in variants { variant.paints(colors, place, color) }
+
+  prove every clause: List<Slot> {
+    every variant in variants {
+      if spells(clause, rules.comparisons, variant.conditions) {
+        clause_holds(clause, rules.comparisons, colors) == rule.meets(colors, variant.conditions)
+      }
+    }
+  } by {
+    clause_holds_alike(clause, rules.comparisons, variant.conditions, colors)
+  }
+
+  prove every brush in rules.brushes {
+    every clause in brush.clauses { has_clause(rules.brushes, brush.strokes, clause) }
+  }
+}
