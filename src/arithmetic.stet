@@ -57,3 +57,37 @@ pub proof fn column_in_sprite(y: Int, x: Int, width: Int, length: Int) {
   if x / length >= width / length { mul_monotonic(width / length, x / length, length) }
   mul_monotonic(x / length + 1, width / length, length)
 }
+
+pub proof fn one_row(start: Int, length: Int) {
+  require start >= 0, length > 0, start % length == 0
+  claim (start + length) % length == 0
+  claim every n in start..start + length {
+    n % length == n - start and n.floor_mod(length) == n - start
+  } by {
+    splits(n, length, start / length, n - start)
+  }
+
+  splits(start + length, length, start / length + 1, 0)
+}
+
+pub proof fn rows_divide(rows: Int, width: Int, length: Int) {
+  require rows >= 0, width >= 0, length > 0, width % length == 0
+  claim (rows * width) % length == 0
+
+  splits(rows * width, length, rows * (width / length), 0)
+}
+
+pub proof fn row_in_strip(y: Int, x: Int, width: Int, count: Int) {
+  spec at = y * width + x
+
+  require 0 <= x < width, 0 <= y < count
+
+  claim 0 <= at < count * width and at % width == x and at / width == y
+  claim (at < width) == (y == 0) and (at >= (count - 1) * width) == (y == count - 1)
+
+  splits(at, width, y, x)
+  mul_nonnegative(y, width)
+  mul_monotonic(y + 1, count, width)
+  if y > 0 { mul_monotonic(1, y, width) }
+  if y < count - 1 { mul_monotonic(y + 2, count, width) }
+}

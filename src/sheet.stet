@@ -38,6 +38,8 @@ pub fn enlarge(rules: Rules, scale: Scale, source: Image, across: Axis, down: Ax
 
 // Feeds an image to the general kernel a strip at a time, and puts the enlarged rows in order.
 fn run_program(rules: Program, scale: Scale, source: Image, across: Axis, down: Axis) -> List<u8> {
+  proved require source.width % across.length == 0
+
   factor = scale.factor
   width = factor * source.width
   height = factor * source.height

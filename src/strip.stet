@@ -5,9 +5,14 @@
 // neighborhood is at a fixed distance from its pixel, and a vector can run on from one row to the
 // next, which keeps it full even when the image is narrow.
 
+import ./arithmetic { column_in_sprite, splits }
 import ./axis { Axis }
-import ./grid { Cell }
-import ./image { Image, Length }
+import ./grid { Cell, Neighborhood, center }
+import ./image { Image, Length, pixel }
+import ./picture { color_at, span_on_sheet, spot_on_sheet, view_of }
+import ./view { View }
+
+part proofs/strip
 
 // The kernel works on this many pixels at a time. A strip is padded to a whole number of blocks.
 pub const block_size = 512
@@ -33,9 +38,9 @@ pub const flags_by_cell: [u8; 9] = [
 ]
 
 pub type Strip {
-  width: Length,
-  across: Axis,
-  down: Axis,
+  pub readonly width: Length,
+  pub readonly across: Axis,
+  pub readonly down: Axis,
   plane_size: Size,
   planes: List<u8>,
   flags: List<u8>,
@@ -44,19 +49,19 @@ pub type Strip {
   pub readonly capacity: Size,
   pub readonly size: Size = 0,
 }
+  claim @width % @across.length == 0 and @size <= @capacity and @capacity % block_size == 0
+  claim @plane_size == @capacity + 2 * @width
+  claim @column_flags.size == @width
+    and every x, flags in @column_flags { flags == side_flags(@across, x) }
 
 // `width` is that of a whole sheet, and the axes are those of each sprite on it.
 pub fn Strip.new(width: Length, max_rows: Length, across: Axis, down: Axis) -> Strip {
+  proved require width % across.length == 0
+  claim result.width == width and result.across == across and result.down == down
+  claim result.capacity >= width * max_rows
+
   capacity = (width * max_rows).round_up(block_size)
   plane_size = capacity + 2 * width
-
-  var column_flags = List.filled(width, u8(0))
-  if not across.wraps {
-    for start in 0..width by across.length {
-      column_flags[start] |= left
-      column_flags[start + across.length - 1] |= right
-    }
-  }
 
   Strip {
     width,
@@ -65,68 +70,154 @@ pub fn Strip.new(width: Length, max_rows: Length, across: Axis, down: Axis) -> S
     plane_size,
     planes: List.filled(3 * plane_size, u8(0)),
     flags: List.filled(capacity, u8(0)),
-    column_flags,
+    column_flags: flag_columns(width, across),
     capacity,
   }
+}
+
+fn flag_columns(width: Length, across: Axis) -> List<u8> {
+  proved require width % across.length == 0
+  claim result.size == width and every x, flags in result { flags == side_flags(across, x) }
+
+  var column_flags = List.filled(width, u8(0)), start = 0
+  if across.wraps { return column_flags }
+  while start < width {
+    invariant start >= 0 and start % across.length == 0
+    invariant every x, flags in column_flags {
+      flags == if x < start { side_flags(across, x) } else { 0 }
+    }
+
+    proof arithmetic.one_row(start, across.length)
+    column_flags[start] |= left
+    column_flags[start + across.length - 1] |= right
+    start += across.length
+  }
+
+  column_flags
 }
 
 // Replaces what the strip holds with the rows from `first` to `last` of the sprites whose top row
 // is at `sprite_top` on the sheet.
 pub fn Strip.load(edit self, source: Image, sprite_top: Size, first: Size, last: Size) {
   require source.width == @width, first <= last < @down.length
+  proved require sprite_top % @down.length == 0, (last - first + 1) * @width <= @capacity
+  claim @size == (last - first + 1) * @width
+    and @shows(source, sprite_top + first, last - first + 1)
+  claim @width == old @width
+    and @across == old @across
+    and @down == old @down
+    and @capacity == old @capacity
 
   @size = (last - first + 1) * @width
-  edit own = @planes[@plane_size..][..@size + 2 * @width]
-  own[..@width].copy_from(source.row(sprite_top + @down.neighbor(first, -1)))
-  own[@width..][..@size].copy_from(source.pixels[(sprite_top + first) * @width..][..@size])
-  own[@width + @size..].copy_from(source.row(sprite_top + @down.neighbor(last, 1)))
-  @fill_side_planes()
-  @fill_flags(first == 0, last == @down.length - 1)
-}
-
-fn Strip.fill_side_planes(edit self) {
   size = @size + 2 * @width
+  (above, below) = (@down.neighbor(first, -1), @down.neighbor(last, 1))
+  copy_rows(
+    edit @planes[@plane_size..][..size],
+    source.row(sprite_top + above),
+    source.pixels[(sprite_top + first) * @width..][..@size],
+    source.row(sprite_top + below),
+  )
+
+  proof arithmetic.rows_divide(last - first + 3, @width, @across.length)
   shift_sideways(
     edit @planes[..@plane_size][..size],
     @planes[@plane_size..2 * @plane_size][..size],
     edit @planes[2 * @plane_size..][..size],
     @across,
   )
+
+  proof arithmetic.rows_divide(last - first + 1, @width, @width)
+  fill_flags(
+    edit @flags[..@size],
+    @column_flags,
+    first == 0 and not @down.wraps,
+    last == @down.length - 1 and not @down.wraps,
+  )
+
+  prove @has_rows(source, sprite_top + above, sprite_top + first, sprite_top + below)
+  prove @has_sides()
+  prove @has_flags(first == 0 and not @down.wraps, last == @down.length - 1 and not @down.wraps)
+  proof strip_shows_sheet(self, source, sprite_top, first, last)
+}
+
+fn copy_rows(edit plane: [u8], above: [u8], rows: [u8], below: [u8]) {
+  plane[..above.size].copy_from(above)
+  plane[above.size..][..rows.size].copy_from(rows)
+  plane[above.size + rows.size..].copy_from(below)
 }
 
 fn shift_sideways(edit lefts: [u8], own: [u8], edit rights: [u8], across: Axis) {
+  proved require own.size % across.length == 0, lefts.size == own.size, rights.size == own.size
+  claim every n in 0..own.size {
+    span = span_on_sheet(across, n)
+    lefts[n] == pixel(own, span.before) and rights[n] == pixel(own, span.after)
+  }
+
   lefts[1..].copy_from(own[..own.size - 1])
   rights[..own.size - 1].copy_from(own[1..])
 
   last = across.length - 1
   (before_first, after_last) = (across.neighbor(0, -1), across.neighbor(last, 1))
-  for start in 0..own.size by across.length {
+  var start = 0
+  while start < own.size {
+    invariant start >= 0 and start % across.length == 0
+    invariant every n in 0..min(start, own.size) {
+      span = span_on_sheet(across, n)
+      lefts[n] == pixel(own, span.before) and rights[n] == pixel(own, span.after)
+    }
+
+    invariant every n in start + 1..own.size { lefts[n] == own[n - 1] and rights[n - 1] == own[n] }
+
+    proof arithmetic.one_row(start, across.length)
     lefts[start] = own[start + before_first]
     rights[start + last] = own[start + after_last]
+    start += across.length
   }
 }
 
-fn Strip.fill_flags(edit self, is_at_top: Bool, is_at_bottom: Bool) {
-  for start in 0..@size by @width { @flags[start..][..@width].copy_from(@column_flags) }
-  if @down.wraps { return }
-  if is_at_top {
-    for edit flags in @flags[..@width] { flags |= top }
+fn fill_flags(edit flags: [u8], by_column: [u8], is_at_top: Bool, is_at_bottom: Bool) {
+  spec width = by_column.size
+
+  proved require width > 0, flags.size % width == 0
+  claim every n, each in flags {
+    each == with_ends(
+      by_column[n % width],
+      is_at_top and n < width,
+      is_at_bottom and n >= flags.size - width,
+    )
   }
 
-  if is_at_bottom {
-    for edit flags in @flags[@size - @width..@size] { flags |= bottom }
+  var start = 0
+  while start < flags.size {
+    invariant start >= 0 and start % width == 0
+    invariant every n in 0..min(start, flags.size) { flags[n] == by_column[n % width] }
+
+    proof arithmetic.one_row(start, width)
+    flags[start..][..by_column.size].copy_from(by_column)
+    start += by_column.size
   }
+
+  if is_at_top { add_flag(edit flags[..by_column.size], top) }
+  if is_at_bottom { add_flag(edit flags[flags.size - by_column.size..], bottom) }
+}
+
+inline fn add_flag(edit flags: [u8], flag: u8) {
+  claim every n, each in flags { each == (old flags)[n] | flag }
+
+  for edit each in flags { each |= flag }
 }
 
 // One cell of the neighborhood of each pixel in the block that starts at `at`.
 pub inline fn Strip.colors(self, cell: Cell, at: Size) -> [u8] {
   claim result.size == block_size
+  claim every k in 0..block_size { result[k] == @around(at + k)[cell] }
 
   @planes[(cell % 3) * @plane_size + (cell / 3) * @width + at..][..block_size]
 }
 
 pub inline fn Strip.border_flags(self, at: Size) -> [u8] {
   claim result.size == block_size
+  claim every k in 0..block_size { result[k] == @flags_at(at + k) }
 
   @flags[at..][..block_size]
 }

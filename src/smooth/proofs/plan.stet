@@ -403,11 +403,7 @@ proof fn quads_are_seen(plan: Plan, layout: Layout, source: Image, strip: Strip,
 
   (width, at) = (plan.width, r * plan.width + x)
   splits(y, plan.down.length, strip.sprite_top / plan.down.length, strip.first + r)
-  mul_nonnegative(r, width)
-  if r > 0 { mul_monotonic(1, r, width) }
-  mul_monotonic(r + 1, strip.count, width)
-  if r < strip.count - 1 { mul_monotonic(r + 2, strip.count, width) }
-  prove (at >= width) == (r > 0) and (at < (strip.count - 1) * width) == (r < strip.count - 1)
+  arithmetic.row_in_strip(r, x, width, strip.count)
   if layout.packing is some(packed) {
     prove packed.is_complete_at(source.width, source.height, x, y)
     prove strip.sprite_top == 0
