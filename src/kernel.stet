@@ -4,9 +4,15 @@
 // a whole block, which is twice as fast as keeping a byte for each pixel.
 
 import masks
-import ./grid { Scale, center }
-import ./program { Brush, Comparison, Program, slot_count }
+import ./drawing { Drawing }
+import ./grid { Cell, Scale, center, is_place, place_at }
+import ./image { pixel }
+import ./program { Brush, Comparison, Program, clause_holds, slot_count, slot_holds }
+import ./rule
 import ./strip { Strip, block_size, flags_by_cell }
+import ./view { View }
+
+part proofs/kernel
 
 const word_size = 64
 const words = block_size / word_size
@@ -18,44 +24,147 @@ type Block = [u8; block_size]
 // `lines` has a part for each row of an enlarged pixel, of `scale.factor * pixels.capacity` bytes.
 // Part n gets row n of each enlarged pixel, end to end.
 pub simd fn run(rules: Program, scale: Scale, pixels: Strip, edit lines: [u8]) {
+  claim has_lines(lines, rules, scale, pixels, pixels.size)
+
   var slots: [Mask; slot_count] = [[0; words]; slot_count]
   var places: [Block; 9] = [[0; block_size]; 9]
-  place_step = if scale is :double { 2 } else { 1 }
-
   for at in 0..pixels.size by block_size {
-    for n, comparison in rules.comparisons { compare(comparison, pixels, at, edit slots[2 * n]) }
+    invariant at % block_size == 0 and has_lines(lines, rules, scale, pixels, at)
 
-    // This is a separate pass because loading a vector just after storing its words would stall.
-    for n in 0..rules.comparisons.size {
-      answers = copy slots[2 * n]
-      for word in 0..words { slots[2 * n + 1][word] = ~answers[word] }
+    fill_slots(rules, pixels, at, edit slots)
+    paint_places(rules, scale, pixels, at, slots, edit places)
+    spec before = lines
+    write_lines(scale, places, pixels.capacity, at, edit lines)
+    proof block_is_added(before, lines, rules, scale, pixels, at, places)
+  }
+}
+
+inline fn fill_slots(rules: Program, pixels: Strip, at: Size, edit slots: [Mask; slot_count]) {
+  claim every slot in 0..2 * rules.comparisons.size { has_slot(slots, slot, rules, pixels, at) }
+
+  for n, comparison in rules.comparisons {
+    invariant every done in 0..n { has_slot(slots, 2 * done, rules, pixels, at) }
+
+    compare(comparison, pixels, at, edit slots[2 * n])
+  }
+
+  // This is a separate pass because loading a vector just after storing its words would stall.
+  for n in 0..rules.comparisons.size {
+    invariant every slot in 0..2 * rules.comparisons.size {
+      if slot % 2 == 0 or slot < 2 * n { has_slot(slots, slot, rules, pixels, at) }
     }
 
-    own = pixels.colors(center, at)
-    for place in 0..9 by place_step {
-      for k in 0..block_size { places[place][k] = own[k] }
-    }
+    answers = copy slots[2 * n]
+    invert(answers, edit slots[2 * n + 1])
+  }
+}
 
-    paintable = not_lone(pixels, at)
-    for brush in rules.brushes {
-      matched = matches(brush, slots, paintable)
-      for stroke in brush.strokes {
-        paint(edit places[stroke.place], pixels.colors(stroke.source, at), matched)
+inline fn invert(mask: Mask, edit opposite: Mask) {
+  claim every k in 0..block_size { has(opposite, k) == not has(mask, k) }
+
+  for word in 0..words { opposite[word] = ~mask[word] }
+}
+
+inline fn paint_places(
+  rules: Program,
+  scale: Scale,
+  pixels: Strip,
+  at: Size,
+  slots: [Mask; slot_count],
+  edit places: [Block; 9],
+) {
+  proved require every slot in 0..2 * rules.comparisons.size {
+    has_slot(slots, slot, rules, pixels, at)
+  }
+
+  claim every place in 0..9 {
+    every k in 0..block_size {
+      if is_place(scale, place) { is_result(rules, pixels, at + k, place, places[place][k]) }
+    }
+  }
+
+  own = pixels.colors(center, at)
+  for place in 0..9 by if scale is :double { 2 } else { 1 } {
+    invariant scale is :triple or place % 2 == 0
+    invariant every done in 0..min(place, 9) {
+      every k in 0..block_size {
+        if is_place(scale, done) { places[done][k] == own[k] }
       }
     }
 
-    for row in 0..scale.factor {
-      edit line = lines[scale.factor * (row * pixels.capacity + at)..]
-      match scale {
-        :double => interleave_two(places[6 * row], places[6 * row + 2], edit line)
-        :triple =>
-          interleave_three(places[3 * row], places[3 * row + 1], places[3 * row + 2], edit line)
+    copy_block(own, edit places[place])
+  }
+
+  paintable = not_lone(pixels, at)
+  for n, brush in rules.brushes {
+    invariant every place in 0..9 {
+      every k in 0..block_size {
+        if is_place(scale, place) {
+          is_result_so_far(rules, n, pixels, at + k, place, places[place][k])
+        }
       }
+    }
+
+    matched = matches(brush, slots, paintable)
+    prove every k in 0..block_size {
+      has(matched, k)
+        == (pixels.has_twin(at + k) and brush.matches(rules.comparisons, pixels.around(at + k)))
+    } by {
+      slots_decide_brush(slots, rules, brush, pixels, at, k)
+    }
+
+    paint_strokes(brush, pixels, at, matched, edit places)
+  }
+}
+
+inline fn copy_block(colors: [u8], edit place: Block) {
+  require colors.size == block_size
+  claim every k in 0..block_size { place[k] == colors[k] }
+
+  for k in 0..block_size { place[k] = colors[k] }
+}
+
+inline fn paint_strokes(
+  brush: Brush,
+  pixels: Strip,
+  at: Size,
+  matched: Mask,
+  edit places: [Block; 9],
+) {
+  claim has_strokes(places, old places, brush.strokes, matched, pixels, at)
+
+  for n, stroke in brush.strokes {
+    invariant has_strokes(places, old places, brush.strokes[..n], matched, pixels, at)
+
+    paint(edit places[stroke.place], pixels.colors(stroke.source, at), matched)
+  }
+}
+
+inline fn write_lines(
+  scale: Scale,
+  places: [Block; 9],
+  capacity: Size,
+  at: Size,
+  edit lines: [u8],
+) {
+  proved require at + block_size <= capacity
+  claim has_block(lines, old lines, scale, places, capacity, at)
+
+  match scale {
+    :double => {
+      interleave_two(places[0], places[2], edit lines, 2 * at)
+      interleave_two(places[6], places[8], edit lines, 2 * (capacity + at))
+    }
+    :triple => for row in 0..3 {
+      start = 3 * (row * capacity + at)
+      interleave_three(places[3 * row], places[3 * row + 1], places[3 * row + 2], edit lines, start)
     }
   }
 }
 
 inline fn compare(comparison: Comparison, pixels: Strip, at: Size, edit answers: Mask) {
+  claim every k in 0..block_size { has(answers, k) == comparison.holds(pixels.around(at + k)) }
+
   match comparison {
     :equal(first, second) => {
       (a, b) = (pixels.colors(first, at), pixels.colors(second, at))
@@ -68,7 +177,9 @@ inline fn compare(comparison: Comparison, pixels: Strip, at: Size, edit answers:
   }
 }
 
-inline fn fill_mask(edit mask: Mask, is_set: fn(Size) -> Bool) {
+inline fn fill_mask(edit mask: Mask, is_set: pure fn(Size) -> Bool) {
+  claim every k in 0..block_size { has(mask, k) == is_set(k) }
+
   for word in 0..words {
     mask[word] = masks.bitmask_x64(k => is_set(word * word_size + k))
   }
@@ -76,40 +187,80 @@ inline fn fill_mask(edit mask: Mask, is_set: fn(Size) -> Bool) {
 
 // The pixels that share their color with a real neighbor. Rules may paint only these.
 inline fn not_lone(pixels: Strip, at: Size) -> Mask {
+  claim every k in 0..block_size { has(result, k) == pixels.has_twin(at + k) }
+
   own = pixels.colors(center, at)
   flags = pixels.border_flags(at)
 
   var found: Mask = [0; words]
   for cell in 0..9 {
+    invariant every k in 0..block_size {
+      has(found, k) == any done in 0..cell { pixels.is_twin(done, at + k) }
+    }
+
     if cell == center { continue }
     neighbors = pixels.colors(cell, at)
     sides = flags_by_cell[cell]
     var twins: Mask = [0; words]
     fill_mask(edit twins, k => (neighbors[k] == own[k]) & ((flags[k] & sides) != sides))
-    for word in 0..words { found[word] |= twins[word] }
+    prove every k in 0..block_size { has(twins, k) == pixels.is_twin(cell, at + k) }
+    add(edit found, twins)
   }
 
   found
 }
 
 inline fn matches(brush: Brush, slots: [Mask; slot_count], paintable: Mask) -> Mask {
+  claim every k in 0..block_size {
+    has(result, k)
+      == (has(paintable, k) and any clause in brush.clauses { all_set(slots, clause, k) })
+  }
+
   var matched: Mask = [0; words]
-  for clause in brush.clauses {
-    var passing = paintable
-    for slot in clause {
-      for word in 0..words { passing[word] &= slots[slot][word] }
+  for n, clause in brush.clauses {
+    invariant every k in 0..block_size {
+      has(matched, k)
+        == (has(paintable, k) and any done in brush.clauses[..n] { all_set(slots, done, k) })
     }
 
-    for word in 0..words { matched[word] |= passing[word] }
+    var passing = paintable
+    for m, slot in clause {
+      invariant every k in 0..block_size {
+        has(passing, k) == (has(paintable, k) and all_set(slots, clause[..m], k))
+      }
+
+      narrow(edit passing, slots[slot])
+    }
+
+    add(edit matched, passing)
   }
 
   matched
 }
 
+inline fn add(edit mask: Mask, more: Mask) {
+  claim every k in 0..block_size { has(mask, k) == (has(old mask, k) or has(more, k)) }
+
+  for word in 0..words { mask[word] |= more[word] }
+}
+
+inline fn narrow(edit mask: Mask, kept: Mask) {
+  claim every k in 0..block_size { has(mask, k) == (has(old mask, k) and has(kept, k)) }
+
+  for word in 0..words { mask[word] &= kept[word] }
+}
+
 inline fn paint(edit place: Block, colors: [u8], matched: Mask) {
   require colors.size == block_size
+  claim every k in 0..block_size {
+    place[k] == if has(matched, k) { colors[k] } else { (old place)[k] }
+  }
 
   for word in 0..words {
+    invariant every k in 0..block_size {
+      place[k] == if k < word * word_size and has(matched, k) { colors[k] } else { (old place)[k] }
+    }
+
     bits = matched[word]
     start = word * word_size
     var fresh = [u8(0); word_size], kept = [u8(0); word_size]
@@ -123,18 +274,44 @@ inline fn paint(edit place: Block, colors: [u8], matched: Mask) {
   }
 }
 
-inline fn interleave_two(a: Block, b: Block, edit line: [u8]) {
-  require line.size >= 2 * block_size
+inline fn interleave_two(a: Block, b: Block, edit lines: [u8], start: Size) {
+  require start + 2 * block_size <= lines.size
+  claim every n in 0..lines.size {
+    (k, column) = ((n - start) / 2, (n - start) % 2)
+    lines[n]
+      == if n < start or k >= block_size {
+        (old lines)[n]
+      } else if column == 0 {
+        a[k]
+      } else {
+        b[k]
+      }
+  }
 
+  edit line = lines[start..][..2 * block_size]
   for k in 0..block_size {
     line[2 * k] = a[k]
     line[2 * k + 1] = b[k]
   }
 }
 
-inline fn interleave_three(a: Block, b: Block, c: Block, edit line: [u8]) {
-  require line.size >= 3 * block_size
+inline fn interleave_three(a: Block, b: Block, c: Block, edit lines: [u8], start: Size) {
+  require start + 3 * block_size <= lines.size
+  claim every n in 0..lines.size {
+    (k, column) = ((n - start) / 3, (n - start) % 3)
+    lines[n]
+      == if n < start or k >= block_size {
+        (old lines)[n]
+      } else if column == 0 {
+        a[k]
+      } else if column == 1 {
+        b[k]
+      } else {
+        c[k]
+      }
+  }
 
+  edit line = lines[start..][..3 * block_size]
   for k in 0..block_size {
     line[3 * k] = a[k]
     line[3 * k + 1] = b[k]
