@@ -31,3 +31,14 @@ pub spec fn can_pack(frames: [Frame], width: Int, height: Int) -> Bool {
     every other in frames { not overlap(one, other) }
   }
 }
+
+// It's one of the sprites of this size that a sheet divides into.
+pub spec fn Frame.is_on_grid(self, width: Int, height: Int, wrap: Wrap) -> Bool {
+  @width == width > 0
+    and @height == height > 0
+    and @wrap == wrap
+    and @x >= 0
+    and @y >= 0
+    and @x % width == 0
+    and @y % height == 0
+}

@@ -1,5 +1,7 @@
 // A rectangle of palette numbers.
 
+import ./arithmetic { row_in_strip }
+
 pub type Length = Size where it >= 1
 
 // The pixels are in reading order, with nothing between the rows.
@@ -40,20 +42,82 @@ pub fn enlarged(source: Image, factor: Length, take pixels: List<u8>) -> Image {
 
 pub fn crop(source: Image, left: Size, top: Size, width: Length, height: Length) -> Image {
   require left + width <= source.width, top + height <= source.height
+  claim result.width == width and result.height == height
+  claim every y in 0..height {
+    every x in 0..width {
+      color_at(result, x, y) == color_at(source, left + x, top + y)
+    }
+  } by {
+    row_in_strip(y, x, width, height)
+  }
 
   var pixels = List<u8>()
   pixels.reserve_exact(width * height)
-  for y in top..top + height { pixels.extend(source.row(y)[left..][..width]) }
+  for y in 0..height {
+    invariant pixels.size == y * width
+    invariant every n, color in pixels {
+      color == color_at(source, left + n % width, top + n / width)
+    }
+
+    prove every n in y * width..(y + 1) * width {
+      n / width == y and n % width == n - y * width
+    } by {
+      arithmetic.splits(n, width, y, n - y * width)
+    }
+
+    pixels.extend(source.row(top + y)[left..][..width])
+  }
+
   Image { width, height, pixels }
 }
 
 pub fn paste(edit target: Image, piece: Image, left: Size, top: Size) {
   require left + piece.width <= target.width, top + piece.height <= target.height
+  claim target.width == old target.width and target.height == old target.height
+  claim has_pasted(target, old target, piece, left, top, piece.height)
 
   for y in 0..piece.height {
+    invariant target.width == old target.width and target.height == old target.height
+    invariant has_pasted(target, old target, piece, left, top, y)
+
+    spec before = target
     target.pixels[(top + y) * target.width + left..][..piece.width].copy_from(piece.row(y))
+    prove every row in 0..target.height {
+      every x in 0..target.width {
+        color_at(target, x, row)
+          == if row == top + y and left <= x < left + piece.width {
+            color_at(piece, x - left, y)
+          } else {
+            color_at(before, x, row)
+          }
+      }
+    } by {
+      if row < top + y { mul_monotonic(row + 1, top + y, target.width) }
+      if row > top + y { mul_monotonic(top + y + 1, row, target.width) }
+    }
+  }
+}
+
+pub spec fn has_pasted(
+  target: Image,
+  before: Image,
+  piece: Image,
+  left: Int,
+  top: Int,
+  rows: Int,
+) -> Bool {
+  every y in 0..target.height {
+    every x in 0..target.width {
+      is_covered = left <= x < left + piece.width and top <= y < top + rows
+      color_at(target, x, y)
+        == if is_covered { color_at(piece, x - left, y - top) } else { color_at(before, x, y) }
+    }
   }
 }
 
 // This has a value for any position, which spares a claim from showing that it's in range.
 pub spec fn pixel(pixels: [u8], at: Int) -> u8 { pixels.get(at) else 0 }
+
+pub spec fn color_at(image: Image, x: Int, y: Int) -> u8 {
+  pixel(image.pixels, y * image.width + x)
+}

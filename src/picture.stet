@@ -1,10 +1,10 @@
-// Where each pixel's neighbors are, on a sheet or in an atlas. Only claims use this.
+// Where each pixel's neighbors are, and what an enlarged picture has to be. Only claims use this.
 
 import ./axis { Axis }
 import ./drawing { Drawing }
 import ./frame { Frame }
-import ./grid { Scale, place_at }
-import ./image { Image, pixel }
+import ./grid { Cell, Scale, place_at }
+import ./image { Image, color_at }
 import ./view { View, is_outcome }
 
 // A column and those on either side of it, or the same of a row. One that has no neighbor on a
@@ -44,10 +44,6 @@ pub spec fn spot_in(frame: Frame, x: Int, y: Int) -> Spot {
   }
 }
 
-pub spec fn color_at(image: Image, x: Int, y: Int) -> u8 {
-  pixel(image.pixels, y * image.width + x)
-}
-
 pub spec fn view_of(source: Image, spot: Spot) -> View {
   (x, y) = (spot.column, spot.row)
   View {
@@ -69,6 +65,10 @@ pub spec fn view_of(source: Image, spot: Spot) -> View {
   }
 }
 
+pub spec fn place_of(scale: Scale, x: Size, y: Size) -> Cell {
+  if scale is :double { place_at(scale, x % 2, y % 2) } else { place_at(scale, x % 3, y % 3) }
+}
+
 // This is the color for column x and row y of the enlarged picture, given where the neighbors are
 // of the pixel that it comes from.
 pub spec fn is_right(
@@ -80,12 +80,55 @@ pub spec fn is_right(
   y: Size,
   color: u8,
 ) -> Bool {
-  is_outcome(
-    drawings,
-    view_of(source, spot),
-    place_at(scale, x % scale.factor, y % scale.factor),
-    color,
-  )
+  is_outcome(drawings, view_of(source, spot), place_of(scale, x, y), color)
+}
+
+pub spec fn has_scale(large: Image, scale: Scale, source: Image) -> Bool {
+  large.width == scale.factor * source.width and large.height == scale.factor * source.height
+}
+
+// Where the frame has got to, the large picture has just what the rules make of it.
+pub spec fn has_sprite(
+  large: Image,
+  drawings: [Drawing],
+  scale: Scale,
+  source: Image,
+  frame: Frame,
+) -> Bool {
+  opaque
+  every y in 0..large.height {
+    every x in 0..large.width {
+      (small_x, small_y) = (shrunk(x, scale), shrunk(y, scale))
+      if frame.has(small_x, small_y) {
+        is_right(
+          drawings,
+          scale,
+          source,
+          spot_in(frame, small_x, small_y),
+          x,
+          y,
+          color_at(large, x, y),
+        )
+      }
+    }
+  }
+}
+
+// Each pixel that's in no frame is a plain block.
+pub spec fn has_plain_gaps(large: Image, scale: Scale, source: Image, frames: [Frame]) -> Bool {
+  opaque
+  every y in 0..large.height {
+    every x in 0..large.width {
+      (small_x, small_y) = (shrunk(x, scale), shrunk(y, scale))
+      (any frame in frames { frame.has(small_x, small_y) })
+        or color_at(large, x, y) == color_at(source, small_x, small_y)
+    }
+  }
+}
+
+// The column or row of the source that one of the large picture's comes from.
+pub spec fn shrunk(at: Size, scale: Scale) -> Size {
+  if scale is :double { at / 2 } else { at / 3 }
 }
 
 // The spans are just what `Axis.neighbor` chooses, so its claims hold of them.

@@ -8,8 +8,8 @@
 import ./arithmetic { column_in_sprite, splits }
 import ./axis { Axis }
 import ./grid { Cell, Neighborhood, center }
-import ./image { Image, Length, pixel }
-import ./picture { color_at, span_on_sheet, spot_on_sheet, view_of }
+import ./image { Image, Length, color_at, pixel }
+import ./picture { span_on_sheet, spot_on_sheet, view_of }
 import ./view { View }
 
 part proofs/strip

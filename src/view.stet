@@ -63,6 +63,16 @@ pub spec fn is_outcome(drawings: [Drawing], view: View, place: Cell, color: u8) 
     }
 }
 
+pub spec fn paint_alike(one: [Drawing], other: [Drawing]) -> Bool {
+  every colors: Neighborhood {
+    every place in 0..9 {
+      every color: u8 {
+        is_painted(one, colors, place, color) == is_painted(other, colors, place, color)
+      }
+    }
+  }
+}
+
 // Wherever rules paint a place, they paint it one color.
 pub spec fn paint_one_color(drawings: [Drawing]) -> Bool {
   every colors: Neighborhood {

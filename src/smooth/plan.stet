@@ -7,8 +7,8 @@ import ../arithmetic { multiples_drop_out, splits }
 import ../axis { Axis }
 import ../defaults
 import ../grid { is_place, scale_of }
-import ../image { Image, Length, pixel }
-import ../picture { Spot, color_at, spot_on_sheet, view_of }
+import ../image { Image, Length, color_at, pixel }
+import ../picture { Spot, spot_on_sheet, view_of }
 import ../view { View, is_outcome }
 import ./bits { bit, block_words, word_size, words_for }
 import ./corners

@@ -41,7 +41,7 @@ pub spec fn is_right(factor: Int, source: Image, layout: Layout, at: Int, color:
       defaults.drawings(scale),
       scale,
       source,
-      layout.spot(x / scale.factor, y / scale.factor),
+      layout.spot(picture.shrunk(x, scale), picture.shrunk(y, scale)),
       x,
       y,
       color,
@@ -67,5 +67,41 @@ proof fn output_is_right(factor: Int, source: Image, layout: Layout, matched: Ma
     prove matched.line_start(factor, y / factor, y % factor) + x == at - start
     prove (factor * top + y) / factor == top + y / factor
       and (factor * top + y) % factor == y % factor
+  }
+}
+
+pub proof fn pixel_is_right(
+  large: Image,
+  scale: Scale,
+  source: Image,
+  layout: Layout,
+  x: Size,
+  y: Size,
+) {
+  require is_enlarged(scale.factor, source, layout, large.pixels, source.height)
+  require picture.has_scale(large, scale, source), x < large.width, y < large.height
+
+  spec spot = layout.spot(picture.shrunk(x, scale), picture.shrunk(y, scale))
+  claim picture.is_right(
+    defaults.drawings(scale),
+    scale,
+    source,
+    spot,
+    x,
+    y,
+    image.color_at(large, x, y),
+  ) by {
+    cases scale
+  }
+
+  arithmetic.row_in_strip(y, x, large.width, large.height)
+  prove is_right(
+    scale.factor,
+    source,
+    layout,
+    y * large.width + x,
+    image.color_at(large, x, y),
+  ) by {
+    cases scale
   }
 }

@@ -1,0 +1,294 @@
+// What an enlarged sheet has to be, and why each kernel's bytes are that.
+
+part of sheet
+
+// The rules paint just what these drawings do, and the drawings never disagree.
+pub spec fn Rules.follow(self, drawings: [Drawing], scale: Scale) -> Bool {
+  opaque
+  all_agree(drawings) and match self {
+    :defaults => view.paint_alike(drawings, defaults.drawings(scale))
+    :custom(custom) => paints_as(custom, drawings)
+  }
+}
+
+pub spec fn paints_as(rules: Program, drawings: [Drawing]) -> Bool {
+  every colors: Neighborhood {
+    every place in 0..9 {
+      every color: u8 {
+        rules.paints(colors, place, color) == is_painted(drawings, colors, place, color)
+      }
+    }
+  }
+}
+
+pub spec fn is_sheet(
+  large: Image,
+  drawings: [Drawing],
+  scale: Scale,
+  source: Image,
+  across: Axis,
+  down: Axis,
+) -> Bool {
+  opaque
+  every y in 0..large.height {
+    every x in 0..large.width {
+      is_right(drawings, scale, source, across, down, x, y, color_at(large, x, y))
+    }
+  }
+}
+
+spec fn is_right(
+  drawings: [Drawing],
+  scale: Scale,
+  source: Image,
+  across: Axis,
+  down: Axis,
+  x: Size,
+  y: Size,
+  color: u8,
+) -> Bool {
+  spot = spot_on_sheet(across, down, shrunk(x, scale), shrunk(y, scale))
+  picture.is_right(drawings, scale, source, spot, x, y, color)
+}
+
+// This is the color for a byte of the picture, by any drawings that the program follows.
+spec fn is_right_byte(
+  rules: Program,
+  scale: Scale,
+  source: Image,
+  across: Axis,
+  down: Axis,
+  at: Int,
+  color: u8,
+) -> Bool {
+  opaque
+  (x, y) = (at.floor_mod(scale.factor * source.width), at.floor_div(scale.factor * source.width))
+  0 <= y < scale.factor * source.height and every drawings: List<Drawing> {
+    if all_agree(drawings) and paints_as(rules, drawings) {
+      is_right(drawings, scale, source, across, down, x, y, color)
+    }
+  }
+}
+
+spec fn has_lines(
+  pixels: [u8],
+  rules: Program,
+  scale: Scale,
+  source: Image,
+  across: Axis,
+  down: Axis,
+  count: Int,
+) -> Bool {
+  pixels.size == count * (scale.factor * source.width)
+    and every at, color in pixels { is_right_byte(rules, scale, source, across, down, at, color) }
+}
+
+spec fn has_rows(
+  pixels: [u8],
+  rules: Program,
+  scale: Scale,
+  source: Image,
+  across: Axis,
+  down: Axis,
+  count: Int,
+) -> Bool {
+  has_lines(pixels, rules, scale, source, across, down, scale.factor * count)
+}
+
+proof fn byte_is_right(
+  lines: [u8],
+  rules: Program,
+  scale: Scale,
+  source: Image,
+  loaded: Strip,
+  top: Int,
+  rows: Int,
+  row: Int,
+  part: Int,
+  x: Size,
+) {
+  spec factor = scale.factor
+  spec width = factor * source.width
+
+  require 0 <= top, top + rows <= source.height, loaded.width == source.width
+  require loaded.size == rows * loaded.width, loaded.shows(source, top, rows)
+  require kernel.has_lines(lines, rules, scale, loaded, loaded.size)
+  require 0 <= row < rows, 0 <= part < factor, x < width
+
+  spec color = pixel(lines, part * factor * loaded.capacity + row * width + x)
+  claim is_right_byte(
+    rules,
+    scale,
+    source,
+    loaded.across,
+    loaded.down,
+    (factor * (top + row) + part) * width + x,
+    color,
+  )
+
+  cases scale
+  y = factor * (top + row) + part
+  (at, column) = (row * source.width + shrunk(x, scale), x - factor * shrunk(x, scale))
+  splits(y * width + x, width, y, x)
+  arithmetic.row_in_strip(row, shrunk(x, scale), source.width, rows)
+  prove shrunk(y, scale) == top + row
+    and picture.place_of(scale, x, y) == grid.place_at(scale, column, part)
+  prove kernel.line_index(scale, loaded.capacity, at, column, part)
+    == part * factor * loaded.capacity + row * width + x
+  prove kernel.is_result(rules, loaded, at, picture.place_of(scale, x, y), color)
+  seen =
+    picture.view_of(source, spot_on_sheet(loaded.across, loaded.down, shrunk(x, scale), top + row))
+  prove loaded.shows_view(at, seen)
+  prove every drawings: List<Drawing> {
+    if all_agree(drawings) and paints_as(rules, drawings) {
+      is_right(drawings, scale, source, loaded.across, loaded.down, x, y, color)
+    }
+  } by {
+    kernel.result_is_the_outcome(
+      rules,
+      drawings,
+      loaded,
+      at,
+      seen,
+      picture.place_of(scale, x, y),
+      color,
+    )
+  }
+}
+
+proof fn line_is_appended(
+  before: [u8],
+  pixels: [u8],
+  lines: [u8],
+  rules: Program,
+  scale: Scale,
+  source: Image,
+  loaded: Strip,
+  top: Int,
+  rows: Int,
+  row: Int,
+  part: Int,
+) {
+  spec factor = scale.factor
+  spec width = factor * source.width
+  spec start = part * factor * loaded.capacity + row * width
+
+  require 0 <= top, top + rows <= source.height, loaded.width == source.width
+  require loaded.size == rows * loaded.width, loaded.shows(source, top, rows)
+  require kernel.has_lines(lines, rules, scale, loaded, loaded.size)
+  require 0 <= row < rows, 0 <= part < factor, 0 <= start, start + width <= lines.size
+  require pixels == before + lines[start..start + width]
+  require has_lines(
+    before,
+    rules,
+    scale,
+    source,
+    loaded.across,
+    loaded.down,
+    factor * (top + row) + part,
+  )
+
+  claim has_lines(
+    pixels,
+    rules,
+    scale,
+    source,
+    loaded.across,
+    loaded.down,
+    factor * (top + row) + part + 1,
+  )
+
+  prove every at in before.size..pixels.size {
+    is_right_byte(rules, scale, source, loaded.across, loaded.down, at, pixels[at])
+  } by {
+    byte_is_right(lines, rules, scale, source, loaded, top, rows, row, part, at - before.size)
+  }
+}
+
+pub proof fn alike_rules_are_as_right(
+  one: [Drawing],
+  other: [Drawing],
+  scale: Scale,
+  source: Image,
+  spot: picture.Spot,
+  x: Size,
+  y: Size,
+  color: u8,
+) {
+  require view.paint_alike(one, other), picture.is_right(other, scale, source, spot, x, y, color)
+  claim picture.is_right(one, scale, source, spot, x, y, color)
+}
+
+proof fn bytes_make_sheet(
+  large: Image,
+  rules: Rules,
+  drawings: List<Drawing>,
+  scale: Scale,
+  source: Image,
+  across: Axis,
+  down: Axis,
+) {
+  require rules.follow(drawings, scale), has_scale(large, scale, source)
+  require match rules {
+    :defaults =>
+      smooth.is_enlarged(scale.factor, source, Layout { across, down }, large.pixels, source.height)
+    :custom(custom) => has_rows(large.pixels, custom, scale, source, across, down, source.height)
+  }
+
+  claim is_sheet(large, drawings, scale, source, across, down)
+
+  prove every y in 0..large.height {
+    every x in 0..large.width {
+      is_right(drawings, scale, source, across, down, x, y, color_at(large, x, y))
+    }
+  } by {
+    if rules is :custom(custom) {
+      arithmetic.row_in_strip(y, x, large.width, large.height)
+      prove is_right_byte(
+        custom,
+        scale,
+        source,
+        across,
+        down,
+        y * large.width + x,
+        color_at(large, x, y),
+      )
+    } else {
+      smooth.pixel_is_right(large, scale, source, Layout { across, down }, x, y)
+      spot = spot_on_sheet(across, down, shrunk(x, scale), shrunk(y, scale))
+      alike_rules_are_as_right(
+        drawings,
+        defaults.drawings(scale),
+        scale,
+        source,
+        spot,
+        x,
+        y,
+        color_at(large, x, y),
+      )
+    }
+  }
+}
+
+pub proof fn sheet_has_sprite(
+  large: Image,
+  drawings: [Drawing],
+  scale: Scale,
+  source: Image,
+  across: Axis,
+  down: Axis,
+  frame: Frame,
+) {
+  require is_sheet(large, drawings, scale, source, across, down),
+    frame.is_on_grid(across.length, down.length, frame.wrap)
+  require across.wraps == frame.wrap.across, down.wraps == frame.wrap.down
+  claim has_sprite(large, drawings, scale, source, frame)
+
+  arithmetic.one_row(frame.x, across.length)
+  arithmetic.one_row(frame.y, down.length)
+  prove every x in frame.x..frame.x + frame.width {
+    every y in frame.y..frame.y + frame.height {
+      spot_on_sheet(across, down, x, y) == picture.spot_in(frame, x, y)
+    }
+  }
+}
