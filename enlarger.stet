@@ -6,13 +6,16 @@ import ./src/atlas
 import ./src/axis { Axis }
 import ./src/conflicts
 import ./src/defaults
-import ./src/drawing { Drawing, agree, all_agree }
-import ./src/frame
+import ./src/drawing { agree, all_agree }
+import ./src/frame { can_pack }
 import ./src/grid
 import ./src/image
+import ./src/picture
 import ./src/program { Program }
 import ./src/rule { ExpandedRule }
 import ./src/sheet
+
+pub type Drawing = drawing.Drawing
 
 pub type Image = image.Image
 pub type Length = image.Length
@@ -43,16 +46,26 @@ pub RuleError is Shown {
 }
 
 // Rules that have been expanded and found to agree. Make one, and use it for many images.
-pub type RuleSet { pub readonly scale: Scale, rules: sheet.Rules }
+pub type RuleSet {
+  pub readonly scale: Scale,
+  rules: sheet.Rules,
+  // The rules as they were drawn. Every claim about a picture is in terms of these.
+  pub readonly drawings: ProofOnly<List<Drawing>>,
+}
+  claim @rules.follow(@drawings, @scale)
+  claim @drawings.size <= 1 << 48  // They came in a List, so a claim about every List covers them.
 
 // The order of the rules never changes a picture. With no rules, each pixel becomes a plain block.
 pub fn RuleSet.new(scale: Scale, rules: [Rule]) -> RuleSet fails RuleError {
   // Rules are accepted just when each can be used, and they never give a place two colors.
   claim fails :invalid(_) == any drawn in rules { not is_usable(drawn, scale) }
   claim if succeeds {
-    any read: List<ExpandedRule> {
-      are_read(rules, scale, read) and all_agree(read.map(each => each.drawn))
-    }
+    result.scale == scale
+      and all_agree(result.drawings)
+      and result.drawings.size == rules.size
+      and every n, given in rules {
+        rule.read_drawing(given, scale) returns drawn and drawn == result.drawings[n]
+      }
   }
 
   // A report lists every pair that conflicts, and nothing else.
@@ -67,18 +80,33 @@ pub fn RuleSet.new(scale: Scale, rules: [Rule]) -> RuleSet fails RuleError {
   expanded = rules.map(drawn => expand(drawn, scale)) catch invalid { fail :invalid(invalid) }
   found = conflicts.find_all(expanded, scale)
   if not found.is_empty() { fail :conflicts(found) }
-  if defaults.are_exactly(rules, scale) { return RuleSet.default(scale) }
-  RuleSet { scale, rules: :custom(Program.new(expanded.flat_map(each => each.variants))) }
+  drawings = expanded.map(each => each.drawn)
+  if defaults.are_exactly(rules, drawings, scale) {
+    return RuleSet { scale, rules: :defaults, drawings: proof_only(drawings) }
+  }
+
+  RuleSet { scale, rules: :custom(Program.of_rules(expanded)), drawings: proof_only(drawings) }
 }
 
 // Smooths diagonal lines, diagonal edges and gentle slopes, and leaves square corners sharp.
-pub fn RuleSet.default(scale: Scale) -> RuleSet { RuleSet { scale, rules: :defaults } }
+pub fn RuleSet.default(scale: Scale) -> RuleSet {
+  claim result.scale == scale and result.drawings == defaults.drawings(scale)
+
+  proof defaults.never_conflict(scale)
+  RuleSet { scale, rules: :defaults, drawings: proof_only(defaults.drawings(scale)) }
+}
 
 // The rules of `RuleSet.default`, for you to add to or choose from.
 pub fn default_rules(scale: Scale) -> List<Rule> { defaults.rules(scale) }
 
 // Enlarges one sprite, or a tile that repeats in the directions that `wrap` names.
 pub fn RuleSet.enlarge(self, sprite: Image, wrap: Wrap = :no_wrap) -> Image {
+  claim @has_enlarged(
+    sprite,
+    Frame { x: 0, y: 0, width: sprite.width, height: sprite.height, wrap },
+    result,
+  )
+
   sheet.enlarge_one(@rules, @scale, sprite, wrap)
 }
 
@@ -100,6 +128,27 @@ pub fn RuleSet.enlarge_sheet(
   sprite_height: Int,
   wrap: Wrap = :no_wrap,
 ) -> Image fails UnevenSheet {
+  claim succeeds
+    == (sprite_width > 0
+      and sprite_height > 0
+      and sprites.width % sprite_width == 0
+      and sprites.height % sprite_height == 0)
+  claim every frame: Frame {
+    if succeeds and frame.is_on_grid(sprite_width, sprite_height, wrap) {
+      @has_enlarged(sprites, frame, result)
+    }
+  } by {
+    sheet.sheet_has_sprite(
+      result,
+      @drawings,
+      @scale,
+      sprites,
+      Axis { length: sprite_width, wraps: wrap.across },
+      Axis { length: sprite_height, wraps: wrap.down },
+      frame,
+    )
+  }
+
   if not divides(sprite_width, sprites.width) or not divides(sprite_height, sprites.height) {
     fail UnevenSheet { width: sprites.width, height: sprites.height, sprite_width, sprite_height }
   }
@@ -112,6 +161,18 @@ pub fn RuleSet.enlarge_sheet(
 // Enlarges a sheet with gaps, or with sprites of several sizes. Each frame comes out as it would
 // alone, and the pixels that are in no frame become plain blocks.
 pub fn RuleSet.enlarge_atlas(self, sprites: Image, frames: [Frame]) -> Image fails FrameError {
+  // Frames are refused just when one leaves the image, or two differ and share a pixel.
+  claim succeeds == can_pack(frames, sprites.width, sprites.height)
+  claim if fails error {
+    atlas.is_first_error(error, frames, sprites.width, sprites.height)
+  }
+
+  claim if succeeds {
+    picture.has_plain_gaps(result, @scale, sprites, frames)
+      and picture.has_scale(result, @scale, sprites)
+      and every frame in frames { @has_enlarged(sprites, frame, result) }
+  }
+
   atlas.enlarge(@rules, @scale, sprites, frames)
 }
 
@@ -134,6 +195,13 @@ fn expand(drawn: Rule, scale: Scale) -> ExpandedRule fails InvalidRule {
 }
 
 // The claims above are written in these terms.
+
+// `large` is `source` at this scale, with just what the rules make of the sprite in this frame.
+// proved.stet says what follows from that.
+pub spec fn RuleSet.has_enlarged(self, source: Image, frame: Frame, large: Image) -> Bool {
+  picture.has_scale(large, @scale, source)
+    and picture.has_sprite(large, @drawings, @scale, source, frame)
+}
 
 spec fn is_usable(given: Rule, scale: Scale) -> Bool {
   rule.read_drawing(given, scale) returns drawn and drawn.has_a_use()

@@ -1,9 +1,12 @@
 // Enlarges a sheet whose sprites are packed at any positions and sizes.
 
 import ./axis { Axis }
+import ./defaults
+import ./drawing { Drawing }
 import ./frame { Frame, can_pack, overlap }
 import ./grid { Scale }
-import ./image { Image }
+import ./image { Image, color_at }
+import ./picture { has_plain_gaps, has_scale, has_sprite, shrunk, spot_in }
 import ./program { Program }
 import ./row_lists { RowLists, no_frame, no_row }
 import ./sheet { Rules }
@@ -34,27 +37,105 @@ pub fn enlarge(rules: Rules, scale: Scale, source: Image, frames: [Frame]) -> Im
     fails FrameError {
   claim succeeds == can_pack(frames, source.width, source.height)
   claim if fails error { is_first_error(error, frames, source.width, source.height) }
+  claim if succeeds {
+    has_scale(result, scale, source) and has_plain_gaps(result, scale, source, frames)
+  }
+
+  claim every drawings: List<Drawing> {
+    every frame in frames {
+      if succeeds and rules.follow(drawings, scale) {
+        has_sprite(result, drawings, scale, source, frame)
+      }
+    }
+  } by {
+    if frame.is_empty() { nothing_is_in(result, drawings, scale, source, frame) }
+  }
 
   (sprites, packed) = arrange(source, frames) else fail first_error(source, frames)
   var large = match rules {
     :defaults => enlarge_packed(scale, source, packed)
-    :custom(_) => sheet.enlarge_one(:custom(Program.new([])), scale, source, :no_wrap)
+    :custom(_) => enlarge_to_blocks(scale, source, proof_only(frames))
   }
 
-  for n in sprites {
+  for at, n in sprites {
+    invariant has_scale(large, scale, source) and has_plain_gaps(large, scale, source, frames)
+    invariant every drawings: List<Drawing> {
+      every frame in frames {
+        is_done = (rules is :defaults and frame.wrap is :no_wrap)
+          or is_listed_in(sprites[..at], frames, frame)
+        if is_done and rules.follow(drawings, scale) {
+          has_sprite(large, drawings, scale, source, frame)
+        }
+      }
+    }
+
     frame = frames[n]
     if rules is :defaults and frame.wrap is :no_wrap { continue }
-    sprite = image.crop(source, frame.x, frame.y, frame.width, frame.height)
-    enlarged = sheet.enlarge_one(rules, scale, sprite, frame.wrap)
-    image.paste(edit large, enlarged, scale.factor * frame.x, scale.factor * frame.y)
+    repaint(edit large, rules, scale, source, frame, proof_only(frames))
   }
 
   large
 }
 
+// Enlarges one of the frames by itself, and puts it in its place.
+inline fn repaint(
+  edit large: Image,
+  rules: Rules,
+  scale: Scale,
+  source: Image,
+  frame: Frame,
+  frames: ProofOnly<List<Frame>>,
+) {
+  proved require can_pack(frames, source.width, source.height),
+    frames.has(frame),
+    has_scale(large, scale, source)
+  claim has_scale(large, scale, source)
+  claim if has_plain_gaps(old large, scale, source, frames) {
+    has_plain_gaps(large, scale, source, frames)
+  }
+
+  claim every drawings: List<Drawing> {
+    every other in frames {
+      if rules.follow(drawings, scale)
+          and (other == frame or has_sprite(old large, drawings, scale, source, other)) {
+        has_sprite(large, drawings, scale, source, other)
+      }
+    }
+  }
+
+  sprite = image.crop(source, frame.x, frame.y, frame.width, frame.height)
+  enlarged = sheet.enlarge_one(rules, scale, sprite, frame.wrap)
+  image.paste(edit large, enlarged, scale.factor * frame.x, scale.factor * frame.y)
+  proof pasting_stays_in_frame(old large, large, enlarged, scale, source, frame, frames)
+  prove every drawings: List<Drawing> {
+    if rules.follow(drawings, scale) { has_sprite(large, drawings, scale, source, frame) }
+  } by {
+    sprite_is_moved(large, enlarged, drawings, scale, source, sprite, frame)
+  }
+}
+
+fn enlarge_to_blocks(scale: Scale, source: Image, frames: ProofOnly<List<Frame>>) -> Image {
+  claim has_scale(result, scale, source) and has_plain_gaps(result, scale, source, frames)
+
+  no_rules: Rules = :custom(Program.new([]))
+  prove no_rules.follow([], scale)
+  blocks = sheet.enlarge_one(no_rules, scale, source, :no_wrap)
+  proof no_rules_give_blocks(blocks, scale, source, frames)
+  blocks
+}
+
 // Enlarges all the frames at once by the default rules, as if none of them wrapped.
 fn enlarge_packed(scale: Scale, source: Image, packed: Packing) -> Image {
-  proved require packed.is_complete(source.width, source.height)
+  proved require packed.is_complete(source.width, source.height), packed.width == source.width
+  proved require can_pack(packed.frames, source.width, source.height)
+  claim has_scale(result, scale, source) and has_plain_gaps(result, scale, source, packed.frames)
+  claim every drawings: List<Drawing> {
+    every frame in packed.frames {
+      if frame.wrap is :no_wrap and Rules.defaults.follow(drawings, scale) {
+        has_sprite(result, drawings, scale, source, frame)
+      }
+    }
+  }
 
   layout = Layout {
     across: Axis { length: source.width, wraps: false },
@@ -62,7 +143,9 @@ fn enlarge_packed(scale: Scale, source: Image, packed: Packing) -> Image {
     packing: packed,
   }
 
-  image.enlarged(source, scale.factor, smooth.enlarge(scale, source, layout))
+  large = image.enlarged(source, scale.factor, smooth.enlarge(scale, source, layout))
+  proof packing_gives_sprites(large, scale, source, layout, packed)
+  large
 }
 
 // Returns the positions in `frames` of the distinct sprites, and how they're packed. It's none if

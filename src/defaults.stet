@@ -50,8 +50,14 @@ pub fn drawings(scale: Scale) -> [Drawing] {
   if scale is :double { doubling } else { tripling }
 }
 
-// Whether these are the default rules and no others, in any order.
-pub fn are_exactly(given: [Rule], scale: Scale) -> Bool {
-  own = rules(scale)
-  given.all(each => own.has(each)) and own.all(each => given.has(each))
+// Whether these are the default rules and no others, in any order. `drawn` is how they were read,
+// which follows from their text, but a proof doesn't see that.
+pub fn are_exactly(given: [Rule], drawn: [Drawing], scale: Scale) -> Bool {
+  claim if result { view.paint_alike(drawn, drawings(scale)) }
+
+  have_same_items(given, rules(scale)) and have_same_items(drawn, drawings(scale))
+}
+
+fn have_same_items<T: Equal>(one: [T], other: [T]) -> Bool {
+  one.all(item => other.has(item)) and other.all(item => one.has(item))
 }

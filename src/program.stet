@@ -1,7 +1,9 @@
 // Arranges a rule set's variants for the kernel, so that work they share is done once.
 
+import ./drawing { Drawing }
 import ./grid { Cell, Neighborhood, center }
-import ./rule { Condition, Stroke, Variant }
+import ./rule { Condition, ExpandedRule, Stroke, Variant }
+import ./view { is_painted }
 
 part proofs/program
 
@@ -23,6 +25,33 @@ pub type Program { pub readonly comparisons: List<Comparison>, pub readonly brus
       every slot in clause { slot < 2 * @comparisons.size }
     }
   }
+
+pub fn Program.of_rules(rules: [ExpandedRule]) -> Program {
+  claim result.paints_as(rules.map(each => each.drawn))
+
+  var variants = List<Variant>()
+  for n, each in rules {
+    invariant every variant: Variant {
+      variants.has(variant) == any done in rules[..n] { done.variants.has(variant) }
+    }
+
+    variants.extend(each.variants)
+  }
+
+  arranged = Program.new(variants)
+  prove every colors: Neighborhood {
+    every place in 0..9 {
+      every color: u8 {
+        arranged.paints(colors, place, color)
+          == is_painted(rules.map(each => each.drawn), colors, place, color)
+      }
+    }
+  } by {
+    variants_paint_as_drawn(rules, variants, colors, place, color)
+  }
+
+  arranged
+}
 
 // The variants mustn't conflict, since their order isn't kept.
 pub fn Program.new(variants: [Variant]) -> Program {

@@ -5,7 +5,7 @@ import ./axis { Axis, Wrap }
 import ./defaults
 import ./drawing { Drawing, all_agree }
 import ./frame { Frame }
-import ./grid { Neighborhood, Scale }
+import ./grid { Scale }
 import ./image { Image, color_at, pixel }
 import ./kernel
 import ./picture { has_scale, has_sprite, shrunk, spot_on_sheet }
@@ -13,7 +13,7 @@ import ./program { Program }
 import ./smooth/plan { Layout }
 import ./smooth/smooth
 import ./strip { Strip }
-import ./view { is_painted }
+import ./view
 
 part proofs/sheet
 

@@ -178,7 +178,8 @@ fn shift_sideways(edit lefts: [u8], own: [u8], edit rights: [u8], across: Axis) 
 fn fill_flags(edit flags: [u8], by_column: [u8], is_at_top: Bool, is_at_bottom: Bool) {
   spec width = by_column.size
 
-  proved require width > 0, flags.size % width == 0
+  require by_column.size > 0
+  proved require flags.size % width == 0
   claim every n, each in flags {
     each == with_ends(
       by_column[n % width],

@@ -29,6 +29,16 @@ pub spec fn Program.paints(self, colors: Neighborhood, place: Cell, color: u8) -
   }
 }
 
+pub spec fn Program.paints_as(self, drawings: [Drawing]) -> Bool {
+  every colors: Neighborhood {
+    every place in 0..9 {
+      every color: u8 {
+        @paints(colors, place, color) == is_painted(drawings, colors, place, color)
+      }
+    }
+  }
+}
+
 spec fn stands_for(slot: Slot, comparisons: [Comparison], condition: Condition) -> Bool {
   comparisons.get(slot / 2) is some(comparison) and match condition {
     :same(a, b) => comparison == :equal(a, b) and slot % 2 == 0
@@ -145,5 +155,35 @@ proof fn same_clauses_paint_alike(
 
   prove every brush in rules.brushes {
     every clause in brush.clauses { has_clause(rules.brushes, brush.strokes, clause) }
+  }
+}
+
+proof fn variants_paint_as_drawn(
+  rules: [ExpandedRule],
+  variants: [Variant],
+  colors: Neighborhood,
+  place: Cell,
+  color: u8,
+) {
+  require every variant: Variant {
+    variants.has(variant) == any each in rules { each.variants.has(variant) }
+  }
+
+  claim (any variant in variants { variant.paints(colors, place, color) })
+    == is_painted(rules.map(each => each.drawn), colors, place, color)
+
+  prove every variant: Variant {
+    every drawn: Drawing {
+      if variant.means(drawn) {
+        variant.paints(colors, place, color) == drawn.paints(colors, place, color)
+      }
+    }
+  } by {
+    rule.variant_paints_as_drawn(variant, drawn, colors, place, color)
+  }
+
+  prove every each in rules {
+    (any variant in each.variants { variant.paints(colors, place, color) })
+      == any turn: grid.Orientation { each.drawn.turned(turn).paints(colors, place, color) }
   }
 }

@@ -7,17 +7,7 @@ pub spec fn Rules.follow(self, drawings: [Drawing], scale: Scale) -> Bool {
   opaque
   all_agree(drawings) and match self {
     :defaults => view.paint_alike(drawings, defaults.drawings(scale))
-    :custom(custom) => paints_as(custom, drawings)
-  }
-}
-
-pub spec fn paints_as(rules: Program, drawings: [Drawing]) -> Bool {
-  every colors: Neighborhood {
-    every place in 0..9 {
-      every color: u8 {
-        rules.paints(colors, place, color) == is_painted(drawings, colors, place, color)
-      }
-    }
+    :custom(custom) => custom.paints_as(drawings)
   }
 }
 
@@ -64,7 +54,7 @@ spec fn is_right_byte(
   opaque
   (x, y) = (at.floor_mod(scale.factor * source.width), at.floor_div(scale.factor * source.width))
   0 <= y < scale.factor * source.height and every drawings: List<Drawing> {
-    if all_agree(drawings) and paints_as(rules, drawings) {
+    if all_agree(drawings) and rules.paints_as(drawings) {
       is_right(drawings, scale, source, across, down, x, y, color)
     }
   }
@@ -140,7 +130,7 @@ proof fn byte_is_right(
     picture.view_of(source, spot_on_sheet(loaded.across, loaded.down, shrunk(x, scale), top + row))
   prove loaded.shows_view(at, seen)
   prove every drawings: List<Drawing> {
-    if all_agree(drawings) and paints_as(rules, drawings) {
+    if all_agree(drawings) and rules.paints_as(drawings) {
       is_right(drawings, scale, source, loaded.across, loaded.down, x, y, color)
     }
   } by {
