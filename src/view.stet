@@ -3,6 +3,8 @@
 import ./drawing { Drawing, agree, all_agree, clash, never_clash }
 import ./grid { Cell, Neighborhood, Orientation, center, is_lone }
 
+part proofs/view
+
 // Where the pixel has no neighbor on a side, the nearest pixels of its sprite stand in.
 pub data View {
   colors: Neighborhood,
@@ -61,116 +63,4 @@ pub spec fn is_outcome(drawings: [Drawing], view: View, place: Cell, color: u8) 
     and every other: u8 {
       other == color or not is_painted(drawings, view.colors, place, other)
     }
-}
-
-pub spec fn paint_alike(one: [Drawing], other: [Drawing]) -> Bool {
-  every colors: Neighborhood {
-    every place in 0..9 {
-      every color: u8 {
-        is_painted(one, colors, place, color) == is_painted(other, colors, place, color)
-      }
-    }
-  }
-}
-
-// Wherever rules paint a place, they paint it one color.
-pub spec fn paint_one_color(drawings: [Drawing]) -> Bool {
-  every colors: Neighborhood {
-    every place in 0..9 {
-      every one: u8 {
-        every other: u8 {
-          if not is_lone(colors)
-              and is_painted(drawings, colors, place, one)
-              and is_painted(drawings, colors, place, other) {
-            one == other
-          }
-        }
-      }
-    }
-  }
-}
-
-pub proof fn one_color_means_agreement(drawings: [Drawing]) {
-  claim paint_one_color(drawings) == all_agree(drawings)
-
-  prove every drawn in drawings {
-    every turn: Orientation {
-      every colors: Neighborhood {
-        every place in 0..9 {
-          every color: u8 {
-            if drawn.turned(turn).paints(colors, place, color) {
-              is_painted(drawings, colors, place, color)
-            }
-          }
-        }
-      }
-    }
-  }
-
-  prove if paint_one_color(drawings) { all_agree(drawings) }
-  prove every colors: Neighborhood {
-    every place in 0..9 {
-      every one: u8 {
-        every other: u8 {
-          if all_agree(drawings)
-              and not is_lone(colors)
-              and is_painted(drawings, colors, place, one)
-              and is_painted(drawings, colors, place, other) {
-            one == other
-          }
-        }
-      }
-    }
-  } by {
-    agreement_gives_one_color(drawings, colors, place, one, other)
-  }
-}
-
-pub proof fn agreement_gives_one_color(
-  drawings: [Drawing],
-  colors: Neighborhood,
-  place: Cell,
-  one: u8,
-  other: u8,
-) {
-  require all_agree(drawings), not is_lone(colors)
-  require is_painted(drawings, colors, place, one), is_painted(drawings, colors, place, other)
-  claim one == other
-
-  prove every first: Drawing {
-    every second: Drawing {
-      if first.paints(colors, place, one)
-          and second.paints(colors, place, other)
-          and never_clash(first, second) {
-        one == other
-      }
-    }
-  } by {
-    prove not clash(first, second, colors, place)
-  }
-}
-
-// Turning a rule and the colors together changes nothing.
-pub proof fn turning_both(
-  drawn: Drawing,
-  orientation: Orientation,
-  colors: Neighborhood,
-  place: Cell,
-  color: u8,
-) {
-  claim drawn.turned(orientation).paints(orientation.apply(colors), place, color)
-    == drawn.paints(colors, orientation.sources[place], color)
-
-  turned = drawn.turned(orientation)
-  moved = orientation.apply(colors)
-  prove every cell in 0..9 {
-    back = orientation.undone().sources[cell]
-    turned.pattern[back] == drawn.pattern[cell]
-      and turned.paint[back] == drawn.paint[cell]
-      and moved[back] == colors[cell]
-  }
-
-  prove orientation.sources[center] == center
-  prove turned.fits(moved) == drawn.fits(colors)
-  prove turned.is_ranked(moved) == drawn.is_ranked(colors)
 }

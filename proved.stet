@@ -1,0 +1,248 @@
+// The package's promises, for any rules that it accepts. Each starts from `has_enlarged`, which
+// `enlarge`, `enlarge_sheet` and `enlarge_atlas` claim of every sprite that they're given.
+
+import ./enlarger { Frame, Image, RuleSet, Scale, Wrap }
+import ./src/arithmetic
+import ./src/grid { Orientation }
+import ./src/image { color_at }
+import ./src/picture { place_of, shrunk, spot_in, view_of }
+import ./src/view
+
+part src/proofs/promises
+
+// Every output color comes from the source pixel, or an adjacent one in the same sprite.
+pub proof fn colors_come_from_neighbors(
+  rules: RuleSet,
+  source: Image,
+  frame: Frame,
+  large: Image,
+  x: Size,
+  y: Size,
+) {
+  spec own_x = x / rules.scale.factor
+  spec own_y = y / rules.scale.factor
+
+  require is_enlarged(rules, source, frame, large), frame.has(own_x, own_y)
+
+  claim any near_x in frame.x..frame.x + frame.width {
+    any near_y in frame.y..frame.y + frame.height {
+      touches(frame, own_x, own_y, near_x, near_y)
+        and color_at(large, x, y) == color_at(source, near_x, near_y)
+    }
+  }
+
+  pixel_has_its_outcome(rules, source, frame, large, x, y)
+  spot = spot_in(frame, own_x, own_y)
+  view.outcome_is_in_view(
+    rules.drawings,
+    view_of(source, spot),
+    place_of(rules.scale, x, y),
+    color_at(large, x, y),
+  )
+  view_is_of_neighbors(source, frame, own_x, own_y, color_at(large, x, y))
+}
+
+// A pixel whose color none of its neighbors has is kept as a whole block. In a tile that wraps
+// around one column or row, a pixel is its own neighbor, so it isn't lone.
+pub proof fn lone_pixels_stay_whole(
+  rules: RuleSet,
+  source: Image,
+  frame: Frame,
+  large: Image,
+  x: Size,
+  y: Size,
+) {
+  spec own_x = x / rules.scale.factor
+  spec own_y = y / rules.scale.factor
+
+  require is_enlarged(rules, source, frame, large), frame.has(own_x, own_y)
+  require not (frame.wrap.across and frame.width == 1), not (frame.wrap.down and frame.height == 1)
+  require every near_x in frame.x..frame.x + frame.width {
+    every near_y in frame.y..frame.y + frame.height {
+      if touches(frame, own_x, own_y, near_x, near_y) and (near_x != own_x or near_y != own_y) {
+        color_at(source, near_x, near_y) != color_at(source, own_x, own_y)
+      }
+    }
+  }
+
+  claim color_at(large, x, y) == color_at(source, own_x, own_y)
+
+  pixel_has_its_outcome(rules, source, frame, large, x, y)
+  spot = spot_in(frame, own_x, own_y)
+  prove every dx in -1..2 {
+    every dy in -1..2 {
+      (dx == 0 and dy == 0) or not view_of(source, spot).has_twin(dx, dy)
+    }
+  } by {
+    picture.view_has_the_picks(source, spot, dx, dy)
+    prove touches(frame, own_x, own_y, spot.column.pick(dx), spot.row.pick(dy))
+  }
+
+  prove view_of(source, spot).is_lone()
+}
+
+// If one sprite is a mirrored or turned copy of another, it's enlarged to the same copy of what the
+// other is. With no flip or swap, this says that a sprite comes out the same wherever it is: alone,
+// on a sheet or in an atlas.
+pub proof fn copies_are_enlarged_alike(rules: RuleSet, one: Sprite, other: Sprite, move: Symmetry) {
+  require is_enlarged(rules, one.source, one.frame, one.large)
+  require is_enlarged(rules, other.source, other.frame, other.large)
+  require move.fits(one.frame, other.frame)
+  require is_copy(one.source, one.frame, other.source, other.frame, move, 1)
+  claim is_copy(one.large, one.frame, other.large, other.frame, move, rules.scale.factor)
+
+  factor = rules.scale.factor
+  prove every y in 0..factor * other.frame.height {
+    every x in 0..factor * other.frame.width {
+      is_copy_at(one.large, one.frame, other.large, other.frame, move, factor, x, y)
+    }
+  } by {
+    pixel_is_copied(rules, one, other, move, x, y)
+  }
+}
+
+// The spec's own case of that, for the calls themselves.
+pub fn mirroring_first_changes_nothing(
+  rules: RuleSet,
+  sprite: Image,
+  mirrored: Image,
+  wrap: Wrap,
+) -> (Image, Image) {
+  claim if is_mirror_image(sprite, mirrored) { is_mirror_image(result.0, result.1) } by {
+    whole = Frame { x: 0, y: 0, width: sprite.width, height: sprite.height, wrap }
+    one = Sprite { source: sprite, frame: whole, large: result.0 }
+    other = Sprite { source: mirrored, frame: whole, large: result.1 }
+    move = Symmetry { swaps_axes: false, flips_across: true, flips_down: false }
+    copies_are_enlarged_alike(rules, one, other, move)
+    prove every y in 0..one.large.height {
+      every x in 0..one.large.width {
+        is_copy_at(one.large, whole, other.large, whole, move, rules.scale.factor, x, y)
+      }
+    }
+  }
+
+  (rules.enlarge(sprite, wrap), rules.enlarge(mirrored, wrap))
+}
+
+// A tile comes out as it does in the middle of a floor, which has three copies of it in each
+// direction that it wraps.
+pub proof fn tiles_are_enlarged_as_laid(
+  rules: RuleSet,
+  tile: Sprite,
+  floor: Sprite,
+  x: Size,
+  y: Size,
+) {
+  spec factor = rules.scale.factor
+  spec small = tile.frame
+
+  require is_enlarged(rules, tile.source, small, tile.large)
+  require is_enlarged(rules, floor.source, floor.frame, floor.large)
+  require is_floor(tile.source, small, floor.source, floor.frame)
+  require x < factor * small.width, y < factor * small.height
+
+  spec middle_x = floor.frame.x + if small.wrap.across { small.width } else { 0 }
+  spec middle_y = floor.frame.y + if small.wrap.down { small.height } else { 0 }
+  claim color_at(tile.large, factor * small.x + x, factor * small.y + y)
+    == color_at(floor.large, factor * middle_x + x, factor * middle_y + y)
+
+  floor_has_the_view(
+    tile.source,
+    small,
+    floor.source,
+    floor.frame,
+    shrunk(x, rules.scale),
+    shrunk(y, rules.scale),
+  )
+  block_has_its_outcome(rules, tile, small.x, small.y, x, y)
+  block_has_its_outcome(rules, floor, middle_x, middle_y, x, y)
+  seen = view_of(
+    tile.source,
+    spot_in(small, small.x + shrunk(x, rules.scale), small.y + shrunk(y, rules.scale)),
+  )
+  view.there_is_one_outcome(
+    rules.drawings,
+    seen,
+    place_of(rules.scale, x, y),
+    color_at(tile.large, factor * small.x + x, factor * small.y + y),
+    color_at(floor.large, factor * middle_x + x, factor * middle_y + y),
+  )
+}
+
+// The promises are written in these terms.
+
+// Where a sprite is in an image, and what that whole image was enlarged to.
+pub data Sprite { source: Image, frame: Frame, large: Image }
+
+pub spec fn is_enlarged(rules: RuleSet, source: Image, frame: Frame, large: Image) -> Bool {
+  frame.is_within(source.width, source.height) and rules.has_enlarged(source, frame, large)
+}
+
+// The pixels are the same or adjacent, perhaps diagonally or across a seam.
+pub spec fn touches(frame: Frame, x: Int, y: Int, other_x: Int, other_y: Int) -> Bool {
+  (across, down) = ((x - other_x).abs(), (y - other_y).abs())
+  (across <= 1 or (frame.wrap.across and across == frame.width - 1))
+    and (down <= 1 or (frame.wrap.down and down == frame.height - 1))
+}
+
+// These make up the eight ways to turn and mirror a sprite.
+pub data Symmetry { swaps_axes: Bool, flips_across: Bool, flips_down: Bool }
+
+pub spec fn Symmetry.fits(self, one: Frame, other: Frame) -> Bool {
+  (one.width, one.height, one.wrap.across, one.wrap.down)
+    == if @swaps_axes {
+      (other.height, other.width, other.wrap.down, other.wrap.across)
+    } else {
+      (other.width, other.height, other.wrap.across, other.wrap.down)
+    }
+}
+
+// The frames are `factor` times as large in these images.
+pub spec fn is_copy(
+  one: Image,
+  from: Frame,
+  other: Image,
+  to: Frame,
+  move: Symmetry,
+  factor: Int,
+) -> Bool {
+  every y in 0..factor * to.height {
+    every x in 0..factor * to.width { is_copy_at(one, from, other, to, move, factor, x, y) }
+  }
+}
+
+pub spec fn is_copy_at(
+  one: Image,
+  from: Frame,
+  other: Image,
+  to: Frame,
+  move: Symmetry,
+  factor: Int,
+  x: Int,
+  y: Int,
+) -> Bool {
+  (across, down) = if move.swaps_axes { (y, x) } else { (x, y) }
+  from_x = if move.flips_across { factor * from.width - 1 - across } else { across }
+  from_y = if move.flips_down { factor * from.height - 1 - down } else { down }
+  color_at(other, factor * to.x + x, factor * to.y + y)
+    == color_at(one, factor * from.x + from_x, factor * from.y + from_y)
+}
+
+pub spec fn is_mirror_image(one: Image, other: Image) -> Bool {
+  one.width == other.width and one.height == other.height and every y in 0..one.height {
+    every x in 0..one.width { color_at(other, x, y) == color_at(one, one.width - 1 - x, y) }
+  }
+}
+
+pub spec fn is_floor(source: Image, tile: Frame, laid: Image, floor: Frame) -> Bool {
+  not tile.is_empty()
+    and floor.wrap is :no_wrap
+    and floor.width == (if tile.wrap.across { 3 * tile.width } else { tile.width })
+    and floor.height == (if tile.wrap.down { 3 * tile.height } else { tile.height })
+    and every y in 0..floor.height {
+      every x in 0..floor.width {
+        color_at(laid, floor.x + x, floor.y + y)
+          == color_at(source, tile.x + x % tile.width, tile.y + y % tile.height)
+      }
+    }
+}

@@ -1,0 +1,333 @@
+// The steps from a picture's definition to the promises.
+
+part of proved
+
+proof fn pixel_has_its_outcome(
+  rules: RuleSet,
+  source: Image,
+  frame: Frame,
+  large: Image,
+  x: Size,
+  y: Size,
+) {
+  spec own_x = x / rules.scale.factor
+  spec own_y = y / rules.scale.factor
+
+  require is_enlarged(rules, source, frame, large), frame.has(own_x, own_y)
+
+  claim view.is_outcome(
+    rules.drawings,
+    view_of(source, spot_in(frame, own_x, own_y)),
+    place_of(rules.scale, x, y),
+    color_at(large, x, y),
+  )
+
+  prove own_x == shrunk(x, rules.scale)
+      and own_y == shrunk(y, rules.scale)
+      and x < large.width
+      and y < large.height by {
+    cases rules.scale
+  }
+
+  prove picture.is_right(
+    rules.drawings,
+    rules.scale,
+    source,
+    spot_in(frame, own_x, own_y),
+    x,
+    y,
+    color_at(large, x, y),
+  )
+}
+
+// The same, counting from the block of the pixel at (left, top).
+proof fn block_has_its_outcome(
+  rules: RuleSet,
+  sprite: Sprite,
+  left: Int,
+  top: Int,
+  x: Size,
+  y: Size,
+) {
+  spec factor = rules.scale.factor
+  spec own_x = left + shrunk(x, rules.scale)
+  spec own_y = top + shrunk(y, rules.scale)
+
+  require is_enlarged(rules, sprite.source, sprite.frame, sprite.large),
+    sprite.frame.has(own_x, own_y),
+    left >= 0,
+    top >= 0
+
+  claim view.is_outcome(
+    rules.drawings,
+    view_of(sprite.source, spot_in(sprite.frame, own_x, own_y)),
+    place_of(rules.scale, x, y),
+    color_at(sprite.large, factor * left + x, factor * top + y),
+  )
+
+  cases rules.scale
+  prove factor * left + x < sprite.large.width and factor * top + y < sprite.large.height
+  prove (factor * left + x) / factor == own_x and (factor * top + y) / factor == own_y
+  prove place_of(rules.scale, factor * left + x, factor * top + y) == place_of(rules.scale, x, y)
+  pixel_has_its_outcome(
+    rules,
+    sprite.source,
+    sprite.frame,
+    sprite.large,
+    factor * left + x,
+    factor * top + y,
+  )
+}
+
+proof fn view_is_of_neighbors(source: Image, frame: Frame, x: Int, y: Int, color: u8) {
+  spec spot = spot_in(frame, x, y)
+
+  require frame.has(x, y), any cell in 0..9 { view_of(source, spot).colors[cell] == color }
+
+  claim any near_x in frame.x..frame.x + frame.width {
+    any near_y in frame.y..frame.y + frame.height {
+      touches(frame, x, y, near_x, near_y) and color == color_at(source, near_x, near_y)
+    }
+  }
+
+  if view_of(source, spot).colors.find(color) is some(cell) {
+    (near_x, near_y) = (spot.column.pick(cell % 3 - 1), spot.row.pick(cell / 3 - 1))
+    picture.view_has_the_picks(source, spot, cell % 3 - 1, cell / 3 - 1)
+    prove frame.has(near_x, near_y)
+      and touches(frame, x, y, near_x, near_y)
+      and color == color_at(source, near_x, near_y)
+  }
+}
+
+spec fn Symmetry.orientation(self) -> Orientation {
+  match (@swaps_axes, @flips_across, @flips_down) {
+    (false, false, false) => :as_drawn
+    (false, true, false) => :mirrored
+    (false, false, true) => :mirrored_turned_twice
+    (false, true, true) => :turned_twice
+    (true, false, false) => :mirrored_turned_left
+    (true, true, false) => :turned_left
+    (true, false, true) => :turned_right
+    (true, true, true) => :mirrored_turned_right
+  }
+}
+
+// The column and the row that a position of a copy comes from, given the original's last ones.
+spec fn Symmetry.column(self, x: Int, y: Int, last: Int) -> Int {
+  across = if @swaps_axes { y } else { x }
+  if @flips_across { last - across } else { across }
+}
+
+spec fn Symmetry.row(self, x: Int, y: Int, last: Int) -> Int {
+  down = if @swaps_axes { x } else { y }
+  if @flips_down { last - down } else { down }
+}
+
+proof fn neighbor_is_copied(
+  one: Image,
+  from: Frame,
+  other: Image,
+  to: Frame,
+  move: Symmetry,
+  x: Int,
+  y: Int,
+  dx: Int,
+  dy: Int,
+) {
+  spec copied = spot_in(to, to.x + x, to.y + y)
+  spec original = spot_in(
+    from,
+    from.x + move.column(x, y, from.width - 1),
+    from.y + move.row(x, y, from.height - 1),
+  )
+  spec from_dx = move.column(dx, dy, 0)
+  spec from_dy = move.row(dx, dy, 0)
+
+  require move.fits(from, to), is_copy(one, from, other, to, move, 1)
+  require 0 <= x < to.width, 0 <= y < to.height, -1 <= dx <= 1, -1 <= dy <= 1
+
+  claim view_of(other, copied).color(dx, dy) == view_of(one, original).color(from_dx, from_dy)
+  claim view_of(other, copied).reaches(dx, dy) == view_of(one, original).reaches(from_dx, from_dy)
+
+  picture.view_has_the_picks(other, copied, dx, dy)
+  picture.view_has_the_picks(one, original, from_dx, from_dy)
+  (near_x, near_y) = (copied.column.pick(dx) - to.x, copied.row.pick(dy) - to.y)
+  prove is_copy_at(one, from, other, to, move, 1, near_x, near_y)
+  prove original.column.pick(from_dx) == from.x + move.column(near_x, near_y, from.width - 1)
+  prove original.row.pick(from_dy) == from.y + move.row(near_x, near_y, from.height - 1)
+}
+
+proof fn view_is_turned(original: view.View, copied: view.View, move: Symmetry) {
+  require every dx in -1..2 {
+    every dy in -1..2 {
+      copied.color(dx, dy) == original.color(move.column(dx, dy, 0), move.row(dx, dy, 0))
+        and copied.reaches(dx, dy) == original.reaches(move.column(dx, dy, 0), move.row(dx, dy, 0))
+    }
+  }
+
+  claim copied.colors == move.orientation().apply(original.colors)
+    and copied.is_lone() == original.is_lone()
+
+  cases move.swaps_axes
+  cases move.flips_across
+  cases move.flips_down
+  prove every cell in 0..9 {
+    copied.colors[cell] == original.colors[move.orientation().sources[cell]]
+  } by {
+    (dx, dy) = (cell % 3 - 1, cell / 3 - 1)
+    prove copied.color(dx, dy) == original.color(move.column(dx, dy, 0), move.row(dx, dy, 0))
+    cases cell
+  }
+}
+
+proof fn place_is_turned(
+  scale: Scale,
+  move: Symmetry,
+  width: Int,
+  height: Int,
+  x: Size,
+  y: Size,
+  from_x: Size,
+  from_y: Size,
+) {
+  require from_x == move.column(x, y, scale.factor * width - 1),
+    from_y == move.row(x, y, scale.factor * height - 1)
+  claim place_of(scale, from_x, from_y) == move.orientation().sources[place_of(scale, x, y)]
+  claim shrunk(from_x, scale) == move.column(shrunk(x, scale), shrunk(y, scale), width - 1)
+  claim shrunk(from_y, scale) == move.row(shrunk(x, scale), shrunk(y, scale), height - 1)
+
+  cases scale
+  factor = scale.factor
+  prove from_x % factor == move.column(x % factor, y % factor, factor - 1)
+  prove from_y % factor == move.row(x % factor, y % factor, factor - 1)
+}
+
+proof fn pixel_is_copied(
+  rules: RuleSet,
+  one: Sprite,
+  other: Sprite,
+  move: Symmetry,
+  x: Int,
+  y: Int,
+) {
+  spec scale = rules.scale
+  spec factor = rules.scale.factor
+  spec from = one.frame
+  spec to = other.frame
+
+  require is_enlarged(rules, one.source, from, one.large),
+    is_enlarged(rules, other.source, to, other.large)
+  require move.fits(from, to), is_copy(one.source, from, other.source, to, move, 1)
+  require 0 <= x < factor * to.width, 0 <= y < factor * to.height
+
+  claim is_copy_at(one.large, from, other.large, to, move, factor, x, y)
+
+  (from_x, from_y) =
+    (move.column(x, y, factor * from.width - 1), move.row(x, y, factor * from.height - 1))
+  prove x < other.large.width
+      and y < other.large.height
+      and 0 <= from_x < one.large.width
+      and 0 <= from_y < one.large.height by {
+    cases scale
+  }
+
+  prove shrunk(x, scale) < to.width and shrunk(y, scale) < to.height by { cases scale }
+  place_is_turned(scale, move, from.width, from.height, x, y, from_x, from_y)
+  block_has_its_outcome(rules, one, from.x, from.y, from_x, from_y)
+  block_has_its_outcome(rules, other, to.x, to.y, x, y)
+  original = view_of(
+    one.source,
+    spot_in(from, from.x + shrunk(from_x, scale), from.y + shrunk(from_y, scale)),
+  )
+  copied = view_of(other.source, spot_in(to, to.x + shrunk(x, scale), to.y + shrunk(y, scale)))
+  prove every dx in -1..2 {
+    every dy in -1..2 {
+      copied.color(dx, dy) == original.color(move.column(dx, dy, 0), move.row(dx, dy, 0))
+        and copied.reaches(dx, dy) == original.reaches(move.column(dx, dy, 0), move.row(dx, dy, 0))
+    }
+  } by {
+    neighbor_is_copied(
+      one.source,
+      from,
+      other.source,
+      to,
+      move,
+      shrunk(x, scale),
+      shrunk(y, scale),
+      dx,
+      dy,
+    )
+  }
+
+  view_is_turned(original, copied, move)
+  color = color_at(one.large, factor * from.x + from_x, factor * from.y + from_y)
+  view.outcome_turns_too(
+    rules.drawings,
+    move.orientation(),
+    original,
+    copied,
+    place_of(scale, x, y),
+    color,
+  )
+  view.there_is_one_outcome(
+    rules.drawings,
+    copied,
+    place_of(scale, x, y),
+    color,
+    color_at(other.large, factor * to.x + x, factor * to.y + y),
+  )
+}
+
+// Along one axis, a tile's neighbors are those of its middle copy.
+proof fn middle_copy_has_the_span(
+  length: Int,
+  wraps: Bool,
+  tile: Int,
+  floor: Int,
+  at: Int,
+  step: Int,
+) {
+  spec own = picture.span_in(tile, length, wraps, tile + at)
+  spec laid = picture.span_in(
+    floor,
+    if wraps { 3 * length } else { length },
+    false,
+    floor + at + if wraps { length } else { 0 },
+  )
+
+  require 0 <= at < length
+
+  claim own.has_before == laid.has_before and own.has_after == laid.has_after
+  claim 0 <= laid.pick(step) - floor < if wraps { 3 * length } else { length }
+  claim own.pick(step) == tile + (laid.pick(step) - floor) % length
+
+  distance = laid.pick(step) - floor
+  copies = if distance < length { 0 } else if distance < 2 * length { 1 } else { 2 }
+  arithmetic.splits(distance, length, copies, distance - copies * length)
+}
+
+proof fn floor_has_the_view(source: Image, tile: Frame, laid: Image, floor: Frame, x: Int, y: Int) {
+  spec own = spot_in(tile, tile.x + x, tile.y + y)
+  spec middle_x = floor.x + if tile.wrap.across { tile.width } else { 0 }
+  spec middle_y = floor.y + if tile.wrap.down { tile.height } else { 0 }
+  spec middle = spot_in(floor, middle_x + x, middle_y + y)
+
+  require is_floor(source, tile, laid, floor), 0 <= x < tile.width, 0 <= y < tile.height
+
+  claim view_of(source, own) == view_of(laid, middle)
+
+  middle_copy_has_the_span(tile.width, tile.wrap.across, tile.x, floor.x, x, 0)
+  middle_copy_has_the_span(tile.height, tile.wrap.down, tile.y, floor.y, y, 0)
+  prove every cell in 0..9 {
+    view_of(source, own).colors[cell] == view_of(laid, middle).colors[cell]
+  } by {
+    (dx, dy) = (cell % 3 - 1, cell / 3 - 1)
+    picture.view_has_the_picks(source, own, dx, dy)
+    picture.view_has_the_picks(laid, middle, dx, dy)
+    middle_copy_has_the_span(tile.width, tile.wrap.across, tile.x, floor.x, x, dx)
+    middle_copy_has_the_span(tile.height, tile.wrap.down, tile.y, floor.y, y, dy)
+    (far_x, far_y) = (middle.column.pick(dx) - floor.x, middle.row.pick(dy) - floor.y)
+    prove color_at(laid, floor.x + far_x, floor.y + far_y)
+      == color_at(source, tile.x + far_x % tile.width, tile.y + far_y % tile.height)
+  }
+}

@@ -1,0 +1,198 @@
+// What follows from the definition of an outcome.
+
+part of view
+
+pub spec fn paint_alike(one: [Drawing], other: [Drawing]) -> Bool {
+  every colors: Neighborhood {
+    every place in 0..9 {
+      every color: u8 {
+        is_painted(one, colors, place, color) == is_painted(other, colors, place, color)
+      }
+    }
+  }
+}
+
+// Wherever rules paint a place, they paint it one color.
+pub spec fn paint_one_color(drawings: [Drawing]) -> Bool {
+  every colors: Neighborhood {
+    every place in 0..9 {
+      every one: u8 {
+        every other: u8 {
+          if not is_lone(colors)
+              and is_painted(drawings, colors, place, one)
+              and is_painted(drawings, colors, place, other) {
+            one == other
+          }
+        }
+      }
+    }
+  }
+}
+
+pub proof fn one_color_means_agreement(drawings: [Drawing]) {
+  claim paint_one_color(drawings) == all_agree(drawings)
+
+  prove every drawn in drawings {
+    every turn: Orientation {
+      every colors: Neighborhood {
+        every place in 0..9 {
+          every color: u8 {
+            if drawn.turned(turn).paints(colors, place, color) {
+              is_painted(drawings, colors, place, color)
+            }
+          }
+        }
+      }
+    }
+  }
+
+  prove if paint_one_color(drawings) { all_agree(drawings) }
+  prove every colors: Neighborhood {
+    every place in 0..9 {
+      every one: u8 {
+        every other: u8 {
+          if all_agree(drawings)
+              and not is_lone(colors)
+              and is_painted(drawings, colors, place, one)
+              and is_painted(drawings, colors, place, other) {
+            one == other
+          }
+        }
+      }
+    }
+  } by {
+    agreement_gives_one_color(drawings, colors, place, one, other)
+  }
+}
+
+pub proof fn agreement_gives_one_color(
+  drawings: [Drawing],
+  colors: Neighborhood,
+  place: Cell,
+  one: u8,
+  other: u8,
+) {
+  require all_agree(drawings), not is_lone(colors)
+  require is_painted(drawings, colors, place, one), is_painted(drawings, colors, place, other)
+  claim one == other
+
+  prove every first: Drawing {
+    every second: Drawing {
+      if first.paints(colors, place, one)
+          and second.paints(colors, place, other)
+          and never_clash(first, second) {
+        one == other
+      }
+    }
+  } by {
+    prove not clash(first, second, colors, place)
+  }
+}
+
+// Turning a rule and the colors together changes nothing.
+pub proof fn turning_both(
+  drawn: Drawing,
+  orientation: Orientation,
+  colors: Neighborhood,
+  place: Cell,
+  color: u8,
+) {
+  claim drawn.turned(orientation).paints(orientation.apply(colors), place, color)
+    == drawn.paints(colors, orientation.sources[place], color)
+
+  turned = drawn.turned(orientation)
+  moved = orientation.apply(colors)
+  prove every cell in 0..9 {
+    back = orientation.undone().sources[cell]
+    turned.pattern[back] == drawn.pattern[cell]
+      and turned.paint[back] == drawn.paint[cell]
+      and moved[back] == colors[cell]
+  }
+
+  prove orientation.sources[center] == center
+  prove turned.fits(moved) == drawn.fits(colors)
+  prove turned.is_ranked(moved) == drawn.is_ranked(colors)
+}
+
+pub proof fn outcome_is_in_view(drawings: [Drawing], view: View, place: Cell, color: u8) {
+  require is_outcome(drawings, view, place, color)
+  claim any cell in 0..9 { view.colors[cell] == color }
+}
+
+pub proof fn there_is_one_outcome(
+  drawings: [Drawing],
+  view: View,
+  place: Cell,
+  one: u8,
+  other: u8,
+) {
+  require is_outcome(drawings, view, place, one), is_outcome(drawings, view, place, other)
+  claim one == other
+}
+
+spec fn are_combined(first: Orientation, second: Orientation, both: Orientation) -> Bool {
+  every cell in 0..9 { both.sources[cell] == first.sources[second.sources[cell]] }
+}
+
+proof fn turns_combine(drawn: Drawing, first: Orientation, second: Orientation) {
+  claim any both: Orientation { drawn.turned(both) == drawn.turned(first).turned(second) }
+
+  prove any both: Orientation { are_combined(first, second, both) } by {
+    cases first
+    cases second
+  }
+
+  prove every both: Orientation {
+    if are_combined(first, second, both) {
+      drawn.turned(both) == drawn.turned(first).turned(second)
+    }
+  }
+}
+
+proof fn paint_turns_too(
+  drawings: [Drawing],
+  turn: Orientation,
+  colors: Neighborhood,
+  place: Cell,
+  color: u8,
+) {
+  require is_painted(drawings, colors, turn.sources[place], color)
+  claim is_painted(drawings, turn.apply(colors), place, color)
+
+  prove every drawn in drawings {
+    every first: Orientation {
+      if drawn.turned(first).paints(colors, turn.sources[place], color) {
+        is_painted(drawings, turn.apply(colors), place, color)
+      }
+    }
+  } by {
+    turning_both(drawn.turned(first), turn, colors, place, color)
+    turns_combine(drawn, first, turn)
+  }
+}
+
+pub proof fn outcome_turns_too(
+  drawings: [Drawing],
+  turn: Orientation,
+  view: View,
+  turned: View,
+  place: Cell,
+  color: u8,
+) {
+  require turned.colors == turn.apply(view.colors), turned.is_lone() == view.is_lone()
+  require is_outcome(drawings, view, turn.sources[place], color)
+  claim is_outcome(drawings, turned, place, color)
+
+  prove turned.colors[center] == view.colors[center]
+  prove turn.undone().apply(turned.colors) == view.colors
+  prove every other: u8 {
+    is_painted(drawings, turned.colors, place, other)
+      == is_painted(drawings, view.colors, turn.sources[place], other)
+  } by {
+    if is_painted(drawings, turned.colors, place, other) {
+      paint_turns_too(drawings, turn.undone(), turned.colors, turn.sources[place], other)
+    } else if is_painted(drawings, view.colors, turn.sources[place], other) {
+      paint_turns_too(drawings, turn, view.colors, place, other)
+    }
+  }
+}
