@@ -23,6 +23,11 @@ pub WrongSize is Shown {
 
 // Fails unless there's at least one pixel, and exactly width * height of them.
 pub fn Image.new(width: Int, height: Int, take pixels: List<u8>) -> Image fails WrongSize {
+  claim succeeds == (width >= 1 and height >= 1 and width * height == pixels.size)
+  claim if succeeds {
+    result.width == width and result.height == height and result.pixels == pixels
+  }
+
   if width < 1 or height < 1 or width.checked_mul(height) != pixels.size {
     fail WrongSize { width, height, pixel_count: pixels.size }
   }
@@ -32,6 +37,7 @@ pub fn Image.new(width: Int, height: Int, take pixels: List<u8>) -> Image fails 
 
 pub fn Image.row(self, y: Int) -> [u8] {
   require 0 <= y < @height
+  claim result.size == @width and every x, color in result { color == color_at(self, x, y) }
 
   @pixels[y * @width..][..@width]
 }
