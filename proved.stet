@@ -32,14 +32,6 @@ pub proof fn colors_come_from_neighbors(
   }
 
   pixel_has_its_outcome(rules, source, frame, large, x, y)
-  spot = spot_in(frame, own_x, own_y)
-  view.outcome_is_in_view(
-    rules.drawings,
-    view_of(source, spot),
-    place_of(rules.scale, x, y),
-    color_at(large, x, y),
-  )
-  view_is_of_neighbors(source, frame, own_x, own_y, color_at(large, x, y))
 }
 
 // A pixel whose color none of its neighbors has is kept as a whole block. In a tile that wraps
@@ -68,17 +60,6 @@ pub proof fn lone_pixels_stay_whole(
   claim color_at(large, x, y) == color_at(source, own_x, own_y)
 
   pixel_has_its_outcome(rules, source, frame, large, x, y)
-  spot = spot_in(frame, own_x, own_y)
-  prove every dx in -1..2 {
-    every dy in -1..2 {
-      (dx == 0 and dy == 0) or not view_of(source, spot).has_twin(dx, dy)
-    }
-  } by {
-    picture.view_has_the_picks(source, spot, dx, dy)
-    prove touches(frame, own_x, own_y, spot.column.pick(dx), spot.row.pick(dy))
-  }
-
-  prove view_of(source, spot).is_lone()
 }
 
 // If one sprite is a mirrored or turned copy of another, it's enlarged to the same copy of what the
@@ -114,11 +95,6 @@ pub fn mirroring_first_changes_nothing(
     other = Sprite { source: mirrored, frame: whole, large: result.1 }
     move = Symmetry { swaps_axes: false, flips_across: true, flips_down: false }
     copies_are_enlarged_alike(rules, one, other, move)
-    prove every y in 0..one.large.height {
-      every x in 0..one.large.width {
-        is_copy_at(one.large, whole, other.large, whole, move, rules.scale.factor, x, y)
-      }
-    }
   }
 
   (rules.enlarge(sprite, wrap), rules.enlarge(mirrored, wrap))
@@ -156,17 +132,6 @@ pub proof fn tiles_are_enlarged_as_laid(
   )
   block_has_its_outcome(rules, tile, small.x, small.y, x, y)
   block_has_its_outcome(rules, floor, middle_x, middle_y, x, y)
-  seen = view_of(
-    tile.source,
-    spot_in(small, small.x + shrunk(x, rules.scale), small.y + shrunk(y, rules.scale)),
-  )
-  view.there_is_one_outcome(
-    rules.drawings,
-    seen,
-    place_of(rules.scale, x, y),
-    color_at(tile.large, factor * small.x + x, factor * small.y + y),
-    color_at(floor.large, factor * middle_x + x, factor * middle_y + y),
-  )
 }
 
 // The promises are written in these terms.

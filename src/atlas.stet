@@ -47,8 +47,6 @@ pub fn enlarge(rules: Rules, scale: Scale, source: Image, frames: [Frame]) -> Im
         has_sprite(result, drawings, scale, source, frame)
       }
     }
-  } by {
-    if frame.is_empty() { nothing_is_in(result, drawings, scale, source, frame) }
   }
 
   (sprites, packed) = arrange(source, frames) else fail first_error(source, frames)
@@ -171,9 +169,8 @@ fn arrange(source: Image, frames: [Frame]) -> (List<Int>, Packing)? {
   }
 
   for y in 0..source.height {
-    invariant sweep.has_reached(frames, y, frames.size)
-    invariant packed.has_rows(y) and packed.frames == frames and packed.width == source.width
-    invariant sweep.whole.size * bits.word_size >= source.width + bits.word_size
+    // The frames that start higher up don't overlap, and the bits are those that reach this row.
+    invariant sweep.has_reached(frames, y, frames.size) and packed.has_rows(y)
 
     if not sweep.enter_all(frames, y, by_top) { return none }
     spec entered = sweep
@@ -184,7 +181,6 @@ fn arrange(source: Image, frames: [Frame]) -> (List<Int>, Packing)? {
     packed.set_row(y, sweep.whole)
   }
 
-  proof all_are_swept(sweep, frames, source.width, source.height)
   proof packing.rows_complete_it(packed, source.height)
   (take sweep.sprites, packed)
 }
@@ -199,14 +195,6 @@ fn list_by_rows(source: Image, frames: [Frame]) -> (RowLists, RowLists)? {
 
   var by_top = RowLists.new(source.height, frames.size), by_bottom = copy by_top
   for n, frame in frames {
-    invariant by_top.row_by_frame.size == frames.size and by_bottom.row_by_frame.size == frames.size
-    invariant every m, other in frames {
-      is_listed = m < n and not other.is_empty()
-      by_top.row_by_frame[m] == (if is_listed { other.y } else { no_row })
-        and by_bottom.row_by_frame[m]
-          == (if is_listed { other.y + other.height - 1 } else { no_row })
-    }
-
     if not is_inside(frame, source) { return none }
 
     // Packers trim a blank sprite to nothing.
@@ -232,10 +220,8 @@ inline fn Sweep.enter_all(edit self, frames: [Frame], y: Size, by_top: RowLists)
   claim if result { @has_reached(frames, y, 0) } else { has_overlap(frames) }
   claim @whole.size == old @whole.size
 
-  proof sweep_skips(self, frames, y, frames.size, by_top.at(y).frame + 1)
   for n in by_top.at(y) {
     invariant _rest.is_part_of(by_top, y) and @has_reached(frames, y, _rest.frame + 1)
-    invariant @whole.size == old @whole.size
 
     if not @enter(frames, n) { return false }
     proof sweep_skips(self, frames, y, n, by_top.next_by_frame[n] + 1)
@@ -285,7 +271,6 @@ fn first_error(source: Image, frames: [Frame]) -> FrameError {
 
   var good = 0, bad = frames.size
   while bad - good > 1 {
-    invariant 0 <= good < bad <= frames.size
     invariant can_pack(frames[..good], source.width, source.height)
     invariant not can_pack(frames[..bad], source.width, source.height)
 
@@ -293,7 +278,6 @@ fn first_error(source: Image, frames: [Frame]) -> FrameError {
     if arrange(source, frames[..middle]) is none { bad = middle } else { good = middle }
   }
 
-  proof last_frame_is_at_fault(frames, good, source.width, source.height)
   frame = frames[good]
   if is_inside(frame, source) { :overlapping(frame) } else { :outside(frame) }
 }

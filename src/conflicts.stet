@@ -91,7 +91,6 @@ fn find_between(first: ExpandedRule, second: ExpandedRule, scale: Scale) -> Conf
     }
   }
 
-  prove rules_agree(first, second)
   none
 }
 

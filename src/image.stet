@@ -1,7 +1,5 @@
 // A rectangle of palette numbers.
 
-import ./arithmetic { row_in_strip }
-
 pub type Length = Size where it >= 1
 
 // The pixels are in reading order, with nothing between the rows.
@@ -53,23 +51,12 @@ pub fn crop(source: Image, left: Size, top: Size, width: Length, height: Length)
     every x in 0..width {
       color_at(result, x, y) == color_at(source, left + x, top + y)
     }
-  } by {
-    row_in_strip(y, x, width, height)
   }
 
   var pixels = List<u8>()
   pixels.reserve_exact(width * height)
   for y in 0..height {
     invariant pixels.size == y * width
-    invariant every n, color in pixels {
-      color == color_at(source, left + n % width, top + n / width)
-    }
-
-    prove every n in y * width..(y + 1) * width {
-      n / width == y and n % width == n - y * width
-    } by {
-      arithmetic.splits(n, width, y, n - y * width)
-    }
 
     pixels.extend(source.row(top + y)[left..][..width])
   }
@@ -83,24 +70,7 @@ pub fn paste(edit target: Image, piece: Image, left: Size, top: Size) {
   claim has_pasted(target, old target, piece, left, top, piece.height)
 
   for y in 0..piece.height {
-    invariant target.width == old target.width and target.height == old target.height
-    invariant has_pasted(target, old target, piece, left, top, y)
-
-    spec before = target
     target.pixels[(top + y) * target.width + left..][..piece.width].copy_from(piece.row(y))
-    prove every row in 0..target.height {
-      every x in 0..target.width {
-        color_at(target, x, row)
-          == if row == top + y and left <= x < left + piece.width {
-            color_at(piece, x - left, y)
-          } else {
-            color_at(before, x, row)
-          }
-      }
-    } by {
-      if row < top + y { mul_monotonic(row + 1, top + y, target.width) }
-      if row > top + y { mul_monotonic(top + y + 1, row, target.width) }
-    }
   }
 }
 

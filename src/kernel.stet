@@ -33,20 +33,14 @@ pub simd fn run(rules: Program, scale: Scale, pixels: Strip, edit lines: [u8]) {
 
     fill_slots(rules, pixels, at, edit slots)
     paint_places(rules, scale, pixels, at, slots, edit places)
-    spec before = lines
     write_lines(scale, places, pixels.capacity, at, edit lines)
-    proof block_is_added(before, lines, rules, scale, pixels, at, places)
   }
 }
 
 inline fn fill_slots(rules: Program, pixels: Strip, at: Size, edit slots: [Mask; slot_count]) {
   claim every slot in 0..2 * rules.comparisons.size { has_slot(slots, slot, rules, pixels, at) }
 
-  for n, comparison in rules.comparisons {
-    invariant every done in 0..n { has_slot(slots, 2 * done, rules, pixels, at) }
-
-    compare(comparison, pixels, at, edit slots[2 * n])
-  }
+  for n, comparison in rules.comparisons { compare(comparison, pixels, at, edit slots[2 * n]) }
 
   // This is a separate pass because loading a vector just after storing its words would stall.
   for n in 0..rules.comparisons.size {
@@ -133,9 +127,7 @@ inline fn paint_strokes(
 ) {
   claim has_strokes(places, old places, brush.strokes, matched, pixels, at)
 
-  for n, stroke in brush.strokes {
-    invariant has_strokes(places, old places, brush.strokes[..n], matched, pixels, at)
-
+  for stroke in brush.strokes {
     paint(edit places[stroke.place], pixels.colors(stroke.source, at), matched)
   }
 }
@@ -217,12 +209,7 @@ inline fn matches(brush: Brush, slots: [Mask; slot_count], paintable: Mask) -> M
   }
 
   var matched: Mask = [0; words]
-  for n, clause in brush.clauses {
-    invariant every k in 0..block_size {
-      has(matched, k)
-        == (has(paintable, k) and any done in brush.clauses[..n] { all_set(slots, done, k) })
-    }
-
+  for clause in brush.clauses {
     var passing = paintable
     for m, slot in clause {
       invariant every k in 0..block_size {
@@ -257,10 +244,6 @@ inline fn paint(edit place: Block, colors: [u8], matched: Mask) {
   }
 
   for word in 0..words {
-    invariant every k in 0..block_size {
-      place[k] == if k < word * word_size and has(matched, k) { colors[k] } else { (old place)[k] }
-    }
-
     bits = matched[word]
     start = word * word_size
     var fresh = [u8(0); word_size], kept = [u8(0); word_size]

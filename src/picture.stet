@@ -144,8 +144,5 @@ pub proof fn spans_follow_the_axis(sprites: Axis, start: Int, at: Size) {
 pub proof fn view_has_the_picks(source: Image, spot: Spot, dx: Int, dy: Int) {
   require -1 <= dx <= 1, -1 <= dy <= 1
   claim view_of(source, spot).color(dx, dy)
-      == color_at(source, spot.column.pick(dx), spot.row.pick(dy)) by {
-    cases dx
-    cases dy
-  }
+    == color_at(source, spot.column.pick(dx), spot.row.pick(dy))
 }

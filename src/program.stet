@@ -30,13 +30,7 @@ pub fn Program.of_rules(rules: [ExpandedRule]) -> Program {
   claim result.paints_as(rules.map(each => each.drawn))
 
   var variants = List<Variant>()
-  for n, each in rules {
-    invariant every variant: Variant {
-      variants.has(variant) == any done in rules[..n] { done.variants.has(variant) }
-    }
-
-    variants.extend(each.variants)
-  }
+  for each in rules { variants.extend(each.variants) }
 
   arranged = Program.new(variants)
   prove every colors: Neighborhood {
@@ -68,17 +62,12 @@ pub fn Program.new(variants: [Variant]) -> Program {
 
   var comparisons = List<Comparison>(), brushes = List<Brush>()
   for done, variant in variants {
-    invariant has_just(brushes, comparisons, variants[..done])
-
     spec earlier = comparisons
-    spec earlier_brushes = brushes
     clause = clause_for(variant.conditions, edit comparisons)
     proof more_comparisons_change_nothing(brushes, earlier, comparisons, variants[..done])
     add_clause(edit brushes, variant.strokes, clause)
-    proof variant_is_added(earlier_brushes, brushes, comparisons, variants, done, clause)
   }
 
-  prove has_just(brushes, comparisons, variants)
   Program { comparisons, brushes }
 }
 
@@ -101,12 +90,7 @@ fn clause_for(conditions: [Condition], edit comparisons: List<Comparison>) -> Li
   claim (old comparisons).is_prefix_of(comparisons) and spells(result, comparisons, conditions)
 
   var clause = List<Slot>()
-  for done, condition in conditions {
-    invariant (old comparisons).is_prefix_of(comparisons)
-      and spells(clause, comparisons, conditions[..done])
-
-    clause.push(slot_for(condition, edit comparisons))
-  }
+  for condition in conditions { clause.push(slot_for(condition, edit comparisons)) }
 
   clause
 }

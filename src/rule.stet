@@ -1,6 +1,6 @@
 // Reads a rule as its author drew it, and expands it into its rotations and mirror images.
 
-import ./drawing { Drawing, Rank, has_rank, is_small, marks_allow }
+import ./drawing { Drawing, Rank, has_rank, is_small }
 import ./grid { Cell, Neighborhood, Orientation, Scale, center, is_place }
 
 part proofs/rule
@@ -123,7 +123,6 @@ pub fn read_drawing(rule: Rule, scale: Scale) -> Drawing fails Mistake {
 
   var drawn = Drawing { pattern: ['.'; 9], paint: ['.'; 9], rank: rule.rank }
   for cell, mark in pattern {
-    invariant every done in 0..cell { drawn.pattern[done] == Int(pattern[done]) }
     invariant every done in 0..cell {
       pattern[done] == '.' or letters.has(pattern[done].lower_ascii())
     }
@@ -134,9 +133,6 @@ pub fn read_drawing(rule: Rule, scale: Scale) -> Drawing fails Mistake {
 
   prove every letter in letters { drawn.has_letter(Int(letter)) }
   for at, place in grid.places(scale) {
-    invariant drawn.is_valid() and suits(drawn, scale)
-    invariant every letter in letters { drawn.has_letter(Int(letter)) }
-
     mark = paint[at]
     if mark != '.' and not letters.has(mark) { fail :paint_mark(mark) }
     drawn.paint[place] = u8(Int(mark))
@@ -196,15 +192,7 @@ fn conditions_of(drawn: Drawing) -> List<Condition> {
     if mark == '.' { continue }
     home = home_of(drawn, mark)
     if home == cell {
-      spec before = conditions
       conditions.append(homes.map(other => different(cell, other)))
-      prove every n, other in homes { conditions[before.size + n] == different(cell, other) }
-      prove every colors: Neighborhood {
-        if meets(colors, conditions) {
-          meets(colors, before) and every other in homes { colors[other] != colors[cell] }
-        }
-      }
-
       homes.push(cell)
     } else {
       conditions.push(if mark is 'a'..='z' { same(cell, home) } else { different(cell, home) })

@@ -82,15 +82,9 @@ fn run_program(rules: Program, scale: Scale, source: Image, across: Axis, down: 
 
   var y = 0
   while y < source.height {
-    invariant 0 <= y <= source.height and has_rows(pixels, rules, scale, source, across, down, y)
-    invariant current.width == source.width and current.across == across and current.down == down
-    invariant current.capacity >= source.width * max_rows
-
     first = y % down.length
     rows = min(max_rows, down.length - first)
     proof arithmetic.column_in_sprite(0, y, source.height, down.length)
-    proof splits(y - first, down.length, y / down.length, 0)
-    proof mul_monotonic(rows, max_rows, source.width)
     current.load(source, y - first, first, first + rows - 1)
     kernel.run(rules, scale, current, edit lines)
     append_rows(
@@ -131,11 +125,7 @@ inline fn append_rows(
 
   (factor, width) = (scale.factor, scale.factor * loaded.width)
   for row in 0..rows {
-    invariant has_rows(pixels, rules, scale, source, across, down, top + row)
-
     for part in 0..factor {
-      invariant has_lines(pixels, rules, scale, source, across, down, factor * (top + row) + part)
-
       spec before = pixels
       pixels.extend(lines[part * factor * loaded.capacity + row * width..][..width])
       proof line_is_appended(

@@ -87,7 +87,6 @@ fn flag_columns(width: Length, across: Axis) -> List<u8> {
       flags == if x < start { side_flags(across, x) } else { 0 }
     }
 
-    proof arithmetic.one_row(start, across.length)
     column_flags[start] |= left
     column_flags[start + across.length - 1] |= right
     start += across.length
@@ -118,7 +117,6 @@ pub fn Strip.load(edit self, source: Image, sprite_top: Size, first: Size, last:
     source.row(sprite_top + below),
   )
 
-  proof arithmetic.rows_divide(last - first + 3, @width, @across.length)
   shift_sideways(
     edit @planes[..@plane_size][..size],
     @planes[@plane_size..2 * @plane_size][..size],
@@ -126,7 +124,6 @@ pub fn Strip.load(edit self, source: Image, sprite_top: Size, first: Size, last:
     @across,
   )
 
-  proof arithmetic.rows_divide(last - first + 1, @width, @width)
   fill_flags(
     edit @flags[..@size],
     @column_flags,
@@ -134,9 +131,6 @@ pub fn Strip.load(edit self, source: Image, sprite_top: Size, first: Size, last:
     last == @down.length - 1 and not @down.wraps,
   )
 
-  prove @has_rows(source, sprite_top + above, sprite_top + first, sprite_top + below)
-  prove @has_sides()
-  prove @has_flags(first == 0 and not @down.wraps, last == @down.length - 1 and not @down.wraps)
   proof strip_shows_sheet(self, source, sprite_top, first, last)
 }
 
@@ -160,7 +154,6 @@ fn shift_sideways(edit lefts: [u8], own: [u8], edit rights: [u8], across: Axis) 
   (before_first, after_last) = (across.neighbor(0, -1), across.neighbor(last, 1))
   var start = 0
   while start < own.size {
-    invariant start >= 0 and start % across.length == 0
     invariant every n in 0..min(start, own.size) {
       span = span_on_sheet(across, n)
       lefts[n] == pixel(own, span.before) and rights[n] == pixel(own, span.after)
@@ -193,7 +186,6 @@ fn fill_flags(edit flags: [u8], by_column: [u8], is_at_top: Bool, is_at_bottom: 
     invariant start >= 0 and start % width == 0
     invariant every n in 0..min(start, flags.size) { flags[n] == by_column[n % width] }
 
-    proof arithmetic.one_row(start, width)
     flags[start..][..by_column.size].copy_from(by_column)
     start += by_column.size
   }

@@ -1,6 +1,6 @@
 // What a pixel sees around it, and what the rules then make of it. Only claims use this.
 
-import ./drawing { Drawing, agree, all_agree, clash, never_clash }
+import ./drawing { Drawing, all_agree, clash, never_clash }
 import ./grid { Cell, Neighborhood, Orientation, center, is_lone }
 
 part proofs/view

@@ -104,11 +104,6 @@ proof fn sweep_skips(sweep: Sweep, frames: [Frame], y: Int, left: Int, fewer: In
   require sweep.has_reached(frames, y, left), 0 <= fewer <= left <= frames.size
   require every n in fewer..left { frames[n].is_empty() or frames[n].y != y }
   claim sweep.has_reached(frames, y, fewer)
-
-  prove every n in -1..frames.size { is_seen(frames, n, y, left) == is_seen(frames, n, y, fewer) }
-  prove sweep.has_bits(frames, y, fewer)
-  prove sweep.knows_frames(frames, y, fewer)
-  prove none_overlap(frames, y, fewer)
 }
 
 proof fn new_frame_enters(before: Sweep, after: Sweep, frames: [Frame], n: Size) {
@@ -142,13 +137,6 @@ proof fn new_frame_enters(before: Sweep, after: Sweep, frames: [Frame], n: Size)
   }
 
   prove after.has_bits(frames, y, n)
-  prove after.sprites[before.sprites.size] == n
-  prove every other: Frame {
-    if is_listed_in(before.sprites, frames, other) { is_listed_in(after.sprites, frames, other) }
-  }
-
-  prove after.knows_frames(frames, y, n)
-  prove none_overlap(frames, y, n)
 }
 
 proof fn frame_meets_another(
@@ -171,17 +159,6 @@ proof fn frame_meets_another(
   require is_repeat == (frames.get(before.latest_by_left.get(frame.x) else no_frame) == frame)
 
   claim if is_repeat { after.has_reached(frames, frame.y, n) } else { has_overlap(frames) }
-
-  y = frame.y
-  if is_repeat {
-    twin = before.latest_by_left[frame.x]
-    prove is_seen(frames, twin, y, n + 1) and frames[twin] == frame
-    prove after.has_bits(frames, y, n)
-    prove after.knows_frames(frames, y, n)
-    prove none_overlap(frames, y, n)
-  } else {
-    prove any m, other in frames { is_seen(frames, m, y, n + 1) and overlap(other, frame) }
-  }
 }
 
 proof fn next_row_is_reached(before: Sweep, after: Sweep, frames: [Frame], y: Int) {
@@ -189,45 +166,12 @@ proof fn next_row_is_reached(before: Sweep, after: Sweep, frames: [Frame], y: In
   claim after.has_reached(frames, y + 1, frames.size)
   claim every x: Int { bit(after.whole, x) == has_quad(frames, x, y) }
 
-  prove every n in -1..frames.size {
-    is_seen(frames, n, y, 0) == is_seen(frames, n, y + 1, frames.size)
-  }
-
   prove none_overlap(frames, y + 1, frames.size)
   prove every x: Int {
     every frame in frames {
       if frame.has(x, y) { is_freed(frames, x, y, 0) == not frame.has(x, y + 1) }
     }
   }
-
-  prove after.has_bits(frames, y + 1, frames.size)
-  prove after.knows_frames(frames, y + 1, frames.size)
-}
-
-proof fn all_are_swept(sweep: Sweep, frames: [Frame], width: Int, height: Int) {
-  require sweep.has_reached(frames, height, frames.size)
-  require every frame in frames { frame.is_within(width, height) }
-  claim can_pack(frames, width, height) and lists_all(sweep.sprites, frames)
-}
-
-proof fn last_frame_is_at_fault(frames: [Frame], n: Int, width: Int, height: Int) {
-  require 0 <= n < frames.size,
-    can_pack(frames[..n], width, height),
-    not can_pack(frames[..n + 1], width, height)
-  claim if frames[n].is_within(width, height) {
-    any earlier in frames[..n] { overlap(earlier, frames[n]) }
-  }
-}
-
-proof fn nothing_is_in(
-  large: Image,
-  drawings: [Drawing],
-  scale: Scale,
-  source: Image,
-  frame: Frame,
-) {
-  require frame.is_empty()
-  claim has_sprite(large, drawings, scale, source, frame)
 }
 
 proof fn no_rules_give_blocks(large: Image, scale: Scale, source: Image, frames: [Frame]) {
@@ -240,24 +184,6 @@ proof fn no_rules_give_blocks(large: Image, scale: Scale, source: Image, frames:
   })
 
   claim has_plain_gaps(large, scale, source, frames)
-
-  prove every y in 0..large.height {
-    every x in 0..large.width {
-      color_at(large, x, y) == color_at(source, shrunk(x, scale), shrunk(y, scale))
-    }
-  } by {
-    whole = Frame { x: 0, y: 0, width: source.width, height: source.height }
-    prove whole.has(shrunk(x, scale), shrunk(y, scale)) by { cases scale }
-    prove picture.is_right(
-      [],
-      scale,
-      source,
-      spot_in(whole, shrunk(x, scale), shrunk(y, scale)),
-      x,
-      y,
-      color_at(large, x, y),
-    )
-  }
 }
 
 proof fn packing_gives_sprites(
@@ -320,7 +246,6 @@ proof fn packing_gives_sprites(
     }
   } by {
     smooth.pixel_is_right(large, scale, source, layout, x, y)
-    packing.spot_is_its_frames(packed, source.height, shrunk(x, scale), shrunk(y, scale))
     prove picture.view_of(source, packed.spot(shrunk(x, scale), shrunk(y, scale))).is_lone()
   }
 }
@@ -357,15 +282,6 @@ proof fn pasting_stays_in_frame(
     }
   } by {
     prove not overlap(other, frame)
-  }
-
-  prove every y in 0..large.height {
-    every x in 0..large.width {
-      frame.has(shrunk(x, scale), shrunk(y, scale))
-        or color_at(large, x, y) == color_at(before, x, y)
-    }
-  } by {
-    cases scale
   }
 }
 
@@ -418,11 +334,9 @@ proof fn sprite_is_moved(
       }
     }
   } by {
-    cases scale
     prove left <= x < left + piece.width and top <= y < top + piece.height
     prove shrunk(x - left, scale) == shrunk(x, scale) - frame.x
       and shrunk(y - top, scale) == shrunk(y, scale) - frame.y
-    prove picture.place_of(scale, x - left, y - top) == picture.place_of(scale, x, y)
     (near, far) = (
       spot_in(whole, shrunk(x - left, scale), shrunk(y - top, scale)),
       spot_in(frame, shrunk(x, scale), shrunk(y, scale)),
@@ -436,12 +350,6 @@ proof fn sprite_is_moved(
       y - top,
       color_at(piece, x - left, y - top),
     )
-    prove every dx in -1..2 {
-      every dy in -1..2 {
-        color_at(sprite, near.column.pick(dx), near.row.pick(dy))
-          == color_at(source, far.column.pick(dx), far.row.pick(dy))
-      }
-    }
 
     prove picture.view_of(sprite, near) == picture.view_of(source, far)
   }

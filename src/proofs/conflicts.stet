@@ -67,27 +67,11 @@ proof fn clash_is_renumbered(
 ) {
   require clash_at(one, other, place, before), are_ordered_alike(before, after)
   claim clash_at(one, other, place, after)
-
-  prove every a in 0..9 {
-    every b in 0..9 { (before[a] == before[b]) == (after[a] == after[b]) }
-  }
-
-  prove every condition: Condition { condition.holds(before) == condition.holds(after) }
-}
-
-proof fn clashing_is_mutual(one: Drawing, other: Drawing, colors: Neighborhood, place: Cell) {
-  claim clash(one, other, colors, place) == clash(other, one, colors, place)
 }
 
 proof fn never_clashing_is_mutual(one: Drawing, other: Drawing) {
   require never_clash(one, other)
   claim never_clash(other, one)
-
-  prove every colors: Neighborhood {
-    every place in 0..9 { not clash(other, one, colors, place) }
-  } by {
-    clashing_is_mutual(one, other, colors, place)
-  }
 }
 
 proof fn agreement_is_mutual(first: Drawing, second: Drawing) {
@@ -119,14 +103,10 @@ proof fn variants_clash_as_drawn(
 
   prove every color: u8 {
     one.paints(colors, place, color) == first.paints(colors, place, color)
-  } by {
-    rule.variant_paints_as_drawn(one, first, colors, place, color)
   }
 
   prove every color: u8 {
     other.paints(colors, place, color) == second.paints(colors, place, color)
-  } by {
-    rule.variant_paints_as_drawn(other, second, colors, place, color)
   }
 }
 

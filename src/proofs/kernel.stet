@@ -148,26 +148,6 @@ proof fn slots_decide_brush(
   }
 }
 
-proof fn block_is_added(
-  before: [u8],
-  lines: [u8],
-  rules: Program,
-  scale: Scale,
-  pixels: Strip,
-  start: Size,
-  places: [Block; 9],
-) {
-  require has_lines(before, rules, scale, pixels, start),
-    has_block(lines, before, scale, places, pixels.capacity, start)
-  require every place in 0..9 {
-    every k in 0..block_size {
-      if is_place(scale, place) { is_result(rules, pixels, start + k, place, places[place][k]) }
-    }
-  }
-
-  claim has_lines(lines, rules, scale, pixels, start + block_size)
-}
-
 // If the program paints what some rules do, and those agree, then its result is their outcome.
 pub proof fn result_is_the_outcome(
   rules: Program,
@@ -188,11 +168,9 @@ pub proof fn result_is_the_outcome(
   claim view.is_outcome(drawings, seen, place, color)
 
   if not seen.is_lone() {
-    prove not grid.is_lone(seen.colors)
     prove every other: u8 {
       if rules.paints(seen.colors, place, other) { other == color }
     } by {
-      prove rules.paints(seen.colors, place, color)
       view.agreement_gives_one_color(drawings, seen.colors, place, color, other)
     }
   }

@@ -88,48 +88,6 @@ proof fn more_comparisons_change_nothing(
 ) {
   require fewer.is_prefix_of(more), has_just(brushes, fewer, variants)
   claim has_just(brushes, more, variants)
-
-  prove every clause: List<Slot> {
-    every variant in variants {
-      if spells(clause, fewer, variant.conditions) { spells(clause, more, variant.conditions) }
-    }
-  }
-}
-
-proof fn variant_is_added(
-  before: [Brush],
-  after: [Brush],
-  comparisons: [Comparison],
-  variants: [Variant],
-  n: Int,
-  clause: List<Slot>,
-) {
-  require 0 <= n < variants.size, has_just(before, comparisons, variants[..n])
-  require spells(clause, comparisons, variants[n].conditions)
-  require every its: List<Stroke> {
-    every other: List<Slot> {
-      has_clause(after, its, other)
-        == (has_clause(before, its, other) or (its == variants[n].strokes and other == clause))
-    }
-  }
-
-  claim has_just(after, comparisons, variants[..n + 1])
-
-  prove has_clause(after, variants[n].strokes, clause)
-}
-
-proof fn clause_holds_alike(
-  clause: [Slot],
-  comparisons: [Comparison],
-  conditions: [Condition],
-  colors: Neighborhood,
-) {
-  require spells(clause, comparisons, conditions)
-  claim clause_holds(clause, comparisons, colors) == rule.meets(colors, conditions)
-
-  prove every n, slot in clause {
-    slot_holds(slot, comparisons, colors) == conditions[n].holds(colors)
-  }
 }
 
 proof fn same_clauses_paint_alike(
@@ -149,12 +107,6 @@ proof fn same_clauses_paint_alike(
         clause_holds(clause, rules.comparisons, colors) == rule.meets(colors, variant.conditions)
       }
     }
-  } by {
-    clause_holds_alike(clause, rules.comparisons, variant.conditions, colors)
-  }
-
-  prove every brush in rules.brushes {
-    every clause in brush.clauses { has_clause(rules.brushes, brush.strokes, clause) }
   }
 }
 
@@ -178,8 +130,6 @@ proof fn variants_paint_as_drawn(
         variant.paints(colors, place, color) == drawn.paints(colors, place, color)
       }
     }
-  } by {
-    rule.variant_paints_as_drawn(variant, drawn, colors, place, color)
   }
 
   prove every each in rules {

@@ -23,21 +23,9 @@ proof fn pixel_has_its_outcome(
   )
 
   prove own_x == shrunk(x, rules.scale)
-      and own_y == shrunk(y, rules.scale)
-      and x < large.width
-      and y < large.height by {
-    cases rules.scale
-  }
-
-  prove picture.is_right(
-    rules.drawings,
-    rules.scale,
-    source,
-    spot_in(frame, own_x, own_y),
-    x,
-    y,
-    color_at(large, x, y),
-  )
+    and own_y == shrunk(y, rules.scale)
+    and x < large.width
+    and y < large.height
 }
 
 // The same, counting from the block of the pixel at (left, top).
@@ -65,10 +53,6 @@ proof fn block_has_its_outcome(
     color_at(sprite.large, factor * left + x, factor * top + y),
   )
 
-  cases rules.scale
-  prove factor * left + x < sprite.large.width and factor * top + y < sprite.large.height
-  prove (factor * left + x) / factor == own_x and (factor * top + y) / factor == own_y
-  prove place_of(rules.scale, factor * left + x, factor * top + y) == place_of(rules.scale, x, y)
   pixel_has_its_outcome(
     rules,
     sprite.source,
@@ -77,26 +61,6 @@ proof fn block_has_its_outcome(
     factor * left + x,
     factor * top + y,
   )
-}
-
-proof fn view_is_of_neighbors(source: Image, frame: Frame, x: Int, y: Int, color: u8) {
-  spec spot = spot_in(frame, x, y)
-
-  require frame.has(x, y), any cell in 0..9 { view_of(source, spot).colors[cell] == color }
-
-  claim any near_x in frame.x..frame.x + frame.width {
-    any near_y in frame.y..frame.y + frame.height {
-      touches(frame, x, y, near_x, near_y) and color == color_at(source, near_x, near_y)
-    }
-  }
-
-  if view_of(source, spot).colors.find(color) is some(cell) {
-    (near_x, near_y) = (spot.column.pick(cell % 3 - 1), spot.row.pick(cell / 3 - 1))
-    picture.view_has_the_picks(source, spot, cell % 3 - 1, cell / 3 - 1)
-    prove frame.has(near_x, near_y)
-      and touches(frame, x, y, near_x, near_y)
-      and color == color_at(source, near_x, near_y)
-  }
 }
 
 spec fn Symmetry.orientation(self) -> Orientation {
@@ -149,7 +113,6 @@ proof fn neighbor_is_copied(
   claim view_of(other, copied).color(dx, dy) == view_of(one, original).color(from_dx, from_dy)
   claim view_of(other, copied).reaches(dx, dy) == view_of(one, original).reaches(from_dx, from_dy)
 
-  picture.view_has_the_picks(other, copied, dx, dy)
   picture.view_has_the_picks(one, original, from_dx, from_dy)
   (near_x, near_y) = (copied.column.pick(dx) - to.x, copied.row.pick(dy) - to.y)
   prove is_copy_at(one, from, other, to, move, 1, near_x, near_y)
@@ -168,15 +131,8 @@ proof fn view_is_turned(original: view.View, copied: view.View, move: Symmetry) 
   claim copied.colors == move.orientation().apply(original.colors)
     and copied.is_lone() == original.is_lone()
 
-  cases move.swaps_axes
-  cases move.flips_across
-  cases move.flips_down
   prove every cell in 0..9 {
     copied.colors[cell] == original.colors[move.orientation().sources[cell]]
-  } by {
-    (dx, dy) = (cell % 3 - 1, cell / 3 - 1)
-    prove copied.color(dx, dy) == original.color(move.column(dx, dy, 0), move.row(dx, dy, 0))
-    cases cell
   }
 }
 
@@ -196,7 +152,6 @@ proof fn place_is_turned(
   claim shrunk(from_x, scale) == move.column(shrunk(x, scale), shrunk(y, scale), width - 1)
   claim shrunk(from_y, scale) == move.row(shrunk(x, scale), shrunk(y, scale), height - 1)
 
-  cases scale
   factor = scale.factor
   prove from_x % factor == move.column(x % factor, y % factor, factor - 1)
   prove from_y % factor == move.row(x % factor, y % factor, factor - 1)
@@ -224,14 +179,7 @@ proof fn pixel_is_copied(
 
   (from_x, from_y) =
     (move.column(x, y, factor * from.width - 1), move.row(x, y, factor * from.height - 1))
-  prove x < other.large.width
-      and y < other.large.height
-      and 0 <= from_x < one.large.width
-      and 0 <= from_y < one.large.height by {
-    cases scale
-  }
 
-  prove shrunk(x, scale) < to.width and shrunk(y, scale) < to.height by { cases scale }
   place_is_turned(scale, move, from.width, from.height, x, y, from_x, from_y)
   block_has_its_outcome(rules, one, from.x, from.y, from_x, from_y)
   block_has_its_outcome(rules, other, to.x, to.y, x, y)
@@ -269,13 +217,6 @@ proof fn pixel_is_copied(
     place_of(scale, x, y),
     color,
   )
-  view.there_is_one_outcome(
-    rules.drawings,
-    copied,
-    place_of(scale, x, y),
-    color,
-    color_at(other.large, factor * to.x + x, factor * to.y + y),
-  )
 }
 
 // Along one axis, a tile's neighbors are those of its middle copy.
@@ -300,10 +241,6 @@ proof fn middle_copy_has_the_span(
   claim own.has_before == laid.has_before and own.has_after == laid.has_after
   claim 0 <= laid.pick(step) - floor < if wraps { 3 * length } else { length }
   claim own.pick(step) == tile + (laid.pick(step) - floor) % length
-
-  distance = laid.pick(step) - floor
-  copies = if distance < length { 0 } else if distance < 2 * length { 1 } else { 2 }
-  arithmetic.splits(distance, length, copies, distance - copies * length)
 }
 
 proof fn floor_has_the_view(source: Image, tile: Frame, laid: Image, floor: Frame, x: Int, y: Int) {
@@ -316,7 +253,6 @@ proof fn floor_has_the_view(source: Image, tile: Frame, laid: Image, floor: Fram
 
   claim view_of(source, own) == view_of(laid, middle)
 
-  middle_copy_has_the_span(tile.width, tile.wrap.across, tile.x, floor.x, x, 0)
   middle_copy_has_the_span(tile.height, tile.wrap.down, tile.y, floor.y, y, 0)
   prove every cell in 0..9 {
     view_of(source, own).colors[cell] == view_of(laid, middle).colors[cell]
@@ -325,9 +261,5 @@ proof fn floor_has_the_view(source: Image, tile: Frame, laid: Image, floor: Fram
     picture.view_has_the_picks(source, own, dx, dy)
     picture.view_has_the_picks(laid, middle, dx, dy)
     middle_copy_has_the_span(tile.width, tile.wrap.across, tile.x, floor.x, x, dx)
-    middle_copy_has_the_span(tile.height, tile.wrap.down, tile.y, floor.y, y, dy)
-    (far_x, far_y) = (middle.column.pick(dx) - floor.x, middle.row.pick(dy) - floor.y)
-    prove color_at(laid, floor.x + far_x, floor.y + far_y)
-      == color_at(source, tile.x + far_x % tile.width, tile.y + far_y % tile.height)
   }
 }

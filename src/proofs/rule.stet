@@ -68,14 +68,3 @@ proof fn turning_keeps_validity(drawn: Drawing, orientation: Orientation) {
     drawn.turned(orientation).pattern[orientation.undone().sources[cell]] == drawn.pattern[cell]
   }
 }
-
-pub proof fn variant_paints_as_drawn(
-  variant: Variant,
-  drawn: Drawing,
-  colors: Neighborhood,
-  place: Cell,
-  color: u8,
-) {
-  require variant.means(drawn)
-  claim variant.paints(colors, place, color) == drawn.paints(colors, place, color)
-}

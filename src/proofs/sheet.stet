@@ -116,19 +116,14 @@ proof fn byte_is_right(
     color,
   )
 
-  cases scale
   y = factor * (top + row) + part
   (at, column) = (row * source.width + shrunk(x, scale), x - factor * shrunk(x, scale))
   splits(y * width + x, width, y, x)
   arithmetic.row_in_strip(row, shrunk(x, scale), source.width, rows)
-  prove shrunk(y, scale) == top + row
-    and picture.place_of(scale, x, y) == grid.place_at(scale, column, part)
   prove kernel.line_index(scale, loaded.capacity, at, column, part)
     == part * factor * loaded.capacity + row * width + x
-  prove kernel.is_result(rules, loaded, at, picture.place_of(scale, x, y), color)
   seen =
     picture.view_of(source, spot_on_sheet(loaded.across, loaded.down, shrunk(x, scale), top + row))
-  prove loaded.shows_view(at, seen)
   prove every drawings: List<Drawing> {
     if all_agree(drawings) and rules.paints_as(drawings) {
       is_right(drawings, scale, source, loaded.across, loaded.down, x, y, color)
@@ -274,8 +269,6 @@ pub proof fn sheet_has_sprite(
   require across.wraps == frame.wrap.across, down.wraps == frame.wrap.down
   claim has_sprite(large, drawings, scale, source, frame)
 
-  arithmetic.one_row(frame.x, across.length)
-  arithmetic.one_row(frame.y, down.length)
   prove every x in frame.x..frame.x + frame.width {
     every y in frame.y..frame.y + frame.height {
       spot_on_sheet(across, down, x, y) == picture.spot_in(frame, x, y)

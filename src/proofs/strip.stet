@@ -114,16 +114,6 @@ proof fn row_is_copied(
     row,
     if row == 0 { above } else if row > count { below } else { first + row - 1 },
   )
-
-  if 0 < row <= count {
-    mul_nonnegative(row - 1, pixels.width)
-    mul_monotonic(row, count, pixels.width)
-    prove every x in 0..pixels.width {
-      n = (row - 1) * pixels.width + x
-      pixel(pixels.planes, pixels.plane_size + pixels.width + n)
-        == pixel(source.pixels, first * pixels.width + n)
-    }
-  }
 }
 
 proof fn row_has_sides(pixels: Strip, source: Image, count: Int, row: Int, y: Int, x: Int) {
@@ -141,8 +131,6 @@ proof fn row_has_sides(pixels: Strip, source: Image, count: Int, row: Int, y: In
   mul_nonnegative(row, pixels.width)
   mul_monotonic(row, count + 1, pixels.width)
   prove 0 <= span.before < pixels.width and 0 <= span.after < pixels.width
-  prove span_on_sheet(pixels.across, at).before == row * pixels.width + span.before
-  prove span_on_sheet(pixels.across, at).after == row * pixels.width + span.after
 }
 
 proof fn twins_are_real(pixels: Strip, at: Int, view: View) {
@@ -153,24 +141,6 @@ proof fn twins_are_real(pixels: Strip, at: Int, view: View) {
   require pixels.flags_at(at) == with_ends(sides, not view.has_above, not view.has_below)
 
   claim pixels.has_twin(at) == not view.is_lone()
-
-  prove every cell in 0..9 {
-    is_itself = (cell % 3 == 1 or not view.reaches(cell % 3 - 1, 0))
-      and (cell / 3 == 1 or not view.reaches(0, cell / 3 - 1))
-    pixels.is_twin(cell, at) == (view.colors[cell] == view.colors[center] and not is_itself)
-  } by {
-    cases cell
-  }
-
-  prove pixels.has_twin(at)
-    == (pixels.is_twin(0, at)
-      or pixels.is_twin(1, at)
-      or pixels.is_twin(2, at)
-      or pixels.is_twin(3, at)
-      or pixels.is_twin(5, at)
-      or pixels.is_twin(6, at)
-      or pixels.is_twin(7, at)
-      or pixels.is_twin(8, at))
 }
 
 proof fn strip_shows_sheet(

@@ -114,22 +114,6 @@ pub proof fn turning_both(
   prove turned.is_ranked(moved) == drawn.is_ranked(colors)
 }
 
-pub proof fn outcome_is_in_view(drawings: [Drawing], view: View, place: Cell, color: u8) {
-  require is_outcome(drawings, view, place, color)
-  claim any cell in 0..9 { view.colors[cell] == color }
-}
-
-pub proof fn there_is_one_outcome(
-  drawings: [Drawing],
-  view: View,
-  place: Cell,
-  one: u8,
-  other: u8,
-) {
-  require is_outcome(drawings, view, place, one), is_outcome(drawings, view, place, other)
-  claim one == other
-}
-
 spec fn are_combined(first: Orientation, second: Orientation, both: Orientation) -> Bool {
   every cell in 0..9 { both.sources[cell] == first.sources[second.sources[cell]] }
 }
@@ -183,16 +167,12 @@ pub proof fn outcome_turns_too(
   require is_outcome(drawings, view, turn.sources[place], color)
   claim is_outcome(drawings, turned, place, color)
 
-  prove turned.colors[center] == view.colors[center]
-  prove turn.undone().apply(turned.colors) == view.colors
   prove every other: u8 {
     is_painted(drawings, turned.colors, place, other)
       == is_painted(drawings, view.colors, turn.sources[place], other)
   } by {
     if is_painted(drawings, turned.colors, place, other) {
       paint_turns_too(drawings, turn.undone(), turned.colors, turn.sources[place], other)
-    } else if is_painted(drawings, view.colors, turn.sources[place], other) {
-      paint_turns_too(drawings, turn, view.colors, place, other)
     }
   }
 }

@@ -81,7 +81,6 @@ pub inline fn occupy(edit plane: [u64], start: Size, end: Size) -> Bool {
 
   var taken: u64 = 0, at = start
   while at < end {
-    invariant start <= at
     invariant every n: Int {
       bit(plane, n) == (bit(old plane, n) or start <= n < min(at, end))
     }
@@ -106,11 +105,6 @@ pub inline fn clear(edit plane: [u64], start: Size, end: Size) {
 
   var at = start
   while at < end {
-    invariant start <= at
-    invariant every n: Int {
-      bit(plane, n) == (bit(old plane, n) and not (start <= n < min(at, end)))
-    }
-
     (low, high) = choose_run(at, end)
     edit words = plane[at >> 6..][..2]
     words[0] &= ~low
@@ -133,12 +127,9 @@ pub inline fn set_all_but_every(edit plane: [u64], period: Size, cleared: Size) 
   pattern = multiples[min(period, word_size) - 1]
   drift = pattern.leading_zeros() + 1  // The pattern starts this much earlier in each word.
   var next = cleared % period
-  proof splits(next - cleared, period, -(cleared / period), 0)
   for at in 0..plane.size {
+    // `next` is the first bit to clear, counting from the start of this word.
     invariant 0 <= next < period and (at * word_size + next - cleared).floor_mod(period) == 0
-    invariant every n in 0..at * word_size {
-      bit(plane, n) == ((n - cleared).floor_mod(period) != 0)
-    }
 
     plane[at] = if next < word_size { ~(pattern <<% next) } else { ~u64(0) }
     prove every k in 0..word_size {

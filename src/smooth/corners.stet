@@ -50,8 +50,6 @@ simd fn find_in_rows<factor, wraps, ragged>(
 
   (row_words, row_bits) = (width / word_size, ragged * (width % word_size))
   for start in 0..count by block_words {
-    invariant is_marked(factor, planes, stride, width, wraps == 1, first, start, painted)
-
     block = Block { planes, stride, row_words, row_bits, wraps: wraps == 1, word: first + start }
     corners = Corners.find<factor>(block)
     for word in 0..min(block_words, count - start) {
@@ -236,9 +234,6 @@ inline fn Answers.read(block: Block, x: Int, y: Int) -> Answers {
         if block.shows(k, lane, view) { result.are_about(k, lane, from_corner(view, x, y)) }
       }
     }
-  } by {
-    cases x < 0
-    cases y < 0
   }
 
   (a, b, c) = (Offset(x, y), Offset(0, y), Offset(-x, y))
@@ -331,12 +326,10 @@ inline fn Answers.cut<factor>(self, k: Size) -> (u64, u64, u64) {
     spell_out(scale_of(factor), view.colors)
     prove has_bit(is_cut, lane) == (b == view.colors[3] and b != e)
     if has_bit(is_cut, lane) {
-      prove has_bit(@ab[k], lane) == (a == b) and has_bit(@ae[k], lane) == (a == e)
       prove has_bit(c_paint, lane) == (c == b) and has_bit(c_own, lane) == (c == e)
       prove has_bit(f_paint, lane) == (f == b) and has_bit(f_own, lane) == (f == e)
       prove has_bit(g_paint, lane) == (g == b) and has_bit(g_own, lane) == (g == e)
       prove has_bit(h_paint, lane) == (h == b) and has_bit(h_own, lane) == (h == e)
-      prove has_bit(is_higher, lane) == (b > e)
       prove if has_bit(not_lone, lane) or a == e { not view.is_lone() }
       prove if view.is_lone() {
         (f != e or c == b) and (h != e or g == b) and c != e and g != e
@@ -368,12 +361,6 @@ inline fn Answers.cut<factor>(self, k: Size) -> (u64, u64, u64) {
           or has_bit(steep, lane))
       prove has_bit(corner, lane)
         == (not view.is_lone() and cuts(scale_of(factor), view.colors, -1, -1, 0))
-      prove factor == 2
-        or has_bit(across, lane)
-          == (not view.is_lone() and cuts(scale_of(factor), view.colors, -1, -1, 1))
-      prove factor == 2
-        or has_bit(down, lane)
-          == (not view.is_lone() and cuts(scale_of(factor), view.colors, -1, -1, 3))
     }
   }
 

@@ -1,7 +1,6 @@
 // Says which quads of an atlas lie inside one frame, so that it can be enlarged in one pass, as a
 // sheet is. A pixel in a gap is in no such quad, so no rule paints it.
 
-import ../arithmetic { splits }
 import ../frame { Frame, can_pack }
 import ../image { Length }
 import ../picture { Span, Spot, spot_in }
@@ -44,9 +43,7 @@ pub simd fn Packing.set_row(edit self, y: Size, row: [u64]) {
   claim @has_rows(y + 1) and @width == old @width and @frames == old @frames
 
   start = @origin + y * @width
-  spec before = self
   copy_bits(edit @whole, start, row)
-  proof row_is_set(before, self, y, row)
 }
 
 // Copies a row's bits to a plane that's clear from `start` on.
@@ -61,20 +58,7 @@ inline fn copy_bits(edit plane: [u64], start: Size, row: [u64]) {
 
   plane[start / word_size] |= row[0] <<% (start % word_size)
   next = bits.words_for(start)
-  prove every n in 0..next * word_size {
-    bit(plane, n) == if n < start { bit(old plane, n) } else { bit(row, n - start) }
-  }
-
-  spec started = plane
   bits.read(row, next * word_size - start, edit plane[next..][..row.size - 1])
-  prove every n in next * word_size..(next + row.size - 1) * word_size {
-    bit(plane, n) == bit(plane[next..][..row.size - 1], n - next * word_size)
-  }
-
-  prove every n in 0..next * word_size { bit(plane, n) == bit(started, n) }
-  prove every n in (next + row.size - 1) * word_size..plane.size * word_size {
-    bit(plane, n) == bit(old plane, n)
-  }
 }
 
 // Fills `words` with the bits of the pixels from `first` on, which may be a little before the

@@ -60,7 +60,6 @@ pub inline fn Matched.append<factor>(self, edit large: List<u8>) {
   (start, size) = (large.size, factor * factor * @width * @count)
   large.grow_by(size + spare_size<factor>(@width), 0)
   @write_narrow<factor>(edit large[start..])
-  prove every n in 0..size { large[start + n] == large[start..][n] }
   large.truncate(start + size)
 }
 
@@ -72,8 +71,6 @@ simd fn Matched.write_wide<factor>(self, edit large: [u8]) {
   claim @has_written(factor, large, 0, @size(factor))
 
   for y in 0..@count {
-    invariant @has_written(factor, large, 0, @line_start(factor, y, 0))
-
     row = @run(y * @width, @width)
     @write_line<factor, 0>(y, row, edit large)
     @write_line<factor, 1>(y, row, edit large)
@@ -125,8 +122,6 @@ simd fn Matched.append_wide<factor>(self, edit large: List<u8>) {
 
   spec earlier = large
   for y in 0..@count {
-    invariant @has_appended(factor, large, earlier, @line_start(factor, y, 0))
-
     row = @run(y * @width, @width)
     @append_line<factor, 0>(y, row, edit large, proof_only(earlier))
     @append_line<factor, 1>(y, row, edit large, proof_only(earlier))
@@ -151,8 +146,6 @@ inline fn Matched.append_line<factor, part>(
   start = large.size
   spec done = @line_start(factor, y, part)
   for group in 0..@width / vector_size {
-    invariant @has_appended(factor, large, earlier, done + factor * group * vector_size)
-
     x = group * vector_size
     add(edit large, @vector<factor, part>(y, row, x, 0))
     add(edit large, @vector<factor, part>(y, row, x, vector_size))
@@ -210,8 +203,6 @@ simd fn Matched.write_narrow<factor>(self, edit large: [u8]) {
   all = @run(0, @count * @width)
   var x = 0
   while x == 0 or factor * (@width - x) > vector_size {
-    invariant 0 <= x and @has_columns(factor, large, factor * x, 0)
-
     @write_column<factor>(all, x, 0, edit large)
     x += vector_size / factor
   }
@@ -233,7 +224,6 @@ inline fn Matched.write_column<factor>(self, all: Run, x: Size, skipped: Size, e
   var from = x, to = factor * x + skipped
   for y in 0..@count {
     invariant from == y * @width + x and to == @line_start(factor, y, 0) + column
-    invariant @has_columns(factor, large, column, @line_start(factor, y, 0))
 
     parts = all.enlarged<factor>(from, skipped)
     spec before = large

@@ -14,7 +14,7 @@ import ./bits { bit, block_words, word_size, words_for }
 import ./corners
 import ./packing { Packing }
 import ./paint { Matched }
-import ./quads { Triple, is_compared, shows, starts_tile, triple_at }
+import ./quads { Triple, is_compared, shows, triple_at }
 
 part proofs/plan
 
@@ -216,14 +216,10 @@ inline fn Plan.compare(self, window: [u8], strip: Strip, edit planes: [u64]) {
   first = if @has_row_above(strip) { 1 } else { @lead }
   end = @lead + words_for(if @has_row_below(strip) { size + @width } else { size })
   pixels = window[(first - 1) * word_size..]
-  proof mul_monotonic(strip.count, @max_rows, @width)
-  proof mul_monotonic(1, strip.count, @width)
 
   before_strip = (@lead - first) * word_size
   @mark_sprites(strip, first, end, edit planes)
-  spec marked = planes
   if @across.wraps {
-    proof seams_are_marked(self, strip, first, end, planes)
     quads.compare_wrapping(
       pixels,
       @width,
@@ -238,7 +234,6 @@ inline fn Plan.compare(self, window: [u8], strip: Strip, edit planes: [u64]) {
   }
 
   spec compared = planes
-  prove every n in first * word_size..end * word_size { bit(compared, n) == bit(marked, n) }
   @mark_borders(strip, first, end, edit planes)
   proof all_are_compared(self, strip, window, first, end, compared, planes)
 }
@@ -255,9 +250,6 @@ inline fn Plan.mark_sprites(self, strip: Strip, first: Size, end: Size, edit pla
   before_strip = (@lead - first) * word_size
   if @packing is some(packed) {
     packed.read(strip.first * @width - before_strip, edit planes[first..end])
-    prove every n in first * word_size..end * word_size {
-      bit(planes, n) == bit(planes[first..end], n - first * word_size)
-    }
   } else {
     // The quads in each sprite's last column aren't whole, and a strip starts just after one.
     bits.set_all_but_every(
@@ -265,9 +257,6 @@ inline fn Plan.mark_sprites(self, strip: Strip, first: Size, end: Size, edit pla
       @across.length,
       word_size + before_strip - 1,
     )
-    prove every n in (first - 1) * word_size..end * word_size {
-      bit(planes, n) == bit(planes[first - 1..end], n - (first - 1) * word_size)
-    }
   }
 }
 

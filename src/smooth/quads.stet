@@ -7,7 +7,6 @@
 //   c d
 
 import masks
-import ../arithmetic { multiples_drop_out }
 import ../image { Length, pixel }
 import ../view { View }
 import ./bits { Mask, bit, block_words, word_size }
@@ -78,11 +77,6 @@ pub simd fn compare_wrapping(
   (upper, lower) = (pixels[..size], pixels[width..][..size])
   if width % word_size != 0 {
     for word in 0..count {
-      invariant every done in 0..stride { planes[done] == (old planes)[done] }
-      invariant every done in 0..word {
-        is_word_wrapped(planes, stride, done, pixels, width, tile, phase)
-      }
-
       seams = Seams.at(planes, word + 1)
       proof seams_are_marked(old planes, count + 1, tile, phase, word + 1, seams)
       (one, other) = (load_sides(upper, tile, word, seams), load_sides(lower, tile, word, seams))
@@ -99,19 +93,10 @@ pub simd fn compare_wrapping(
   // When rows are whole words, going down each column lets a lower row be the next upper one.
   row_words = width / word_size
   for column in 0..min(row_words, count) {
-    invariant every done in 0..stride { planes[done] == (old planes)[done] }
-    invariant every done in 0..count {
-      if done % row_words < column {
-        is_word_wrapped(planes, stride, done, pixels, width, tile, phase)
-      }
-    }
-
     seams = Seams.at(planes, column + 1)
-    proof seams_are_marked(old planes, count + 1, tile, phase, column + 1, seams)
     var above = load_sides(upper, tile, column, seams), word = column
     while word < count {
       invariant word >= 0 and word % row_words == column and seams.are_at(word + 1, tile, phase)
-      invariant above.are_at(pixels, word * word_size + tile, tile, seams)
       invariant every done in 0..stride { planes[done] == (old planes)[done] }
       invariant every done in 0..count {
         if done % row_words < column or (done % row_words == column and done < word) {
@@ -127,7 +112,6 @@ pub simd fn compare_wrapping(
       )
       above = below
       proof seams_repeat(seams, word + 1, row_words, tile, phase)
-      proof arithmetic.next_in_column(word, row_words)
       word += row_words
     }
   }
@@ -293,23 +277,5 @@ pub inline fn Block.read(self, plane: Plane, quad: Offset) -> Mask {
   }
 
   words = @planes[number * @stride..][..@stride]
-  mask = bits.block_at(words, @word + quad.y * @row_words, quad.y * @row_bits + dx)
-  prove every k in 0..block_words {
-    every lane in 0..word_size {
-      has_bit(mask[k], lane) == stored_answer(
-        @planes,
-        @stride,
-        @width(),
-        @wraps,
-        (@word + k) * word_size + lane,
-        plane,
-        quad.x,
-        quad.y,
-      )
-    }
-  } by {
-    cases quad.y
-  }
-
-  mask
+  bits.block_at(words, @word + quad.y * @row_words, quad.y * @row_bits + dx)
 }

@@ -147,10 +147,6 @@ fn band_bounds(size: Size, row_size: Length) -> List<Int> {
 
   var bounds: List<Int> = [0], at = 0
   while at < size {
-    invariant bounds.size > 0 and bounds[0] == 0 and at >= 0
-    invariant if at >= size { bounds[bounds.size - 1] == size }
-    invariant every each in bounds { each % row_size == 0 }
-
     at += if size >= min_huge_size and at >= huge_page { huge_page } else { small_band }
     bound = min(at.round_up(row_size), size)
     if bound != bounds[bounds.size - 1] { bounds.push(bound) }
@@ -180,8 +176,6 @@ inline fn each_strip<factor>(
 
   var y = top
   while y < bottom {
-    invariant top <= y <= max(top, bottom)
-
     strip = strips.strip_at(y, bottom)
     strips.match_rules<factor>(source, strip, edit bytes[..split], edit planes, edit bytes[split..])
     finish(y, strips.matched(source, strip, bytes[..split], bytes[split..]))

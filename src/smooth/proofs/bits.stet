@@ -1,3 +1,5 @@
+// Why one pattern, shifted for each word, has a bit at every multiple of its period.
+
 part of bits
 
 proof fn pattern_has_multiples(period: Int) {
@@ -6,7 +8,7 @@ proof fn pattern_has_multiples(period: Int) {
     cases period
   }
 
-  claim multiples[period - 1].leading_zeros() == 63 % period by { cases period }
+  claim multiples[period - 1].leading_zeros() == 63 % period
 }
 
 // `next` is the first bit to clear in the word that starts at bit `start`.
@@ -17,8 +19,6 @@ proof fn pattern_fits_word(period: Size, cleared: Size, start: Int, next: Int, k
 
   pattern_has_multiples(min(period, word_size))
   multiples_drop_out(k - next, start + next - cleared, period)
-  if k < next { splits(k - next, period, -1, k - next + period) }
-  if next <= k < period + next { splits(k - next, period, 0, k - next) }
 }
 
 proof fn drift_keeps_step(period: Size, drift: Int, distance: Int, wraps: Bool) {

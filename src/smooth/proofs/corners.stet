@@ -121,15 +121,6 @@ proof fn corners_give_marks(
     prove ((marks & paint.right) != 0) == has_bit(corners.right[k], lane)
   }
 
-  prove every place in 0..9 {
-    if is_place(scale_of(factor), place) {
-      is_set(marks, place)
-        == (not view.is_lone() and defaults.is_cut(scale_of(factor), view.colors, place))
-    }
-  } by {
-    cases place
-  }
-
   cuts_give_marks(factor, view, marks)
 }
 
@@ -163,10 +154,6 @@ proof fn cuts_give_marks(factor: Int, view: View, marks: u8) {
   defaults.cuts_start_at_the_corner(scale, view.colors, 1, -1)
   defaults.cuts_start_at_the_corner(scale, view.colors, -1, 1)
   defaults.cuts_start_at_the_corner(scale, view.colors, 1, 1)
-  prove is_set(marks, 0) == (not view.is_lone() and defaults.is_cut(scale, view.colors, 0))
-  prove is_set(marks, 2) == (not view.is_lone() and defaults.is_cut(scale, view.colors, 2))
-  prove is_set(marks, 6) == (not view.is_lone() and defaults.is_cut(scale, view.colors, 6))
-  prove is_set(marks, 8) == (not view.is_lone() and defaults.is_cut(scale, view.colors, 8))
   prove every place in 0..9 {
     every above: u8 {
       every below: u8 {
@@ -183,11 +170,6 @@ proof fn cuts_give_marks(factor: Int, view: View, marks: u8) {
       }
     }
   } by {
-    prove paint.color_for(place, marks, above, view.color(0, 0), below)
-        == defaults.outcome(scale, view, place) by {
-      cases place
-    }
-
     defaults.outcome_is_right(scale, view, place)
   }
 }
@@ -235,8 +217,6 @@ proof fn mirroring_moves_the_corner(
   claim from_corner(view, x, y).has_stand_ins() == view.has_stand_ins()
   claim is_cut_right(factor, from_corner(view, x, y), -1, -1, corner, across, down)
     == is_cut_right(factor, view, x, y, corner, across, down)
-
-  prove from_corner(view, x, y).is_lone() == view.is_lone()
 }
 
 // One lane's answers are right about the real neighbors in this view.

@@ -53,32 +53,6 @@ spec fn is_plain(span: Span, at: Int, limit: Int) -> Bool {
     and span.after < limit
 }
 
-proof fn row_is_set(before: Packing, after: Packing, y: Size, row: [u64]) {
-  spec start = before.origin + y * before.width
-
-  require before.has_rows(y), identical(after, Packing { ..before, whole: after.whole })
-  require after.whole.size == before.whole.size,
-    start + before.width <= after.whole.size * word_size
-  require every x: Int {
-    bit(row, x) == (0 <= x < before.width and has_quad(before.frames, x, y))
-  }
-
-  require every n in 0..after.whole.size * word_size {
-    bit(after.whole, n) == if n < start { bit(before.whole, n) } else { bit(row, n - start) }
-  }
-
-  claim after.has_rows(y + 1)
-
-  prove every n in 0..after.whole.size * word_size + (y + 1) * after.width + after.origin {
-    at = n - after.origin
-    bit(after.whole, n)
-      == (0 <= at < (y + 1) * after.width
-        and has_quad(after.frames, at % after.width, at / after.width))
-  } by {
-    if start <= n < start + after.width { splits(n - after.origin, after.width, y, n - start) }
-  }
-}
-
 proof fn bit_is_its_quad(packed: Packing, height: Length, x: Int, y: Int) {
   spec width = packed.width
 
@@ -86,16 +60,6 @@ proof fn bit_is_its_quad(packed: Packing, height: Length, x: Int, y: Int) {
   require -1 <= x < width, -1 <= y < height
 
   claim packed.is_whole(y * width + x) == has_quad(packed.frames, x, y)
-
-  at = y * width + x
-  mul_monotonic(y + 1, height, width)
-  if x >= 0 { splits(at, width, y, x) } else { splits(at, width, y - 1, width - 1) }
-  if y >= 0 { mul_nonnegative(y, width) }
-  if at >= 0 {
-    prove bit(packed.whole, packed.origin + at) == has_quad(packed.frames, at % width, at / width)
-  } else {
-    prove not packed.is_whole(at)
-  }
 }
 
 pub proof fn spot_is_its_frames(packed: Packing, height: Length, x: Size, y: Size) {
@@ -118,14 +82,10 @@ pub proof fn rows_complete_it(packed: Packing, height: Length) {
     every x in 0..packed.width { packed.is_complete_at(packed.width, height, x, y) }
   } by {
     bit_is_its_quad(packed, height, x - 1, y - 1)
-    bit_is_its_quad(packed, height, x, y - 1)
     bit_is_its_quad(packed, height, x - 1, y)
     bit_is_its_quad(packed, height, x, y)
     spot_is_its_frames(packed, height, x, y)
     (column, row) = (packed.spot(x, y).column, packed.spot(x, y).row)
-    prove has_quad(packed.frames, x - 1, y - 1) == (column.has_before and row.has_before)
     prove has_quad(packed.frames, x, y - 1) == (column.has_after and row.has_before)
-    prove has_quad(packed.frames, x - 1, y) == (column.has_before and row.has_after)
-    prove has_quad(packed.frames, x, y) == (column.has_after and row.has_after)
   }
 }

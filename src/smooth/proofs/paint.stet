@@ -129,9 +129,7 @@ pub proof fn output_in_line(matched: Matched, factor: Int, y: Int, part: Int, x:
   require factor is 2 | 3, 0 <= part < factor, 0 <= x < factor * matched.width
   claim (matched.line_start(factor, y, part) + x).floor_mod(factor * matched.width) == x
   claim matched.output(factor, matched.line_start(factor, y, part) + x)
-      == matched.color(x / factor, y, place_at(scale_of(factor), x % factor, part)) by {
-    cases factor
-  }
+    == matched.color(x / factor, y, place_at(scale_of(factor), x % factor, part))
 
   splits(matched.line_start(factor, y, part) + x, factor * matched.width, factor * y + part, x)
   splits(factor * y + part, factor, y, part)
@@ -170,10 +168,8 @@ proof fn row_is_stored(
       n < large.size and large[n] == matched.output(factor, n)
     }
   } by {
-    cases factor
     if start <= n < start + factor * line {
       part = if n < start + line { 0 } else if n < start + 2 * line { 1 } else { 2 }
-      prove matched.line_start(factor, y, part) == start + part * line
       at = n - start - part * line
       output_in_line(matched, factor, y, part, at)
       prove n % line == at

@@ -114,24 +114,6 @@ spec fn Plan.has_compared_quads(self, strip: Strip, window: [u8], planes: [u64])
   }
 }
 
-proof fn seams_are_marked(plan: Plan, strip: Strip, first: Int, end: Int, planes: [u64]) {
-  require plan.across.wraps, 1 <= first <= end <= planes.size
-  require every n in (first - 1) * word_size..end * word_size {
-    bit(planes, n) == plan.is_in_one_sprite(strip, n - plan.lead * word_size)
-  }
-
-  claim quads.marks_seams(
-    planes[first - 1..],
-    end - first + 1,
-    plan.across.length,
-    (plan.lead - first + 1) * word_size,
-  )
-
-  prove every n in 0..(end - first + 1) * word_size {
-    bit(planes[first - 1..], n) == bit(planes, (first - 1) * word_size + n)
-  }
-}
-
 proof fn all_are_compared(
   plan: Plan,
   strip: Strip,
@@ -168,11 +150,6 @@ proof fn all_are_compared(
   claim plan.has_compared_quads(strip, window, planes)
 
   skipped = if plan.across.wraps { first - 1 } else { first }
-  prove quads.still_has(planes, compared[skipped..], skipped, stride) by {
-    prove every n in 0..12 * stride * word_size {
-      bit(compared[skipped..], n) == bit(compared, skipped * word_size + n)
-    }
-  }
 
   prove every n: Int {
     n < 0 or pixel(pixels, n) == pixel(window, (first - 1) * word_size + n)
@@ -194,12 +171,6 @@ proof fn all_are_compared(
         tile,
         phase,
       )
-      prove starts_tile(n + word_size, tile, phase) == (at.floor_mod(tile) == 0)
-      prove starts_tile(n + word_size + 1, tile, phase) == ((at + 1).floor_mod(tile) == 0)
-      (is_first, is_last) = (at.floor_mod(tile) == 0, (at + 1).floor_mod(tile) == 0)
-      prove triple_at(pixels, n + tile, tile, is_first, is_last) == plan.triple(window, at, 0)
-      prove triple_at(pixels, n + tile + width, tile, is_first, is_last)
-        == plan.triple(window, at, 1)
     } else {
       quads.plain_word_gives_bit(planes, compared[skipped..], skipped, stride, n, pixels, width)
     }
@@ -279,21 +250,8 @@ proof fn answer_is_stored(
   row = if y < 0 { at - width } else if y == 0 { at } else { at + width }
   quad = if plan.across.wraps { row } else { row + x }
   prove row == at + y * width
-  answer = quads.stored_answer(
-    planes,
-    plan.stride,
-    width,
-    plan.across.wraps,
-    plan.lead * word_size + at,
-    plane,
-    x,
-    y,
-  )
-  if plane is :whole {
-    prove answer == bit(planes, plan.lead * word_size + quad)
-  } else if view.reaches(x, y) {
+  if plane is not :whole and view.reaches(x, y) {
     multiples_drop_out(min(row, at), width, tile)
-    multiples_drop_out(min(row, at) + 1, width, tile)
     prove row.floor_mod(tile) == at.floor_mod(tile)
       and (row + 1).floor_mod(tile) == (at + 1).floor_mod(tile)
     prove plan.sees_neighbor(strip, window, at, view, x, y)
@@ -345,22 +303,15 @@ proof fn rows_are_in_window(
   splits(y, plan.down.length, strip.sprite_top / plan.down.length, strip.first + r)
   if layout.packing is some(packed) {
     prove packed.is_complete_at(source.width, source.height, x, y)
-    prove strip.sprite_top == 0
   }
 
   if 0 <= r + step < strip.count {
     mul_monotonic(r + step + 1, strip.count, plan.width)
     mul_nonnegative(r + step, plan.width)
-    prove row.pick(step) == y + step
-    prove pixel(window, plan.origin + ((r + step) * plan.width + column)) == pixel(
-      source.pixels,
-      (strip.sprite_top + strip.first) * plan.width + ((r + step) * plan.width + column),
-    )
   } else if step < 0 {
     prove r + step == -1 and plan.has_row_above(strip)
     prove row.before == strip.sprite_top + plan.down.neighbor(strip.first, -1)
   } else {
-    prove r + step == strip.count and plan.has_row_below(strip)
     prove row.after == strip.sprite_top + plan.down.neighbor(strip.first + strip.count - 1, 1)
   }
 }
@@ -386,9 +337,7 @@ proof fn columns_are_beside(
   claim 0 <= column.pick(step) < source.width
   claim column.pick(step) == x + plan.sideways(r * plan.width + x, step)
 
-  if layout.packing is some(packed) {
-    prove packed.is_complete_at(source.width, source.height, x, y)
-  } else {
+  if layout.packing is none {
     arithmetic.column_in_sprite(r, x, plan.width, plan.across.length)
   }
 }
@@ -406,20 +355,9 @@ proof fn quads_are_seen(plan: Plan, layout: Layout, source: Image, strip: Strip,
   arithmetic.row_in_strip(r, x, width, strip.count)
   if layout.packing is some(packed) {
     prove packed.is_complete_at(source.width, source.height, x, y)
-    prove strip.sprite_top == 0
-    prove strip.first * width + at == y * width + x
   } else {
     arithmetic.column_in_sprite(r, x, width, plan.across.length)
     arithmetic.column_in_sprite(r - 1, x, width, plan.across.length)
-    spot = layout.spot(x, y)
-    prove spot.row.has_before == (r > 0 or plan.has_row_above(strip))
-    prove spot.row.has_after == (r < strip.count - 1 or plan.has_row_below(strip))
-    if not plan.across.wraps {
-      prove plan.is_in_one_sprite(strip, at) == spot.column.has_after
-      prove plan.is_in_one_sprite(strip, at - width) == spot.column.has_after
-      prove plan.is_in_one_sprite(strip, at - 1) == spot.column.has_before
-      prove plan.is_in_one_sprite(strip, at - 1 - width) == spot.column.has_before
-    }
   }
 }
 
@@ -443,7 +381,6 @@ proof fn neighbor_is_seen(
 
   claim plan.sees_neighbor(strip, window, r * plan.width + x, view_of(source, spot), dx, dy)
 
-  picture.view_has_the_picks(source, spot, dx, dy)
   if view_of(source, spot).reaches(dx, dy) {
     columns_are_beside(plan, layout, source, x, y, r, dx)
     rows_are_in_window(plan, layout, source, strip, window, x, y, dy, spot.column.pick(dx))
@@ -454,10 +391,6 @@ proof fn neighbor_is_seen(
 proof fn stand_ins_are_there(layout: Layout, source: Image, x: Size, y: Size) {
   require layout.suits(source), x < source.width, y < source.height
   claim view_of(source, layout.spot(x, y)).has_stand_ins()
-
-  if layout.packing is some(packed) {
-    prove packed.is_complete_at(source.width, source.height, x, y)
-  }
 }
 
 proof fn strip_is_matched(
@@ -506,8 +439,6 @@ proof fn strip_is_matched(
     }
   } by {
     (at, view) = ((y - top) * width + x, view_of(source, layout.spot(x, y)))
-    mul_nonnegative(y - top, width)
-    mul_monotonic(y - top + 1, strip.count, width)
     quads_are_seen(plan, layout, source, strip, x, y)
     stand_ins_are_there(layout, source, x, y)
     prove every dx in -1..2 {
@@ -581,18 +512,7 @@ proof fn pixel_is_matched(
   }
 
   prove shows(planes, plan.stride, width, plan.across.wraps, plan.lead * word_size + at, view)
-  prove corners.are_marks(factor, view, matched.painted[at])
   prove plan.sees_neighbor(strip, window, at, view, 0, -1)
     and plan.sees_neighbor(strip, window, at, view, 0, 0)
     and plan.sees_neighbor(strip, window, at, view, 0, 1)
-  prove not view.has_above or pixel(matched.pixels, at) == view.color(0, -1)
-  prove pixel(matched.pixels, at + width) == view.color(0, 0)
-  prove not view.has_below or pixel(matched.pixels, at + 2 * width) == view.color(0, 1)
-  prove matched.color(x, y, place) == paint.color_for(
-    place,
-    matched.painted[at],
-    pixel(matched.pixels, at),
-    view.color(0, 0),
-    pixel(matched.pixels, at + 2 * width),
-  )
 }

@@ -250,8 +250,6 @@ proof fn seams_repeat(seams: Seams, word: Int, row_words: Int, tile: Length, pha
 
   prove every n in word * word_size..(word + 1) * word_size + 1 {
     starts_tile(n + row_words * word_size, tile, phase) == starts_tile(n, tile, phase)
-  } by {
-    multiples_drop_out(n - phase, row_words * word_size, tile)
   }
 }
 
@@ -334,11 +332,6 @@ proof fn word_gives_bits(planes: [u64], part: [u64], skipped: Int, stride: Int, 
   claim every number in 1..right_side + 1 {
     plane_bit(planes, stride, number, (skipped + word) * word_size + k)
       == word_bit(part, stride, number, word, k)
-  } by {
-    mul_monotonic(1, number, stride)
-    mul_monotonic(number, right_side, stride)
-    prove word_bit(part, stride, number, word, k)
-      == bit(part, (word + number * stride) * word_size + k)
   }
 }
 
@@ -431,17 +424,7 @@ pub proof fn answer_follows(
   require has_color(view, x, y + 1, lower.pick(step)),
     has_color(view, x + 1, y + 1, lower.pick(step + 1))
 
-  claim is_answer(
-    stored_answer(planes, stride, width, wraps, at, plane, x, y),
-    plane,
-    x,
-    y,
-    view,
-  ) by {
-    cases plane
-    cases x
-    cases wraps
-  }
+  claim is_answer(stored_answer(planes, stride, width, wraps, at, plane, x, y), plane, x, y, view)
 }
 
 pub spec fn Triple.pick(self, step: Int) -> u8 {

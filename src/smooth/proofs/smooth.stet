@@ -58,7 +58,6 @@ proof fn output_is_right(factor: Int, source: Image, layout: Layout, matched: Ma
   claim every at in start..start + matched.size(factor) {
     is_right(factor, source, layout, at, matched.output(factor, at - start))
   } by {
-    cases factor
     line = factor * source.width
     (x, y) = ((at - start) % line, (at - start) / line)
     if y >= factor * matched.count { mul_monotonic(factor * matched.count, y, line) }
@@ -90,18 +89,8 @@ pub proof fn pixel_is_right(
     x,
     y,
     image.color_at(large, x, y),
-  ) by {
-    cases scale
-  }
+  )
 
   arithmetic.row_in_strip(y, x, large.width, large.height)
-  prove is_right(
-    scale.factor,
-    source,
-    layout,
-    y * large.width + x,
-    image.color_at(large, x, y),
-  ) by {
-    cases scale
-  }
+  prove is_right(scale.factor, source, layout, y * large.width + x, image.color_at(large, x, y))
 }
