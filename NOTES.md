@@ -13,6 +13,7 @@ They hold for every rule set that's accepted, and not just the default one.
 4. Rules that could give one output pixel two colors are always reported, and rules that can't never are.
 5. A sprite on a sheet comes out just as it would alone.
 6. A wrapping tile comes out just as it would in the middle of a floor of its copies.
+7. The default rules give the same picture on their own kernel as they would on the general one.
 
 ## Other rules that a user would notice
 - Beyond a border that doesn't wrap, rules see the nearest pixel of the sprite again. No palette number is treated as transparent.
@@ -20,5 +21,5 @@ They hold for every rule set that's accepted, and not just the default one.
 - A rule is refused if it paints no neighbor's color, or matches only lone pixels.
 - Rules that disagree only about lone pixels don't conflict.
 - Painting the pixel's own letter reserves that place, so a rule that paints it another color is a conflict.
-- In an atlas, pixels outside every frame become plain blocks. Repeated and empty frames are accepted. Frames that leave the image, or differ and overlap, are refused.
+- In an atlas, pixels outside every frame become plain blocks. Repeated and empty frames are accepted. Frames that leave the image, or differ and overlap, are refused, and the first such frame in the list is blamed.
 - The default rules leave the corners of boxes, the ends of straight lines and checkerboards sharp, and keep some of every pixel's own color.

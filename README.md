@@ -73,15 +73,26 @@ bench/game/main.stet doubles and triples a whole game's sprites, sheets, tiles, 
 
 ## What's proved and what's tested
 
-Proved, for calls that return:
+These are proved for any rules that are accepted, on both kernels, down to the vector code and the bands that are shared among the cores:
 
-- The conflict search finds a conflict between two expanded rules exactly when, for some pixel that isn't lone, they paint one place in two colors. If it finds none in a set, no pair in the set has one. Reading and expanding the drawings, and the example in the report, are only tested.
-- The row or column that's chosen to lie beyond a sprite's border is in that sprite, is the border's own or one that touches it, and is chosen alike at both ends. Copying the pixels from there is only tested. The default rules' kernel uses that choice only where a tile wraps vertically, so its other borders are only tested.
+- **The picture is just what the rules say.** In each sprite that `enlarge`, `enlarge_sheet` or `enlarge_atlas` is given, a place has the color of any rule that paints it, in any of the eight orientations, or else the pixel's own. Rules see only the sprite's own pixels: the nearest one beyond a border, or the far side's where it wraps. An atlas's gaps are plain blocks.
+- **The three promises at the top,** which follow from that. So do two more: a sprite comes out the same alone, on a sheet or in an atlas, and a tile comes out as it would among its copies. proved.stet states all five.
+- **The default rules' kernel is their table.** The proof reads the marks in src/defaults.stet, and shows that those rules never conflict.
+- **`RuleSet.new` accepts usable rules just when they never give a place two colors,** leaving out lone pixels. Otherwise it lists every pair that conflicts, and each entry's orientations, place and example are true.
+- **An atlas is refused just when a frame leaves the image, or two differ and share a pixel.** The first such frame in the list is the one that's blamed. A sheet is refused just when its sprites don't fill it.
 
-The vector code is only tested, and so are the three promises at the top. Its indexes and sums are checked at run time. The tests:
+Where the proofs stop:
 
-- check those promises on random images, with default, hostile and random rules
+- They start from a rule's marks, once those have been read. Reading them from its text, and so refusing a badly drawn rule, is only tested. So is that `RuleSet.default` has the marks of `default_rules`.
+- They're about calls that return. Indexes and sums that the compiler can't prove safe are checked at run time, and that none of those checks fails is only tested.
+- That a pair is listed only once in a report, the wording of errors, and which kernel a rule set runs on are only tested. So is how the default rules look: smooth slopes, sharp boxes, and some of each pixel's own color.
+- What a rule means, and where a pixel's neighbors are, is defined in src/drawing.stet, src/view.stet and src/picture.stet. The proofs take those as right, and the tests check them from outside.
+
+The tests:
+
+- check the promises on random images, with default, hostile and random rules
 - compare the package with a plain enlarger, and with Scale2x and Scale3x on every kind of neighborhood but a lone pixel's
-- compare the two kernels on every kind of neighborhood, at borders, on sprites of every width up to 200, and on pictures that are shared among the cores
+- compare the two kernels on every kind of neighborhood, at borders and on sprites of every width up to 200, and check that they really are two kernels
+- compare both kernels with the plain enlarger on pictures that are shared among the cores
 - compare sheets and atlases with their sprites alone, and tiles with a floor of their copies
 - check every pixel of a sheet of 4096 by 4096
