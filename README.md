@@ -88,6 +88,8 @@ Where the proofs stop:
 - That a pair is listed only once in a report, the wording of errors, and which kernel a rule set runs on are only tested. So is how the default rules look: smooth slopes, sharp boxes, and some of each pixel's own color.
 - What a rule means, and where a pixel's neighbors are, is defined in src/drawing.stet, src/view.stet and src/picture.stet. The proofs take those as right, and the tests check them from outside.
 
+Proving all of that from scratch takes about four minutes on four cores. A project that adds the package spends about as long on its first `stet prove`, which checks the package's inner conditions again, and then caches them.
+
 The tests:
 
 - check the promises on random images, with default, hostile and random rules
