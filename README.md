@@ -33,7 +33,7 @@ demo/main.stet draws a sheet at all three sizes. To see it, build and run it, an
 
 ## Writing rules
 
-Draw a rule once, and it applies in all its rotations and mirror images. This one is the classic Scale2x, which also rounds the square corners that the default rules leave sharp.
+Draw a rule once, and it applies in all its rotations and mirror images. This one is the classic Scale2x, which also rounds square corners. The default rules leave those sharp on a background of one color.
 
 ```stet
 import art/enlarger { Image, Rule, RuleSet }

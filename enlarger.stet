@@ -88,7 +88,8 @@ pub fn RuleSet.new(scale: Scale, rules: [Rule]) -> RuleSet fails RuleError {
   RuleSet { scale, rules: :custom(Program.of_rules(expanded)), drawings: proof_only(drawings) }
 }
 
-// Smooths diagonal lines, diagonal edges and gentle slopes, and leaves square corners sharp.
+// Smooths diagonal lines, diagonal edges and gentle slopes. It leaves square corners sharp on a
+// background of one color.
 pub fn RuleSet.default(scale: Scale) -> RuleSet {
   claim result.scale == scale and result.drawings == defaults.drawings(scale)
 

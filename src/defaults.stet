@@ -1,5 +1,7 @@
 // The default rules. Each is drawn for the top left corner of the pixel o, which takes the color a.
-// None matches the corner of a box or the end of a straight line, so those stay sharp.
+// The corner of a box and the end of a straight line stay sharp on a background of one color.
+// Beside a third color, they can look like a rounded outline or a step in an edge, and are then
+// cut.
 
 import ./drawing { Drawing, Rank, all_agree }
 import ./grid { Cell, Neighborhood, Orientation, Scale }

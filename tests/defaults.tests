@@ -37,7 +37,20 @@ test "boxes, the ends of lines and checkerboards stay sharp" {
       "1122 1122 2211 2211",
     )
   )
-  expect RuleSet.default(scale).enlarge(sprite, :both) == RuleSet.new(scale, []).enlarge(sprite)
+  expect RuleSet.default(scale).enlarge(sprite, each(Wrap.all))
+    == RuleSet.new(scale, []).enlarge(sprite)
+}
+
+// The pixels at the corners that meet look just like those inside a rounded outline.
+test "boxes of two colors that meet at a corner lose those corners" {
+  expect RuleSet.default(:double).enlarge(picture("11.. 11.. ..22 ..22"))
+    == picture("1111.... 1111.... 1111.... 111..... .....222 ....2222 ....2222 ....2222")
+}
+
+// The pixel at the corner looks like a step in a diagonal edge.
+test "a box loses its corner where its background changes color along both sides" {
+  expect RuleSet.default(:double).enlarge(picture("223 211 311"))
+    == picture("222233 222233 222111 221111 331111 331111")
 }
 
 test "the default rules give the plain enlarger's picture" (seed: u32, scale: Scale) {
