@@ -4,7 +4,7 @@ A Stet package that doubles or triples pixel art with smooth diagonals, using on
 
 - Every output color comes from the source pixel or an adjacent one in the same sprite.
 - Mirroring or turning before enlarging gives exactly the same result as doing so afterward.
-- A lone pixel, such as an eye, is kept as a whole block.
+- A lone pixel, such as an eye, is kept as a whole block. A pixel is lone if nothing next to it has its color, even diagonally or across a tile's seam.
 
 Add it to your project with `stet add DIR art/enlarger`, where DIR is this folder.
 
@@ -75,7 +75,7 @@ bench/game/main.stet doubles and triples a whole game's sprites, sheets, tiles, 
 
 These are proved for any rules that are accepted, on both kernels, down to the vector code and the bands that are shared among the cores:
 
-- **The picture is just what the rules say.** In each sprite that `enlarge`, `enlarge_sheet` or `enlarge_atlas` is given, a place has the color of any rule that paints it, in any of the eight orientations, or else the pixel's own. Rules see only the sprite's own pixels: the nearest one beyond a border, or the far side's where it wraps. An atlas's gaps are plain blocks.
+- **The picture is just what the rules say.** In each sprite that `enlarge`, `enlarge_sheet` or `enlarge_atlas` is given, a place has the color of any rule that paints it, in any of the eight orientations, or else the pixel's own. A lone pixel is never painted. Rules see only the sprite's own pixels: the nearest one beyond a border, or the far side's where it wraps. An atlas's gaps are plain blocks.
 - **The three promises at the top,** which follow from that. So do two more: a sprite comes out the same alone, on a sheet or in an atlas, and a tile comes out as it would among its copies. proved.stet states all five.
 - **The default rules' kernel is their table.** The proof reads the marks in src/defaults.stet, and shows that those rules never conflict.
 - **`RuleSet.new` accepts usable rules just when they never give a place two colors,** leaving out lone pixels. Otherwise it lists every pair that conflicts, and each entry's orientations, place and example are true.

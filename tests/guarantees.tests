@@ -2,7 +2,7 @@
 
 import enlarger { Image, Rule, RuleSet, Scale, Wrap }
 import random { Rng }
-import ./samples { color_at, cut, drawn_by, noise, random_rules }
+import ./samples { color_at, cut, drawn_by, noise, picture, random_rules }
 
 // Paints over the whole of any pixel whose four sides agree. It would erase an eye if it could.
 fn eraser(scale: Scale) -> Rule {
@@ -105,4 +105,16 @@ test "a lone pixel is kept whole, wherever it is" (seed: u32, scale: Scale, wrap
       expect block.pixels.all(color => color == 9)
     }
   }
+}
+
+test "a pixel that touches its own color diagonally isn't lone" {
+  rules = RuleSet.new(:double, [eraser(:double)])
+  expect cut(rules.enlarge(picture("1.. .1. ...")), 2, 2, 2, 2) == picture(".. ..")
+}
+
+test "a pixel that joins its own copies in a tile isn't lone" {
+  rules = RuleSet.new(:double, [Rule { name: "unstripe", pattern: "aaa ooo aaa", paint: "aa aa" }])
+  column = picture(". 1 .")
+  expect rules.enlarge(column) == picture(".. .. 11 11 .. ..")
+  expect rules.enlarge(column, :horizontal) == picture(".. .. .. .. .. ..")
 }
