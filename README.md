@@ -71,6 +71,8 @@ With the default rules, bench/main.stet measured these times on four cores of a 
 
 bench/game/main.stet doubles and triples a whole game's sprites, sheets, tiles, atlases and backgrounds, about 83 million pixels, in 0.1 to 0.2 s.
 
+`RuleSet.new` compares every pair of rules, so twice as many take four times as long. A table of 256 rules took 0.07 s when each painted one place, and 4 s when each painted all nine.
+
 ## What's proved and what's tested
 
 These are proved for any rules that are accepted, on both kernels, down to the vector code and the bands that are shared among the cores:
@@ -85,8 +87,8 @@ Where the proofs stop:
 
 - They start from a rule's marks, once those have been read. Reading them from its text, and so refusing a badly drawn rule, is only tested. So is that `RuleSet.default` has the marks of `default_rules`.
 - They're about calls that return. Indexes and sums that the compiler can't prove safe are checked at run time, and that none of those checks fails is only tested.
-- That a pair is listed only once in a report, the wording of errors, and which kernel a rule set runs on are only tested. So is how the default rules look: smooth slopes, sharp boxes, and some of each pixel's own color.
-- What a rule means, and where a pixel's neighbors are, is defined in src/drawing.stet, src/view.stet and src/picture.stet. The proofs take those as right, and the tests check them from outside.
+- That a pair is listed only once in a report, which bad rule is blamed, the wording of errors, and which kernel a rule set runs on are only tested. So is how the default rules look: smooth slopes, sharp boxes, and some of each pixel's own color.
+- What a rule means, and where a pixel's neighbors are, is defined in src/drawing.stet, src/view.stet and src/picture.stet, along with the tables of orientations in src/grid.stet and of wraps in src/axis.stet. The proofs take those as right, and the tests check them from outside.
 
 Proving all of that from scratch takes about four minutes on four cores. A project that adds the package spends about as long on its first `stet prove`, which checks the package's inner conditions again, and then caches them.
 
@@ -97,4 +99,5 @@ The tests:
 - compare the two kernels on every kind of neighborhood, at borders and on sprites of every width up to 200, and check that they really are two kernels
 - compare both kernels with the plain enlarger on pictures that are shared among the cores
 - compare sheets and atlases with their sprites alone, and tiles with a floor of their copies
+- read rules with every letter, any spacing and odd characters, and check what each error says
 - check every pixel of a sheet of 4096 by 4096
