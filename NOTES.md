@@ -1,10 +1,8 @@
 # Notes
 
 ## Open questions about the spec
-- **What is a lone pixel?** Here it's one whose color none of the up to eight other pixels around it in its sprite has. A wrapping tile is judged as it looks when it's laid, so a pixel that meets its color across the seam isn't lone. It's kept as a whole block, whatever the rules say, which is more than "never disappears" asks. But a user's own rules can erase an eye that touches an outline of its color diagonally, or any pixel of a tile that wraps around one column or row. The default rules erase neither.
-- **What happens after a conflict is reported?** The rule set is refused. Letting the first rule win would break mirroring when a rule conflicts with its own mirror image.
-- **What is adjacent?** Diagonal neighbors count, and so do those across the seam of a wrapping tile.
-- **Should a box's corner stay sharp where a third color touches it?** Here the default rules may cut it, so two boxes of different colors that meet at a corner come apart. Those nine pixels are the same as the inside of a rounded outline, so keeping the one sharp would leave the other unsmoothed.
+- **May a map name a spare place of a new sheet?** Spare places "don't count as tiles", so they have no source and no new map names one. But a sheet is only an image, so when it's passed back in, to be laid or enlarged again, every place on it counts as a tile.
+- **What if nearly every cell of a huge map has a look of its own?** The new sheet is then as large as the enlarged picture, so "far less memory" can't hold. Such a map is enlarged all the same.
 
 ## Rules that must always hold
 They hold for every rule set that's accepted, and not just the default one.
@@ -15,8 +13,13 @@ They hold for every rule set that's accepted, and not just the default one.
 5. A sprite on a sheet comes out just as it would alone.
 6. A wrapping tile comes out just as it would in the middle of a floor of its copies.
 7. The default rules give the same picture on their own kernel as they would on the general one.
+8. Laying a new map from the new sheet gives exactly the picture that laying the old map and enlarging that, with its wrap, would. A laid map counts as one sprite, here and in the rules above, and maps never see each other.
+9. No tile is added needlessly: each is used by some cell, and no two tiles with the same source look the same.
 
 ## Other rules that a user would notice
+- A pixel is lone if none of the up to eight other pixels around it in its sprite has its color. A wrapping tile or map is judged as it looks among its copies, so a pixel that meets its color across the seam isn't lone. A lone pixel is kept as a whole block, whatever the rules say. A user's own rules can erase an eye that touches an outline of its color diagonally, or any pixel of a tile that wraps around one column or row. The default rules erase neither.
+- Diagonal neighbors are adjacent, and so are those across the seam of a wrapping tile or map.
+- A rule set with a conflict is refused. Letting the first rule win would break mirroring when a rule conflicts with its own mirror image.
 - Beyond a border that doesn't wrap, rules see the nearest pixel of the sprite again. No palette number is treated as transparent.
 - An image has at least one pixel, and a grid's sprites have to fill their sheet exactly.
 - A rule is refused if it paints no neighbor's color, or matches only lone pixels.
@@ -24,3 +27,10 @@ They hold for every rule set that's accepted, and not just the default one.
 - Painting the pixel's own letter reserves that place, so a rule that paints it another color is a conflict.
 - In an atlas, pixels outside every frame become plain blocks. Repeated and empty frames are accepted. Frames that leave the image (even empty ones), have a negative size, or differ and overlap, are refused, and the first such frame in the list is blamed.
 - The default rules leave the corners of boxes and the ends of straight lines sharp on a background of one color. They leave checkerboards of two colors sharp, and keep some of every pixel's own color.
+- The default rules may cut a box's corner where a third color touches it, so two boxes of different colors that meet at a corner come apart. Those nine pixels are the same as the inside of a rounded outline.
+- A new sheet begins with all the old tiles, used or not, each enlarged alone with no wrap. It's as many tiles across as the old one, has as few rows as it needs, and repeats its last tile in any spare places.
+- A cell's look is its part of the enlarged laid map, with its orientation undone. The cell keeps its number if that's its tile enlarged alone. Otherwise it gets an added tile, which it shares with just the cells that have its source tile and its look, in any map.
+- Added tiles are numbered after the old ones in order of first use: map by map, in reading order. Each map keeps its size and wrap, and each cell its orientation.
+- A cell that's mirrored and turned is mirrored first, left to right.
+- Laying and enlarging refuse, in this order, tiles that don't fill the sheet, and then map by map: fewer than one column or row, a count of cells other than columns times rows, and the first cell that names a missing tile or gives a quarter turn to a tile that isn't square. A cell that does both is blamed for its missing tile. Maps, columns and rows are counted from 0.
+- A map of a million cells is enlarged in seconds, and in far less memory than its laid picture would take.
