@@ -1,11 +1,11 @@
 // The package's promises, for any rules that it accepts. Each starts from `has_enlarged`, which
 // `enlarge`, `enlarge_sheet` and `enlarge_atlas` claim of every sprite that they're given.
 
-import ./enlarger { Frame, Image, RuleSet, Scale, Wrap }
+import ./enlarger { Frame, Image, RuleSet, Wrap }
 import ./src/arithmetic
-import ./src/grid { Orientation }
 import ./src/image { color_at }
 import ./src/picture { place_of, shrunk, spot_in, view_of }
+import ./src/symmetry { Symmetry, place_is_turned, view_is_turned }
 import ./src/view
 
 part src/proofs/promises
@@ -148,18 +148,6 @@ pub spec fn touches(frame: Frame, x: Int, y: Int, other_x: Int, other_y: Int) ->
   (across, down) = ((x - other_x).abs(), (y - other_y).abs())
   (across <= 1 or (frame.wrap.across and across == frame.width - 1))
     and (down <= 1 or (frame.wrap.down and down == frame.height - 1))
-}
-
-// These make up the eight ways to turn and mirror a sprite.
-pub data Symmetry { swaps_axes: Bool, flips_across: Bool, flips_down: Bool }
-
-pub spec fn Symmetry.fits(self, one: Frame, other: Frame) -> Bool {
-  (one.width, one.height, one.wrap.across, one.wrap.down)
-    == if @swaps_axes {
-      (other.height, other.width, other.wrap.down, other.wrap.across)
-    } else {
-      (other.width, other.height, other.wrap.across, other.wrap.down)
-    }
 }
 
 // The frames are `factor` times as large in these images.

@@ -63,30 +63,6 @@ proof fn block_has_its_outcome(
   )
 }
 
-spec fn Symmetry.orientation(self) -> Orientation {
-  match (@swaps_axes, @flips_across, @flips_down) {
-    (false, false, false) => :as_drawn
-    (false, true, false) => :mirrored
-    (false, false, true) => :mirrored_turned_twice
-    (false, true, true) => :turned_twice
-    (true, false, false) => :mirrored_turned_left
-    (true, true, false) => :turned_left
-    (true, false, true) => :turned_right
-    (true, true, true) => :mirrored_turned_right
-  }
-}
-
-// The column and the row that a position of a copy comes from, given the original's last ones.
-spec fn Symmetry.column(self, x: Int, y: Int, last: Int) -> Int {
-  across = if @swaps_axes { y } else { x }
-  if @flips_across { last - across } else { across }
-}
-
-spec fn Symmetry.row(self, x: Int, y: Int, last: Int) -> Int {
-  down = if @swaps_axes { x } else { y }
-  if @flips_down { last - down } else { down }
-}
-
 proof fn neighbor_is_copied(
   one: Image,
   from: Frame,
@@ -118,43 +94,6 @@ proof fn neighbor_is_copied(
   prove is_copy_at(one, from, other, to, move, 1, near_x, near_y)
   prove original.column.pick(from_dx) == from.x + move.column(near_x, near_y, from.width - 1)
   prove original.row.pick(from_dy) == from.y + move.row(near_x, near_y, from.height - 1)
-}
-
-proof fn view_is_turned(original: view.View, copied: view.View, move: Symmetry) {
-  require every dx in -1..2 {
-    every dy in -1..2 {
-      copied.color(dx, dy) == original.color(move.column(dx, dy, 0), move.row(dx, dy, 0))
-        and copied.reaches(dx, dy) == original.reaches(move.column(dx, dy, 0), move.row(dx, dy, 0))
-    }
-  }
-
-  claim copied.colors == move.orientation().apply(original.colors)
-    and copied.is_lone() == original.is_lone()
-
-  prove every cell in 0..9 {
-    copied.colors[cell] == original.colors[move.orientation().sources[cell]]
-  }
-}
-
-proof fn place_is_turned(
-  scale: Scale,
-  move: Symmetry,
-  width: Int,
-  height: Int,
-  x: Size,
-  y: Size,
-  from_x: Size,
-  from_y: Size,
-) {
-  require from_x == move.column(x, y, scale.factor * width - 1),
-    from_y == move.row(x, y, scale.factor * height - 1)
-  claim place_of(scale, from_x, from_y) == move.orientation().sources[place_of(scale, x, y)]
-  claim shrunk(from_x, scale) == move.column(shrunk(x, scale), shrunk(y, scale), width - 1)
-  claim shrunk(from_y, scale) == move.row(shrunk(x, scale), shrunk(y, scale), height - 1)
-
-  factor = scale.factor
-  prove from_x % factor == move.column(x % factor, y % factor, factor - 1)
-  prove from_y % factor == move.row(x % factor, y % factor, factor - 1)
 }
 
 proof fn pixel_is_copied(
