@@ -14,6 +14,8 @@ import ./src/picture
 import ./src/program { Program }
 import ./src/rule { ExpandedRule }
 import ./src/sheet
+import ./src/tile_map
+import ./src/tiling { Tiling }
 
 pub type Drawing = drawing.Drawing
 
@@ -23,6 +25,10 @@ pub type WrongSize = image.WrongSize
 pub type Wrap = axis.Wrap
 pub type Frame = frame.Frame
 pub type FrameError = atlas.FrameError
+pub type TileMap = tile_map.TileMap
+pub type MapCell = tile_map.MapCell
+pub type InvalidMap = tile_map.InvalidMap
+pub type MapMistake = tile_map.MapMistake
 pub type Scale = grid.Scale
 pub type Orientation = grid.Orientation
 pub type Cell = grid.Cell
@@ -175,6 +181,28 @@ pub fn RuleSet.enlarge_atlas(self, sprites: Image, frames: [Frame]) -> Image fai
   }
 
   atlas.enlarge(@rules, @scale, sprites, frames)
+}
+
+// Makes one picture of a map, with each cell's tile in its place and orientation. `tiles` is a grid
+// of them that fills its image, and they're numbered from 0 in reading order.
+pub fn lay_map(tiles: Image, tile_width: Int, tile_height: Int, map: TileMap) -> Image
+    fails UnevenSheet | InvalidMap {
+  tiling = tiling_of(tiles, tile_width, tile_height)
+  if tile_map.first_mistake(map, tiling) is some(mistake) { fail InvalidMap { map: none, mistake } }
+  tile_map.lay(map, tiles, tiling)
+}
+
+fn tiling_of(tiles: Image, width: Int, height: Int) -> Tiling fails UnevenSheet {
+  if not divides(width, tiles.width) or not divides(height, tiles.height) {
+    fail UnevenSheet {
+      width: tiles.width,
+      height: tiles.height,
+      sprite_width: width,
+      sprite_height: height,
+    }
+  }
+
+  Tiling { width, height, columns: tiles.width / width, rows: tiles.height / height }
 }
 
 fn divides(part: Int, whole: Int) -> Bool { part >= 1 and whole % part == 0 }

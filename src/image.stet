@@ -44,6 +44,19 @@ pub fn enlarged(source: Image, factor: Length, take pixels: List<u8>) -> Image {
   Image { width: factor * source.width, height: factor * source.height, pixels }
 }
 
+pub fn blank(width: Length, height: Length) -> Image {
+  Image { width, height, pixels: List.filled(width * height, u8(0)) }
+}
+
+pub fn drawn_by(width: Length, height: Length, color: pure fn(Size, Size) -> u8) -> Image {
+  var pixels = List.filled(width * height, u8(0))
+  for y in 0..height {
+    for x in 0..width { pixels[y * width + x] = color(x, y) }
+  }
+
+  Image { width, height, pixels }
+}
+
 pub fn crop(source: Image, left: Size, top: Size, width: Length, height: Length) -> Image {
   require left + width <= source.width, top + height <= source.height
   claim result.width == width and result.height == height

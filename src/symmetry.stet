@@ -42,3 +42,29 @@ pub spec fn Symmetry.row(self, x: Int, y: Int, last: Int) -> Int {
   down = if @swaps_axes { x } else { y }
   if @flips_down { last - down } else { down }
 }
+
+pub fn Symmetry.of(orientation: Orientation) -> Symmetry {
+  claim result.orientation() == orientation
+
+  (swaps_axes, flips_across, flips_down) = match orientation {
+    :as_drawn => (false, false, false)
+    :turned_right => (true, false, true)
+    :turned_twice => (false, true, true)
+    :turned_left => (true, true, false)
+    :mirrored => (false, true, false)
+    :mirrored_turned_right => (true, true, true)
+    :mirrored_turned_twice => (false, false, true)
+    :mirrored_turned_left => (true, false, false)
+  }
+
+  Symmetry { swaps_axes, flips_across, flips_down }
+}
+
+// The position in the original, which has this size, that a position of its copy comes from.
+pub fn Symmetry.source(self, x: Int, y: Int, width: Size, height: Size) -> (Int, Int) {
+  (across, down) = if @swaps_axes { (y, x) } else { (x, y) }
+  (
+    if @flips_across { width - 1 - across } else { across },
+    if @flips_down { height - 1 - down } else { down },
+  )
+}

@@ -1,7 +1,7 @@
 // No claim covers what an error says, apart from a conflict's facts and which frame is blamed.
 
-import enlarger { Frame, Image, Rule, RuleSet }
-import ./samples { picture }
+import enlarger { Frame, Image, MapCell, Rule, RuleSet, TileMap }
+import ./samples { picture, tile_map }
 
 fn message_of<E: Shown>(call: fn() fails E) -> Text? {
   call() catch error { return "{error}" }
@@ -46,4 +46,19 @@ test "the first badly drawn rule is named, with its mistake" {
     Rule { name: "blank", pattern: "", paint: "" },
   ]
   expect message_of(() => { _ = RuleSet.new(:double, rules) }) == "rule \"bad\": {reason}"
+}
+
+test "a bad map is described" {
+  turned = [MapCell { tile: 0 }, MapCell { tile: 3, orientation: :turned_left }]
+  (map, message) = each(
+    (TileMap { columns: 0, rows: 2, cells: [] }, "0 by 2 is less than one column or row"),
+    (TileMap { ..tile_map("0 0 0"), columns: 2 }, "2 by 1 doesn't make 3 cells"),
+    (tile_map("0 1 2 / 3 0 4"), "column 2, row 1 names tile 4, which the sheet lacks"),
+    (
+      TileMap { columns: 2, rows: 1, cells: turned },
+      "column 1, row 0 gives a quarter turn to a tile that isn't square",
+    ),
+  )
+  sheet = picture("1234 5678")
+  expect message_of(() => { _ = enlarger.lay_map(sheet, 1, 2, map) }) == "the map: {message}"
 }

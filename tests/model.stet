@@ -1,7 +1,7 @@
 // A plain enlarger, which reads each rule's drawing afresh for every neighborhood. It's what the
 // tests and scripts compare the package with, so it must share none of the package's logic.
 
-import enlarger { Frame, Image, Rank, Rule, Wrap }
+import enlarger { Frame, Image, Orientation, Rank, Rule, TileMap, Wrap }
 
 // Where a position in a square of this side lands under the nth of the square's eight symmetries.
 fn moved(at: Int, side: Int, n: Int) -> Int {
@@ -129,4 +129,52 @@ pub fn enlarge_sheet(
 
 pub fn enlarge(rules: [Rule], factor: Int, sprite: Image, wrap: Wrap = :no_wrap) -> Image {
   enlarge_sheet(rules, factor, sprite, sprite.width, sprite.height, wrap)
+}
+
+fn drawn_by(width: Int, height: Int, color: fn(Int, Int) -> u8) -> Image {
+  Image.new(width, height, List.filled_by(width * height, at => color(at % width, at / width)))
+}
+
+// The nth tile of a grid, in reading order.
+fn tile_of(sheet: Image, width: Int, height: Int, n: Int) -> Image {
+  across = sheet.width / width
+  drawn_by(width, height, (x, y) => sheet.row((n / across) * height + y)[(n % across) * width + x])
+}
+
+fn joined(tiles: [Image], across: Int) -> Image {
+  (width, height) = (tiles[0].width, tiles[0].height)
+  drawn_by(across * width, (tiles.size / across) * height, (x, y) => {
+    tiles[(y / height) * across + x / width].row(y % height)[x % width]
+  })
+}
+
+fn mirrored(tile: Image) -> Image {
+  drawn_by(tile.width, tile.height, (x, y) => tile.row(y)[tile.width - 1 - x])
+}
+
+fn turned_right(tile: Image, times: Int) -> Image {
+  if times == 0 { return tile }
+  once = drawn_by(tile.height, tile.width, (x, y) => tile.row(tile.height - 1 - x)[y])
+  turned_right(once, times - 1)
+}
+
+fn is_mirrored(orientation: Orientation) -> Bool { orientation.name.starts_with("mirrored") }
+
+table right_turns(orientation: Orientation) -> Int {
+  :as_drawn or :mirrored                  => 0
+  :turned_right or :mirrored_turned_right => 1
+  :turned_twice or :mirrored_turned_twice => 2
+  :turned_left or :mirrored_turned_left   => 3
+}
+
+pub fn lay_map(sheet: Image, width: Int, height: Int, map: TileMap) -> Image {
+  tiles = map.cells.map(cell => {
+    tile = tile_of(sheet, width, height, cell.tile)
+    turned_right(
+      if is_mirrored(cell.orientation) { mirrored(tile) } else { tile },
+      right_turns(cell.orientation),
+    )
+  })
+
+  joined(tiles, map.columns)
 }

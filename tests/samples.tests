@@ -1,6 +1,6 @@
 // Images and rules for the other tests.
 
-import enlarger { Image, Rank, Rule, RuleSet, Scale }
+import enlarger { Image, MapCell, Orientation, Rank, Rule, RuleSet, Scale, TileMap, Wrap }
 import random { Rng }
 
 pub fn drawn_by(width: Int, height: Int, color: fn(Int, Int) -> u8) -> Image {
@@ -62,4 +62,33 @@ pub fn random_rules(edit rng: Rng, scale: Scale) -> List<Rule> {
 // that it does.
 pub fn general_defaults(scale: Scale) -> RuleSet {
   RuleSet.new(scale, enlarger.default_rules(scale).map(rule => Rule { ..rule, name: "copy" }))
+}
+
+// Reads rows of tile numbers that are split by "/". "1m" is tile 1 mirrored.
+pub fn tile_map(text: Str, wrap: Wrap = :no_wrap) -> TileMap {
+  cells = text.words().list().filter(word => word != "/").map(word => MapCell {
+    tile: word.trim_suffix("m").to_int() else panic("a cell is a number"),
+    orientation: if word.ends_with("m") { :mirrored } else { :as_drawn },
+  })
+
+  rows = text.count("/") + 1
+  TileMap { columns: cells.size / rows, rows, cells, wrap }
+}
+
+pub const without_quarter_turns: List<Orientation> = [
+  :as_drawn,
+  :turned_twice,
+  :mirrored,
+  :mirrored_turned_twice,
+]
+
+// A map that's accepted for this many tiles, with any wrap.
+pub fn random_map(edit rng: Rng, columns: Int, rows: Int, tiles: Int, are_square: Bool) -> TileMap {
+  orientations = if are_square { copy Orientation.all[..] } else { without_quarter_turns }
+  cells = List.filled_by(columns * rows, _ => MapCell {
+    tile: rng.below(tiles),
+    orientation: orientations[rng.below(orientations.size)],
+  })
+
+  TileMap { columns, rows, cells, wrap: Wrap.all[rng.below(4)] }
 }
