@@ -12,6 +12,7 @@ import ./src/grid
 import ./src/image
 import ./src/picture
 import ./src/program { Program }
+import ./src/retile
 import ./src/rule { ExpandedRule }
 import ./src/sheet
 import ./src/tile_map
@@ -29,6 +30,7 @@ pub type TileMap = tile_map.TileMap
 pub type MapCell = tile_map.MapCell
 pub type InvalidMap = tile_map.InvalidMap
 pub type MapMistake = tile_map.MapMistake
+pub type EnlargedMaps = retile.EnlargedMaps
 pub type Scale = grid.Scale
 pub type Orientation = grid.Orientation
 pub type Cell = grid.Cell
@@ -190,6 +192,24 @@ pub fn lay_map(tiles: Image, tile_width: Int, tile_height: Int, map: TileMap) ->
   tiling = tiling_of(tiles, tile_width, tile_height)
   if tile_map.first_mistake(map, tiling) is some(mistake) { fail InvalidMap { map: none, mistake } }
   tile_map.lay(map, tiles, tiling)
+}
+
+// Enlarges maps that share a sheet of tiles. Laying a new map from the new sheet gives just what
+// laying the old one and enlarging that would. The new sheet begins with the old tiles, each
+// enlarged alone, and goes on with one for each other way that a tile looks among its neighbors.
+pub fn RuleSet.enlarge_maps(
+  self,
+  tiles: Image,
+  tile_width: Int,
+  tile_height: Int,
+  maps: [TileMap],
+) -> EnlargedMaps fails UnevenSheet | InvalidMap {
+  tiling = tiling_of(tiles, tile_width, tile_height)
+  for n, map in maps {
+    if tile_map.first_mistake(map, tiling) is some(mistake) { fail InvalidMap { map: n, mistake } }
+  }
+
+  retile.enlarge(@rules, @scale, tiles, tiling, maps)
 }
 
 fn tiling_of(tiles: Image, width: Int, height: Int) -> Tiling fails UnevenSheet {

@@ -44,6 +44,10 @@ pub fn enlarged(source: Image, factor: Length, take pixels: List<u8>) -> Image {
   Image { width: factor * source.width, height: factor * source.height, pixels }
 }
 
+pub fn from_rows(width: Length, height: Length, take pixels: List<u8>) -> Image {
+  Image { width, height, pixels }
+}
+
 pub fn blank(width: Length, height: Length) -> Image {
   Image { width, height, pixels: List.filled(width * height, u8(0)) }
 }

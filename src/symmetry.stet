@@ -68,3 +68,8 @@ pub fn Symmetry.source(self, x: Int, y: Int, width: Size, height: Size) -> (Int,
     if @flips_down { height - 1 - down } else { down },
   )
 }
+
+pub fn Symmetry.undone(self) -> Symmetry {
+  if not @swaps_axes { return self }
+  Symmetry { swaps_axes: true, flips_across: @flips_down, flips_down: @flips_across }
+}

@@ -18,3 +18,8 @@ pub fn Tiling.paste(self, edit sheet: Image, tile: Size, piece: Image) {
   (left, top) = @corner(tile)
   image.paste(edit sheet, piece, left, top)
 }
+
+pub fn Tiling.crop(self, sheet: Image, tile: Size) -> Image {
+  (left, top) = @corner(tile)
+  image.crop(sheet, left, top, @width, @height)
+}

@@ -61,4 +61,7 @@ test "a bad map is described" {
   )
   sheet = picture("1234 5678")
   expect message_of(() => { _ = enlarger.lay_map(sheet, 1, 2, map) }) == "the map: {message}"
+  expect message_of(() => {
+    _ = RuleSet.default(:double).enlarge_maps(sheet, 1, 2, [tile_map("0"), map])
+  }) == "map 1: {message}"
 }
