@@ -1,7 +1,7 @@
 // A plain enlarger, which reads each rule's drawing afresh for every neighborhood. It's what the
 // tests and scripts compare the package with, so it must share none of the package's logic.
 
-import enlarger { Frame, Image, Orientation, Rank, Rule, TileMap, Wrap }
+import enlarger { EnlargedMaps, Frame, Image, Orientation, Rank, Rule, TileMap, Wrap }
 
 // Where a position in a square of this side lands under the nth of the square's eight symmetries.
 fn moved(at: Int, side: Int, n: Int) -> Int {
@@ -177,4 +177,35 @@ pub fn lay_map(sheet: Image, width: Int, height: Int, map: TileMap) -> Image {
   })
 
   joined(tiles, map.columns)
+}
+
+// Enlarges each whole laid map, cuts it up, and searches a list for each piece.
+pub fn enlarge_maps(
+  rules: [Rule],
+  factor: Int,
+  sheet: Image,
+  width: Int,
+  height: Int,
+  maps: [TileMap],
+) -> EnlargedMaps {
+  across = sheet.width / width
+  var tiles = List.filled_by(across * (sheet.height / height), source => {
+    (source, enlarge(rules, factor, tile_of(sheet, width, height, source)))
+  })
+
+  var new_maps = copy maps
+  for n, map in maps {
+    large = enlarge(rules, factor, lay_map(sheet, width, height, map), map.wrap)
+    for at, cell in map.cells {
+      part = tile_of(large, factor * width, factor * height, at)
+      upright = turned_right(part, (4 - right_turns(cell.orientation)) % 4)
+      tile = (cell.tile, if is_mirrored(cell.orientation) { mirrored(upright) } else { upright })
+      if not tiles.has(tile) { tiles.push(tile) }
+      new_maps[n].cells[at].tile = tiles.find(tile) else panic("it was just added")
+    }
+  }
+
+  var looks = tiles.map(tile => tile.1)
+  while looks.size % across != 0 { looks.push(looks[looks.size - 1]) }
+  EnlargedMaps { sheet: joined(looks, across), maps: new_maps, sources: tiles.map(tile => tile.0) }
 }
