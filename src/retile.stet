@@ -13,8 +13,14 @@ pub data EnlargedMaps { sheet: Image, maps: List<TileMap>, sources: List<Int> }
 
 data Tile { source: Size, look: Image }
 
-// The new tiles so far. A tile's number is its position.
-type Catalog { tiles: Set<Tile> }
+// The new tiles so far. A tile's number is its position. Most cells of a level repeat an earlier
+// one's patch, and `recent` saves enlarging those again.
+type Catalog { tiles: Set<Tile>, recent: Map<Patch, Size> }
+
+// A map may have a different patch in every cell, and keeping them all would take more memory than
+// laying it. So they're forgotten at about this size, counting each one's pixels and its entry.
+const recent_bytes = 1 << 23
+const entry_bytes = 128
 
 pub fn enlarge(
   rules: Rules,
@@ -47,8 +53,7 @@ fn renumber(
   var cells = List<MapCell>()
   cells.reserve_exact(map.cells.size)
   for at, cell in map.cells {
-    around = Patch.of_cell(map, tiles, tiling, at)
-    tile = catalog.number(Tile { source: around.tile, look: around.look(rules, scale, tiling) })
+    tile = catalog.number_for(Patch.of_cell(map, tiles, tiling, at), rules, scale, tiling)
     cells.push(MapCell { tile, orientation: cell.orientation })
   }
 
@@ -57,13 +62,27 @@ fn renumber(
 
 // Begins with each old tile, enlarged alone.
 fn Catalog.of_sheet(rules: Rules, scale: Scale, tiles: Image, tiling: Tiling) -> Catalog {
-  var catalog = Catalog { tiles: Set() }
+  var catalog = Catalog { tiles: Set(), recent: Map() }
   for source in 0..tiling.count() {
     look = sheet.enlarge_one(rules, scale, tiling.crop(tiles, source), :no_wrap)
     _ = catalog.number(Tile { source, look })
   }
 
   catalog
+}
+
+fn Catalog.number_for(
+  edit self,
+  take around: Patch,
+  rules: Rules,
+  scale: Scale,
+  tiling: Tiling,
+) -> Size {
+  if @recent.get(around) is some(number) { return number }
+  number = @number(Tile { source: around.tile, look: around.look(rules, scale, tiling) })
+  if @recent.size >= recent_bytes / (around.image.pixels.size + entry_bytes) { @recent.clear() }
+  @recent.put(around, number)
+  number
 }
 
 // Adds the tile if it's new.

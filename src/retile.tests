@@ -1,0 +1,20 @@
+import random
+import ./tile_map
+import ../tests/samples { noise, random_map }
+
+test "patches are forgotten when there are too many, and the map still has no seams" {
+  var rng = random.new(1)
+  tiling = Tiling { width: 100, height: 100, columns: 4, rows: 1 }
+  tiles = noise(edit rng, 400, 100)
+  map = TileMap { ..random_map(edit rng, 30, 30, 4, true), wrap: :both }
+  patches = Set.of(List.filled_by(900, at => Patch.of_cell(map, tiles, tiling, at)))
+  expect patches.keys().sum(around => around.image.pixels.size) > recent_bytes
+
+  var catalog = Catalog.of_sheet(:defaults, :double, tiles, tiling)
+  new_map = renumber(edit catalog, :defaults, :double, tiles, tiling, map)
+  expect catalog.recent.keys().sum(around => around.image.pixels.size) <= recent_bytes
+
+  large = Tiling { width: 200, height: 200, columns: 4, rows: catalog.tiles.size.ceil_div(4) }
+  expect tile_map.lay(new_map, catalog.sheet(:double, tiling), large)
+    == sheet.enlarge_one(:defaults, :double, tile_map.lay(map, tiles, tiling), :both)
+}
