@@ -189,6 +189,17 @@ pub fn RuleSet.enlarge_atlas(self, sprites: Image, frames: [Frame]) -> Image fai
 // of them that fills its image, and they're numbered from 0 in reading order.
 pub fn lay_map(tiles: Image, tile_width: Int, tile_height: Int, map: TileMap) -> Image
     fails UnevenSheet | InvalidMap {
+  claim fails UnevenSheet(_) == not fills(tiles, tile_width, tile_height)
+  claim every tiling: Tiling {
+    if is_tiling(tiling, tiles, tile_width, tile_height) {
+      succeeds == tile_map.is_valid(map, tiling)
+        and (if succeeds { tile_map.is_laid(result, map, tiles, tiling) })
+        and if fails InvalidMap(error) {
+          error.map is none and tile_map.is_first_mistake(error.mistake, map, tiling)
+        }
+    }
+  }
+
   tiling = tiling_of(tiles, tile_width, tile_height)
   if tile_map.first_mistake(map, tiling) is some(mistake) { fail InvalidMap { map: none, mistake } }
   tile_map.lay(map, tiles, tiling)
@@ -213,6 +224,13 @@ pub fn RuleSet.enlarge_maps(
 }
 
 fn tiling_of(tiles: Image, width: Int, height: Int) -> Tiling fails UnevenSheet {
+  claim succeeds == fills(tiles, width, height)
+  claim every tiling: Tiling {
+    is_tiling(tiling, tiles, width, height) == (succeeds and result == tiling)
+  }
+
+  claim if succeeds { is_tiling(result, tiles, width, height) }
+
   if not divides(width, tiles.width) or not divides(height, tiles.height) {
     fail UnevenSheet {
       width: tiles.width,
@@ -250,6 +268,15 @@ fn expand(drawn: Rule, scale: Scale) -> ExpandedRule fails InvalidRule {
 pub spec fn RuleSet.has_enlarged(self, source: Image, frame: Frame, large: Image) -> Bool {
   picture.has_scale(large, @scale, source)
     and picture.has_sprite(large, @drawings, @scale, source, frame)
+}
+
+spec fn fills(tiles: Image, width: Int, height: Int) -> Bool {
+  width > 0 and height > 0 and tiles.width % width == 0 and tiles.height % height == 0
+}
+
+// The sheet divides in this way into tiles of this size.
+spec fn is_tiling(tiling: Tiling, tiles: Image, width: Int, height: Int) -> Bool {
+  tiling.width == width and tiling.height == height and tiling.fits(tiles)
 }
 
 spec fn is_usable(given: Rule, scale: Scale) -> Bool {

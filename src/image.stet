@@ -53,9 +53,28 @@ pub fn blank(width: Length, height: Length) -> Image {
 }
 
 pub fn drawn_by(width: Length, height: Length, color: pure fn(Size, Size) -> u8) -> Image {
+  claim result.width == width and result.height == height
+  claim every y in 0..height {
+    every x in 0..width { color_at(result, x, y) == color(x, y) }
+  }
+
   var pixels = List.filled(width * height, u8(0))
   for y in 0..height {
-    for x in 0..width { pixels[y * width + x] = color(x, y) }
+    invariant pixels.size == width * height
+    invariant every row in 0..y {
+      every x in 0..width { pixel(pixels, row * width + x) == color(x, row) }
+    }
+
+    for x in 0..width {
+      invariant pixels.size == width * height
+      invariant every row in 0..y {
+        every at in 0..width { pixel(pixels, row * width + at) == color(at, row) }
+      }
+
+      invariant every at in 0..x { pixel(pixels, y * width + at) == color(at, y) }
+
+      pixels[y * width + x] = color(x, y)
+    }
   }
 
   Image { width, height, pixels }

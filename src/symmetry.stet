@@ -62,6 +62,8 @@ pub fn Symmetry.of(orientation: Orientation) -> Symmetry {
 
 // The position in the original, which has this size, that a position of its copy comes from.
 pub fn Symmetry.source(self, x: Int, y: Int, width: Size, height: Size) -> (Int, Int) {
+  claim result.0 == @column(x, y, width - 1) and result.1 == @row(x, y, height - 1)
+
   (across, down) = if @swaps_axes { (y, x) } else { (x, y) }
   (
     if @flips_across { width - 1 - across } else { across },

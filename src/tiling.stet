@@ -1,6 +1,7 @@
 // Where each numbered tile is in an image. A sheet is divided in this way, and so is a laid map.
 
-import ./image { Image, Length }
+import ./arithmetic
+import ./image { Image, Length, color_at }
 
 // The width and height are a tile's. Tiles are numbered from 0 in reading order.
 pub data Tiling { width: Length, height: Length, columns: Length, rows: Length }
@@ -15,11 +16,82 @@ pub fn Tiling.corner(self, tile: Size) -> (Size, Size) {
 }
 
 pub fn Tiling.paste(self, edit sheet: Image, tile: Size, piece: Image) {
+  proved require @fits(sheet)
+  require tile < @columns * @rows, piece.width == @width, piece.height == @height
+  claim @fits(sheet) and @shows(sheet, tile, piece)
+  claim every other in 0..@columns * @rows {
+    every y in 0..@height {
+      every x in 0..@width {
+        if other != tile { @color(sheet, other, x, y) == @color(old sheet, other, x, y) }
+      }
+    }
+  } by {
+    tiles_are_apart(self, tile, other, x, y)
+  }
+
+  proof tile_is_inside(self, tile)
   (left, top) = @corner(tile)
   image.paste(edit sheet, piece, left, top)
 }
 
 pub fn Tiling.crop(self, sheet: Image, tile: Size) -> Image {
+  claim @shows(sheet, tile, result)
+
   (left, top) = @corner(tile)
   image.crop(sheet, left, top, @width, @height)
+}
+
+pub spec fn Tiling.fits(self, sheet: Image) -> Bool {
+  sheet.width == @columns * @width and sheet.height == @rows * @height
+}
+
+pub spec fn Tiling.left(self, tile: Int) -> Int { (tile % @columns) * @width }
+
+pub spec fn Tiling.top(self, tile: Int) -> Int { (tile / @columns) * @height }
+
+pub spec fn Tiling.color(self, sheet: Image, tile: Int, x: Int, y: Int) -> u8 {
+  color_at(sheet, @left(tile) + x, @top(tile) + y)
+}
+
+// The piece is that tile of the sheet.
+pub spec fn Tiling.shows(self, sheet: Image, tile: Int, piece: Image) -> Bool {
+  piece.width == @width and piece.height == @height and every y in 0..@height {
+    every x in 0..@width { @color(sheet, tile, x, y) == color_at(piece, x, y) }
+  }
+}
+
+pub proof fn tile_is_inside(tiling: Tiling, tile: Int) {
+  require 0 <= tile < tiling.columns * tiling.rows
+  claim 0 <= tile / tiling.columns < tiling.rows
+  claim 0 <= tiling.left(tile) <= (tiling.columns - 1) * tiling.width
+  claim 0 <= tiling.top(tile) <= (tiling.rows - 1) * tiling.height
+}
+
+proof fn tiles_are_apart(tiling: Tiling, one: Int, other: Int, x: Int, y: Int) {
+  spec across = tiling.left(other) + x
+  spec down = tiling.top(other) + y
+
+  require 0 <= one,
+    0 <= other < tiling.columns * tiling.rows,
+    0 <= x < tiling.width,
+    0 <= y < tiling.height
+
+  claim 0 <= across < tiling.columns * tiling.width and 0 <= down < tiling.rows * tiling.height
+  claim one == other
+    or not (0 <= across - tiling.left(one) < tiling.width
+      and 0 <= down - tiling.top(one) < tiling.height)
+
+  tile_is_inside(tiling, other)
+}
+
+pub proof fn Tiling.has_pixel(self, x: Int, y: Int) {
+  spec tile = (y / @height) * @columns + x / @width
+
+  require 0 <= x < @columns * @width, 0 <= y < @rows * @height
+
+  claim 0 <= tile < @columns * @rows
+  claim x == @left(tile) + x % @width and y == @top(tile) + y % @height
+
+  prove 0 <= x / @width < @columns and 0 <= y / @height < @rows
+  arithmetic.row_in_strip(y / @height, x / @width, @columns, @rows)
 }

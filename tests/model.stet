@@ -153,9 +153,12 @@ fn mirrored(tile: Image) -> Image {
 }
 
 fn turned_right(tile: Image, times: Int) -> Image {
-  if times == 0 { return tile }
-  once = drawn_by(tile.height, tile.width, (x, y) => tile.row(tile.height - 1 - x)[y])
-  turned_right(once, times - 1)
+  var turned = tile
+  for _ in 0..times {
+    turned = drawn_by(turned.height, turned.width, (x, y) => turned.row(turned.height - 1 - x)[y])
+  }
+
+  turned
 }
 
 fn is_mirrored(orientation: Orientation) -> Bool { orientation.name.starts_with("mirrored") }
