@@ -1,6 +1,7 @@
 // Where one sprite is in an atlas.
 
 import ./axis { Wrap }
+import ./image { Image }
 
 // x and y are those of its top left pixel.
 pub data Frame { x: Int, y: Int, width: Int, height: Int, wrap: Wrap = :no_wrap }
@@ -41,4 +42,8 @@ pub spec fn Frame.is_on_grid(self, width: Int, height: Int, wrap: Wrap) -> Bool 
     and @y >= 0
     and @x % width == 0
     and @y % height == 0
+}
+
+pub spec fn whole_frame(image: Image, wrap: Wrap) -> Frame {
+  Frame { x: 0, y: 0, width: image.width, height: image.height, wrap }
 }

@@ -5,7 +5,7 @@ import ./grid { Scale }
 import ./image { Image }
 import ./patch { Patch }
 import ./sheet { Rules }
-import ./tile_map { MapCell, TileMap }
+import ./tile_map { MapCell, TileMap, is_valid }
 import ./tiling { Tiling }
 
 // `sources` has the old tile that each new one came from, so its size is the count of new tiles.
@@ -29,6 +29,8 @@ pub fn enlarge(
   tiling: Tiling,
   maps: [TileMap],
 ) -> EnlargedMaps {
+  proved require every map in maps { is_valid(map, tiling) }
+
   var catalog = Catalog.of_sheet(rules, scale, tiles, tiling)
   var new_maps = List<TileMap>()
   for map in maps {
@@ -50,6 +52,8 @@ fn renumber(
   tiling: Tiling,
   map: TileMap,
 ) -> TileMap {
+  proved require is_valid(map, tiling)
+
   var cells = List<MapCell>()
   cells.reserve_exact(map.cells.size)
   for at, cell in map.cells {

@@ -1,5 +1,6 @@
 // A map of numbered tiles: which ones are refused, and the picture that the others make.
 
+import ./arithmetic { splits }
 import ./axis { Wrap }
 import ./grid { Orientation }
 import ./image { Image, color_at }
@@ -168,4 +169,24 @@ pub spec fn is_laid(laid: Image, map: TileMap, sheet: Image, tiling: Tiling) -> 
     and every y in 0..laid.height {
       every x in 0..laid.width { color_at(laid, x, y) == laid_color(map, sheet, tiling, x, y) }
     }
+}
+
+pub proof fn cell_has_its_colors(
+  map: TileMap,
+  sheet: Image,
+  tiling: Tiling,
+  column: Int,
+  row: Int,
+  x: Int,
+  y: Int,
+) {
+  require is_valid(map, tiling), 0 <= column < map.columns, 0 <= row < map.rows
+  require 0 <= x < tiling.width, 0 <= y < tiling.height
+  claim 0 <= row * map.columns + column < map.cells.size
+  claim laid_color(map, sheet, tiling, column * tiling.width + x, row * tiling.height + y)
+    == color_in_cell(map.cells[row * map.columns + column], sheet, tiling, x, y)
+
+  arithmetic.row_in_strip(row, column, map.columns, map.rows)
+  splits(column * tiling.width + x, tiling.width, column, x)
+  splits(row * tiling.height + y, tiling.height, row, y)
 }
