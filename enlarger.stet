@@ -220,7 +220,8 @@ pub fn RuleSet.enlarge_maps(
     if tile_map.first_mistake(map, tiling) is some(mistake) { fail InvalidMap { map: n, mistake } }
   }
 
-  retile.enlarge(@rules, @scale, tiles, tiling, maps)
+  job = retile.Job { rules: @rules, drawings: @drawings, scale: @scale, sheet: tiles, tiling }
+  retile.enlarge(job, maps)
 }
 
 fn tiling_of(tiles: Image, width: Int, height: Int) -> Tiling fails UnevenSheet {

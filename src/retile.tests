@@ -1,4 +1,5 @@
 import random
+import ./defaults
 import ./tile_map
 import ../tests/samples { noise, random_map }
 
@@ -10,11 +11,19 @@ test "patches are forgotten when there are too many, and the map still has no se
   patches = Set.of(List.filled_by(900, at => Patch.of_cell(map, tiles, tiling, at)))
   expect patches.keys().sum(around => around.image.pixels.size) > recent_bytes
 
-  var catalog = Catalog.of_sheet(:defaults, :double, tiles, tiling)
-  new_map = renumber(edit catalog, :defaults, :double, tiles, tiling, map)
+  rules = Rules.defaults
+  job = Job {
+    rules,
+    drawings: proof_only(defaults.drawings(:double)),
+    scale: :double,
+    sheet: tiles,
+    tiling,
+  }
+
+  var catalog = Catalog.of_old_tiles(job)
+  new_map = catalog.renumber(job, map)
   expect catalog.recent.keys().sum(around => around.image.pixels.size) <= recent_bytes
 
-  large = Tiling { width: 200, height: 200, columns: 4, rows: catalog.tiles.size.ceil_div(4) }
-  expect tile_map.lay(new_map, catalog.sheet(:double, tiling), large)
+  expect tile_map.lay(new_map, catalog.sheet(job), job.new_tiling(catalog.tiles.size))
     == sheet.enlarge_one(:defaults, :double, tile_map.lay(map, tiles, tiling), :both)
 }

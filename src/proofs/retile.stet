@@ -1,0 +1,114 @@
+// What the new tiles, maps and sheet have to be.
+
+part of retile
+
+// The drawings came in a List, so a claim about every List covers them.
+pub spec fn Job.is_sound(self) -> Bool {
+  @rules.follow(@drawings, @scale) and @drawings.size <= 1 << 48
+}
+
+pub spec fn Job.old_count(self) -> Int { @tiling.columns * @tiling.rows }
+
+// The new sheet is as many tiles across as the old one, and has as few rows as it needs.
+pub spec fn Job.divides(self, places: Tiling, count: Int) -> Bool {
+  places.width == @scale.factor * @tiling.width
+    and places.height == @scale.factor * @tiling.height
+    and places.columns == @tiling.columns
+    and (places.rows - 1) * places.columns < count <= places.rows * places.columns
+}
+
+spec fn Job.suits(self, look: Image) -> Bool {
+  look.width == @scale.factor * @tiling.width and look.height == @scale.factor * @tiling.height
+}
+
+spec fn Catalog.list(self) -> [Tile] { @tiles.keys() }
+
+spec fn Catalog.is_sound(self, job: Job) -> Bool {
+  job.is_sound() and every around, number in @recent { is_tile_for(around, number, @list(), job) }
+}
+
+spec fn is_tile_for(around: Patch, number: Int, tiles: [Tile], job: Job) -> Bool {
+  0 <= number < tiles.size
+    and tiles[number].source == around.tile
+    and around.has_look(tiles[number].look, job.drawings, job.scale, job.tiling)
+}
+
+// `look` is that old tile, enlarged alone with no wrap.
+pub spec fn is_alone(look: Image, job: Job, source: Int) -> Bool {
+  opaque
+  any sprite: Image {
+    job.tiling.shows(job.sheet, source, sprite)
+      and has_scale(look, job.scale, sprite)
+      and has_sprite(look, job.drawings, job.scale, sprite, whole_frame(sprite, :no_wrap))
+  }
+}
+
+proof fn is_alone_by(look: Image, job: Job, source: Int, sprite: Image) {
+  require job.tiling.shows(job.sheet, source, sprite), has_scale(look, job.scale, sprite)
+  require has_sprite(look, job.drawings, job.scale, sprite, whole_frame(sprite, :no_wrap))
+  claim is_alone(look, job, source)
+}
+
+spec fn has_old_tiles(tiles: [Tile], job: Job) -> Bool {
+  job.old_count() <= tiles.size
+    and every n in 0..job.old_count() { tiles[n].source == n and is_alone(tiles[n].look, job, n) }
+}
+
+// The new cell has the old one's orientation, and a tile with its source and its look.
+spec fn stands_for(cell: MapCell, map: TileMap, at: Int, tiles: [Tile], job: Job) -> Bool {
+  0 <= at < map.cells.size
+    and 0 <= cell.tile < tiles.size
+    and cell.orientation == map.cells[at].orientation
+    and tiles[cell.tile].source == map.cells[at].tile
+    and is_look(tiles[cell.tile].look, job.drawings, job.scale, map, job.sheet, job.tiling, at)
+}
+
+spec fn is_renumbered(new: TileMap, map: TileMap, tiles: [Tile], job: Job) -> Bool {
+  opaque
+  new.columns == map.columns
+    and new.rows == map.rows
+    and new.wrap == map.wrap
+    and new.cells.size == map.cells.size
+    and every at, cell in new.cells { stands_for(cell, map, at, tiles, job) }
+}
+
+proof fn more_tiles_change_nothing(
+  new: TileMap,
+  map: TileMap,
+  tiles: [Tile],
+  more: [Tile],
+  job: Job,
+) {
+  require is_renumbered(new, map, tiles, job), tiles.is_prefix_of(more)
+  claim is_renumbered(new, map, more, job)
+}
+
+pub spec fn is_used(tile: Int, maps: [TileMap]) -> Bool {
+  any map in maps {
+    any cell in map.cells { cell.tile == tile }
+  }
+}
+
+// Any spare places repeat the last tile.
+spec fn has_tiles(large: Image, tiles: [Tile], job: Job) -> Bool {
+  tiles.size >= 1 and any places: Tiling {
+    job.divides(places, tiles.size)
+      and places.fits(large)
+      and every at in 0..places.columns * places.rows {
+        places.shows(large, at, tiles[min(at, tiles.size - 1)].look)
+      }
+  }
+}
+
+spec fn is_made_of(new: EnlargedMaps, tiles: [Tile], job: Job, maps: [TileMap]) -> Bool {
+  new.sources.size == tiles.size
+    and (every n, tile in tiles { new.sources[n] == tile.source })
+    and has_tiles(new.sheet, tiles, job)
+    and has_old_tiles(tiles, job)
+    and new.maps.size == maps.size
+    and (every n, map in maps { is_renumbered(new.maps[n], map, tiles, job) })
+    and (every tile in job.old_count()..tiles.size { is_used(tile, new.maps) })
+    and every later in 0..tiles.size {
+      every earlier in 0..later { tiles[earlier] != tiles[later] }
+    }
+}
