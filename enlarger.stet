@@ -215,13 +215,27 @@ pub fn RuleSet.enlarge_maps(
   tile_height: Int,
   maps: [TileMap],
 ) -> EnlargedMaps fails UnevenSheet | InvalidMap {
+  claim fails UnevenSheet(_) == not fills(tiles, tile_width, tile_height)
+  claim every tiling: Tiling {
+    if is_tiling(tiling, tiles, tile_width, tile_height) {
+      succeeds == (every map in maps { tile_map.is_valid(map, tiling) })
+        and (if succeeds { retile.is_answer(result, @job(tiles, tiling), maps) })
+        and if fails InvalidMap(error) { blames_first_bad_map(error, maps, tiling) }
+    }
+  }
+
   tiling = tiling_of(tiles, tile_width, tile_height)
   for n, map in maps {
+    invariant every earlier in 0..n { tile_map.is_valid(maps[earlier], tiling) }
+
     if tile_map.first_mistake(map, tiling) is some(mistake) { fail InvalidMap { map: n, mistake } }
   }
 
-  job = retile.Job { rules: @rules, drawings: @drawings, scale: @scale, sheet: tiles, tiling }
-  retile.enlarge(job, maps)
+  retile.enlarge(@job(tiles, tiling), maps)
+}
+
+fn RuleSet.job(self, tiles: Image, tiling: Tiling) -> retile.Job {
+  retile.Job { rules: @rules, drawings: @drawings, scale: @scale, sheet: tiles, tiling }
 }
 
 fn tiling_of(tiles: Image, width: Int, height: Int) -> Tiling fails UnevenSheet {
@@ -278,6 +292,13 @@ spec fn fills(tiles: Image, width: Int, height: Int) -> Bool {
 // The sheet divides in this way into tiles of this size.
 spec fn is_tiling(tiling: Tiling, tiles: Image, width: Int, height: Int) -> Bool {
   tiling.width == width and tiling.height == height and tiling.fits(tiles)
+}
+
+spec fn blames_first_bad_map(error: InvalidMap, maps: [TileMap], tiling: Tiling) -> Bool {
+  error.map is some(n)
+    and n < maps.size
+    and tile_map.is_first_mistake(error.mistake, maps[n], tiling)
+    and every earlier in 0..n { tile_map.is_valid(maps[earlier], tiling) }
 }
 
 spec fn is_usable(given: Rule, scale: Scale) -> Bool {

@@ -133,3 +133,18 @@ pub spec fn pixel(pixels: [u8], at: Int) -> u8 { pixels.get(at) else 0 }
 pub spec fn color_at(image: Image, x: Int, y: Int) -> u8 {
   pixel(image.pixels, y * image.width + x)
 }
+
+pub proof fn same_colors_are_equal(one: Image, other: Image) {
+  require one.width == other.width, one.height == other.height
+  require every y in 0..one.height {
+    every x in 0..one.width { color_at(one, x, y) == color_at(other, x, y) }
+  }
+
+  claim one == other
+
+  prove every at in 0..one.pixels.size { one.pixels[at] == other.pixels[at] } by {
+    (x, y) = (at % one.width, at / one.width)
+    prove 0 <= y < one.height and at == y * one.width + x
+    prove color_at(one, x, y) == color_at(other, x, y)
+  }
+}

@@ -1,16 +1,19 @@
 // Enlarges maps into a new sheet and new maps, by adding a tile for each new look of an old one.
 
+import ./arithmetic
+import ./axis { Wrap }
 import ./drawing { Drawing }
 import ./frame { whole_frame }
 import ./grid { Scale }
-import ./image { Image }
+import ./image { Image, color_at }
 import ./patch { Patch, is_look }
-import ./picture { has_scale, has_sprite }
+import ./picture { has_scale, has_sprite, shrunk, spot_in }
 import ./sheet { Rules }
-import ./tile_map { MapCell, TileMap, is_valid }
+import ./symmetry { Symmetry }
+import ./tile_map { MapCell, TileMap, is_laid, is_valid }
 import ./tiling { Tiling }
 
-part proofs/retile
+part proofs/answer, proofs/retile
 
 // `sources` has the old tile that each new one came from, so its size is the count of new tiles.
 pub data EnlargedMaps { sheet: Image, maps: List<TileMap>, sources: List<Int> }
@@ -38,7 +41,7 @@ const entry_bytes = 128
 pub fn enlarge(job: Job, maps: [TileMap]) -> EnlargedMaps {
   proved require job.is_sound()
   proved require every map in maps { is_valid(map, job.tiling) }
-  claim any tiles: List<Tile> { is_made_of(result, tiles, job, maps) }
+  claim is_answer(result, job, maps)
 
   var catalog = Catalog.of_old_tiles(job)
   var new_maps = List<TileMap>()
@@ -62,8 +65,9 @@ pub fn enlarge(job: Job, maps: [TileMap]) -> EnlargedMaps {
   }
 
   sources = List.filled_by(catalog.tiles.size, n => Int(catalog.tiles.key_at(n).source))
-  new = EnlargedMaps { sheet: catalog.sheet(job), maps: new_maps, sources }
-  prove is_made_of(new, catalog.list(), job, maps)
+  places = job.new_tiling(catalog.tiles.size)
+  new = EnlargedMaps { sheet: catalog.sheet(places), maps: new_maps, sources }
+  proof tiles_make_the_answer(new, catalog.list(), places, job, maps)
   new
 }
 
@@ -152,11 +156,10 @@ fn Catalog.number(edit self, take tile: Tile) -> Size {
   @tiles.size - 1
 }
 
-fn Catalog.sheet(self, job: Job) -> Image {
+fn Catalog.sheet(self, places: Tiling) -> Image {
   proved require @tiles.size >= 1
-  claim has_tiles(result, @list(), job)
+  claim has_tiles(result, places, @list())
 
-  places = job.new_tiling(@tiles.size)
   var large = places.blank()
   for at in 0..places.count() {
     invariant places.fits(large)

@@ -24,6 +24,7 @@ test "patches are forgotten when there are too many, and the map still has no se
   new_map = catalog.renumber(job, map)
   expect catalog.recent.keys().sum(around => around.image.pixels.size) <= recent_bytes
 
-  expect tile_map.lay(new_map, catalog.sheet(job), job.new_tiling(catalog.tiles.size))
+  places = job.new_tiling(catalog.tiles.size)
+  expect tile_map.lay(new_map, catalog.sheet(places), places)
     == sheet.enlarge_one(:defaults, :double, tile_map.lay(map, tiles, tiling), :both)
 }

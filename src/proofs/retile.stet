@@ -1,4 +1,4 @@
-// What the new tiles, maps and sheet have to be.
+// What's true of the new tiles as they're gathered.
 
 part of retile
 
@@ -7,7 +7,7 @@ pub spec fn Job.is_sound(self) -> Bool {
   @rules.follow(@drawings, @scale) and @drawings.size <= 1 << 48
 }
 
-pub spec fn Job.old_count(self) -> Int { @tiling.columns * @tiling.rows }
+spec fn Job.old_count(self) -> Int { @tiling.columns * @tiling.rows }
 
 // The new sheet is as many tiles across as the old one, and has as few rows as it needs.
 pub spec fn Job.divides(self, places: Tiling, count: Int) -> Bool {
@@ -34,7 +34,7 @@ spec fn is_tile_for(around: Patch, number: Int, tiles: [Tile], job: Job) -> Bool
 }
 
 // `look` is that old tile, enlarged alone with no wrap.
-pub spec fn is_alone(look: Image, job: Job, source: Int) -> Bool {
+spec fn is_alone(look: Image, job: Job, source: Int) -> Bool {
   opaque
   any sprite: Image {
     job.tiling.shows(job.sheet, source, sprite)
@@ -83,27 +83,30 @@ proof fn more_tiles_change_nothing(
   claim is_renumbered(new, map, more, job)
 }
 
-pub spec fn is_used(tile: Int, maps: [TileMap]) -> Bool {
+spec fn is_used(tile: Int, maps: [TileMap]) -> Bool {
   any map in maps {
     any cell in map.cells { cell.tile == tile }
   }
 }
 
 // Any spare places repeat the last tile.
-spec fn has_tiles(large: Image, tiles: [Tile], job: Job) -> Bool {
-  tiles.size >= 1 and any places: Tiling {
-    job.divides(places, tiles.size)
-      and places.fits(large)
-      and every at in 0..places.columns * places.rows {
-        places.shows(large, at, tiles[min(at, tiles.size - 1)].look)
-      }
+spec fn has_tiles(large: Image, places: Tiling, tiles: [Tile]) -> Bool {
+  tiles.size >= 1 and places.fits(large) and every at in 0..places.columns * places.rows {
+    places.shows(large, at, tiles[min(at, tiles.size - 1)].look)
   }
 }
 
-spec fn is_made_of(new: EnlargedMaps, tiles: [Tile], job: Job, maps: [TileMap]) -> Bool {
+spec fn is_made_of(
+  new: EnlargedMaps,
+  tiles: [Tile],
+  places: Tiling,
+  job: Job,
+  maps: [TileMap],
+) -> Bool {
   new.sources.size == tiles.size
     and (every n, tile in tiles { new.sources[n] == tile.source })
-    and has_tiles(new.sheet, tiles, job)
+    and job.divides(places, tiles.size)
+    and has_tiles(new.sheet, places, tiles)
     and has_old_tiles(tiles, job)
     and new.maps.size == maps.size
     and (every n, map in maps { is_renumbered(new.maps[n], map, tiles, job) })

@@ -1,0 +1,202 @@
+// What the owner asked of a new sheet and new maps, in terms of just those, and why it follows from
+// the tiles that they're made of.
+
+part of retile
+
+pub spec fn is_answer(new: EnlargedMaps, job: Job, maps: [TileMap]) -> Bool {
+  any places: Tiling { is_answer_in(places, new, job, maps) }
+}
+
+// `places` is how the new sheet is divided.
+pub spec fn is_answer_in(places: Tiling, new: EnlargedMaps, job: Job, maps: [TileMap]) -> Bool {
+  job.divides(places, new.sources.size)
+    and places.fits(new.sheet)
+    and begins_with_old_tiles(new, places, job)
+    and ends_with_repeats(new, places)
+    and has_no_needless_tile(new, places, job)
+    and new.maps.size == maps.size
+    and every n, map in maps {
+      keeps_the_cells(new.maps[n], map, new.sources)
+        and has_no_seams(new.maps[n], new.sheet, places, map, job)
+    }
+}
+
+spec fn begins_with_old_tiles(new: EnlargedMaps, places: Tiling, job: Job) -> Bool {
+  opaque
+  job.old_count() <= new.sources.size and every n in 0..job.old_count() {
+    new.sources[n] == n
+      and any look: Image { places.shows(new.sheet, n, look) and is_alone(look, job, n) }
+  }
+}
+
+spec fn ends_with_repeats(new: EnlargedMaps, places: Tiling) -> Bool {
+  opaque
+  every spare in new.sources.size..places.columns * places.rows {
+    look_alike(new.sheet, places, new.sources.size - 1, spare)
+  }
+}
+
+// Each added tile is used by some cell, and no two tiles with the same source look the same.
+spec fn has_no_needless_tile(new: EnlargedMaps, places: Tiling, job: Job) -> Bool {
+  opaque
+  (every tile in job.old_count()..new.sources.size { is_used(tile, new.maps) })
+    and every later in 0..new.sources.size {
+      every earlier in 0..later {
+        new.sources[earlier] != new.sources[later]
+          or not look_alike(new.sheet, places, earlier, later)
+      }
+    }
+}
+
+spec fn look_alike(large: Image, places: Tiling, one: Int, other: Int) -> Bool {
+  every y in 0..places.height {
+    every x in 0..places.width {
+      places.color(large, one, x, y) == places.color(large, other, x, y)
+    }
+  }
+}
+
+// The map has its old size and wrap. Each cell has its old orientation, and a tile whose source is
+// its old one, so a game's collision data still fits.
+pub spec fn keeps_the_cells(new: TileMap, map: TileMap, sources: [Int]) -> Bool {
+  new.columns == map.columns
+    and new.rows == map.rows
+    and new.wrap == map.wrap
+    and new.cells.size == map.cells.size
+    and every at, cell in new.cells {
+      cell.orientation == map.cells[at].orientation and sources.get(cell.tile) == map.cells[at].tile
+    }
+}
+
+// The new map, once it's laid, is just what the rules make of the old one's picture.
+pub spec fn has_no_seams(
+  new: TileMap,
+  new_sheet: Image,
+  places: Tiling,
+  map: TileMap,
+  job: Job,
+) -> Bool {
+  opaque
+  every laid: Image {
+    every large: Image {
+      if is_laid(laid, map, job.sheet, job.tiling) and is_laid(large, new, new_sheet, places) {
+        has_sprite(large, job.drawings, job.scale, laid, whole_frame(laid, map.wrap))
+      }
+    }
+  }
+}
+
+proof fn tiles_make_the_answer(
+  new: EnlargedMaps,
+  tiles: [Tile],
+  places: Tiling,
+  job: Job,
+  maps: [TileMap],
+) {
+  require is_made_of(new, tiles, places, job, maps), every map in maps { is_valid(map, job.tiling) }
+  claim is_answer_in(places, new, job, maps)
+
+  prove every n, tile in tiles { places.shows(new.sheet, n, tile.look) }
+  prove begins_with_old_tiles(new, places, job)
+  prove ends_with_repeats(new, places)
+  prove every later in 0..tiles.size {
+    every earlier in 0..later {
+      if look_alike(new.sheet, places, earlier, later) { tiles[earlier].look == tiles[later].look }
+    }
+  } by {
+    image.same_colors_are_equal(tiles[earlier].look, tiles[later].look)
+  }
+
+  prove has_no_needless_tile(new, places, job)
+  prove every n, map in maps {
+    keeps_the_cells(new.maps[n], map, new.sources)
+      and has_no_seams(new.maps[n], new.sheet, places, map, job)
+  } by {
+    looks_leave_no_seams(new.maps[n], new.sheet, places, map, tiles, job)
+  }
+}
+
+proof fn looks_leave_no_seams(
+  new: TileMap,
+  new_sheet: Image,
+  places: Tiling,
+  map: TileMap,
+  tiles: [Tile],
+  job: Job,
+) {
+  require is_valid(map, job.tiling),
+    is_renumbered(new, map, tiles, job),
+    job.divides(places, tiles.size)
+  require every n, tile in tiles { places.shows(new_sheet, n, tile.look) }
+  claim has_no_seams(new, new_sheet, places, map, job)
+
+  prove every laid: Image {
+    every large: Image {
+      if is_laid(laid, map, job.sheet, job.tiling) and is_laid(large, new, new_sheet, places) {
+        has_sprite(large, job.drawings, job.scale, laid, whole_frame(laid, map.wrap))
+      }
+    }
+  } by {
+    prove every y in 0..large.height {
+      every x in 0..large.width { is_right_at(large, laid, map.wrap, job, x, y) }
+    } by {
+      pixel_has_no_seam(new, new_sheet, places, map, tiles, job, laid, large, x, y)
+    }
+  }
+}
+
+spec fn is_right_at(large: Image, laid: Image, wrap: Wrap, job: Job, x: Size, y: Size) -> Bool {
+  spot = spot_in(whole_frame(laid, wrap), shrunk(x, job.scale), shrunk(y, job.scale))
+  picture.is_right(job.drawings, job.scale, laid, spot, x, y, color_at(large, x, y))
+}
+
+// Along one axis, a large pixel is in the same cell as its source, and has the same place counted
+// from there.
+proof fn scaling_keeps_the_cell(scale: Scale, length: Int, large: Int, at: Size) {
+  require length >= 1, large == scale.factor * length
+  claim (at / large) * length + shrunk(at % large, scale) == shrunk(at, scale)
+  claim (at % large) % scale.factor == at % scale.factor
+
+  prove at == scale.factor * ((at / large) * length) + at % large
+}
+
+proof fn pixel_has_no_seam(
+  new: TileMap,
+  new_sheet: Image,
+  places: Tiling,
+  map: TileMap,
+  tiles: [Tile],
+  job: Job,
+  laid: Image,
+  large: Image,
+  x: Size,
+  y: Size,
+) {
+  require is_valid(map, job.tiling),
+    is_renumbered(new, map, tiles, job),
+    job.divides(places, tiles.size)
+  require every n, tile in tiles { places.shows(new_sheet, n, tile.look) }
+  require is_laid(laid, map, job.sheet, job.tiling), is_laid(large, new, new_sheet, places)
+  require x < large.width, y < large.height
+  claim is_right_at(large, laid, map.wrap, job, x, y)
+
+  (column, row) = (x / places.width, y / places.height)
+  (cell_x, cell_y) = (x % places.width, y % places.height)
+  prove 0 <= column < map.columns and 0 <= row < map.rows
+  arithmetic.row_in_strip(row, column, map.columns, map.rows)
+  at = row * map.columns + column
+  cell = new.cells[at]
+  prove stands_for(cell, map, at, tiles, job)
+  look = tiles[cell.tile].look
+  move = Symmetry.of(cell.orientation)
+  (from_x, from_y) =
+    (move.column(cell_x, cell_y, look.width - 1), move.row(cell_x, cell_y, look.height - 1))
+  prove tile_map.can_lay(map.cells[at], job.tiling) and places.shows(new_sheet, cell.tile, look)
+  prove 0 <= from_x < look.width and 0 <= from_y < look.height
+  prove color_at(large, x, y) == tile_map.color_in_cell(cell, new_sheet, places, cell_x, cell_y)
+  prove color_at(large, x, y) == color_at(look, from_x, from_y)
+  prove patch.is_look_at(look, job.drawings, job.scale, map, laid, job.tiling, at, cell_x, cell_y)
+  scaling_keeps_the_cell(job.scale, job.tiling.width, places.width, x)
+  scaling_keeps_the_cell(job.scale, job.tiling.height, places.height, y)
+  prove picture.place_of(job.scale, cell_x, cell_y) == picture.place_of(job.scale, x, y)
+}
