@@ -234,7 +234,7 @@ pub fn RuleSet.enlarge_maps(
   retile.enlarge(@job(tiles, tiling), maps)
 }
 
-fn RuleSet.job(self, tiles: Image, tiling: Tiling) -> retile.Job {
+internal fn RuleSet.job(self, tiles: Image, tiling: Tiling) -> retile.Job {
   retile.Job { rules: @rules, drawings: @drawings, scale: @scale, sheet: tiles, tiling }
 }
 

@@ -1,11 +1,16 @@
 // The package's promises, for any rules that it accepts. Each starts from `has_enlarged`, which
 // `enlarge`, `enlarge_sheet` and `enlarge_atlas` claim of every sprite that they're given.
+// `enlarge_maps` claims the same of each laid map.
 
-import ./enlarger { Frame, Image, RuleSet, Wrap }
+import ./enlarger { Frame, Image, RuleSet, TileMap, Wrap, lay_map }
 import ./src/arithmetic
+import ./src/frame { whole_frame }
 import ./src/image { color_at }
 import ./src/picture { place_of, shrunk, spot_in, view_of }
+import ./src/retile
 import ./src/symmetry { Symmetry, place_is_turned, view_is_turned }
+import ./src/tile_map
+import ./src/tiling { Tiling }
 import ./src/view
 
 part src/proofs/promises
@@ -132,6 +137,40 @@ pub proof fn tiles_are_enlarged_as_laid(
   )
   block_has_its_outcome(rules, tile, small.x, small.y, x, y)
   block_has_its_outcome(rules, floor, middle_x, middle_y, x, y)
+}
+
+// If maps are accepted, each new one can be laid from the new sheet, and that gives exactly what
+// laying the old one and enlarging it does.
+pub fn maps_are_enlarged_as_laid(
+  rules: RuleSet,
+  tiles: Image,
+  width: Int,
+  height: Int,
+  maps: [TileMap],
+  n: Size,
+) -> (Image, Image)? {
+  require n < maps.size
+  claim succeeds and if result is some(pictures) { pictures.0 == pictures.1 }
+
+  new = rules.enlarge_maps(tiles, width, height, maps) catch _ { return none }
+  factor = rules.scale.factor
+  spec tiling = Tiling { width, height, columns: tiles.width / width, rows: tiles.height / height }
+  prove tiling.fits(tiles)
+  spec places = Tiling {
+    width: factor * width,
+    height: factor * height,
+    columns: tiling.columns,
+    rows: new.sources.size.ceil_div(tiling.columns),
+  }
+
+  proof retile.new_map_can_be_laid(new, places, rules.job(tiles, tiling), maps, n)
+  laid = lay_map(tiles, width, height, maps[n])
+  relaid = lay_map(new.sheet, factor * width, factor * height, new.maps[n])
+  large = rules.enlarge(laid, maps[n].wrap)
+  prove tile_map.is_laid(laid, maps[n], tiles, tiling)
+    and tile_map.is_laid(relaid, new.maps[n], new.sheet, places)
+  proof there_is_one_enlargement(rules, laid, maps[n].wrap, relaid, large)
+  (relaid, large)
 }
 
 // The promises are written in these terms.

@@ -200,3 +200,19 @@ proof fn pixel_has_no_seam(
   scaling_keeps_the_cell(job.scale, job.tiling.height, places.height, y)
   prove picture.place_of(job.scale, cell_x, cell_y) == picture.place_of(job.scale, x, y)
 }
+
+pub proof fn new_map_can_be_laid(
+  new: EnlargedMaps,
+  places: Tiling,
+  job: Job,
+  maps: [TileMap],
+  n: Size,
+) {
+  require is_answer(new, job, maps), job.divides(places, new.sources.size)
+  require n < maps.size, is_valid(maps[n], job.tiling)
+  claim is_answer_in(places, new, job, maps) and is_valid(new.maps[n], places)
+
+  prove every other: Tiling {
+    if job.divides(other, new.sources.size) { other == places }
+  }
+}

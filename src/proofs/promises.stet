@@ -202,3 +202,26 @@ proof fn floor_has_the_view(source: Image, tile: Frame, laid: Image, floor: Fram
     middle_copy_has_the_span(tile.width, tile.wrap.across, tile.x, floor.x, x, dx)
   }
 }
+
+proof fn there_is_one_enlargement(
+  rules: RuleSet,
+  source: Image,
+  wrap: Wrap,
+  one: Image,
+  other: Image,
+) {
+  spec frame = whole_frame(source, wrap)
+
+  require rules.has_enlarged(source, frame, one), rules.has_enlarged(source, frame, other)
+
+  claim one == other
+
+  move = Symmetry { swaps_axes: false, flips_across: false, flips_down: false }
+  copies_are_enlarged_alike(
+    rules,
+    Sprite { source, frame, large: one },
+    Sprite { source, frame, large: other },
+    move,
+  )
+  image.same_colors_are_equal(one, other)
+}
