@@ -25,11 +25,55 @@ fn main() {
 | `rules.enlarge(image, :both)` | A tile that wraps. The other choices are `:horizontal` and `:vertical`. |
 | `rules.enlarge_sheet(image, 16, 16)` | A grid of sprites of that width and height, each as if it were alone. A wrap may follow. |
 | `rules.enlarge_atlas(image, frames)` | A sheet with gaps or mixed sizes. Each `Frame { x, y, width, height }` is a sprite, and may have its own `wrap`. |
+| `rules.enlarge_maps(image, 16, 16, maps)` | A sheet of tiles and the maps that use it, without seams. See below. |
 
 demo/main.stet draws a sheet at all three sizes. To see it, build and run it, and open the picture in a browser:
 
     stet build demo/main.stet -o tmp/demo
     tmp/demo > tmp/demo.svg
+
+## Tile maps
+
+A tile that's enlarged alone gets a notch wherever a coast or a slope crosses into the next one. `enlarge_maps` gives a new sheet and new maps, which lay to exactly the picture that you'd get by enlarging each whole level.
+
+```stet
+import art/enlarger { Image, MapCell, RuleSet, TileMap }
+
+fn main() {
+  // Two tiles of 2 by 2, side by side. Tile 0 is blank, and tile 1 is a diagonal line.
+  sheet = Image.new(4, 2, [0, 0, 1, 0, 0, 0, 0, 1])
+  (blank, line) = (MapCell { tile: 0 }, MapCell { tile: 1, orientation: :mirrored })
+  level = TileMap { columns: 2, rows: 2, cells: [blank, line, line, blank] }
+
+  new = RuleSet.default(:double).enlarge_maps(sheet, 2, 2, [level])
+  Console.print("cells {new.maps[0].cells.map(cell => cell.tile)}, sources {new.sources}")
+
+  preview = enlarger.lay_map(new.sheet, 4, 4, new.maps[0])
+  for y in 0..preview.height { Console.print(preview.row(y).map(color => "{color}").join("")) }
+}
+```
+
+It prints:
+
+    cells [2, 3, 3, 4], sources [0, 1, 0, 1, 0]
+    00000011
+    00000111
+    00001110
+    00011100
+    00111000
+    01110000
+    11100000
+    11000000
+
+In detail:
+
+- Tiles are numbered from 0, and cells are listed, in reading order. A cell may have any of the eight `Orientation`s. One such as `:mirrored_turned_right` mirrors left to right, and then turns. A map may have a `wrap`, for its outer edges.
+- `lay_map` makes one picture of a map, old or new. That picture counts as one sprite, so rules see across tile edges and corners, and lone pixels are judged there. Maps never see each other.
+- The new sheet begins with all the old tiles, each enlarged alone, so every old number stays good. A cell that looks different among its neighbors gets an added tile, and shares it with the cells that have the same source and look, in any map or orientation. Added tiles are numbered in order of first use.
+- `sources` has each new tile's old number, for carrying over collision data, and its size is the count of tiles. The new sheet is as many tiles across as the old one, and any spare places in its last row repeat the last tile.
+- Both calls fail with `UnevenSheet` if the tiles don't fill the sheet. Otherwise they fail with `InvalidMap` for the first map that has no column or row, the wrong count of cells, a tile that the sheet lacks, or a quarter turn of a tile that isn't square:
+
+      map 1: column 0, row 1 names tile 2, which the sheet lacks
 
 ## Writing rules
 
@@ -71,6 +115,15 @@ With the default rules, bench/main.stet measured these times on four cores of a 
 
 bench/game/main.stet doubles and triples a whole game's sprites, sheets, tiles, atlases and backgrounds, about 83 million pixels, in 0.1 to 0.2 s.
 
+`enlarge_maps` never lays a map, and runs on one core. It enlarges each cell's tile with the pixels that touch it, unless it has just seen the same ones. These are for tripling a million cells with the default rules, and the memory includes the 16 MB that the cells take. On the general kernel, the same rules took up to twice as long.
+
+| Tiles | Laid picture | A repeating map | 16 tiles of one color each, at random |
+|-|-|-|-|
+| 16 by 16 | 256 MB | 0.8 s, 18 MB | 2.2 s, 54 MB |
+| 64 by 64 | 4 GB | 2.8 s, 19 MB | 19 s, 439 MB |
+
+Beyond the maps, it needs about twice the size of the new sheet. So a map whose cells nearly all look different is costly, since its sheet is as large as its enlarged picture.
+
 `RuleSet.new` compares every pair of rules, so twice as many take four times as long. A table of 256 rules took 0.07 s when each painted one place, and 4 s when each painted all nine.
 
 ## What's proved and what's tested
@@ -82,13 +135,18 @@ These are proved for any rules that are accepted, on both kernels, down to the v
 - **The default rules' kernel is their table.** The proof reads the marks in src/defaults.stet, and shows that those rules never conflict.
 - **`RuleSet.new` accepts usable rules just when they never give a place two colors,** leaving out lone pixels. Otherwise it lists every pair that conflicts, and each entry's orientations, place and example are true.
 - **An atlas is refused just when a frame leaves the image, or two differ and share a pixel.** The first such frame in the list is the one that's blamed. A sheet is refused just when its sprites don't fill it.
+- **A new map has no seams.** It can be laid from the new sheet, and that gives exactly the picture that `enlarge` makes of the old map's, with its wrap. `lay_map` puts each cell's tile in its place and orientation.
+- **No tile is added needlessly.** Each added tile is used by some cell, and no two tiles with the same source look the same.
+- **Old numbers and collision data stay good.** The new sheet begins with the old tiles, each enlarged alone. It's as many tiles across, has as few rows as it needs, and repeats its last tile in spare places. Each map keeps its size and wrap, and each cell keeps its orientation and has a tile whose source is its old one.
+- **Maps are refused just for the reasons above,** and the error names the first bad map, its first mistake and the cell.
 
 Where the proofs stop:
 
 - They start from a rule's marks, once those have been read. Reading them from its text, and so refusing a badly drawn rule, is only tested. So is that `RuleSet.default` has the marks of `default_rules`.
 - They're about calls that return. Indexes and sums that the compiler can't prove safe are checked at run time, and that none of those checks fails is only tested.
 - That a pair is listed only once in a report, which bad rule is blamed, the wording of errors, and which kernel a rule set runs on are only tested. So is how the default rules look: smooth slopes, sharp boxes, and some of each pixel's own color.
-- What a rule means, and where a pixel's neighbors are, is defined in src/drawing.stet, src/view.stet and src/picture.stet, along with the tables of orientations in src/grid.stet and of wraps in src/axis.stet. The proofs take those as right, and the tests check them from outside.
+- That added tiles are numbered in order of first use is only tested, and so is the limit on how many cells' surroundings `enlarge_maps` remembers. Its time and memory were measured by hand.
+- What a rule means, and where a pixel's neighbors are, is defined in src/drawing.stet, src/view.stet and src/picture.stet, along with the tables of orientations in src/grid.stet and of wraps in src/axis.stet. What a laid map is, and where a numbered tile is, is defined in src/tile_map.stet, src/tiling.stet and src/symmetry.stet. The proofs take those as right, and the tests check them from outside.
 
 Proving all of that from scratch takes about four minutes on four cores. A project that adds the package spends about as long on its first `stet prove`, which checks the package's inner conditions again, and then caches them.
 
@@ -100,4 +158,6 @@ The tests:
 - compare both kernels with the plain enlarger on pictures that are shared among the cores
 - compare sheets and atlases with their sprites alone, and tiles with a floor of their copies
 - read rules with every letter, any spacing and odd characters, and check what each error says
+- compare random maps with a plain enlarger that lays them whole, and check them for seams and needless tiles
+- check every cell of a map of a million, and every pixel of another
 - check every pixel of a sheet of 4096 by 4096
