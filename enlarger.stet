@@ -226,8 +226,6 @@ pub fn RuleSet.enlarge_maps(
 
   tiling = tiling_of(tiles, tile_width, tile_height)
   for n, map in maps {
-    invariant every earlier in 0..n { tile_map.is_valid(maps[earlier], tiling) }
-
     if tile_map.first_mistake(map, tiling) is some(mistake) { fail InvalidMap { map: n, mistake } }
   }
 

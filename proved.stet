@@ -155,7 +155,6 @@ pub fn maps_are_enlarged_as_laid(
   new = rules.enlarge_maps(tiles, width, height, maps) catch _ { return none }
   factor = rules.scale.factor
   spec tiling = Tiling { width, height, columns: tiles.width / width, rows: tiles.height / height }
-  prove tiling.fits(tiles)
   spec places = Tiling {
     width: factor * width,
     height: factor * height,
@@ -167,8 +166,6 @@ pub fn maps_are_enlarged_as_laid(
   laid = lay_map(tiles, width, height, maps[n])
   relaid = lay_map(new.sheet, factor * width, factor * height, new.maps[n])
   large = rules.enlarge(laid, maps[n].wrap)
-  prove tile_map.is_laid(laid, maps[n], tiles, tiling)
-    and tile_map.is_laid(relaid, new.maps[n], new.sheet, places)
   proof there_is_one_enlargement(rules, laid, maps[n].wrap, relaid, large)
   (relaid, large)
 }

@@ -60,17 +60,7 @@ pub fn drawn_by(width: Length, height: Length, color: pure fn(Size, Size) -> u8)
 
   var pixels = List.filled(width * height, u8(0))
   for y in 0..height {
-    invariant pixels.size == width * height
-    invariant every row in 0..y {
-      every x in 0..width { pixel(pixels, row * width + x) == color(x, row) }
-    }
-
     for x in 0..width {
-      invariant pixels.size == width * height
-      invariant every row in 0..y {
-        every at in 0..width { pixel(pixels, row * width + at) == color(at, row) }
-      }
-
       invariant every at in 0..x { pixel(pixels, y * width + at) == color(at, y) }
 
       pixels[y * width + x] = color(x, y)
@@ -144,7 +134,6 @@ pub proof fn same_colors_are_equal(one: Image, other: Image) {
 
   prove every at in 0..one.pixels.size { one.pixels[at] == other.pixels[at] } by {
     (x, y) = (at % one.width, at / one.width)
-    prove 0 <= y < one.height and at == y * one.width + x
     prove color_at(one, x, y) == color_at(other, x, y)
   }
 }

@@ -1,7 +1,6 @@
 // Finds a cell's look without laying its map. Rules see one pixel in each direction, so only the
 // cell's tile and the pixels that touch it matter.
 
-import ./arithmetic
 import ./axis { Axis }
 import ./drawing { Drawing }
 import ./frame { whole_frame }
@@ -46,7 +45,6 @@ pub fn Patch.of_cell(map: TileMap, tiles: Image, tiling: Tiling, at: Size) -> Pa
   var pixels = List<u8>()
   pixels.reserve_exact(width * height)
   for y in -top..tiling.height + bottom {
-    invariant pixels.size == (y + top) * width
     invariant site.has_rows(pixels, left, top, width, y + top)
 
     spec before = pixels
@@ -60,7 +58,6 @@ pub fn Patch.of_cell(map: TileMap, tiles: Image, tiling: Tiling, at: Size) -> Pa
       }
     } else {
       for x in 0..tiling.width {
-        invariant before.is_prefix_of(pixels) and pixels.size == before.size + left + x
         invariant every n in 0..left + x { pixels[before.size + n] == site.near(n - left, y) }
 
         pixels.push(site.color(x, y))

@@ -87,7 +87,6 @@ fn Catalog.of_old_tiles(job: Job) -> Catalog {
 
     sprite = job.tiling.crop(job.sheet, source)
     look = sheet.enlarge_one(job.rules, job.scale, sprite, :no_wrap)
-    proof is_alone_by(look, job, source, sprite)
     catalog.tiles.put(Tile { source, look })
   }
 
@@ -106,6 +105,8 @@ fn Catalog.renumber(edit self, job: Job, map: TileMap) -> TileMap {
   cells.reserve_exact(map.cells.size)
   for at, cell in map.cells {
     invariant @is_sound(job) and (old self).list().is_prefix_of(@list()) and cells.size == at
+
+    // Tiles are only ever added, so earlier cells stay right, and each is added for a cell.
     invariant every done in 0..at { stands_for(cells[done], map, done, @list(), job) }
     invariant every tile in old @tiles.size..@tiles.size {
       any done in cells { done.tile == tile }
@@ -162,7 +163,6 @@ fn Catalog.sheet(self, places: Tiling) -> Image {
 
   var large = places.blank()
   for at in 0..places.count() {
-    invariant places.fits(large)
     invariant every done in 0..at {
       places.shows(large, done, @list()[min(done, @tiles.size - 1)].look)
     }

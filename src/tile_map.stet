@@ -1,6 +1,5 @@
 // A map of numbered tiles: which ones are refused, and the picture that the others make.
 
-import ./arithmetic { splits }
 import ./axis { Wrap }
 import ./grid { Orientation }
 import ./image { Image, color_at }
@@ -48,8 +47,6 @@ pub fn first_mistake(map: TileMap, tiling: Tiling) -> MapMistake? {
   }
 
   for at, cell in map.cells {
-    invariant every earlier in 0..at { can_lay(map.cells[earlier], tiling) }
-
     (column, row) = (at % map.columns, at / map.columns)
     if not (0 <= cell.tile < tiling.count()) { return :missing_tile(column, row, cell.tile) }
 
@@ -185,8 +182,4 @@ pub proof fn cell_has_its_colors(
   claim 0 <= row * map.columns + column < map.cells.size
   claim laid_color(map, sheet, tiling, column * tiling.width + x, row * tiling.height + y)
     == color_in_cell(map.cells[row * map.columns + column], sheet, tiling, x, y)
-
-  arithmetic.row_in_strip(row, column, map.columns, map.rows)
-  splits(column * tiling.width + x, tiling.width, column, x)
-  splits(row * tiling.height + y, tiling.height, row, y)
 }

@@ -1,6 +1,5 @@
 // Where each numbered tile is in an image. A sheet is divided in this way, and so is a laid map.
 
-import ./arithmetic
 import ./image { Image, Length, color_at }
 
 // The width and height are a tile's. Tiles are numbered from 0 in reading order.
@@ -29,7 +28,6 @@ pub fn Tiling.paste(self, edit sheet: Image, tile: Size, piece: Image) {
     tiles_are_apart(self, tile, other, x, y)
   }
 
-  proof tile_is_inside(self, tile)
   (left, top) = @corner(tile)
   image.paste(edit sheet, piece, left, top)
 }
@@ -60,13 +58,6 @@ pub spec fn Tiling.shows(self, sheet: Image, tile: Int, piece: Image) -> Bool {
   }
 }
 
-pub proof fn tile_is_inside(tiling: Tiling, tile: Int) {
-  require 0 <= tile < tiling.columns * tiling.rows
-  claim 0 <= tile / tiling.columns < tiling.rows
-  claim 0 <= tiling.left(tile) <= (tiling.columns - 1) * tiling.width
-  claim 0 <= tiling.top(tile) <= (tiling.rows - 1) * tiling.height
-}
-
 proof fn tiles_are_apart(tiling: Tiling, one: Int, other: Int, x: Int, y: Int) {
   spec across = tiling.left(other) + x
   spec down = tiling.top(other) + y
@@ -80,8 +71,6 @@ proof fn tiles_are_apart(tiling: Tiling, one: Int, other: Int, x: Int, y: Int) {
   claim one == other
     or not (0 <= across - tiling.left(one) < tiling.width
       and 0 <= down - tiling.top(one) < tiling.height)
-
-  tile_is_inside(tiling, other)
 }
 
 pub proof fn Tiling.has_pixel(self, x: Int, y: Int) {
@@ -91,7 +80,4 @@ pub proof fn Tiling.has_pixel(self, x: Int, y: Int) {
 
   claim 0 <= tile < @columns * @rows
   claim x == @left(tile) + x % @width and y == @top(tile) + y % @height
-
-  prove 0 <= x / @width < @columns and 0 <= y / @height < @rows
-  arithmetic.row_in_strip(y / @height, x / @width, @columns, @rows)
 }

@@ -97,7 +97,6 @@ proof fn tiles_make_the_answer(
   claim is_answer_in(places, new, job, maps)
 
   prove every n, tile in tiles { places.shows(new.sheet, n, tile.look) }
-  prove begins_with_old_tiles(new, places, job)
   prove ends_with_repeats(new, places)
   prove every later in 0..tiles.size {
     every earlier in 0..later {
@@ -107,7 +106,6 @@ proof fn tiles_make_the_answer(
     image.same_colors_are_equal(tiles[earlier].look, tiles[later].look)
   }
 
-  prove has_no_needless_tile(new, places, job)
   prove every n, map in maps {
     keeps_the_cells(new.maps[n], map, new.sources)
       and has_no_seams(new.maps[n], new.sheet, places, map, job)
@@ -156,8 +154,6 @@ proof fn scaling_keeps_the_cell(scale: Scale, length: Int, large: Int, at: Size)
   require length >= 1, large == scale.factor * length
   claim (at / large) * length + shrunk(at % large, scale) == shrunk(at, scale)
   claim (at % large) % scale.factor == at % scale.factor
-
-  prove at == scale.factor * ((at / large) * length) + at % large
 }
 
 proof fn pixel_has_no_seam(
@@ -182,7 +178,6 @@ proof fn pixel_has_no_seam(
 
   (column, row) = (x / places.width, y / places.height)
   (cell_x, cell_y) = (x % places.width, y % places.height)
-  prove 0 <= column < map.columns and 0 <= row < map.rows
   arithmetic.row_in_strip(row, column, map.columns, map.rows)
   at = row * map.columns + column
   cell = new.cells[at]
@@ -194,11 +189,9 @@ proof fn pixel_has_no_seam(
   prove tile_map.can_lay(map.cells[at], job.tiling) and places.shows(new_sheet, cell.tile, look)
   prove 0 <= from_x < look.width and 0 <= from_y < look.height
   prove color_at(large, x, y) == tile_map.color_in_cell(cell, new_sheet, places, cell_x, cell_y)
-  prove color_at(large, x, y) == color_at(look, from_x, from_y)
   prove patch.is_look_at(look, job.drawings, job.scale, map, laid, job.tiling, at, cell_x, cell_y)
   scaling_keeps_the_cell(job.scale, job.tiling.width, places.width, x)
   scaling_keeps_the_cell(job.scale, job.tiling.height, places.height, y)
-  prove picture.place_of(job.scale, cell_x, cell_y) == picture.place_of(job.scale, x, y)
 }
 
 pub proof fn new_map_can_be_laid(
@@ -211,8 +204,4 @@ pub proof fn new_map_can_be_laid(
   require is_answer(new, job, maps), job.divides(places, new.sources.size)
   require n < maps.size, is_valid(maps[n], job.tiling)
   claim is_answer_in(places, new, job, maps) and is_valid(new.maps[n], places)
-
-  prove every other: Tiling {
-    if job.divides(other, new.sources.size) { other == places }
-  }
 }

@@ -160,8 +160,6 @@ proof fn tile_is_its_own_middle(site: Site, cell: tile_map.MapCell, x: Int, y: I
 
   (across, down) =
     (site.move.column(x, y, tiling.width - 1), site.move.row(x, y, tiling.height - 1))
-  cell_is_inside(site.column, site.map.columns, tiling.width)
-  cell_is_inside(site.row, site.map.rows, tiling.height)
   tile_map.cell_has_its_colors(site.map, site.tiles, tiling, site.column, site.row, across, down)
 }
 
@@ -181,12 +179,6 @@ proof fn row_is_added(
   require before.is_prefix_of(pixels), pixels.size == before.size + width
   require every x in 0..width { pixels[before.size + x] == site.near(x - left, count - top) }
   claim site.has_rows(pixels, left, top, width, count + 1)
-
-  prove every y in 0..count {
-    every x in 0..width { pixel(pixels, y * width + x) == pixel(before, y * width + x) }
-  } by {
-    arithmetic.row_in_strip(y, x, width, count)
-  }
 }
 
 // What the pixel at a position in the cell sees in the laid map.
@@ -238,7 +230,6 @@ proof fn neighbor_is_in_the_patch(
     == wrapped(site.column * width + site.move.column(near_x, near_y, width - 1), laid.width)
   prove spot.row.pick(dy)
     == wrapped(site.row * height + site.move.row(near_x, near_y, height - 1), laid.height)
-  prove color_at(laid, spot.column.pick(dx), spot.row.pick(dy)) == site.near(near_x, near_y)
 }
 
 proof fn pixel_has_the_look(
@@ -270,7 +261,6 @@ proof fn pixel_has_the_look(
 
   prove look.width == scale.factor * site.tiling.width
     and look.height == scale.factor * site.tiling.height
-  prove 0 <= from_x < look.width and 0 <= from_y < look.height
   place_is_turned(scale, move, site.tiling.width, site.tiling.height, x, y, from_x, from_y)
   original = patch.view(shrunk(from_x, scale), shrunk(from_y, scale))
   copied = site.view(laid, shrunk(x, scale), shrunk(y, scale))
@@ -310,8 +300,6 @@ pub proof fn cell_has_the_look(
   claim is_look(look, drawings, scale, map, tiles, tiling, at)
 
   site = site_of(map, tiles, tiling, at)
-  prove site.is_sound()
-  prove look.width == scale.factor * tiling.width and look.height == scale.factor * tiling.height
   prove every laid: Image {
     every y in 0..look.height {
       every x in 0..look.width {

@@ -43,12 +43,6 @@ spec fn is_alone(look: Image, job: Job, source: Int) -> Bool {
   }
 }
 
-proof fn is_alone_by(look: Image, job: Job, source: Int, sprite: Image) {
-  require job.tiling.shows(job.sheet, source, sprite), has_scale(look, job.scale, sprite)
-  require has_sprite(look, job.drawings, job.scale, sprite, whole_frame(sprite, :no_wrap))
-  claim is_alone(look, job, source)
-}
-
 spec fn has_old_tiles(tiles: [Tile], job: Job) -> Bool {
   job.old_count() <= tiles.size
     and every n in 0..job.old_count() { tiles[n].source == n and is_alone(tiles[n].look, job, n) }
