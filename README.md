@@ -115,7 +115,7 @@ With the default rules, bench/main.stet measured these times on four cores of a 
 
 bench/game/main.stet doubles and triples a whole game's sprites, sheets, tiles, atlases and backgrounds, about 83 million pixels, in 0.1 to 0.2 s.
 
-`enlarge_maps` never lays a map, and runs on one core. It enlarges each cell's tile with the pixels that touch it, unless it has just seen the same ones. These are for tripling a million cells with the default rules, and the memory includes the 16 MB that the cells take. On the general kernel, the same rules took up to twice as long.
+`enlarge_maps` never lays a map. One at a time, it enlarges each cell's tile with the pixels that touch it, unless it has just seen the same ones. These are for tripling a million cells with the default rules, and the memory includes the 16 MB that the cells take. On the general kernel, the same rules took up to twice as long.
 
 | Tiles | Laid picture | A repeating map | 16 tiles of one color each, at random |
 |-|-|-|-|
