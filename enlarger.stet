@@ -108,15 +108,22 @@ pub fn RuleSet.default(scale: Scale) -> RuleSet {
 // The rules of `RuleSet.default`, for you to add to or choose from.
 pub fn default_rules(scale: Scale) -> List<Rule> { defaults.rules(scale) }
 
-// Enlarges one sprite, or a tile that repeats in the directions that `wrap` names.
-pub fn RuleSet.enlarge(self, sprite: Image, wrap: Wrap = :no_wrap) -> Image {
+// Enlarges one sprite, or a tile that repeats in the directions that `wrap` names. Beyond a
+// border that doesn't wrap, rules see `background`, or else the nearest pixel again. They only
+// paint the background's color where the sprite has it next to the pixel.
+pub fn RuleSet.enlarge(
+  self,
+  sprite: Image,
+  wrap: Wrap = :no_wrap,
+  background: u8? = none,
+) -> Image {
   claim @has_enlarged(
     sprite,
     Frame { x: 0, y: 0, width: sprite.width, height: sprite.height, wrap },
     result,
   )
 
-  sheet.enlarge_one(@rules, @scale, sprite, wrap)
+  sheet.enlarge_one(@rules, @scale, sprite, wrap, background)
 }
 
 pub data UnevenSheet { width: Int, height: Int, sprite_width: Int, sprite_height: Int }
@@ -129,13 +136,14 @@ pub UnevenSheet is Shown {
 }
 
 // Enlarges a grid of sprites that fills its image. Each comes out as it would alone, and `wrap`
-// applies to each by itself.
+// and `background` apply to each by itself.
 pub fn RuleSet.enlarge_sheet(
   self,
   sprites: Image,
   sprite_width: Int,
   sprite_height: Int,
   wrap: Wrap = :no_wrap,
+  background: u8? = none,
 ) -> Image fails UnevenSheet {
   claim succeeds
     == (sprite_width > 0
@@ -164,7 +172,7 @@ pub fn RuleSet.enlarge_sheet(
 
   across = Axis { length: sprite_width, wraps: wrap.across }
   down = Axis { length: sprite_height, wraps: wrap.down }
-  sheet.enlarge(@rules, @scale, sprites, across, down)
+  sheet.enlarge(@rules, @scale, sprites, across, down, background)
 }
 
 // Enlarges a sheet with gaps, or with sprites of several sizes. Each frame comes out as it would

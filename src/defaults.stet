@@ -5,7 +5,8 @@
 
 import ./drawing { Drawing, Rank, all_agree }
 import ./grid { Cell, Neighborhood, Orientation, Scale }
-import ./rule { Rule }
+import ./program { Program }
+import ./rule { ExpandedRule, Rule }
 import ./view { View, is_outcome, is_painted }
 
 part proofs/defaults
@@ -50,6 +51,19 @@ fn read(scale: Scale) -> List<Drawing> {
 
 pub fn drawings(scale: Scale) -> [Drawing] {
   if scale is :double { doubling } else { tripling }
+}
+
+// The rules as the general kernel runs them. These are made as the package is built too.
+type Programs { double: Program, triple: Program }
+
+const programs = Programs { double: compile(:double), triple: compile(:triple) }
+
+fn compile(scale: Scale) -> Program {
+  Program.of_rules(drawings(scale).map(drawn => ExpandedRule.of_drawing("default", drawn)))
+}
+
+pub fn general_program(scale: Scale) -> read Program {
+  if scale is :double { programs.double } else { programs.triple }
 }
 
 // Whether these are the default rules and no others, in any order. `drawn` is how they were read,

@@ -33,6 +33,7 @@ pub simd fn run(rules: Program, scale: Scale, pixels: Strip, edit lines: [u8]) {
 
     fill_slots(rules, pixels, at, edit slots)
     paint_places(rules, scale, pixels, at, slots, edit places)
+    if pixels.background is some(color) { take_back_strays(color, pixels, at, edit places) }
     write_lines(scale, places, pixels.capacity, at, edit lines)
   }
 }
@@ -89,7 +90,7 @@ inline fn paint_places(
     copy_block(own, edit places[place])
   }
 
-  paintable = not_lone(pixels, at)
+  paintable = with_neighbor(own, pixels, at)  // A lone pixel is never painted.
   for n, brush in rules.brushes {
     invariant every place in 0..9 {
       every k in 0..block_size {
@@ -108,6 +109,20 @@ inline fn paint_places(
     }
 
     paint_strokes(brush, pixels, at, matched, edit places)
+  }
+}
+
+// Rules see the background beyond a border, but may only bring in a color that the sprite has next
+// to the pixel. So where it hasn't, the places that took the background get their own color back.
+inline fn take_back_strays(background: u8, pixels: Strip, at: Size, edit places: [Block; 9]) {
+  wanted: Block = [background; block_size]
+  var lacking: Mask = [0; words]
+  invert(with_neighbor(wanted, pixels, at), edit lacking)
+  for place in 0..9 {
+    var strays: Mask = [0; words]
+    fill_mask(edit strays, k => places[place][k] == background)
+    narrow(edit strays, lacking)
+    paint(edit places[place], pixels.colors(center, at), strays)
   }
 }
 
@@ -177,26 +192,26 @@ inline fn fill_mask(edit mask: Mask, is_set: pure fn(Size) -> Bool) {
   }
 }
 
-// The pixels that share their color with a real neighbor. Rules may paint only these.
-inline fn not_lone(pixels: Strip, at: Size) -> Mask {
-  claim every k in 0..block_size { has(result, k) == pixels.has_twin(at + k) }
+// The pixels that have a real neighbor of the color that's wanted for each.
+inline fn with_neighbor(wanted: [u8], pixels: Strip, at: Size) -> Mask {
+  require wanted.size == block_size
+  claim every k in 0..block_size { has(result, k) == pixels.has_neighbor(at + k, wanted[k]) }
 
-  own = pixels.colors(center, at)
   flags = pixels.border_flags(at)
 
   var found: Mask = [0; words]
   for cell in 0..9 {
     invariant every k in 0..block_size {
-      has(found, k) == any done in 0..cell { pixels.is_twin(done, at + k) }
+      has(found, k) == any done in 0..cell { pixels.is_neighbor(done, at + k, wanted[k]) }
     }
 
     if cell == center { continue }
     neighbors = pixels.colors(cell, at)
     sides = flags_by_cell[cell]
-    var twins: Mask = [0; words]
-    fill_mask(edit twins, k => (neighbors[k] == own[k]) & ((flags[k] & sides) != sides))
-    prove every k in 0..block_size { has(twins, k) == pixels.is_twin(cell, at + k) }
-    add(edit found, twins)
+    var alike: Mask = [0; words]
+    fill_mask(edit alike, k => (neighbors[k] == wanted[k]) & ((flags[k] & sides) == 0))
+    prove every k in 0..block_size { has(alike, k) == pixels.is_neighbor(cell, at + k, wanted[k]) }
+    add(edit found, alike)
   }
 
   found

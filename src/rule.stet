@@ -78,7 +78,14 @@ pub fn ExpandedRule.new(rule: Rule, scale: Scale) -> ExpandedRule fails InvalidR
   }
 
   drawn = read_drawing(rule, scale) catch mistake { fail InvalidRule { name: rule.name, mistake } }
-  ExpandedRule { name: rule.name, drawn, variants: expand(drawn) }
+  ExpandedRule.of_drawing(rule.name, drawn)
+}
+
+pub fn ExpandedRule.of_drawing(name: Str, drawn: Drawing) -> ExpandedRule {
+  proved require drawn.is_valid()
+  claim result.name == name and result.drawn == drawn
+
+  ExpandedRule { name, drawn, variants: expand(drawn) }
 }
 
 // Returns the rule's different orientations, beginning with the one that was drawn.

@@ -17,7 +17,8 @@ import ./view
 
 part proofs/sheet
 
-// The default rules have a kernel of their own. Any others are a program for the general one.
+// The default rules have a kernel of their own, though it can't show them a background. Any others
+// are a program for the general one.
 pub type Rules = defaults | custom(Program)
 
 // Strips of about this many pixels stay in the cache. A wide image still gets several rows in each,
@@ -26,7 +27,13 @@ const strip_pixels = 4096
 const min_strip_rows = 8
 
 // A single sprite is a sheet of one.
-pub fn enlarge_one(rules: Rules, scale: Scale, sprite: Image, wrap: Wrap) -> Image {
+pub fn enlarge_one(
+  rules: Rules,
+  scale: Scale,
+  sprite: Image,
+  wrap: Wrap,
+  background: u8? = none,
+) -> Image {
   spec whole = Frame { x: 0, y: 0, width: sprite.width, height: sprite.height, wrap }
 
   claim has_scale(result, scale, sprite)
@@ -46,11 +53,18 @@ pub fn enlarge_one(rules: Rules, scale: Scale, sprite: Image, wrap: Wrap) -> Ima
 
   across = Axis { length: sprite.width, wraps: wrap.across }
   down = Axis { length: sprite.height, wraps: wrap.down }
-  enlarge(rules, scale, sprite, across, down)
+  enlarge(rules, scale, sprite, across, down, background)
 }
 
 // The axes are those of each sprite on the sheet.
-pub fn enlarge(rules: Rules, scale: Scale, source: Image, across: Axis, down: Axis) -> Image {
+pub fn enlarge(
+  rules: Rules,
+  scale: Scale,
+  source: Image,
+  across: Axis,
+  down: Axis,
+  background: u8?,
+) -> Image {
   require source.width % across.length == 0, source.height % down.length == 0
   claim has_scale(result, scale, source)
   claim every drawings: List<Drawing> {
@@ -60,22 +74,31 @@ pub fn enlarge(rules: Rules, scale: Scale, source: Image, across: Axis, down: Ax
   }
 
   pixels = match rules {
-    :defaults => smooth.enlarge(scale, source, Layout { across, down })
-    :custom(custom) => run_program(custom, scale, source, across, down)
+    :defaults if background is none => smooth.enlarge(scale, source, Layout { across, down })
+    :defaults =>
+      run_program(defaults.general_program(scale), scale, source, across, down, background)
+    :custom(custom) => run_program(custom, scale, source, across, down, background)
   }
 
   image.enlarged(source, scale.factor, pixels)
 }
 
 // Feeds an image to the general kernel a strip at a time, and puts the enlarged rows in order.
-fn run_program(rules: Program, scale: Scale, source: Image, across: Axis, down: Axis) -> List<u8> {
+fn run_program(
+  rules: Program,
+  scale: Scale,
+  source: Image,
+  across: Axis,
+  down: Axis,
+  background: u8?,
+) -> List<u8> {
   proved require source.width % across.length == 0, source.height % down.length == 0
   claim has_rows(result, rules, scale, source, across, down, source.height)
 
   factor = scale.factor
   max_rows = min(max(strip_pixels / source.width, min_strip_rows), down.length)
 
-  var current = Strip.new(source.width, max_rows, across, down)
+  var current = Strip.new(source.width, max_rows, across, down, background)
   var lines = List.filled(factor * factor * current.capacity, u8(0))
   var pixels = List<u8>()
   pixels.reserve_exact(factor * factor * source.pixels.size)

@@ -17,14 +17,14 @@ part proofs/strip
 // The kernel works on this many pixels at a time. A strip is padded to a whole number of blocks.
 pub const block_size = 512
 
-// A pixel stands in for its missing neighbor at a border that doesn't wrap. Its flags name the
-// sides on which it does so.
+// Beyond a border that doesn't wrap is the background, or else a stand-in for the missing neighbor.
+// A pixel's flags name the sides on which it has such a border.
 const left: u8 = 1
 const right: u8 = 2
 const top: u8 = 4
 const bottom: u8 = 8
 
-// If a pixel has all of a cell's flags, then that cell is the pixel itself and not a real neighbor.
+// If a pixel has any of a cell's flags, then that cell isn't a real neighbor.
 pub const flags_by_cell: [u8; 9] = [
   top | left,
   top,
@@ -41,6 +41,7 @@ pub type Strip {
   pub readonly width: Length,
   pub readonly across: Axis,
   pub readonly down: Axis,
+  pub readonly background: u8?,
   plane_size: Size,
   planes: List<u8>,
   flags: List<u8>,
@@ -55,10 +56,16 @@ pub type Strip {
     and every x, flags in @column_flags { flags == side_flags(@across, x) }
 
 // `width` is that of a whole sheet, and the axes are those of each sprite on it.
-pub fn Strip.new(width: Length, max_rows: Length, across: Axis, down: Axis) -> Strip {
+pub fn Strip.new(
+  width: Length,
+  max_rows: Length,
+  across: Axis,
+  down: Axis,
+  background: u8?,
+) -> Strip {
   proved require width % across.length == 0
   claim result.width == width and result.across == across and result.down == down
-  claim result.capacity >= width * max_rows
+  claim result.background == background and result.capacity >= width * max_rows
 
   capacity = (width * max_rows).round_up(block_size)
   plane_size = capacity + 2 * width
@@ -67,6 +74,7 @@ pub fn Strip.new(width: Length, max_rows: Length, across: Axis, down: Axis) -> S
     width,
     across,
     down,
+    background,
     plane_size,
     planes: List.filled(3 * plane_size, u8(0)),
     flags: List.filled(capacity, u8(0)),
@@ -105,6 +113,7 @@ pub fn Strip.load(edit self, source: Image, sprite_top: Size, first: Size, last:
   claim @width == old @width
     and @across == old @across
     and @down == old @down
+    and @background == old @background
     and @capacity == old @capacity
 
   @size = (last - first + 1) * @width
@@ -117,19 +126,24 @@ pub fn Strip.load(edit self, source: Image, sprite_top: Size, first: Size, last:
     source.row(sprite_top + below),
   )
 
+  is_at_top = first == 0 and not @down.wraps
+  is_at_bottom = last == @down.length - 1 and not @down.wraps
+  if @background is some(color) {
+    if is_at_top { @planes[@plane_size..][..@width].fill(color) }
+    if is_at_bottom {
+      @planes[@plane_size + @width + @size..][..@width].fill(color)
+    }
+  }
+
   shift_sideways(
     edit @planes[..@plane_size][..size],
     @planes[@plane_size..2 * @plane_size][..size],
     edit @planes[2 * @plane_size..][..size],
     @across,
+    @background,
   )
 
-  fill_flags(
-    edit @flags[..@size],
-    @column_flags,
-    first == 0 and not @down.wraps,
-    last == @down.length - 1 and not @down.wraps,
-  )
+  fill_flags(edit @flags[..@size], @column_flags, is_at_top, is_at_bottom)
 
   proof strip_shows_sheet(self, source, sprite_top, first, last)
 }
@@ -140,7 +154,7 @@ fn copy_rows(edit plane: [u8], above: [u8], rows: [u8], below: [u8]) {
   plane[above.size + rows.size..].copy_from(below)
 }
 
-fn shift_sideways(edit lefts: [u8], own: [u8], edit rights: [u8], across: Axis) {
+fn shift_sideways(edit lefts: [u8], own: [u8], edit rights: [u8], across: Axis, background: u8?) {
   proved require own.size % across.length == 0, lefts.size == own.size, rights.size == own.size
   claim every n in 0..own.size {
     span = span_on_sheet(across, n)
@@ -152,6 +166,7 @@ fn shift_sideways(edit lefts: [u8], own: [u8], edit rights: [u8], across: Axis) 
 
   last = across.length - 1
   (before_first, after_last) = (across.neighbor(0, -1), across.neighbor(last, 1))
+  beyond = if across.wraps { none } else { background }
   var start = 0
   while start < own.size {
     invariant every n in 0..min(start, own.size) {
@@ -162,8 +177,8 @@ fn shift_sideways(edit lefts: [u8], own: [u8], edit rights: [u8], across: Axis) 
     invariant every n in start + 1..own.size { lefts[n] == own[n - 1] and rights[n - 1] == own[n] }
 
     proof arithmetic.one_row(start, across.length)
-    lefts[start] = own[start + before_first]
-    rights[start + last] = own[start + after_last]
+    lefts[start] = beyond else own[start + before_first]
+    rights[start + last] = beyond else own[start + after_last]
     start += across.length
   }
 }

@@ -56,12 +56,17 @@ pub fn votes(rules: [Rule], factor: Int, around: [u8]) -> List<(Int, u8)> {
   found
 }
 
-fn enlarged_pixel(rules: [Rule], factor: Int, around: [u8]) -> List<u8> {
-  var block = List.filled(factor * factor, around[4])
-  cast = votes(rules, factor, around)
+// The colors that rules see around a pixel, and those with each one from beyond the sprite's border
+// changed to the pixel's own.
+data Surroundings { seen: [u8; 9], in_sprite: [u8; 9] }
+
+fn enlarged_pixel(rules: [Rule], factor: Int, around: Surroundings) -> List<u8> {
+  own = around.seen[4]
+  var block = List.filled(factor * factor, own)
+  cast = votes(rules, factor, around.seen)
   for (at, color) in cast { block[at] = color }
   if cast.any(((at, color)) => block[at] != color) { panic("a conflict wasn't reported") }
-  block
+  block.map(color => if around.in_sprite.has(color) { color } else { own })
 }
 
 fn brought_inside(at: Int, length: Int, wraps: Bool) -> Int {
@@ -69,34 +74,42 @@ fn brought_inside(at: Int, length: Int, wraps: Bool) -> Int {
 }
 
 // The colors around a pixel of a frame, or none if the pixel is lone.
-fn neighborhood(image: Image, frame: Frame, x: Int, y: Int) -> [u8; 9]? {
+fn neighborhood(image: Image, frame: Frame, x: Int, y: Int, background: u8?) -> Surroundings? {
   (across, down) = (frame.wrap is :horizontal | :both, frame.wrap is :vertical | :both)
   own = image.pixels[(frame.y + y) * image.width + frame.x + x]
-  var around = [own; 9], is_lone = true
+  var seen = [own; 9], in_sprite = [own; 9], is_lone = true
   for cell in 0..9 {
     (far_x, far_y) = (x + cell % 3 - 1, y + cell / 3 - 1)
     near_x = brought_inside(far_x, frame.width, across)
     near_y = brought_inside(far_y, frame.height, down)
-    around[cell] = image.pixels[(frame.y + near_y) * image.width + frame.x + near_x]
+    nearest = image.pixels[(frame.y + near_y) * image.width + frame.x + near_x]
     is_real = (across or near_x == far_x) and (down or near_y == far_y)
-    if cell != 4 and is_real and around[cell] == own { is_lone = false }
+    seen[cell] = if is_real { nearest } else { background else nearest }
+    if is_real { in_sprite[cell] = nearest }
+    if cell != 4 and is_real and nearest == own { is_lone = false }
   }
 
-  if is_lone { none } else { around }
+  if is_lone { none } else { Surroundings { seen, in_sprite } }
 }
 
 // Enlarges each frame by itself, over plain blocks.
-pub fn enlarge_atlas(rules: [Rule], factor: Int, image: Image, frames: [Frame]) -> Image {
+pub fn enlarge_atlas(
+  rules: [Rule],
+  factor: Int,
+  image: Image,
+  frames: [Frame],
+  background: u8? = none,
+) -> Image {
   (width, height) = (factor * image.width, factor * image.height)
   var pixels = List.filled_by(width * height, at => {
     image.pixels[at / width / factor * image.width + at % width / factor]
   })
 
-  var blocks = Map<[u8; 9], List<u8>>()  // Without this, a large picture would take minutes.
+  var blocks = Map<Surroundings, List<u8>>()  // Without this, a large picture would take minutes.
   for frame in frames {
     for y in 0..frame.height {
       for x in 0..frame.width {
-        around = neighborhood(image, frame, x, y) else continue
+        around = neighborhood(image, frame, x, y, background) else continue
         corner = (frame.y + y) * factor * width + (frame.x + x) * factor
         for at, color in blocks.get_or_insert_by(
           around,
@@ -118,17 +131,24 @@ pub fn enlarge_sheet(
   width: Int,
   height: Int,
   wrap: Wrap,
+  background: u8? = none,
 ) -> Image {
   var frames = List<Frame>()
   for y in 0..sheet.height by height {
     for x in 0..sheet.width by width { frames.push(Frame { x, y, width, height, wrap }) }
   }
 
-  enlarge_atlas(rules, factor, sheet, frames)
+  enlarge_atlas(rules, factor, sheet, frames, background)
 }
 
-pub fn enlarge(rules: [Rule], factor: Int, sprite: Image, wrap: Wrap = :no_wrap) -> Image {
-  enlarge_sheet(rules, factor, sprite, sprite.width, sprite.height, wrap)
+pub fn enlarge(
+  rules: [Rule],
+  factor: Int,
+  sprite: Image,
+  wrap: Wrap = :no_wrap,
+  background: u8? = none,
+) -> Image {
+  enlarge_sheet(rules, factor, sprite, sprite.width, sprite.height, wrap, background)
 }
 
 fn drawn_by(width: Int, height: Int, color: fn(Int, Int) -> u8) -> Image {

@@ -26,6 +26,9 @@ pub fn noise(edit rng: Rng, width: Int, height: Int) -> Image {
   drawn_by(width, height, (_, _) => palette[rng.below(count)])
 }
 
+// The first three are among the colors of `noise`, or may be, and the last never is.
+pub const backgrounds: List<u8> = [0, 255, 128, 9]
+
 fn random_square(edit rng: Rng, side: Int, marks: Str) -> Text {
   var text = ""
   for _ in 0..side {

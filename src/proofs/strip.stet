@@ -26,16 +26,17 @@ pub spec fn Strip.around(self, at: Int) -> Neighborhood {
 
 pub spec fn Strip.flags_at(self, at: Int) -> u8 { pixel(@flags, at) }
 
-// The cell has the pixel's color, and isn't just the pixel standing in for it.
-pub spec fn Strip.is_twin(self, cell: Cell, at: Int) -> Bool {
-  @around(at)[cell] == @around(at)[center]
-    and (@flags_at(at) & flags_by_cell[cell]) != flags_by_cell[cell]
+// The cell is another pixel of the sprite, and has this color.
+pub spec fn Strip.is_neighbor(self, cell: Cell, at: Int, color: u8) -> Bool {
+  cell != center and @around(at)[cell] == color and (@flags_at(at) & flags_by_cell[cell]) == 0
 }
 
-pub spec fn Strip.has_twin(self, at: Int) -> Bool {
+pub spec fn Strip.has_neighbor(self, at: Int, color: u8) -> Bool {
   opaque
-  any cell in 0..9 { @is_twin(cell, at) }
+  any cell in 0..9 { @is_neighbor(cell, at, color) }
 }
+
+pub spec fn Strip.has_twin(self, at: Int) -> Bool { @has_neighbor(at, @around(at)[center]) }
 
 // It has the neighborhoods of `count` rows of the sheet, and knows which of their pixels are lone.
 pub spec fn Strip.shows(self, source: Image, first: Int, count: Int) -> Bool {

@@ -1,0 +1,110 @@
+import enlarger { Rule, RuleSet, Scale, UnevenSheet, Wrap }
+import random
+import ./model
+import ./samples { backgrounds, cut, noise, picture, random_rules }
+
+const corner = Rule { name: "corner", pattern: ".a. aoA .A.", paint: "a. .." }
+
+const dome = "001100 011110 111111"
+const doubled_dome = "000001100000 000111111000 001111111100 011111111110 111111111111 111111111111"
+
+test "an outline that touches the frame is rounded there too" {
+  rules = RuleSet.default(:double)
+  expect rules.enlarge(picture(dome), background: 0) == picture(doubled_dome)
+  expect rules.enlarge(picture(dome)).row(0) == picture("000011110000").row(0)
+}
+
+test "the background may be any palette number" {
+  expect RuleSet.default(:double).enlarge(picture("221122 211112 111111"), background: 2)
+    == picture("222221122222 222211112222 222111111222 221111111122 111111111111 111111111111")
+}
+
+const left_half =
+  "000000111 000000111 000001111 000011111 000111111 001111111 111111111 111111111 111111111"
+
+const right_half =
+  "111000000 111000000 111100000 111110000 111111000 111111100 111111111 111111111 111111111"
+
+test "a slope is tripled against the background" {
+  expect RuleSet.default(:triple).enlarge(picture("001 011 111"), background: 0)
+    == picture(left_half)
+}
+
+test "each sprite on a sheet has the background beyond its own frame" {
+  large = RuleSet.default(:triple).enlarge_sheet(picture(dome), 3, 3, background: 0)
+  expect (large.width, large.height) == (18, 9)
+  expect cut(large, 0, 0, 9, 9) == picture(left_half)
+  expect cut(large, 9, 0, 9, 9) == picture(right_half)
+}
+
+// The rows, and then the same ones in reverse order.
+fn with_reflection(rows: Str) -> Text { "{rows} {rows.words().list().reversed().join(" ")}" }
+
+test "where a sprite wraps, rules see its far side and not the background" {
+  (rules, ball) = (RuleSet.default(:double), picture(with_reflection(dome)))
+  rounded = "000001100000 000111111000 001111111100 011111111110 011111111110 111111111111"
+  expect rules.enlarge(ball, :horizontal, background: 0) == picture(with_reflection(doubled_dome))
+  expect rules.enlarge(ball, background: 0) == picture(with_reflection(rounded))
+  expect rules.enlarge(ball, :both, background: 0) == rules.enlarge(ball, :both)
+}
+
+test "your own rules see the background too" {
+  (rules, box) = (RuleSet.new(:double, [corner]), picture("0110 0110 0000"))
+  expect rules.enlarge(box, background: 0)
+    == picture("00011000 00111100 00111100 00011000 00000000 00000000")
+  expect rules.enlarge(box).row(0) == picture("00111100").row(0)
+}
+
+test "a drawing that doesn't touch its frame comes out as it does with no background" {
+  (rules, box) = (RuleSet.default(:double), picture("0000 0110 0110 0000"))
+  expect rules.enlarge(box, background: 0) == rules.enlarge(box)
+}
+
+test "the background is only painted where the sprite has it next to the pixel" {
+  rules = RuleSet.new(:double, [corner])
+  expect rules.enlarge(picture("11 11"), background: 0) == picture("1111 1111 1111 1111")
+
+  // The hole touches the first sprite's corner pixels diagonally, but not the second's.
+  expect rules.enlarge(picture("111 101 111"), background: 0).row(0) == picture("011110").row(0)
+  expect rules.enlarge(picture("111 111 101 111 111"), background: 0).row(0)
+    == picture("111111").row(0)
+}
+
+test "a rule that can't paint the background still paints its other places" {
+  rules = RuleSet.new(:double, [Rule { name: "sides", pattern: "aaa ooo bbb", paint: "aa bb" }])
+  expect cut(rules.enlarge(picture("111 222"), background: 0), 2, 0, 2, 2) == picture("11 22")
+}
+
+test "a lone pixel on the border is kept whole, even in the background's color" {
+  rules = each(RuleSet.default(:double), RuleSet.new(:double, [corner]))
+  large = rules.enlarge(picture("102 312"), background: each(u8(0), 1))
+  expect cut(large, 2, 0, 2, 2) == picture("00 00")
+}
+
+test "sprites still have to fill the sheet" {
+  expect RuleSet.default(:double)
+    .enlarge_sheet(picture(dome), 4, 3, background: 0) fails UnevenSheet {
+      width: 6,
+      height: 3,
+      sprite_width: 4,
+      sprite_height: 3,
+    }
+}
+
+test "any rules give the plain enlarger's sheet" (seed: u32, scale: Scale, wrap: Wrap) {
+  var rng = random.new(seed)
+  drawn = each(random_rules(edit rng, scale), enlarger.default_rules(scale))
+  (width, height) = (1 + rng.below(6), 1 + rng.below(6))
+  sheet = noise(edit rng, 3 * width, 2 * height)
+  background = backgrounds[rng.below(backgrounds.size)]
+  expect RuleSet.new(scale, drawn).enlarge_sheet(sheet, width, height, wrap, background)
+    == model.enlarge_sheet(drawn, scale.factor, sheet, width, height, wrap, background)
+}
+
+test "the background doesn't show at the joins between blocks or between strips" {
+  (width, height) = each((1, 1), (257, 17), (513, 1), (1, 4100), (3, 1400), (600, 9))
+  var rng = random.new(width)
+  sprite = noise(edit rng, width, height)
+  expect RuleSet.new(:double, [corner]).enlarge(sprite, background: 255)
+    == model.enlarge([corner], 2, sprite, background: 255)
+}
