@@ -176,8 +176,9 @@ pub fn RuleSet.enlarge_sheet(
 }
 
 // Enlarges a sheet with gaps, or with sprites of several sizes. Each frame comes out as it would
-// alone, and the pixels that are in no frame become plain blocks.
-pub fn RuleSet.enlarge_atlas(self, sprites: Image, frames: [Frame]) -> Image fails FrameError {
+// alone with the same background, and the pixels that are in no frame become plain blocks.
+pub fn RuleSet.enlarge_atlas(self, sprites: Image, frames: [Frame], background: u8? = none) -> Image
+    fails FrameError {
   // Frames are refused just when one leaves the image, or two differ and share a pixel.
   claim succeeds == can_pack(frames, sprites.width, sprites.height)
   claim if fails error {
@@ -190,7 +191,7 @@ pub fn RuleSet.enlarge_atlas(self, sprites: Image, frames: [Frame]) -> Image fai
       and every frame in frames { @has_enlarged(sprites, frame, result) }
   }
 
-  atlas.enlarge(@rules, @scale, sprites, frames)
+  atlas.enlarge(@rules, @scale, sprites, frames, background)
 }
 
 // Makes one picture of a map, with each cell's tile in its place and orientation. `tiles` is a grid

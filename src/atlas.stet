@@ -33,7 +33,7 @@ fn describe(frame: Frame) -> Text {
   "the frame of {frame.width} by {frame.height} at ({frame.x}, {frame.y})"
 }
 
-pub fn enlarge(rules: Rules, scale: Scale, source: Image, frames: [Frame]) -> Image
+pub fn enlarge(rules: Rules, scale: Scale, source: Image, frames: [Frame], background: u8?) -> Image
     fails FrameError {
   claim succeeds == can_pack(frames, source.width, source.height)
   claim if fails error { is_first_error(error, frames, source.width, source.height) }
@@ -50,17 +50,19 @@ pub fn enlarge(rules: Rules, scale: Scale, source: Image, frames: [Frame]) -> Im
   }
 
   (sprites, packed) = arrange(source, frames) else fail first_error(source, frames)
-  var large = match rules {
-    :defaults => enlarge_packed(scale, source, packed)
-    :custom(_) => enlarge_to_blocks(scale, source, proof_only(frames))
+  is_in_one_pass = rules is :defaults and background is none
+  var large = if is_in_one_pass {
+    enlarge_packed(scale, source, packed)
+  } else {
+    enlarge_to_blocks(scale, source, proof_only(frames))
   }
 
   for at, n in sprites {
     invariant has_scale(large, scale, source) and has_plain_gaps(large, scale, source, frames)
     invariant every drawings: List<Drawing> {
       every frame in frames {
-        is_done = (rules is :defaults and frame.wrap is :no_wrap)
-          or is_listed_in(sprites[..at], frames, frame)
+        is_done =
+          (is_in_one_pass and frame.wrap is :no_wrap) or is_listed_in(sprites[..at], frames, frame)
         if is_done and rules.follow(drawings, scale) {
           has_sprite(large, drawings, scale, source, frame)
         }
@@ -68,8 +70,8 @@ pub fn enlarge(rules: Rules, scale: Scale, source: Image, frames: [Frame]) -> Im
     }
 
     frame = frames[n]
-    if rules is :defaults and frame.wrap is :no_wrap { continue }
-    repaint(edit large, rules, scale, source, frame, proof_only(frames))
+    if is_in_one_pass and frame.wrap is :no_wrap { continue }
+    repaint(edit large, rules, scale, source, frame, background, proof_only(frames))
   }
 
   large
@@ -82,6 +84,7 @@ inline fn repaint(
   scale: Scale,
   source: Image,
   frame: Frame,
+  background: u8?,
   frames: ProofOnly<List<Frame>>,
 ) {
   proved require can_pack(frames, source.width, source.height),
@@ -102,7 +105,7 @@ inline fn repaint(
   }
 
   sprite = image.crop(source, frame.x, frame.y, frame.width, frame.height)
-  enlarged = sheet.enlarge_one(rules, scale, sprite, frame.wrap)
+  enlarged = sheet.enlarge_one(rules, scale, sprite, frame.wrap, background)
   image.paste(edit large, enlarged, scale.factor * frame.x, scale.factor * frame.y)
   proof pasting_stays_in_frame(old large, large, enlarged, scale, source, frame, frames)
   prove every drawings: List<Drawing> {

@@ -1,6 +1,8 @@
 import enlarger { Frame, FrameError, Image, RuleSet, Scale, Wrap }
 import random { Rng }
-import ./samples { color_at, cut, drawn_by, general_defaults, noise, picture }
+import ./samples {
+  backgrounds, color_at, cut, drawn_by, general_defaults, noise, picture, random_rules,
+}
 
 const frames: List<Frame> = [
   Frame { x: 1, y: 1, width: 5, height: 7 },
@@ -46,13 +48,14 @@ test "different frames can't share a pixel" {
 }
 
 // Enlarges each frame by itself, over plain blocks.
-fn plain_atlas(rules: RuleSet, atlas: Image, listed: [Frame]) -> Image {
+fn plain_atlas(rules: RuleSet, atlas: Image, listed: [Frame], background: u8? = none) -> Image {
   n = rules.scale.factor
   blocks = drawn_by(n * atlas.width, n * atlas.height, (x, y) => color_at(atlas, x / n, y / n))
   var pixels = copy blocks.pixels
   for frame in listed {
     if frame.width == 0 or frame.height == 0 { continue }
-    large = rules.enlarge(cut(atlas, frame.x, frame.y, frame.width, frame.height), frame.wrap)
+    large =
+      rules.enlarge(cut(atlas, frame.x, frame.y, frame.width, frame.height), frame.wrap, background)
     for at, color in large.pixels {
       pixels[(n * frame.y + at / large.width) * blocks.width + n * frame.x + at % large.width] =
         color
@@ -96,6 +99,21 @@ test "any atlas comes out as it would a frame at a time" (seed: u32, scale: Scal
     expected = plain_atlas(general, atlas, listed)
     expect RuleSet.default(scale).enlarge_atlas(atlas, listed) == expected
     expect general.enlarge_atlas(atlas, listed) == expected
+  }
+}
+
+test "with a background too, an atlas comes out as it would a frame at a time" (
+  seed: u32,
+  scale: Scale,
+) {
+  var rng = random.new(seed)
+  rules = each(RuleSet.new(scale, random_rules(edit rng, scale)), RuleSet.default(scale))
+  (width, height) = (1 + rng.below(30), 1 + rng.below(30))
+  atlas = noise(edit rng, width, height)
+  listed = random_frames(edit rng, atlas)
+  for background in backgrounds {
+    expect rules.enlarge_atlas(atlas, listed, background)
+      == plain_atlas(rules, atlas, listed, background)
   }
 }
 

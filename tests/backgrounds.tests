@@ -1,4 +1,4 @@
-import enlarger { Rule, RuleSet, Scale, UnevenSheet, Wrap }
+import enlarger { Frame, Rule, RuleSet, Scale, UnevenSheet, Wrap }
 import random
 import ./model
 import ./samples { backgrounds, cut, noise, picture, random_rules }
@@ -35,6 +35,16 @@ test "each sprite on a sheet has the background beyond its own frame" {
   expect (large.width, large.height) == (18, 9)
   expect cut(large, 0, 0, 9, 9) == picture(left_half)
   expect cut(large, 9, 0, 9, 9) == picture(right_half)
+}
+
+test "each frame of an atlas has the background beyond it, whatever is in the gaps" {
+  frames = [0, 4].map(x => Frame { x, y: 0, width: 3, height: 3 })
+  atlas = picture("0017100 0117110 1117111")
+  large = RuleSet.default(:triple).enlarge_atlas(atlas, frames, background: 0)
+  expect (large.width, large.height) == (21, 9)
+  expect cut(large, 0, 0, 9, 9) == picture(left_half)
+  expect cut(large, 9, 0, 3, 9).pixels.all(color => color == 7)
+  expect cut(large, 12, 0, 9, 9) == picture(right_half)
 }
 
 // The rows, and then the same ones in reverse order.
@@ -89,6 +99,13 @@ test "sprites still have to fill the sheet" {
       sprite_width: 4,
       sprite_height: 3,
     }
+}
+
+test "frames are still refused if they leave the atlas or overlap" {
+  (rules, frame) = (RuleSet.default(:double), Frame { x: 0, y: 0, width: 6, height: 3 })
+  (shifted, narrow) = (Frame { ..frame, x: 1 }, Frame { ..frame, width: 1 })
+  expect rules.enlarge_atlas(picture(dome), [frame, shifted], background: 0) fails :outside(_)
+  expect rules.enlarge_atlas(picture(dome), [frame, narrow], background: 0) fails :overlapping(_)
 }
 
 test "any rules give the plain enlarger's sheet" (seed: u32, scale: Scale, wrap: Wrap) {
