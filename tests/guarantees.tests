@@ -2,7 +2,9 @@
 
 import enlarger { Image, Rule, RuleSet, Scale, Wrap }
 import random { Rng }
-import ./samples { color_at, cut, drawn_by, noise, picture, random_rules }
+import ./samples {
+  color_at, cut, drawn_by, noise, picture, random_rules, with_and_without_background,
+}
 
 // Paints over the whole of any pixel whose four sides agree. It would erase an eye if it could.
 fn eraser(scale: Scale) -> Rule {
@@ -39,9 +41,10 @@ test "each color comes from the pixel or a neighbor in its sprite" (
   (width, height) = (1 + rng.below(6), 1 + rng.below(6))
   all_different = drawn_by(2 * width, 2 * height, (x, y) => u8(1 + 16 * y + x))
   sheets = [all_different, noise(edit rng, 2 * width, 2 * height)]
+  background = with_and_without_background(edit rng)
   for rules in rule_sets(edit rng, scale) {
     for sheet in sheets {
-      large = rules.enlarge_sheet(sheet, width, height, wrap)
+      large = rules.enlarge_sheet(sheet, width, height, wrap, background)
       for at, color in large.pixels {
         (x, y) = ((at % large.width) / scale.factor, at / large.width / scale.factor)
         expect any near in 0..sheet.pixels.size {
@@ -77,11 +80,13 @@ test "mirroring or turning first gives the same picture" (seed: u32, scale: Scal
   var rng = random.new(seed)
   (width, height) = (1 + rng.below(20), 1 + rng.below(20))
   sheet = noise(edit rng, 3 * width, 2 * height)
+  background = with_and_without_background(edit rng)
   for rules in rule_sets(edit rng, scale) {
-    large = rules.enlarge_sheet(sheet, width, height, wrap)
-    expect rules.enlarge_sheet(mirrored(sheet), width, height, wrap) == mirrored(large)
-    expect rules.enlarge_sheet(flipped(sheet), width, height, wrap) == flipped(large)
-    expect rules.enlarge_sheet(turned(sheet), height, width, turned_wrap(wrap)) == turned(large)
+    large = rules.enlarge_sheet(sheet, width, height, wrap, background)
+    expect rules.enlarge_sheet(mirrored(sheet), width, height, wrap, background) == mirrored(large)
+    expect rules.enlarge_sheet(flipped(sheet), width, height, wrap, background) == flipped(large)
+    expect rules.enlarge_sheet(turned(sheet), height, width, turned_wrap(wrap), background)
+      == turned(large)
   }
 }
 
@@ -90,18 +95,16 @@ test "a lone pixel is kept whole, wherever it is" (seed: u32, scale: Scale, wrap
 
   // In a tile that's one pixel across, the eye would join its own copies to make a stripe.
   (width, height) = (1 + Int(wrap.across) + rng.below(4), 1 + Int(wrap.down) + rng.below(4))
-  background = noise(edit rng, width, height)
+  skin = noise(edit rng, width, height)
+  background = with_and_without_background(edit rng)
   factor = scale.factor
   for rules in rule_sets(edit rng, scale) {
     for at in 0..width * height {
       eye = (at % width, at / width)
-      face = drawn_by(width, height, (x, y) => if (x, y) == eye {
-        9
-      } else {
-        color_at(background, x, y)
-      })
+      face = drawn_by(width, height, (x, y) => if (x, y) == eye { 9 } else { color_at(skin, x, y) })
 
-      block = cut(rules.enlarge(face, wrap), factor * eye.0, factor * eye.1, factor, factor)
+      block =
+        cut(rules.enlarge(face, wrap, background), factor * eye.0, factor * eye.1, factor, factor)
       expect block.pixels.all(color => color == 9)
     }
   }

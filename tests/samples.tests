@@ -29,6 +29,11 @@ pub fn noise(edit rng: Rng, width: Int, height: Int) -> Image {
 // The first three are among the colors of `noise`, or may be, and the last never is.
 pub const backgrounds: List<u8> = [0, 255, 128, 9]
 
+// Runs a test with no background, and again with one.
+pub fn with_and_without_background(edit rng: Rng) -> u8? {
+  each(none, some(backgrounds[rng.below(backgrounds.size)]))
+}
+
 fn random_square(edit rng: Rng, side: Int, marks: Str) -> Text {
   var text = ""
   for _ in 0..side {

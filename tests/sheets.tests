@@ -1,6 +1,6 @@
 import enlarger { RuleSet, Scale, UnevenSheet, Wrap }
 import random
-import ./samples { cut, noise, picture, random_rules }
+import ./samples { backgrounds, cut, noise, picture, random_rules }
 
 test "a sprite on a sheet comes out as it would alone" (seed: u32, scale: Scale, wrap: Wrap) {
   var rng = random.new(seed)
@@ -18,6 +18,25 @@ test "a sprite on a sheet comes out as it would alone" (seed: u32, scale: Scale,
         expect cut(large, factor * x, factor * y, factor * width, factor * height)
           == rules.enlarge(cut(sheet, x, y, width, height), wrap)
       }
+    }
+  }
+}
+
+test "with a background too, a sprite on a sheet comes out as it would alone" (
+  seed: u32,
+  scale: Scale,
+  wrap: Wrap,
+) {
+  var rng = random.new(seed)
+  rules = each(RuleSet.new(scale, random_rules(edit rng, scale)), RuleSet.default(scale))
+  (factor, width, height) = (scale.factor, 1 + rng.below(9), 1 + rng.below(9))
+  sheet = noise(edit rng, 3 * width, 2 * height)
+  background = backgrounds[rng.below(backgrounds.size)]
+  large = rules.enlarge_sheet(sheet, width, height, wrap, background)
+  for y in 0..sheet.height by height {
+    for x in 0..sheet.width by width {
+      expect cut(large, factor * x, factor * y, factor * width, factor * height)
+        == rules.enlarge(cut(sheet, x, y, width, height), wrap, background)
     }
   }
 }

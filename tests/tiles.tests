@@ -1,11 +1,13 @@
 import enlarger { Image, Rule, RuleSet, Scale, Wrap }
 import random
-import ./samples { color_at, cut, drawn_by, noise, picture, random_rules }
+import ./samples {
+  color_at, cut, drawn_by, noise, picture, random_rules, with_and_without_background,
+}
 
 const corner = Rule { name: "corner", pattern: ".a. aoA .A.", paint: "a. .." }
 
 // Lays three copies in each direction that wraps, enlarges them as one, and cuts out the middle.
-fn enlarged_among_copies(rules: RuleSet, tile: Image, wrap: Wrap) -> Image {
+fn enlarged_among_copies(rules: RuleSet, tile: Image, wrap: Wrap, background: u8?) -> Image {
   columns = if wrap is :horizontal | :both { 3 } else { 1 }
   rows = if wrap is :vertical | :both { 3 } else { 1 }
   floor = drawn_by(columns * tile.width, rows * tile.height, (x, y) => {
@@ -13,15 +15,18 @@ fn enlarged_among_copies(rules: RuleSet, tile: Image, wrap: Wrap) -> Image {
   })
 
   (width, height) = (rules.scale.factor * tile.width, rules.scale.factor * tile.height)
-  cut(rules.enlarge(floor), (columns / 2) * width, (rows / 2) * height, width, height)
+  large = rules.enlarge(floor, :no_wrap, background)
+  cut(large, (columns / 2) * width, (rows / 2) * height, width, height)
 }
 
 test "a tile comes out as it would among its copies" (seed: u32, scale: Scale, wrap: Wrap) {
   var rng = random.new(seed)
   rules = each(RuleSet.new(scale, random_rules(edit rng, scale)), RuleSet.default(scale))
+  background = with_and_without_background(edit rng)
   for (width, height) in [(1, 1), (1, 7), (7, 1), (2, 2), (5, 3), (16, 16), (70, 70)] {
     tile = noise(edit rng, width, height)
-    expect rules.enlarge(tile, wrap) == enlarged_among_copies(rules, tile, wrap)
+    expect rules.enlarge(tile, wrap, background)
+      == enlarged_among_copies(rules, tile, wrap, background)
   }
 }
 
