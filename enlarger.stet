@@ -121,6 +121,7 @@ pub fn RuleSet.enlarge(
     sprite,
     Frame { x: 0, y: 0, width: sprite.width, height: sprite.height, wrap },
     result,
+    background,
   )
 
   sheet.enlarge_one(@rules, @scale, sprite, wrap, background)
@@ -152,7 +153,7 @@ pub fn RuleSet.enlarge_sheet(
       and sprites.height % sprite_height == 0)
   claim every frame: Frame {
     if succeeds and frame.is_on_grid(sprite_width, sprite_height, wrap) {
-      @has_enlarged(sprites, frame, result)
+      @has_enlarged(sprites, frame, result, background)
     }
   } by {
     sheet.sheet_has_sprite(
@@ -162,6 +163,7 @@ pub fn RuleSet.enlarge_sheet(
       sprites,
       Axis { length: sprite_width, wraps: wrap.across },
       Axis { length: sprite_height, wraps: wrap.down },
+      background,
       frame,
     )
   }
@@ -188,7 +190,7 @@ pub fn RuleSet.enlarge_atlas(self, sprites: Image, frames: [Frame], background: 
   claim if succeeds {
     picture.has_plain_gaps(result, @scale, sprites, frames)
       and picture.has_scale(result, @scale, sprites)
-      and every frame in frames { @has_enlarged(sprites, frame, result) }
+      and every frame in frames { @has_enlarged(sprites, frame, result, background) }
   }
 
   atlas.enlarge(@rules, @scale, sprites, frames, background)
@@ -285,11 +287,17 @@ fn expand(drawn: Rule, scale: Scale) -> ExpandedRule fails InvalidRule {
 
 // The claims above are written in these terms.
 
-// `large` is `source` at this scale, with just what the rules make of the sprite in this frame.
-// proved.stet says what follows from that.
-pub spec fn RuleSet.has_enlarged(self, source: Image, frame: Frame, large: Image) -> Bool {
+// `large` is `source` at this scale, with just what the rules make of the sprite in this frame,
+// against this background. proved.stet says what follows from that.
+pub spec fn RuleSet.has_enlarged(
+  self,
+  source: Image,
+  frame: Frame,
+  large: Image,
+  background: u8?,
+) -> Bool {
   picture.has_scale(large, @scale, source)
-    and picture.has_sprite(large, @drawings, @scale, source, frame)
+    and picture.has_sprite(large, @drawings, @scale, source, frame, background)
 }
 
 spec fn fills(tiles: Image, width: Int, height: Int) -> Bool {

@@ -1,6 +1,6 @@
-// The package's promises, for any rules that it accepts. Each starts from `has_enlarged`, which
-// `enlarge`, `enlarge_sheet` and `enlarge_atlas` claim of every sprite that they're given.
-// `enlarge_maps` claims the same of each laid map.
+// The package's promises, for any rules that it accepts, and any background or none. Each starts
+// from `has_enlarged`, which `enlarge`, `enlarge_sheet` and `enlarge_atlas` claim of every sprite
+// that they're given. `enlarge_maps` claims the same of each laid map, with no background.
 
 import ./enlarger { Frame, Image, RuleSet, TileMap, Wrap, lay_map }
 import ./src/arithmetic
@@ -21,13 +21,14 @@ pub proof fn colors_come_from_neighbors(
   source: Image,
   frame: Frame,
   large: Image,
+  background: u8?,
   x: Size,
   y: Size,
 ) {
   spec own_x = x / rules.scale.factor
   spec own_y = y / rules.scale.factor
 
-  require is_enlarged(rules, source, frame, large), frame.has(own_x, own_y)
+  require is_enlarged(rules, source, frame, large, background), frame.has(own_x, own_y)
 
   claim any near_x in frame.x..frame.x + frame.width {
     any near_y in frame.y..frame.y + frame.height {
@@ -36,7 +37,7 @@ pub proof fn colors_come_from_neighbors(
     }
   }
 
-  pixel_has_its_outcome(rules, source, frame, large, x, y)
+  pixel_has_its_outcome(rules, source, frame, large, background, x, y)
 }
 
 // A pixel whose color none of its neighbors has is kept as a whole block. In a tile that wraps
@@ -46,13 +47,14 @@ pub proof fn lone_pixels_stay_whole(
   source: Image,
   frame: Frame,
   large: Image,
+  background: u8?,
   x: Size,
   y: Size,
 ) {
   spec own_x = x / rules.scale.factor
   spec own_y = y / rules.scale.factor
 
-  require is_enlarged(rules, source, frame, large), frame.has(own_x, own_y)
+  require is_enlarged(rules, source, frame, large, background), frame.has(own_x, own_y)
   require not (frame.wrap.across and frame.width == 1), not (frame.wrap.down and frame.height == 1)
   require every near_x in frame.x..frame.x + frame.width {
     every near_y in frame.y..frame.y + frame.height {
@@ -64,15 +66,21 @@ pub proof fn lone_pixels_stay_whole(
 
   claim color_at(large, x, y) == color_at(source, own_x, own_y)
 
-  pixel_has_its_outcome(rules, source, frame, large, x, y)
+  pixel_has_its_outcome(rules, source, frame, large, background, x, y)
 }
 
 // If one sprite is a mirrored or turned copy of another, it's enlarged to the same copy of what the
 // other is. With no flip or swap, this says that a sprite comes out the same wherever it is: alone,
 // on a sheet or in an atlas.
-pub proof fn copies_are_enlarged_alike(rules: RuleSet, one: Sprite, other: Sprite, move: Symmetry) {
-  require is_enlarged(rules, one.source, one.frame, one.large)
-  require is_enlarged(rules, other.source, other.frame, other.large)
+pub proof fn copies_are_enlarged_alike(
+  rules: RuleSet,
+  one: Sprite,
+  other: Sprite,
+  background: u8?,
+  move: Symmetry,
+) {
+  require is_enlarged(rules, one.source, one.frame, one.large, background)
+  require is_enlarged(rules, other.source, other.frame, other.large, background)
   require move.fits(one.frame, other.frame)
   require is_copy(one.source, one.frame, other.source, other.frame, move, 1)
   claim is_copy(one.large, one.frame, other.large, other.frame, move, rules.scale.factor)
@@ -83,7 +91,7 @@ pub proof fn copies_are_enlarged_alike(rules: RuleSet, one: Sprite, other: Sprit
       is_copy_at(one.large, one.frame, other.large, other.frame, move, factor, x, y)
     }
   } by {
-    pixel_is_copied(rules, one, other, move, x, y)
+    pixel_is_copied(rules, one, other, background, move, x, y)
   }
 }
 
@@ -93,16 +101,17 @@ pub fn mirroring_first_changes_nothing(
   sprite: Image,
   mirrored: Image,
   wrap: Wrap,
+  background: u8?,
 ) -> (Image, Image) {
   claim if is_mirror_image(sprite, mirrored) { is_mirror_image(result.0, result.1) } by {
     whole = Frame { x: 0, y: 0, width: sprite.width, height: sprite.height, wrap }
     one = Sprite { source: sprite, frame: whole, large: result.0 }
     other = Sprite { source: mirrored, frame: whole, large: result.1 }
     move = Symmetry { swaps_axes: false, flips_across: true, flips_down: false }
-    copies_are_enlarged_alike(rules, one, other, move)
+    copies_are_enlarged_alike(rules, one, other, background, move)
   }
 
-  (rules.enlarge(sprite, wrap), rules.enlarge(mirrored, wrap))
+  (rules.enlarge(sprite, wrap, background), rules.enlarge(mirrored, wrap, background))
 }
 
 // A tile comes out as it does in the middle of a floor, which has three copies of it in each
@@ -111,14 +120,15 @@ pub proof fn tiles_are_enlarged_as_laid(
   rules: RuleSet,
   tile: Sprite,
   floor: Sprite,
+  background: u8?,
   x: Size,
   y: Size,
 ) {
   spec factor = rules.scale.factor
   spec small = tile.frame
 
-  require is_enlarged(rules, tile.source, small, tile.large)
-  require is_enlarged(rules, floor.source, floor.frame, floor.large)
+  require is_enlarged(rules, tile.source, small, tile.large, background)
+  require is_enlarged(rules, floor.source, floor.frame, floor.large, background)
   require is_floor(tile.source, small, floor.source, floor.frame)
   require x < factor * small.width, y < factor * small.height
 
@@ -135,8 +145,8 @@ pub proof fn tiles_are_enlarged_as_laid(
     shrunk(x, rules.scale),
     shrunk(y, rules.scale),
   )
-  block_has_its_outcome(rules, tile, small.x, small.y, x, y)
-  block_has_its_outcome(rules, floor, middle_x, middle_y, x, y)
+  block_has_its_outcome(rules, tile, background, small.x, small.y, x, y)
+  block_has_its_outcome(rules, floor, background, middle_x, middle_y, x, y)
 }
 
 // If maps are accepted, each new one can be laid from the new sheet, and that gives exactly what
@@ -175,8 +185,15 @@ pub fn maps_are_enlarged_as_laid(
 // Where a sprite is in an image, and what that whole image was enlarged to.
 pub data Sprite { source: Image, frame: Frame, large: Image }
 
-pub spec fn is_enlarged(rules: RuleSet, source: Image, frame: Frame, large: Image) -> Bool {
-  frame.is_within(source.width, source.height) and rules.has_enlarged(source, frame, large)
+pub spec fn is_enlarged(
+  rules: RuleSet,
+  source: Image,
+  frame: Frame,
+  large: Image,
+  background: u8?,
+) -> Bool {
+  frame.is_within(source.width, source.height)
+    and rules.has_enlarged(source, frame, large, background)
 }
 
 // The pixels are the same or adjacent, perhaps diagonally or across a seam.

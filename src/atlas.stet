@@ -44,7 +44,7 @@ pub fn enlarge(rules: Rules, scale: Scale, source: Image, frames: [Frame], backg
   claim every drawings: List<Drawing> {
     every frame in frames {
       if succeeds and rules.follow(drawings, scale) {
-        has_sprite(result, drawings, scale, source, frame)
+        has_sprite(result, drawings, scale, source, frame, background)
       }
     }
   }
@@ -64,7 +64,7 @@ pub fn enlarge(rules: Rules, scale: Scale, source: Image, frames: [Frame], backg
         is_done =
           (is_in_one_pass and frame.wrap is :no_wrap) or is_listed_in(sprites[..at], frames, frame)
         if is_done and rules.follow(drawings, scale) {
-          has_sprite(large, drawings, scale, source, frame)
+          has_sprite(large, drawings, scale, source, frame, background)
         }
       }
     }
@@ -98,8 +98,9 @@ inline fn repaint(
   claim every drawings: List<Drawing> {
     every other in frames {
       if rules.follow(drawings, scale)
-          and (other == frame or has_sprite(old large, drawings, scale, source, other)) {
-        has_sprite(large, drawings, scale, source, other)
+          and (other == frame
+            or has_sprite(old large, drawings, scale, source, other, background)) {
+        has_sprite(large, drawings, scale, source, other, background)
       }
     }
   }
@@ -107,11 +108,13 @@ inline fn repaint(
   sprite = image.crop(source, frame.x, frame.y, frame.width, frame.height)
   enlarged = sheet.enlarge_one(rules, scale, sprite, frame.wrap, background)
   image.paste(edit large, enlarged, scale.factor * frame.x, scale.factor * frame.y)
-  proof pasting_stays_in_frame(old large, large, enlarged, scale, source, frame, frames)
+  proof pasting_stays_in_frame(old large, large, enlarged, scale, source, frame, background, frames)
   prove every drawings: List<Drawing> {
-    if rules.follow(drawings, scale) { has_sprite(large, drawings, scale, source, frame) }
+    if rules.follow(drawings, scale) {
+      has_sprite(large, drawings, scale, source, frame, background)
+    }
   } by {
-    sprite_is_moved(large, enlarged, drawings, scale, source, sprite, frame)
+    sprite_is_moved(large, enlarged, drawings, scale, source, sprite, frame, background)
   }
 }
 
@@ -133,7 +136,7 @@ fn enlarge_packed(scale: Scale, source: Image, packed: Packing) -> Image {
   claim every drawings: List<Drawing> {
     every frame in packed.frames {
       if frame.wrap is :no_wrap and Rules.defaults.follow(drawings, scale) {
-        has_sprite(result, drawings, scale, source, frame)
+        has_sprite(result, drawings, scale, source, frame, none)
       }
     }
   }

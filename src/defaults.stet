@@ -7,7 +7,7 @@ import ./drawing { Drawing, Rank, all_agree }
 import ./grid { Cell, Neighborhood, Orientation, Scale }
 import ./program { Program }
 import ./rule { ExpandedRule, Rule }
-import ./view { View, is_outcome, is_painted }
+import ./view { View, is_outcome, is_painted, stand_ins_add_no_color }
 
 part proofs/defaults
 
@@ -55,14 +55,19 @@ pub fn drawings(scale: Scale) -> [Drawing] {
 
 // The rules as the general kernel runs them. These are made as the package is built too.
 type Programs { double: Program, triple: Program }
+  claim @double.paints_as(drawings(:double)) and @triple.paints_as(drawings(:triple))
 
 const programs = Programs { double: compile(:double), triple: compile(:triple) }
 
 fn compile(scale: Scale) -> Program {
+  claim result.paints_as(drawings(scale))
+
   Program.of_rules(drawings(scale).map(drawn => ExpandedRule.of_drawing("default", drawn)))
 }
 
 pub fn general_program(scale: Scale) -> read Program {
+  claim result.paints_as(drawings(scale))
+
   if scale is :double { programs.double } else { programs.triple }
 }
 

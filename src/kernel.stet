@@ -33,7 +33,7 @@ pub simd fn run(rules: Program, scale: Scale, pixels: Strip, edit lines: [u8]) {
 
     fill_slots(rules, pixels, at, edit slots)
     paint_places(rules, scale, pixels, at, slots, edit places)
-    if pixels.background is some(color) { take_back_strays(color, pixels, at, edit places) }
+    take_back_strays(pixels, at, edit places)
     write_lines(scale, places, pixels.capacity, at, edit lines)
   }
 }
@@ -74,7 +74,7 @@ inline fn paint_places(
 
   claim every place in 0..9 {
     every k in 0..block_size {
-      if is_place(scale, place) { is_result(rules, pixels, at + k, place, places[place][k]) }
+      if is_place(scale, place) { is_brushed(rules, pixels, at + k, place, places[place][k]) }
     }
   }
 
@@ -114,11 +114,25 @@ inline fn paint_places(
 
 // Rules see the background beyond a border, but may only bring in a color that the sprite has next
 // to the pixel. So where it hasn't, the places that took the background get their own color back.
-inline fn take_back_strays(background: u8, pixels: Strip, at: Size, edit places: [Block; 9]) {
+inline fn take_back_strays(pixels: Strip, at: Size, edit places: [Block; 9]) {
+  claim every place in 0..9 {
+    every k in 0..block_size {
+      places[place][k] == without_stray(pixels, at + k, (old places)[place][k])
+    }
+  }
+
+  background = pixels.background else return
   wanted: Block = [background; block_size]
   var lacking: Mask = [0; words]
   invert(with_neighbor(wanted, pixels, at), edit lacking)
   for place in 0..9 {
+    invariant every other in 0..9 {
+      every k in 0..block_size {
+        color = (old places)[other][k]
+        places[other][k] == if other < place { without_stray(pixels, at + k, color) } else { color }
+      }
+    }
+
     var strays: Mask = [0; words]
     fill_mask(edit strays, k => places[place][k] == background)
     narrow(edit strays, lacking)

@@ -79,8 +79,9 @@ pub spec fn is_right(
   x: Size,
   y: Size,
   color: u8,
+  background: u8?,
 ) -> Bool {
-  is_outcome(drawings, view_of(source, spot), place_of(scale, x, y), color)
+  is_outcome(drawings, view_of(source, spot).against(background), place_of(scale, x, y), color)
 }
 
 pub spec fn has_scale(large: Image, scale: Scale, source: Image) -> Bool {
@@ -94,6 +95,7 @@ pub spec fn has_sprite(
   scale: Scale,
   source: Image,
   frame: Frame,
+  background: u8?,
 ) -> Bool {
   opaque
   every y in 0..large.height {
@@ -108,6 +110,7 @@ pub spec fn has_sprite(
           x,
           y,
           color_at(large, x, y),
+          background,
         )
       }
     }

@@ -38,7 +38,9 @@ pub fn enlarge_one(
 
   claim has_scale(result, scale, sprite)
   claim every drawings: List<Drawing> {
-    if rules.follow(drawings, scale) { has_sprite(result, drawings, scale, sprite, whole) }
+    if rules.follow(drawings, scale) {
+      has_sprite(result, drawings, scale, sprite, whole, background)
+    }
   } by {
     sheet_has_sprite(
       result,
@@ -47,6 +49,7 @@ pub fn enlarge_one(
       sprite,
       Axis { length: sprite.width, wraps: wrap.across },
       Axis { length: sprite.height, wraps: wrap.down },
+      background,
       whole,
     )
   }
@@ -68,19 +71,31 @@ pub fn enlarge(
   require source.width % across.length == 0, source.height % down.length == 0
   claim has_scale(result, scale, source)
   claim every drawings: List<Drawing> {
-    if rules.follow(drawings, scale) { is_sheet(result, drawings, scale, source, across, down) }
+    if rules.follow(drawings, scale) {
+      is_sheet(result, drawings, scale, source, across, down, background)
+    }
   } by {
-    bytes_make_sheet(result, rules, drawings, scale, source, across, down)
+    bytes_make_sheet(result, rules, drawings, scale, source, across, down, background)
   }
 
-  pixels = match rules {
-    :defaults if background is none => smooth.enlarge(scale, source, Layout { across, down })
-    :defaults =>
-      run_program(defaults.general_program(scale), scale, source, across, down, background)
-    :custom(custom) => run_program(custom, scale, source, across, down, background)
+  pixels = if rules is :defaults and background is none {
+    smooth.enlarge(scale, source, Layout { across, down })
+  } else {
+    run_program(rules.program(scale), scale, source, across, down, background)
   }
 
   image.enlarged(source, scale.factor, pixels)
+}
+
+fn Rules.program(self, scale: Scale) -> read Program {
+  claim every drawings: List<Drawing> {
+    if @follow(drawings, scale) { result.paints_as(drawings) }
+  }
+
+  match self {
+    :defaults => defaults.general_program(scale)
+    :custom(custom) => custom
+  }
 }
 
 // Feeds an image to the general kernel a strip at a time, and puts the enlarged rows in order.
@@ -93,7 +108,7 @@ fn run_program(
   background: u8?,
 ) -> List<u8> {
   proved require source.width % across.length == 0, source.height % down.length == 0
-  claim has_rows(result, rules, scale, source, across, down, source.height)
+  claim has_rows(result, rules, scale, source, across, down, background, source.height)
 
   factor = scale.factor
   max_rows = min(max(strip_pixels / source.width, min_strip_rows), down.length)
@@ -143,8 +158,8 @@ inline fn append_rows(
   proved require 0 <= top, top + rows <= source.height, loaded.width == source.width
   proved require loaded.size == rows * loaded.width, loaded.shows(source, top, rows)
   proved require kernel.has_lines(lines, rules, scale, loaded, loaded.size)
-  proved require has_rows(pixels, rules, scale, source, across, down, top)
-  claim has_rows(pixels, rules, scale, source, across, down, top + rows)
+  proved require has_rows(pixels, rules, scale, source, across, down, loaded.background, top)
+  claim has_rows(pixels, rules, scale, source, across, down, loaded.background, top + rows)
 
   (factor, width) = (scale.factor, scale.factor * loaded.width)
   for row in 0..rows {

@@ -9,8 +9,8 @@ import ./arithmetic { column_in_sprite, splits }
 import ./axis { Axis }
 import ./grid { Cell, Neighborhood, center }
 import ./image { Image, Length, color_at, pixel }
-import ./picture { span_on_sheet, spot_on_sheet, view_of }
-import ./view { View }
+import ./picture { Span, span_on_sheet, spot_on_sheet, view_of }
+import ./view { View, seen_color, stand_ins_add_no_color }
 
 part proofs/strip
 
@@ -158,7 +158,8 @@ fn shift_sideways(edit lefts: [u8], own: [u8], edit rights: [u8], across: Axis, 
   proved require own.size % across.length == 0, lefts.size == own.size, rights.size == own.size
   claim every n in 0..own.size {
     span = span_on_sheet(across, n)
-    lefts[n] == pixel(own, span.before) and rights[n] == pixel(own, span.after)
+    lefts[n] == seen_color(span.has_before, pixel(own, span.before), background)
+      and rights[n] == seen_color(span.has_after, pixel(own, span.after), background)
   }
 
   lefts[1..].copy_from(own[..own.size - 1])
@@ -171,7 +172,8 @@ fn shift_sideways(edit lefts: [u8], own: [u8], edit rights: [u8], across: Axis, 
   while start < own.size {
     invariant every n in 0..min(start, own.size) {
       span = span_on_sheet(across, n)
-      lefts[n] == pixel(own, span.before) and rights[n] == pixel(own, span.after)
+      lefts[n] == seen_color(span.has_before, pixel(own, span.before), background)
+        and rights[n] == seen_color(span.has_after, pixel(own, span.after), background)
     }
 
     invariant every n in start + 1..own.size { lefts[n] == own[n - 1] and rights[n - 1] == own[n] }

@@ -5,7 +5,8 @@ import ./grid { Cell, Neighborhood, Orientation, center, is_lone }
 
 part proofs/view
 
-// Where the pixel has no neighbor on a side, the nearest pixels of its sprite stand in.
+// Where the pixel has no neighbor on a side, the nearest pixels of its sprite stand in, or else a
+// background does.
 pub data View {
   colors: Neighborhood,
   has_left: Bool,
@@ -34,6 +35,38 @@ pub spec fn View.has_stand_ins(self) -> Bool {
     and (@has_below or (c[6] == c[3] and c[7] == c[4] and c[8] == c[5]))
 }
 
+// What rules see in a cell, given the nearest pixel of the sprite, which is the cell if it's real.
+pub spec fn seen_color(is_real: Bool, nearest: u8, background: u8?) -> u8 {
+  if is_real { nearest } else { background else nearest }
+}
+
+// The background, if there is one, takes the place of each stand-in.
+pub spec fn View.against(self, background: u8?) -> View {
+  if background is none { return self }
+  View {
+    ..self,
+    colors: [
+      seen_color(@reaches(-1, -1), @colors[0], background),
+      seen_color(@reaches(0, -1), @colors[1], background),
+      seen_color(@reaches(1, -1), @colors[2], background),
+      seen_color(@reaches(-1, 0), @colors[3], background),
+      seen_color(@reaches(0, 0), @colors[4], background),
+      seen_color(@reaches(1, 0), @colors[5], background),
+      seen_color(@reaches(-1, 1), @colors[6], background),
+      seen_color(@reaches(0, 1), @colors[7], background),
+      seen_color(@reaches(1, 1), @colors[8], background),
+    ],
+  }
+}
+
+// The pixel has this color, or one of its real neighbors does.
+pub spec fn View.has_color(self, color: u8) -> Bool {
+  opaque
+  any cell in 0..9 {
+    @reaches(cell % 3 - 1, cell / 3 - 1) and @colors[cell] == color
+  }
+}
+
 pub spec fn View.has_twin(self, dx: Int, dy: Int) -> Bool {
   require -1 <= dx <= 1, -1 <= dy <= 1
 
@@ -54,13 +87,17 @@ pub spec fn is_painted(drawings: [Drawing], colors: Neighborhood, place: Cell, c
   }
 }
 
-// The place has the color of every rule that paints it, or else the pixel's own. A lone pixel
+// Paint only takes if the sprite has its color there, which it may not if that's the background.
+pub spec fn takes_paint(drawings: [Drawing], view: View, place: Cell, color: u8) -> Bool {
+  is_painted(drawings, view.colors, place, color) and view.has_color(color)
+}
+
+// The place has the color of all the paint that it takes, or else the pixel's own. A lone pixel
 // keeps its own in any case.
 pub spec fn is_outcome(drawings: [Drawing], view: View, place: Cell, color: u8) -> Bool {
   opaque
   if view.is_lone() { return color == view.colors[center] }
-  (color == view.colors[center] or is_painted(drawings, view.colors, place, color))
-    and every other: u8 {
-      other == color or not is_painted(drawings, view.colors, place, other)
-    }
+  (color == view.colors[center] or takes_paint(drawings, view, place, color)) and every other: u8 {
+    other == color or not takes_paint(drawings, view, place, other)
+  }
 }

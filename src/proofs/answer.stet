@@ -80,7 +80,7 @@ pub spec fn has_no_seams(
   every laid: Image {
     every large: Image {
       if is_laid(laid, map, job.sheet, job.tiling) and is_laid(large, new, new_sheet, places) {
-        has_sprite(large, job.drawings, job.scale, laid, whole_frame(laid, map.wrap))
+        has_sprite(large, job.drawings, job.scale, laid, whole_frame(laid, map.wrap), none)
       }
     }
   }
@@ -131,7 +131,7 @@ proof fn looks_leave_no_seams(
   prove every laid: Image {
     every large: Image {
       if is_laid(laid, map, job.sheet, job.tiling) and is_laid(large, new, new_sheet, places) {
-        has_sprite(large, job.drawings, job.scale, laid, whole_frame(laid, map.wrap))
+        has_sprite(large, job.drawings, job.scale, laid, whole_frame(laid, map.wrap), none)
       }
     }
   } by {
@@ -145,7 +145,7 @@ proof fn looks_leave_no_seams(
 
 spec fn is_right_at(large: Image, laid: Image, wrap: Wrap, job: Job, x: Size, y: Size) -> Bool {
   spot = spot_in(whole_frame(laid, wrap), shrunk(x, job.scale), shrunk(y, job.scale))
-  picture.is_right(job.drawings, job.scale, laid, spot, x, y, color_at(large, x, y))
+  picture.is_right(job.drawings, job.scale, laid, spot, x, y, color_at(large, x, y), none)
 }
 
 // Along one axis, a large pixel is in the same cell as its source, and has the same place counted

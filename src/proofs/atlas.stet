@@ -176,12 +176,14 @@ proof fn next_row_is_reached(before: Sweep, after: Sweep, frames: [Frame], y: In
 
 proof fn no_rules_give_blocks(large: Image, scale: Scale, source: Image, frames: [Frame]) {
   require has_scale(large, scale, source)
-  require has_sprite(large, [], scale, source, Frame {
-    x: 0,
-    y: 0,
-    width: source.width,
-    height: source.height,
-  })
+  require has_sprite(
+    large,
+    [],
+    scale,
+    source,
+    Frame { x: 0, y: 0, width: source.width, height: source.height },
+    none,
+  )
 
   claim has_plain_gaps(large, scale, source, frames)
 }
@@ -202,7 +204,7 @@ proof fn packing_gives_sprites(
   claim every drawings: List<Drawing> {
     every frame in packed.frames {
       if frame.wrap is :no_wrap and Rules.defaults.follow(drawings, scale) {
-        has_sprite(large, drawings, scale, source, frame)
+        has_sprite(large, drawings, scale, source, frame, none)
       }
     }
   } by {
@@ -218,6 +220,7 @@ proof fn packing_gives_sprites(
             x,
             y,
             color_at(large, x, y),
+            none,
           )
         }
       }
@@ -257,6 +260,7 @@ proof fn pasting_stays_in_frame(
   scale: Scale,
   source: Image,
   frame: Frame,
+  background: u8?,
   frames: [Frame],
 ) {
   require can_pack(frames, source.width, source.height), frames.has(frame)
@@ -276,8 +280,8 @@ proof fn pasting_stays_in_frame(
 
   claim every drawings: List<Drawing> {
     every other in frames {
-      if other != frame and has_sprite(before, drawings, scale, source, other) {
-        has_sprite(large, drawings, scale, source, other)
+      if other != frame and has_sprite(before, drawings, scale, source, other, background) {
+        has_sprite(large, drawings, scale, source, other, background)
       }
     }
   } by {
@@ -293,6 +297,7 @@ proof fn sprite_is_moved(
   source: Image,
   sprite: Image,
   frame: Frame,
+  background: u8?,
 ) {
   spec left = scale.factor * frame.x
   spec top = scale.factor * frame.y
@@ -307,7 +312,8 @@ proof fn sprite_is_moved(
     }
   }
 
-  require has_scale(piece, scale, sprite), has_sprite(piece, drawings, scale, sprite, whole)
+  require has_scale(piece, scale, sprite),
+    has_sprite(piece, drawings, scale, sprite, whole, background)
   require every y in 0..large.height {
     every x in 0..large.width {
       if left <= x < left + piece.width and top <= y < top + piece.height {
@@ -316,7 +322,7 @@ proof fn sprite_is_moved(
     }
   }
 
-  claim has_sprite(large, drawings, scale, source, frame)
+  claim has_sprite(large, drawings, scale, source, frame, background)
 
   prove every y in 0..large.height {
     every x in 0..large.width {
@@ -330,6 +336,7 @@ proof fn sprite_is_moved(
           x,
           y,
           color_at(large, x, y),
+          background,
         )
       }
     }
@@ -349,6 +356,7 @@ proof fn sprite_is_moved(
       x - left,
       y - top,
       color_at(piece, x - left, y - top),
+      background,
     )
 
     prove picture.view_of(sprite, near) == picture.view_of(source, far)

@@ -209,8 +209,10 @@ pub spec fn outcome(scale: Scale, view: View, place: Cell) -> u8 {
 }
 
 pub proof fn outcome_is_right(scale: Scale, view: View, place: Cell) {
+  require view.has_stand_ins()
   claim is_outcome(drawings(scale), view, place, outcome(scale, view, place))
 
+  stand_ins_add_no_color(view)
   prove every color: u8 {
     is_painted(drawings(scale), view.colors, place, color)
       == (is_cut(scale, view.colors, place) and color == view.colors[source_of(place)])

@@ -3,9 +3,20 @@
 part of kernel
 
 // The place has a color that the program paints there, or else the pixel's own.
-pub spec fn is_result(rules: Program, pixels: Strip, at: Int, place: Cell, color: u8) -> Bool {
+spec fn is_brushed(rules: Program, pixels: Strip, at: Int, place: Cell, color: u8) -> Bool {
   opaque
   is_result_so_far(rules, rules.brushes.size, pixels, at, place, color)
+}
+
+spec fn without_stray(pixels: Strip, at: Int, color: u8) -> u8 {
+  if pixels.is_stray(at, color) { pixels.around(at)[center] } else { color }
+}
+
+pub spec fn is_result(rules: Program, pixels: Strip, at: Int, place: Cell, color: u8) -> Bool {
+  opaque
+  any brushed: u8 {
+    is_brushed(rules, pixels, at, place, brushed) and color == without_stray(pixels, at, brushed)
+  }
 }
 
 // The byte of `lines` for a place of the pixel at `at`.
@@ -167,11 +178,21 @@ pub proof fn result_is_the_outcome(
 
   claim view.is_outcome(drawings, seen, place, color)
 
-  if not seen.is_lone() {
-    prove every other: u8 {
-      if rules.paints(seen.colors, place, other) { other == color }
-    } by {
-      view.agreement_gives_one_color(drawings, seen.colors, place, color, other)
+  prove every brushed: u8 {
+    if is_brushed(rules, pixels, at, place, brushed) {
+      view.is_outcome(drawings, seen, place, without_stray(pixels, at, brushed))
+    }
+  } by {
+    if not seen.is_lone() {
+      prove every other: u8 {
+        if rules.paints(seen.colors, place, other) { other == brushed }
+      } by {
+        view.agreement_gives_one_color(drawings, seen.colors, place, brushed, other)
+      }
+
+      prove any cell in 0..9 { seen.colors[cell] == brushed }
+      prove seen.has_color(brushed)
+        == (brushed == seen.colors[center] or not pixels.is_stray(at, brushed))
     }
   }
 }

@@ -7,17 +7,18 @@ proof fn pixel_has_its_outcome(
   source: Image,
   frame: Frame,
   large: Image,
+  background: u8?,
   x: Size,
   y: Size,
 ) {
   spec own_x = x / rules.scale.factor
   spec own_y = y / rules.scale.factor
 
-  require is_enlarged(rules, source, frame, large), frame.has(own_x, own_y)
+  require is_enlarged(rules, source, frame, large, background), frame.has(own_x, own_y)
 
   claim view.is_outcome(
     rules.drawings,
-    view_of(source, spot_in(frame, own_x, own_y)),
+    view_of(source, spot_in(frame, own_x, own_y)).against(background),
     place_of(rules.scale, x, y),
     color_at(large, x, y),
   )
@@ -32,6 +33,7 @@ proof fn pixel_has_its_outcome(
 proof fn block_has_its_outcome(
   rules: RuleSet,
   sprite: Sprite,
+  background: u8?,
   left: Int,
   top: Int,
   x: Size,
@@ -41,14 +43,14 @@ proof fn block_has_its_outcome(
   spec own_x = left + shrunk(x, rules.scale)
   spec own_y = top + shrunk(y, rules.scale)
 
-  require is_enlarged(rules, sprite.source, sprite.frame, sprite.large),
+  require is_enlarged(rules, sprite.source, sprite.frame, sprite.large, background),
     sprite.frame.has(own_x, own_y),
     left >= 0,
     top >= 0
 
   claim view.is_outcome(
     rules.drawings,
-    view_of(sprite.source, spot_in(sprite.frame, own_x, own_y)),
+    view_of(sprite.source, spot_in(sprite.frame, own_x, own_y)).against(background),
     place_of(rules.scale, x, y),
     color_at(sprite.large, factor * left + x, factor * top + y),
   )
@@ -58,6 +60,7 @@ proof fn block_has_its_outcome(
     sprite.source,
     sprite.frame,
     sprite.large,
+    background,
     factor * left + x,
     factor * top + y,
   )
@@ -100,6 +103,7 @@ proof fn pixel_is_copied(
   rules: RuleSet,
   one: Sprite,
   other: Sprite,
+  background: u8?,
   move: Symmetry,
   x: Int,
   y: Int,
@@ -109,8 +113,8 @@ proof fn pixel_is_copied(
   spec from = one.frame
   spec to = other.frame
 
-  require is_enlarged(rules, one.source, from, one.large),
-    is_enlarged(rules, other.source, to, other.large)
+  require is_enlarged(rules, one.source, from, one.large, background),
+    is_enlarged(rules, other.source, to, other.large, background)
   require move.fits(from, to), is_copy(one.source, from, other.source, to, move, 1)
   require 0 <= x < factor * to.width, 0 <= y < factor * to.height
 
@@ -120,13 +124,15 @@ proof fn pixel_is_copied(
     (move.column(x, y, factor * from.width - 1), move.row(x, y, factor * from.height - 1))
 
   place_is_turned(scale, move, from.width, from.height, x, y, from_x, from_y)
-  block_has_its_outcome(rules, one, from.x, from.y, from_x, from_y)
-  block_has_its_outcome(rules, other, to.x, to.y, x, y)
-  original = view_of(
+  block_has_its_outcome(rules, one, background, from.x, from.y, from_x, from_y)
+  block_has_its_outcome(rules, other, background, to.x, to.y, x, y)
+  original_pixels = view_of(
     one.source,
     spot_in(from, from.x + shrunk(from_x, scale), from.y + shrunk(from_y, scale)),
   )
-  copied = view_of(other.source, spot_in(to, to.x + shrunk(x, scale), to.y + shrunk(y, scale)))
+  copied_pixels =
+    view_of(other.source, spot_in(to, to.x + shrunk(x, scale), to.y + shrunk(y, scale)))
+  (original, copied) = (original_pixels.against(background), copied_pixels.against(background))
   prove every dx in -1..2 {
     every dy in -1..2 {
       copied.color(dx, dy) == original.color(move.column(dx, dy, 0), move.row(dx, dy, 0))
@@ -143,6 +149,13 @@ proof fn pixel_is_copied(
       shrunk(y, scale),
       dx,
       dy,
+    )
+    view.background_replaces_stand_ins(copied_pixels, background, dx, dy)
+    view.background_replaces_stand_ins(
+      original_pixels,
+      background,
+      move.column(dx, dy, 0),
+      move.row(dx, dy, 0),
     )
   }
 
@@ -212,7 +225,8 @@ proof fn there_is_one_enlargement(
 ) {
   spec frame = whole_frame(source, wrap)
 
-  require rules.has_enlarged(source, frame, one), rules.has_enlarged(source, frame, other)
+  require rules.has_enlarged(source, frame, one, none),
+    rules.has_enlarged(source, frame, other, none)
 
   claim one == other
 
@@ -221,6 +235,7 @@ proof fn there_is_one_enlargement(
     rules,
     Sprite { source, frame, large: one },
     Sprite { source, frame, large: other },
+    none,
     move,
   )
   image.same_colors_are_equal(one, other)

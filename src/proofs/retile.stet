@@ -39,7 +39,7 @@ spec fn is_alone(look: Image, job: Job, source: Int) -> Bool {
   any sprite: Image {
     job.tiling.shows(job.sheet, source, sprite)
       and has_scale(look, job.scale, sprite)
-      and has_sprite(look, job.drawings, job.scale, sprite, whole_frame(sprite, :no_wrap))
+      and has_sprite(look, job.drawings, job.scale, sprite, whole_frame(sprite, :no_wrap), none)
   }
 }
 

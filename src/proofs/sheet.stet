@@ -18,11 +18,12 @@ pub spec fn is_sheet(
   source: Image,
   across: Axis,
   down: Axis,
+  background: u8?,
 ) -> Bool {
   opaque
   every y in 0..large.height {
     every x in 0..large.width {
-      is_right(drawings, scale, source, across, down, x, y, color_at(large, x, y))
+      is_right(drawings, scale, source, across, down, background, x, y, color_at(large, x, y))
     }
   }
 }
@@ -33,12 +34,13 @@ spec fn is_right(
   source: Image,
   across: Axis,
   down: Axis,
+  background: u8?,
   x: Size,
   y: Size,
   color: u8,
 ) -> Bool {
   spot = spot_on_sheet(across, down, shrunk(x, scale), shrunk(y, scale))
-  picture.is_right(drawings, scale, source, spot, x, y, color)
+  picture.is_right(drawings, scale, source, spot, x, y, color, background)
 }
 
 // This is the color for a byte of the picture, by any drawings that the program follows.
@@ -48,6 +50,7 @@ spec fn is_right_byte(
   source: Image,
   across: Axis,
   down: Axis,
+  background: u8?,
   at: Int,
   color: u8,
 ) -> Bool {
@@ -55,7 +58,7 @@ spec fn is_right_byte(
   (x, y) = (at.floor_mod(scale.factor * source.width), at.floor_div(scale.factor * source.width))
   0 <= y < scale.factor * source.height and every drawings: List<Drawing> {
     if all_agree(drawings) and rules.paints_as(drawings) {
-      is_right(drawings, scale, source, across, down, x, y, color)
+      is_right(drawings, scale, source, across, down, background, x, y, color)
     }
   }
 }
@@ -67,10 +70,12 @@ spec fn has_lines(
   source: Image,
   across: Axis,
   down: Axis,
+  background: u8?,
   count: Int,
 ) -> Bool {
-  pixels.size == count * (scale.factor * source.width)
-    and every at, color in pixels { is_right_byte(rules, scale, source, across, down, at, color) }
+  pixels.size == count * (scale.factor * source.width) and every at, color in pixels {
+    is_right_byte(rules, scale, source, across, down, background, at, color)
+  }
 }
 
 spec fn has_rows(
@@ -80,9 +85,10 @@ spec fn has_rows(
   source: Image,
   across: Axis,
   down: Axis,
+  background: u8?,
   count: Int,
 ) -> Bool {
-  has_lines(pixels, rules, scale, source, across, down, scale.factor * count)
+  has_lines(pixels, rules, scale, source, across, down, background, scale.factor * count)
 }
 
 proof fn byte_is_right(
@@ -112,6 +118,7 @@ proof fn byte_is_right(
     source,
     loaded.across,
     loaded.down,
+    loaded.background,
     (factor * (top + row) + part) * width + x,
     color,
   )
@@ -122,11 +129,13 @@ proof fn byte_is_right(
   arithmetic.row_in_strip(row, shrunk(x, scale), source.width, rows)
   prove kernel.line_index(scale, loaded.capacity, at, column, part)
     == part * factor * loaded.capacity + row * width + x
-  seen =
-    picture.view_of(source, spot_on_sheet(loaded.across, loaded.down, shrunk(x, scale), top + row))
+  seen = picture.view_of(
+    source,
+    spot_on_sheet(loaded.across, loaded.down, shrunk(x, scale), top + row),
+  ).against(loaded.background)
   prove every drawings: List<Drawing> {
     if all_agree(drawings) and rules.paints_as(drawings) {
-      is_right(drawings, scale, source, loaded.across, loaded.down, x, y, color)
+      is_right(drawings, scale, source, loaded.across, loaded.down, loaded.background, x, y, color)
     }
   } by {
     kernel.result_is_the_outcome(
@@ -170,6 +179,7 @@ proof fn line_is_appended(
     source,
     loaded.across,
     loaded.down,
+    loaded.background,
     factor * (top + row) + part,
   )
 
@@ -180,11 +190,21 @@ proof fn line_is_appended(
     source,
     loaded.across,
     loaded.down,
+    loaded.background,
     factor * (top + row) + part + 1,
   )
 
   prove every at in before.size..pixels.size {
-    is_right_byte(rules, scale, source, loaded.across, loaded.down, at, pixels[at])
+    is_right_byte(
+      rules,
+      scale,
+      source,
+      loaded.across,
+      loaded.down,
+      loaded.background,
+      at,
+      pixels[at],
+    )
   } by {
     byte_is_right(lines, rules, scale, source, loaded, top, rows, row, part, at - before.size)
   }
@@ -200,8 +220,9 @@ pub proof fn alike_rules_are_as_right(
   y: Size,
   color: u8,
 ) {
-  require view.paint_alike(one, other), picture.is_right(other, scale, source, spot, x, y, color)
-  claim picture.is_right(one, scale, source, spot, x, y, color)
+  require view.paint_alike(one, other),
+    picture.is_right(other, scale, source, spot, x, y, color, none)
+  claim picture.is_right(one, scale, source, spot, x, y, color, none)
 }
 
 proof fn bytes_make_sheet(
@@ -212,29 +233,40 @@ proof fn bytes_make_sheet(
   source: Image,
   across: Axis,
   down: Axis,
+  background: u8?,
 ) {
   require rules.follow(drawings, scale), has_scale(large, scale, source)
-  require match rules {
-    :defaults =>
-      smooth.is_enlarged(scale.factor, source, Layout { across, down }, large.pixels, source.height)
-    :custom(custom) => has_rows(large.pixels, custom, scale, source, across, down, source.height)
+  require if rules is :defaults and background is none {
+    smooth.is_enlarged(scale.factor, source, Layout { across, down }, large.pixels, source.height)
+  } else {
+    has_rows(
+      large.pixels,
+      rules.program(scale),
+      scale,
+      source,
+      across,
+      down,
+      background,
+      source.height,
+    )
   }
 
-  claim is_sheet(large, drawings, scale, source, across, down)
+  claim is_sheet(large, drawings, scale, source, across, down, background)
 
   prove every y in 0..large.height {
     every x in 0..large.width {
-      is_right(drawings, scale, source, across, down, x, y, color_at(large, x, y))
+      is_right(drawings, scale, source, across, down, background, x, y, color_at(large, x, y))
     }
   } by {
-    if rules is :custom(custom) {
+    if rules is not :defaults or background is not none {
       arithmetic.row_in_strip(y, x, large.width, large.height)
       prove is_right_byte(
-        custom,
+        rules.program(scale),
         scale,
         source,
         across,
         down,
+        background,
         y * large.width + x,
         color_at(large, x, y),
       )
@@ -262,12 +294,13 @@ pub proof fn sheet_has_sprite(
   source: Image,
   across: Axis,
   down: Axis,
+  background: u8?,
   frame: Frame,
 ) {
-  require is_sheet(large, drawings, scale, source, across, down),
+  require is_sheet(large, drawings, scale, source, across, down, background),
     frame.is_on_grid(across.length, down.length, frame.wrap)
   require across.wraps == frame.wrap.across, down.wraps == frame.wrap.down
-  claim has_sprite(large, drawings, scale, source, frame)
+  claim has_sprite(large, drawings, scale, source, frame, background)
 
   prove every x in frame.x..frame.x + frame.width {
     every y in frame.y..frame.y + frame.height {

@@ -12,9 +12,19 @@ pub proof fn view_is_turned(original: view.View, copied: view.View, move: Symmet
 
   claim copied.colors == move.orientation().apply(original.colors)
     and copied.is_lone() == original.is_lone()
+  claim every color: u8 { copied.has_color(color) == original.has_color(color) }
 
   prove every cell in 0..9 {
     copied.colors[cell] == original.colors[move.orientation().sources[cell]]
+  }
+
+  prove every cell in 0..9 {
+    from = move.orientation().sources[cell]
+    copied.reaches(cell % 3 - 1, cell / 3 - 1) == original.reaches(from % 3 - 1, from / 3 - 1)
+  }
+
+  prove every cell in 0..9 {
+    move.orientation().sources[move.orientation().undone().sources[cell]] == cell
   }
 }
 

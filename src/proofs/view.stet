@@ -2,6 +2,19 @@
 
 part of view
 
+// Without a background, every color that rules see is the sprite's, so all their paint takes.
+pub proof fn stand_ins_add_no_color(view: View) {
+  require view.has_stand_ins()
+  claim every cell in 0..9 { view.has_color(view.colors[cell]) }
+}
+
+pub proof fn background_replaces_stand_ins(view: View, background: u8?, dx: Int, dy: Int) {
+  require -1 <= dx <= 1, -1 <= dy <= 1
+  claim view.against(background).reaches(dx, dy) == view.reaches(dx, dy)
+  claim view.against(background).color(dx, dy)
+    == seen_color(view.reaches(dx, dy), view.color(dx, dy), background)
+}
+
 pub spec fn paint_alike(one: [Drawing], other: [Drawing]) -> Bool {
   every colors: Neighborhood {
     every place in 0..9 {
@@ -164,6 +177,7 @@ pub proof fn outcome_turns_too(
   color: u8,
 ) {
   require turned.colors == turn.apply(view.colors), turned.is_lone() == view.is_lone()
+  require every other: u8 { turned.has_color(other) == view.has_color(other) }
   require is_outcome(drawings, view, turn.sources[place], color)
   claim is_outcome(drawings, turned, place, color)
 

@@ -45,6 +45,7 @@ pub spec fn is_right(factor: Int, source: Image, layout: Layout, at: Int, color:
       x,
       y,
       color,
+      none,
     )
 }
 
@@ -89,6 +90,7 @@ pub proof fn pixel_is_right(
     x,
     y,
     image.color_at(large, x, y),
+    none,
   )
 
   arithmetic.row_in_strip(y, x, large.width, large.height)
