@@ -126,13 +126,6 @@ inline fn take_back_strays(pixels: Strip, at: Size, edit places: [Block; 9]) {
   var lacking: Mask = [0; words]
   invert(with_neighbor(wanted, pixels, at), edit lacking)
   for place in 0..9 {
-    invariant every other in 0..9 {
-      every k in 0..block_size {
-        color = (old places)[other][k]
-        places[other][k] == if other < place { without_stray(pixels, at + k, color) } else { color }
-      }
-    }
-
     var strays: Mask = [0; words]
     fill_mask(edit strays, k => places[place][k] == background)
     narrow(edit strays, lacking)
@@ -224,7 +217,6 @@ inline fn with_neighbor(wanted: [u8], pixels: Strip, at: Size) -> Mask {
     sides = flags_by_cell[cell]
     var alike: Mask = [0; words]
     fill_mask(edit alike, k => (neighbors[k] == wanted[k]) & ((flags[k] & sides) == 0))
-    prove every k in 0..block_size { has(alike, k) == pixels.is_neighbor(cell, at + k, wanted[k]) }
     add(edit found, alike)
   }
 

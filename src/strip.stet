@@ -10,7 +10,7 @@ import ./axis { Axis }
 import ./grid { Cell, Neighborhood, center }
 import ./image { Image, Length, color_at, pixel }
 import ./picture { Span, span_on_sheet, spot_on_sheet, view_of }
-import ./view { View, seen_color, stand_ins_add_no_color }
+import ./view { View, seen_color }
 
 part proofs/strip
 

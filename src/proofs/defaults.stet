@@ -212,7 +212,7 @@ pub proof fn outcome_is_right(scale: Scale, view: View, place: Cell) {
   require view.has_stand_ins()
   claim is_outcome(drawings(scale), view, place, outcome(scale, view, place))
 
-  stand_ins_add_no_color(view)
+  stand_ins_add_no_color(view)  // So `outcome` needn't ask whether the paint takes.
   prove every color: u8 {
     is_painted(drawings(scale), view.colors, place, color)
       == (is_cut(scale, view.colors, place) and color == view.colors[source_of(place)])

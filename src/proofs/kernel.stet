@@ -189,10 +189,6 @@ pub proof fn result_is_the_outcome(
       } by {
         view.agreement_gives_one_color(drawings, seen.colors, place, brushed, other)
       }
-
-      prove any cell in 0..9 { seen.colors[cell] == brushed }
-      prove seen.has_color(brushed)
-        == (brushed == seen.colors[center] or not pixels.is_stray(at, brushed))
     }
   }
 }

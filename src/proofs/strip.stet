@@ -175,18 +175,10 @@ proof fn neighbors_are_real(pixels: Strip, at: Int, view: View) {
 
   prove every cell in 0..9 {
     ((pixels.flags_at(at) & flags_by_cell[cell]) == 0) == view.reaches(cell % 3 - 1, cell / 3 - 1)
-  } by {
-    cases cell
   }
 
   prove every color: u8 {
     seen.has_color(color) == (color == seen.colors[center] or pixels.has_neighbor(at, color))
-  }
-
-  prove every cell in 0..9 {
-    seen.has_color(seen.colors[cell]) or pixels.background == seen.colors[cell]
-  } by {
-    if pixels.background is none { stand_ins_add_no_color(view) }
   }
 
   prove pixels.knows_colors(at, seen)

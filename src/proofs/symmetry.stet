@@ -22,10 +22,6 @@ pub proof fn view_is_turned(original: view.View, copied: view.View, move: Symmet
     from = move.orientation().sources[cell]
     copied.reaches(cell % 3 - 1, cell / 3 - 1) == original.reaches(from % 3 - 1, from / 3 - 1)
   }
-
-  prove every cell in 0..9 {
-    move.orientation().sources[move.orientation().undone().sources[cell]] == cell
-  }
 }
 
 pub proof fn place_is_turned(
