@@ -25,12 +25,43 @@ fn main() {
 | `rules.enlarge(image, :both)` | A tile that wraps. The other choices are `:horizontal` and `:vertical`. |
 | `rules.enlarge_sheet(image, 16, 16)` | A grid of sprites of that width and height, each as if it were alone. A wrap may follow. |
 | `rules.enlarge_atlas(image, frames)` | A sheet with gaps or mixed sizes. Each `Frame { x, y, width, height }` is a sprite, and may have its own `wrap`. |
+| `rules.enlarge(image, background: 0)` | A trimmed sprite, with that color beyond its border. Sheets and atlases take one too. See below. |
 | `rules.enlarge_maps(image, 16, 16, maps)` | A sheet of tiles and the maps that use it, without seams. See below. |
 
 demo/main.stet draws a sheet at all three sizes. To see it, build and run it, and open the picture in a browser:
 
     stet build demo/main.stet -o tmp/demo
     tmp/demo > tmp/demo.svg
+
+## Backgrounds
+
+Beyond a sprite's border, rules see its nearest pixel again, so a round outline gets a bump where it touches its frame. Name the palette number that lies beyond, and they see that instead.
+
+```stet
+import art/enlarger { Image, RuleSet }
+
+fn main() {
+  dome = Image.new(6, 3, [0, 0, 1, 1, 0, 0, 0, 1, 1, 1, 1, 0, 1, 1, 1, 1, 1, 1])
+  large = RuleSet.default(:double).enlarge(dome, background: 0)
+  for y in 0..large.height { Console.print(large.row(y).map(color => "{color}").join("")) }
+}
+```
+
+It prints this, where with no background the first row would be 000011110000:
+
+    000001100000
+    000111111000
+    001111111100
+    011111111110
+    111111111111
+    111111111111
+
+In detail:
+
+- Rules see the background beyond every border that doesn't wrap, diagonals included. Where a sprite wraps, they see its far side.
+- `enlarge_sheet` and `enlarge_atlas` take one `background` for the whole call. Each sprite has it beyond its own frame, whatever is drawn next to it, and an atlas's gaps stay plain blocks. Tile maps don't take one.
+- The promises at the top still hold. So a rule only paints the background's color where the sprite has it next to the pixel, and otherwise that place keeps the pixel's own. And a lone pixel on the border is kept whole, even if it has the background's color.
+- With a background, the default rules run on the slower kernel. See Speed.
 
 ## Tile maps
 
@@ -115,6 +146,8 @@ With the default rules, bench/main.stet measured these times on four cores of a 
 
 bench/game/main.stet doubles and triples a whole game's sprites, sheets, tiles, atlases and backgrounds, about 83 million pixels, in 0.1 to 0.2 s.
 
+With a background, the default rules run on the general kernel too. The table's times are then five to seven times as long, and the game takes about 1.5 s, with its atlases some twenty times slower. Other rules take up to a quarter longer with a background than without.
+
 `enlarge_maps` never lays a map. One at a time, it enlarges each cell's tile with the pixels that touch it, unless it has just seen the same ones. These are for tripling a million cells with the default rules, and the memory includes the 16 MB that the cells take. On the general kernel, the same rules took up to twice as long.
 
 | Tiles | Laid picture | A repeating map | 16 tiles of one color each, at random |
@@ -128,10 +161,10 @@ Beyond the maps, it needs about twice the size of the new sheet. So a map whose 
 
 ## What's proved and what's tested
 
-These are proved for any rules that are accepted, on both kernels, down to the vector code and the bands that are shared among the cores:
+These are proved for any rules that are accepted, with any background or none, on both kernels, down to the vector code and the bands that are shared among the cores:
 
-- **The picture is just what the rules say.** In each sprite that `enlarge`, `enlarge_sheet` or `enlarge_atlas` is given, a place has the color of any rule that paints it, in any of the eight orientations, or else the pixel's own. A lone pixel is never painted. Rules see only the sprite's own pixels: the nearest one beyond a border, or the far side's where it wraps. An atlas's gaps are plain blocks.
-- **The three promises at the top,** which follow from that. So do two more: a sprite comes out the same alone, on a sheet or in an atlas, and a tile comes out as it would among its copies. proved.stet states all five.
+- **The picture is just what the rules say.** In each sprite that `enlarge`, `enlarge_sheet` or `enlarge_atlas` is given, a place has the color of any rule that paints it, in any of the eight orientations, or else the pixel's own. A lone pixel is never painted. Where the sprite wraps, rules see its far side. Beyond any other border they see the background, or else the nearest pixel. Paint is left out just if neither the pixel nor a neighbor in the sprite has its color, which only a background can cause. An atlas's gaps are plain blocks.
+- **The three promises at the top,** which follow from that. So do two more: with the same background, a sprite comes out the same alone, on a sheet or in an atlas, and a tile comes out as it would among its copies. proved.stet states all five.
 - **The default rules' kernel is their table.** The proof reads the marks in src/defaults.stet, and shows that those rules never conflict.
 - **`RuleSet.new` accepts usable rules just when they never give a place two colors,** leaving out lone pixels. Otherwise it lists every pair that conflicts, and each entry's orientations, place and example are true.
 - **An atlas is refused just when a frame leaves the image, or two differ and share a pixel.** The first such frame in the list is the one that's blamed. A sheet is refused just when its sprites don't fill it.
@@ -152,10 +185,11 @@ Proving all of that from scratch takes about four minutes on four cores. A proje
 
 The tests:
 
-- check the promises on random images, with default, hostile and random rules
+- check the promises on random images, with default, hostile and random rules, with a background and without
 - compare the package with a plain enlarger, and with Scale2x and Scale3x on every kind of neighborhood but a lone pixel's
 - compare the two kernels on every kind of neighborhood, at borders and on sprites of every width up to 200, and check that they really are two kernels
 - compare both kernels with the plain enlarger on pictures that are shared among the cores
+- compare sprites, large sheets and an atlas that have a background with the plain enlarger
 - compare sheets and atlases with their sprites alone, and tiles with a floor of their copies
 - read rules with every letter, any spacing and odd characters, and check what each error says
 - compare random maps with a plain enlarger that lays them whole, and check them for seams and needless tiles
