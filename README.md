@@ -161,25 +161,27 @@ Beyond the maps, it needs about twice the size of the new sheet. So a map whose 
 
 ## What's proved and what's tested
 
-These are proved for any rules that are accepted, with any background or none, on both kernels, down to the vector code and the bands that are shared among the cores:
+These are proved for any rules that are accepted, down to the vector code and the work that's shared among the cores. Those about sprites hold with any background, or none.
 
-- **The picture is just what the rules say.** In each sprite that `enlarge`, `enlarge_sheet` or `enlarge_atlas` is given, a place has the color of any rule that paints it, in any of the eight orientations, or else the pixel's own. A lone pixel is never painted. Where the sprite wraps, rules see its far side. Beyond any other border they see the background, or else the nearest pixel. Paint is left out just if neither the pixel nor a neighbor in the sprite has its color, which only a background can cause. An atlas's gaps are plain blocks.
-- **The three promises at the top,** which follow from that. So do two more: with the same background, a sprite comes out the same alone, on a sheet or in an atlas, and a tile comes out as it would among its copies. proved.stet states all five.
-- **The default rules' kernel is their table.** The proof reads the marks in src/defaults.stet, and shows that those rules never conflict.
-- **`RuleSet.new` accepts usable rules just when they never give a place two colors,** leaving out lone pixels. Otherwise it lists every pair that conflicts, and each entry's orientations, place and example are true.
-- **An atlas is refused just when a frame leaves the image, or two differ and share a pixel.** The first such frame in the list is the one that's blamed. A sheet is refused just when its sprites don't fill it.
-- **A new map has no seams.** It can be laid from the new sheet, and that gives exactly the picture that `enlarge` makes of the old map's, with its wrap. `lay_map` puts each cell's tile in its place and orientation.
+- **The picture is just what the rules say,** in each sprite that `enlarge`, `enlarge_sheet` or `enlarge_atlas` is given. Each place in an enlarged pixel has the color that a rule paints there, in any of its eight orientations, or else the pixel's own. A lone pixel is never painted, and an atlas's gaps are plain blocks.
+- **Rules see the right pixels beyond a border.** Where the sprite wraps, they see its far side. Elsewhere they see the background, or the nearest pixel if there's none. They paint the background's color only if the pixel or one of its neighbors in the sprite has it.
+- **The three promises at the top hold.** In a tile that wraps around a single column or row, every pixel is next to itself, so none is lone and the third promise protects none.
+- **A sprite comes out the same alone, on a sheet or in an atlas,** given the same background. A wrapping tile comes out as it would among its copies. proved.stet states these two and the three promises.
+- **The default rules never conflict,** and their own kernel paints just what they say.
+- **Every conflict is reported, and no false one.** `RuleSet.new` accepts rules that are each valid just when they can never give a place two colors, lone pixels aside. Otherwise it lists every pair that conflicts, with a true example, place and orientations.
+- **An atlas is refused just when a frame has a negative size, leaves the image, or shares a pixel with a different frame.** The error names the first frame that's bad by itself or overlaps an earlier one. A sheet is refused just when its sprites don't fill it exactly.
+- **A new map has no seams.** Laying it from the new sheet gives exactly the picture that laying the old map and enlarging that, with its wrap, would. `lay_map` puts each cell's tile in its place and orientation.
 - **No tile is added needlessly.** Each added tile is used by some cell, and no two tiles with the same source look the same.
 - **Old numbers and collision data stay good.** The new sheet begins with the old tiles, each enlarged alone. It's as many tiles across, has as few rows as it needs, and repeats its last tile in spare places. Each map keeps its size and wrap, and each cell keeps its orientation and has a tile whose source is its old one.
-- **Maps are refused just for the reasons above,** and the error names the first bad map, its first mistake and the cell.
+- **Maps are refused just for the reasons under Tile maps.** The error names the first bad map and its first mistake, with the cell if one is at fault.
 
 Where the proofs stop:
 
-- They start from a rule's marks, once those have been read. Reading them from its text, and so refusing a badly drawn rule, is only tested. So is that `RuleSet.default` has the marks of `default_rules`.
-- They're about calls that return. Indexes and sums that the compiler can't prove safe are checked at run time, and that none of those checks fails is only tested.
-- That a pair is listed only once in a report, which bad rule is blamed, the wording of errors, and which kernel a rule set runs on are only tested. So is how the default rules look: smooth slopes, sharp boxes, and some of each pixel's own color.
-- That added tiles are numbered in order of first use is only tested, and so is the limit on how many cells' surroundings `enlarge_maps` remembers. Its time and memory were measured by hand.
-- What a rule means, and where a pixel's neighbors are, is defined in src/drawing.stet, src/view.stet and src/picture.stet, along with the tables of orientations in src/grid.stet and of wraps in src/axis.stet. What a laid map is, and where a numbered tile is, is defined in src/tile_map.stet, src/tiling.stet and src/symmetry.stet. The proofs take those as right, and the tests check them from outside.
+- They start from rules that have already been read. Reading a rule's text is only tested, and that includes telling a well drawn rule from a badly drawn one. So is that `RuleSet.default` has the same rules as `default_rules`.
+- They're about calls that return, so that no call panics is only tested. Indexes and sums that the compiler can't prove safe are checked at run time.
+- How the default rules look is only tested: smooth slopes, sharp boxes, and some of each pixel's own color.
+- These are only tested too: the wording of errors, which bad rule is blamed, that a conflicting pair is listed only once, which kernel a rule set runs on, the order of added tiles, and the size limit on `enlarge_maps`'s cache. Time and memory were measured by hand.
+- The proofs take some definitions as right, and the tests check those from outside. What a rule means and where a pixel's neighbors are is defined in src/drawing.stet, src/view.stet and src/picture.stet. Orientations and wraps are in src/grid.stet and src/axis.stet. Laid maps and tile numbers are in src/tile_map.stet, src/tiling.stet and src/symmetry.stet.
 
 Proving all of that from scratch takes about four minutes on four cores. A project that adds the package spends about as long on its first `stet prove`, which checks the package's inner conditions again, and then caches them.
 
