@@ -29,15 +29,53 @@ check readme_maps \
   "$(sed -n '/^```stet/,/^```$/{/^```/!p}' <<< "$tile_maps")" \
   "$(sed -n '/^It prints/,$s/^    //p' <<< "$tile_maps")"
 
-check one_frame '
-import art/enlarger { Frame, Image, RuleSet }
+# Every program below draws this picture, once for each call that it's given.
+doubled="00000000 00000000 00110000 00111000 00011100 00001100 00000000 00000000"
+
+# Takes a name and some calls.
+check_calls() {
+  check "$1" "
+import art/enlarger
+
+fn show(large: enlarger.Image) {
+  rows = List.filled_by(large.height, y => large.row(y).map(color => \"{color}\").join(\"\"))
+  Console.print(rows.join(\" \"))
+}
 
 fn main() {
-  sprite = Image.new(4, 4, [0, 0, 0, 0, 0, 1, 0, 0, 0, 0, 1, 0, 0, 0, 0, 0])
-  frames = [Frame { x: 0, y: 0, width: 4, height: 4 }]
-  large = RuleSet.default(:double).enlarge_atlas(sprite, frames)
-  rows = List.filled_by(large.height, y => large.row(y).map(color => "{color}").join(""))
-  Console.print(rows.join(" "))
-}' "00000000 00000000 00110000 00111000 00011100 00001100 00000000 00000000"
+  sprite = enlarger.Image.new(4, 4, [0, 0, 0, 0, 0, 1, 0, 0, 0, 0, 1, 0, 0, 0, 0, 0])
+$(printf '  show(%s)\n' "${@:2}")
+}" "$(for _ in "${@:2}"; do echo "$doubled"; done)"
+}
+
+frames='[enlarger.Frame { x: 0, y: 0, width: 4, height: 4 }]'
+map='enlarger.TileMap { columns: 1, rows: 1, cells: [enlarger.MapCell { tile: 0 }] }'
+
+declare -A rule_sets=(
+  [default]='enlarger.RuleSet.default(:double)'
+  [own]='enlarger.RuleSet.new(:double, enlarger.default_rules(:double)[1..])'
+)
+
+# What a program has to prove depends on what it reaches, so each call is tried alone too.
+every_call=()
+for kind in default own; do
+  rules=${rule_sets[$kind]}
+  calls=(
+    "$rules.enlarge(sprite)"
+    "$rules.enlarge(sprite, :horizontal, background: 0)"
+    "$rules.enlarge_sheet(sprite, 4, 4)"
+    "$rules.enlarge_atlas(sprite, $frames)"
+    "enlarger.lay_map($rules.enlarge_maps(sprite, 4, 4, [$map]).sheet, 8, 8, $map)"
+  )
+
+  for n in "${!calls[@]}"; do check_calls "${kind}_$n" "${calls[$n]}"; done
+  every_call+=("${calls[@]}")
+done
+
+for name in $(sed -En 's/^pub fn ([A-Za-z_.]+)\(.*/\1/p' "$package/enlarger.stet"); do
+  [[ ${every_call[*]} == *".${name#*.}("* ]] || { echo "No program calls $name."; exit 1; }
+done
+
+check_calls every_call "${every_call[@]}"
 
 echo "Every program was released."
