@@ -1,7 +1,7 @@
 #!/bin/bash
 # Proves, releases and runs programs in new projects that add the package, as its users do. They
 # prove its inner claims again, without proofs/found/, so the package's own proofs can pass when
-# theirs don't. It takes some minutes.
+# theirs don't. It takes about ten minutes.
 
 set -euo pipefail
 
@@ -19,9 +19,8 @@ check() {
   cd "$work/$1"
   stet add "$package" art/enlarger > /dev/null
   echo "$2" > src/main.stet
-  stet prove
-  stet release
-  diff <(echo "$3") <("out/$1")
+  { stet prove && stet release; } > log 2>&1 || { sed "s/^/$1: /" log; exit 1; }
+  diff <(echo "$3") <(out/main)
 }
 
 tile_maps=$(sed -n '/^## Tile maps/,/^In detail/p' "$package/README.md")
@@ -68,7 +67,15 @@ for kind in default own; do
     "enlarger.lay_map($rules.enlarge_maps(sprite, 4, 4, [$map]).sheet, 8, 8, $map)"
   )
 
-  for n in "${!calls[@]}"; do check_calls "${kind}_$n" "${calls[$n]}"; done
+  started=()
+  for n in "${!calls[@]}"; do
+    check_calls "${kind}_$n" "${calls[$n]}" &
+    started+=($!)
+  done
+
+  has_failed=false
+  for job in "${started[@]}"; do wait "$job" || has_failed=true; done
+  if $has_failed; then exit 1; fi
   every_call+=("${calls[@]}")
 done
 

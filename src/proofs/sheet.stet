@@ -235,6 +235,7 @@ proof fn bytes_make_sheet(
   down: Axis,
   background: u8?,
 ) {
+  require drawings.size <= 1 << 48  // `is_right_byte` only covers the Lists that code can hold.
   require rules.follow(drawings, scale), has_scale(large, scale, source)
   require if rules is :defaults and background is none {
     smooth.is_enlarged(scale.factor, source, Layout { across, down }, large.pixels, source.height)

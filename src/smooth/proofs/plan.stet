@@ -131,7 +131,11 @@ proof fn all_are_compared(
   require 1 <= first <= lead <= end < stride,
     end <= compared.size,
     (first - 1) * word_size <= window.size
-  require every n: Int { n < stride * word_size or bit(planes, n) == bit(compared, n) }
+  require planes.size == compared.size
+  require every n in stride * word_size..planes.size * word_size {
+    bit(planes, n) == bit(compared, n)
+  }
+
   require every at in -width..(strip.count + 1) * width {
     if plan.has_position(strip, at) { first * word_size <= lead * word_size + at < end * word_size }
   }
