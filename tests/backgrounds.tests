@@ -91,6 +91,48 @@ test "a lone pixel on the border is kept whole, even in the background's color" 
   expect cut(large, 2, 0, 2, 2) == picture("00 00")
 }
 
+const small_ball = "0110 1111 1111 0110"
+const doubled_half_ball = "00011000 01111110 01111110 11111111"
+
+test "a corner that's rounded by one pixel is smoothed" {
+  tripled = "000001100000 000111111000 001111111100 011111111110 011111111110 111111111111"
+  expect RuleSet.default(:triple).enlarge(picture(small_ball), background: 0)
+    == picture(with_reflection(tripled))
+  expect RuleSet.default(:double).enlarge(picture(small_ball), background: 0)
+    == picture(with_reflection(doubled_half_ball))
+}
+
+test "such a corner is smoothed on a sheet and in an atlas too" {
+  (rules, expected) = (RuleSet.default(:double), picture(with_reflection(doubled_half_ball)))
+  sheet = rules.enlarge_sheet(picture(with_reflection("01100110 11111111")), 4, 4, background: 0)
+  expect cut(sheet, 0, 0, 8, 8) == expected and cut(sheet, 8, 0, 8, 8) == expected
+
+  frames = [0, 5].map(x => Frame { x, y: 0, width: 4, height: 4 })
+  atlas =
+    rules.enlarge_atlas(picture(with_reflection("011070110 111171111")), frames, background: 0)
+  expect cut(atlas, 0, 0, 8, 8) == expected and cut(atlas, 10, 0, 8, 8) == expected
+  expect cut(atlas, 8, 0, 2, 8).pixels.all(color => color == 7)
+}
+
+test "such a corner is lone against another background, or none" {
+  expect RuleSet.default(:double).enlarge(picture(small_ball), background: each(some(u8(2)), none))
+    == picture(with_reflection("00111100 00111100 11111111 11111111"))
+}
+
+const notch = Rule { name: "notch", pattern: ".a. ao. ...", paint: "a. .." }
+
+test "a pixel that touches a background of its own color isn't lone" {
+  (rules, sprite) = (RuleSet.new(:double, [notch]), picture("111 011 111"))
+  expect rules.enlarge(sprite, background: 0) == picture(with_reflection("011111 011111 011111"))
+  expect rules.enlarge(sprite, :horizontal, background: 0)
+    == picture(with_reflection("111111 111111 001111"))
+}
+
+test "a pixel of any other color is still lone on the border" {
+  expect RuleSet.new(:double, [notch]).enlarge(picture("111 211 111"), background: 0)
+    == picture(with_reflection("111111 111111 221111"))
+}
+
 test "sprites still have to fill the sheet" {
   expect RuleSet.default(:double)
     .enlarge_sheet(picture(dome), 4, 3, background: 0) fails UnevenSheet {
