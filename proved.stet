@@ -4,6 +4,7 @@
 
 import ./enlarger { Frame, Image, RuleSet, TileMap, Wrap, lay_map }
 import ./src/arithmetic
+import ./src/defaults
 import ./src/frame { whole_frame }
 import ./src/image { color_at }
 import ./src/picture { place_of, shrunk, spot_in, view_of }
@@ -149,6 +150,54 @@ pub proof fn tiles_are_enlarged_as_laid(
   block_has_its_outcome(rules, floor, background, middle_x, middle_y, x, y)
 }
 
+// With a background, a sprite comes out as it does inside a margin of that color. Some rules would
+// paint the background where it's only in the margin, and the pixel keeps its own color there. The
+// default rules never would.
+pub proof fn sprites_are_enlarged_as_in_a_margin(
+  rules: RuleSet,
+  trimmed: Sprite,
+  background: u8,
+  untrimmed: Sprite,
+  its_background: u8?,
+  left: Int,
+  top: Int,
+  x: Size,
+  y: Size,
+) {
+  spec factor = rules.scale.factor
+  spec frame = trimmed.frame
+
+  require is_enlarged(rules, trimmed.source, frame, trimmed.large, background)
+  require is_enlarged(rules, untrimmed.source, untrimmed.frame, untrimmed.large, its_background)
+  require is_in_margin(trimmed, background, untrimmed, left, top)
+  require x < factor * frame.width, y < factor * frame.height
+
+  spec own = color_at(trimmed.source, frame.x + x / factor, frame.y + y / factor)
+  spec color = color_at(trimmed.large, factor * frame.x + x, factor * frame.y + y)
+  spec in_margin = color_at(untrimmed.large, factor * left + x, factor * top + y)
+  claim color == in_margin or (in_margin == background and color == own)
+  claim if view.paint_alike(rules.drawings, defaults.drawings(rules.scale)) { color == in_margin }
+
+  (own_x, own_y) = (shrunk(x, rules.scale), shrunk(y, rules.scale))
+  prove own_x == x / factor and own_y == y / factor
+  alone = view_of(trimmed.source, spot_in(frame, frame.x + own_x, frame.y + own_y))
+  inside = view_of(untrimmed.source, spot_in(untrimmed.frame, left + own_x, top + own_y))
+  place = place_of(rules.scale, x, y)
+  margin_has_the_view(trimmed, background, untrimmed, left, top, own_x, own_y)
+  block_has_its_outcome(rules, trimmed, background, frame.x, frame.y, x, y)
+  block_has_its_outcome(rules, untrimmed, its_background, left, top, x, y)
+  view.background_acts_as_margin(
+    rules.drawings,
+    alone,
+    background,
+    inside.against(its_background),
+    place,
+    color,
+    in_margin,
+  )
+  defaults.paint_always_takes(rules.scale, alone, background, place, in_margin)
+}
+
 // If maps are accepted, each new one can be laid from the new sheet, and that gives exactly what
 // laying the old one and enlarging it does.
 pub fn maps_are_enlarged_as_laid(
@@ -249,6 +298,31 @@ pub spec fn is_floor(source: Image, tile: Frame, laid: Image, floor: Frame) -> B
       every x in 0..floor.width {
         color_at(laid, floor.x + x, floor.y + y)
           == color_at(source, tile.x + x % tile.width, tile.y + y % tile.height)
+      }
+    }
+}
+
+// The trimmed sprite doesn't wrap. It's drawn in the other at (left, top), with at least one pixel
+// of this color all around it.
+pub spec fn is_in_margin(
+  trimmed: Sprite,
+  color: u8,
+  untrimmed: Sprite,
+  left: Int,
+  top: Int,
+) -> Bool {
+  frame = trimmed.frame
+  frame.wrap is :no_wrap
+    and untrimmed.frame.has(left - 1, top - 1)
+    and untrimmed.frame.has(left + frame.width, top + frame.height)
+    and every y in -1..frame.height + 1 {
+      every x in -1..frame.width + 1 {
+        color_at(untrimmed.source, left + x, top + y)
+          == if frame.has(frame.x + x, frame.y + y) {
+            color_at(trimmed.source, frame.x + x, frame.y + y)
+          } else {
+            color
+          }
       }
     }
 }

@@ -1,7 +1,7 @@
 import enlarger { Frame, Rule, RuleSet, Scale, UnevenSheet, Wrap }
 import random
 import ./model
-import ./samples { backgrounds, cut, noise, picture, random_rules }
+import ./samples { backgrounds, color_at, cut, drawn_by, noise, picture, random_rules }
 
 const corner = Rule { name: "corner", pattern: ".a. aoA .A.", paint: "a. .." }
 
@@ -148,6 +148,23 @@ test "frames are still refused if they leave the atlas or overlap" {
   (shifted, narrow) = (Frame { ..frame, x: 1 }, Frame { ..frame, width: 1 })
   expect rules.enlarge_atlas(picture(dome), [frame, shifted], background: 0) fails :outside(_)
   expect rules.enlarge_atlas(picture(dome), [frame, narrow], background: 0) fails :overlapping(_)
+}
+
+test "the default rules give a sprite the shape that it has inside a margin" (
+  seed: u32,
+  scale: Scale,
+) {
+  var rng = random.new(seed)
+  (width, height, factor) = (1 + rng.below(8), 1 + rng.below(8), scale.factor)
+  sprite = noise(edit rng, width, height)
+  background = each(backgrounds)
+  untrimmed = drawn_by(width + 2, height + 2, (x, y) => {
+    if 1 <= x <= width and 1 <= y <= height { color_at(sprite, x - 1, y - 1) } else { background }
+  })
+
+  rules = RuleSet.default(scale)
+  expect rules.enlarge(sprite, background: background)
+    == cut(rules.enlarge(untrimmed), factor, factor, factor * width, factor * height)
 }
 
 test "any rules give the plain enlarger's sheet" (seed: u32, scale: Scale, wrap: Wrap) {

@@ -87,6 +87,7 @@ fn neighborhood(image: Image, frame: Frame, x: Int, y: Int, background: u8?) -> 
     seen[cell] = if is_real { nearest } else { background else nearest }
     if is_real { in_sprite[cell] = nearest }
     if cell != 4 and is_real and nearest == own { is_lone = false }
+    if not is_real and background == own { is_lone = false }
   }
 
   if is_lone { none } else { Surroundings { seen, in_sprite } }

@@ -221,6 +221,36 @@ pub proof fn outcome_is_right(scale: Scale, view: View, place: Cell) {
   }
 }
 
+// A corner takes the color of both neighbors there, and is never cut if both are background.
+pub proof fn paint_always_takes(scale: Scale, view: View, background: u8, place: Cell, color: u8) {
+  spec seen = view.against(background)
+
+  claim if is_painted(drawings(scale), seen.colors, place, color) { seen.has_color(color) }
+
+  painted_by_corners(scale, seen.colors, place, color)
+  corner_has_a_real_side(scale, view, background, -1, -1)
+  corner_has_a_real_side(scale, view, background, 1, -1)
+  corner_has_a_real_side(scale, view, background, -1, 1)
+  corner_has_a_real_side(scale, view, background, 1, 1)
+}
+
+proof fn corner_has_a_real_side(scale: Scale, view: View, background: u8, x: Int, y: Int) {
+  spec seen = view.against(background)
+
+  require x is -1 | 1, y is -1 | 1
+
+  claim every place in 0..9 {
+    if place is 0 | 1 | 3 and cuts(scale, seen.colors, x, y, place) {
+      seen.color(x, 0) == seen.color(0, y) and seen.has_color(seen.color(x, 0))
+    }
+  }
+
+  cuts_start_at_the_corner(scale, seen.colors, x, y)
+  spell_out_as_drawn(scale, from_corner(seen.colors, x, y))
+  spell_out_as_drawn(scale, transposed(from_corner(seen.colors, x, y)))
+  prove if cuts(scale, seen.colors, x, y, 0) { seen.reaches(x, 0) or seen.reaches(0, y) }
+}
+
 pub proof fn never_conflict(scale: Scale) {
   claim all_agree(drawings(scale))
 

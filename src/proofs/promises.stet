@@ -216,6 +216,37 @@ proof fn floor_has_the_view(source: Image, tile: Frame, laid: Image, floor: Fram
   }
 }
 
+proof fn margin_has_the_view(
+  trimmed: Sprite,
+  background: u8,
+  untrimmed: Sprite,
+  left: Int,
+  top: Int,
+  x: Int,
+  y: Int,
+) {
+  spec frame = trimmed.frame
+  spec alone = spot_in(frame, frame.x + x, frame.y + y)
+  spec inside = spot_in(untrimmed.frame, left + x, top + y)
+  spec seen = view_of(trimmed.source, alone).against(background)
+
+  require is_in_margin(trimmed, background, untrimmed, left, top)
+  require 0 <= x < frame.width, 0 <= y < frame.height
+
+  claim seen.colors == view_of(untrimmed.source, inside).colors
+  claim view_of(untrimmed.source, inside).is_surrounded()
+
+  prove every cell in 0..9 {
+    seen.colors[cell] == view_of(untrimmed.source, inside).colors[cell]
+  } by {
+    (dx, dy) = (cell % 3 - 1, cell / 3 - 1)
+    picture.view_has_the_picks(trimmed.source, alone, dx, dy)
+    picture.view_has_the_picks(untrimmed.source, inside, dx, dy)
+    view.background_replaces_stand_ins(view_of(trimmed.source, alone), background, dx, dy)
+    prove color_at(untrimmed.source, left + (x + dx), top + (y + dy)) == seen.color(dx, dy)
+  }
+}
+
 proof fn there_is_one_enlargement(
   rules: RuleSet,
   source: Image,

@@ -15,6 +15,39 @@ pub proof fn background_replaces_stand_ins(view: View, background: u8?, dx: Int,
     == seen_color(view.reaches(dx, dy), view.color(dx, dy), background)
 }
 
+pub spec fn View.is_surrounded(self) -> Bool {
+  @has_left and @has_right and @has_above and @has_below
+}
+
+// Real neighbors in the background's color only differ from it in that their paint always takes.
+pub proof fn background_acts_as_margin(
+  drawings: [Drawing],
+  view: View,
+  background: u8,
+  inside: View,
+  place: Cell,
+  color: u8,
+  in_margin: u8,
+) {
+  spec seen = view.against(background)
+
+  require inside.is_surrounded(), inside.colors == seen.colors
+  require is_outcome(drawings, seen, place, color), is_outcome(drawings, inside, place, in_margin)
+
+  claim color == in_margin
+    or (color == view.colors[center]
+      and in_margin == background
+      and is_painted(drawings, seen.colors, place, background)
+      and not seen.has_color(background))
+
+  prove seen.is_lone() == inside.is_lone()
+  prove every other: u8 {
+    if seen.has_color(other) { inside.has_color(other) }
+  }
+
+  prove if inside.has_color(in_margin) { in_margin == background or seen.has_color(in_margin) }
+}
+
 pub spec fn paint_alike(one: [Drawing], other: [Drawing]) -> Bool {
   every colors: Neighborhood {
     every place in 0..9 {
