@@ -1,8 +1,7 @@
 # Notes
 
 ## Open questions about the spec
-- **May a rule paint the background where the sprite has none next to the pixel?** Rules see the background beyond the border, so the README's "corner" would cut the corners off a sprite of one color. That breaks rule 1, which the ticket doesn't lift. So such a place keeps the pixel's own color.
-- **Does the background keep a border pixel of its own color from being lone?** Rules see that color next to it, but it isn't in the sprite, and rule 3 covers the border. So the pixel is still lone, and is kept whole.
+None.
 
 ## Rules that must always hold
 They hold for every rule set that's accepted, and not just the default one. Those about sprites hold with any background, or none.
@@ -15,14 +14,16 @@ They hold for every rule set that's accepted, and not just the default one. Thos
 7. The default rules give the same picture on their own kernel as they would on the general one.
 8. Laying a new map from the new sheet gives exactly the picture that laying the old map and enlarging that, with its wrap, would. A laid map counts as one sprite, here and in the rules above, and maps never see each other.
 9. No tile is added needlessly: each is used by some cell, and no two tiles with the same source look the same.
+10. With the default rules and a background, a sprite that doesn't wrap comes out exactly as it would inside a margin of that color, cut back to its frame.
+11. A program that adds the package can be proved and released, whichever of the package's calls it uses.
 
 ## Other rules that a user would notice
-- A pixel is lone if none of the up to eight other pixels around it in its sprite has its color. A wrapping tile or map is judged as it looks among its copies, so a pixel that meets its color across the seam isn't lone. A lone pixel is kept as a whole block, whatever the rules say. A user's own rules can erase an eye that touches an outline of its color diagonally, or any pixel of a tile that wraps around one column or row. The default rules erase neither.
+- A pixel is lone if none of the up to eight other pixels around it in its sprite has its color. A wrapping tile or map is judged as it looks among its copies, so a pixel that meets its color across the seam isn't lone. Nor is a pixel that has the background's color and lies on a border that doesn't wrap. A lone pixel is kept as a whole block, whatever the rules say. A user's own rules can erase an eye that touches an outline of its color diagonally, or any pixel of a tile that wraps around one column or row. The default rules erase neither.
 - Diagonal neighbors are adjacent, and so are those across the seam of a wrapping tile or map.
 - A rule set with a conflict is refused. Letting the first rule win would break mirroring when a rule conflicts with its own mirror image.
 - A sprite, a sheet or an atlas may be given a background, which is any one palette number and serves the whole call. There's none unless it's given, and tile maps don't take one.
 - Beyond a border that doesn't wrap, diagonals included, rules see the background, whatever is drawn next to the sprite. With no background, they see the nearest pixel of the sprite again. No palette number is treated as transparent.
-- A rule paints the background's color only if one of the pixel's neighbors in the sprite has it. Otherwise those places keep the pixel's own color, and the rule still paints its others.
+- A rule paints the background's color only if one of the pixel's neighbors in the sprite has it. Otherwise those places keep the pixel's own color, and the rule still paints its others. So the README's "corner" leaves a sprite of one color square, though it would round it inside a margin.
 - An image has at least one pixel, and a grid's sprites have to fill their sheet exactly.
 - A rule is refused if it paints no neighbor's color, or matches only lone pixels.
 - Rules that disagree only about lone pixels don't conflict.

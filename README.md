@@ -4,7 +4,7 @@ A Stet package that doubles or triples pixel art with smooth diagonals, using on
 
 - Every output color comes from the source pixel or an adjacent one in the same sprite.
 - Mirroring or turning before enlarging gives exactly the same result as doing so afterward.
-- A lone pixel, such as an eye, is kept as a whole block. A pixel is lone if nothing next to it has its color, even diagonally or across a tile's seam.
+- A lone pixel, such as an eye, is kept as a whole block. A pixel is lone if nothing next to it has its color, even diagonally, across a tile's seam or as the sprite's background.
 
 Add it to your project with `stet add DIR art/enlarger`, where DIR is this folder.
 
@@ -60,7 +60,9 @@ In detail:
 
 - Rules see the background beyond every border that doesn't wrap, diagonals included. Where a sprite wraps, they see its far side.
 - `enlarge_sheet` and `enlarge_atlas` take one `background` for the whole call. Each sprite has it beyond its own frame, whatever is drawn next to it, and an atlas's gaps stay plain blocks. Tile maps don't take one.
-- The promises at the top still hold. So a rule only paints the background's color where the sprite has it next to the pixel, and otherwise that place keeps the pixel's own. And a lone pixel on the border is kept whole, even if it has the background's color.
+- The promises at the top still hold. So a rule only paints the background's color where the sprite has it next to the pixel, and otherwise that place keeps the pixel's own.
+- A pixel that has the background's color, and lies on a border that doesn't wrap, isn't lone, so rules apply to it as to any other. Every other lone pixel is kept whole, on the border too.
+- By the default rules, a sprite that doesn't wrap comes out exactly as it would inside a margin of the background's color. So trimming it doesn't change its shape.
 - With a background, the default rules run on the slower kernel. See Speed.
 
 ## Tile maps
@@ -146,7 +148,7 @@ With the default rules, bench/main.stet measured these times on four cores of a 
 
 bench/game/main.stet doubles and triples a whole game's sprites, sheets, tiles, atlases and backgrounds, about 83 million pixels, in 0.1 to 0.2 s.
 
-With a background, the default rules run on the general kernel too. The table's times are then five to seven times as long, and the game takes about 1.5 s, with its atlases some twenty times slower. Other rules take up to a quarter longer with a background than without.
+With a background, the default rules run on the general kernel too. The table's times are then five to seven times as long, and the game takes about 1.5 s, with its atlases some twenty times slower. Other rules take up to a third longer with a background than without.
 
 `enlarge_maps` never lays a map. One at a time, it enlarges each cell's tile with the pixels that touch it, unless it has just seen the same ones. These are for tripling a million cells with the default rules, and the memory includes the 16 MB that the cells take. On the general kernel, the same rules took up to twice as long.
 
@@ -165,8 +167,9 @@ These are proved for any rules that are accepted, down to the vector code and th
 
 - **The picture is just what the rules say,** in each sprite that `enlarge`, `enlarge_sheet` or `enlarge_atlas` is given. Each place in an enlarged pixel has the color that a rule paints there, in any of its eight orientations, or else the pixel's own. A lone pixel is never painted, and an atlas's gaps are plain blocks.
 - **Rules see the right pixels beyond a border.** Where the sprite wraps, they see its far side. Elsewhere they see the background, or the nearest pixel if there's none. They paint the background's color only if the pixel or one of its neighbors in the sprite has it.
-- **The three promises at the top hold.** In a tile that wraps around a single column or row, every pixel is next to itself, so none is lone and the third promise protects none.
-- **A sprite comes out the same alone, on a sheet or in an atlas,** given the same background. A wrapping tile comes out as it would among its copies. proved.stet states these two and the three promises.
+- **The three promises at the top hold.** In a tile that wraps around a single column or row, every pixel is next to itself, so none is lone and the third promise protects none. Nor does it protect a pixel that touches a background of its own color.
+- **A sprite comes out the same alone, on a sheet or in an atlas,** given the same background. A wrapping tile comes out as it would among its copies. proved.stet states these two, the three promises and the next one.
+- **Trimming a sprite doesn't change its shape.** By the default rules, a sprite with a background and no wrap comes out as it would inside a margin of that color. Other rules differ only in places that would take the background's color inside a margin, and keep the pixel's own instead.
 - **The default rules never conflict,** and their own kernel paints just what they say.
 - **Every conflict is reported, and no false one.** `RuleSet.new` accepts rules that are each valid just when they can never give a place two colors, lone pixels aside. Otherwise it lists every pair that conflicts, with a true example, place and orientations.
 - **An atlas is refused just when a frame has a negative size, leaves the image, or shares a pixel with a different frame.** The error names the first frame that's bad by itself or overlaps an earlier one. A sheet is refused just when its sprites don't fill it exactly.
@@ -192,8 +195,10 @@ The tests:
 - compare the two kernels on every kind of neighborhood, at borders and on sprites of every width up to 200, and check that they really are two kernels
 - compare both kernels with the plain enlarger on pictures that are shared among the cores
 - compare sprites, large sheets and an atlas that have a background with the plain enlarger
-- compare sheets and atlases with their sprites alone, and tiles with a floor of their copies
+- compare sheets and atlases with their sprites alone, tiles with a floor of their copies, and trimmed sprites with the same ones in a margin
 - read rules with every letter, any spacing and odd characters, and check what each error says
 - compare random maps with a plain enlarger that lays them whole, and check them for seams and needless tiles
 - check every cell of a map of a million, and every pixel of another
 - check every pixel of a sheet of 4096 by 4096
+
+slow/release.sh takes about ten minutes, and is run by hand. It proves, releases and runs a program for each of the package's calls, and one for them all, each in a new project that adds the package.

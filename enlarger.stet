@@ -110,7 +110,8 @@ pub fn default_rules(scale: Scale) -> List<Rule> { defaults.rules(scale) }
 
 // Enlarges one sprite, or a tile that repeats in the directions that `wrap` names. Beyond a
 // border that doesn't wrap, rules see `background`, or else the nearest pixel again. They only
-// paint the background's color where the sprite has it next to the pixel.
+// paint the background's color where the sprite has it next to the pixel. A pixel on such a border
+// isn't lone if it has that color.
 pub fn RuleSet.enlarge(
   self,
   sprite: Image,

@@ -42,7 +42,8 @@ pub proof fn colors_come_from_neighbors(
 }
 
 // A pixel whose color none of its neighbors has is kept as a whole block. In a tile that wraps
-// around one column or row, a pixel is its own neighbor, so it isn't lone.
+// around one column or row, a pixel is its own neighbor, so it isn't lone. Nor is one that touches
+// a background of its own color.
 pub proof fn lone_pixels_stay_whole(
   rules: RuleSet,
   source: Image,
@@ -57,6 +58,7 @@ pub proof fn lone_pixels_stay_whole(
 
   require is_enlarged(rules, source, frame, large, background), frame.has(own_x, own_y)
   require not (frame.wrap.across and frame.width == 1), not (frame.wrap.down and frame.height == 1)
+  require not (background == color_at(source, own_x, own_y) and is_on_border(frame, own_x, own_y))
   require every near_x in frame.x..frame.x + frame.width {
     every near_y in frame.y..frame.y + frame.height {
       if touches(frame, own_x, own_y, near_x, near_y) and (near_x != own_x or near_y != own_y) {
@@ -250,6 +252,12 @@ pub spec fn touches(frame: Frame, x: Int, y: Int, other_x: Int, other_y: Int) ->
   (across, down) = ((x - other_x).abs(), (y - other_y).abs())
   (across <= 1 or (frame.wrap.across and across == frame.width - 1))
     and (down <= 1 or (frame.wrap.down and down == frame.height - 1))
+}
+
+// The pixel is on a border that doesn't wrap.
+pub spec fn is_on_border(frame: Frame, x: Int, y: Int) -> Bool {
+  (not frame.wrap.across and (x == frame.x or x == frame.x + frame.width - 1))
+    or (not frame.wrap.down and (y == frame.y or y == frame.y + frame.height - 1))
 }
 
 // The frames are `factor` times as large in these images.

@@ -90,7 +90,7 @@ inline fn paint_places(
     copy_block(own, edit places[place])
   }
 
-  paintable = with_neighbor(own, pixels, at)  // A lone pixel is never painted.
+  paintable = with_twin(pixels, at)  // A lone pixel is never painted.
   for n, brush in rules.brushes {
     invariant every place in 0..9 {
       every k in 0..block_size {
@@ -197,6 +197,22 @@ inline fn fill_mask(edit mask: Mask, is_set: pure fn(Size) -> Bool) {
   for word in 0..words {
     mask[word] = masks.bitmask_x64(k => is_set(word * word_size + k))
   }
+}
+
+// The pixels that touch their own color, in the sprite or as its background.
+inline fn with_twin(pixels: Strip, at: Size) -> Mask {
+  claim every k in 0..block_size { has(result, k) == pixels.has_twin(at + k) }
+
+  own = pixels.colors(center, at)
+  var found = with_neighbor(own, pixels, at)
+  if pixels.background is some(background) {
+    flags = pixels.border_flags(at)
+    var joined: Mask = [0; words]
+    fill_mask(edit joined, k => (own[k] == background) & (flags[k] != 0))
+    add(edit found, joined)
+  }
+
+  found
 }
 
 // The pixels that have a real neighbor of the color that's wanted for each.

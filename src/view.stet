@@ -13,6 +13,7 @@ pub data View {
   has_right: Bool,
   has_above: Bool,
   has_below: Bool,
+  has_background: Bool = false,
 }
 
 // Whether the cells in this direction are real neighbors, and not stand-ins.
@@ -27,9 +28,11 @@ pub spec fn View.color(self, dx: Int, dy: Int) -> u8 {
   @colors[center + 3 * dy + dx]
 }
 
+// The nearest pixels stand in for any missing neighbors, and no background does.
 pub spec fn View.has_stand_ins(self) -> Bool {
   c = @colors
-  (@has_left or (c[0] == c[1] and c[3] == c[4] and c[6] == c[7]))
+  not @has_background
+    and (@has_left or (c[0] == c[1] and c[3] == c[4] and c[6] == c[7]))
     and (@has_right or (c[2] == c[1] and c[5] == c[4] and c[8] == c[7]))
     and (@has_above or (c[0] == c[3] and c[1] == c[4] and c[2] == c[5]))
     and (@has_below or (c[6] == c[3] and c[7] == c[4] and c[8] == c[5]))
@@ -45,6 +48,7 @@ pub spec fn View.against(self, background: u8?) -> View {
   if background is none { return self }
   View {
     ..self,
+    has_background: true,
     colors: [
       seen_color(@reaches(-1, -1), @colors[0], background),
       seen_color(@reaches(0, -1), @colors[1], background),
@@ -70,10 +74,10 @@ pub spec fn View.has_color(self, color: u8) -> Bool {
 pub spec fn View.has_twin(self, dx: Int, dy: Int) -> Bool {
   require -1 <= dx <= 1, -1 <= dy <= 1
 
-  @reaches(dx, dy) and @color(dx, dy) == @colors[center]
+  (@reaches(dx, dy) or @has_background) and @color(dx, dy) == @colors[center]
 }
 
-// None of its real neighbors has its color.
+// None of its real neighbors has its color, and nor does a background that it touches.
 pub spec fn View.is_lone(self) -> Bool {
   not (@has_twin(-1, -1) or @has_twin(0, -1) or @has_twin(1, -1) or @has_twin(-1, 0))
     and not (@has_twin(1, 0) or @has_twin(-1, 1) or @has_twin(0, 1) or @has_twin(1, 1))

@@ -85,10 +85,11 @@ test "a rule that can't paint the background still paints its other places" {
   expect cut(rules.enlarge(picture("111 222"), background: 0), 2, 0, 2, 2) == picture("11 22")
 }
 
-test "a lone pixel on the border is kept whole, even in the background's color" {
-  rules = each(RuleSet.default(:double), RuleSet.new(:double, [corner]))
-  large = rules.enlarge(picture("102 312"), background: each(u8(0), 1))
-  expect cut(large, 2, 0, 2, 2) == picture("00 00")
+test "a lone pixel on the border is kept whole, unless it has the background's color" {
+  (rules, sprite) =
+    (each(RuleSet.default(:double), RuleSet.new(:double, [corner])), picture("102 312"))
+  expect cut(rules.enlarge(sprite, background: 1), 2, 0, 2, 2) == picture("00 00")
+  expect cut(rules.enlarge(sprite, background: 0), 2, 0, 2, 2) == picture("00 10")
 }
 
 const small_ball = "0110 1111 1111 0110"

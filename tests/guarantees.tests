@@ -101,6 +101,11 @@ test "a lone pixel is kept whole, wherever it is" (seed: u32, scale: Scale, wrap
   for rules in rule_sets(edit rng, scale) {
     for at in 0..width * height {
       eye = (at % width, at / width)
+      is_on_border = (not wrap.across and (eye.0 == 0 or eye.0 == width - 1))
+        or (not wrap.down and (eye.1 == 0 or eye.1 == height - 1))
+
+      // There it would be part of the background, and no eye.
+      if is_on_border and background == 9 { continue }
       face = drawn_by(width, height, (x, y) => if (x, y) == eye { 9 } else { color_at(skin, x, y) })
 
       block =

@@ -36,7 +36,11 @@ pub spec fn Strip.has_neighbor(self, at: Int, color: u8) -> Bool {
   any cell in 0..9 { @is_neighbor(cell, at, color) }
 }
 
-pub spec fn Strip.has_twin(self, at: Int) -> Bool { @has_neighbor(at, @around(at)[center]) }
+// A real neighbor has the pixel's color, or a background that it touches does.
+pub spec fn Strip.has_twin(self, at: Int) -> Bool {
+  own = @around(at)[center]
+  @has_neighbor(at, own) or (@background == own and @flags_at(at) != 0)
+}
 
 // It has the neighborhoods of `count` rows of the sheet, and knows which of their cells are real.
 pub spec fn Strip.shows(self, source: Image, first: Int, count: Int) -> Bool {

@@ -361,6 +361,19 @@ inline fn Answers.cut<factor>(self, k: Size) -> (u64, u64, u64) {
           or has_bit(steep, lane))
       prove has_bit(corner, lane)
         == (not view.is_lone() and cuts(scale_of(factor), view.colors, -1, -1, 0))
+
+      // Without these, the search comes near its limit, and a user's project has to repeat it.
+      prove if factor != 2 {
+        has_bit(across, lane)
+          == (not view.is_lone() and cuts(scale_of(factor), view.colors, -1, -1, 1))
+      }
+
+      prove if factor != 2 {
+        has_bit(down, lane)
+          == (not view.is_lone() and cuts(scale_of(factor), view.colors, -1, -1, 3))
+      }
+    } else {
+      prove not has_bit(corner, lane) and not has_bit(across, lane) and not has_bit(down, lane)
     }
   }
 
