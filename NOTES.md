@@ -29,7 +29,8 @@ They hold for every rule set that's accepted, and not just the default one. Thos
 - Rules that disagree only about lone pixels don't conflict.
 - Painting the pixel's own letter reserves that place, so a rule that paints it another color is a conflict.
 - In an atlas, pixels outside every frame become plain blocks. Repeated and empty frames are accepted. Frames that leave the image (even empty ones), have a negative size, or differ and overlap, are refused, and the first such frame in the list is blamed.
-- The default rules leave the corners of boxes and the ends of straight lines sharp on a background of one color. They leave checkerboards of two colors sharp, and keep some of every pixel's own color.
+- The default rules leave the corners of boxes and the ends of straight lines sharp on a background of one color. They keep some of every pixel's own color.
+- The default rules leave the inside of a checkerboard of two colors sharp, but not always its corners. With background 0, "1010 0101 1010 0101" has two corners smoothed, just as inside a margin of 0.
 - The default rules may cut a box's corner where a third color touches it, so two boxes of different colors that meet at a corner come apart. Those nine pixels are the same as the inside of a rounded outline.
 - A new sheet begins with all the old tiles, used or not, each enlarged alone with no wrap. It's as many tiles across as the old one, has as few rows as it needs, and repeats its last tile in any spare places.
 - Every place on a sheet that's passed in counts as a tile, even one that was spare when the sheet was made.

@@ -33,6 +33,23 @@ demo/main.stet draws a sheet at all three sizes. To see it, build and run it, an
     stet build demo/main.stet -o tmp/demo
     tmp/demo > tmp/demo.svg
 
+## The default rules can cut a shape
+
+They smooth diagonal lines, diagonal edges and gentle slopes, and only see nine pixels at a time. Where two diagonals cross, joining one can cut the other, even in a shape of one color. When this arrow is doubled, here with background 0, its head comes off its shaft:
+
+    11100    1111110000
+    11000    1111110000
+    10100    1111000000
+    00010    1110000000
+    00001    1100110000
+             1100111000
+             0000011100
+             0000001110
+             0000000111
+             0000000011
+
+The nine pixels at its neck look just like a thin line of 0 crossing an area of 1, which should be smoothed. So look over the places where a thin diagonal joins the rest of a shape.
+
 ## Backgrounds
 
 Beyond a sprite's border, rules see its nearest pixel again, so a round outline gets a bump where it touches its frame. Name the palette number that lies beyond, and they see that instead.
@@ -182,7 +199,7 @@ Where the proofs stop:
 
 - They start from rules that have already been read. Reading a rule's text is only tested, and that includes telling a well drawn rule from a badly drawn one. So is that `RuleSet.default` has the same rules as `default_rules`.
 - They're about calls that return, so that no call panics is only tested. Indexes and sums that the compiler can't prove safe are checked at run time.
-- How the default rules look is only tested: smooth slopes, sharp boxes, and some of each pixel's own color.
+- How the default rules look is only tested: smooth slopes, sharp boxes and checkerboards' insides, and some of each pixel's own color.
 - These are only tested too: the wording of errors, which bad rule is blamed, that a conflicting pair is listed only once, which kernel a rule set runs on, the order of added tiles, and the size limit on `enlarge_maps`'s cache. Time and memory were measured by hand.
 - The proofs take some definitions as right, and the tests check those from outside. What a rule means and where a pixel's neighbors are is defined in src/drawing.stet, src/view.stet and src/picture.stet. Orientations and wraps are in src/grid.stet and src/axis.stet. Laid maps and tile numbers are in src/tile_map.stet, src/tiling.stet and src/symmetry.stet.
 

@@ -97,7 +97,7 @@ pub fn RuleSet.new(scale: Scale, rules: [Rule]) -> RuleSet fails RuleError {
 }
 
 // Smooths diagonal lines, diagonal edges and gentle slopes. It leaves square corners sharp on a
-// background of one color.
+// background of one color. Where two diagonals cross, joining one can cut the other.
 pub fn RuleSet.default(scale: Scale) -> RuleSet {
   claim result.scale == scale and result.drawings == defaults.drawings(scale)
 

@@ -41,6 +41,26 @@ test "boxes, the ends of lines and checkerboards stay sharp" {
     == RuleSet.new(scale, []).enlarge(sprite)
 }
 
+test "the inside of a checkerboard stays sharp against any background" {
+  (scale, width, height) = (each(Scale.all), each(3..7), each(3..7))
+  (board, factor) = (drawn_by(width, height, (x, y) => u8((x + y) % 2)), scale.factor)
+  large = RuleSet.default(scale).enlarge(board, background: each(none, some(u8(0)), 1, 2))
+  expect cut(large, factor, factor, factor * (width - 2), factor * (height - 2))
+    == RuleSet.new(scale, []).enlarge(cut(board, 1, 1, width - 2, height - 2))
+}
+
+test "a checkerboard's corners are smoothed where they have the background's color" {
+  expect RuleSet.default(:double).enlarge(picture("1010 0101 1010 0101"), background: 0)
+    == picture("11001100 11001110 00110011 00110011 11001100 11001100 01110011 00110011")
+}
+
+// The pixel at the neck looks like part of an area that a thin line of 0 crosses.
+test "an arrow's head comes off its shaft" {
+  head = "1111110000 1111110000 1111000000 1110000000 1100110000"
+  expect RuleSet.default(:double).enlarge(picture("11100 11000 10100 00010 00001"), background: 0)
+    == picture("{head} 1100111000 0000011100 0000001110 0000000111 0000000011")
+}
+
 // The pixels at the corners that meet look just like those inside a rounded outline.
 test "boxes of two colors that meet at a corner lose those corners" {
   expect RuleSet.default(:double).enlarge(picture("11.. 11.. ..22 ..22"))
