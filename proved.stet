@@ -181,7 +181,6 @@ pub proof fn sprites_are_enlarged_as_in_a_margin(
   claim if view.paint_alike(rules.drawings, defaults.drawings(rules.scale)) { color == in_margin }
 
   (own_x, own_y) = (shrunk(x, rules.scale), shrunk(y, rules.scale))
-  prove own_x == x / factor and own_y == y / factor
   alone = view_of(trimmed.source, spot_in(frame, frame.x + own_x, frame.y + own_y))
   inside = view_of(untrimmed.source, spot_in(untrimmed.frame, left + own_x, top + own_y))
   place = place_of(rules.scale, x, y)

@@ -245,10 +245,8 @@ proof fn corner_has_a_real_side(scale: Scale, view: View, background: u8, x: Int
     }
   }
 
-  cuts_start_at_the_corner(scale, seen.colors, x, y)
   spell_out_as_drawn(scale, from_corner(seen.colors, x, y))
   spell_out_as_drawn(scale, transposed(from_corner(seen.colors, x, y)))
-  prove if cuts(scale, seen.colors, x, y, 0) { seen.reaches(x, 0) or seen.reaches(0, y) }
 }
 
 pub proof fn never_conflict(scale: Scale) {

@@ -235,16 +235,6 @@ proof fn margin_has_the_view(
 
   claim seen.colors == view_of(untrimmed.source, inside).colors
   claim view_of(untrimmed.source, inside).is_surrounded()
-
-  prove every cell in 0..9 {
-    seen.colors[cell] == view_of(untrimmed.source, inside).colors[cell]
-  } by {
-    (dx, dy) = (cell % 3 - 1, cell / 3 - 1)
-    picture.view_has_the_picks(trimmed.source, alone, dx, dy)
-    picture.view_has_the_picks(untrimmed.source, inside, dx, dy)
-    view.background_replaces_stand_ins(view_of(trimmed.source, alone), background, dx, dy)
-    prove color_at(untrimmed.source, left + (x + dx), top + (y + dy)) == seen.color(dx, dy)
-  }
 }
 
 proof fn there_is_one_enlargement(

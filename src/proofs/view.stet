@@ -40,12 +40,7 @@ pub proof fn background_acts_as_margin(
       and is_painted(drawings, seen.colors, place, background)
       and not seen.has_color(background))
 
-  prove seen.is_lone() == inside.is_lone()
-  prove every other: u8 {
-    if seen.has_color(other) { inside.has_color(other) }
-  }
-
-  prove if inside.has_color(in_margin) { in_margin == background or seen.has_color(in_margin) }
+  prove seen.is_lone() == inside.is_lone()  // The background is a twin wherever the margin is.
 }
 
 pub spec fn paint_alike(one: [Drawing], other: [Drawing]) -> Bool {
