@@ -79,7 +79,17 @@ pub fn Patch.look(self, rules: Rules, scale: Scale, tiling: Tiling) -> Image {
 
   factor = scale.factor
   large = sheet.enlarge_one(rules, scale, @image, :no_wrap)
-  image.crop(large, factor * @left, factor * @top, factor * tiling.width, factor * tiling.height)
+  look =
+    image.crop(large, factor * @left, factor * @top, factor * tiling.width, factor * tiling.height)
+
+  // Without this, a project that adds the package may not find the proof.
+  prove every drawings: List<Drawing> {
+    if rules.follow(drawings, scale) { @has_look(look, drawings, scale, tiling) }
+  } by {
+    middle_is_the_look(self, large, look, drawings, scale, tiling)
+  }
+
+  look
 }
 
 // 1 if the map goes on beyond this side of the tile, or else 0.

@@ -79,6 +79,48 @@ spec fn Patch.view(self, x: Int, y: Int) -> view.View {
   view_of(@image, spot_in(whole_frame(@image, :no_wrap), @left + x, @top + y))
 }
 
+proof fn middle_is_the_look(
+  patch: Patch,
+  large: Image,
+  look: Image,
+  drawings: [Drawing],
+  scale: Scale,
+  tiling: Tiling,
+) {
+  spec factor = scale.factor
+  spec whole = whole_frame(patch.image, :no_wrap)
+
+  require picture.has_scale(large, scale, patch.image)
+  require picture.has_sprite(large, drawings, scale, patch.image, whole, none)
+  require look.width == factor * tiling.width, look.height == factor * tiling.height
+  require factor * patch.left + look.width <= large.width
+  require factor * patch.top + look.height <= large.height
+  require every y in 0..look.height {
+    every x in 0..look.width {
+      color_at(look, x, y) == color_at(large, factor * patch.left + x, factor * patch.top + y)
+    }
+  }
+
+  claim patch.has_look(look, drawings, scale, tiling)
+
+  // These steps keep the search short.
+  prove every y in 0..look.height {
+    every x in 0..look.width {
+      seen = patch.view(shrunk(x, scale), shrunk(y, scale))
+      is_outcome(drawings, seen, place_of(scale, x, y), color_at(look, x, y))
+    }
+  } by {
+    (across, down) = (factor * patch.left + x, factor * patch.top + y)
+    prove shrunk(across, scale) == patch.left + shrunk(x, scale)
+    prove shrunk(down, scale) == patch.top + shrunk(y, scale)
+    prove place_of(scale, across, down) == place_of(scale, x, y)
+    prove whole.has(shrunk(across, scale), shrunk(down, scale))
+    spot = spot_in(whole, shrunk(across, scale), shrunk(down, scale))
+    color = color_at(large, across, down)
+    prove picture.is_right(drawings, scale, patch.image, spot, across, down, color, none)
+  }
+}
+
 pub spec fn Patch.is_of(self, map: TileMap, tiles: Image, tiling: Tiling, at: Size) -> Bool {
   opaque
   map.columns >= 1
