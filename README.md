@@ -218,4 +218,4 @@ The tests:
 - check every cell of a map of a million, and every pixel of another
 - check every pixel of a sheet of 4096 by 4096
 
-slow/release.sh takes about ten minutes, and is run by hand. It proves, releases and runs a program for each of the package's calls, and one for them all, each in a new project that adds the package.
+slow/release.sh takes about five minutes, and is run by hand. It proves, releases and runs a program for each of the package's calls, and one for them all, each in a new project that adds the package.

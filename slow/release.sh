@@ -1,7 +1,7 @@
 #!/bin/bash
 # Proves, releases and runs programs in new projects that add the package, as its users do. They
 # prove its inner claims again, without proofs/found/, so the package's own proofs can pass when
-# theirs don't. It takes about ten minutes.
+# theirs don't. It takes about five minutes.
 
 set -euo pipefail
 
