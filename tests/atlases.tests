@@ -30,6 +30,15 @@ test "each frame comes out as it would alone, and the gaps as blocks" (seed: u32
   }
 }
 
+test "frames may wrap, repeat or be empty, against one background" {
+  first = Frame { x: 0, y: 0, width: 3, height: 3 }
+  empty = Frame { x: 7, y: 3, width: 0, height: 0 }
+  listed = [first, Frame { ..first, x: 4, wrap: :vertical }, first, empty]
+  top = "00110077001100 01111077001110 01111177011111"
+  expect RuleSet.default(:double).enlarge_atlas(picture("0107010 1117111 1107110"), listed, 0)
+    == picture("{top} 11111177111111 11111077111110 11100077011100")
+}
+
 test "a frame has to be inside the image" {
   (start, length) = each((-1, 2), (1, 2), (1, -1), (1, Int.max_value()), (Int.min_value(), 1))
   frame = each(

@@ -58,11 +58,30 @@ test "where a sprite wraps, rules see its far side and not the background" {
   expect rules.enlarge(ball, :both, background: 0) == rules.enlarge(ball, :both)
 }
 
+test "a sprite that wraps vertically has the background only at its sides" {
+  (rules, sprite) = (RuleSet.default(:double), picture("010 111 110"))
+  expect rules.enlarge(sprite, background: 0)
+    == picture("001100 011110 011111 111111 111110 111000")
+  expect rules.enlarge(sprite, :vertical, background: 0)
+    == picture("001100 001110 011111 111111 111110 011100")
+}
+
 test "your own rules see the background too" {
   (rules, box) = (RuleSet.new(:double, [corner]), picture("0110 0110 0000"))
   expect rules.enlarge(box, background: 0)
     == picture("00011000 00111100 00111100 00011000 00000000 00000000")
   expect rules.enlarge(box).row(0) == picture("00111100").row(0)
+}
+
+test "a rank is judged against the background's number" {
+  lower = RuleSet.new(:double, [Rule { ..corner, rank: :lower }])
+  higher = RuleSet.new(:double, [Rule { ..corner, rank: :higher }])
+  blocks = RuleSet.new(:double, [])
+  (around_0, around_2) = (picture("111 101 111"), picture("111 121 111"))
+  expect lower.enlarge(around_0, background: 0) == picture(with_reflection("011110 111111 110011"))
+  expect lower.enlarge(around_2, background: 2) == blocks.enlarge(around_2)
+  expect higher.enlarge(around_0, background: 0) == blocks.enlarge(around_0)
+  expect higher.enlarge(around_2, background: 2) == picture(with_reflection("211112 111111 112211"))
 }
 
 test "a drawing that doesn't touch its frame comes out as it does with no background" {

@@ -19,6 +19,14 @@ test "an uneven sheet is described" {
   }) == "a sheet of 4 by 2 doesn't divide into sprites of 3 by 1"
 }
 
+test "every call describes an uneven sheet in the same words" {
+  (rules, sheet, map) = (RuleSet.default(:double), picture("0010 0001"), tile_map("0"))
+  message = "a sheet of 4 by 2 doesn't divide into sprites of 2 by 0"
+  expect message_of(() => { _ = rules.enlarge_sheet(sheet, 2, 0) }) == message
+  expect message_of(() => { _ = enlarger.lay_map(sheet, 2, 0, map) }) == message
+  expect message_of(() => { _ = rules.enlarge_maps(sheet, 2, 0, [map]) }) == message
+}
+
 test "a bad frame is described" {
   (rules, atlas) = (RuleSet.default(:double), picture("1234 5678"))
   frame = Frame { x: 1, y: 0, width: 3, height: 2 }
@@ -27,6 +35,15 @@ test "a bad frame is described" {
   expect message_of(() => {
     _ = rules.enlarge_atlas(atlas, [Frame { ..frame, x: 0 }, frame])
   }) == "the frame of 3 by 2 at (1, 0) overlaps an earlier one"
+}
+
+test "an empty frame is refused if it's beyond the image" {
+  first = Frame { x: 0, y: 0, width: 3, height: 3 }
+  empty = Frame { x: 8, y: 3, width: 0, height: 0 }
+  frames = [first, Frame { ..first, x: 4, wrap: :vertical }, first, empty]
+  expect message_of(() => {
+    _ = RuleSet.default(:double).enlarge_atlas(picture("0107010 1117111 1107110"), frames, 0)
+  }) == "the frame of 0 by 0 at (8, 3) isn't inside the image"
 }
 
 test "the first badly drawn rule is named, with its mistake" {

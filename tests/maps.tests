@@ -1,7 +1,7 @@
 // The ticket's cases for enlarging maps, and its refusals.
 
 import enlarger { EnlargedMaps, Image, InvalidMap, MapCell, Rule, RuleSet, Scale, TileMap }
-import enlarger { UnevenSheet }
+import enlarger { Orientation, UnevenSheet, lay_map }
 import ./samples { cut, picture, tile_map }
 
 const two_tiles = "0010 0001"
@@ -44,6 +44,31 @@ test "added tiles are shared among maps and orientations" {
   for number in 0..5 { expect tile(new, number) == tile(first, number) }
   expect tile(new, 5) == picture("0000 0000 0000 0001")
   expect tile(new, 6) == picture("1000 0000 0000 0000")
+}
+
+test "cells that are turned opposite ways can share an added tile" {
+  (first, second, laid) = each(
+    (Orientation.turned_left, Orientation.turned_right, "1101 1011"),
+    (Orientation.mirrored_turned_left, Orientation.mirrored_turned_right, "1011 1101"),
+  )
+  cells = [first, second].map(orientation => MapCell { tile: 0, orientation })
+  map = TileMap { columns: 2, rows: 1, cells }
+  expect lay_map(picture("11 01"), 2, 2, map) == picture(laid)
+  expect enlarged("11 01", [map]) == EnlargedMaps {
+    sheet: picture("1111 1111 0011 0011 1111 1111 0111 0001"),
+    maps: [TileMap { ..map, cells: cells.map(cell => MapCell { ..cell, tile: 1 }) }],
+    sources: [0, 0],
+  }
+}
+
+test "a spare slot counts as a tile when its sheet is enlarged again" {
+  first = enlarged(two_tiles, [tile_map(diagonal)])
+  expect (first.sources.size, first.sheet.width, first.sheet.height) == (5, 8, 12)
+
+  again = RuleSet.default(:double).enlarge_maps(first.sheet, 4, 4, [tile_map("5")])
+  expect again.maps == [tile_map("5")]
+  expect again.sources == [0, 1, 2, 3, 4, 5]
+  expect (again.sheet.width, again.sheet.height) == (16, 24)
 }
 
 test "a map's wrap applies to its outer edges" {
@@ -104,7 +129,7 @@ test "the first bad map is blamed, whatever is wrong with later ones" {
 
 test "a tile that isn't square can be mirrored or turned twice, but not turned right" {
   (rules, sheet) = (RuleSet.default(:double), picture(two_tiles))
-  orientation = each(enlarger.Orientation.mirrored, :turned_twice)
+  orientation = each(Orientation.mirrored, :turned_twice)
   map = TileMap { columns: 1, rows: 1, cells: [MapCell { tile: 2, orientation }] }
   expect rules.enlarge_maps(sheet, 1, 2, [map]).maps == [map]
 

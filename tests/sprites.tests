@@ -21,6 +21,12 @@ test "one rule fills in both sides of a line" {
     == picture("........ ........ ..11.... ..111... ...111.. ....11.. ........ ........")
 }
 
+test "a rule that's added to the defaults rounds a square corner" {
+  rules = RuleSet.new(:double, enlarger.default_rules(:double) + [corner])
+  expect rules.enlarge(picture("000 011 011"))
+    == picture("000000 000000 000111 001111 001111 001111")
+}
+
 test "any rules give the plain enlarger's picture" (seed: u32, scale: Scale) {
   var rng = random.new(seed)
   rules = random_rules(edit rng, scale)
