@@ -3,11 +3,11 @@
 pub module
 
 import ./src/atlas
-import ./src/axis { Axis }
+import ./src/axis
 import ./src/conflicts
 import ./src/defaults
 import ./src/drawing { agree, all_agree }
-import ./src/frame { can_pack }
+import ./src/frame { can_pack, whole_frame }
 import ./src/grid
 import ./src/image
 import ./src/picture
@@ -16,7 +16,7 @@ import ./src/retile
 import ./src/rule { ExpandedRule }
 import ./src/sheet
 import ./src/tile_map
-import ./src/tiling { Tiling }
+import ./src/tiling { Tiling, fills }
 
 pub type Drawing = drawing.Drawing
 
@@ -24,6 +24,7 @@ pub type Image = image.Image
 pub type Length = image.Length
 pub type WrongSize = image.WrongSize
 pub type Wrap = axis.Wrap
+pub type UnevenSheet = tiling.UnevenSheet
 pub type Frame = frame.Frame
 pub type FrameError = atlas.FrameError
 pub type TileMap = tile_map.TileMap
@@ -118,23 +119,9 @@ pub fn RuleSet.enlarge(
   wrap: Wrap = :no_wrap,
   background: u8? = none,
 ) -> Image {
-  claim @has_enlarged(
-    sprite,
-    Frame { x: 0, y: 0, width: sprite.width, height: sprite.height, wrap },
-    result,
-    background,
-  )
+  claim @has_enlarged(sprite, whole_frame(sprite, wrap), result, background)
 
   sheet.enlarge_one(@rules, @scale, sprite, wrap, background)
-}
-
-pub data UnevenSheet { width: Int, height: Int, sprite_width: Int, sprite_height: Int }
-
-pub UnevenSheet is Shown {
-  fn text(self) -> Text {
-    "a sheet of {@width} by {@height} doesn't divide into sprites of "
-      + "{@sprite_width} by {@sprite_height}"
-  }
 }
 
 // Enlarges a grid of sprites that fills its image. Each comes out as it would alone, and `wrap`
@@ -147,35 +134,15 @@ pub fn RuleSet.enlarge_sheet(
   wrap: Wrap = :no_wrap,
   background: u8? = none,
 ) -> Image fails UnevenSheet {
-  claim succeeds
-    == (sprite_width > 0
-      and sprite_height > 0
-      and sprites.width % sprite_width == 0
-      and sprites.height % sprite_height == 0)
+  claim succeeds == fills(sprites, sprite_width, sprite_height)
   claim every frame: Frame {
     if succeeds and frame.is_on_grid(sprite_width, sprite_height, wrap) {
       @has_enlarged(sprites, frame, result, background)
     }
-  } by {
-    sheet.sheet_has_sprite(
-      result,
-      @drawings,
-      @scale,
-      sprites,
-      Axis { length: sprite_width, wraps: wrap.across },
-      Axis { length: sprite_height, wraps: wrap.down },
-      background,
-      frame,
-    )
   }
 
-  if not divides(sprite_width, sprites.width) or not divides(sprite_height, sprites.height) {
-    fail UnevenSheet { width: sprites.width, height: sprites.height, sprite_width, sprite_height }
-  }
-
-  across = Axis { length: sprite_width, wraps: wrap.across }
-  down = Axis { length: sprite_height, wraps: wrap.down }
-  sheet.enlarge(@rules, @scale, sprites, across, down, background)
+  tiling = Tiling.of_sheet(sprites, sprite_width, sprite_height, wrap)
+  sheet.enlarge(@rules, @scale, sprites, tiling, background)
 }
 
 // Enlarges a sheet with gaps, or with sprites of several sizes. Each frame comes out as it would
@@ -203,7 +170,7 @@ pub fn lay_map(tiles: Image, tile_width: Int, tile_height: Int, map: TileMap) ->
     fails UnevenSheet | InvalidMap {
   claim fails UnevenSheet(_) == not fills(tiles, tile_width, tile_height)
   claim every tiling: Tiling {
-    if is_tiling(tiling, tiles, tile_width, tile_height) {
+    if tiling.divides(tiles, tile_width, tile_height, :no_wrap) {
       succeeds == tile_map.is_valid(map, tiling)
         and (if succeeds { tile_map.is_laid(result, map, tiles, tiling) })
         and if fails InvalidMap(error) {
@@ -212,7 +179,7 @@ pub fn lay_map(tiles: Image, tile_width: Int, tile_height: Int, map: TileMap) ->
     }
   }
 
-  tiling = tiling_of(tiles, tile_width, tile_height)
+  tiling = Tiling.of_sheet(tiles, tile_width, tile_height)
   if tile_map.first_mistake(map, tiling) is some(mistake) { fail InvalidMap { map: none, mistake } }
   tile_map.lay(map, tiles, tiling)
 }
@@ -229,14 +196,14 @@ pub fn RuleSet.enlarge_maps(
 ) -> EnlargedMaps fails UnevenSheet | InvalidMap {
   claim fails UnevenSheet(_) == not fills(tiles, tile_width, tile_height)
   claim every tiling: Tiling {
-    if is_tiling(tiling, tiles, tile_width, tile_height) {
+    if tiling.divides(tiles, tile_width, tile_height, :no_wrap) {
       succeeds == (every map in maps { tile_map.is_valid(map, tiling) })
         and (if succeeds { retile.is_answer(result, @job(tiles, tiling), maps) })
         and if fails InvalidMap(error) { blames_first_bad_map(error, maps, tiling) }
     }
   }
 
-  tiling = tiling_of(tiles, tile_width, tile_height)
+  tiling = Tiling.of_sheet(tiles, tile_width, tile_height)
   for n, map in maps {
     if tile_map.first_mistake(map, tiling) is some(mistake) { fail InvalidMap { map: n, mistake } }
   }
@@ -247,28 +214,6 @@ pub fn RuleSet.enlarge_maps(
 internal fn RuleSet.job(self, tiles: Image, tiling: Tiling) -> retile.Job {
   retile.Job { rules: @rules, drawings: @drawings, scale: @scale, sheet: tiles, tiling }
 }
-
-fn tiling_of(tiles: Image, width: Int, height: Int) -> Tiling fails UnevenSheet {
-  claim succeeds == fills(tiles, width, height)
-  claim every tiling: Tiling {
-    is_tiling(tiling, tiles, width, height) == (succeeds and result == tiling)
-  }
-
-  claim if succeeds { is_tiling(result, tiles, width, height) }
-
-  if not divides(width, tiles.width) or not divides(height, tiles.height) {
-    fail UnevenSheet {
-      width: tiles.width,
-      height: tiles.height,
-      sprite_width: width,
-      sprite_height: height,
-    }
-  }
-
-  Tiling { width, height, columns: tiles.width / width, rows: tiles.height / height }
-}
-
-fn divides(part: Int, whole: Int) -> Bool { part >= 1 and whole % part == 0 }
 
 fn expand(drawn: Rule, scale: Scale) -> ExpandedRule fails InvalidRule {
   claim succeeds == is_usable(drawn, scale)
@@ -299,15 +244,6 @@ pub spec fn RuleSet.has_enlarged(
 ) -> Bool {
   picture.has_scale(large, @scale, source)
     and picture.has_sprite(large, @drawings, @scale, source, frame, background)
-}
-
-spec fn fills(tiles: Image, width: Int, height: Int) -> Bool {
-  width > 0 and height > 0 and tiles.width % width == 0 and tiles.height % height == 0
-}
-
-// The sheet divides in this way into tiles of this size.
-spec fn is_tiling(tiling: Tiling, tiles: Image, width: Int, height: Int) -> Bool {
-  tiling.width == width and tiling.height == height and tiling.fits(tiles)
 }
 
 spec fn blames_first_bad_map(error: InvalidMap, maps: [TileMap], tiling: Tiling) -> Bool {

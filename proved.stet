@@ -107,7 +107,7 @@ pub fn mirroring_first_changes_nothing(
   background: u8?,
 ) -> (Image, Image) {
   claim if is_mirror_image(sprite, mirrored) { is_mirror_image(result.0, result.1) } by {
-    whole = Frame { x: 0, y: 0, width: sprite.width, height: sprite.height, wrap }
+    whole = whole_frame(sprite, wrap)
     one = Sprite { source: sprite, frame: whole, large: result.0 }
     other = Sprite { source: mirrored, frame: whole, large: result.1 }
     move = Symmetry { swaps_axes: false, flips_across: true, flips_down: false }

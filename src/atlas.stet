@@ -1,9 +1,8 @@
 // Enlarges a sheet whose sprites are packed at any positions and sizes.
 
-import ./axis { Axis }
 import ./defaults
 import ./drawing { Drawing }
-import ./frame { Frame, can_pack, overlap }
+import ./frame { Frame, can_pack, overlap, whole_frame }
 import ./grid { Scale }
 import ./image { Image, color_at }
 import ./picture { has_plain_gaps, has_scale, has_sprite, shrunk, spot_in }
@@ -14,6 +13,7 @@ import ./smooth/bits { bit }
 import ./smooth/packing { Packing, has_quad }
 import ./smooth/plan { Layout }
 import ./smooth/smooth
+import ./tiling { Tiling }
 
 part proofs/atlas
 
@@ -141,12 +141,7 @@ fn enlarge_packed(scale: Scale, source: Image, packed: Packing) -> Image {
     }
   }
 
-  layout = Layout {
-    across: Axis { length: source.width, wraps: false },
-    down: Axis { length: source.height, wraps: false },
-    packing: packed,
-  }
-
+  layout = Layout { tiling: Tiling.of_sprite(source, :no_wrap), packing: packed }
   large = image.enlarged(source, scale.factor, smooth.enlarge(scale, source, layout))
   proof packing_gives_sprites(large, scale, source, layout, packed)
   large

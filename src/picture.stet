@@ -5,6 +5,7 @@ import ./drawing { Drawing }
 import ./frame { Frame }
 import ./grid { Cell, Scale, place_at }
 import ./image { Image, color_at }
+import ./tiling { Tiling }
 import ./view { View, is_outcome }
 
 // A column and those on either side of it, or the same of a row. One that has no neighbor on a
@@ -33,8 +34,8 @@ pub spec fn span_on_sheet(sprites: Axis, at: Int) -> Span {
   span_in(at - at.floor_mod(sprites.length), sprites.length, sprites.wraps, at)
 }
 
-pub spec fn spot_on_sheet(across: Axis, down: Axis, x: Int, y: Int) -> Spot {
-  Spot { column: span_on_sheet(across, x), row: span_on_sheet(down, y) }
+pub spec fn spot_on_sheet(tiling: Tiling, x: Int, y: Int) -> Spot {
+  Spot { column: span_on_sheet(tiling.across(), x), row: span_on_sheet(tiling.down(), y) }
 }
 
 pub spec fn spot_in(frame: Frame, x: Int, y: Int) -> Spot {

@@ -1,10 +1,10 @@
 // Enlarges a sheet of sprites, with the kernel that suits its rules.
 
 import ./arithmetic { splits }
-import ./axis { Axis, Wrap }
+import ./axis { Wrap }
 import ./defaults
 import ./drawing { Drawing, all_agree }
-import ./frame { Frame }
+import ./frame { Frame, whole_frame }
 import ./grid { Scale }
 import ./image { Image, color_at, pixel }
 import ./kernel
@@ -13,6 +13,7 @@ import ./program { Program }
 import ./smooth/plan { Layout }
 import ./smooth/smooth
 import ./strip { Strip }
+import ./tiling { Tiling, fills }
 import ./view
 
 part proofs/sheet
@@ -26,7 +27,6 @@ pub type Rules = defaults | custom(Program)
 const strip_pixels = 4096
 const min_strip_rows = 8
 
-// A single sprite is a sheet of one.
 pub fn enlarge_one(
   rules: Rules,
   scale: Scale,
@@ -34,54 +34,41 @@ pub fn enlarge_one(
   wrap: Wrap,
   background: u8? = none,
 ) -> Image {
-  spec whole = Frame { x: 0, y: 0, width: sprite.width, height: sprite.height, wrap }
-
   claim has_scale(result, scale, sprite)
   claim every drawings: List<Drawing> {
     if rules.follow(drawings, scale) {
-      has_sprite(result, drawings, scale, sprite, whole, background)
+      has_sprite(result, drawings, scale, sprite, whole_frame(sprite, wrap), background)
     }
-  } by {
-    sheet_has_sprite(
-      result,
-      drawings,
-      scale,
-      sprite,
-      Axis { length: sprite.width, wraps: wrap.across },
-      Axis { length: sprite.height, wraps: wrap.down },
-      background,
-      whole,
-    )
   }
 
-  across = Axis { length: sprite.width, wraps: wrap.across }
-  down = Axis { length: sprite.height, wraps: wrap.down }
-  enlarge(rules, scale, sprite, across, down, background)
+  enlarge(rules, scale, sprite, Tiling.of_sprite(sprite, wrap), background)
 }
 
-// The axes are those of each sprite on the sheet.
 pub fn enlarge(
   rules: Rules,
   scale: Scale,
   source: Image,
-  across: Axis,
-  down: Axis,
+  tiling: Tiling,
   background: u8?,
 ) -> Image {
-  require source.width % across.length == 0, source.height % down.length == 0
+  proved require fills(source, tiling.width, tiling.height)
   claim has_scale(result, scale, source)
   claim every drawings: List<Drawing> {
-    if rules.follow(drawings, scale) {
-      is_sheet(result, drawings, scale, source, across, down, background)
+    every frame: Frame {
+      if rules.follow(drawings, scale)
+          and frame.is_on_grid(tiling.width, tiling.height, tiling.wrap) {
+        has_sprite(result, drawings, scale, source, frame, background)
+      }
     }
   } by {
-    bytes_make_sheet(result, rules, drawings, scale, source, across, down, background)
+    bytes_make_sheet(result, rules, drawings, scale, source, tiling, background)
+    sheet_has_sprite(result, drawings, scale, source, tiling, background, frame)
   }
 
   pixels = if rules is :defaults and background is none {
-    smooth.enlarge(scale, source, Layout { across, down })
+    smooth.enlarge(scale, source, Layout { tiling })
   } else {
-    run_program(rules.program(scale), scale, source, across, down, background)
+    run_program(rules.program(scale), scale, source, tiling, background)
   }
 
   image.enlarged(source, scale.factor, pixels)
@@ -103,26 +90,25 @@ fn run_program(
   rules: Program,
   scale: Scale,
   source: Image,
-  across: Axis,
-  down: Axis,
+  tiling: Tiling,
   background: u8?,
 ) -> List<u8> {
-  proved require source.width % across.length == 0, source.height % down.length == 0
-  claim has_rows(result, rules, scale, source, across, down, background, source.height)
+  proved require fills(source, tiling.width, tiling.height)
+  claim has_rows(result, rules, scale, source, tiling, background, source.height)
 
   factor = scale.factor
-  max_rows = min(max(strip_pixels / source.width, min_strip_rows), down.length)
+  max_rows = min(max(strip_pixels / source.width, min_strip_rows), tiling.height)
 
-  var current = Strip.new(source.width, max_rows, across, down, background)
+  var current = Strip.new(source.width, max_rows, tiling, background)
   var lines = List.filled(factor * factor * current.capacity, u8(0))
   var pixels = List<u8>()
   pixels.reserve_exact(factor * factor * source.pixels.size)
 
   var y = 0
   while y < source.height {
-    first = y % down.length
-    rows = min(max_rows, down.length - first)
-    proof arithmetic.column_in_sprite(0, y, source.height, down.length)
+    first = y % tiling.height
+    rows = min(max_rows, tiling.height - first)
+    proof arithmetic.column_in_sprite(0, y, source.height, tiling.height)
     current.load(source, y - first, first, first + rows - 1)
     kernel.run(rules, scale, current, edit lines)
     append_rows(
@@ -152,14 +138,11 @@ inline fn append_rows(
   source: ProofOnly<Image>,
   top: ProofOnly<Int>,
 ) {
-  spec across = loaded.across
-  spec down = loaded.down
-
   proved require 0 <= top, top + rows <= source.height, loaded.width == source.width
   proved require loaded.size == rows * loaded.width, loaded.shows(source, top, rows)
   proved require kernel.has_lines(lines, rules, scale, loaded, loaded.size)
-  proved require has_rows(pixels, rules, scale, source, across, down, loaded.background, top)
-  claim has_rows(pixels, rules, scale, source, across, down, loaded.background, top + rows)
+  proved require has_rows(pixels, rules, scale, source, loaded.tiling, loaded.background, top)
+  claim has_rows(pixels, rules, scale, source, loaded.tiling, loaded.background, top + rows)
 
   (factor, width) = (scale.factor, scale.factor * loaded.width)
   for row in 0..rows {

@@ -10,6 +10,7 @@ import ./axis { Axis }
 import ./grid { Cell, Neighborhood, center }
 import ./image { Image, Length, color_at, pixel }
 import ./picture { Span, span_on_sheet, spot_on_sheet, view_of }
+import ./tiling { Tiling }
 import ./view { View, seen_color }
 
 part proofs/strip
@@ -39,8 +40,7 @@ pub const flags_by_cell: [u8; 9] = [
 
 pub type Strip {
   pub readonly width: Length,
-  pub readonly across: Axis,
-  pub readonly down: Axis,
+  pub readonly tiling: Tiling,
   pub readonly background: u8?,
   plane_size: Size,
   planes: List<u8>,
@@ -50,21 +50,15 @@ pub type Strip {
   pub readonly capacity: Size,
   pub readonly size: Size = 0,
 }
-  claim @width % @across.length == 0 and @size <= @capacity and @capacity % block_size == 0
+  claim @width % @tiling.width == 0 and @size <= @capacity and @capacity % block_size == 0
   claim @plane_size == @capacity + 2 * @width
   claim @column_flags.size == @width
-    and every x, flags in @column_flags { flags == side_flags(@across, x) }
+    and every x, flags in @column_flags { flags == side_flags(@tiling.across(), x) }
 
-// `width` is that of a whole sheet, and the axes are those of each sprite on it.
-pub fn Strip.new(
-  width: Length,
-  max_rows: Length,
-  across: Axis,
-  down: Axis,
-  background: u8?,
-) -> Strip {
-  proved require width % across.length == 0
-  claim result.width == width and result.across == across and result.down == down
+// `width` is that of a whole sheet.
+pub fn Strip.new(width: Length, max_rows: Length, tiling: Tiling, background: u8?) -> Strip {
+  proved require width % tiling.width == 0
+  claim result.width == width and result.tiling == tiling
   claim result.background == background and result.capacity >= width * max_rows
 
   capacity = (width * max_rows).round_up(block_size)
@@ -72,13 +66,12 @@ pub fn Strip.new(
 
   Strip {
     width,
-    across,
-    down,
+    tiling,
     background,
     plane_size,
     planes: List.filled(3 * plane_size, u8(0)),
     flags: List.filled(capacity, u8(0)),
-    column_flags: flag_columns(width, across),
+    column_flags: flag_columns(width, tiling.across()),
     capacity,
   }
 }
@@ -106,19 +99,18 @@ fn flag_columns(width: Length, across: Axis) -> List<u8> {
 // Replaces what the strip holds with the rows from `first` to `last` of the sprites whose top row
 // is at `sprite_top` on the sheet.
 pub fn Strip.load(edit self, source: Image, sprite_top: Size, first: Size, last: Size) {
-  require source.width == @width, first <= last < @down.length
-  proved require sprite_top % @down.length == 0, (last - first + 1) * @width <= @capacity
+  require source.width == @width, first <= last < @tiling.height
+  proved require sprite_top % @tiling.height == 0, (last - first + 1) * @width <= @capacity
   claim @size == (last - first + 1) * @width
     and @shows(source, sprite_top + first, last - first + 1)
   claim @width == old @width
-    and @across == old @across
-    and @down == old @down
+    and @tiling == old @tiling
     and @background == old @background
     and @capacity == old @capacity
 
   @size = (last - first + 1) * @width
   size = @size + 2 * @width
-  (above, below) = (@down.neighbor(first, -1), @down.neighbor(last, 1))
+  (above, below) = (@tiling.down().neighbor(first, -1), @tiling.down().neighbor(last, 1))
   copy_rows(
     edit @planes[@plane_size..][..size],
     source.row(sprite_top + above),
@@ -126,8 +118,8 @@ pub fn Strip.load(edit self, source: Image, sprite_top: Size, first: Size, last:
     source.row(sprite_top + below),
   )
 
-  is_at_top = first == 0 and not @down.wraps
-  is_at_bottom = last == @down.length - 1 and not @down.wraps
+  is_at_top = first == 0 and not @tiling.wrap.down
+  is_at_bottom = last == @tiling.height - 1 and not @tiling.wrap.down
   if @background is some(color) {
     if is_at_top { @planes[@plane_size..][..@width].fill(color) }
     if is_at_bottom {
@@ -139,7 +131,7 @@ pub fn Strip.load(edit self, source: Image, sprite_top: Size, first: Size, last:
     edit @planes[..@plane_size][..size],
     @planes[@plane_size..2 * @plane_size][..size],
     edit @planes[2 * @plane_size..][..size],
-    @across,
+    @tiling.across(),
     @background,
   )
 

@@ -1,9 +1,59 @@
-// Where each numbered tile is in an image. A sheet is divided in this way, and so is a laid map.
+// How an image divides into sprites or tiles of one size, and where each of those is. A sheet is
+// divided in this way, and so is a laid map.
 
+import ./axis { Axis, Wrap }
 import ./image { Image, Length, color_at }
 
-// The width and height are a tile's. Tiles are numbered from 0 in reading order.
-pub data Tiling { width: Length, height: Length, columns: Length, rows: Length }
+// The width, height and wrap are each tile's own. Tiles are numbered from 0 in reading order.
+pub data Tiling {
+  width: Length,
+  height: Length,
+  columns: Length,
+  rows: Length,
+  wrap: Wrap = :no_wrap,
+}
+
+pub data UnevenSheet { width: Int, height: Int, sprite_width: Int, sprite_height: Int }
+
+pub UnevenSheet is Shown {
+  fn text(self) -> Text {
+    "a sheet of {@width} by {@height} doesn't divide into sprites of "
+      + "{@sprite_width} by {@sprite_height}"
+  }
+}
+
+pub fn Tiling.of_sheet(sheet: Image, width: Int, height: Int, wrap: Wrap = :no_wrap) -> Tiling
+    fails UnevenSheet {
+  claim succeeds == fills(sheet, width, height)
+  claim every tiling: Tiling {
+    tiling.divides(sheet, width, height, wrap) == (succeeds and result == tiling)
+  }
+
+  claim if succeeds { result.divides(sheet, width, height, wrap) }
+
+  if not goes_into(width, sheet.width) or not goes_into(height, sheet.height) {
+    fail UnevenSheet {
+      width: sheet.width,
+      height: sheet.height,
+      sprite_width: width,
+      sprite_height: height,
+    }
+  }
+
+  Tiling { width, height, columns: sheet.width / width, rows: sheet.height / height, wrap }
+}
+
+fn goes_into(part: Int, whole: Int) -> Bool { part >= 1 and whole % part == 0 }
+
+// A single sprite is a sheet of one.
+pub fn Tiling.of_sprite(sprite: Image, wrap: Wrap) -> Tiling {
+  Tiling { width: sprite.width, height: sprite.height, columns: 1, rows: 1, wrap }
+}
+
+// The columns of each tile, and its rows.
+pub inline fn Tiling.across(self) -> Axis { Axis { length: @width, wraps: @wrap.across } }
+
+pub inline fn Tiling.down(self) -> Axis { Axis { length: @height, wraps: @wrap.down } }
 
 pub fn Tiling.count(self) -> Size { @columns * @rows }
 
@@ -41,6 +91,16 @@ pub fn Tiling.crop(self, sheet: Image, tile: Size) -> Image {
 
 pub spec fn Tiling.fits(self, sheet: Image) -> Bool {
   sheet.width == @columns * @width and sheet.height == @rows * @height
+}
+
+// Tiles of this size fill the sheet exactly.
+pub spec fn fills(sheet: Image, width: Int, height: Int) -> Bool {
+  width > 0 and height > 0 and sheet.width % width == 0 and sheet.height % height == 0
+}
+
+// The sheet divides in this way into tiles of this size and wrap.
+pub spec fn Tiling.divides(self, sheet: Image, width: Int, height: Int, wrap: Wrap) -> Bool {
+  @width == width and @height == height and @wrap == wrap and @fits(sheet)
 }
 
 pub spec fn Tiling.left(self, tile: Int) -> Int { (tile % @columns) * @width }

@@ -176,14 +176,7 @@ proof fn next_row_is_reached(before: Sweep, after: Sweep, frames: [Frame], y: In
 
 proof fn no_rules_give_blocks(large: Image, scale: Scale, source: Image, frames: [Frame]) {
   require has_scale(large, scale, source)
-  require has_sprite(
-    large,
-    [],
-    scale,
-    source,
-    Frame { x: 0, y: 0, width: source.width, height: source.height },
-    none,
-  )
+  require has_sprite(large, [], scale, source, whole_frame(source, :no_wrap), none)
 
   claim has_plain_gaps(large, scale, source, frames)
 }
@@ -301,7 +294,7 @@ proof fn sprite_is_moved(
 ) {
   spec left = scale.factor * frame.x
   spec top = scale.factor * frame.y
-  spec whole = Frame { ..frame, x: 0, y: 0 }
+  spec whole = whole_frame(sprite, frame.wrap)
 
   require frame.is_within(source.width, source.height),
     sprite.width == frame.width,

@@ -14,6 +14,7 @@ pub spec fn Job.divides(self, places: Tiling, count: Int) -> Bool {
   places.width == @scale.factor * @tiling.width
     and places.height == @scale.factor * @tiling.height
     and places.columns == @tiling.columns
+    and places.wrap is :no_wrap
     and (places.rows - 1) * places.columns < count <= places.rows * places.columns
 }
 

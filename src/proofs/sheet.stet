@@ -11,19 +11,18 @@ pub spec fn Rules.follow(self, drawings: [Drawing], scale: Scale) -> Bool {
   }
 }
 
-pub spec fn is_sheet(
+spec fn is_sheet(
   large: Image,
   drawings: [Drawing],
   scale: Scale,
   source: Image,
-  across: Axis,
-  down: Axis,
+  tiling: Tiling,
   background: u8?,
 ) -> Bool {
   opaque
   every y in 0..large.height {
     every x in 0..large.width {
-      is_right(drawings, scale, source, across, down, background, x, y, color_at(large, x, y))
+      is_right(drawings, scale, source, tiling, background, x, y, color_at(large, x, y))
     }
   }
 }
@@ -32,14 +31,13 @@ spec fn is_right(
   drawings: [Drawing],
   scale: Scale,
   source: Image,
-  across: Axis,
-  down: Axis,
+  tiling: Tiling,
   background: u8?,
   x: Size,
   y: Size,
   color: u8,
 ) -> Bool {
-  spot = spot_on_sheet(across, down, shrunk(x, scale), shrunk(y, scale))
+  spot = spot_on_sheet(tiling, shrunk(x, scale), shrunk(y, scale))
   picture.is_right(drawings, scale, source, spot, x, y, color, background)
 }
 
@@ -48,8 +46,7 @@ spec fn is_right_byte(
   rules: Program,
   scale: Scale,
   source: Image,
-  across: Axis,
-  down: Axis,
+  tiling: Tiling,
   background: u8?,
   at: Int,
   color: u8,
@@ -58,7 +55,7 @@ spec fn is_right_byte(
   (x, y) = (at.floor_mod(scale.factor * source.width), at.floor_div(scale.factor * source.width))
   0 <= y < scale.factor * source.height and every drawings: List<Drawing> {
     if all_agree(drawings) and rules.paints_as(drawings) {
-      is_right(drawings, scale, source, across, down, background, x, y, color)
+      is_right(drawings, scale, source, tiling, background, x, y, color)
     }
   }
 }
@@ -68,13 +65,12 @@ spec fn has_lines(
   rules: Program,
   scale: Scale,
   source: Image,
-  across: Axis,
-  down: Axis,
+  tiling: Tiling,
   background: u8?,
   count: Int,
 ) -> Bool {
   pixels.size == count * (scale.factor * source.width) and every at, color in pixels {
-    is_right_byte(rules, scale, source, across, down, background, at, color)
+    is_right_byte(rules, scale, source, tiling, background, at, color)
   }
 }
 
@@ -83,12 +79,11 @@ spec fn has_rows(
   rules: Program,
   scale: Scale,
   source: Image,
-  across: Axis,
-  down: Axis,
+  tiling: Tiling,
   background: u8?,
   count: Int,
 ) -> Bool {
-  has_lines(pixels, rules, scale, source, across, down, background, scale.factor * count)
+  has_lines(pixels, rules, scale, source, tiling, background, scale.factor * count)
 }
 
 proof fn byte_is_right(
@@ -116,8 +111,7 @@ proof fn byte_is_right(
     rules,
     scale,
     source,
-    loaded.across,
-    loaded.down,
+    loaded.tiling,
     loaded.background,
     (factor * (top + row) + part) * width + x,
     color,
@@ -129,13 +123,11 @@ proof fn byte_is_right(
   arithmetic.row_in_strip(row, shrunk(x, scale), source.width, rows)
   prove kernel.line_index(scale, loaded.capacity, at, column, part)
     == part * factor * loaded.capacity + row * width + x
-  seen = picture.view_of(
-    source,
-    spot_on_sheet(loaded.across, loaded.down, shrunk(x, scale), top + row),
-  ).against(loaded.background)
+  seen = picture.view_of(source, spot_on_sheet(loaded.tiling, shrunk(x, scale), top + row))
+    .against(loaded.background)
   prove every drawings: List<Drawing> {
     if all_agree(drawings) and rules.paints_as(drawings) {
-      is_right(drawings, scale, source, loaded.across, loaded.down, loaded.background, x, y, color)
+      is_right(drawings, scale, source, loaded.tiling, loaded.background, x, y, color)
     }
   } by {
     kernel.result_is_the_outcome(
@@ -177,8 +169,7 @@ proof fn line_is_appended(
     rules,
     scale,
     source,
-    loaded.across,
-    loaded.down,
+    loaded.tiling,
     loaded.background,
     factor * (top + row) + part,
   )
@@ -188,23 +179,13 @@ proof fn line_is_appended(
     rules,
     scale,
     source,
-    loaded.across,
-    loaded.down,
+    loaded.tiling,
     loaded.background,
     factor * (top + row) + part + 1,
   )
 
   prove every at in before.size..pixels.size {
-    is_right_byte(
-      rules,
-      scale,
-      source,
-      loaded.across,
-      loaded.down,
-      loaded.background,
-      at,
-      pixels[at],
-    )
+    is_right_byte(rules, scale, source, loaded.tiling, loaded.background, at, pixels[at])
   } by {
     byte_is_right(lines, rules, scale, source, loaded, top, rows, row, part, at - before.size)
   }
@@ -231,32 +212,22 @@ proof fn bytes_make_sheet(
   drawings: List<Drawing>,
   scale: Scale,
   source: Image,
-  across: Axis,
-  down: Axis,
+  tiling: Tiling,
   background: u8?,
 ) {
   require drawings.size <= 1 << 48  // `is_right_byte` only covers the Lists that code can hold.
   require rules.follow(drawings, scale), has_scale(large, scale, source)
   require if rules is :defaults and background is none {
-    smooth.is_enlarged(scale.factor, source, Layout { across, down }, large.pixels, source.height)
+    smooth.is_enlarged(scale.factor, source, Layout { tiling }, large.pixels, source.height)
   } else {
-    has_rows(
-      large.pixels,
-      rules.program(scale),
-      scale,
-      source,
-      across,
-      down,
-      background,
-      source.height,
-    )
+    has_rows(large.pixels, rules.program(scale), scale, source, tiling, background, source.height)
   }
 
-  claim is_sheet(large, drawings, scale, source, across, down, background)
+  claim is_sheet(large, drawings, scale, source, tiling, background)
 
   prove every y in 0..large.height {
     every x in 0..large.width {
-      is_right(drawings, scale, source, across, down, background, x, y, color_at(large, x, y))
+      is_right(drawings, scale, source, tiling, background, x, y, color_at(large, x, y))
     }
   } by {
     if rules is not :defaults or background is not none {
@@ -265,15 +236,14 @@ proof fn bytes_make_sheet(
         rules.program(scale),
         scale,
         source,
-        across,
-        down,
+        tiling,
         background,
         y * large.width + x,
         color_at(large, x, y),
       )
     } else {
-      smooth.pixel_is_right(large, scale, source, Layout { across, down }, x, y)
-      spot = spot_on_sheet(across, down, shrunk(x, scale), shrunk(y, scale))
+      smooth.pixel_is_right(large, scale, source, Layout { tiling }, x, y)
+      spot = spot_on_sheet(tiling, shrunk(x, scale), shrunk(y, scale))
       alike_rules_are_as_right(
         drawings,
         defaults.drawings(scale),
@@ -288,24 +258,22 @@ proof fn bytes_make_sheet(
   }
 }
 
-pub proof fn sheet_has_sprite(
+proof fn sheet_has_sprite(
   large: Image,
   drawings: [Drawing],
   scale: Scale,
   source: Image,
-  across: Axis,
-  down: Axis,
+  tiling: Tiling,
   background: u8?,
   frame: Frame,
 ) {
-  require is_sheet(large, drawings, scale, source, across, down, background),
-    frame.is_on_grid(across.length, down.length, frame.wrap)
-  require across.wraps == frame.wrap.across, down.wraps == frame.wrap.down
+  require is_sheet(large, drawings, scale, source, tiling, background),
+    frame.is_on_grid(tiling.width, tiling.height, tiling.wrap)
   claim has_sprite(large, drawings, scale, source, frame, background)
 
   prove every x in frame.x..frame.x + frame.width {
     every y in frame.y..frame.y + frame.height {
-      spot_on_sheet(across, down, x, y) == picture.spot_in(frame, x, y)
+      spot_on_sheet(tiling, x, y) == picture.spot_in(frame, x, y)
     }
   }
 }

@@ -49,7 +49,7 @@ pub spec fn Strip.shows(self, source: Image, first: Int, count: Int) -> Bool {
     every x in 0..@width {
       @shows_view(
         y * @width + x,
-        view_of(source, spot_on_sheet(@across, @down, x, first + y)).against(@background),
+        view_of(source, spot_on_sheet(@tiling, x, first + y)).against(@background),
       )
     }
   }
@@ -98,7 +98,7 @@ spec fn Strip.has_rows(self, source: Image, rows: Span) -> Bool {
 
 spec fn Strip.has_sides(self) -> Bool {
   every n in 0..@size + 2 * @width {
-    span = span_on_sheet(@across, n)
+    span = span_on_sheet(@tiling.across(), n)
     if 0 <= span.before < @size + 2 * @width and 0 <= span.after < @size + 2 * @width {
       pixel(@planes, n)
           == seen_color(span.has_before, pixel(@planes, @plane_size + span.before), @background)
@@ -111,7 +111,7 @@ spec fn Strip.has_sides(self) -> Bool {
 spec fn Strip.has_flags(self, is_at_top: Bool, is_at_bottom: Bool) -> Bool {
   every n in 0..@size {
     @flags_at(n) == with_ends(
-      side_flags(@across, n % @width),
+      side_flags(@tiling.across(), n % @width),
       is_at_top and n < @width,
       is_at_bottom and n >= @size - @width,
     )
@@ -148,7 +148,7 @@ proof fn row_has_sides(
   x: Int,
 ) {
   spec at = row * pixels.width + x
-  spec span = span_on_sheet(pixels.across, x)
+  spec span = span_on_sheet(pixels.tiling.across(), x)
 
   require pixels.has_sides(), pixels.has_row(source, row, y, is_real), 0 <= x < pixels.width
   require pixels.size == count * pixels.width, 0 <= row <= count + 1
@@ -160,7 +160,7 @@ proof fn row_has_sides(
   claim pixel(pixels.planes, 2 * pixels.plane_size + at)
     == seen_color(is_real and span.has_after, color_at(source, span.after, y), pixels.background)
 
-  column_in_sprite(row, x, pixels.width, pixels.across.length)
+  column_in_sprite(row, x, pixels.width, pixels.tiling.width)
   mul_nonnegative(row, pixels.width)
   mul_monotonic(row, count + 1, pixels.width)
   prove 0 <= span.before < pixels.width and 0 <= span.after < pixels.width
@@ -195,7 +195,7 @@ proof fn strip_shows_sheet(
   first: Size,
   last: Size,
 ) {
-  spec down = pixels.down
+  spec down = pixels.tiling.down()
   spec width = pixels.width
   spec count = last - first + 1
 
@@ -218,12 +218,12 @@ proof fn strip_shows_sheet(
     every x in 0..width {
       pixels.shows_view(
         y * width + x,
-        view_of(source, spot_on_sheet(pixels.across, down, x, sprite_top + first + y))
+        view_of(source, spot_on_sheet(pixels.tiling, x, sprite_top + first + y))
           .against(pixels.background),
       )
     }
   } by {
-    (at, spot) = (y * width + x, spot_on_sheet(pixels.across, down, x, sprite_top + first + y))
+    (at, spot) = (y * width + x, spot_on_sheet(pixels.tiling, x, sprite_top + first + y))
     splits(sprite_top + first + y, down.length, sprite_top / down.length, first + y)
     prove pixels.has_row(source, y, spot.row.before, spot.row.has_before) by {
       row_is_copied(pixels, source, rows, count, y)

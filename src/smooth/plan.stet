@@ -9,6 +9,7 @@ import ../defaults
 import ../grid { is_place, scale_of }
 import ../image { Image, Length, color_at, pixel }
 import ../picture { Spot, spot_on_sheet, view_of }
+import ../tiling { Tiling }
 import ../view { View, is_outcome }
 import ./bits { bit, block_words, word_size, words_for }
 import ./corners
@@ -18,30 +19,30 @@ import ./quads { Triple, is_compared, shows, triple_at }
 
 part proofs/plan
 
-// How an image is divided into sprites. The axes are those of each sprite in a grid. An atlas has
-// its own axes, which don't wrap, and a packing.
-pub data Layout { across: Axis, down: Axis, packing: read Packing? = none }
+// An atlas has no grid, so it's tiled as one sprite that doesn't wrap, and a packing divides that.
+pub data Layout { tiling: Tiling, packing: read Packing? = none }
 
 pub spec fn Layout.divides(self, width: Int) -> Bool {
-  width % @across.length == 0 and (@packing is none or not @across.wraps)
+  width % @tiling.width == 0 and (@packing is none or not @tiling.wrap.across)
 }
 
 pub spec fn Layout.suits(self, source: Image) -> Bool {
   @divides(source.width)
-    and source.height % @down.length == 0
+    and source.height % @tiling.height == 0
     and if @packing is some(packed) {
-      @down == Axis { length: source.height, wraps: false }
+      @tiling.down() == Axis { length: source.height, wraps: false }
         and packed.is_complete(source.width, source.height)
     }
 }
 
 pub spec fn Layout.spot(self, x: Size, y: Size) -> Spot {
-  if @packing is some(packed) { packed.spot(x, y) } else { spot_on_sheet(@across, @down, x, y) }
+  if @packing is some(packed) { packed.spot(x, y) } else { spot_on_sheet(@tiling, x, y) }
 }
 
 pub type Plan {
   pub readonly width: Length,
   max_rows: Length,
+  // The tiling's axes, which every strip asks about.
   across: Axis,
   down: Axis,
   packing: read Packing?,
@@ -64,22 +65,23 @@ pub inline fn Plan.new(width: Length, max_rows: Length, layout: Layout) -> Plan 
   proved require layout.divides(width)
   claim result.is_for(width, layout) and result.max_rows == max_rows
 
+  across = layout.tiling.across()
   lead = words_for(width + 1) + 1
   words = words_for((max_rows + 1) * width)
   stride = lead + words + block_words + 1
-  margin = if layout.across.wraps { layout.across.length } else { 0 }
+  margin = if across.wraps { across.length } else { 0 }
   origin = margin + (lead - 1) * word_size
   Plan {
     width,
     max_rows,
-    across: layout.across,
-    down: layout.down,
+    across,
+    down: layout.tiling.down(),
     packing: layout.packing,
     lead,
     stride,
     origin,
     window_size: (words + words_for(origin + width + margin + paint.read_size)) * word_size,
-    planes_size: quads.plane_count(layout.across.wraps) * stride,
+    planes_size: quads.plane_count(across.wraps) * stride,
     painted_size: max_rows * width + word_size,
   }
 }

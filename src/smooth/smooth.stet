@@ -58,7 +58,7 @@ inline fn enlarge_by<factor>(source: Image, layout: Layout) -> List<u8> {
   large.reserve_exact(size + spare)
   whole = Plan.new(source.width, source.height, layout)
   is_small = whole.window_size <= stack_bytes and whole.planes_size <= stack_words
-  if is_small and layout.down.length == source.height {
+  if is_small and layout.tiling.height == source.height {
     append_small<factor>(whole, source, proof_only(layout), edit large)
   } else {
     append_strips<factor>(source, layout, edit large)
@@ -167,7 +167,7 @@ inline fn each_strip<factor>(
   proved require factor is 2 | 3, layout.divides(source.width)
 
   wanted_rows = max(strip_pixels / source.width, min_strip_rows)
-  strips = Plan.new(source.width, min(wanted_rows, min(layout.down.length, bottom - top)), layout)
+  strips = Plan.new(source.width, min(wanted_rows, min(layout.tiling.height, bottom - top)), layout)
 
   // The window and the painted places share an allocation.
   split = strips.window_size

@@ -30,8 +30,8 @@ pub spec fn is_matched(
 
 pub spec fn Plan.is_for(self, width: Int, layout: Layout) -> Bool {
   @width == width
-    and @across == layout.across
-    and @down == layout.down
+    and @across == layout.tiling.across()
+    and @down == layout.tiling.down()
     and identical(@packing, layout.packing)
 }
 
