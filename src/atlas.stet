@@ -50,31 +50,56 @@ pub fn enlarge(rules: Rules, scale: Scale, source: Image, frames: [Frame], backg
   }
 
   (sprites, packed) = arrange(source, frames) else fail first_error(source, frames)
-  is_in_one_pass = rules is :defaults and background is none
-  var large = if is_in_one_pass {
-    enlarge_packed(scale, source, packed)
-  } else {
-    enlarge_to_blocks(scale, source, proof_only(frames))
+  if rules.use_own_kernel(background) {
+    var large = enlarge_packed(scale, source, packed)
+    var wrapping = take sprites
+    wrapping.retain(n => frames[n].wrap is not :no_wrap)
+    repaint_all(edit large, rules, scale, source, frames, wrapping, background)
+    return large
   }
 
-  for at, n in sprites {
+  var large = enlarge_to_blocks(scale, source, proof_only(frames))
+  repaint_all(edit large, rules, scale, source, frames, sprites, background)
+  large
+}
+
+// Repaints the frames at the `chosen` positions in the list.
+inline fn repaint_all(
+  edit large: Image,
+  rules: Rules,
+  scale: Scale,
+  source: Image,
+  frames: [Frame],
+  chosen: [Int],
+  background: u8?,
+) {
+  proved require can_pack(frames, source.width, source.height)
+  proved require has_scale(large, scale, source), has_plain_gaps(large, scale, source, frames)
+  claim has_scale(large, scale, source) and has_plain_gaps(large, scale, source, frames)
+  claim every drawings: List<Drawing> {
+    every frame in frames {
+      if rules.follow(drawings, scale)
+          and (is_listed_in(chosen, frames, frame)
+            or has_sprite(old large, drawings, scale, source, frame, background)) {
+        has_sprite(large, drawings, scale, source, frame, background)
+      }
+    }
+  }
+
+  for at, n in chosen {
     invariant has_scale(large, scale, source) and has_plain_gaps(large, scale, source, frames)
     invariant every drawings: List<Drawing> {
       every frame in frames {
-        is_done =
-          (is_in_one_pass and frame.wrap is :no_wrap) or is_listed_in(sprites[..at], frames, frame)
-        if is_done and rules.follow(drawings, scale) {
+        if rules.follow(drawings, scale)
+            and (is_listed_in(chosen[..at], frames, frame)
+              or has_sprite(old large, drawings, scale, source, frame, background)) {
           has_sprite(large, drawings, scale, source, frame, background)
         }
       }
     }
 
-    frame = frames[n]
-    if is_in_one_pass and frame.wrap is :no_wrap { continue }
-    repaint(edit large, rules, scale, source, frame, background, proof_only(frames))
+    repaint(edit large, rules, scale, source, frames[n], background, proof_only(frames))
   }
-
-  large
 }
 
 // Enlarges one of the frames by itself, and puts it in its place.

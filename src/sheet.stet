@@ -18,9 +18,13 @@ import ./view
 
 part proofs/sheet
 
-// The default rules have a kernel of their own, though it can't show them a background. Any others
-// are a program for the general one.
 pub type Rules = defaults | custom(Program)
+
+// The default rules have a kernel of their own, though it can't show them a background. The general
+// kernel does everything else, by running the rules as a program.
+pub fn Rules.use_own_kernel(self, background: u8?) -> Bool {
+  self is :defaults and background is none
+}
 
 // Strips of about this many pixels stay in the cache. A wide image still gets several rows in each,
 // since the two extra rows of every strip are overhead.
@@ -65,7 +69,7 @@ pub fn enlarge(
     sheet_has_sprite(result, drawings, scale, source, tiling, background, frame)
   }
 
-  pixels = if rules is :defaults and background is none {
+  pixels = if rules.use_own_kernel(background) {
     smooth.enlarge(scale, source, Layout { tiling })
   } else {
     run_program(rules.program(scale), scale, source, tiling, background)

@@ -217,7 +217,7 @@ proof fn bytes_make_sheet(
 ) {
   require drawings.size <= 1 << 48  // `is_right_byte` only covers the Lists that code can hold.
   require rules.follow(drawings, scale), has_scale(large, scale, source)
-  require if rules is :defaults and background is none {
+  require if rules.use_own_kernel(background) {
     smooth.is_enlarged(scale.factor, source, Layout { tiling }, large.pixels, source.height)
   } else {
     has_rows(large.pixels, rules.program(scale), scale, source, tiling, background, source.height)
@@ -230,7 +230,7 @@ proof fn bytes_make_sheet(
       is_right(drawings, scale, source, tiling, background, x, y, color_at(large, x, y))
     }
   } by {
-    if rules is not :defaults or background is not none {
+    if not rules.use_own_kernel(background) {
       arithmetic.row_in_strip(y, x, large.width, large.height)
       prove is_right_byte(
         rules.program(scale),
