@@ -15,6 +15,7 @@ import ./src/program { Program }
 import ./src/retile
 import ./src/rule { ExpandedRule }
 import ./src/sheet
+import ./src/sweep
 import ./src/tile_map
 import ./src/tiling { Tiling, fills }
 
@@ -26,7 +27,7 @@ pub type WrongSize = image.WrongSize
 pub type Wrap = axis.Wrap
 pub type UnevenSheet = tiling.UnevenSheet
 pub type Frame = frame.Frame
-pub type FrameError = atlas.FrameError
+pub type FrameError = sweep.FrameError
 pub type TileMap = tile_map.TileMap
 pub type MapCell = tile_map.MapCell
 pub type InvalidMap = tile_map.InvalidMap
@@ -152,7 +153,7 @@ pub fn RuleSet.enlarge_atlas(self, sprites: Image, frames: [Frame], background: 
   // Frames are refused just when one leaves the image, or two differ and share a pixel.
   claim succeeds == can_pack(frames, sprites.width, sprites.height)
   claim if fails error {
-    atlas.is_first_error(error, frames, sprites.width, sprites.height)
+    sweep.is_first_error(error, frames, sprites.width, sprites.height)
   }
 
   claim if succeeds {
