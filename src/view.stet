@@ -5,18 +5,20 @@ import ./grid { Cell, Neighborhood, Orientation, center, is_lone }
 
 part proofs/view
 
-// Where the pixel has no neighbor on a side, the nearest pixels of its sprite stand in, or else a
-// background does.
+// What rules see where a pixel has no neighbor. A stand-in is the nearest pixel of its sprite, seen
+// again. The background is never called one.
+pub type Beyond = stand_ins | background
+
 pub data View {
   colors: Neighborhood,
   has_left: Bool,
   has_right: Bool,
   has_above: Bool,
   has_below: Bool,
-  has_background: Bool = false,
+  beyond: Beyond = :stand_ins,
 }
 
-// Whether the cells in this direction are real neighbors, and not stand-ins.
+// Whether the cells in this direction are real neighbors, and not beyond the sprite's border.
 pub spec fn View.reaches(self, dx: Int, dy: Int) -> Bool {
   (dx == 0 or if dx < 0 { @has_left } else { @has_right })
     and (dy == 0 or if dy < 0 { @has_above } else { @has_below })
@@ -28,10 +30,10 @@ pub spec fn View.color(self, dx: Int, dy: Int) -> u8 {
   @colors[center + 3 * dy + dx]
 }
 
-// The nearest pixels stand in for any missing neighbors, and no background does.
+// Stand-ins are what lies beyond its borders, and each has the color of the pixel nearest to it.
 pub spec fn View.has_stand_ins(self) -> Bool {
   c = @colors
-  not @has_background
+  @beyond is :stand_ins
     and (@has_left or (c[0] == c[1] and c[3] == c[4] and c[6] == c[7]))
     and (@has_right or (c[2] == c[1] and c[5] == c[4] and c[8] == c[7]))
     and (@has_above or (c[0] == c[3] and c[1] == c[4] and c[2] == c[5]))
@@ -48,7 +50,7 @@ pub spec fn View.against(self, background: u8?) -> View {
   if background is none { return self }
   View {
     ..self,
-    has_background: true,
+    beyond: :background,
     colors: [
       seen_color(@reaches(-1, -1), @colors[0], background),
       seen_color(@reaches(0, -1), @colors[1], background),
@@ -74,7 +76,7 @@ pub spec fn View.has_color(self, color: u8) -> Bool {
 pub spec fn View.has_twin(self, dx: Int, dy: Int) -> Bool {
   require -1 <= dx <= 1, -1 <= dy <= 1
 
-  (@reaches(dx, dy) or @has_background) and @color(dx, dy) == @colors[center]
+  (@reaches(dx, dy) or @beyond is :background) and @color(dx, dy) == @colors[center]
 }
 
 // None of its real neighbors has its color, and nor does a background that it touches.

@@ -3,7 +3,7 @@
 part of symmetry
 
 pub proof fn view_is_turned(original: view.View, copied: view.View, move: Symmetry) {
-  require copied.has_background == original.has_background
+  require copied.beyond == original.beyond
   require every dx in -1..2 {
     every dy in -1..2 {
       copied.color(dx, dy) == original.color(move.column(dx, dy, 0), move.row(dx, dy, 0))

@@ -201,7 +201,7 @@ spec fn from_corner(view: View, x: Int, y: Int) -> View {
     has_right: view.reaches(-x, 0),
     has_above: view.reaches(0, y),
     has_below: view.reaches(0, -y),
-    has_background: view.has_background,
+    beyond: view.beyond,
   }
 }
 
