@@ -10,6 +10,7 @@ import ./src/drawing { agree, all_agree }
 import ./src/frame { can_pack, whole_frame }
 import ./src/grid
 import ./src/image
+import ./src/orientation
 import ./src/picture
 import ./src/program { Program }
 import ./src/retile
@@ -34,7 +35,7 @@ pub type InvalidMap = tile_map.InvalidMap
 pub type MapMistake = tile_map.MapMistake
 pub type EnlargedMaps = retile.EnlargedMaps
 pub type Scale = grid.Scale
-pub type Orientation = grid.Orientation
+pub type Orientation = orientation.Orientation
 pub type Cell = grid.Cell
 pub type Rule = rule.Rule
 pub type Rank = drawing.Rank

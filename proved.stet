@@ -2,17 +2,16 @@
 // from `has_enlarged`, which `enlarge`, `enlarge_sheet` and `enlarge_atlas` claim of every sprite
 // that they're given. `enlarge_maps` claims the same of each laid map, with no background.
 
-import ./enlarger { Frame, Image, RuleSet, TileMap, Wrap, lay_map }
+import ./enlarger { Frame, Image, Orientation, RuleSet, TileMap, Wrap, lay_map }
 import ./src/arithmetic
 import ./src/defaults
 import ./src/frame { whole_frame }
 import ./src/image { color_at }
-import ./src/picture { place_of, shrunk, spot_in, view_of }
+import ./src/picture { place_is_turned, place_of, shrunk, spot_in, view_of }
 import ./src/retile
-import ./src/symmetry { Symmetry, place_is_turned, view_is_turned }
 import ./src/tile_map
 import ./src/tiling { Tiling }
-import ./src/view
+import ./src/view { view_is_turned }
 
 part src/proofs/promises
 
@@ -73,14 +72,14 @@ pub proof fn lone_pixels_stay_whole(
 }
 
 // If one sprite is a mirrored or turned copy of another, it's enlarged to the same copy of what the
-// other is. With no flip or swap, this says that a sprite comes out the same wherever it is: alone,
+// other is. With `:as_drawn`, this says that a sprite comes out the same wherever it is: alone,
 // on a sheet or in an atlas.
 pub proof fn copies_are_enlarged_alike(
   rules: RuleSet,
   one: Sprite,
   other: Sprite,
   background: u8?,
-  move: Symmetry,
+  move: Orientation,
 ) {
   require is_enlarged(rules, one.source, one.frame, one.large, background)
   require is_enlarged(rules, other.source, other.frame, other.large, background)
@@ -110,8 +109,7 @@ pub fn mirroring_first_changes_nothing(
     whole = whole_frame(sprite, wrap)
     one = Sprite { source: sprite, frame: whole, large: result.0 }
     other = Sprite { source: mirrored, frame: whole, large: result.1 }
-    move = Symmetry { swaps_axes: false, flips_across: true, flips_down: false }
-    copies_are_enlarged_alike(rules, one, other, background, move)
+    copies_are_enlarged_alike(rules, one, other, background, :mirrored)
   }
 
   (rules.enlarge(sprite, wrap, background), rules.enlarge(mirrored, wrap, background))
@@ -265,7 +263,7 @@ pub spec fn is_copy(
   from: Frame,
   other: Image,
   to: Frame,
-  move: Symmetry,
+  move: Orientation,
   factor: Int,
 ) -> Bool {
   every y in 0..factor * to.height {
@@ -278,14 +276,13 @@ pub spec fn is_copy_at(
   from: Frame,
   other: Image,
   to: Frame,
-  move: Symmetry,
+  move: Orientation,
   factor: Int,
   x: Int,
   y: Int,
 ) -> Bool {
-  (across, down) = if move.swaps_axes { (y, x) } else { (x, y) }
-  from_x = if move.flips_across { factor * from.width - 1 - across } else { across }
-  from_y = if move.flips_down { factor * from.height - 1 - down } else { down }
+  from_x = move.column(x, y, factor * from.width - 1)
+  from_y = move.row(x, y, factor * from.height - 1)
   color_at(other, factor * to.x + x, factor * to.y + y)
     == color_at(one, factor * from.x + from_x, factor * from.y + from_y)
 }

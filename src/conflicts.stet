@@ -2,9 +2,8 @@
 // doesn't search through neighborhoods, of which there are millions once ranks count.
 
 import ./drawing { Drawing, agree, all_agree, clash, never_clash }
-import ./grid {
-  Cell, Neighborhood, Orientation, Scale, center, is_lone, is_place, map_cells, place_at,
-}
+import ./grid { Cell, Neighborhood, Scale, center, is_lone, is_place, map_cells, place_at }
+import ./orientation { Orientation }
 import ./rule { Condition, ExpandedRule, Variant, meets }
 
 part proofs/conflicts

@@ -4,7 +4,8 @@
 // cut.
 
 import ./drawing { Drawing, Rank, all_agree }
-import ./grid { Cell, Neighborhood, Orientation, Scale }
+import ./grid { Cell, Neighborhood, Scale }
+import ./orientation { Orientation }
 import ./program { Program }
 import ./rule { ExpandedRule, Rule }
 import ./view { View, is_outcome, is_painted, stand_ins_add_no_color }

@@ -1,7 +1,8 @@
 // A rule that has been read, and what it means. Only claims use that meaning, so it shares no logic
 // with the code that expands rules or runs them.
 
-import ./grid { Cell, Neighborhood, Orientation, center, is_lone }
+import ./grid { Cell, Neighborhood, center, is_lone }
+import ./orientation { Orientation }
 
 // Limits a rule to neighbors whose palette number is higher, or lower, than the pixel's own. It
 // applies to the colors that the rule paints, and breaks the tie where both sides of an edge would

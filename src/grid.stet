@@ -1,4 +1,4 @@
-// The 3 by 3 grid that rules are drawn on, and the eight ways to turn and mirror it.
+// The 3 by 3 grid that rules are drawn on, and the places of an enlarged pixel.
 
 // Cells are numbered in reading order:  0 1 2
 //                                       3 4 5
@@ -47,36 +47,4 @@ pub spec fn place_at(scale: Scale, column: Int, row: Int) -> Cell {
   require 0 <= column < scale.factor, 0 <= row < scale.factor
 
   if scale is :double { 6 * row + 2 * column } else { 3 * row + column }
-}
-
-// `sources` says, for each cell of a grid in this orientation, which cell it was as drawn.
-pub table Orientation   | sources: [Cell; 9]          | description: Str {
-  as_drawn              | [0, 1, 2, 3, 4, 5, 6, 7, 8] | "as drawn"
-  turned_right          | [6, 3, 0, 7, 4, 1, 8, 5, 2] | "turned right"
-  turned_twice          | [8, 7, 6, 5, 4, 3, 2, 1, 0] | "turned twice"
-  turned_left           | [2, 5, 8, 1, 4, 7, 0, 3, 6] | "turned left"
-  mirrored              | [2, 1, 0, 5, 4, 3, 8, 7, 6] | "mirrored"
-  mirrored_turned_right | [8, 5, 2, 7, 4, 1, 6, 3, 0] | "mirrored and turned right"
-  mirrored_turned_twice | [6, 7, 8, 3, 4, 5, 0, 1, 2] | "mirrored and turned twice"
-  mirrored_turned_left  | [0, 3, 6, 1, 4, 7, 2, 5, 8] | "mirrored and turned left"
-}
-
-pub fn Orientation.apply(self, cells: [u8; 9]) -> [u8; 9] {
-  claim every cell in 0..9 { result[cell] == cells[@sources[cell]] }
-
-  var moved = cells
-  for cell in 0..9 { moved[cell] = cells[@sources[cell]] }
-  moved
-}
-
-pub spec fn Orientation.undone(self) -> Orientation {
-  claim every cell in 0..9 {
-    @sources[result.sources[cell]] == cell and result.sources[@sources[cell]] == cell
-  }
-
-  match self {
-    :turned_right => :turned_left
-    :turned_left => :turned_right
-    else => self
-  }
 }

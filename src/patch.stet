@@ -6,12 +6,12 @@ import ./drawing { Drawing }
 import ./frame { whole_frame }
 import ./grid { Scale }
 import ./image { Image, Length, color_at, pixel }
-import ./picture { place_of, shrunk, spot_in, view_of }
+import ./orientation { Orientation }
+import ./picture { place_is_turned, place_of, shrunk, spot_in, view_of }
 import ./sheet { Rules }
-import ./symmetry { Symmetry, place_is_turned, view_is_turned }
 import ./tile_map { TileMap, cell_color, is_laid, is_valid, laid_color }
 import ./tiling { Tiling }
-import ./view { is_outcome }
+import ./view { is_outcome, view_is_turned }
 
 part proofs/patch
 
@@ -27,7 +27,7 @@ type Site {
   tiling: Tiling,
   column: Size,
   row: Size,
-  move: Symmetry,
+  move: Orientation,
 }
 
 pub fn Patch.of_cell(map: TileMap, tiles: Image, tiling: Tiling, at: Size) -> Patch {
@@ -35,7 +35,7 @@ pub fn Patch.of_cell(map: TileMap, tiles: Image, tiling: Tiling, at: Size) -> Pa
   claim at < map.cells.size and result.is_of(map, tiles, tiling, at)
 
   cell = map.cells[at]
-  move = Symmetry.of(cell.orientation).undone()
+  move = cell.orientation.undone()
   site = Site { map, tiles, tiling, column: at % map.columns, row: at / map.columns, move }
   (left, right) = (site.margin(-1, 0), site.margin(1, 0))
   (top, bottom) = (site.margin(0, -1), site.margin(0, 1))
@@ -105,7 +105,7 @@ fn Site.margin(self, dx: Int, dy: Int) -> Size {
 }
 
 // The laid color at a position that's counted as the tile's own are, and may be just outside it.
-fn Site.color(self, x: Int, y: Int) -> u8 {
+inline fn Site.color(self, x: Int, y: Int) -> u8 {
   proved require @is_sound(), -1 <= x <= @tiling.width, -1 <= y <= @tiling.height
   proved require @reaches(step_of(x, @tiling.width), step_of(y, @tiling.height))
   claim result == @near(x, y)

@@ -5,6 +5,7 @@ import ./drawing { Drawing }
 import ./frame { Frame }
 import ./grid { Cell, Scale, place_at }
 import ./image { Image, color_at }
+import ./orientation { Orientation }
 import ./tiling { Tiling }
 import ./view { View, is_outcome }
 
@@ -149,4 +150,26 @@ pub proof fn view_has_the_picks(source: Image, spot: Spot, dx: Int, dy: Int) {
   require -1 <= dx <= 1, -1 <= dy <= 1
   claim view_of(source, spot).color(dx, dy)
     == color_at(source, spot.column.pick(dx), spot.row.pick(dy))
+}
+
+// Turning a picture turns each pixel's places in the same way.
+pub proof fn place_is_turned(
+  scale: Scale,
+  move: Orientation,
+  width: Int,
+  height: Int,
+  x: Size,
+  y: Size,
+  from_x: Size,
+  from_y: Size,
+) {
+  require from_x == move.column(x, y, scale.factor * width - 1),
+    from_y == move.row(x, y, scale.factor * height - 1)
+  claim place_of(scale, from_x, from_y) == move.sources[place_of(scale, x, y)]
+  claim shrunk(from_x, scale) == move.column(shrunk(x, scale), shrunk(y, scale), width - 1)
+  claim shrunk(from_y, scale) == move.row(shrunk(x, scale), shrunk(y, scale), height - 1)
+
+  factor = scale.factor
+  prove from_x % factor == move.column(x % factor, y % factor, factor - 1)
+  prove from_y % factor == move.row(x % factor, y % factor, factor - 1)
 }

@@ -2,6 +2,7 @@
 
 import ./drawing { Drawing }
 import ./grid { Cell, Neighborhood, center }
+import ./orientation { Orientation }
 import ./rule { Condition, ExpandedRule, Stroke, Variant }
 import ./view { is_painted }
 

@@ -9,7 +9,6 @@ import ./image { Image, color_at }
 import ./patch { Patch, is_look }
 import ./picture { has_scale, has_sprite, shrunk, spot_in }
 import ./sheet { Rules }
-import ./symmetry { Symmetry }
 import ./tile_map { MapCell, TileMap, is_laid, is_valid }
 import ./tiling { Tiling }
 

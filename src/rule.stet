@@ -1,7 +1,8 @@
 // Reads a rule as its author drew it, and expands it into its rotations and mirror images.
 
 import ./drawing { Drawing, Rank, has_rank, is_small }
-import ./grid { Cell, Neighborhood, Orientation, Scale, center, is_place }
+import ./grid { Cell, Neighborhood, Scale, center, is_place }
+import ./orientation { Orientation }
 
 part proofs/rule
 

@@ -1,9 +1,8 @@
 // A map of numbered tiles: which ones are refused, and the picture that the others make.
 
 import ./axis { Wrap }
-import ./grid { Orientation }
 import ./image { Image, color_at }
-import ./symmetry { Symmetry }
+import ./orientation { Orientation }
 import ./tiling { Tiling }
 
 pub data MapCell { tile: Int, orientation: Orientation = :as_drawn }
@@ -50,7 +49,7 @@ pub fn first_mistake(map: TileMap, tiling: Tiling) -> MapMistake? {
     (column, row) = (at % map.columns, at / map.columns)
     if not (0 <= cell.tile < tiling.count()) { return :missing_tile(column, row, cell.tile) }
 
-    if Symmetry.of(cell.orientation).swaps_axes and tiling.width != tiling.height {
+    if cell.orientation.swaps_axes() and tiling.width != tiling.height {
       return :quarter_turn(column, row)
     }
   }
@@ -63,7 +62,7 @@ pub fn cell_color(cell: MapCell, sheet: Image, tiling: Tiling, x: Size, y: Size)
   claim result == color_in_cell(cell, sheet, tiling, x, y)
 
   (left, top) = tiling.corner(cell.tile)
-  (from_x, from_y) = Symmetry.of(cell.orientation).source(x, y, tiling.width, tiling.height)
+  (from_x, from_y) = cell.orientation.source(x, y, tiling.width, tiling.height)
   sheet.row(top + from_y)[left + from_x]
 }
 
@@ -145,7 +144,7 @@ pub spec fn is_first_mistake(mistake: MapMistake, map: TileMap, tiling: Tiling) 
 }
 
 pub spec fn color_in_cell(cell: MapCell, sheet: Image, tiling: Tiling, x: Int, y: Int) -> u8 {
-  move = Symmetry.of(cell.orientation)
+  move = cell.orientation
   tiling.color(
     sheet,
     cell.tile,

@@ -1,7 +1,8 @@
 // What a pixel sees around it, and what the rules then make of it. Only claims use this.
 
 import ./drawing { Drawing, all_agree, clash, never_clash }
-import ./grid { Cell, Neighborhood, Orientation, center, is_lone }
+import ./grid { Cell, Neighborhood, center, is_lone }
+import ./orientation { Orientation }
 
 part proofs/view
 

@@ -183,7 +183,7 @@ proof fn pixel_has_no_seam(
   cell = new.cells[at]
   prove stands_for(cell, map, at, tiles, job)
   look = tiles[cell.tile].look
-  move = Symmetry.of(cell.orientation)
+  move = cell.orientation
   (from_x, from_y) =
     (move.column(cell_x, cell_y, look.width - 1), move.row(cell_x, cell_y, look.height - 1))
   prove tile_map.can_lay(map.cells[at], job.tiling) and places.shows(new_sheet, cell.tile, look)

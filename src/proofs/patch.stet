@@ -40,7 +40,7 @@ pub spec fn is_look_at(
     and Size.of(x) is some(across)
     and Size.of(y) is some(down)
     and {
-      move = Symmetry.of(cell.orientation)
+      move = cell.orientation
       spot = spot_in(
         whole_frame(laid, map.wrap),
         (at % map.columns) * tiling.width + shrunk(across, scale),
@@ -132,7 +132,7 @@ pub spec fn Patch.is_of(self, map: TileMap, tiles: Image, tiling: Tiling, at: Si
 spec fn site_of(map: TileMap, tiles: Image, tiling: Tiling, at: Size) -> Site {
   require map.columns >= 1, at < map.cells.size
 
-  move = Symmetry.of(map.cells[at].orientation).undone()
+  move = map.cells[at].orientation.undone()
   Site { map, tiles, tiling, column: at % map.columns, row: at / map.columns, move }
 }
 
@@ -154,7 +154,7 @@ spec fn Site.is_sound(self) -> Bool {
   is_valid(@map, @tiling)
     and @column < @map.columns
     and @row < @map.rows
-    and (not @move.swaps_axes or @tiling.width == @tiling.height)
+    and (not @move.swaps_axes() or @tiling.width == @tiling.height)
 }
 
 // The map goes on in this direction from the tile.
@@ -194,9 +194,7 @@ proof fn tile_is_its_own_middle(site: Site, cell: tile_map.MapCell, x: Int, y: I
   spec tiling = site.tiling
 
   require site.is_sound(), site.map.cells.get(site.row * site.map.columns + site.column) == cell
-  require site.move == Symmetry.of(cell.orientation).undone(),
-    0 <= x < tiling.width,
-    0 <= y < tiling.height
+  require site.move == cell.orientation.undone(), 0 <= x < tiling.width, 0 <= y < tiling.height
 
   claim site.near(x, y) == tiling.color(site.tiles, cell.tile, x, y)
 
@@ -236,7 +234,7 @@ proof fn neighbor_is_in_the_patch(
   patch: Patch,
   site: Site,
   laid: Image,
-  move: Symmetry,
+  move: Orientation,
   x: Int,
   y: Int,
   dx: Int,
@@ -281,7 +279,7 @@ proof fn pixel_has_the_look(
   scale: Scale,
   site: Site,
   laid: Image,
-  move: Symmetry,
+  move: Orientation,
   x: Size,
   y: Size,
 ) {
@@ -318,7 +316,7 @@ proof fn pixel_has_the_look(
   view_is_turned(original, copied, move)
   view.outcome_turns_too(
     drawings,
-    move.orientation(),
+    move,
     original,
     copied,
     place_of(scale, x, y),
@@ -351,16 +349,6 @@ pub proof fn cell_has_the_look(
       }
     }
   } by {
-    pixel_has_the_look(
-      patch,
-      look,
-      drawings,
-      scale,
-      site,
-      laid,
-      Symmetry.of(map.cells[at].orientation),
-      x,
-      y,
-    )
+    pixel_has_the_look(patch, look, drawings, scale, site, laid, map.cells[at].orientation, x, y)
   }
 }

@@ -134,6 +134,6 @@ proof fn variants_paint_as_drawn(
 
   prove every each in rules {
     (any variant in each.variants { variant.paints(colors, place, color) })
-      == any turn: grid.Orientation { each.drawn.turned(turn).paints(colors, place, color) }
+      == any turn: Orientation { each.drawn.turned(turn).paints(colors, place, color) }
   }
 }

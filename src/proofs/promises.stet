@@ -71,7 +71,7 @@ proof fn neighbor_is_copied(
   from: Frame,
   other: Image,
   to: Frame,
-  move: Symmetry,
+  move: Orientation,
   x: Int,
   y: Int,
   dx: Int,
@@ -104,7 +104,7 @@ proof fn pixel_is_copied(
   one: Sprite,
   other: Sprite,
   background: u8?,
-  move: Symmetry,
+  move: Orientation,
   x: Int,
   y: Int,
 ) {
@@ -161,14 +161,7 @@ proof fn pixel_is_copied(
 
   view_is_turned(original, copied, move)
   color = color_at(one.large, factor * from.x + from_x, factor * from.y + from_y)
-  view.outcome_turns_too(
-    rules.drawings,
-    move.orientation(),
-    original,
-    copied,
-    place_of(scale, x, y),
-    color,
-  )
+  view.outcome_turns_too(rules.drawings, move, original, copied, place_of(scale, x, y), color)
 }
 
 // Along one axis, a tile's neighbors are those of its middle copy.
@@ -251,13 +244,12 @@ proof fn there_is_one_enlargement(
 
   claim one == other
 
-  move = Symmetry { swaps_axes: false, flips_across: false, flips_down: false }
   copies_are_enlarged_alike(
     rules,
     Sprite { source, frame, large: one },
     Sprite { source, frame, large: other },
     none,
-    move,
+    :as_drawn,
   )
   image.same_colors_are_equal(one, other)
 }

@@ -196,6 +196,27 @@ proof fn paint_turns_too(
   }
 }
 
+// Turning a picture turns each pixel's neighbors in the same way.
+pub proof fn view_is_turned(original: View, copied: View, move: Orientation) {
+  require copied.beyond == original.beyond
+  require every dx in -1..2 {
+    every dy in -1..2 {
+      copied.color(dx, dy) == original.color(move.column(dx, dy, 0), move.row(dx, dy, 0))
+        and copied.reaches(dx, dy) == original.reaches(move.column(dx, dy, 0), move.row(dx, dy, 0))
+    }
+  }
+
+  claim copied.colors == move.apply(original.colors) and copied.is_lone() == original.is_lone()
+  claim every color: u8 { copied.has_color(color) == original.has_color(color) }
+
+  prove every cell in 0..9 { copied.colors[cell] == original.colors[move.sources[cell]] }
+
+  prove every cell in 0..9 {
+    from = move.sources[cell]
+    copied.reaches(cell % 3 - 1, cell / 3 - 1) == original.reaches(from % 3 - 1, from / 3 - 1)
+  }
+}
+
 pub proof fn outcome_turns_too(
   drawings: [Drawing],
   turn: Orientation,
