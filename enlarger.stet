@@ -166,8 +166,8 @@ pub fn RuleSet.enlarge_atlas(self, sprites: Image, frames: [Frame], background: 
   atlas.enlarge(@rules, @scale, sprites, frames, background)
 }
 
-// Makes one picture of a map, with each cell's tile in its place and orientation. `tiles` is a grid
-// of them that fills its image, and they're numbered from 0 in reading order.
+// Makes one picture of a map, with each cell's tile in its position and orientation. `tiles` is a
+// grid of them that fills its image, and they're numbered from 0 in reading order.
 pub fn lay_map(tiles: Image, tile_width: Int, tile_height: Int, map: TileMap) -> Image
     fails UnevenSheet | InvalidMap {
   claim fails UnevenSheet(_) == not fills(tiles, tile_width, tile_height)

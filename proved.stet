@@ -213,14 +213,14 @@ pub fn maps_are_enlarged_as_laid(
   new = rules.enlarge_maps(tiles, width, height, maps) catch _ { return none }
   factor = rules.scale.factor
   spec tiling = Tiling { width, height, columns: tiles.width / width, rows: tiles.height / height }
-  spec places = Tiling {
+  spec new_tiling = Tiling {
     width: factor * width,
     height: factor * height,
     columns: tiling.columns,
     rows: new.sources.size.ceil_div(tiling.columns),
   }
 
-  proof retile.new_map_can_be_laid(new, places, rules.job(tiles, tiling), maps, n)
+  proof retile.new_map_can_be_laid(new, new_tiling, rules.job(tiles, tiling), maps, n)
   laid = lay_map(tiles, width, height, maps[n])
   relaid = lay_map(new.sheet, factor * width, factor * height, new.maps[n])
   large = rules.enlarge(laid, maps[n].wrap)

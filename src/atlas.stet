@@ -85,7 +85,7 @@ inline fn repaint_all(
   }
 }
 
-// Enlarges one of the frames by itself, and puts it in its place.
+// Enlarges one of the frames by itself, and pastes it over the picture.
 inline fn repaint(
   edit large: Image,
   rules: Rules,

@@ -2,7 +2,7 @@
 // doesn't search through neighborhoods, of which there are millions once ranks count.
 
 import ./drawing { Drawing, agree, all_agree, clash, never_clash }
-import ./grid { Cell, Neighborhood, Scale, center, is_lone, is_place, map_cells, place_at }
+import ./grid { Cell, Neighborhood, Scale, center, is_center_unique, is_place, map_cells, place_at }
 import ./orientation { Orientation }
 import ./rule { Condition, ExpandedRule, Variant, meets }
 
@@ -112,9 +112,9 @@ fn disagreement(one: Variant, other: Variant) -> (Cell, Neighborhood)? {
 
 // Returns a neighborhood that meets the conditions, leaving out lone pixels, which no rule paints.
 pub fn paintable_example(conditions: [Condition]) -> Neighborhood? {
-  claim if result is some(found) { meets(found, conditions) and not is_lone(found) }
+  claim if result is some(found) { meets(found, conditions) and not is_center_unique(found) }
   claim if result is none {
-    every colors: Neighborhood { is_lone(colors) or not meets(colors, conditions) }
+    every colors: Neighborhood { is_center_unique(colors) or not meets(colors, conditions) }
   }
 
   // Most pairs of rules can't match together at all, which takes one try to find and not eight.

@@ -1,7 +1,7 @@
 // A rule that has been read, and what it means. Only claims use that meaning, so it shares no logic
 // with the code that expands rules or runs them.
 
-import ./grid { Cell, Neighborhood, center, is_lone }
+import ./grid { Cell, Neighborhood, center, is_center_unique }
 import ./orientation { Orientation }
 
 // Limits a rule to neighbors whose palette number is higher, or lower, than the pixel's own. It
@@ -82,7 +82,7 @@ pub spec fn Drawing.paints(self, colors: Neighborhood, place: Cell, color: u8) -
 // Just as they're drawn, both rules match these colors, and they give the place different ones.
 pub spec fn clash(one: Drawing, other: Drawing, colors: Neighborhood, place: Cell) -> Bool {
   opaque
-  not is_lone(colors) and any a in 0..9 {
+  not is_center_unique(colors) and any a in 0..9 {
     any b in 0..9 {
       one.paints(colors, place, colors[a])
         and other.paints(colors, place, colors[b])
@@ -116,7 +116,7 @@ pub spec fn all_agree(drawings: [Drawing]) -> Bool {
 pub spec fn Drawing.has_a_use(self) -> Bool {
   any orientation: Orientation {
     any colors: Neighborhood {
-      not is_lone(colors)
+      not is_center_unique(colors)
         and @turned(orientation).fits(colors)
         and @turned(orientation).is_ranked(colors)
     }

@@ -18,7 +18,10 @@ pub fn map_cells<T, R: Copy>(cells: [T; 9], change: pure fn(T) -> R) -> [R; 9] {
   changed
 }
 
-pub fn is_lone(colors: Neighborhood) -> Bool {
+// No other cell has the center's color. Conflicts are judged by this, since it's what lone means
+// inside a sprite. At a border some cells aren't real neighbors, and `View.is_lone` allows for
+// that.
+pub fn is_center_unique(colors: Neighborhood) -> Bool {
   every cell in 0..9 { cell == center or colors[cell] != colors[center] }
 }
 

@@ -1,2 +1,2 @@
-expect is_lone([0, 0, 0, 0, 1, 0, 0, 0, 2])
-expect not is_lone([0, 0, 0, 0, 1, 0, 0, 0, 1])
+expect is_center_unique([0, 0, 0, 0, 1, 0, 0, 0, 2])
+expect not is_center_unique([0, 0, 0, 0, 1, 0, 0, 0, 1])

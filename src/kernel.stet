@@ -9,7 +9,7 @@ import ./grid { Cell, Scale, center, is_place, place_at }
 import ./image { pixel }
 import ./program { Brush, Comparison, Program, clause_holds, slot_count, slot_holds }
 import ./rule
-import ./strip { Strip, block_size, flags_by_cell }
+import ./strip_buffer { StripBuffer, block_size, flags_by_cell }
 import ./view { View }
 
 part proofs/kernel
@@ -23,7 +23,7 @@ type Block = [u8; block_size]
 
 // `lines` has a part for each row of an enlarged pixel, of `scale.factor * pixels.capacity` bytes.
 // Part n gets row n of each enlarged pixel, end to end.
-pub simd fn run(rules: Program, scale: Scale, pixels: Strip, edit lines: [u8]) {
+pub simd fn run(rules: Program, scale: Scale, pixels: StripBuffer, edit lines: [u8]) {
   claim has_lines(lines, rules, scale, pixels, pixels.size)
 
   var slots: [Mask; slot_count] = [[0; words]; slot_count]
@@ -38,7 +38,12 @@ pub simd fn run(rules: Program, scale: Scale, pixels: Strip, edit lines: [u8]) {
   }
 }
 
-inline fn fill_slots(rules: Program, pixels: Strip, at: Size, edit slots: [Mask; slot_count]) {
+inline fn fill_slots(
+  rules: Program,
+  pixels: StripBuffer,
+  at: Size,
+  edit slots: [Mask; slot_count],
+) {
   claim every slot in 0..2 * rules.comparisons.size { has_slot(slots, slot, rules, pixels, at) }
 
   for n, comparison in rules.comparisons { compare(comparison, pixels, at, edit slots[2 * n]) }
@@ -63,7 +68,7 @@ inline fn invert(mask: Mask, edit opposite: Mask) {
 inline fn paint_places(
   rules: Program,
   scale: Scale,
-  pixels: Strip,
+  pixels: StripBuffer,
   at: Size,
   slots: [Mask; slot_count],
   edit places: [Block; 9],
@@ -114,7 +119,7 @@ inline fn paint_places(
 
 // Rules see the background beyond a border, but may only bring in a color that the sprite has next
 // to the pixel. So where it hasn't, the places that took the background get their own color back.
-inline fn take_back_strays(pixels: Strip, at: Size, edit places: [Block; 9]) {
+inline fn take_back_strays(pixels: StripBuffer, at: Size, edit places: [Block; 9]) {
   claim every place in 0..9 {
     every k in 0..block_size {
       places[place][k] == without_stray(pixels, at + k, (old places)[place][k])
@@ -142,7 +147,7 @@ inline fn copy_block(colors: [u8], edit place: Block) {
 
 inline fn paint_strokes(
   brush: Brush,
-  pixels: Strip,
+  pixels: StripBuffer,
   at: Size,
   matched: Mask,
   edit places: [Block; 9],
@@ -176,7 +181,7 @@ inline fn write_lines(
   }
 }
 
-inline fn compare(comparison: Comparison, pixels: Strip, at: Size, edit answers: Mask) {
+inline fn compare(comparison: Comparison, pixels: StripBuffer, at: Size, edit answers: Mask) {
   claim every k in 0..block_size { has(answers, k) == comparison.holds(pixels.around(at + k)) }
 
   match comparison {
@@ -200,7 +205,7 @@ inline fn fill_mask(edit mask: Mask, is_set: pure fn(Size) -> Bool) {
 }
 
 // The pixels that touch their own color, in the sprite or as its background.
-inline fn with_twin(pixels: Strip, at: Size) -> Mask {
+inline fn with_twin(pixels: StripBuffer, at: Size) -> Mask {
   claim every k in 0..block_size { has(result, k) == pixels.has_twin(at + k) }
 
   own = pixels.colors(center, at)
@@ -216,7 +221,7 @@ inline fn with_twin(pixels: Strip, at: Size) -> Mask {
 }
 
 // The pixels that have a real neighbor of the color that's wanted for each.
-inline fn with_neighbor(wanted: [u8], pixels: Strip, at: Size) -> Mask {
+inline fn with_neighbor(wanted: [u8], pixels: StripBuffer, at: Size) -> Mask {
   require wanted.size == block_size
   claim every k in 0..block_size { has(result, k) == pixels.has_neighbor(at + k, wanted[k]) }
 

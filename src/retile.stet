@@ -64,9 +64,9 @@ pub fn enlarge(job: Job, maps: [TileMap]) -> EnlargedMaps {
   }
 
   sources = List.filled_by(catalog.tiles.size, n => Int(catalog.tiles.key_at(n).source))
-  places = job.new_tiling(catalog.tiles.size)
-  new = EnlargedMaps { sheet: catalog.sheet(places), maps: new_maps, sources }
-  proof tiles_make_the_answer(new, catalog.list(), places, job, maps)
+  new_tiling = job.tiling_for(catalog.tiles.size)
+  new = EnlargedMaps { sheet: catalog.sheet(new_tiling), maps: new_maps, sources }
+  proof tiles_make_the_answer(new, catalog.list(), new_tiling, job, maps)
   new
 }
 
@@ -156,24 +156,24 @@ fn Catalog.number(edit self, take tile: Tile) -> Size {
   @tiles.size - 1
 }
 
-fn Catalog.sheet(self, places: Tiling) -> Image {
+fn Catalog.sheet(self, new_tiling: Tiling) -> Image {
   proved require @tiles.size >= 1
-  claim has_tiles(result, places, @list())
+  claim has_tiles(result, new_tiling, @list())
 
-  var large = places.blank()
-  for at in 0..places.count() {
+  var large = new_tiling.blank()
+  for at in 0..new_tiling.count() {
     invariant every done in 0..at {
-      places.shows(large, done, @list()[min(done, @tiles.size - 1)].look)
+      new_tiling.shows(large, done, @list()[min(done, @tiles.size - 1)].look)
     }
 
-    places.paste(edit large, at, @tiles.key_at(min(at, @tiles.size - 1)).look)
+    new_tiling.paste(edit large, at, @tiles.key_at(min(at, @tiles.size - 1)).look)
   }
 
   large
 }
 
 // How a new sheet of this many tiles is divided.
-fn Job.new_tiling(self, count: image.Length) -> Tiling {
+fn Job.tiling_for(self, count: image.Length) -> Tiling {
   claim @divides(result, count)
 
   Tiling {

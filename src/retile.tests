@@ -24,7 +24,7 @@ test "patches are forgotten when there are too many, and the map still has no se
   new_map = catalog.renumber(job, map)
   expect catalog.recent.keys().sum(around => around.image.pixels.size) <= recent_bytes
 
-  places = job.new_tiling(catalog.tiles.size)
-  expect tile_map.lay(new_map, catalog.sheet(places), places)
+  new_tiling = job.tiling_for(catalog.tiles.size)
+  expect tile_map.lay(new_map, catalog.sheet(new_tiling), new_tiling)
     == sheet.enlarge_one(:defaults, :double, tile_map.lay(map, tiles, tiling), :both)
 }

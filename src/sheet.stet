@@ -12,7 +12,8 @@ import ./picture { has_scale, has_sprite, shrunk, spot_on_sheet }
 import ./program { Program }
 import ./smooth/plan { Layout }
 import ./smooth/smooth
-import ./strip { Strip }
+import ./strip_buffer { StripBuffer }
+import ./strips { wanted_rows }
 import ./tiling { Tiling, fills }
 import ./view
 
@@ -25,11 +26,6 @@ pub type Rules = defaults | custom(Program)
 pub fn Rules.use_own_kernel(self, background: u8?) -> Bool {
   self is :defaults and background is none
 }
-
-// Strips of about this many pixels stay in the cache. A wide image still gets several rows in each,
-// since the two extra rows of every strip are overhead.
-const strip_pixels = 4096
-const min_strip_rows = 8
 
 pub fn enlarge_one(
   rules: Rules,
@@ -101,9 +97,9 @@ fn run_program(
   claim has_rows(result, rules, scale, source, tiling, background, source.height)
 
   factor = scale.factor
-  max_rows = min(max(strip_pixels / source.width, min_strip_rows), tiling.height)
+  max_rows = min(wanted_rows(source.width), tiling.height)
 
-  var current = Strip.new(source.width, max_rows, tiling, background)
+  var current = StripBuffer.new(source.width, max_rows, tiling, background)
   var lines = List.filled(factor * factor * current.capacity, u8(0))
   var pixels = List<u8>()
   pixels.reserve_exact(factor * factor * source.pixels.size)
@@ -136,7 +132,7 @@ inline fn append_rows(
   edit pixels: List<u8>,
   lines: [u8],
   scale: Scale,
-  loaded: Strip,
+  loaded: StripBuffer,
   rows: Size,
   rules: ProofOnly<Program>,
   source: ProofOnly<Image>,

@@ -70,27 +70,27 @@ pub fn lay(map: TileMap, sheet: Image, tiling: Tiling) -> Image {
   proved require is_valid(map, tiling)
   claim is_laid(result, map, sheet, tiling)
 
-  places = Tiling { ..tiling, columns: map.columns, rows: map.rows }
-  var laid = places.blank()
+  laid_tiling = Tiling { ..tiling, columns: map.columns, rows: map.rows }
+  var laid = laid_tiling.blank()
   for at, cell in map.cells {
-    invariant places.fits(laid)
+    invariant laid_tiling.fits(laid)
     invariant every done in 0..at {
       every y in 0..tiling.height {
         every x in 0..tiling.width {
-          places.color(laid, done, x, y) == color_in_cell(map.cells[done], sheet, tiling, x, y)
+          laid_tiling.color(laid, done, x, y) == color_in_cell(map.cells[done], sheet, tiling, x, y)
         }
       }
     }
 
     piece =
       image.drawn_by(tiling.width, tiling.height, (x, y) => cell_color(cell, sheet, tiling, x, y))
-    places.paste(edit laid, at, piece)
+    laid_tiling.paste(edit laid, at, piece)
   }
 
   prove every y in 0..laid.height {
     every x in 0..laid.width { color_at(laid, x, y) == laid_color(map, sheet, tiling, x, y) }
   } by {
-    places.has_pixel(x, y)
+    laid_tiling.has_pixel(x, y)
   }
 
   laid

@@ -1,7 +1,7 @@
 // What a pixel sees around it, and what the rules then make of it. Only claims use this.
 
 import ./drawing { Drawing, all_agree, clash, never_clash }
-import ./grid { Cell, Neighborhood, center, is_lone }
+import ./grid { Cell, Neighborhood, center, is_center_unique }
 import ./orientation { Orientation }
 
 part proofs/view
@@ -80,7 +80,8 @@ pub spec fn View.has_twin(self, dx: Int, dy: Int) -> Bool {
   (@reaches(dx, dy) or @beyond is :background) and @color(dx, dy) == @colors[center]
 }
 
-// None of its real neighbors has its color, and nor does a background that it touches.
+// None of its real neighbors has its color, and nor does a background that it touches. Unlike
+// `grid.is_center_unique`, this ignores stand-ins, so a pixel on a border isn't its own twin.
 pub spec fn View.is_lone(self) -> Bool {
   not (@has_twin(-1, -1) or @has_twin(0, -1) or @has_twin(1, -1) or @has_twin(-1, 0))
     and not (@has_twin(1, 0) or @has_twin(-1, 1) or @has_twin(0, 1) or @has_twin(1, 1))

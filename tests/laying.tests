@@ -17,7 +17,7 @@ fn mistake_of(map: TileMap) -> MapMistake? {
   none
 }
 
-test "each cell's tile is laid in its place" {
+test "each cell's tile is laid in its position" {
   expect lay_map(picture("0010 0001"), 2, 2, tile_map("1 0 / 0 1"))
     == picture("1000 0100 0010 0001")
   expect lay_map(picture("1234 5678"), 2, 1, tile_map("3 0 2 / 1 1m 0")) == picture("781256 344312")

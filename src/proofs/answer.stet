@@ -4,54 +4,54 @@
 part of retile
 
 pub spec fn is_answer(new: EnlargedMaps, job: Job, maps: [TileMap]) -> Bool {
-  any places: Tiling { is_answer_in(places, new, job, maps) }
+  any new_tiling: Tiling { is_answer_in(new_tiling, new, job, maps) }
 }
 
-// `places` is how the new sheet is divided.
-pub spec fn is_answer_in(places: Tiling, new: EnlargedMaps, job: Job, maps: [TileMap]) -> Bool {
-  job.divides(places, new.sources.size)
-    and places.fits(new.sheet)
-    and begins_with_old_tiles(new, places, job)
-    and ends_with_repeats(new, places)
-    and has_no_needless_tile(new, places, job)
+pub spec fn is_answer_in(new_tiling: Tiling, new: EnlargedMaps, job: Job, maps: [TileMap]) -> Bool {
+  job.divides(new_tiling, new.sources.size)
+    and new_tiling.fits(new.sheet)
+    and begins_with_old_tiles(new, new_tiling, job)
+    and ends_with_repeats(new, new_tiling)
+    and has_no_needless_tile(new, new_tiling, job)
     and new.maps.size == maps.size
     and every n, map in maps {
       keeps_the_cells(new.maps[n], map, new.sources)
-        and has_no_seams(new.maps[n], new.sheet, places, map, job)
+        and has_no_seams(new.maps[n], new.sheet, new_tiling, map, job)
     }
 }
 
-spec fn begins_with_old_tiles(new: EnlargedMaps, places: Tiling, job: Job) -> Bool {
+spec fn begins_with_old_tiles(new: EnlargedMaps, new_tiling: Tiling, job: Job) -> Bool {
   opaque
   job.old_count() <= new.sources.size and every n in 0..job.old_count() {
-    new.sources[n] == n
-      and any look: Image { places.shows(new.sheet, n, look) and is_alone(look, job, n) }
+    new.sources[n] == n and any look: Image {
+      new_tiling.shows(new.sheet, n, look) and is_alone(look, job, n)
+    }
   }
 }
 
-spec fn ends_with_repeats(new: EnlargedMaps, places: Tiling) -> Bool {
+spec fn ends_with_repeats(new: EnlargedMaps, new_tiling: Tiling) -> Bool {
   opaque
-  every spare in new.sources.size..places.columns * places.rows {
-    look_alike(new.sheet, places, new.sources.size - 1, spare)
+  every spare in new.sources.size..new_tiling.columns * new_tiling.rows {
+    look_alike(new.sheet, new_tiling, new.sources.size - 1, spare)
   }
 }
 
 // Each added tile is used by some cell, and no two tiles with the same source look the same.
-spec fn has_no_needless_tile(new: EnlargedMaps, places: Tiling, job: Job) -> Bool {
+spec fn has_no_needless_tile(new: EnlargedMaps, new_tiling: Tiling, job: Job) -> Bool {
   opaque
   (every tile in job.old_count()..new.sources.size { is_used(tile, new.maps) })
     and every later in 0..new.sources.size {
       every earlier in 0..later {
         new.sources[earlier] != new.sources[later]
-          or not look_alike(new.sheet, places, earlier, later)
+          or not look_alike(new.sheet, new_tiling, earlier, later)
       }
     }
 }
 
-spec fn look_alike(large: Image, places: Tiling, one: Int, other: Int) -> Bool {
-  every y in 0..places.height {
-    every x in 0..places.width {
-      places.color(large, one, x, y) == places.color(large, other, x, y)
+spec fn look_alike(large: Image, new_tiling: Tiling, one: Int, other: Int) -> Bool {
+  every y in 0..new_tiling.height {
+    every x in 0..new_tiling.width {
+      new_tiling.color(large, one, x, y) == new_tiling.color(large, other, x, y)
     }
   }
 }
@@ -72,14 +72,14 @@ pub spec fn keeps_the_cells(new: TileMap, map: TileMap, sources: [Int]) -> Bool 
 pub spec fn has_no_seams(
   new: TileMap,
   new_sheet: Image,
-  places: Tiling,
+  new_tiling: Tiling,
   map: TileMap,
   job: Job,
 ) -> Bool {
   opaque
   every laid: Image {
     every large: Image {
-      if is_laid(laid, map, job.sheet, job.tiling) and is_laid(large, new, new_sheet, places) {
+      if is_laid(laid, map, job.sheet, job.tiling) and is_laid(large, new, new_sheet, new_tiling) {
         has_sprite(large, job.drawings, job.scale, laid, whole_frame(laid, map.wrap), none)
       }
     }
@@ -89,18 +89,21 @@ pub spec fn has_no_seams(
 proof fn tiles_make_the_answer(
   new: EnlargedMaps,
   tiles: [Tile],
-  places: Tiling,
+  new_tiling: Tiling,
   job: Job,
   maps: [TileMap],
 ) {
-  require is_made_of(new, tiles, places, job, maps), every map in maps { is_valid(map, job.tiling) }
-  claim is_answer_in(places, new, job, maps)
+  require is_made_of(new, tiles, new_tiling, job, maps),
+    every map in maps { is_valid(map, job.tiling) }
+  claim is_answer_in(new_tiling, new, job, maps)
 
-  prove every n, tile in tiles { places.shows(new.sheet, n, tile.look) }
-  prove ends_with_repeats(new, places)
+  prove every n, tile in tiles { new_tiling.shows(new.sheet, n, tile.look) }
+  prove ends_with_repeats(new, new_tiling)
   prove every later in 0..tiles.size {
     every earlier in 0..later {
-      if look_alike(new.sheet, places, earlier, later) { tiles[earlier].look == tiles[later].look }
+      if look_alike(new.sheet, new_tiling, earlier, later) {
+        tiles[earlier].look == tiles[later].look
+      }
     }
   } by {
     image.same_colors_are_equal(tiles[earlier].look, tiles[later].look)
@@ -108,29 +111,29 @@ proof fn tiles_make_the_answer(
 
   prove every n, map in maps {
     keeps_the_cells(new.maps[n], map, new.sources)
-      and has_no_seams(new.maps[n], new.sheet, places, map, job)
+      and has_no_seams(new.maps[n], new.sheet, new_tiling, map, job)
   } by {
-    looks_leave_no_seams(new.maps[n], new.sheet, places, map, tiles, job)
+    looks_leave_no_seams(new.maps[n], new.sheet, new_tiling, map, tiles, job)
   }
 }
 
 proof fn looks_leave_no_seams(
   new: TileMap,
   new_sheet: Image,
-  places: Tiling,
+  new_tiling: Tiling,
   map: TileMap,
   tiles: [Tile],
   job: Job,
 ) {
   require is_valid(map, job.tiling),
     is_renumbered(new, map, tiles, job),
-    job.divides(places, tiles.size)
-  require every n, tile in tiles { places.shows(new_sheet, n, tile.look) }
-  claim has_no_seams(new, new_sheet, places, map, job)
+    job.divides(new_tiling, tiles.size)
+  require every n, tile in tiles { new_tiling.shows(new_sheet, n, tile.look) }
+  claim has_no_seams(new, new_sheet, new_tiling, map, job)
 
   prove every laid: Image {
     every large: Image {
-      if is_laid(laid, map, job.sheet, job.tiling) and is_laid(large, new, new_sheet, places) {
+      if is_laid(laid, map, job.sheet, job.tiling) and is_laid(large, new, new_sheet, new_tiling) {
         has_sprite(large, job.drawings, job.scale, laid, whole_frame(laid, map.wrap), none)
       }
     }
@@ -138,7 +141,7 @@ proof fn looks_leave_no_seams(
     prove every y in 0..large.height {
       every x in 0..large.width { is_right_at(large, laid, map.wrap, job, x, y) }
     } by {
-      pixel_has_no_seam(new, new_sheet, places, map, tiles, job, laid, large, x, y)
+      pixel_has_no_seam(new, new_sheet, new_tiling, map, tiles, job, laid, large, x, y)
     }
   }
 }
@@ -159,7 +162,7 @@ proof fn scaling_keeps_the_cell(scale: Scale, length: Int, large: Int, at: Size)
 proof fn pixel_has_no_seam(
   new: TileMap,
   new_sheet: Image,
-  places: Tiling,
+  new_tiling: Tiling,
   map: TileMap,
   tiles: [Tile],
   job: Job,
@@ -170,14 +173,14 @@ proof fn pixel_has_no_seam(
 ) {
   require is_valid(map, job.tiling),
     is_renumbered(new, map, tiles, job),
-    job.divides(places, tiles.size)
-  require every n, tile in tiles { places.shows(new_sheet, n, tile.look) }
-  require is_laid(laid, map, job.sheet, job.tiling), is_laid(large, new, new_sheet, places)
+    job.divides(new_tiling, tiles.size)
+  require every n, tile in tiles { new_tiling.shows(new_sheet, n, tile.look) }
+  require is_laid(laid, map, job.sheet, job.tiling), is_laid(large, new, new_sheet, new_tiling)
   require x < large.width, y < large.height
   claim is_right_at(large, laid, map.wrap, job, x, y)
 
-  (column, row) = (x / places.width, y / places.height)
-  (cell_x, cell_y) = (x % places.width, y % places.height)
+  (column, row) = (x / new_tiling.width, y / new_tiling.height)
+  (cell_x, cell_y) = (x % new_tiling.width, y % new_tiling.height)
   arithmetic.row_in_strip(row, column, map.columns, map.rows)
   at = row * map.columns + column
   cell = new.cells[at]
@@ -186,22 +189,22 @@ proof fn pixel_has_no_seam(
   move = cell.orientation
   (from_x, from_y) =
     (move.column(cell_x, cell_y, look.width - 1), move.row(cell_x, cell_y, look.height - 1))
-  prove tile_map.can_lay(map.cells[at], job.tiling) and places.shows(new_sheet, cell.tile, look)
+  prove tile_map.can_lay(map.cells[at], job.tiling) and new_tiling.shows(new_sheet, cell.tile, look)
   prove 0 <= from_x < look.width and 0 <= from_y < look.height
-  prove color_at(large, x, y) == tile_map.color_in_cell(cell, new_sheet, places, cell_x, cell_y)
+  prove color_at(large, x, y) == tile_map.color_in_cell(cell, new_sheet, new_tiling, cell_x, cell_y)
   prove patch.is_look_at(look, job.drawings, job.scale, map, laid, job.tiling, at, cell_x, cell_y)
-  scaling_keeps_the_cell(job.scale, job.tiling.width, places.width, x)
-  scaling_keeps_the_cell(job.scale, job.tiling.height, places.height, y)
+  scaling_keeps_the_cell(job.scale, job.tiling.width, new_tiling.width, x)
+  scaling_keeps_the_cell(job.scale, job.tiling.height, new_tiling.height, y)
 }
 
 pub proof fn new_map_can_be_laid(
   new: EnlargedMaps,
-  places: Tiling,
+  new_tiling: Tiling,
   job: Job,
   maps: [TileMap],
   n: Size,
 ) {
-  require is_answer(new, job, maps), job.divides(places, new.sources.size)
+  require is_answer(new, job, maps), job.divides(new_tiling, new.sources.size)
   require n < maps.size, is_valid(maps[n], job.tiling)
-  claim is_answer_in(places, new, job, maps) and is_valid(new.maps[n], places)
+  claim is_answer_in(new_tiling, new, job, maps) and is_valid(new.maps[n], new_tiling)
 }

@@ -5,7 +5,7 @@ part of conflicts
 spec fn clash_at(one: Variant, other: Variant, place: Int, colors: Neighborhood) -> Bool {
   meets(colors, one.conditions)
     and meets(colors, other.conditions)
-    and not is_lone(colors)
+    and not is_center_unique(colors)
     and any stroke in one.strokes {
       any rival in other.strokes {
         stroke.place == place
@@ -32,7 +32,9 @@ spec fn variants_agree(one: Variant, other: Variant) -> Bool {
 
 spec fn always_alike(one: Variant, other: Variant, a: Cell, b: Cell) -> Bool {
   every colors: Neighborhood {
-    if meets(colors, one.conditions) and meets(colors, other.conditions) and not is_lone(colors) {
+    if meets(colors, one.conditions)
+        and meets(colors, other.conditions)
+        and not is_center_unique(colors) {
       colors[a] == colors[b]
     }
   }

@@ -3,16 +3,22 @@
 part of kernel
 
 // The place has a color that the program paints there, or else the pixel's own.
-spec fn is_brushed(rules: Program, pixels: Strip, at: Int, place: Cell, color: u8) -> Bool {
+spec fn is_brushed(rules: Program, pixels: StripBuffer, at: Int, place: Cell, color: u8) -> Bool {
   opaque
   is_result_so_far(rules, rules.brushes.size, pixels, at, place, color)
 }
 
-spec fn without_stray(pixels: Strip, at: Int, color: u8) -> u8 {
+spec fn without_stray(pixels: StripBuffer, at: Int, color: u8) -> u8 {
   if pixels.is_stray(at, color) { pixels.around(at)[center] } else { color }
 }
 
-pub spec fn is_result(rules: Program, pixels: Strip, at: Int, place: Cell, color: u8) -> Bool {
+pub spec fn is_result(
+  rules: Program,
+  pixels: StripBuffer,
+  at: Int,
+  place: Cell,
+  color: u8,
+) -> Bool {
   opaque
   any brushed: u8 {
     is_brushed(rules, pixels, at, place, brushed) and color == without_stray(pixels, at, brushed)
@@ -33,7 +39,7 @@ pub spec fn has_lines(
   lines: [u8],
   rules: Program,
   scale: Scale,
-  pixels: Strip,
+  pixels: StripBuffer,
   count: Int,
 ) -> Bool {
   every at in 0..count {
@@ -59,7 +65,7 @@ spec fn has_slot(
   slots: [Mask; slot_count],
   slot: Size,
   rules: Program,
-  pixels: Strip,
+  pixels: StripBuffer,
   at: Int,
 ) -> Bool {
   slot < slot_count and every k in 0..block_size {
@@ -84,7 +90,7 @@ spec fn has_strokes(
   before: [Block; 9],
   strokes: [rule.Stroke],
   matched: Mask,
-  pixels: Strip,
+  pixels: StripBuffer,
   at: Int,
 ) -> Bool {
   every place in 0..9 {
@@ -101,7 +107,7 @@ spec fn has_strokes(
 spec fn is_result_so_far(
   rules: Program,
   count: Size,
-  pixels: Strip,
+  pixels: StripBuffer,
   at: Int,
   place: Cell,
   color: u8,
@@ -148,7 +154,7 @@ proof fn slots_decide_brush(
   slots: [Mask; slot_count],
   rules: Program,
   brush: Brush,
-  pixels: Strip,
+  pixels: StripBuffer,
   at: Int,
   k: Int,
 ) {
@@ -163,7 +169,7 @@ proof fn slots_decide_brush(
 pub proof fn result_is_the_outcome(
   rules: Program,
   drawings: [Drawing],
-  pixels: Strip,
+  pixels: StripBuffer,
   at: Int,
   seen: View,
   place: Cell,

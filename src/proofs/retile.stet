@@ -10,12 +10,12 @@ pub spec fn Job.is_sound(self) -> Bool {
 spec fn Job.old_count(self) -> Int { @tiling.columns * @tiling.rows }
 
 // The new sheet is as many tiles across as the old one, and has as few rows as it needs.
-pub spec fn Job.divides(self, places: Tiling, count: Int) -> Bool {
-  places.width == @scale.factor * @tiling.width
-    and places.height == @scale.factor * @tiling.height
-    and places.columns == @tiling.columns
-    and places.wrap is :no_wrap
-    and (places.rows - 1) * places.columns < count <= places.rows * places.columns
+pub spec fn Job.divides(self, new_tiling: Tiling, count: Int) -> Bool {
+  new_tiling.width == @scale.factor * @tiling.width
+    and new_tiling.height == @scale.factor * @tiling.height
+    and new_tiling.columns == @tiling.columns
+    and new_tiling.wrap is :no_wrap
+    and (new_tiling.rows - 1) * new_tiling.columns < count <= new_tiling.rows * new_tiling.columns
 }
 
 spec fn Job.suits(self, look: Image) -> Bool {
@@ -84,24 +84,26 @@ spec fn is_used(tile: Int, maps: [TileMap]) -> Bool {
   }
 }
 
-// Any spare places repeat the last tile.
-spec fn has_tiles(large: Image, places: Tiling, tiles: [Tile]) -> Bool {
-  tiles.size >= 1 and places.fits(large) and every at in 0..places.columns * places.rows {
-    places.shows(large, at, tiles[min(at, tiles.size - 1)].look)
-  }
+// Any spare slots repeat the last tile.
+spec fn has_tiles(large: Image, new_tiling: Tiling, tiles: [Tile]) -> Bool {
+  tiles.size >= 1
+    and new_tiling.fits(large)
+    and every at in 0..new_tiling.columns * new_tiling.rows {
+      new_tiling.shows(large, at, tiles[min(at, tiles.size - 1)].look)
+    }
 }
 
 spec fn is_made_of(
   new: EnlargedMaps,
   tiles: [Tile],
-  places: Tiling,
+  new_tiling: Tiling,
   job: Job,
   maps: [TileMap],
 ) -> Bool {
   new.sources.size == tiles.size
     and (every n, tile in tiles { new.sources[n] == tile.source })
-    and job.divides(places, tiles.size)
-    and has_tiles(new.sheet, places, tiles)
+    and job.divides(new_tiling, tiles.size)
+    and has_tiles(new.sheet, new_tiling, tiles)
     and has_old_tiles(tiles, job)
     and new.maps.size == maps.size
     and (every n, map in maps { is_renumbered(new.maps[n], map, tiles, job) })

@@ -91,7 +91,7 @@ proof fn byte_is_right(
   rules: Program,
   scale: Scale,
   source: Image,
-  loaded: Strip,
+  loaded: StripBuffer,
   top: Int,
   rows: Int,
   row: Int,
@@ -149,7 +149,7 @@ proof fn line_is_appended(
   rules: Program,
   scale: Scale,
   source: Image,
-  loaded: Strip,
+  loaded: StripBuffer,
   top: Int,
   rows: Int,
   row: Int,

@@ -59,7 +59,7 @@ pub spec fn paint_one_color(drawings: [Drawing]) -> Bool {
     every place in 0..9 {
       every one: u8 {
         every other: u8 {
-          if not is_lone(colors)
+          if not is_center_unique(colors)
               and is_painted(drawings, colors, place, one)
               and is_painted(drawings, colors, place, other) {
             one == other
@@ -93,7 +93,7 @@ pub proof fn one_color_means_agreement(drawings: [Drawing]) {
       every one: u8 {
         every other: u8 {
           if all_agree(drawings)
-              and not is_lone(colors)
+              and not is_center_unique(colors)
               and is_painted(drawings, colors, place, one)
               and is_painted(drawings, colors, place, other) {
             one == other
@@ -113,7 +113,7 @@ pub proof fn agreement_gives_one_color(
   one: u8,
   other: u8,
 ) {
-  require all_agree(drawings), not is_lone(colors)
+  require all_agree(drawings), not is_center_unique(colors)
   require is_painted(drawings, colors, place, one), is_painted(drawings, colors, place, other)
   claim one == other
 

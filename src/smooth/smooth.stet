@@ -6,15 +6,11 @@ import ../defaults
 import ../grid { Scale, scale_of }
 import ../image { Image, Length }
 import ../picture
+import ../strips { wanted_rows }
 import ./paint { Matched }
 import ./plan { Layout, Plan, Strip }
 
 part proofs/smooth
-
-// Strips of about this many pixels stay in the cache. A wide image still gets several rows in each,
-// since the two extra rows of every strip are overhead.
-const strip_pixels = 4096
-const min_strip_rows = 8
 
 // The scratch space for a sprite of up to 32 by 32 is on the stack. It has to be zeroed for every
 // sprite, so more would slow the smallest ones.
@@ -166,8 +162,8 @@ inline fn each_strip<factor>(
 ) {
   proved require factor is 2 | 3, layout.divides(source.width)
 
-  wanted_rows = max(strip_pixels / source.width, min_strip_rows)
-  strips = Plan.new(source.width, min(wanted_rows, min(layout.tiling.height, bottom - top)), layout)
+  max_rows = min(wanted_rows(source.width), min(layout.tiling.height, bottom - top))
+  strips = Plan.new(source.width, max_rows, layout)
 
   // The window and the painted places share an allocation.
   split = strips.window_size

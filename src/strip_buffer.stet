@@ -1,4 +1,4 @@
-// Lays out a few rows of an image so that the kernel needs no special case for borders.
+// Holds a copy of a strip, laid out so that the general kernel needs no special case for borders.
 //
 // The rows are stored end to end, with an extra one above and one below. There are three such
 // planes: each pixel's left neighbor, the pixel itself and its right neighbor. So each cell of a
@@ -13,9 +13,9 @@ import ./picture { Span, span_on_sheet, spot_on_sheet, view_of }
 import ./tiling { Tiling }
 import ./view { View, seen_color }
 
-part proofs/strip
+part proofs/strip_buffer
 
-// The kernel works on this many pixels at a time. A strip is padded to a whole number of blocks.
+// The kernel works on this many pixels at a time. A buffer is padded to a whole number of blocks.
 pub const block_size = 512
 
 // Beyond a border that doesn't wrap is the background, or else a stand-in for the missing neighbor.
@@ -38,7 +38,7 @@ pub const flags_by_cell: [u8; 9] = [
   bottom | right,
 ]
 
-pub type Strip {
+pub type StripBuffer {
   pub readonly width: Length,
   pub readonly tiling: Tiling,
   pub readonly background: u8?,
@@ -46,7 +46,7 @@ pub type Strip {
   planes: List<u8>,
   flags: List<u8>,
   column_flags: List<u8>,
-  // The most pixels that the strip can hold, including its padding.
+  // The most pixels that the buffer can hold, including its padding.
   pub readonly capacity: Size,
   pub readonly size: Size = 0,
 }
@@ -56,7 +56,12 @@ pub type Strip {
     and every x, flags in @column_flags { flags == side_flags(@tiling.across(), x) }
 
 // `width` is that of a whole sheet.
-pub fn Strip.new(width: Length, max_rows: Length, tiling: Tiling, background: u8?) -> Strip {
+pub fn StripBuffer.new(
+  width: Length,
+  max_rows: Length,
+  tiling: Tiling,
+  background: u8?,
+) -> StripBuffer {
   proved require width % tiling.width == 0
   claim result.width == width and result.tiling == tiling
   claim result.background == background and result.capacity >= width * max_rows
@@ -64,7 +69,7 @@ pub fn Strip.new(width: Length, max_rows: Length, tiling: Tiling, background: u8
   capacity = (width * max_rows).round_up(block_size)
   plane_size = capacity + 2 * width
 
-  Strip {
+  StripBuffer {
     width,
     tiling,
     background,
@@ -96,9 +101,9 @@ fn flag_columns(width: Length, across: Axis) -> List<u8> {
   column_flags
 }
 
-// Replaces what the strip holds with the rows from `first` to `last` of the sprites whose top row
+// Replaces what the buffer holds with the rows from `first` to `last` of the sprites whose top row
 // is at `sprite_top` on the sheet.
-pub fn Strip.load(edit self, source: Image, sprite_top: Size, first: Size, last: Size) {
+pub fn StripBuffer.load(edit self, source: Image, sprite_top: Size, first: Size, last: Size) {
   require source.width == @width, first <= last < @tiling.height
   proved require sprite_top % @tiling.height == 0, (last - first + 1) * @width <= @capacity
   claim @size == (last - first + 1) * @width
@@ -210,14 +215,14 @@ inline fn add_flag(edit flags: [u8], flag: u8) {
 }
 
 // One cell of the neighborhood of each pixel in the block that starts at `at`.
-pub inline fn Strip.colors(self, cell: Cell, at: Size) -> [u8] {
+pub inline fn StripBuffer.colors(self, cell: Cell, at: Size) -> [u8] {
   claim result.size == block_size
   claim every k in 0..block_size { result[k] == @around(at + k)[cell] }
 
   @planes[(cell % 3) * @plane_size + (cell / 3) * @width + at..][..block_size]
 }
 
-pub inline fn Strip.border_flags(self, at: Size) -> [u8] {
+pub inline fn StripBuffer.border_flags(self, at: Size) -> [u8] {
   claim result.size == block_size
   claim every k in 0..block_size { result[k] == @flags_at(at + k) }
 

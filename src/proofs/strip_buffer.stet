@@ -1,12 +1,12 @@
-// What a strip holds for each of its pixels.
+// What a buffer holds for each pixel of its strip.
 
-part of strip
+part of strip_buffer
 
-spec fn Strip.stored(self, cell: Cell, at: Int) -> u8 {
+spec fn StripBuffer.stored(self, cell: Cell, at: Int) -> u8 {
   pixel(@planes, (cell % 3) * @plane_size + (cell / 3) * @width + at)
 }
 
-pub spec fn Strip.around(self, at: Int) -> Neighborhood {
+pub spec fn StripBuffer.around(self, at: Int) -> Neighborhood {
   opaque
 
   claim every cell in 0..9 { result[cell] == @stored(cell, at) }
@@ -24,26 +24,26 @@ pub spec fn Strip.around(self, at: Int) -> Neighborhood {
   ]
 }
 
-pub spec fn Strip.flags_at(self, at: Int) -> u8 { pixel(@flags, at) }
+pub spec fn StripBuffer.flags_at(self, at: Int) -> u8 { pixel(@flags, at) }
 
 // The cell is another pixel of the sprite, and has this color.
-pub spec fn Strip.is_neighbor(self, cell: Cell, at: Int, color: u8) -> Bool {
+pub spec fn StripBuffer.is_neighbor(self, cell: Cell, at: Int, color: u8) -> Bool {
   cell != center and @around(at)[cell] == color and (@flags_at(at) & flags_by_cell[cell]) == 0
 }
 
-pub spec fn Strip.has_neighbor(self, at: Int, color: u8) -> Bool {
+pub spec fn StripBuffer.has_neighbor(self, at: Int, color: u8) -> Bool {
   opaque
   any cell in 0..9 { @is_neighbor(cell, at, color) }
 }
 
 // A real neighbor has the pixel's color, or a background that it touches does.
-pub spec fn Strip.has_twin(self, at: Int) -> Bool {
+pub spec fn StripBuffer.has_twin(self, at: Int) -> Bool {
   own = @around(at)[center]
   @has_neighbor(at, own) or (@background == own and @flags_at(at) != 0)
 }
 
 // It has the neighborhoods of `count` rows of the sheet, and knows which of their cells are real.
-pub spec fn Strip.shows(self, source: Image, first: Int, count: Int) -> Bool {
+pub spec fn StripBuffer.shows(self, source: Image, first: Int, count: Int) -> Bool {
   opaque
   every y in 0..count {
     every x in 0..@width {
@@ -55,12 +55,12 @@ pub spec fn Strip.shows(self, source: Image, first: Int, count: Int) -> Bool {
   }
 }
 
-pub spec fn Strip.shows_view(self, at: Int, view: View) -> Bool {
+pub spec fn StripBuffer.shows_view(self, at: Int, view: View) -> Bool {
   @around(at) == view.colors and @has_twin(at) == not view.is_lone() and @knows_colors(at, view)
 }
 
 // The kernel lets just the sprite's own colors through.
-pub spec fn Strip.knows_colors(self, at: Int, view: View) -> Bool {
+pub spec fn StripBuffer.knows_colors(self, at: Int, view: View) -> Bool {
   opaque
   every cell in 0..9 {
     color = view.colors[cell]
@@ -69,7 +69,7 @@ pub spec fn Strip.knows_colors(self, at: Int, view: View) -> Bool {
 }
 
 // It's the background's color, and no real neighbor has it.
-pub spec fn Strip.is_stray(self, at: Int, color: u8) -> Bool {
+pub spec fn StripBuffer.is_stray(self, at: Int, color: u8) -> Bool {
   @background == color and not @has_neighbor(at, color)
 }
 
@@ -84,7 +84,7 @@ spec fn with_ends(flags: u8, is_at_top: Bool, is_at_bottom: Bool) -> u8 {
 }
 
 // `rows` has the strip's first row of the sheet, and the rows above and below the whole strip.
-spec fn Strip.has_rows(self, source: Image, rows: Span) -> Bool {
+spec fn StripBuffer.has_rows(self, source: Image, rows: Span) -> Bool {
   (every n in 0..@size {
     pixel(@planes, @plane_size + @width + n) == pixel(source.pixels, rows.at * @width + n)
   })
@@ -96,7 +96,7 @@ spec fn Strip.has_rows(self, source: Image, rows: Span) -> Bool {
     }
 }
 
-spec fn Strip.has_sides(self) -> Bool {
+spec fn StripBuffer.has_sides(self) -> Bool {
   every n in 0..@size + 2 * @width {
     span = span_on_sheet(@tiling.across(), n)
     if 0 <= span.before < @size + 2 * @width and 0 <= span.after < @size + 2 * @width {
@@ -108,7 +108,7 @@ spec fn Strip.has_sides(self) -> Bool {
   }
 }
 
-spec fn Strip.has_flags(self, is_at_top: Bool, is_at_bottom: Bool) -> Bool {
+spec fn StripBuffer.has_flags(self, is_at_top: Bool, is_at_bottom: Bool) -> Bool {
   every n in 0..@size {
     @flags_at(n) == with_ends(
       side_flags(@tiling.across(), n % @width),
@@ -120,14 +120,14 @@ spec fn Strip.has_flags(self, is_at_top: Bool, is_at_bottom: Bool) -> Bool {
 
 // Counting the row above as 0, this row of the middle plane is row y of the sheet, or else is
 // beyond the border there.
-spec fn Strip.has_row(self, source: Image, row: Int, y: Int, is_real: Bool) -> Bool {
+spec fn StripBuffer.has_row(self, source: Image, row: Int, y: Int, is_real: Bool) -> Bool {
   every x in 0..@width {
     pixel(@planes, @plane_size + row * @width + x)
       == seen_color(is_real, color_at(source, x, y), @background)
   }
 }
 
-proof fn row_is_copied(pixels: Strip, source: Image, rows: Span, count: Int, row: Int) {
+proof fn row_is_copied(pixels: StripBuffer, source: Image, rows: Span, count: Int, row: Int) {
   require pixels.has_rows(source, rows), source.width == pixels.width
   require pixels.size == count * pixels.width, 0 <= row <= count + 1
   claim pixels.has_row(
@@ -139,7 +139,7 @@ proof fn row_is_copied(pixels: Strip, source: Image, rows: Span, count: Int, row
 }
 
 proof fn row_has_sides(
-  pixels: Strip,
+  pixels: StripBuffer,
   source: Image,
   count: Int,
   row: Int,
@@ -166,7 +166,7 @@ proof fn row_has_sides(
   prove 0 <= span.before < pixels.width and 0 <= span.after < pixels.width
 }
 
-proof fn neighbors_are_real(pixels: Strip, at: Int, view: View) {
+proof fn neighbors_are_real(pixels: StripBuffer, at: Int, view: View) {
   spec sides = (if view.has_left { u8(0) } else { left })
     | if view.has_right { u8(0) } else { right }
 
@@ -189,7 +189,7 @@ proof fn neighbors_are_real(pixels: Strip, at: Int, view: View) {
 }
 
 proof fn strip_shows_sheet(
-  pixels: Strip,
+  pixels: StripBuffer,
   source: Image,
   sprite_top: Size,
   first: Size,
