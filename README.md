@@ -201,7 +201,7 @@ Where the proofs stop:
 - They're about calls that return, so that no call panics is only tested. Indexes and sums that the compiler can't prove safe are checked at run time.
 - How the default rules look is only tested: smooth slopes, sharp boxes and checkerboards' insides, and some of each pixel's own color.
 - These are only tested too: the wording of errors, which bad rule is blamed, that a conflicting pair is listed only once, which kernel a rule set runs on, the order of added tiles, and the size limit on `enlarge_maps`'s cache. Time and memory were measured by hand.
-- The proofs take some definitions as right, and the tests check those from outside. What a rule means and where a pixel's neighbors are is defined in src/drawing.stet, src/view.stet and src/picture.stet. Orientations and wraps are in src/grid.stet and src/axis.stet. Laid maps and tile numbers are in src/tile_map.stet, src/tiling.stet and src/symmetry.stet.
+- The proofs take some definitions as right, and the tests check those from outside. What a rule means and where a pixel's neighbors are is defined in src/drawing.stet, src/view.stet and src/picture.stet. Orientations and wraps are in src/orientation.stet and src/axis.stet. Laid maps and tile numbers are in src/tile_map.stet and src/tiling.stet.
 
 Proving all of that from scratch takes about four minutes on four cores. A project that adds the package spends about as long on its first `stet prove`, which checks the package's inner conditions again, and then caches them.
 

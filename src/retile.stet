@@ -12,10 +12,7 @@ import ./sheet { Rules }
 import ./tile_map { MapCell, TileMap, is_laid, is_valid }
 import ./tiling { Tiling }
 
-part proofs/answer, proofs/retile
-
-// `sources` has the old tile that each new one came from, so its size is the count of new tiles.
-pub data EnlargedMaps { sheet: Image, maps: List<TileMap>, sources: List<Int> }
+part enlarged_maps, proofs/enlarged_maps, proofs/retile
 
 data Tile { source: Size, look: Image }
 

@@ -7,17 +7,6 @@ pub spec fn Job.is_sound(self) -> Bool {
   @rules.follow(@drawings, @scale) and @drawings.size <= 1 << 48
 }
 
-spec fn Job.old_count(self) -> Int { @tiling.columns * @tiling.rows }
-
-// The new sheet is as many tiles across as the old one, and has as few rows as it needs.
-pub spec fn Job.divides(self, new_tiling: Tiling, count: Int) -> Bool {
-  new_tiling.width == @scale.factor * @tiling.width
-    and new_tiling.height == @scale.factor * @tiling.height
-    and new_tiling.columns == @tiling.columns
-    and new_tiling.wrap is :no_wrap
-    and (new_tiling.rows - 1) * new_tiling.columns < count <= new_tiling.rows * new_tiling.columns
-}
-
 spec fn Job.suits(self, look: Image) -> Bool {
   look.width == @scale.factor * @tiling.width and look.height == @scale.factor * @tiling.height
 }
@@ -32,16 +21,6 @@ spec fn is_tile_for(around: Patch, number: Int, tiles: [Tile], job: Job) -> Bool
   0 <= number < tiles.size
     and tiles[number].source == around.tile
     and around.has_look(tiles[number].look, job.drawings, job.scale, job.tiling)
-}
-
-// `look` is that old tile, enlarged alone with no wrap.
-spec fn is_alone(look: Image, job: Job, source: Int) -> Bool {
-  opaque
-  any sprite: Image {
-    job.tiling.shows(job.sheet, source, sprite)
-      and has_scale(look, job.scale, sprite)
-      and has_sprite(look, job.drawings, job.scale, sprite, whole_frame(sprite, :no_wrap), none)
-  }
 }
 
 spec fn has_old_tiles(tiles: [Tile], job: Job) -> Bool {
@@ -76,12 +55,6 @@ proof fn more_tiles_change_nothing(
 ) {
   require is_renumbered(new, map, tiles, job), tiles.is_prefix_of(more)
   claim is_renumbered(new, map, more, job)
-}
-
-spec fn is_used(tile: Int, maps: [TileMap]) -> Bool {
-  any map in maps {
-    any cell in map.cells { cell.tile == tile }
-  }
 }
 
 // Any spare slots repeat the last tile.
