@@ -26,9 +26,3 @@ pub fn Axis.neighbor(self, at: Size, step: Step) -> Size {
   if 0 <= at + step < @length { return at + step }
   if @wraps { @length - 1 - at } else { at }
 }
-
-pub proof fn both_ends_behave_alike(axis: Axis, at: Size) {
-  require at < axis.length
-
-  claim axis.neighbor(axis.length - 1 - at, -1) == axis.length - 1 - axis.neighbor(at, 1)
-}

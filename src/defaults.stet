@@ -12,6 +12,7 @@ import ./view { View, is_outcome, is_painted, stand_ins_add_no_color }
 
 part proofs/defaults
 
+// A change here also has to be made in smooth/corners.stet, and in `spelled_out`.
 table Shape          | pattern: Str  | tripled: Str {
   // A thin line passes between o and a third color.
   outline            | "ba. aoo .A." | "a.. ... ..."

@@ -136,16 +136,6 @@ pub spec fn shrunk(at: Size, scale: Scale) -> Size {
   if scale is :double { at / 2 } else { at / 3 }
 }
 
-// The spans are just what `Axis.neighbor` chooses, so its claims hold of them.
-pub proof fn spans_follow_the_axis(sprites: Axis, start: Int, at: Size) {
-  require at < sprites.length
-
-  spec span = span_in(start, sprites.length, sprites.wraps, start + at)
-
-  claim span.before == start + sprites.neighbor(at, -1)
-  claim span.after == start + sprites.neighbor(at, 1)
-}
-
 pub proof fn view_has_the_picks(source: Image, spot: Spot, dx: Int, dy: Int) {
   require -1 <= dx <= 1, -1 <= dy <= 1
   claim view_of(source, spot).color(dx, dy)

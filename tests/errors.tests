@@ -1,4 +1,4 @@
-// No claim covers what an error says, apart from a conflict's facts and which frame is blamed.
+// Checks how each error is worded, which no claim covers.
 
 import enlarger { Frame, Image, MapCell, Rule, RuleSet, TileMap }
 import ./samples { picture, tile_map }

@@ -1,5 +1,6 @@
-// Matches the default rules, 512 pixels at a time. This is the table in defaults.stet, worked out
-// by hand, so the two have to be changed together. If they differ, `Answers.cut` isn't proved.
+// Matches the default rules, 512 pixels at a time. This is the table in src/defaults.stet, worked
+// out by hand, and `spelled_out` in src/proofs/defaults.stet is the step between them. So all three
+// have to be changed together, and the proofs fail until they agree.
 
 import ../defaults { cuts, spell_out }
 import ../grid { Cell, is_place, scale_of }
