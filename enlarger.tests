@@ -1,4 +1,4 @@
-import ./tests/samples { general_defaults }
+import ./tests/sample_rules { general_defaults }
 
 // Otherwise the tests that compare the two kernels would compare one with itself.
 test "the renamed defaults run on the general kernel" {

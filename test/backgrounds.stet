@@ -4,6 +4,7 @@
 import enlarger { Frame, Image, Rule, RuleSet, Scale, Wrap }
 import random
 import ../tests/model
+import ../tests/sample_rules { corner }
 
 const background: u8 = 100
 
@@ -42,7 +43,6 @@ fn check(edit rng: random.Rng, scale: Scale, drawn: [Rule]) {
 
 fn main() {
   var rng = random.new(1)
-  corner = Rule { name: "corner", pattern: ".a. aoA .A.", paint: "a. .." }
   check(edit rng, :double, enlarger.default_rules(:double) + [corner])
   check(edit rng, :triple, enlarger.default_rules(:triple))
 }

@@ -1,9 +1,10 @@
 // Enlarges images that are large enough to be shared among the cores, and compares both
 // kernels with the plain enlarger.
 
-import enlarger { Frame, Image, Rule, RuleSet, Scale, Wrap }
+import enlarger { Frame, Image, RuleSet, Scale, Wrap }
 import random
 import ../tests/model
+import ../tests/sample_rules { general_defaults }
 
 // Each is a sheet's width and height, and then its sprites' width, height and wrap.
 const sheets: List<(Int, Int, Int, Int, Wrap)> = [
@@ -34,8 +35,7 @@ fn main() {
   var rng = random.new(1)
   for scale in Scale.all {
     drawn = enlarger.default_rules(scale)
-    general = RuleSet.new(scale, drawn.map(rule => Rule { ..rule, name: "copy" }))
-    kernels = [RuleSet.default(scale), general]
+    kernels = [RuleSet.default(scale), general_defaults(scale)]
     for (width, height, across, down, wrap) in sheets {
       sheet = noise(edit rng, width, height)
       expected = model.enlarge_sheet(drawn, scale.factor, sheet, across, down, wrap)

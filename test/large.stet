@@ -1,8 +1,9 @@
 // Enlarges a sheet of 4096 by 4096, and checks every pixel against a rule that's worked out by
 // hand: each corner takes the color of the neighbor that it points at, unless the pixel is lone.
 
-import enlarger { Image, Rule, RuleSet, Scale }
+import enlarger { Image, RuleSet, Scale }
 import random
+import ../tests/sample_rules { smudger }
 
 const side = 4096
 const tile = 32
@@ -36,8 +37,7 @@ fn main() {
   var rng = random.new(1)
   sheet = Image.new(side, side, rng.bytes(side * side).map(byte => byte & 0x83))
   for scale in Scale.all {
-    paint = if scale is :double { "a. .." } else { "a.. ... ..." }
-    rules = RuleSet.new(scale, [Rule { name: "corner", pattern: "a.. ... ...", paint }])
+    rules = RuleSet.new(scale, [smudger(scale)])
     large = rules.enlarge_sheet(sheet, tile, tile, :both)
     for y in 0..side {
       for x in 0..side { check_pixel(sheet, large, scale.factor, x, y) }

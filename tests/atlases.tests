@@ -1,8 +1,7 @@
 import enlarger { Frame, FrameError, Image, RuleSet, Scale, Wrap }
 import random { Rng }
-import ./samples {
-  backgrounds, color_at, cut, drawn_by, general_defaults, noise, picture, random_rules,
-}
+import ./sample_rules { general_defaults, random_rules }
+import ./samples { backgrounds, color_at, cut, drawn_by, noise, picture }
 
 const frames: List<Frame> = [
   Frame { x: 1, y: 1, width: 5, height: 7 },

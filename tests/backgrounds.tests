@@ -1,9 +1,8 @@
 import enlarger { Frame, Rule, RuleSet, Scale, UnevenSheet, Wrap }
 import random
 import ./model
-import ./samples { backgrounds, color_at, cut, drawn_by, noise, picture, random_rules }
-
-const corner = Rule { name: "corner", pattern: ".a. aoA .A.", paint: "a. .." }
+import ./sample_rules { corner, random_rules }
+import ./samples { backgrounds, color_at, cut, drawn_by, noise, picture }
 
 const dome = "001100 011110 111111"
 const doubled_dome = "000001100000 000111111000 001111111100 011111111110 111111111111 111111111111"

@@ -1,6 +1,7 @@
-import enlarger { Rule, RuleSet, Scale, Wrap }
+import enlarger { RuleSet, Scale, Wrap }
 import random
 import ./model
+import ./sample_rules { corner }
 import ./samples { cut, drawn_by, noise, picture }
 
 test "diagonal edges and lines move one pixel in each row" {
@@ -90,11 +91,7 @@ test "the default rules give the plain enlarger's sheet" (seed: u32, scale: Scal
 
 test "a rule that's left out of the defaults, or added to them, makes its difference" {
   var rules = enlarger.default_rules(:double), rng = random.new(1)
-  if each(true, false) {
-    rules.pop()
-  } else {
-    rules.push(Rule { name: "corner", pattern: ".a. aoA .A.", paint: "a. .." })
-  }
+  if each(true, false) { rules.pop() } else { rules.push(corner) }
 
   sprite = noise(edit rng, 19, 15)
   large = RuleSet.new(:double, rules).enlarge(sprite)

@@ -1,6 +1,7 @@
 // Checks how each error is worded, which no claim covers.
 
 import enlarger { Frame, Image, MapCell, Rule, RuleSet, TileMap }
+import ./sample_rules { corner }
 import ./samples { picture, tile_map }
 
 fn message_of<E: Shown>(call: fn() fails E) -> Text? {
@@ -58,7 +59,7 @@ test "the first badly drawn rule is named, with its mistake" {
     (".a. aoA .A.", "o. ..", "it paints no neighbor's color"),
   )
   rules = [
-    Rule { name: "good", pattern: ".a. aoA .A.", paint: "a. .." },
+    corner,
     Rule { name: "bad", pattern, paint },
     Rule { name: "blank", pattern: "", paint: "" },
   ]

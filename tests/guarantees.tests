@@ -2,21 +2,8 @@
 
 import enlarger { Image, Rule, RuleSet, Scale, Wrap }
 import random { Rng }
-import ./samples {
-  color_at, cut, drawn_by, noise, picture, random_rules, with_and_without_background,
-}
-
-// Paints over the whole of any pixel whose four sides agree. It would erase an eye if it could.
-fn eraser(scale: Scale) -> Rule {
-  paint = if scale is :double { "aa aa" } else { "aaa aaa aaa" }
-  Rule { name: "eraser", pattern: ".a. a.a .a.", paint }
-}
-
-// Gives every corner its diagonal neighbor's color, even on a sprite's border.
-fn smudger(scale: Scale) -> Rule {
-  paint = if scale is :double { "a. .." } else { "a.. ... ..." }
-  Rule { name: "smudger", pattern: "a.. ... ...", paint }
-}
+import ./sample_rules { eraser, random_rules, smudger }
+import ./samples { color_at, cut, drawn_by, noise, picture, with_and_without_background }
 
 fn rule_sets(edit rng: Rng, scale: Scale) -> List<RuleSet> {
   [

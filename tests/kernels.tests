@@ -2,8 +2,8 @@
 
 import enlarger { RuleSet, Scale, Wrap }
 import random
-import ./neighborhoods { all_neighborhoods }
-import ./samples { drawn_by, general_defaults, noise }
+import ./sample_rules { general_defaults }
+import ./samples { all_neighborhoods, drawn_by, noise }
 
 test "the kernels agree on every neighborhood, inside a sprite and on each border" {
   set_time_limit(120s)

@@ -1,7 +1,8 @@
 // The ticket's cases for enlarging maps, and its refusals.
 
-import enlarger { EnlargedMaps, Image, InvalidMap, MapCell, Rule, RuleSet, Scale, TileMap }
+import enlarger { EnlargedMaps, Image, InvalidMap, MapCell, RuleSet, Scale, TileMap }
 import enlarger { Orientation, UnevenSheet, lay_map }
+import ./sample_rules { corner }
 import ./samples { cut, picture, tile_map }
 
 const two_tiles = "0010 0001"
@@ -94,7 +95,7 @@ test "different source tiles never share, even if they look alike" {
 }
 
 test "lone pixels are judged in the laid map" {
-  rules = RuleSet.new(:double, [Rule { name: "corner", pattern: ".a. aoA .A.", paint: "a. .." }])
+  rules = RuleSet.new(:double, [corner])
   new = rules.enlarge_maps(picture("0110 0000"), 2, 2, [tile_map("0 1"), tile_map("0")])
   expect new.maps == [tile_map("2 3"), tile_map("0")]
   expect tile(new, 0) == picture("0011 0011 0000 0000")

@@ -3,19 +3,8 @@
 import enlarger { Image, Rule, RuleSet, Scale }
 import random
 import ./model
-import ./samples { cut, drawn_by, random_rule }
-
-pub fn all_neighborhoods() -> List<List<u8>> {
-  var found: List<List<u8>> = [[0]]
-  for _ in 1..9 {
-    found =
-      found.flat_map(start => List.filled_by(Set.of(start).size + 1, next => start + [u8(next)]))
-  }
-
-  found
-}
-
-expect all_neighborhoods().size == 21_147
+import ./sample_rules { corner, random_rule }
+import ./samples { all_neighborhoods, cut, drawn_by }
 
 // Enlarges the neighborhoods side by side, and returns what each one's center became.
 fn enlarged_centers(rules: RuleSet, all: [List<u8>]) -> List<Image> {
@@ -43,9 +32,9 @@ fn scale3x(around: [u8]) -> List<u8> {
 
 test "Scale2x is one rule and Scale3x is two, apart from lone pixels" {
   all = all_neighborhoods().filter(around => around.count(color => color == around[4]) > 1)
-  doubling = RuleSet.new(:double, [Rule { name: "corner", pattern: ".a. aoA .A.", paint: "a. .." }])
+  doubling = RuleSet.new(:double, [corner])
   tripling = RuleSet.new(:triple, [
-    Rule { name: "corner", pattern: ".a. aoA .A.", paint: "a.. ... ..." },
+    Rule { ..corner, paint: "a.. ... ..." },
     Rule { name: "side", pattern: ".aO aoA .A.", paint: ".a. ... ..." },
   ])
 

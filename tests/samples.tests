@@ -1,6 +1,6 @@
-// Images and rules for the other tests.
+// Images and maps for the other tests.
 
-import enlarger { Image, MapCell, Orientation, Rank, Rule, RuleSet, Scale, TileMap, Wrap }
+import enlarger { Image, MapCell, Orientation, TileMap, Wrap }
 import random { Rng }
 
 pub fn drawn_by(width: Int, height: Int, color: fn(Int, Int) -> u8) -> Image {
@@ -34,43 +34,18 @@ pub fn with_and_without_background(edit rng: Rng) -> u8? {
   each(none, some(backgrounds[rng.below(backgrounds.size)]))
 }
 
-fn random_square(edit rng: Rng, side: Int, marks: Str) -> Text {
-  var text = ""
-  for _ in 0..side {
-    for _ in 0..side { text.push(marks[rng.below(marks.size)]) }
-    text.push(' ')
+// Every way that nine pixels can be alike or different.
+pub fn all_neighborhoods() -> List<List<u8>> {
+  var found: List<List<u8>> = [[0]]
+  for _ in 1..9 {
+    found =
+      found.flat_map(start => List.filled_by(Set.of(start).size + 1, next => start + [u8(next)]))
   }
 
-  text
+  found
 }
 
-// The rule may be invalid.
-pub fn random_rule(edit rng: Rng, scale: Scale, name: Str) -> Rule {
-  Rule {
-    name,
-    pattern: random_square(edit rng, 3, ".......aaaaoobAO"),
-    paint: random_square(edit rng, scale.factor, "............aaabo"),
-    rank: Rank.all[rng.below(3)],
-  }
-}
-
-// One or more rules that are accepted together.
-pub fn random_rules(edit rng: Rng, scale: Scale) -> List<Rule> {
-  var rules = List<Rule>(), tries = 0
-  while tries < 20 or rules.is_empty() {
-    tries += 1
-    rules.push(random_rule(edit rng, scale, "rule {tries}"))
-    _ = RuleSet.new(scale, rules) catch _ { _ = rules.pop() }
-  }
-
-  rules
-}
-
-// The default rules under other names, so that the general kernel runs them. enlarger.tests checks
-// that it does.
-pub fn general_defaults(scale: Scale) -> RuleSet {
-  RuleSet.new(scale, enlarger.default_rules(scale).map(rule => Rule { ..rule, name: "copy" }))
-}
+expect all_neighborhoods().size == 21_147
 
 // Reads rows of tile numbers that are split by "/". "1m" is tile 1 mirrored.
 pub fn tile_map(text: Str, wrap: Wrap = :no_wrap) -> TileMap {

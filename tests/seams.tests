@@ -3,7 +3,8 @@
 import enlarger { Image, Rule, RuleSet, Scale, TileMap, lay_map }
 import random { Rng }
 import ./model
-import ./samples { cut, noise, random_map, random_rules }
+import ./sample_rules { random_rules, smudger }
+import ./samples { cut, noise, random_map }
 
 data Level { sheet: Image, width: Int, height: Int, tile_count: Int, maps: List<TileMap> }
 
@@ -21,12 +22,10 @@ fn random_level(edit rng: Rng) -> Level {
   Level { sheet, width, height, tile_count: across * down, maps }
 }
 
-// The smudger shows each diagonal neighbor of every pixel that isn't lone.
 fn some_rules(edit rng: Rng, scale: Scale) -> List<Rule> {
-  paint = if scale is :double { "a. .." } else { "a.. ... ..." }
   match rng.below(3) {
     0 => enlarger.default_rules(scale)
-    1 => [Rule { name: "smudger", pattern: "a.. ... ...", paint }]
+    1 => [smudger(scale)]
     else => random_rules(edit rng, scale)
   }
 }

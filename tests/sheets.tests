@@ -1,6 +1,7 @@
 import enlarger { RuleSet, Scale, UnevenSheet, Wrap }
 import random
-import ./samples { backgrounds, cut, noise, picture, random_rules }
+import ./sample_rules { random_rules }
+import ./samples { backgrounds, cut, noise, picture }
 
 test "a sprite on a sheet comes out as it would alone" (seed: u32, scale: Scale, wrap: Wrap) {
   var rng = random.new(seed)

@@ -1,9 +1,8 @@
 import enlarger { Image, Rule, RuleSet, Scale, WrongSize }
 import random
 import ./model
-import ./samples { noise, picture, random_rules }
-
-const corner = Rule { name: "corner", pattern: ".a. aoA .A.", paint: "a. .." }
+import ./sample_rules { corner, random_rules }
+import ./samples { noise, picture }
 
 test "an image has to have the pixels that its size says" {
   expect Image.new(2, 2, [1, 2, 3]) fails WrongSize { width: 2, height: 2, pixel_count: 3 }

@@ -1,10 +1,7 @@
-import enlarger { Image, Rule, RuleSet, Scale, Wrap }
+import enlarger { Image, RuleSet, Scale, Wrap }
 import random
-import ./samples {
-  color_at, cut, drawn_by, noise, picture, random_rules, with_and_without_background,
-}
-
-const corner = Rule { name: "corner", pattern: ".a. aoA .A.", paint: "a. .." }
+import ./sample_rules { corner, random_rules }
+import ./samples { color_at, cut, drawn_by, noise, picture, with_and_without_background }
 
 // Lays three copies in each direction that wraps, enlarges them as one, and cuts out the middle.
 fn enlarged_among_copies(rules: RuleSet, tile: Image, wrap: Wrap, background: u8?) -> Image {
