@@ -1,7 +1,7 @@
 import enlarger { Frame, FrameError, Image, RuleSet, Scale, Wrap }
 import random { Rng }
 import ./sample_rules { general_defaults, random_rules }
-import ./samples { backgrounds, color_at, cut, drawn_by, noise, picture }
+import ./samples { color_at, cut, drawn_by, noise, picture, with_and_without_background }
 
 const frames: List<Frame> = [
   Frame { x: 1, y: 1, width: 5, height: 7 },
@@ -38,25 +38,8 @@ test "frames may wrap, repeat or be empty, against one background" {
     == picture("{top} 11111177111111 11111077111110 11100077011100")
 }
 
-test "a frame has to be inside the image" {
-  (start, length) = each((-1, 2), (1, 2), (1, -1), (1, Int.max_value()), (Int.min_value(), 1))
-  frame = each(
-    Frame { x: start, y: 0, width: length, height: 1 },
-    Frame { x: 0, y: start, width: 1, height: length },
-  )
-  expect RuleSet.new(:double, []).enlarge_atlas(picture("12 34"), [frame]) fails :outside(_)
-}
-
-test "different frames can't share a pixel" {
-  row = Frame { x: 0, y: 1, width: 2, height: 1 }
-  other = each(Frame { x: 1, y: 0, width: 1, height: 2 }, Frame { ..row, wrap: :both })
-  expect RuleSet.new(:double, []).enlarge_atlas(picture("12 34"), [row, other]) fails :overlapping(
-    _
-  )
-}
-
 // Enlarges each frame by itself, over plain blocks.
-fn plain_atlas(rules: RuleSet, atlas: Image, listed: [Frame], background: u8? = none) -> Image {
+fn plain_atlas(rules: RuleSet, atlas: Image, listed: [Frame], background: u8?) -> Image {
   n = rules.scale.factor
   blocks = drawn_by(n * atlas.width, n * atlas.height, (x, y) => color_at(atlas, x / n, y / n))
   var pixels = copy blocks.pixels
@@ -100,29 +83,57 @@ fn random_frames(edit rng: Rng, atlas: Image) -> List<Frame> {
 
 test "any atlas comes out as it would a frame at a time" (seed: u32, scale: Scale) {
   var rng = random.new(seed)
-  general = general_defaults(scale)
-  for (width, height) in [(1 + rng.below(9), 1 + rng.below(9)), (64, 5), (1 + rng.below(300), 50)] {
+  (general, own) = (general_defaults(scale), RuleSet.new(scale, random_rules(edit rng, scale)))
+  background = with_and_without_background(edit rng)
+  tiny = (1 + rng.below(9), 1 + rng.below(9))
+  small = (1 + rng.below(30), 1 + rng.below(30))
+  for (width, height) in [tiny, small, (64, 5), (1 + rng.below(300), 50)] {
     atlas = noise(edit rng, width, height)
     listed = random_frames(edit rng, atlas)
-    expected = plain_atlas(general, atlas, listed)
-    expect RuleSet.default(scale).enlarge_atlas(atlas, listed) == expected
-    expect general.enlarge_atlas(atlas, listed) == expected
+    expected = plain_atlas(general, atlas, listed, background)
+    expect RuleSet.default(scale).enlarge_atlas(atlas, listed, background) == expected
+    expect general.enlarge_atlas(atlas, listed, background) == expected
+    expect own.enlarge_atlas(atlas, listed, background)
+      == plain_atlas(own, atlas, listed, background)
   }
 }
 
-test "with a background too, an atlas comes out as it would a frame at a time" (
-  seed: u32,
-  scale: Scale,
-) {
-  var rng = random.new(seed)
-  rules = each(RuleSet.new(scale, random_rules(edit rng, scale)), RuleSet.default(scale))
-  (width, height) = (1 + rng.below(30), 1 + rng.below(30))
-  atlas = noise(edit rng, width, height)
-  listed = random_frames(edit rng, atlas)
-  for background in backgrounds {
-    expect rules.enlarge_atlas(atlas, listed, background)
-      == plain_atlas(rules, atlas, listed, background)
-  }
+fn error_by(rules: RuleSet, atlas: Image, listed: [Frame], background: u8?) -> FrameError? {
+  _ = rules.enlarge_atlas(atlas, listed, background) catch error { return error }
+  none
+}
+
+// It has to be the same whatever the rules and the background are.
+fn reported_error(atlas: Image, listed: [Frame]) -> FrameError? {
+  error = error_by(RuleSet.default(:double), atlas, listed, none)
+  expect error_by(RuleSet.default(:double), atlas, listed, 0) == error
+  expect error_by(RuleSet.new(:double, []), atlas, listed, none) == error
+  error
+}
+
+test "a frame has to be inside the image" {
+  (start, length) = each((-1, 2), (1, 2), (1, -1), (1, Int.max_value()), (Int.min_value(), 1))
+  frame = each(
+    Frame { x: start, y: 0, width: length, height: 1 },
+    Frame { x: 0, y: start, width: 1, height: length },
+  )
+  expect reported_error(picture("12 34"), [frame]) == :outside(frame)
+}
+
+test "a frame that both leaves the image and overlaps is blamed for leaving it" {
+  whole = Frame { x: 0, y: 0, width: 2, height: 2 }
+  shifted = Frame { ..whole, x: 1 }
+  expect reported_error(picture("12 34"), [whole, shifted]) == :outside(shifted)
+}
+
+test "different frames can't share a pixel" {
+  row = Frame { x: 0, y: 1, width: 2, height: 1 }
+  other = each(
+    Frame { x: 1, y: 0, width: 1, height: 2 },
+    Frame { ..row, width: 1 },
+    Frame { ..row, wrap: :both },
+  )
+  expect reported_error(picture("12 34"), [row, other]) == :overlapping(other)
 }
 
 fn plain_error(atlas: Image, listed: [Frame]) -> FrameError? {
@@ -131,11 +142,6 @@ fn plain_error(atlas: Image, listed: [Frame]) -> FrameError? {
     if listed[..n].any(other => clash(frame, other)) { return :overlapping(frame) }
   }
 
-  none
-}
-
-fn reported_error(atlas: Image, listed: [Frame]) -> FrameError? {
-  _ = RuleSet.default(:double).enlarge_atlas(atlas, listed) catch error { return error }
   none
 }
 

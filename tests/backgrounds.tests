@@ -1,7 +1,8 @@
-import enlarger { Frame, Rule, RuleSet, Scale, UnevenSheet, Wrap }
+// What a background changes. The other files try their own subjects with a background and without.
+
+import enlarger { Frame, Rule, RuleSet, Scale }
 import random
-import ./model
-import ./sample_rules { corner, random_rules }
+import ./sample_rules { corner }
 import ./samples { backgrounds, color_at, cut, drawn_by, noise, picture }
 
 const dome = "001100 011110 111111"
@@ -152,23 +153,6 @@ test "a pixel of any other color is still lone on the border" {
     == picture(with_reflection("111111 111111 221111"))
 }
 
-test "sprites still have to fill the sheet" {
-  expect RuleSet.default(:double)
-    .enlarge_sheet(picture(dome), 4, 3, background: 0) fails UnevenSheet {
-      width: 6,
-      height: 3,
-      sprite_width: 4,
-      sprite_height: 3,
-    }
-}
-
-test "frames are still refused if they leave the atlas or overlap" {
-  (rules, frame) = (RuleSet.default(:double), Frame { x: 0, y: 0, width: 6, height: 3 })
-  (shifted, narrow) = (Frame { ..frame, x: 1 }, Frame { ..frame, width: 1 })
-  expect rules.enlarge_atlas(picture(dome), [frame, shifted], background: 0) fails :outside(_)
-  expect rules.enlarge_atlas(picture(dome), [frame, narrow], background: 0) fails :overlapping(_)
-}
-
 test "the default rules give a sprite the shape that it has inside a margin" (
   seed: u32,
   scale: Scale,
@@ -184,22 +168,4 @@ test "the default rules give a sprite the shape that it has inside a margin" (
   rules = RuleSet.default(scale)
   expect rules.enlarge(sprite, background: background)
     == cut(rules.enlarge(untrimmed), factor, factor, factor * width, factor * height)
-}
-
-test "any rules give the plain enlarger's sheet" (seed: u32, scale: Scale, wrap: Wrap) {
-  var rng = random.new(seed)
-  drawn = each(random_rules(edit rng, scale), enlarger.default_rules(scale))
-  (width, height) = (1 + rng.below(6), 1 + rng.below(6))
-  sheet = noise(edit rng, 3 * width, 2 * height)
-  background = backgrounds[rng.below(backgrounds.size)]
-  expect RuleSet.new(scale, drawn).enlarge_sheet(sheet, width, height, wrap, background)
-    == model.enlarge_sheet(drawn, scale.factor, sheet, width, height, wrap, background)
-}
-
-test "the background doesn't show at the joins between blocks or between strips" {
-  (width, height) = each((1, 1), (257, 17), (513, 1), (1, 4100), (3, 1400), (600, 9))
-  var rng = random.new(width)
-  sprite = noise(edit rng, width, height)
-  expect RuleSet.new(:double, [corner]).enlarge(sprite, background: 255)
-    == model.enlarge([corner], 2, sprite, background: 255)
 }

@@ -81,14 +81,6 @@ test "the default rules give the plain enlarger's picture" (seed: u32, scale: Sc
   expect RuleSet.default(scale).enlarge(sprite) == expected
 }
 
-test "the default rules give the plain enlarger's sheet" (seed: u32, scale: Scale, wrap: Wrap) {
-  var rng = random.new(seed)
-  (width, height) = (1 + rng.below(6), 1 + rng.below(6))
-  sheet = noise(edit rng, 3 * width, 2 * height)
-  expect RuleSet.default(scale).enlarge_sheet(sheet, width, height, wrap)
-    == model.enlarge_sheet(enlarger.default_rules(scale), scale.factor, sheet, width, height, wrap)
-}
-
 test "a rule that's left out of the defaults, or added to them, makes its difference" {
   var rules = enlarger.default_rules(:double), rng = random.new(1)
   if each(true, false) { rules.pop() } else { rules.push(corner) }

@@ -1,7 +1,9 @@
-// The ticket's cases for enlarging maps, and its refusals.
+// Enlarges small maps whose answers are written out, and bad ones. seams.tests tries random maps.
 
-import enlarger { EnlargedMaps, Image, InvalidMap, MapCell, RuleSet, Scale, TileMap }
-import enlarger { Orientation, UnevenSheet, lay_map }
+import enlarger {
+  EnlargedMaps, Image, InvalidMap, MapCell, Orientation, RuleSet, Scale, TileMap, UnevenSheet,
+  lay_map,
+}
 import ./sample_rules { corner }
 import ./samples { cut, picture, tile_map }
 

@@ -39,7 +39,9 @@ test "the joins between blocks and between strips don't show" {
     each((1, 1), (255, 1), (256, 2), (257, 17), (511, 1), (513, 1), (1, 4100), (3, 1400), (600, 9))
   var rng = random.new(width)
   sprite = noise(edit rng, width, height)
-  expect RuleSet.new(:double, [corner]).enlarge(sprite) == model.enlarge([corner], 2, sprite)
+  background = each(none, some(u8(255)))
+  expect RuleSet.new(:double, [corner]).enlarge(sprite, :no_wrap, background)
+    == model.enlarge([corner], 2, sprite, :no_wrap, background)
 }
 
 test "a neighbor that ties with the pixel is neither higher nor lower" {
