@@ -1,7 +1,7 @@
 #!/bin/bash
 # Proves, releases and runs programs in new projects that add the package, as its users do. They
 # prove its inner claims again, without proofs/found/, so the package's own proofs can pass when
-# theirs don't. It takes about five minutes.
+# theirs don't. It takes a few minutes.
 
 set -euo pipefail
 
@@ -23,10 +23,17 @@ check() {
   diff <(echo "$3") <(out/main)
 }
 
-tile_maps=$(sed -n '/^## Tile maps/,/^In detail/p' "$package/README.md")
-check readme_maps \
-  "$(sed -n '/^```stet/,/^```$/{/^```/!p}' <<< "$tile_maps")" \
-  "$(sed -n '/^It prints/,$s/^    //p' <<< "$tile_maps")"
+# Takes a language and a number, and prints that block of the README's code.
+readme_block() {
+  awk -v fence="\`\`\`$1" -v wanted="$2" '
+    /^```/ { is_inside = $0 == fence && ++count == wanted; next }
+    is_inside' "$package/README.md"
+}
+
+# Each of the README's examples is followed by what it prints.
+for n in $(seq "$(grep -c '^```stet' "$package/README.md")"); do
+  check "readme_$n" "$(readme_block stet "$n")" "$(readme_block text "$n")"
+done
 
 # Every program below draws this picture, once for each call that it's given.
 doubled="00000000 00000000 00110000 00111000 00011100 00001100 00000000 00000000"
