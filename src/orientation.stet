@@ -1,6 +1,7 @@
 // The eight ways to turn and mirror a rule's drawing or a picture. Users see this type, so what
 // only the package calls is `internal`.
 
+import arrays
 import ./frame { Frame }
 import ./grid { Cell }
 
@@ -36,30 +37,24 @@ internal fn Orientation.undone(self) -> Orientation {
   }
 }
 
-// To find where a copy's pixel came from: whether to swap its column and row, and then whether to
-// flip across, and down. Working that out from `sources` slows `enlarge_maps`, so it's listed here
-// and a claim below checks that the two agree.
-table steps(move: Orientation) -> (Bool, Bool, Bool) {
-  :as_drawn              => (false, false, false)
-  :turned_right          => (true, false, true)
-  :turned_twice          => (false, true, true)
-  :turned_left           => (true, true, false)
-  :mirrored              => (false, true, false)
-  :mirrored_turned_right => (true, true, true)
-  :mirrored_turned_twice => (false, false, true)
-  :mirrored_turned_left  => (true, false, false)
-}
+// To find where a copy's pixel came from, swap its column and row or not, and then flip either. A
+// picture moves as the grid does, so this follows from the sources of the grid's first two cells.
+// It's worked out as the package is built, since maps ask about it for each pixel.
+const steps = arrays.map(Orientation.all, move => {
+  (move.sources[1] is 3 | 5, move.sources[0] is 2 | 8, move.sources[0] is 6 | 8)
+})
 
-internal inline fn Orientation.swaps_axes(self) -> Bool { steps(self).0 }
+internal inline fn Orientation.swaps_axes(self) -> Bool { steps[Int(self)].0 }
 
-inline fn Orientation.flips_across(self) -> Bool { steps(self).1 }
+inline fn Orientation.flips_across(self) -> Bool { steps[Int(self)].1 }
 
-inline fn Orientation.flips_down(self) -> Bool { steps(self).2 }
+inline fn Orientation.flips_down(self) -> Bool { steps[Int(self)].2 }
 
 // The position in the original, which has this size, that a position of its copy comes from.
 internal fn Orientation.source(self, x: Int, y: Int, width: Size, height: Size) -> (Int, Int) {
   claim result.0 == @column(x, y, width - 1) and result.1 == @row(x, y, height - 1)
 
+  if self is :as_drawn { return (x, y) }  // Most of a map's cells are, so this saves time.
   (across, down) = if @swaps_axes() { (y, x) } else { (x, y) }
   (
     if @flips_across() { width - 1 - across } else { across },

@@ -105,7 +105,7 @@ fn Site.margin(self, dx: Int, dy: Int) -> Size {
 }
 
 // The laid color at a position that's counted as the tile's own are, and may be just outside it.
-inline fn Site.color(self, x: Int, y: Int) -> u8 {
+fn Site.color(self, x: Int, y: Int) -> u8 {
   proved require @is_sound(), -1 <= x <= @tiling.width, -1 <= y <= @tiling.height
   proved require @reaches(step_of(x, @tiling.width), step_of(y, @tiling.height))
   claim result == @near(x, y)

@@ -44,7 +44,7 @@ pub fn enlarge_one(
   enlarge(rules, scale, sprite, Tiling.of_sprite(sprite, wrap), background)
 }
 
-pub fn enlarge(
+pub inline fn enlarge(
   rules: Rules,
   scale: Scale,
   source: Image,
