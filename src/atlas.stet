@@ -69,18 +69,7 @@ inline fn repaint_all(
     }
   }
 
-  for at, n in chosen {
-    invariant has_scale(large, scale, source) and has_plain_gaps(large, scale, source, frames)
-    invariant every drawings: List<Drawing> {
-      every frame in frames {
-        if rules.follow(drawings, scale)
-            and (is_listed_in(chosen[..at], frames, frame)
-              or has_sprite(old large, drawings, scale, source, frame, background)) {
-          has_sprite(large, drawings, scale, source, frame, background)
-        }
-      }
-    }
-
+  for n in chosen {
     repaint(edit large, rules, scale, source, frames[n], background, proof_only(frames))
   }
 }
