@@ -18,9 +18,8 @@ pub fn map_cells<T, R: Copy>(cells: [T; 9], change: pure fn(T) -> R) -> [R; 9] {
   changed
 }
 
-// No other cell has the center's color. Conflicts are judged by this, since it's what lone means
-// inside a sprite. At a border some cells aren't real neighbors, and `View.is_lone` allows for
-// that.
+// No other cell has the center's color. That's what lone means inside a sprite, and conflicts are
+// judged by it. `View.is_lone` also allows for a border, where some cells aren't real neighbors.
 pub fn is_center_unique(colors: Neighborhood) -> Bool {
   every cell in 0..9 { cell == center or colors[cell] != colors[center] }
 }

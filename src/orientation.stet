@@ -1,7 +1,6 @@
 // The eight ways to turn and mirror a rule's drawing or a picture. Users see this type, so what
 // only the package calls is `internal`.
 
-import arrays
 import ./frame { Frame }
 import ./grid { Cell }
 
@@ -40,9 +39,16 @@ internal fn Orientation.undone(self) -> Orientation {
 // To find where a copy's pixel came from, swap its column and row or not, and then flip either. A
 // picture moves as the grid does, so this follows from the sources of the grid's first two cells.
 // It's worked out as the package is built, since maps ask about it for each pixel.
-const steps = arrays.map(Orientation.all, move => {
-  (move.sources[1] is 3 | 5, move.sources[0] is 2 | 8, move.sources[0] is 6 | 8)
-})
+const steps = find_steps()
+
+fn find_steps() -> [(Bool, Bool, Bool); 8] {
+  var found = [(false, false, false); 8]
+  for n, move in Orientation.all {
+    found[n] = (move.sources[1] is 3 | 5, move.sources[0] is 2 | 8, move.sources[0] is 6 | 8)
+  }
+
+  found
+}
 
 internal inline fn Orientation.swaps_axes(self) -> Bool { steps[Int(self)].0 }
 
