@@ -57,7 +57,13 @@ inline fn Orientation.flips_across(self) -> Bool { steps[Int(self)].1 }
 inline fn Orientation.flips_down(self) -> Bool { steps[Int(self)].2 }
 
 // The position in the original, which has this size, that a position of its copy comes from.
-internal fn Orientation.source(self, x: Int, y: Int, width: Size, height: Size) -> (Int, Int) {
+internal inline fn Orientation.source(
+  self,
+  x: Int,
+  y: Int,
+  width: Size,
+  height: Size,
+) -> (Int, Int) {
   claim result.0 == @column(x, y, width - 1) and result.1 == @row(x, y, height - 1)
 
   if self is :as_drawn { return (x, y) }  // Most of a map's cells are, so this saves time.
